@@ -1,0 +1,50 @@
+// The command line of `tilings`. Only this module reads arguments and prints.
+import cli
+import io
+import system
+import ./shapes
+import ./tile { Tile, Turns }
+
+// Counts and draws the ways to tile a narrow board with polyominoes.
+data Options {
+  turns: Turns = :free,  // whether a shape may be rotated and flipped, only rotated, or neither
+  command: Command,
+}
+
+Options is cli.Cli { turns as "--turns", command as "COMMAND" }
+
+type Command =
+  | shapes(shape: Words)  // show each orientation of the shapes
+
+type Words = List<Text> where it.size > 0
+
+// The command line asks for something that doesn't exist.
+type Refusal { message: Text }
+
+fn read_tiles(words: [Text], turns: Turns) -> List<Tile> {
+  named = words.flat_map(word => {
+    shapes.parse(word) catch e { fail Refusal { message: "\"{word}\" {e.message}" } }
+  })
+
+  tile.orientations(named, turns)
+}
+
+fn show_shapes(tiles: [Tile]) {
+  Console.print(tiles.size.with_noun("orientation", "orientations"))
+  for each_tile in tiles { Console.print("\n{shapes.picture_of(each_tile)}") }
+}
+
+fn run(options: Options) {
+  match options.command {
+    :shapes(words) => show_shapes(read_tiles(words, options.turns))
+  }
+}
+
+fn main() -> u8 {
+  options = cli.read<Options>("tilings") catch e { return cli.report(e) }
+  run(options) catch e {
+    return io.report(2, "tilings: {system.unquoted_line(e.message)}")
+  }
+
+  0
+}

@@ -1,0 +1,111 @@
+// Reads the words that name shapes on the command line.
+import ./tile { Cell, Tile }
+
+// No side of a board or a rectangle is longer than this, so an area always fits in an Int.
+pub type Side = Int where 1 <= it <= 1_000_000_000, "has to be from 1 to 1,000,000,000"
+
+pub table ShapeError | message: Str {
+  unknown            | "isn't a shape. Give a name such as L4, a size such as 2x3 or a picture such as xx/x."
+  empty              | "has no squares"
+  disconnected       | "isn't in one piece"
+}
+
+// The name of the polyominoes with 1 square, with 2, and so on.
+const families: List<Text> = [
+  "monomino", "domino", "tromino", "tetromino", "pentomino", "hexomino", "heptomino",
+]
+
+const pictures: Map<Text, Text> = Map.of_pairs([
+  ("i3", "xxx"),
+  ("l3", "x./xx"),
+  ("i4", "xxxx"),
+  ("j4", ".x/.x/xx"),
+  ("l4", "x./x./xx"),
+  ("o4", "xx/xx"),
+  ("s4", ".xx/xx."),
+  ("t4", "xxx/.x."),
+  ("z4", "xx./.xx"),
+  ("f5", ".xx/xx./.x."),
+  ("i5", "xxxxx"),
+  ("l5", "x./x./x./xx"),
+  ("n5", ".x/.x/xx/x."),
+  ("p5", "xx/xx/x."),
+  ("t5", "xxx/.x./.x."),
+  ("u5", "x.x/xxx"),
+  ("v5", "x../x../xxx"),
+  ("w5", "x../xx./.xx"),
+  ("x5", ".x./xxx/.x."),
+  ("y5", ".x/xx/.x/.x"),
+  ("z5", "xx./.x./.xx"),
+])
+
+// Returns the shapes that a word stands for: a whole family, or a single shape.
+pub fn parse(word: Str) -> List<Tile> {
+  name = word.lower_ascii()
+  if families.find_where(family => name == family or name == "{family}es") is some(index) {
+    return polyominoes(index + 1)
+  }
+
+  if parse_rectangle(name) is some(rectangle) { return [rectangle] }
+
+  picture = Picture.parse(pictures.get(name) else name) else fail ShapeError.unknown
+  if picture.squares.is_empty() { fail ShapeError.empty }
+  shape = Tile(picture.squares)
+  if not shape.is_connected() { fail ShapeError.disconnected }
+  [shape]
+}
+
+// Reads ROWSxCOLUMNS.
+fn parse_rectangle(word: Str) -> Tile? {
+  (before, after) = word.cut('x')
+  rows = try Side.of(try before.to_int())
+  columns = try Side.of(try (try after).to_int())
+  Tile(List.filled_by(rows * columns, i => Cell { column: i / rows, row: i % rows }))
+}
+
+// Returns every polyomino of this many squares, in every orientation.
+fn polyominoes(square_count: Int) -> List<Tile> {
+  if square_count <= 1 { return [Tile([Cell { column: 0, row: 0 }])] }
+
+  var grown = Set<Tile>()
+  for smaller in polyominoes(square_count - 1) {
+    for cell in smaller.cells {
+      for neighbor in cell.neighbors() {
+        if not smaller.cells.has(neighbor) { grown.add(Tile(smaller.cells + [neighbor])) }
+      }
+    }
+  }
+
+  grown.keys()
+}
+
+pub data Picture { rows: Int, columns: Int, squares: List<Cell> }
+
+// Reads rows that are separated by slashes or newlines, with x or # for a square and a period for
+// a gap. Returns none if there's anything else.
+pub fn Picture.parse(text: Str) -> Picture? {
+  var picture = Picture { rows: 0, columns: 0, squares: [] }
+  for row, line in text.trim().replace("/", "\n").lines() {
+    for column, symbol in line.bytes {
+      match symbol {
+        'x' | 'X' | '#' => picture.squares.push(Cell { column, row })
+        '.' => {}
+        else => return none
+      }
+    }
+
+    picture.rows = row + 1
+    picture.columns = max(picture.columns, line.size)
+  }
+
+  picture
+}
+
+// Writes a tile in the form that `parse` reads, with one row on each line.
+pub fn picture_of(shape: Tile) -> Text {
+  rows = shape.cells.map(cell => cell.row).sorted()
+  top = rows[0]
+  var lines = List.filled(rows[rows.size - 1] - top + 1, List.filled(shape.length(), u8('.')))
+  for cell in shape.cells { lines[cell.row - top][cell.column] = 'x' }
+  lines.map(line => line.utf8_lossy()).join("\n")
+}

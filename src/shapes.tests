@@ -1,0 +1,28 @@
+fn free_tiles(words: Str) -> Set<Tile> {
+  Set.of(tile.orientations(words.words().list().flat_map(word => parse(word)), :free))
+}
+
+// These are the numbers of fixed polyominoes, A001168 in the OEIS.
+expect families.map(name => free_tiles(name).size) == [1, 2, 6, 19, 63, 216, 760]
+
+test "the lettered shapes make up their families" {
+  expect free_tiles("I3 L3") == free_tiles("trominoes")
+  expect free_tiles("I4 L4 O4 S4 T4") == free_tiles("tetrominoes")
+  expect free_tiles("F5 I5 L5 N5 P5 T5 U5 V5 W5 X5 Y5 Z5") == free_tiles("Pentominoes")
+  expect parse("J4") != parse("L4") and free_tiles("J4 Z4") == free_tiles("L4 S4")
+}
+
+test "a shape can be a size or a picture" {
+  expect parse("2x3") == parse("xxx/xxx")
+  expect parse("..../.##./.#") == parse("xx\nx.\n")
+}
+
+test "a tile's picture reads back as the same tile" {
+  for shape in parse("hexominoes") { expect parse(picture_of(shape)) == [shape] }
+}
+
+test "a word that isn't a polyomino is refused" {
+  expect parse(each("Q4", "0x3", "2x", "2x-1", "x x", "é", "9999999999x2")) fails :unknown
+  expect parse(each("", "../..")) fails :empty
+  expect parse(each("x.x", "x./.x", "x//x")) fails :disconnected
+}
