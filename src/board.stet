@@ -1,0 +1,19 @@
+// The board: a strip with a few rows and many columns, and perhaps some holes.
+import ./shapes { Side }
+import ./tile { Cell, Tile }
+
+// If there's a period, the holes are in that many first columns, and repeat all along the board.
+pub data Board { width: Side, length: Side, holes: Set<Cell> = Set(), period: Side? = none }
+
+pub fn Board.has(self, cell: Cell) -> Bool { 0 <= cell.row < @width and 0 <= cell.column < @length }
+
+// Returns true if a tiling has to cover this cell.
+pub fn Board.is_open(self, cell: Cell) -> Bool {
+  if not @has(cell) { return false }
+  column = if @period is some(period) { cell.column % period } else { cell.column }
+  not @holes.has(Cell { column, row: cell.row })
+}
+
+pub fn Board.fits(self, tile: Tile, anchor: Cell) -> Bool {
+  tile.cells.all(offset => @is_open(anchor.plus(offset)))
+}

@@ -1,0 +1,30 @@
+import ./shapes
+
+fn open_cells(board: Board) -> Text {
+  rows = List.filled_by(board.width, row => {
+    List
+      .filled_by(board.length, column => if board.is_open(Cell { column, row }) {
+        "x"
+      } else {
+        "."
+      })
+      .join("")
+  })
+
+  rows.join("/")
+}
+
+test "holes stay where they are, or repeat" {
+  board = Board { width: 2, length: 7, holes: Set.of([Cell { column: 1, row: 0 }]) }
+  expect open_cells(board) == "x.xxxxx/xxxxxxx"
+  expect open_cells(Board { ..board, period: 3 }) == "x.xx.xx/xxxxxxx"
+}
+
+test "a tile doesn't fit over a hole or a side" {
+  board = Board { width: 3, length: 3, holes: Set.of([Cell { column: 0, row: 2 }]) }
+  hook = shapes.parse(".x/xx")[0]
+  expect board.fits(hook, Cell { column: 0, row: 1 })
+  expect not board.fits(hook, Cell { column: 0, row: 0 })
+  expect not board.fits(hook, Cell { column: 0, row: 2 })
+  expect not board.fits(hook, Cell { column: 2, row: 1 })
+}

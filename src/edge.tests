@@ -1,0 +1,49 @@
+// These distances are at the ends of words, and close enough to overlap.
+table Distance | cells: Int {
+  here         | 0
+  next         | 1
+  second       | 2
+  late         | 62
+  last         | 63
+  over         | 64
+  beyond       | 65
+  far          | 128
+}
+
+// Compares an edge's operations with the same ones on lists of distances.
+fn check_edge<E: Edge>(
+  span: Int,
+  edge_cells: [Distance],
+  tile_cells: [Distance],
+  next_cells: [Distance],
+) {
+  covered = edge_cells.map(d => d.cells).filter(d => d < span)
+  placed = tile_cells.map(d => d.cells).filter(d => d < span)
+  edge = E.covering(covered, span)
+  tile = E.covering(placed, span)
+  next = E.covering(next_cells.map(d => d.cells).filter(d => d < span - 1), span)
+
+  expect edge.is_open() == not covered.has(0)
+  expect edge.overlaps(tile) == covered.any(d => placed.has(d))
+  if not edge.overlaps(tile) {
+    ahead = (covered + placed).filter(d => d > 0).map(d => d - 1)
+    expect edge.after(tile) == E.covering(ahead, span)
+    expect edge.lands_before(tile, next) == (edge.after(tile) < next)
+  }
+
+  // Uncovering a cell ahead makes an edge smaller, so it can't land later.
+  for gone in covered.filter(d => d > 0) {
+    smaller = E.covering(covered.filter(d => d != gone), span)
+    expect smaller < edge
+    if edge.lands_before(tile, next) { expect smaller.lands_before(tile, next) }
+  }
+}
+
+test "both kinds of edge act like a set of cells" (
+  edge: List<Distance>,
+  tile: List<Distance>,
+  next: List<Distance>,
+) {
+  check_edge<u64>(64, edge, tile, next)
+  check_edge<WideEdge>(each(3, 64, 65, 129), edge, tile, next)
+}
