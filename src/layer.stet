@@ -1,0 +1,125 @@
+// One step of the sweep: cover one cell in every way, and merge the edges that come out equal.
+import parallel
+import ./counts { Slot, Sums }
+import ./edge { Edge }
+
+// The edges that can be reached at one cell, sorted and all different. The number of ways to reach
+// `edges[i]` is in the slot `slots[i]`.
+pub data Layer<E: Edge> { edges: List<E> = [], slots: List<Slot> = [] }
+
+// What can happen at one cell. An open edge takes any of the tiles that doesn't overlap it, and a
+// covered one takes `nothing`, which is the empty mask.
+pub data Moves<E: Edge> { tiles: List<E>, nothing: E }
+
+// The next layer, and the sums that work out its counts. An edge that's reached in just one way
+// needs no sum, and keeps its slot.
+pub data Step<E: Edge> { layer: Layer<E>, sums: Sums }
+
+// One way to reach an edge of the next layer.
+data Link<E: Edge> { edge: E, source: Slot }
+
+// The edges `from..to` of a layer, and a mask to place on each of them.
+data Stream<E: Edge> { tile: E, from: Int, to: Int }
+
+// The sums get the slots from `first_slot` on. The work is divided by ranges of the next layer's
+// edges, into parts of about `part_size` links, so that each fits in a core's cache.
+pub fn Layer.step<E: Edge>(self, moves: Moves<E>, first_slot: Slot, part_size: Size) -> Step<E> {
+  streams = @streams(moves)
+  pivots = @pivots(streams, part_size)
+  parts = parallel.filled_by(pivots.size + 1, part => {
+    narrowed = streams.map(stream => Stream {
+      tile: stream.tile,
+      from: if part == 0 { stream.from } else { @first_landing(stream, pivots[part - 1]) },
+      to: if part == pivots.size { stream.to } else { @first_landing(stream, pivots[part]) },
+    })
+
+    group(@sorted_links(narrowed), first_slot)
+  })
+
+  join(parts, first_slot)
+}
+
+fn Layer.streams<E: Edge>(self, moves: Moves<E>) -> List<Stream<E>> {
+  open_count = @edges.partition_point(edge => edge.is_open())
+  var streams = moves.tiles.map(tile => Stream { tile, from: 0, to: open_count })
+  streams.push(Stream { tile: moves.nothing, from: open_count, to: @edges.size })
+  streams
+}
+
+// Returns where the stream's edges start to land on `next` or above.
+fn Layer.first_landing<E: Edge>(self, stream: Stream<E>, next: E) -> Int {
+  stream.from
+    + @edges[stream.from..stream.to].partition_point(edge => edge.lands_before(stream.tile, next))
+}
+
+const samples_per_part = 32
+
+// Returns sorted edges that divide the next layer about evenly, going by a sample of its links.
+fn Layer.pivots<E: Edge>(self, streams: [Stream<E>], part_size: Size) -> List<E> {
+  // An odd gap doesn't fall into step with the patterns in the edges' low bits.
+  gap = (part_size / samples_per_part) | 1
+  per_part = part_size.ceil_div(gap)
+  var samples = List<E>()
+  for stream in streams {
+    for i in stream.from + gap / 2..stream.to by gap {
+      if not @edges[i].overlaps(stream.tile) { samples.push(@edges[i].after(stream.tile)) }
+    }
+  }
+
+  samples.sort()
+  List.filled_by(samples.size / (per_part + 1), part => samples[(part + 1) * per_part])
+}
+
+fn Layer.sorted_links<E: Edge>(self, streams: [Stream<E>]) -> List<Link<E>> {
+  var links = List<Link<E>>()
+  for stream in streams {
+    slots = @slots[stream.from..stream.to]
+    for i, edge in @edges[stream.from..stream.to] {
+      if not edge.overlaps(stream.tile) {
+        links.push(Link { edge: edge.after(stream.tile), source: slots[i] })
+      }
+    }
+  }
+
+  links.sort_with((a, b) => a.edge < b.edge)
+  links
+}
+
+// Makes one edge of each run of equal ones.
+fn group<E: Edge>(links: [Link<E>], first_slot: Slot) -> Step<E> {
+  var layer = Layer<E> {}, sums = Sums {}, start = 0
+  while start < links.size {
+    var end = start + 1
+    while end < links.size and links[end].edge == links[start].edge { end += 1 }
+    layer.edges.push(links[start].edge)
+    if end == start + 1 {
+      layer.slots.push(links[start].source)
+    } else {
+      layer.slots.push(Slot(first_slot + sums.count()))
+      for link in links[start..end] { sums.terms.push(link.source) }
+      sums.finish_sum()
+    }
+
+    start = end
+  }
+
+  Step { layer, sums }
+}
+
+// Each part numbered its own sums from `first_slot`, so they're renumbered here.
+fn join<E: Edge>(parts: [Step<E>], first_slot: Slot) -> Step<E> {
+  var layer = Layer<E> {}, sums = Sums {}
+  for part in parts {
+    earlier_sums = Slot(sums.count())
+    earlier_terms = u32(sums.terms.size)
+    layer.edges.extend(part.layer.edges)
+    for slot in part.layer.slots {
+      layer.slots.push(if slot < first_slot { slot } else { slot + earlier_sums })
+    }
+
+    sums.terms.extend(part.sums.terms)
+    for start in part.sums.starts[1..] { sums.starts.push(start + earlier_terms) }
+  }
+
+  Step { layer, sums }
+}
