@@ -15,6 +15,13 @@ pub inline fn Sums.terms_of(self, sum: Int) -> [Slot] { @terms[@starts[sum]..@st
 // Ends a sum, whose terms are those that were pushed since the last one.
 pub inline fn Sums.finish_sum(edit self) { @starts.push(u32(@terms.size)) }
 
+// Returns how many bits longer than its longest term a sum can be.
+pub fn Sums.growth_bits(self) -> Int {
+  var most_terms: u32 = 1
+  for i in 1..@starts.size { most_terms = max(most_terms, @starts[i] - @starts[i - 1]) }
+  u64(most_terms - 1).bit_width()
+}
+
 // How many limbs one thread handles at a time.
 const chunk_limbs = 1 << 14
 

@@ -39,6 +39,9 @@ pub fn Tile.new(cells: [Cell]) -> Tile {
 // Returns how many columns the tile spans.
 pub fn Tile.length(self) -> Int { @cells[@cells.size - 1].column + 1 }
 
+// Returns how many rows the tile spans.
+pub fn Tile.width(self) -> Int { @transposed().length() }
+
 pub fn Tile.rotated(self) -> Tile {
   Tile(@cells.map(cell => Cell { column: -cell.row, row: cell.column }))
 }

@@ -1,0 +1,103 @@
+// Sweeps across a board column by column, carrying the number of ways to reach each edge.
+//
+// The first cell that's still open always gets the next tile, so each tiling is built in exactly
+// one way.
+import big { Nat }
+import ./board { Board }
+import ./column { Column }
+import ./counts { Counts }
+import ./edge { Edge, WideEdge }
+import ./layer { Moves }
+import ./tile { Cell, Tile }
+
+// The tiles are all different, as `tile.orientations` gives them.
+pub data Puzzle { board: Board, tiles: List<Tile> }
+
+// These change the speed and never the answer. Tests use small ones.
+pub data Tuning { part_size: Size = 1 << 15 }
+
+// Calls `report` with each length from 1 to the board's, and the number of ways to tile that many
+// of its first columns.
+pub fn each_total<F>(puzzle: Puzzle, report: fn(Int, Nat) fails F) {
+  if puzzle.span() <= edge.word_bits {
+    Sweep.new<u64>(puzzle).report_totals(report)
+  } else {
+    Sweep.new<WideEdge>(puzzle).report_totals(report)
+  }
+}
+
+// Returns how many bits an edge needs.
+pub fn Puzzle.span(self) -> Int {
+  (@usable_tiles().flat_map(tile => @distances(tile)).max() else 0) + 1
+}
+
+fn Puzzle.usable_tiles(self) -> List<Tile> {
+  @tiles.filter(tile => tile.width() <= @board.width and tile.length() <= @board.length)
+}
+
+// Returns how many steps after the anchor the sweep reaches each of a tile's cells.
+fn Puzzle.distances(self, tile: Tile) -> List<Int> {
+  tile.cells.map(cell => cell.column * @board.width + cell.row)
+}
+
+// All the edges that can be reached by covering the columns before `column`, sorted, with the
+// number of ways to reach each.
+pub data Frontier<E: Edge> { column: Int, edges: Frozen<List<E>>, counts: Counts }
+
+pub type Sweep<E: Edge> {
+  board: Board,
+  tiles: List<(Tile, E)>,
+  flat: E,  // The edge from which no tile sticks out.
+  plug: E,  // A mask for the sweep's own cell, with which it steps over a hole.
+  tuning: Tuning,
+  work: Counts,
+}
+
+pub fn Sweep.new<E: Edge>(puzzle: Puzzle, tuning: Tuning = Tuning {}) -> Sweep<E> {
+  span = puzzle.span()
+  Sweep {
+    board: puzzle.board,
+    tiles: puzzle.usable_tiles().map(tile => (tile, E.covering(puzzle.distances(tile), span))),
+    flat: E.covering([], span),
+    plug: E.covering([0], span),
+    tuning,
+    work: Counts([]),
+  }
+}
+
+fn Sweep.report_totals<E: Edge, F>(take self, report: fn(Int, Nat) fails F) {
+  var frontier = @start()
+  while frontier.column < @board.length {
+    @advance(edit frontier)
+    report(frontier.column, @total(frontier))
+  }
+}
+
+pub fn Sweep.start<E: Edge>(self) -> Frontier<E> {
+  Frontier { column: 0, edges: Frozen.of([@flat].list()), counts: Counts([Nat.from_u64(1)]) }
+}
+
+// Returns the number of tilings that end exactly at the frontier. The flat edge sorts first.
+pub fn Sweep.total<E: Edge>(self, frontier: Frontier<E>) -> Nat {
+  if frontier.edges.first() == @flat { frontier.counts.get(0) } else { Nat.zero() }
+}
+
+pub fn Sweep.advance<E: Edge>(edit self, edit frontier: Frontier<E>) {
+  moves = List.filled_by(@board.width, row => @moves_at(Cell { column: frontier.column, row }))
+  compiled = Column.compile(frontier.edges.value, moves, @tuning.part_size)
+  compiled.run(edit frontier.counts, edit @work)
+  frontier.edges = compiled.exits
+  frontier.column += 1
+}
+
+// No tile is ever placed over a hole or off the board, so an edge needn't record those.
+fn Sweep.moves_at<E: Edge>(self, cell: Cell) -> Moves<E> {
+  if not @board.is_open(cell) { return Moves { tiles: [@plug], nothing: @flat } }
+
+  var masks = List<E>()
+  for (tile, mask) in @tiles {
+    if @board.fits(tile, cell) { masks.push(mask) }
+  }
+
+  Moves { tiles: masks, nothing: @flat }
+}

@@ -1,0 +1,51 @@
+import ./model { Sample }
+import ./shapes
+
+fn totals_by<E: Edge>(puzzle: Puzzle, tuning: Tuning) -> List<Text> {
+  var totals = List<Text>()
+  Sweep.new<E>(puzzle, tuning).report_totals((_, total) => totals.push("{total}"))
+  totals
+}
+
+fn totals_of(word: Str, width: shapes.Side, length: shapes.Side) -> List<Text> {
+  puzzle = Puzzle {
+    board: Board { width, length },
+    tiles: tile.orientations(shapes.parse(word), :free),
+  }
+
+  var totals = List<Text>()
+  each_total(puzzle, (_, total) => totals.push("{total}"))
+  totals
+}
+
+test "each total is the number of tilings that the model lists" (sample: Sample) {
+  expected = List.filled_by(sample.length(), i => "{sample.tilings(i + 1).size}")
+  expect totals_by<u64>(sample.puzzle(), Tuning {}) == expected
+  expect totals_by<u64>(sample.puzzle(), Tuning { part_size: 2 }) == expected
+  expect totals_by<WideEdge>(sample.puzzle(), Tuning { part_size: 2 }) == expected
+}
+
+test "it agrees with published counts" {
+  expect totals_of("domino", 8, 8).last() == "12988816"
+  expect totals_of("domino", 12, 12).last() == "53060477521960000"
+  expect totals_of("trominoes", 3, 6) == ["1", "3", "10", "23", "62", "170"]
+  expect totals_of("tetrominoes", 4, 6) == ["1", "4", "23", "117", "454", "2003"]
+  expect totals_of("pentominoes", 5, 5) == ["1", "5", "56", "501", "4006"]
+}
+
+test "counts carry across many limbs" {
+  var previous = Nat.from_u64(1), fibonacci = Nat.from_u64(1)
+  for total in totals_of("domino", 2, 1000) {
+    expect total == "{fibonacci}"
+    (previous, fibonacci) = (fibonacci, fibonacci.add(previous))
+  }
+}
+
+// On a board as wide as the bar, a(n) = a(n - 1) + a(n - width).
+test "bars on both sides of the largest span that fits in a word" {
+  width = each(8, 9, 12)
+  var expected = List.filled(width, 1)
+  for n in width..=40 { expected.push(expected[n - 1] + expected[n - width]) }
+  expect totals_of("1x{width}", width, 40) == expected[1..].map(n => "{n}")
+  expect totals_of("1x{each(64, 65)}", 1, 65).count(total => total == "1") == 1
+}
