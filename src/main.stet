@@ -2,7 +2,9 @@
 import cli
 import io
 import system
+import ./board_options { BoardOptions }
 import ./shapes
+import ./sweep { Puzzle }
 import ./tile { Tile, Turns }
 
 // Counts and draws the ways to tile a narrow board with polyominoes.
@@ -14,7 +16,9 @@ data Options {
 Options is cli.Cli { turns as "--turns", command as "COMMAND" }
 
 type Command =
-  | shapes(shape: Words)  // show each orientation of the shapes
+  | count(shape: Words, BoardOptions)  // print the total for each length
+  | total(shape: Words, BoardOptions)  // print just the total for the whole board
+  | shapes(shape: Words)               // show each orientation of the shapes
 
 type Words = List<Text> where it.size > 0
 
@@ -29,6 +33,19 @@ fn read_tiles(words: [Text], turns: Turns) -> List<Tile> {
   tile.orientations(named, turns)
 }
 
+fn read_puzzle(words: [Text], turns: Turns, options: BoardOptions) -> Puzzle {
+  board = options.board() catch e { fail Refusal { message: e.message } }
+  Puzzle { board, tiles: read_tiles(words, turns) }
+}
+
+fn show_counts(puzzle: Puzzle) {
+  margin = max("{puzzle.board.length}".size, "length".size)
+  Console.print("{"length".pad_start(margin)}  tilings")
+  sweep.each_total(puzzle, (length, total) => {
+    Console.print("{"{length}".pad_start(margin)}  {total}")
+  })
+}
+
 fn show_shapes(tiles: [Tile]) {
   Console.print(tiles.size.with_noun("orientation", "orientations"))
   for each_tile in tiles { Console.print("\n{shapes.picture_of(each_tile)}") }
@@ -36,6 +53,8 @@ fn show_shapes(tiles: [Tile]) {
 
 fn run(options: Options) {
   match options.command {
+    :count(words, board) => show_counts(read_puzzle(words, options.turns, board))
+    :total(words, board) => Console.print("{sweep.total(read_puzzle(words, options.turns, board))}")
     :shapes(words) => show_shapes(read_tiles(words, options.turns))
   }
 }

@@ -16,3 +16,53 @@ test "shapes shows each orientation once" with scenarios {
     expect run_command("shapes x.x") == refuses("\"x.x\" isn't in one piece")
   })
 }
+
+test "count prints a total for each length" with scenarios {
+  with_tool(() => {
+    expect run_command("count domino -w 3 -l 4") == prints("""
+      length  tilings
+           1  0
+           2  3
+           3  0
+           4  11
+      """)
+  })
+}
+
+test "holes can be listed, drawn or repeated" with scenarios {
+  with_tool(() => {
+    expect run_command("total domino -w 8 -l 8 --hole 1,1 --hole 8,8") == prints("0")
+    expect run_command("total domino -w 2 -l 3 --hole 1,3 --hole 2,3") == prints("2")
+    expect run_command("total domino --board xxx/x.x/xxx") == prints("2")
+    expect run_command("total domino --board xxx/x.x/xxx -l 9 --repeat 3")
+      == run_command("total domino -w 3 -l 9 --hole 2,2 --hole 2,5 --hole 2,8")
+
+    // The Aztec diamond of order n has 2^(n(n + 1)/2) tilings.
+    expect run_command("total domino --board ..xx/.xxxx/xxxxxx/xxxxxx/.xxxx/..xx") == prints("64")
+
+    // With nothing to cover, there's one tiling, which has no tiles.
+    expect run_command("total X5 --board ../..") == prints("1")
+    expect run_command("total X5 -w 2 -l 5") == prints("0")
+  })
+}
+
+test "a board that makes no sense is refused" with scenarios {
+  with_tool(() => {
+    for (options, problem) in [
+      ("-l 3", board_options.BoardError.no_width),
+      ("-w 3", :no_length),
+      ("--board xo", :bad_picture),
+      ("--board /", :bad_picture),
+      ("--board xx/xx -w 3", :other_width),
+      ("-w 3 -l 3 --hole 2", :bad_hole),
+      ("-w 3 -l 3 --hole 0,1", :hole_off_board),
+      ("-w 3 -l 3 --hole 4,1", :hole_off_board),
+      ("-w 3 -l 3 --hole 1,4", :hole_off_board),
+      ("-w 3 -l 9 --hole 1,4 --repeat 3", :hole_past_period),
+    ] {
+      expect run_command("total domino {options}") == refuses(problem.message)
+    }
+
+    expect run_command("total domino -w 0 -l 3").exit_code == 2
+  })
+}

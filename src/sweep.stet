@@ -26,6 +26,13 @@ pub fn each_total<F>(puzzle: Puzzle, report: fn(Int, Nat) fails F) {
   }
 }
 
+// Returns the number of ways to tile the whole board.
+pub fn total(puzzle: Puzzle) -> Nat {
+  var last = Nat.zero()
+  each_total(puzzle, (_, count) => { last = count })
+  last
+}
+
 // Returns how many bits an edge needs.
 pub fn Puzzle.span(self) -> Int {
   (@usable_tiles().flat_map(tile => @distances(tile)).max() else 0) + 1
