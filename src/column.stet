@@ -34,7 +34,7 @@ pub fn Column.compile<E: Edge>(entries: [E], moves: [Moves<E>], part_size: Size)
 
 // Turns the counts of the entries into those of the exits, and leaves every slot's count in `work`.
 pub fn Column.run<E: Edge>(self, edit counts: Counts, edit work: Counts) {
-  work.load(counts, @entry_count + @cells.sum(sums => sums.count()), @growth_bits)
+  work.load(counts, @slot_count(), @growth_bits)
   var first = @entry_count
   for sums in @cells {
     work.write_sums(first, sums)
@@ -43,3 +43,47 @@ pub fn Column.run<E: Edge>(self, edit counts: Counts, edit work: Counts) {
 
   counts.gather(work, @exit_slots)
 }
+
+// Returns roughly how much memory the column takes.
+pub fn Column.bytes<E: Edge>(self) -> Int {
+  12 * @exits.size + 4 * @cells.sum(sums => sums.starts.size + sums.terms.size)
+}
+
+// Removes the sums that no exit depends on. Their edges had gaps that no tile could fill.
+pub fn Column.drop_dead_ends<E: Edge>(edit self) {
+  is_needed = @needed_slots()
+
+  // An entry keeps its slot, and the sums that are left close up.
+  var new_slots = List.filled_by(@entry_count, i => Slot(i)), next_slot = Slot(@entry_count)
+  for edit sums in @cells {
+    var needed = Sums {}
+    for sum in 0..sums.count() {
+      slot = new_slots.size
+      new_slots.push(next_slot)
+      if not is_needed[slot] { continue }
+      for term in sums.terms_of(sum) { needed.terms.push(new_slots[term]) }
+      needed.finish_sum()
+      next_slot += 1
+    }
+
+    sums = needed
+  }
+
+  for edit slot in @exit_slots { slot = new_slots[slot] }
+}
+
+fn Column.needed_slots<E: Edge>(self) -> List<Bool> {
+  var is_needed = List.filled(@slot_count(), false), slot = is_needed.size
+  for exit_slot in @exit_slots { is_needed[exit_slot] = true }
+  for sums in reverse @cells {
+    for sum in reverse 0..sums.count() {
+      slot -= 1
+      if not is_needed[slot] { continue }
+      for term in sums.terms_of(sum) { is_needed[term] = true }
+    }
+  }
+
+  is_needed
+}
+
+fn Column.slot_count<E: Edge>(self) -> Int { @entry_count + @cells.sum(sums => sums.count()) }

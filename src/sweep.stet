@@ -5,6 +5,7 @@
 import big { Nat }
 import ./board { Board }
 import ./column { Column }
+import ./column_cache { ColumnCache }
 import ./counts { Counts }
 import ./edge { Edge, WideEdge }
 import ./layer { Moves }
@@ -14,7 +15,7 @@ import ./tile { Cell, Tile }
 pub data Puzzle { board: Board, tiles: List<Tile> }
 
 // These change the speed and never the answer. Tests use small ones.
-pub data Tuning { part_size: Size = 1 << 15 }
+pub data Tuning { part_size: Size = 1 << 15, cache_bytes: Size = 1 << 30 }
 
 // Calls `report` with each length from 1 to the board's, and the number of ways to tile that many
 // of its first columns.
@@ -57,6 +58,7 @@ pub type Sweep<E: Edge> {
   flat: E,  // The edge from which no tile sticks out.
   plug: E,  // A mask for the sweep's own cell, with which it steps over a hole.
   tuning: Tuning,
+  cache: ColumnCache<E>,
   work: Counts,
 }
 
@@ -68,6 +70,7 @@ pub fn Sweep.new<E: Edge>(puzzle: Puzzle, tuning: Tuning = Tuning {}) -> Sweep<E
     flat: E.covering([], span),
     plug: E.covering([0], span),
     tuning,
+    cache: ColumnCache.new<E>(tuning.cache_bytes),
     work: Counts([]),
   }
 }
@@ -91,7 +94,10 @@ pub fn Sweep.total<E: Edge>(self, frontier: Frontier<E>) -> Nat {
 
 pub fn Sweep.advance<E: Edge>(edit self, edit frontier: Frontier<E>) {
   moves = List.filled_by(@board.width, row => @moves_at(Cell { column: frontier.column, row }))
-  compiled = Column.compile(frontier.edges.value, moves, @tuning.part_size)
+  compiled = @cache.get(frontier.edges, moves, () => {
+    Column.compile(frontier.edges.value, moves, @tuning.part_size)
+  })
+
   compiled.run(edit frontier.counts, edit @work)
   frontier.edges = compiled.exits
   frontier.column += 1

@@ -25,6 +25,13 @@ test "each total is the number of tilings that the model lists" (sample: Sample)
   expect totals_by<WideEdge>(sample.puzzle(), Tuning { part_size: 2 }) == expected
 }
 
+test "reusing columns changes no total of a longer board" (sample: Sample) {
+  short = sample.puzzle()
+  puzzle = Puzzle { ..short, board: Board { ..short.board, length: 30 } }
+  expected = totals_by<u64>(puzzle, Tuning { cache_bytes: 0 })
+  expect totals_by<u64>(puzzle, Tuning { cache_bytes: each(300, 1 << 20) }) == expected
+}
+
 test "it agrees with published counts" {
   expect totals_of("domino", 8, 8).last() == "12988816"
   expect totals_of("domino", 12, 12).last() == "53060477521960000"
