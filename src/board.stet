@@ -17,3 +17,13 @@ pub fn Board.is_open(self, cell: Cell) -> Bool {
 pub fn Board.fits(self, tile: Tile, anchor: Cell) -> Bool {
   tile.cells.all(offset => @is_open(anchor.plus(offset)))
 }
+
+// Returns the cell that the sweep reaches this many steps later.
+pub fn Board.cell_after(self, cell: Cell, distance: Int) -> Cell {
+  Cell { column: cell.column + (cell.row + distance) / @width, row: (cell.row + distance) % @width }
+}
+
+// Returns how many steps after the anchor the sweep reaches each of a tile's cells.
+pub fn Board.distances(self, tile: Tile) -> List<Int> {
+  tile.cells.map(cell => cell.column * @width + cell.row)
+}

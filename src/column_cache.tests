@@ -1,10 +1,12 @@
+import ./layer { Moves }
+
 // Asks for a column with each list of entries, and returns whether it had to be compiled.
 fn compiles(bytes: Int, requests: [List<u64>]) -> List<Bool> {
   moves = [Moves<u64> { tiles: [1 << 63], nothing: 0 }]
   var cache = ColumnCache.new<u64>(bytes), compiled = List<Bool>()
   for entries in requests {
     var was_compiled = false
-    column = cache.get(Frozen.of(entries), moves, () => {
+    column = cache.get(Frozen.of(entries), [true], () => {
       was_compiled = true
       Column.compile(entries, moves, 64)
     })

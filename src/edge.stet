@@ -13,6 +13,9 @@ pub trait Edge: Ordered + Equal + Key + Copy + Owned {
   // Edges that are used together need the same span.
   covering(distances: [Int], span: Int) -> Self
 
+  // Returns the bits for the nearest 64 cells.
+  nearest(self) -> u64
+
   // Returns true if the sweep's own cell isn't covered yet.
   is_open(self) -> Bool
   overlaps(self, tile: Self) -> Bool
@@ -29,7 +32,7 @@ pub trait Edge: Ordered + Equal + Key + Copy + Owned {
 // Nearly every problem that can be counted at all fits in one word.
 pub const word_bits = 64
 
-const top_bit: u64 = 1 << 63
+pub const top_bit: u64 = 1 << 63
 
 u64 is Edge {
   fn covering(distances: [Int], _span: Int) -> u64 {
@@ -38,6 +41,7 @@ u64 is Edge {
     bits
   }
 
+  inline fn nearest(self) -> u64 { self }
   inline fn is_open(self) -> Bool { self < top_bit }
   inline fn overlaps(self, tile: u64) -> Bool { (self & tile) != 0 }
   inline fn after(self, tile: u64) -> u64 { word_after(self, tile) }
@@ -81,6 +85,7 @@ pub WideEdge is Edge {
     WideEdge { words }
   }
 
+  fn nearest(self) -> u64 { @words[0] }
   fn is_open(self) -> Bool { @words[0] < top_bit }
 
   fn overlaps(self, tile: WideEdge) -> Bool {

@@ -2,14 +2,15 @@
 import parallel
 import ./counts { Slot, Sums }
 import ./edge { Edge }
+import ./lookahead { Lookahead, lanes }
 
 // The edges that can be reached at one cell, sorted and all different. The number of ways to reach
 // `edges[i]` is in the slot `slots[i]`.
 pub data Layer<E: Edge> { edges: List<E> = [], slots: List<Slot> = [] }
 
 // What can happen at one cell. An open edge takes any of the tiles that doesn't overlap it, and a
-// covered one takes `nothing`, which is the empty mask.
-pub data Moves<E: Edge> { tiles: List<E>, nothing: E }
+// covered one takes `nothing`, which is the empty mask. The lookahead is for the next cell.
+pub data Moves<E: Edge> { tiles: List<E>, nothing: E, lookahead: Lookahead? = none }
 
 // The next layer, and the sums that work out its counts. An edge that's reached in just one way
 // needs no sum, and keeps its slot.
@@ -33,12 +34,13 @@ pub fn Layer.step<E: Edge>(self, moves: Moves<E>, first_slot: Slot, part_size: S
       to: if part == pivots.size { stream.to } else { @first_landing(stream, pivots[part]) },
     })
 
-    group(@sorted_links(narrowed), first_slot)
+    group(@sorted_links(narrowed, moves.lookahead), first_slot)
   })
 
   join(parts, first_slot)
 }
 
+// The last stream has the covered edges.
 fn Layer.streams<E: Edge>(self, moves: Moves<E>) -> List<Stream<E>> {
   open_count = @edges.partition_point(edge => edge.is_open())
   var streams = moves.tiles.map(tile => Stream { tile, from: 0, to: open_count })
@@ -70,19 +72,40 @@ fn Layer.pivots<E: Edge>(self, streams: [Stream<E>], part_size: Size) -> List<E>
   List.filled_by(samples.size / (per_part + 1), part => samples[(part + 1) * per_part])
 }
 
-fn Layer.sorted_links<E: Edge>(self, streams: [Stream<E>]) -> List<Link<E>> {
+fn Layer.sorted_links<E: Edge>(self, streams: [Stream<E>], lookahead: Lookahead?) -> List<Link<E>> {
   var links = List<Link<E>>()
-  for stream in streams {
-    slots = @slots[stream.from..stream.to]
-    for i, edge in @edges[stream.from..stream.to] {
-      if not edge.overlaps(stream.tile) {
-        links.push(Link { edge: edge.after(stream.tile), source: slots[i] })
-      }
+  for stream in streams[..streams.size - 1] { @add_links(edit links, stream) }
+
+  // Only a new tile can make a gap, so the covered edges don't need testing again.
+  if lookahead is some(ahead) { drop_hopeless(edit links, ahead) }
+  @add_links(edit links, streams[streams.size - 1])
+  links.sort_with((a, b) => a.edge < b.edge)
+  links
+}
+
+fn Layer.add_links<E: Edge>(self, edit links: List<Link<E>>, stream: Stream<E>) {
+  slots = @slots[stream.from..stream.to]
+  for i, edge in @edges[stream.from..stream.to] {
+    if not edge.overlaps(stream.tile) {
+      links.push(Link { edge: edge.after(stream.tile), source: slots[i] })
+    }
+  }
+}
+
+fn drop_hopeless<E: Edge>(edit links: List<Link<E>>, lookahead: Lookahead) {
+  var kept = 0
+  for start in 0..links.size by lanes {
+    size = min(lanes, links.size - start)
+    var edges = [u64(0); lanes]
+    for k in 0..size { edges[k] = links[start + k].edge.nearest() }
+    gaps = lookahead.unfillable_gaps(edges)
+    for k in 0..size {
+      links.swap(kept, start + k)
+      kept += Int(gaps[k] == 0)
     }
   }
 
-  links.sort_with((a, b) => a.edge < b.edge)
-  links
+  links.truncate(kept)
 }
 
 // Makes one edge of each run of equal ones.

@@ -9,6 +9,7 @@ import ./column_cache { ColumnCache }
 import ./counts { Counts }
 import ./edge { Edge, WideEdge }
 import ./layer { Moves }
+import ./lookahead { Lookahead }
 import ./tile { Cell, Tile }
 
 // The tiles are all different, as `tile.orientations` gives them.
@@ -36,16 +37,11 @@ pub fn total(puzzle: Puzzle) -> Nat {
 
 // Returns how many bits an edge needs.
 pub fn Puzzle.span(self) -> Int {
-  (@usable_tiles().flat_map(tile => @distances(tile)).max() else 0) + 1
+  (@usable_tiles().flat_map(tile => @board.distances(tile)).max() else 0) + 1
 }
 
 fn Puzzle.usable_tiles(self) -> List<Tile> {
   @tiles.filter(tile => tile.width() <= @board.width and tile.length() <= @board.length)
-}
-
-// Returns how many steps after the anchor the sweep reaches each of a tile's cells.
-fn Puzzle.distances(self, tile: Tile) -> List<Int> {
-  tile.cells.map(cell => cell.column * @board.width + cell.row)
 }
 
 // All the edges that can be reached by covering the columns before `column`, sorted, with the
@@ -54,9 +50,9 @@ pub data Frontier<E: Edge> { column: Int, edges: Frozen<List<E>>, counts: Counts
 
 pub type Sweep<E: Edge> {
   board: Board,
-  tiles: List<(Tile, E)>,
+  tiles: List<Tile>,
+  span: Int,
   flat: E,  // The edge from which no tile sticks out.
-  plug: E,  // A mask for the sweep's own cell, with which it steps over a hole.
   tuning: Tuning,
   cache: ColumnCache<E>,
   work: Counts,
@@ -66,9 +62,9 @@ pub fn Sweep.new<E: Edge>(puzzle: Puzzle, tuning: Tuning = Tuning {}) -> Sweep<E
   span = puzzle.span()
   Sweep {
     board: puzzle.board,
-    tiles: puzzle.usable_tiles().map(tile => (tile, E.covering(puzzle.distances(tile), span))),
+    tiles: puzzle.usable_tiles(),
+    span,
     flat: E.covering([], span),
-    plug: E.covering([0], span),
     tuning,
     cache: ColumnCache.new<E>(tuning.cache_bytes),
     work: Counts([]),
@@ -93,8 +89,13 @@ pub fn Sweep.total<E: Edge>(self, frontier: Frontier<E>) -> Nat {
 }
 
 pub fn Sweep.advance<E: Edge>(edit self, edit frontier: Frontier<E>) {
-  moves = List.filled_by(@board.width, row => @moves_at(Cell { column: frontier.column, row }))
-  compiled = @cache.get(frontier.edges, moves, () => {
+  top = Cell { column: frontier.column, row: 0 }
+
+  // These are all the cells that the column's moves depend on.
+  terrain = List.filled_by(@board.width + @span, i => @board.is_open(@board.cell_after(top, i)))
+  compiled = @cache.get(frontier.edges, terrain, () => {
+    moves =
+      List.filled_by(@board.width, row => moves_at<E>(@board, @tiles, @span, Cell { ..top, row }))
     Column.compile(frontier.edges.value, moves, @tuning.part_size)
   })
 
@@ -103,14 +104,17 @@ pub fn Sweep.advance<E: Edge>(edit self, edit frontier: Frontier<E>) {
   frontier.column += 1
 }
 
-// No tile is ever placed over a hole or off the board, so an edge needn't record those.
-fn Sweep.moves_at<E: Edge>(self, cell: Cell) -> Moves<E> {
-  if not @board.is_open(cell) { return Moves { tiles: [@plug], nothing: @flat } }
+// No tile is ever placed over a hole or off the board, so an edge needn't record those. The sweep
+// steps over a hole by covering it with a single square.
+fn moves_at<E: Edge>(board: Board, tiles: [Tile], span: Int, cell: Cell) -> Moves<E> {
+  nothing = E.covering([], span)
+  if not board.is_open(cell) { return Moves { tiles: [E.covering([0], span)], nothing } }
 
-  var masks = List<E>()
-  for (tile, mask) in @tiles {
-    if @board.fits(tile, cell) { masks.push(mask) }
+  Moves {
+    tiles: tiles
+      .filter(tile => board.fits(tile, cell))
+      .map(tile => E.covering(board.distances(tile), span)),
+    nothing,
+    lookahead: Lookahead(board, tiles, board.cell_after(cell, 1), span),
   }
-
-  Moves { tiles: masks, nothing: @flat }
 }

@@ -1,0 +1,30 @@
+import ./shapes { Picture }
+
+// Takes a picture of the covered cells, and returns the gaps that a domino can't fill.
+fn domino_gaps(board: Board, covered: Str) -> List<Cell> {
+  start = Cell { column: 0, row: 0 }
+  cells = List.filled_by(word_bits, distance => board.cell_after(start, distance))
+  picture = Picture.parse(covered) else panic("it's a picture")
+  edge = mask_where(cells, cell => picture.squares.has(cell))
+  gaps =
+    Lookahead(board, shapes.parse("domino"), start, 64).unfillable_gaps([edge; lanes])[lanes - 1]
+  cells.filter(cell => (gaps & mask_where(cells, other => other == cell)) != 0)
+}
+
+test "a cell that's walled in is a gap, whatever the walls are" {
+  board = Board { width: 3, length: 9 }
+  expect domino_gaps(board, "x./.x/x.") == [Cell { column: 0, row: 1 }]
+  expect domino_gaps(board, "x./.x/.x").is_empty()
+
+  // A domino can't wrap from the bottom of one column to the top of the next.
+  expect domino_gaps(board, "x./xx/.x") == [Cell { column: 0, row: 2 }]
+
+  holed = Board { ..board, holes: Set.of([Cell { column: 1, row: 1 }]) }
+  expect domino_gaps(holed, "x/./x") == [Cell { column: 0, row: 1 }]
+  expect domino_gaps(Board { ..board, length: 1 }, "./x/.") == [Cell { column: 0, row: 0 }]
+}
+
+test "a cell beyond the edge isn't a gap, since the board might end before it" {
+  holes = Set.of([Cell { column: 2, row: 0 }])
+  expect domino_gaps(Board { width: 1, length: 5, holes }, "x").is_empty()
+}
