@@ -37,7 +37,7 @@ pub fn Layer.step<E: Edge>(self, moves: Moves<E>, first_slot: Slot, part_size: S
     group(@sorted_links(narrowed, moves.lookahead), first_slot)
   })
 
-  join(parts, first_slot)
+  join(parts, first_slot, moves.nothing)
 }
 
 // The last stream has the covered edges.
@@ -111,6 +111,8 @@ fn drop_hopeless<E: Edge>(edit links: List<Link<E>>, lookahead: Lookahead) {
 // Makes one edge of each run of equal ones.
 fn group<E: Edge>(links: [Link<E>], first_slot: Slot) -> Step<E> {
   var layer = Layer<E> {}, sums = Sums {}, start = 0
+  layer.edges.reserve(links.size)
+  layer.slots.reserve(links.size)
   while start < links.size {
     var end = start + 1
     while end < links.size and links[end].edge == links[start].edge { end += 1 }
@@ -129,20 +131,39 @@ fn group<E: Edge>(links: [Link<E>], first_slot: Slot) -> Step<E> {
   Step { layer, sums }
 }
 
-// Each part numbered its own sums from `first_slot`, so they're renumbered here.
-fn join<E: Edge>(parts: [Step<E>], first_slot: Slot) -> Step<E> {
-  var layer = Layer<E> {}, sums = Sums {}
-  for part in parts {
-    earlier_sums = Slot(sums.count())
-    earlier_terms = u32(sums.terms.size)
-    layer.edges.extend(part.layer.edges)
-    for slot in part.layer.slots {
-      layer.slots.push(if slot < first_slot { slot } else { slot + earlier_sums })
+// Each part numbered its own sums from `first_slot`, so they're renumbered as they're copied.
+fn join<E: Edge>(parts: [Step<E>], first_slot: Slot, filler: E) -> Step<E> {
+  edge_bounds = running_totals(parts.map(part => part.layer.edges.size))
+  sum_bounds = running_totals(parts.map(part => part.sums.count()))
+  term_bounds = running_totals(parts.map(part => part.sums.terms.size))
+
+  var edges = List.filled(edge_bounds[parts.size], filler)
+  parallel.parts(edit edges, edge_bounds, (k, edit own) => {
+    for i, edge in parts[k].layer.edges { own[i] = edge }
+  })
+
+  var slots = List.filled(edges.size, Slot(0))
+  parallel.parts(edit slots, edge_bounds, (k, edit own) => {
+    earlier_sums = Slot(sum_bounds[k])
+    for i, slot in parts[k].layer.slots {
+      own[i] = slot + if slot < first_slot { 0 } else { earlier_sums }
     }
+  })
 
-    sums.terms.extend(part.sums.terms)
-    for start in part.sums.starts[1..] { sums.starts.push(start + earlier_terms) }
-  }
+  var starts = List.filled(sum_bounds[parts.size] + 1, u32(0))
+  parallel.parts(edit starts[1..], sum_bounds, (k, edit own) => {
+    earlier_terms = u32(term_bounds[k])
+    for i, start in parts[k].sums.starts[1..] { own[i] = start + earlier_terms }
+  })
 
-  Step { layer, sums }
+  var terms = List.filled(term_bounds[parts.size], Slot(0))
+  parallel.parts(edit terms, term_bounds, (k, edit own) => own.copy_from(parts[k].sums.terms))
+
+  Step { layer: Layer { edges, slots }, sums: Sums { starts, terms } }
+}
+
+fn running_totals(sizes: [Size]) -> List<Int> {
+  var totals: List<Int> = [0]
+  for i, size in sizes { totals.push(totals[i] + size) }
+  totals
 }
