@@ -1,5 +1,6 @@
-// A slow and obvious way to list tilings, for tests to compare with. It shares no code with the
-// sweep, and turns the shapes by itself.
+// Slow and obvious ways to list and count tilings, for tests to compare with. They share no code
+// with the sweep, and turn the shapes by themselves.
+import random
 import ./board { Board }
 import ./shapes
 import ./sweep { Puzzle }
@@ -23,13 +24,13 @@ pub table Shape | picture: Str {
   cup           | "x.x/xxx"
 }
 
-pub type Width = Int where 1 <= it <= 4
-pub type Length = Int where 1 <= it <= 9
+pub type Width = Int where 1 <= it <= 6
+pub type Length = Int where 1 <= it <= 12
 
-// A small puzzle that a test can generate.
+// A puzzle that a test can generate.
 pub data Sample {
   width: Width,
-  longest: Length,
+  length: Length,
   shape: Shape,
   more_shapes: (Shape?, Shape?),
   turns: Turns,
@@ -37,16 +38,32 @@ pub data Sample {
   period: Width?,
 }
 
+// Generated values lean toward tiny boards, so tests also use these, which are spread evenly.
+pub fn Sample.from_seed(seed: Int) -> Sample {
+  var rng = random.new(u64(seed))
+  picked = List.filled_by(3, _ => Shape.all[rng.below(Shape.all.size)])
+  holes = List.filled_by(3, _ => u8.of(rng.below(400)))
+  Sample {
+    width: 1 + rng.below(6),
+    length: 1 + rng.below(12),
+    shape: picked[0],
+    more_shapes: (picked[1], picked[2]),
+    turns: Turns.all[rng.below(3)],
+    holes: (holes[0], holes[1], holes[2]),
+    period: Width.of(rng.below(20)),
+  }
+}
+
 fn Sample.shapes(self) -> List<Shape> {
   [@shape] + [@more_shapes.0, @more_shapes.1].filter_map(shape => shape)
 }
 
-// The board has at most 16 cells, so that all of its tilings can be listed.
-pub fn Sample.length(self) -> Int { min(@longest, 16 / @width) }
+// Shortens the board to at most 16 cells, so that all of its tilings can be listed.
+pub fn Sample.small(self) -> Sample { Sample { ..self, length: min(@length, 16 / @width) } }
 
 fn Sample.first_holes(self) -> List<Square> {
   [@holes.0, @holes.1, @holes.2].filter_map(hole => hole).map(hole => {
-    (Int(hole) / @width % (@period else @length()), Int(hole) % @width)
+    (Int(hole) / @width % (@period else @length), Int(hole) % @width)
   })
 }
 
@@ -56,7 +73,7 @@ pub fn Sample.puzzle(self) -> Puzzle {
   Puzzle {
     board: Board {
       width: @width,
-      length: @length(),
+      length: @length,
       holes,
       period: @period.map(n => shapes.Side(n)),
     },
@@ -66,6 +83,35 @@ pub fn Sample.puzzle(self) -> Puzzle {
 
 // Returns every tiling of the sample's first columns.
 pub fn Sample.tilings(self, length: Int) -> Set<Tiling> {
+  free = @free_squares(length)
+  Set.of(covers(free, @placements(free)))
+}
+
+// Counts the tilings of the first columns, by keeping the ways to reach each set of free squares.
+pub fn Sample.total(self, length: Int) -> i128 {
+  all_free = @free_squares(length)
+  placements = @placements(all_free)
+  var ways = Map<List<Square>, i128>()
+  ways[all_free] = 1
+  for square in all_free {
+    pieces = placements.filter(piece => piece[0] == square)
+    var next = Map<List<Square>, i128>()
+    for free, count in ways {
+      if not free.has(square) { next.get_or_insert(free, 0) += count }
+      for piece in pieces {
+        if piece.all(other => free.has(other)) {
+          next.get_or_insert(free.filter(other => not piece.has(other)), 0) += count
+        }
+      }
+    }
+
+    ways = next
+  }
+
+  ways.values().sum()
+}
+
+fn Sample.free_squares(self, length: Int) -> List<Square> {
   var free = List<Square>()
   for column in 0..length {
     for row in 0..@width {
@@ -73,6 +119,10 @@ pub fn Sample.tilings(self, length: Int) -> Set<Tiling> {
     }
   }
 
+  free
+}
+
+fn Sample.placements(self, free: [Square]) -> List<List<Square>> {
   // The Set drops the repeats that a symmetric shape gives.
   var placements = Set<List<Square>>()
   for squares in @shapes().flat_map(shape => turned(shape, @turns)) {
@@ -82,7 +132,7 @@ pub fn Sample.tilings(self, length: Int) -> Set<Tiling> {
     }
   }
 
-  Set.of(covers(free, placements.keys()))
+  placements.keys()
 }
 
 fn turned(shape: Shape, turns: Turns) -> List<List<Square>> {

@@ -18,11 +18,23 @@ fn totals_of(word: Str, width: shapes.Side, length: shapes.Side) -> List<Text> {
   totals
 }
 
-test "each total is the number of tilings that the model lists" (sample: Sample) {
-  expected = List.filled_by(sample.length(), i => "{sample.tilings(i + 1).size}")
+fn expect_totals(sample: Sample, expected: [Text]) {
   expect totals_by<u64>(sample.puzzle(), Tuning {}) == expected
   expect totals_by<u64>(sample.puzzle(), Tuning { part_size: 2 }) == expected
   expect totals_by<WideEdge>(sample.puzzle(), Tuning { part_size: 2 }) == expected
+}
+
+test "each total is the number of tilings that the model lists" (any_size: Sample) {
+  sample = any_size.small()
+  expect_totals(sample, List.filled_by(sample.length, i => "{sample.tilings(i + 1).size}"))
+}
+
+test "each total of a larger board is what the model counts" {
+  set_time_limit(120s)
+  for seed in 0..300 {
+    sample = Sample.from_seed(seed)
+    expect_totals(sample, List.filled_by(sample.length, i => "{sample.total(i + 1)}"))
+  }
 }
 
 test "reusing columns changes no total of a longer board" (sample: Sample) {
@@ -30,6 +42,16 @@ test "reusing columns changes no total of a longer board" (sample: Sample) {
   puzzle = Puzzle { ..short, board: Board { ..short.board, length: 30 } }
   expected = totals_by<u64>(puzzle, Tuning { cache_bytes: 0 })
   expect totals_by<u64>(puzzle, Tuning { cache_bytes: each(300, 1 << 20) }) == expected
+}
+
+test "a kept column isn't used where a distant hole is in the way" {
+  board = Board { width: 3, length: 40, holes: Set.of([Cell { column: 30, row: each(0..3) }]) }
+  puzzle = Puzzle {
+    board,
+    tiles: tile.orientations(shapes.parse("x") + shapes.parse("1x4"), :free),
+  }
+
+  expect totals_by<u64>(puzzle, Tuning {}) == totals_by<u64>(puzzle, Tuning { cache_bytes: 0 })
 }
 
 test "it agrees with published counts" {
