@@ -1,8 +1,10 @@
 // The command line of `tilings`. Only this module reads arguments and prints.
+import big { Nat }
 import cli
 import io
 import system
 import ./board_options { BoardOptions }
+import ./lengths
 import ./shapes
 import ./sweep { Puzzle }
 import ./tile { Tile, Turns }
@@ -16,7 +18,7 @@ data Options {
 Options is cli.Cli { turns as "--turns", command as "COMMAND" }
 
 type Command =
-  | count(shape: Words, BoardOptions)  // print the total for each length
+  | count(shape: Words, BoardOptions)  // print each length's total, and the impossible lengths
   | total(shape: Words, BoardOptions)  // print just the total for the whole board
   | shapes(shape: Words)               // show each orientation of the shapes
 
@@ -41,9 +43,16 @@ fn read_puzzle(words: [Text], turns: Turns, options: BoardOptions) -> Puzzle {
 fn show_counts(puzzle: Puzzle) {
   margin = max("{puzzle.board.length}".size, "length".size)
   Console.print("{"length".pad_start(margin)}  tilings")
+
+  var totals: List<Nat> = [Nat.from_u64(1)]  // A board of length 0 has the empty tiling.
   sweep.each_total(puzzle, (length, total) => {
+    totals.push(total)
     Console.print("{"{length}".pad_start(margin)}  {total}")
   })
+
+  Console.print(
+    "\nImpossible lengths up to {puzzle.board.length}: {lengths.describe_impossible(totals)}"
+  )
 }
 
 fn show_shapes(tiles: [Tile]) {

@@ -25,6 +25,8 @@ test "count prints a total for each length" with scenarios {
            2  3
            3  0
            4  11
+
+      Impossible lengths up to 4: 1, 3
       """)
   })
 }
