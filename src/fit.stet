@@ -1,0 +1,117 @@
+// Finds the shortest linear recurrence of a list of numbers.
+//
+// Fractions would grow huge, so it runs the Berlekamp-Massey algorithm modulo one prime after
+// another, and joins the answers by the Chinese remainder theorem until they stop changing. That
+// makes the result very likely to be right, but not certain, so the caller has to check it.
+import big { Integer, Nat }
+import parallel
+
+// A product of two residues fits in an Int.
+const prime_limit = 1 << 31
+
+const primes_per_round = 4
+
+// Returns whole numbers c such that values[n] = c[0] values[n - 1] + c[1] values[n - 2] + ...
+// Any 2k values fit some recurrence of order k, so this returns none unless there's one to spare.
+pub fn coefficients(values: [Nat]) -> List<Integer>? {
+  var prime = prime_below(prime_limit)
+  first = berlekamp_massey(values, prime)
+  order = first.size
+  if 2 * order >= values.size { return none }
+
+  // Whole coefficients are far shorter than this, and fractions would never settle.
+  most_bits = (values.map(value => value.bit_length()).max() else 0) + order + 64
+  var lifted = List.filled(order, Integer.from_int(0)), modulus = Integer.from_int(1)
+  _ = lift(edit lifted, edit modulus, first, prime)
+  while modulus.magnitude.bit_length() <= most_bits {
+    var primes = List<Int>()
+    for _ in 0..primes_per_round {
+      prime = prime_below(prime)
+      primes.push(prime)
+    }
+
+    for i, residues in parallel.map(primes, p => berlekamp_massey(values[..2 * order], p)) {
+      // Once in about 2^31 times, a prime hides a part of the recurrence.
+      if residues.size != order { continue }
+      if not lift(edit lifted, edit modulus, residues, primes[i]) { return lifted }
+    }
+  }
+
+  none
+}
+
+// Makes each number agree with its residue too, while keeping it as near to 0 as it can be. Returns
+// whether any changed.
+fn lift(edit numbers: [Integer], edit modulus: Integer, residues: [Int], prime: Int) -> Bool {
+  scale = inverse(remainder(modulus.magnitude, prime), prime)
+  var has_changed = false
+  for i, edit number in numbers {
+    known = number.sign() * remainder(number.magnitude, prime)
+    steps = ((residues[i] - known).floor_mod(prime) * scale) % prime
+    number = number.add(modulus.mul_int(if steps > prime / 2 { steps - prime } else { steps }))
+    has_changed = has_changed or steps != 0
+  }
+
+  modulus = modulus.mul_int(prime)
+  has_changed
+}
+
+// Returns the coefficients of the shortest recurrence modulo the prime.
+fn berlekamp_massey(numbers: [Nat], prime: Int) -> List<Int> {
+  values = numbers.map(number => remainder(number, prime))
+
+  // Each list is a polynomial whose products with the latest values add up to 0. `previous` is the
+  // one from before the order last grew, which missed by `previous_miss` at `previous_at`.
+  var current: List<Int> = [1], previous: List<Int> = [1], previous_miss = 1, previous_at = -1
+  for at in 0..values.size {
+    var sum: i128 = 0
+    for lag, coefficient in current { sum += coefficient * values[at - lag] }
+    miss = Int(sum % prime)
+    if miss == 0 { continue }
+
+    shift = at - previous_at
+    scale = prime - miss * inverse(previous_miss, prime) % prime
+    var mended = current
+    mended.grow_to(shift + previous.size, 0)
+    for i, coefficient in previous {
+      mended[shift + i] = (mended[shift + i] + scale * coefficient) % prime
+    }
+
+    if mended.size > current.size { (previous, previous_miss, previous_at) = (current, miss, at) }
+    current = mended
+  }
+
+  current[1..].map(coefficient => (prime - coefficient) % prime)
+}
+
+fn remainder(number: Nat, prime: Int) -> Int {
+  var rest: u64 = 0
+  for limb in reverse number.limbs { rest = rest.div_wide(limb, u64(prime)).1 }
+  Int(rest)
+}
+
+// By Fermat's little theorem, this is n^(prime - 2).
+fn inverse(n: Int, prime: Int) -> Int {
+  var product = 1, square = n, exponent = prime - 2
+  while exponent > 0 {
+    if exponent % 2 == 1 { product = product * square % prime }
+    square = square * square % prime
+    exponent /= 2
+  }
+
+  product
+}
+
+fn prime_below(limit: Int) -> Int {
+  var candidate = limit - 1
+  while not is_prime(candidate) { candidate -= 1 }
+  candidate
+}
+
+fn is_prime(n: Int) -> Bool {
+  for divisor in 2..=n.isqrt() {
+    if n % divisor == 0 { return false }
+  }
+
+  true
+}
