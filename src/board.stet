@@ -27,3 +27,9 @@ pub fn Board.cell_after(self, cell: Cell, distance: Int) -> Cell {
 pub fn Board.distances(self, tile: Tile) -> List<Int> {
   tile.cells.map(cell => cell.column * @width + cell.row)
 }
+
+// Returns the number of columns after which the board is plain, or repeats itself.
+pub fn Board.irregular_length(self) -> Size {
+  if @period is not none { return 0 }
+  @holes.map(hole => hole.column + 1).max() else 0
+}

@@ -5,6 +5,7 @@ import io
 import system
 import ./board_options { BoardOptions }
 import ./lengths
+import ./recurrence
 import ./shapes
 import ./sweep { Puzzle }
 import ./tile { Tile, Turns }
@@ -18,7 +19,8 @@ data Options {
 Options is cli.Cli { turns as "--turns", command as "COMMAND" }
 
 type Command =
-  | count(shape: Words, BoardOptions)  // print each length's total, and the impossible lengths
+  // print each length's total, the impossible lengths and a recurrence
+  | count(shape: Words, BoardOptions)
   | total(shape: Words, BoardOptions)  // print just the total for the whole board
   | shapes(shape: Words)               // show each orientation of the shapes
 
@@ -53,6 +55,26 @@ fn show_counts(puzzle: Puzzle) {
   Console.print(
     "\nImpossible lengths up to {puzzle.board.length}: {lengths.describe_impossible(totals)}"
   )
+
+  show_recurrence(puzzle, totals)
+}
+
+fn show_recurrence(puzzle: Puzzle, totals: [Nat]) {
+  found = recurrence.propose(
+    totals,
+    puzzle.board.irregular_length(),
+    puzzle.longest_feature(),
+  ) else {
+    Console.print("\nNo recurrence was confirmed. A greater --length may reveal one.")
+    return
+  }
+
+  Console.print("""
+
+    Proposed recurrence, for n >= {found.holds_from}:
+      {found.formula()}
+    It was found from lengths up to {found.first_predicted - 1}, and then predicted lengths {found.first_predicted} to {totals.size - 1} exactly.
+    """)
 }
 
 fn show_shapes(tiles: [Tile]) {

@@ -27,7 +27,46 @@ test "count prints a total for each length" with scenarios {
            4  11
 
       Impossible lengths up to 4: 1, 3
+
+      No recurrence was confirmed. A greater --length may reveal one.
       """)
+  })
+}
+
+fn count_ends_with(arguments: Str, ending: Str) -> Bool {
+  run_command("count {arguments}").stdout.ends_with("{ending}\n")
+}
+
+test "count proposes a recurrence, and says what it predicted" with scenarios {
+  with_tool(() => {
+    expect count_ends_with(
+      "domino -w 3 -l 20",
+      """
+            20  413403
+
+        Impossible lengths up to 20: 1, 3, ..., 19
+
+        Proposed recurrence, for n >= 4:
+          a(n) = 4*a(n-2) - a(n-4)
+        It was found from lengths up to 11, and then predicted lengths 12 to 20 exactly.
+        """,
+    )
+    expect count_ends_with(
+      "domino -w 2 -l 50 --hole 1,40 --hole 2,40",
+      """
+        Proposed recurrence, for n >= 42:
+          a(n) = a(n-1) + a(n-2)
+        It was found from lengths up to 45, and then predicted lengths 46 to 50 exactly.
+        """,
+    )
+  })
+}
+
+test "a pattern isn't proposed while a long tile or a repeat could still break it" with scenarios {
+  with_tool(() => {
+    for arguments in ["x 1x30 -w 1 -l 25", "domino -w 2 -l 25 --hole 1,1 --hole 2,1 --repeat 30"] {
+      expect count_ends_with(arguments, "may reveal one.")
+    }
   })
 }
 

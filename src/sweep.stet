@@ -40,6 +40,13 @@ pub fn Puzzle.span(self) -> Int {
   (@usable_tiles().flat_map(tile => @board.distances(tile)).max() else 0) + 1
 }
 
+// Returns a length in which every tile has room, and the holes have time to repeat. A pattern in
+// fewer totals than this may just not have met them yet.
+pub fn Puzzle.longest_feature(self) -> Size {
+  lengths = @tiles.filter(tile => tile.width() <= @board.width).map(tile => tile.length())
+  max(lengths.max() else 1, @board.period else 1)
+}
+
 fn Puzzle.usable_tiles(self) -> List<Tile> {
   @tiles.filter(tile => tile.width() <= @board.width and tile.length() <= @board.length)
 }

@@ -1,0 +1,56 @@
+fn nats(values: [u64]) -> List<Nat> { values.map(value => Nat.from_u64(value)) }
+
+fn proposal(values: [u64], start: Size = 0, least_predicted: Size = 0) -> Text {
+  found = propose(nats(values), start, least_predicted) else return "none"
+  "{found.formula()} from {found.holds_from}, predicting from {found.first_predicted}"
+}
+
+const fibonacci: List<u64> = [1, 1, 2, 3, 5, 8, 13, 21, 34, 55, 89, 144]
+
+test "it needs five totals beyond those that it's found from" {
+  expect proposal(fibonacci[..10]) == "a(n) = a(n-1) + a(n-2) from 2, predicting from 5"
+  expect proposal(fibonacci[..each(0..10)]) == "none"
+}
+
+test "it can be asked to predict more" {
+  expect proposal(fibonacci, 0, 7) == "a(n) = a(n-1) + a(n-2) from 2, predicting from 5"
+  expect proposal(fibonacci, 0, each(8, 12, 13)) == "none"
+}
+
+test "a pattern that breaks in any held-back total isn't shown" {
+  var values = copy fibonacci
+  values[each(7..12)] += 1
+  expect proposal(values) == "none"
+}
+
+// A circle with 1 to 5 points on it is cut into 1, 2, 4, 8 and 16 regions, but then into 31.
+test "a pattern that only holds at first isn't shown" {
+  regions: List<u64> = [1, 2, 4, 8, 16, 31, 57, 99, 163, 256, 386, 562, 794, 1093, 1471, 1941]
+  expect proposal(regions[..each(8..16)]) == "none"
+  expect proposal(regions)
+    == "a(n) = 5*a(n-1) - 10*a(n-2) + 10*a(n-3) - 5*a(n-4) + a(n-5) from 5, predicting from 11"
+}
+
+test "zeros don't count as predictions" {
+  spread = fibonacci.flat_map(n => [0, n, 0])
+  expect proposal(spread[..27]) == "none"
+  expect proposal(spread[..30]) == "a(n) = a(n-3) + a(n-6) from 6, predicting from 16"
+  expect proposal(List.filled(40, u64(0))) == "none"
+  expect proposal([u64(1)] + List.filled(40, u64(0))) == "none"
+}
+
+test "it can start after an irregular beginning" {
+  values = [u64(9), 4, 7, 7, 2] + fibonacci[..10]
+  expect proposal(values) == "none"
+  expect proposal(values, 5) == "a(n) = a(n-1) + a(n-2) from 7, predicting from 10"
+  expect proposal(values, 99) == "none"
+}
+
+test "a formula can begin with a minus sign" {
+  terms = [
+    Term { lag: 1, coefficient: Integer.from_int(-1) },
+    Term { lag: 3, coefficient: Integer.from_int(-2) },
+  ]
+  expect Recurrence { terms, holds_from: 3, first_predicted: 9 }.formula()
+    == "a(n) = -a(n-1) - 2*a(n-3)"
+}
