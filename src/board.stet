@@ -14,8 +14,12 @@ pub fn Board.is_open(self, cell: Cell) -> Bool {
   not @holes.has(Cell { column, row: cell.row })
 }
 
-pub fn Board.fits(self, tile: Tile, anchor: Cell) -> Bool {
+fn Board.fits(self, tile: Tile, anchor: Cell) -> Bool {
   tile.cells.all(offset => @is_open(anchor.plus(offset)))
+}
+
+pub fn Board.fitting(self, tiles: [Tile], anchor: Cell) -> List<Tile> {
+  tiles.filter(tile => @fits(tile, anchor))
 }
 
 // Returns the cell that the sweep reaches this many steps later.

@@ -54,6 +54,28 @@ fn Layer.first_landing<E: Edge>(self, stream: Stream<E>, next: E) -> Int {
     + @edges[stream.from..stream.to].partition_point(edge => edge.lands_before(stream.tile, next))
 }
 
+// An edge of this layer, and the position in `Moves.tiles` of the tile that it takes, if it's open.
+pub data Source<E: Edge> { edge: E, slot: Slot, tile: Int? }
+
+// Returns every way to reach an edge of the next layer, always in the same order.
+pub fn Layer.sources<E: Edge>(self, moves: Moves<E>, next: E) -> List<Source<E>> {
+  var sources = List<Source<E>>()
+  for number, stream in @streams(moves) {
+    at = @first_landing(stream, next)
+    if at == stream.to { continue }
+    edge = @edges[at]
+    if not edge.overlaps(stream.tile) and edge.after(stream.tile) == next {
+      sources.push(Source {
+        edge,
+        slot: @slots[at],
+        tile: if edge.is_open() { number } else { none },
+      })
+    }
+  }
+
+  sources
+}
+
 const samples_per_part = 32
 
 // Returns sorted edges that divide the next layer about evenly, going by a sample of its links.

@@ -4,7 +4,7 @@
 // one way.
 import big { Nat }
 import ./board { Board }
-import ./column { Column }
+import ./column { Column, Route }
 import ./column_cache { ColumnCache }
 import ./counts { Counts }
 import ./edge { Edge, WideEdge }
@@ -47,8 +47,11 @@ pub fn Puzzle.longest_feature(self) -> Size {
   max(lengths.max() else 1, @board.period else 1)
 }
 
+// They're sorted so that a tiling's number doesn't depend on the order in which shapes were named.
 fn Puzzle.usable_tiles(self) -> List<Tile> {
-  @tiles.filter(tile => tile.width() <= @board.width and tile.length() <= @board.length)
+  @tiles
+    .filter(tile => tile.width() <= @board.width and tile.length() <= @board.length)
+    .sorted_by(tile => tile.cells)
 }
 
 // All the edges that can be reached by covering the columns before `column`, sorted, with the
@@ -56,16 +59,21 @@ fn Puzzle.usable_tiles(self) -> List<Tile> {
 pub data Frontier<E: Edge> { column: Int, edges: Frozen<List<E>>, counts: Counts }
 
 pub type Sweep<E: Edge> {
-  board: Board,
+  pub readonly board: Board,
   tiles: List<Tile>,
   span: Int,
-  flat: E,  // The edge from which no tile sticks out.
+  pub readonly flat: E,  // The edge from which no tile sticks out.
   tuning: Tuning,
+  is_retraceable: Bool,
   cache: ColumnCache<E>,
   work: Counts,
 }
 
-pub fn Sweep.new<E: Edge>(puzzle: Puzzle, tuning: Tuning = Tuning {}) -> Sweep<E> {
+pub fn Sweep.new<E: Edge>(
+  puzzle: Puzzle,
+  tuning: Tuning = Tuning {},
+  is_retraceable: Bool = false,
+) -> Sweep<E> {
   span = puzzle.span()
   Sweep {
     board: puzzle.board,
@@ -73,6 +81,7 @@ pub fn Sweep.new<E: Edge>(puzzle: Puzzle, tuning: Tuning = Tuning {}) -> Sweep<E
     span,
     flat: E.covering([], span),
     tuning,
+    is_retraceable,
     cache: ColumnCache.new<E>(tuning.cache_bytes),
     work: Counts([]),
   }
@@ -96,6 +105,35 @@ pub fn Sweep.total<E: Edge>(self, frontier: Frontier<E>) -> Nat {
 }
 
 pub fn Sweep.advance<E: Edge>(edit self, edit frontier: Frontier<E>) {
+  _ = @cross_column(edit frontier)
+}
+
+// Moves each route back from the column after the frontier's to the frontier. Returns the pieces
+// that each one places there.
+pub fn Sweep.retrace<E: Edge>(
+  edit self,
+  take frontier: Frontier<E>,
+  edit routes: [Route<E>],
+) -> List<List<List<Cell>>> {
+  anchors = List.filled_by(@board.width, row => Cell { column: frontier.column, row })
+  crossed = @cross_column(edit frontier)
+  var placed = List<List<List<Cell>>>()
+  for edit route in routes {
+    var pieces = List<List<Cell>>()
+    for row, choice in crossed.retrace(edit route, @work) {
+      if choice is some(index) and @board.is_open(anchors[row]) {
+        tile = @board.fitting(@tiles, anchors[row])[index]
+        pieces.push(tile.cells.map(offset => anchors[row].plus(offset)))
+      }
+    }
+
+    placed.push(pieces)
+  }
+
+  placed
+}
+
+fn Sweep.cross_column<E: Edge>(edit self, edit frontier: Frontier<E>) -> Frozen<Column<E>> {
   top = Cell { column: frontier.column, row: 0 }
 
   // These are all the cells that the column's moves depend on.
@@ -103,12 +141,13 @@ pub fn Sweep.advance<E: Edge>(edit self, edit frontier: Frontier<E>) {
   compiled = @cache.get(frontier.edges, terrain, () => {
     moves =
       List.filled_by(@board.width, row => moves_at<E>(@board, @tiles, @span, Cell { ..top, row }))
-    Column.compile(frontier.edges.value, moves, @tuning.part_size)
+    Column.compile(frontier.edges.value, moves, @tuning.part_size, @is_retraceable)
   })
 
   compiled.run(edit frontier.counts, edit @work)
   frontier.edges = compiled.exits
   frontier.column += 1
+  compiled
 }
 
 // No tile is ever placed over a hole or off the board, so an edge needn't record those. The sweep
@@ -118,9 +157,7 @@ fn moves_at<E: Edge>(board: Board, tiles: [Tile], span: Int, cell: Cell) -> Move
   if not board.is_open(cell) { return Moves { tiles: [E.covering([0], span)], nothing } }
 
   Moves {
-    tiles: tiles
-      .filter(tile => board.fits(tile, cell))
-      .map(tile => E.covering(board.distances(tile), span)),
+    tiles: board.fitting(tiles, cell).map(tile => E.covering(board.distances(tile), span)),
     nothing,
     lookahead: Lookahead(board, tiles, board.cell_after(cell, 1), span),
   }

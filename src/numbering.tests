@@ -1,0 +1,56 @@
+import ./board { Board }
+import ./model { Sample }
+import ./shapes
+
+fn every_number(total: Nat) -> List<Nat> {
+  List.filled_by(Int(total.to_u64() else panic("it's small")), n => Nat.from_u64(u64(n)))
+}
+
+fn as_model(found: Tiling) -> model.Tiling {
+  found.pieces.map(piece => piece.map(cell => (cell.column, cell.row)).sorted()).sorted()
+}
+
+fn expect_each_tiling_once(sample: Sample) {
+  drawn = tilings(sample.puzzle(), total => every_number(total)).map(found => as_model(found))
+  expect drawn.sorted() == sample.tilings(sample.length).keys().sorted()
+}
+
+test "the numbers below the total give each of the model's tilings once" (sample: Sample) {
+  set_time_limit(120s)
+  expect_each_tiling_once(sample.small())
+}
+
+test "they do so on boards of every shape" {
+  set_time_limit(120s)
+  for seed in 0..200 { expect_each_tiling_once(Sample.from_seed(seed).small()) }
+}
+
+// Returns the first, the last, and some neighboring numbers in between.
+fn some_numbers(total: Nat) -> List<Nat> {
+  last = total.checked_sub(Nat.from_u64(1)) else return []
+  near_middle = List.filled_by(5, i => total.shr(1).add(Nat.from_u64(u64(i))))
+  Set.of([Nat.zero(), last] + near_middle.filter(n => n.compare(total) < 0)).keys()
+}
+
+test "a long board's tilings differ, and don't depend on how the sweep is tuned" {
+  set_time_limit(120s)
+  for seed in 0..40 {
+    short = Sample.from_seed(seed).puzzle()
+    puzzle = Puzzle { ..short, board: Board { ..short.board, length: 40 } }
+    drawn = tilings(puzzle, total => some_numbers(total)).map(found => as_model(found))
+    expect Set.of(drawn).size == some_numbers(sweep.total(puzzle)).size
+
+    other = Sweep.new<WideEdge>(puzzle, Tuning { part_size: 50, cache_bytes: 0 }, true)
+    expect tilings_by(other, total => some_numbers(total)).map(found => as_model(found)) == drawn
+  }
+}
+
+test "an edge may take more than a word" {
+  puzzle = Puzzle {
+    board: Board { width: 9, length: 20 },
+    tiles: tile.orientations(shapes.parse("1x9"), :free),
+  }
+
+  drawn = tilings(puzzle, total => every_number(total))
+  expect Set.of(drawn.map(found => as_model(found))).size == 19
+}
