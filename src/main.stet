@@ -4,7 +4,10 @@ import cli
 import io
 import system
 import ./board_options { BoardOptions }
+import ./choice { Choice }
 import ./lengths
+import ./numbering
+import ./outline
 import ./recurrence
 import ./shapes
 import ./sweep { Puzzle }
@@ -22,12 +25,21 @@ type Command =
   // print each length's total, the impossible lengths and a recurrence
   | count(shape: Words, BoardOptions)
   | total(shape: Words, BoardOptions)  // print just the total for the whole board
-  | shapes(shape: Words)               // show each orientation of the shapes
+  // draw tilings by number, from 0, as in 0,41,last,random
+  | draw(numbers: Text, shape: Words, BoardOptions)
+  | shapes(shape: Words)  // show each orientation of the shapes
 
 type Words = List<Text> where it.size > 0
 
-// The command line asks for something that doesn't exist.
+// The command line doesn't describe a puzzle.
 type Refusal { message: Text }
+
+type NoSuchTiling { total: Nat }
+
+fn NoSuchTiling.message(self) -> Text {
+  last = @total.checked_sub(Nat.from_u64(1)) else return "the board has no tilings"
+  "there's no such tiling: they're numbered from 0 to {last}"
+}
 
 fn read_tiles(words: [Text], turns: Turns) -> List<Tile> {
   named = words.flat_map(word => {
@@ -77,6 +89,37 @@ fn show_recurrence(puzzle: Puzzle, totals: [Nat]) {
     """)
 }
 
+fn read_choices(list: Str) -> List<Choice> {
+  list.split(',').map(word => {
+    Choice.parse(word)
+      else fail Refusal { message: "\"{word}\" isn't a tiling's number, last or random" }
+  })
+}
+
+fn show_tilings(choices: [Choice], puzzle: Puzzle) {
+  var headings = List<Text>()
+  tilings = numbering.tilings(puzzle, total => {
+    numbers =
+      choices.map(wanted => wanted.resolve(total) else fail NoSuchTiling { total: copy total })
+    headings = numbers.map(number => "Tiling {number} of {total}")
+    numbers
+  })
+
+  for i, tiling in tilings {
+    if i > 0 { Console.print("") }
+    Console.print("{headings[i]}\n{outline.draw(tiling, band_columns(puzzle.board.length))}")
+  }
+}
+
+// A drawing is cut to fit a terminal, and left whole in a file or a pipe.
+fn band_columns(length: Size) -> Size {
+  if Terminal.is_terminal(:output) and Terminal.size(:output) is :ok(characters, _) {
+    if characters > outline.cell_characters { return (characters - 1) / outline.cell_characters }
+  }
+
+  length
+}
+
 fn show_shapes(tiles: [Tile]) {
   Console.print(tiles.size.with_noun("orientation", "orientations"))
   for each_tile in tiles { Console.print("\n{shapes.picture_of(each_tile)}") }
@@ -86,14 +129,23 @@ fn run(options: Options) {
   match options.command {
     :count(words, board) => show_counts(read_puzzle(words, options.turns, board))
     :total(words, board) => Console.print("{sweep.total(read_puzzle(words, options.turns, board))}")
+    :draw(numbers, words, board) =>
+      show_tilings(read_choices(numbers), read_puzzle(words, options.turns, board))
     :shapes(words) => show_shapes(read_tiles(words, options.turns))
   }
+}
+
+fn report(exit_code: u8, message: Str) -> u8 {
+  io.report(exit_code, "tilings: {system.unquoted_line(message)}")
 }
 
 fn main() -> u8 {
   options = cli.read<Options>("tilings") catch e { return cli.report(e) }
   run(options) catch e {
-    return io.report(2, "tilings: {system.unquoted_line(e.message)}")
+    return match e {
+      NoSuchTiling(missing) => report(1, missing.message())
+      Refusal(refusal) => report(2, refusal.message)
+    }
   }
 
   0

@@ -1,5 +1,5 @@
 // These tests run the real main on a simulated machine.
-import server/scenarios { CommandResult, run_command }
+import server/scenarios { CommandResult, run_command, start_command }
 
 fn with_tool(scene: fn()) { scenarios.run(main, autostart: false, scene) }
 
@@ -105,5 +105,49 @@ test "a board that makes no sense is refused" with scenarios {
     }
 
     expect run_command("total domino -w 0 -l 3").exit_code == 2
+  })
+}
+
+test "draw shows the tilings that are asked for" with scenarios {
+  with_tool(() => {
+    expect run_command("draw 0,last domino -w 2 -l 2") == prints("""
+      Tiling 0 of 2
+      ┌───┬───┐
+      │   │   │
+      │   │   │
+      │   │   │
+      └───┴───┘
+
+      Tiling 1 of 2
+      ┌───────┐
+      │       │
+      ├───────┤
+      │       │
+      └───────┘
+      """)
+    expect run_command("draw random L3 --board xx/x.") == run_command("draw 0 L3 --board xx/x.")
+    expect run_command("draw 77 L3 domino -w 4 -l 5") == run_command("draw 77 2x1 xx/.x -w 4 -l 5")
+  })
+}
+
+test "draw refuses a number that no tiling has" with scenarios {
+  with_tool(() => {
+    expect run_command("draw 0,11 domino -w 3 -l 4") == CommandResult {
+      exit_code: 1,
+      stderr: "tilings: there's no such tiling: they're numbered from 0 to 10\n",
+    }
+
+    expect run_command("draw 0 domino -w 3 -l 3")
+      == CommandResult { exit_code: 1, stderr: "tilings: the board has no tilings\n" }
+    expect run_command("draw 1,x domino -w 3 -l 4")
+      == refuses("\"x\" isn't a tiling's number, last or random")
+  })
+}
+
+test "a long drawing is cut into bands that fit the terminal" with scenarios {
+  with_tool(() => {
+    process = start_command("draw 0 domino -w 2 -l 50", has_terminal: true)
+    expect process.wait_for_exit(1m) == 0
+    expect process.terminal_output().lines().map(line => line.char_count()).max() == 77
   })
 }
