@@ -37,3 +37,15 @@ pub fn Board.irregular_length(self) -> Size {
   if @period is not none { return 0 }
   @holes.map(hole => hole.column + 1).max() else 0
 }
+
+// Swaps rows and columns.
+pub fn Board.transposed(self) -> Board {
+  var holes = Set<Cell>()
+  for hole in @holes {
+    for column in hole.column..@length by (@period else @length) {
+      holes.add(Cell { ..hole, column }.transposed())
+    }
+  }
+
+  Board { width: @length, length: @width, holes }
+}

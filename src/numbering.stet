@@ -3,25 +3,37 @@ import big { Nat }
 import ./column { Route }
 import ./edge { Edge, WideEdge }
 import ./sweep { Frontier, Puzzle, Sweep, Tuning }
-import ./tile { Cell }
-import ./tiling { Tiling }
+import ./tiling { Pieces, Tiling }
 
 // Gives the total to `choose`, and returns the tilings with the numbers that it picks, which have
 // to be below the total.
 pub fn tilings<F>(puzzle: Puzzle, choose: fn(Nat) -> List<Nat> fails F) -> List<Tiling> {
-  if puzzle.span() <= edge.word_bits {
-    tilings_by(Sweep.new<u64>(puzzle, is_retraceable: true), choose)
+  found = if puzzle.is_upright() {
+    find_pieces(puzzle.transposed(), choose)
+      .map(pieces => pieces.map(piece => piece.map(cell => cell.transposed())))
   } else {
-    tilings_by(Sweep.new<WideEdge>(puzzle, is_retraceable: true), choose)
+    find_pieces(puzzle, choose)
+  }
+
+  found.map(
+    pieces => Tiling.of(puzzle.board, pieces) else panic("a route covers the board exactly")
+  )
+}
+
+fn find_pieces<F>(puzzle: Puzzle, choose: fn(Nat) -> List<Nat> fails F) -> List<Pieces> {
+  if puzzle.span() <= edge.word_bits {
+    retrace_all(Sweep.new<u64>(puzzle, is_retraceable: true), choose)
+  } else {
+    retrace_all(Sweep.new<WideEdge>(puzzle, is_retraceable: true), choose)
   }
 }
 
 // Going back needs every column's counts, which may not fit in memory together. So the first pass
 // only keeps a checkpoint every sqrt(length) columns, and the rest are worked out again from those.
-fn tilings_by<E: Edge, F>(
+fn retrace_all<E: Edge, F>(
   take sweeper: Sweep<E>,
   choose: fn(Nat) -> List<Nat> fails F,
-) -> List<Tiling> {
+) -> List<Pieces> {
   length = sweeper.board.length
   interval = length.isqrt()
   var frontier = sweeper.start(), checkpoints = List<Frontier<E>>()
@@ -31,7 +43,7 @@ fn tilings_by<E: Edge, F>(
   }
 
   var routes = choose(sweeper.total(frontier)).map(number => Route { edge: sweeper.flat, number })
-  var pieces = List.filled(routes.size, List<List<Cell>>())
+  var pieces = List.filled(routes.size, Pieces())
   while checkpoints.pop() is some(checkpoint) {
     end = min(checkpoint.column + interval, length)
     var stretch = frontiers_before(edit sweeper, checkpoint, end)
@@ -40,9 +52,7 @@ fn tilings_by<E: Edge, F>(
     }
   }
 
-  pieces.map(
-    found => Tiling.of(sweeper.board, found) else panic("a route covers the board exactly")
-  )
+  pieces
 }
 
 // Returns this frontier, and each later one up to the column before `end`.

@@ -1,6 +1,7 @@
 import ./board { Board }
 import ./model { Sample }
 import ./shapes
+import ./tile
 
 fn every_number(total: Nat) -> List<Nat> {
   List.filled_by(Int(total.to_u64() else panic("it's small")), n => Nat.from_u64(u64(n)))
@@ -35,13 +36,13 @@ fn some_numbers(total: Nat) -> List<Nat> {
 test "a long board's tilings differ, and don't depend on how the sweep is tuned" {
   set_time_limit(120s)
   for seed in 0..40 {
-    short = Sample.from_seed(seed).puzzle()
-    puzzle = Puzzle { ..short, board: Board { ..short.board, length: 40 } }
-    drawn = tilings(puzzle, total => some_numbers(total)).map(found => as_model(found))
-    expect Set.of(drawn).size == some_numbers(sweep.total(puzzle)).size
+    puzzle = Sample.from_seed(seed).puzzle().with_length(40)
+    drawn = tilings(puzzle, total => some_numbers(total))
+    expect Set.of(drawn.map(found => as_model(found))).size
+      == some_numbers(sweep.total(puzzle)).size
 
     other = Sweep.new<WideEdge>(puzzle, Tuning { part_size: 50, cache_bytes: 0 }, true)
-    expect tilings_by(other, total => some_numbers(total)).map(found => as_model(found)) == drawn
+    expect retrace_all(other, total => some_numbers(total)) == drawn.map(found => found.pieces)
   }
 }
 

@@ -10,7 +10,9 @@ import ./counts { Counts }
 import ./edge { Edge, WideEdge }
 import ./layer { Moves }
 import ./lookahead { Lookahead }
+import ./shapes { Side }
 import ./tile { Cell, Tile }
+import ./tiling { Pieces }
 
 // The tiles are all different, as `tile.orientations` gives them.
 pub data Puzzle { board: Board, tiles: List<Tile> }
@@ -21,6 +23,14 @@ pub data Tuning { part_size: Size = 1 << 15, cache_bytes: Size = 1 << 30 }
 // Calls `report` with each length from 1 to the board's, and the number of ways to tile that many
 // of its first columns.
 pub fn each_total<F>(puzzle: Puzzle, report: fn(Int, Nat) fails F) {
+  if puzzle.is_upright() {
+    for length in 1..=puzzle.board.length { report(length, total(puzzle.with_length(length))) }
+  } else {
+    sweep_totals(puzzle, report)
+  }
+}
+
+fn sweep_totals<F>(puzzle: Puzzle, report: fn(Int, Nat) fails F) {
   if puzzle.span() <= edge.word_bits {
     Sweep.new<u64>(puzzle).report_totals(report)
   } else {
@@ -31,8 +41,23 @@ pub fn each_total<F>(puzzle: Puzzle, report: fn(Int, Nat) fails F) {
 // Returns the number of ways to tile the whole board.
 pub fn total(puzzle: Puzzle) -> Nat {
   var last = Nat.zero()
-  each_total(puzzle, (_, count) => { last = count })
+  sweep_totals(if puzzle.is_upright() { puzzle.transposed() } else { puzzle }, (_, count) => {
+    last = count
+  })
+
   last
+}
+
+// The number of edges grows exponentially with the width, so a board that has more rows than
+// columns is swept on its side.
+pub fn Puzzle.is_upright(self) -> Bool { @board.width > @board.length }
+
+pub fn Puzzle.with_length(self, length: Side) -> Puzzle {
+  Puzzle { ..self, board: Board { ..@board, length } }
+}
+
+pub fn Puzzle.transposed(self) -> Puzzle {
+  Puzzle { board: @board.transposed(), tiles: @tiles.map(tile => tile.transposed()) }
 }
 
 // Returns how many bits an edge needs.
@@ -114,12 +139,12 @@ pub fn Sweep.retrace<E: Edge>(
   edit self,
   take frontier: Frontier<E>,
   edit routes: [Route<E>],
-) -> List<List<List<Cell>>> {
+) -> List<Pieces> {
   anchors = List.filled_by(@board.width, row => Cell { column: frontier.column, row })
   crossed = @cross_column(edit frontier)
-  var placed = List<List<List<Cell>>>()
+  var placed = List<Pieces>()
   for edit route in routes {
-    var pieces = List<List<Cell>>()
+    var pieces = Pieces()
     for row, choice in crossed.retrace(edit route, @work) {
       if choice is some(index) and @board.is_open(anchors[row]) {
         tile = @board.fitting(@tiles, anchors[row])[index]

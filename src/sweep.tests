@@ -19,6 +19,10 @@ fn totals_of(word: Str, width: shapes.Side, length: shapes.Side) -> List<Text> {
 }
 
 fn expect_totals(sample: Sample, expected: [Text]) {
+  var reported = List<Text>()
+  each_total(sample.puzzle(), (_, count) => reported.push("{count}"))
+  expect reported == expected
+  expect "{total(sample.puzzle())}" == expected[expected.size - 1]
   expect totals_by<u64>(sample.puzzle(), Tuning {}) == expected
   expect totals_by<u64>(sample.puzzle(), Tuning { part_size: 2 }) == expected
   expect totals_by<WideEdge>(sample.puzzle(), Tuning { part_size: 2 }) == expected
@@ -38,8 +42,7 @@ test "each total of a larger board is what the model counts" {
 }
 
 test "reusing columns changes no total of a longer board" (sample: Sample) {
-  short = sample.puzzle()
-  puzzle = Puzzle { ..short, board: Board { ..short.board, length: 30 } }
+  puzzle = sample.puzzle().with_length(30)
   expected = totals_by<u64>(puzzle, Tuning { cache_bytes: 0 })
   expect totals_by<u64>(puzzle, Tuning { cache_bytes: each(300, 1 << 20) }) == expected
 }
@@ -60,6 +63,10 @@ test "it agrees with published counts" {
   expect totals_of("trominoes", 3, 6) == ["1", "3", "10", "23", "62", "170"]
   expect totals_of("tetrominoes", 4, 6) == ["1", "4", "23", "117", "454", "2003"]
   expect totals_of("pentominoes", 5, 5) == ["1", "5", "56", "501", "4006"]
+}
+
+test "a board that's far wider than it's long takes no longer" {
+  expect totals_of("domino", 90, 2) == ["1", "4660046610375530309"]
 }
 
 test "counts carry across many limbs" {

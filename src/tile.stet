@@ -9,6 +9,8 @@ pub fn Cell.plus(self, offset: Cell) -> Cell {
   Cell { column: @column + offset.column, row: @row + offset.row }
 }
 
+pub fn Cell.transposed(self) -> Cell { Cell { column: @row, row: @column } }
+
 pub fn Cell.neighbors(self) -> [Cell; 4] {
   [
     Cell { ..self, row: @row - 1 },
@@ -47,9 +49,7 @@ pub fn Tile.rotated(self) -> Tile {
 }
 
 // Flips the tile over its diagonal, so that its rows become columns.
-pub fn Tile.transposed(self) -> Tile {
-  Tile(@cells.map(cell => Cell { column: cell.row, row: cell.column }))
-}
+pub fn Tile.transposed(self) -> Tile { Tile(@cells.map(cell => cell.transposed())) }
 
 pub fn Tile.is_connected(self) -> Bool {
   var unreached = Set.of(@cells[1..]), pending: List<Cell> = [@cells[0]]

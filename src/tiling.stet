@@ -3,7 +3,9 @@ import ./board { Board }
 import ./tile { Cell }
 
 // Each piece is the cells that one tile covers.
-pub type Tiling { pub readonly board: Board, pub readonly pieces: List<List<Cell>> }
+pub type Pieces = List<List<Cell>>
+
+pub type Tiling { pub readonly board: Board, pub readonly pieces: Pieces }
   // Each cell of the board is covered exactly once. No hole is, and nothing off the board.
   claim is_exact_cover(@board, @pieces.flatten())
 
@@ -14,7 +16,7 @@ spec fn is_exact_cover(board: Board, cells: [Cell]) -> Bool {
 }
 
 // Returns none if the pieces overlap, stick out or leave a gap.
-pub fn Tiling.of(board: Board, take pieces: List<List<Cell>>) -> Tiling? {
+pub fn Tiling.of(board: Board, take pieces: Pieces) -> Tiling? {
   claim if result is some(tiling) {
     tiling.pieces == old pieces and identical(tiling.board, board)
   }
