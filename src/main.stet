@@ -8,9 +8,10 @@ import ./choice { Choice }
 import ./lengths
 import ./numbering
 import ./outline
+import ./puzzle { Puzzle }
 import ./recurrence
 import ./shapes
-import ./sweep { Puzzle }
+import ./sweep
 import ./tile { Tile, Turns }
 
 // Counts and draws the ways to tile a narrow board with polyominoes.

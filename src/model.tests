@@ -2,8 +2,8 @@
 // with the sweep, and turn the shapes by themselves.
 import random
 import ./board { Board }
+import ./puzzle { Puzzle }
 import ./shapes
-import ./sweep { Puzzle }
 import ./tile { Cell, Turns }
 
 // A column and a row.

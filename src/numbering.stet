@@ -2,7 +2,8 @@
 import big { Nat }
 import ./column { Route }
 import ./edge { Edge, WideEdge }
-import ./sweep { Frontier, Puzzle, Sweep, Tuning }
+import ./puzzle { Puzzle }
+import ./sweep { Frontier, Sweep }
 import ./tiling { Pieces, Tiling }
 
 // Gives the total to `choose`, and returns the tilings with the numbers that it picks, which have

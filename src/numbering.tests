@@ -1,6 +1,7 @@
 import ./board { Board }
 import ./model { Sample }
 import ./shapes
+import ./sweep { Tuning }
 import ./tile
 
 fn every_number(total: Nat) -> List<Nat> {

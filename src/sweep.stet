@@ -10,12 +10,9 @@ import ./counts { Counts }
 import ./edge { Edge, WideEdge }
 import ./layer { Moves }
 import ./lookahead { Lookahead }
-import ./shapes { Side }
+import ./puzzle { Puzzle }
 import ./tile { Cell, Tile }
 import ./tiling { Pieces }
-
-// The tiles are all different, as `tile.orientations` gives them.
-pub data Puzzle { board: Board, tiles: List<Tile> }
 
 // These change the speed and never the answer. Tests use small ones.
 pub data Tuning { part_size: Size = 1 << 15, cache_bytes: Size = 1 << 30 }
@@ -46,37 +43,6 @@ pub fn total(puzzle: Puzzle) -> Nat {
   })
 
   last
-}
-
-// The number of edges grows exponentially with the width, so a board that has more rows than
-// columns is swept on its side.
-pub fn Puzzle.is_upright(self) -> Bool { @board.width > @board.length }
-
-pub fn Puzzle.with_length(self, length: Side) -> Puzzle {
-  Puzzle { ..self, board: Board { ..@board, length } }
-}
-
-pub fn Puzzle.transposed(self) -> Puzzle {
-  Puzzle { board: @board.transposed(), tiles: @tiles.map(tile => tile.transposed()) }
-}
-
-// Returns how many bits an edge needs.
-pub fn Puzzle.span(self) -> Int {
-  (@usable_tiles().flat_map(tile => @board.distances(tile)).max() else 0) + 1
-}
-
-// Returns a length in which every tile has room, and the holes have time to repeat. A pattern in
-// fewer totals than this may just not have met them yet.
-pub fn Puzzle.longest_feature(self) -> Size {
-  lengths = @tiles.filter(tile => tile.width() <= @board.width).map(tile => tile.length())
-  max(lengths.max() else 1, @board.period else 1)
-}
-
-// They're sorted so that a tiling's number doesn't depend on the order in which shapes were named.
-fn Puzzle.usable_tiles(self) -> List<Tile> {
-  @tiles
-    .filter(tile => tile.width() <= @board.width and tile.length() <= @board.length)
-    .sorted_by(tile => tile.cells)
 }
 
 // All the edges that can be reached by covering the columns before `column`, sorted, with the
