@@ -147,8 +147,11 @@ fn moves_at<E: Edge>(board: Board, tiles: [Tile], span: Int, cell: Cell) -> Move
   nothing = E.covering([], span)
   if not board.is_open(cell) { return Moves { tiles: [E.covering([0], span)], nothing } }
 
+  masks = board.fitting(tiles, cell).map(tile => E.covering(board.distances(tile), span))
+  if masks.is_empty() { return Moves { tiles: [], nothing } }
+
   Moves {
-    tiles: board.fitting(tiles, cell).map(tile => E.covering(board.distances(tile), span)),
+    tiles: masks,
     nothing,
     lookahead: Lookahead(board, tiles, board.cell_after(cell, 1), span),
   }
