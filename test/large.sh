@@ -1,0 +1,32 @@
+#!/bin/sh
+# Runs the built program, $PROGRAM, on boards that take all cores and millions of edges.
+set -eu
+
+expect_total() {
+  expected=$1
+  shift
+  actual=$("$PROGRAM" total "$@")
+  [ "$actual" = "$expected" ] || { echo "$*: expected $expected, but got $actual"; exit 1; }
+}
+
+# This is from Kasteleyn's product formula.
+expect_total 7435775679122922965141930394167684120105535297322308613569173527105536 \
+  domino -w 24 -l 24
+
+# These are the ways to cut an n by n square into n-ominoes, A172477 in the OEIS.
+expect_total 451206 hexominoes -w 6 -l 6
+expect_total 158753814 heptominoes -w 7 -l 7
+
+# Dominoes on 2k rows have a recurrence of order 2^k.
+"$PROGRAM" count domino -w 14 -l 270 > out
+grep -q -- '- a(n-128)$' out
+
+# A drawing is checked before it's printed, so these fail if one doesn't cover its board.
+"$PROGRAM" draw 0,random,last pentominoes -w 8 -l 40 --hole 4,9 --hole 5,9 --hole 1,20 \
+  --hole 8,20 --hole 3,33 > out
+test "$(grep -c '^Tiling' out)" = 3
+
+# A number with 20,000 digits draws the same tiling when it's given back.
+"$PROGRAM" draw random domino -w 2 -l 100000 > first
+"$PROGRAM" draw "$(head -n 1 first | cut -d ' ' -f 2)" domino -w 2 -l 100000 > again
+cmp first again
