@@ -16,3 +16,19 @@ The spec leaves these open. Each has the answer that the program gives today.
 4. Symmetric rotations of a shape never inflate the count, and nor does naming a shape twice.
 5. A recurrence is shown only after it predicts further totals that weren't used to find it.
 6. A length is called impossible exactly when it has no tiling.
+
+## Other rules
+- A board with nothing to cover has one tiling. So a(0) is 1 in a recurrence.
+- A shape has to be in one piece, joined along its sides. Names aren't case-sensitive.
+- A family has every orientation of its shapes, whatever `--turns` says.
+- A width, a length, a repeat or a rectangle's side is from 1 to 1,000,000,000, so that an area fits
+  in 64 bits.
+- A hole that's off the board is refused, including one in a `--board` picture beyond `--length`.
+- In a `--board` picture, a row that's shorter than the longest ends in holes.
+- A tiling's number depends on the board and the set of orientations, and not on how or in what
+  order the shapes were named. `random` gives each tiling the same chance.
+- If any number that's given to `draw` has no tiling, nothing is drawn.
+- A drawing is cut into bands to fit a terminal, and is left whole in a file or a pipe.
+- The search for a recurrence starts at the last hole, unless the holes repeat.
+- The lengths that a recurrence predicts have to span the longest tile, and one repeat of the holes.
+  Predicted zeros don't count toward the five, so totals that end in nothing but zeros get none.
