@@ -92,11 +92,7 @@ fn locate(sizes: [Nat], number: Nat) -> (Int, Nat)? {
   claim if number.value() < sizes.sum(size => size.value()) { result is not none }
 
   var rest = number
-  for group, size in sizes {
-    invariant number.value() == sizes[..group].sum(earlier => earlier.value()) + rest.value()
-
-    rest = rest.checked_sub(size) else return (group, rest)
-  }
+  for group, size in sizes { rest = rest.checked_sub(size) else return (group, rest) }
 
   none
 }

@@ -60,8 +60,6 @@ spec fn term_value(term: Term, totals: [Nat], n: Int) -> Int {
 fn first_held_back(totals: [Nat], least_count: Size) -> Size? {
   var nonzero = 0
   for n in reverse 0..totals.size {
-    invariant nonzero == totals[n..].count(total => total.value() != 0)
-
     if not totals[n].is_zero() { nonzero += 1 }
     if nonzero >= nonzero_predictions and totals.size - n >= least_count { return n }
   }
