@@ -38,6 +38,20 @@ pub fn Board.irregular_length(self) -> Size {
   @holes.map(hole => hole.column + 1).max() else 0
 }
 
+// Returns the first column from `start` on whose holes aren't those of `period` columns before it.
+pub fn Board.first_change(self, start: Int, period: Int) -> Int? {
+  settled = max(start, @irregular_length() + period) + (@period else 0)
+  for column in start..min(settled, @length) {
+    for row in 0..@width {
+      if @is_open(Cell { column, row }) != @is_open(Cell { column: column - period, row }) {
+        return column
+      }
+    }
+  }
+
+  none
+}
+
 // Swaps rows and columns.
 pub fn Board.transposed(self) -> Board {
   var holes = Set<Cell>()

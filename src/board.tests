@@ -28,3 +28,13 @@ test "a tile doesn't fit over a hole or a side" {
   expect not board.fits(hook, Cell { column: 0, row: 2 })
   expect not board.fits(hook, Cell { column: 2, row: 1 })
 }
+
+test "a board changes where a hole comes or goes" {
+  board = Board { width: 2, length: 30, holes: Set.of([Cell { column: 5, row: 1 }]) }
+  expect board.first_change(2, 2) == 5 and board.first_change(6, 2) == 7
+  expect board.first_change(8, 2) is none
+
+  repeating = Board { ..board, period: 10 }
+  expect repeating.first_change(8, 2) == 15
+  expect repeating.first_change(20, each(10, 20)) is none
+}

@@ -35,6 +35,15 @@ pub fn Counts.new(values: [Nat]) -> Counts {
 
 pub fn Counts.get(self, slot: Int) -> Nat { Nat.from_limbs(@limbs.chunk(slot, @stride)) }
 
+pub fn Counts.size(self) -> Size { @limbs.size / @stride }
+
+// Returns `width` bits of a count, from the bit `from` up.
+pub fn Counts.bits(self, slot: Int, from: Size, width: Size) -> u64 {
+  limbs = @limbs.chunk(slot, @stride)
+  (low, high) = (limbs.get(from / 64) else 0, limbs.get(from / 64 + 1) else 0)
+  ((low >> (from % 64)) | (high <<% 1 <<% (63 - from % 64))) & ((u64(1) << width) - 1)
+}
+
 // Makes this a table of `size` counts that begins with `inputs`, and in which a count can be up to
 // `headroom` bits longer than they are. The other slots hold leftovers until they're written.
 pub fn Counts.load(edit self, inputs: Counts, size: Int, headroom: Int) {
@@ -52,7 +61,7 @@ pub fn Counts.load(edit self, inputs: Counts, size: Int, headroom: Int) {
   )
 }
 
-fn Counts.longest_bits(self) -> Int {
+pub fn Counts.longest_bits(self) -> Int {
   for limb in reverse 0..@stride {
     var bits: u64 = 0
     for at in limb..@limbs.size by @stride { bits |= @limbs[at] }

@@ -23,6 +23,21 @@ pub trait Edge: Ordered + Equal + Key + Copy + Owned {
   // Places a tile that doesn't overlap, and moves on by one cell.
   after(self, tile: Self) -> Self
 
+  // Returns how many cells in a row are covered, from the sweep's own cell on.
+  covered_run(self) -> Size
+
+  // Moves on by any number of cells.
+  skip(self, cells: Size) -> Self
+
+  // Returns true if the other edge covers every cell that this one does.
+  is_within(self, other: Self) -> Bool
+
+  // Returns how many cells it covers.
+  area(self) -> Size
+
+  // Its top bits are the best mixed.
+  digest(self) -> u64
+
   // The same as `self.after(tile) < next` if the tile doesn't overlap. But it goes from true to
   // false just once along sorted open edges, or along sorted covered ones, even if the tile
   // overlaps some of them, so it suits a binary search.
@@ -45,8 +60,19 @@ u64 is Edge {
   inline fn is_open(self) -> Bool { self < top_bit }
   inline fn overlaps(self, tile: u64) -> Bool { (self & tile) != 0 }
   inline fn after(self, tile: u64) -> u64 { word_after(self, tile) }
+  inline fn covered_run(self) -> Size { (~self).leading_zeros() }
+
+  inline fn skip(self, cells: Size) -> u64 {
+    if cells < word_bits { self <<% cells } else { 0 }
+  }
+
+  inline fn is_within(self, other: u64) -> Bool { (self & ~other) == 0 }
+  inline fn area(self) -> Size { @count_ones() }
+  inline fn digest(self) -> u64 { mix(self) }
   inline fn lands_before(self, tile: u64, next: u64) -> Bool { word_lands_before(self, tile, next) }
 }
+
+pub inline fn mix(word: u64) -> u64 { (word ^ (word >> 29)) *% 0x9e37_79b9_7f4a_7c15 }
 
 inline fn word_after(edge: u64, tile: u64) -> u64 {
   // Each cell ahead comes one closer, and is covered just if the edge or the tile covered it.
@@ -98,10 +124,45 @@ pub WideEdge is Edge {
 
   fn after(self, tile: WideEdge) -> WideEdge { @add_and_shift(tile).0 }
 
+  fn covered_run(self) -> Size {
+    for i, word in @words {
+      if ~word != 0 { return i * word_bits + (~word).leading_zeros() }
+    }
+
+    @words.size * word_bits
+  }
+
+  fn skip(self, cells: Size) -> WideEdge {
+    WideEdge { words: List.filled_by(@words.size, i => @word_from(cells + i * word_bits)) }
+  }
+
+  fn is_within(self, other: WideEdge) -> Bool {
+    for i, word in @words {
+      if (word & ~other.words[i]) != 0 { return false }
+    }
+
+    true
+  }
+
+  fn area(self) -> Size { @words.sum(word => word.count_ones()) }
+
+  fn digest(self) -> u64 {
+    var mixed: u64 = 0
+    for word in @words { mixed = mix(mixed ^ word) }
+    mixed
+  }
+
   fn lands_before(self, tile: WideEdge, next: WideEdge) -> Bool {
     (landing, has_overflowed) = @add_and_shift(tile)
     not has_overflowed and landing < next
   }
+}
+
+// Returns the bits for 64 cells from this distance on. The cells beyond the span aren't covered.
+inline fn WideEdge.word_from(self, distance: Size) -> u64 {
+  at = distance / word_bits
+  shift = distance % word_bits
+  ((@words.get(at) else 0) <<% shift) | ((@words.get(at + 1) else 0) >> 1 >> (63 - shift))
 }
 
 // Shifts both masks on by one cell and adds them. Also returns whether the sum overflowed.

@@ -25,6 +25,13 @@ fn check_edge<E: Edge>(
 
   expect edge.is_open() == not covered.has(0)
   expect edge.overlaps(tile) == covered.any(d => placed.has(d))
+  expect edge.is_within(tile) == covered.all(d => placed.has(d))
+  expect edge.area() == Set.of(covered).size
+  expect List.filled_by(span + 1, d => covered.has(d)).find(false) == edge.covered_run()
+  for leap in Distance.all.map(d => d.cells) {
+    expect edge.skip(leap) == E.covering(covered.filter(d => d >= leap).map(d => d - leap), span)
+  }
+
   if not edge.overlaps(tile) {
     ahead = (covered + placed).filter(d => d > 0).map(d => d - 1)
     expect edge.after(tile) == E.covering(ahead, span)

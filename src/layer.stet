@@ -3,14 +3,11 @@ import parallel
 import ./counts { Slot, Sums }
 import ./edge { Edge }
 import ./lookahead { Lookahead, lanes }
+import ./trellis { Moves }
 
 // The edges that can be reached at one cell, sorted and all different. The number of ways to reach
 // `edges[i]` is in the slot `slots[i]`.
 pub data Layer<E: Edge> { edges: List<E> = [], slots: List<Slot> = [] }
-
-// What can happen at one cell. An open edge takes any of the tiles that doesn't overlap it, and a
-// covered one takes `nothing`, which is the empty mask. The lookahead is for the next cell.
-pub data Moves<E: Edge> { tiles: List<E>, nothing: E, lookahead: Lookahead? = none }
 
 // The next layer, and the sums that work out its counts. An edge that's reached in just one way
 // needs no sum, and keeps its slot.
@@ -25,7 +22,10 @@ data Stream<E: Edge> { tile: E, from: Int, to: Int }
 // The sums get the slots from `first_slot` on. The work is divided by ranges of the next layer's
 // edges, into parts of about `part_size` links, so that each fits in a core's cache.
 pub fn Layer.step<E: Edge>(self, moves: Moves<E>, first_slot: Slot, part_size: Size) -> Step<E> {
-  streams = @streams(moves)
+  if @edges.is_empty() { return Step { layer: Layer {}, sums: Sums {} } }
+
+  nothing = @edges[0].skip(Size.max_items())
+  streams = @streams(moves, nothing)
   pivots = @pivots(streams, part_size)
   parts = parallel.filled_by(pivots.size + 1, part => {
     narrowed = streams.map(stream => Stream {
@@ -37,14 +37,14 @@ pub fn Layer.step<E: Edge>(self, moves: Moves<E>, first_slot: Slot, part_size: S
     group(@sorted_links(narrowed, moves.lookahead), first_slot)
   })
 
-  join(parts, first_slot, moves.nothing)
+  join(parts, first_slot, nothing)
 }
 
 // The last stream has the covered edges.
-fn Layer.streams<E: Edge>(self, moves: Moves<E>) -> List<Stream<E>> {
+fn Layer.streams<E: Edge>(self, moves: Moves<E>, nothing: E) -> List<Stream<E>> {
   open_count = @edges.partition_point(edge => edge.is_open())
   var streams = moves.tiles.map(tile => Stream { tile, from: 0, to: open_count })
-  streams.push(Stream { tile: moves.nothing, from: open_count, to: @edges.size })
+  streams.push(Stream { tile: nothing, from: open_count, to: @edges.size })
   streams
 }
 
@@ -52,28 +52,6 @@ fn Layer.streams<E: Edge>(self, moves: Moves<E>) -> List<Stream<E>> {
 fn Layer.first_landing<E: Edge>(self, stream: Stream<E>, next: E) -> Int {
   stream.from
     + @edges[stream.from..stream.to].partition_point(edge => edge.lands_before(stream.tile, next))
-}
-
-// An edge of this layer, and the position in `Moves.tiles` of the tile that it takes, if it's open.
-pub data Source<E: Edge> { edge: E, slot: Slot, tile: Int? }
-
-// Returns every way to reach an edge of the next layer, always in the same order.
-pub fn Layer.sources<E: Edge>(self, moves: Moves<E>, next: E) -> List<Source<E>> {
-  var sources = List<Source<E>>()
-  for number, stream in @streams(moves) {
-    at = @first_landing(stream, next)
-    if at == stream.to { continue }
-    edge = @edges[at]
-    if not edge.overlaps(stream.tile) and edge.after(stream.tile) == next {
-      sources.push(Source {
-        edge,
-        slot: @slots[at],
-        tile: if edge.is_open() { number } else { none },
-      })
-    }
-  }
-
-  sources
 }
 
 const samples_per_part = 32
@@ -120,10 +98,10 @@ fn drop_hopeless<E: Edge>(edit links: List<Link<E>>, lookahead: Lookahead) {
     size = min(lanes, links.size - start)
     var edges = [u64(0); lanes]
     for k in 0..size { edges[k] = links[start + k].edge.nearest() }
-    gaps = lookahead.unfillable_gaps(edges)
+    hopeful = lookahead.hopeful(edges)
     for k in 0..size {
       links.swap(kept, start + k)
-      kept += Int(gaps[k] == 0)
+      kept += Int((hopeful >> k) & 1)
     }
   }
 

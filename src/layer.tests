@@ -19,7 +19,7 @@ test "a step merges as a Map would, however it's divided" (
   }
 
   layer = Layer { edges, slots: List.filled_by(edges.size, i => Slot(i)) }
-  step = layer.step(Moves { tiles, nothing: u64(0) }, 100, part_size)
+  step = layer.step(Moves { tiles }, 100, part_size)
   expect step.layer.edges == expected.keys().sorted()
   for i, slot in step.layer.slots {
     sources = if slot < 100 { [slot].list() } else { step.sums.terms_of(slot - 100).sorted() }

@@ -3,17 +3,21 @@
 //
 // It looks at no more than the nearest 64 cells, as one word, and supposes that the cells beyond
 // are free. So it may keep a hopeless edge, but never drops a useful one.
+import masks
 import ./board { Board }
 import ./edge { top_bit, word_bits }
 import ./tile { Cell, Tile }
 
-type Distance = u8 where it < word_bits
+pub type Distance = u8 where it < word_bits
 
 // A tile, and the cells where it can be anchored without crossing the board's top or bottom.
-data Pattern { distances: List<Distance>, anchors: u64 }
+pub data Pattern { distances: List<Distance>, anchors: u64 }
 
-// `blocked` has the holes, and the cells past the board's end.
-pub type Lookahead { patterns: List<Pattern>, blocked: u64 }
+pub type Lookahead =
+  // Some tile has to fit each gap. `blocked` has the holes, and the cells past the board's end.
+  | gaps(patterns: List<Pattern>, blocked: u64)
+  // The edge has to grow into the goal, and these masks are all that can still be placed.
+  | toward(goal: u64, placements: List<u64>)
 
 // Returns the test for edges at the cell `from`. It only looks for holes in `span` cells.
 pub fn Lookahead.new(board: Board, tiles: [Tile], from: Cell, span: Int) -> Lookahead {
@@ -26,10 +30,7 @@ pub fn Lookahead.new(board: Board, tiles: [Tile], from: Cell, span: Int) -> Look
     ),
   })
 
-  Lookahead {
-    patterns,
-    blocked: mask_where(cells.first_items(span), cell => not board.is_open(cell)),
-  }
+  :gaps(patterns, mask_where(cells.first_items(span), cell => not board.is_open(cell)))
 }
 
 fn mask_where(cells: [Cell], is_wanted: fn(Cell) -> Bool) -> u64 {
@@ -42,18 +43,40 @@ fn mask_where(cells: [Cell], is_wanted: fn(Cell) -> Bool) -> u64 {
 }
 
 // Edges are tested side by side, one in each lane of a vector.
-pub const lanes = 32
+pub const lanes = 64
+
+// Returns a bit for each edge that may still lead to a tiling, with the first edge's lowest.
+pub simd fn Lookahead.hopeful(self, edges: [u64; lanes]) -> u64 {
+  gaps = match self {
+    :gaps(patterns, blocked) => unfillable_gaps(edges, patterns, blocked)
+    :toward(goal, placements) => out_of_reach(edges, goal, placements)
+  }
+
+  masks.bitmask_x64(k => gaps[k] == 0)
+}
+
+inline fn out_of_reach(edges: [u64; lanes], goal: u64, placements: [u64]) -> [u64; lanes] {
+  var missing = [goal; lanes]
+  for k in 0..lanes { missing[k] &= ~edges[k] }
+  for mask in placements {
+    for k in 0..lanes {
+      missing[k] = if (edges[k] & mask) == 0 { missing[k] & ~mask } else { missing[k] }
+    }
+  }
+
+  missing
+}
 
 // Returns the gaps in each edge that no tile can cover. Only the cells before an edge's last
 // covered one count as gaps, since a shorter board might end before the others.
-pub simd fn Lookahead.unfillable_gaps(self, edges: [u64; lanes]) -> [u64; lanes] {
+inline fn unfillable_gaps(edges: [u64; lanes], patterns: [Pattern], blocked: u64) -> [u64; lanes] {
   var taken = [u64(0); lanes], gaps = [u64(0); lanes]
   for k in 0..lanes {
-    taken[k] = edges[k] | @blocked
+    taken[k] = edges[k] | blocked
     gaps[k] = ~taken[k] & from_last_covered(edges[k])
   }
 
-  for pattern in @patterns {
+  for pattern in patterns {
     var anchors = [pattern.anchors; lanes]
     for distance in pattern.distances {
       for k in 0..lanes { anchors[k] &= ~(taken[k] <<% distance) }

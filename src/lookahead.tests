@@ -6,8 +6,8 @@ fn domino_gaps(board: Board, covered: Str) -> List<Cell> {
   cells = List.filled_by(word_bits, distance => board.cell_after(start, distance))
   picture = Picture.parse(covered) else panic("it's a picture")
   edge = mask_where(cells, cell => picture.squares.has(cell))
-  gaps =
-    Lookahead(board, shapes.parse("domino"), start, 64).unfillable_gaps([edge; lanes])[lanes - 1]
+  :gaps(patterns, blocked) = Lookahead(board, shapes.parse("domino"), start, 64) else return []
+  gaps = unfillable_gaps([edge; lanes], patterns, blocked)[lanes - 1]
   cells.filter(cell => (gaps & mask_where(cells, other => other == cell)) != 0)
 }
 
@@ -27,4 +27,11 @@ test "a cell that's walled in is a gap, whatever the walls are" {
 test "a cell beyond the edge isn't a gap, since the board might end before it" {
   holes = Set.of([Cell { column: 2, row: 0 }])
   expect domino_gaps(Board { width: 1, length: 5, holes }, "x").is_empty()
+}
+
+test "each cell of a goal has to be covered, or in reach of a placement that fits" {
+  ahead = Lookahead.toward(0b1111, [0b0011, 0b0110])
+  var edges = [u64(0); lanes]
+  edges[..4].copy_from([0b1000, 0b1010, 0b1100, 0b0111])
+  expect ahead.hopeful(edges) == 0b0101
 }

@@ -1,9 +1,9 @@
 // Finds a tiling by its number, by retracing the sweep from the board's end to its start.
 import big { Nat }
-import ./column { Route }
 import ./edge { Edge, WideEdge }
 import ./puzzle { Puzzle }
-import ./sweep { Frontier, Sweep }
+import ./route { Route }
+import ./sweep { Frontier, Sweep, Trail }
 import ./tiling { Pieces, Tiling }
 
 // Gives the total to `choose`, and returns the tilings with the numbers that it picks, which have
@@ -23,9 +23,9 @@ pub fn tilings<F>(puzzle: Puzzle, choose: fn(Nat) -> List<Nat> fails F) -> List<
 
 fn find_pieces<F>(puzzle: Puzzle, choose: fn(Nat) -> List<Nat> fails F) -> List<Pieces> {
   if puzzle.span() <= edge.word_bits {
-    retrace_all(Sweep.new<u64>(puzzle, is_retraceable: true), choose)
+    retrace_all(Sweep.new<u64>(puzzle), choose)
   } else {
-    retrace_all(Sweep.new<WideEdge>(puzzle, is_retraceable: true), choose)
+    retrace_all(Sweep.new<WideEdge>(puzzle), choose)
   }
 }
 
@@ -39,35 +39,17 @@ fn retrace_all<E: Edge, F>(
   interval = length.isqrt()
   var frontier = sweeper.start(), checkpoints = List<Frontier<E>>()
   while frontier.column < length {
-    if frontier.column % interval == 0 { checkpoints.push(frontier) }
-    sweeper.advance(edit frontier)
+    checkpoints.push(frontier)
+    sweeper.skip_to(edit frontier, min(frontier.column + interval, length))
   }
 
-  var routes = choose(sweeper.total(frontier)).map(number => Route { edge: sweeper.flat, number })
-  var pieces = List.filled(routes.size, Pieces())
+  var trails =
+    choose(frontier.total()).map(number => Trail { route: Route { edge: sweeper.flat, number } })
   while checkpoints.pop() is some(checkpoint) {
     end = min(checkpoint.column + interval, length)
-    var stretch = frontiers_before(edit sweeper, checkpoint, end)
-    while stretch.pop() is some(latest) {
-      for i, placed in sweeper.retrace(latest, edit routes) { pieces[i].extend(placed) }
-    }
+    var stretch = sweeper.frontiers(checkpoint, end - 1)
+    while stretch.pop() is some(latest) { sweeper.retrace(latest, edit trails) }
   }
 
-  pieces
-}
-
-// Returns this frontier, and each later one up to the column before `end`.
-fn frontiers_before<E: Edge>(
-  edit sweeper: Sweep<E>,
-  take frontier: Frontier<E>,
-  end: Int,
-) -> List<Frontier<E>> {
-  var frontiers = List<Frontier<E>>()
-  while frontier.column + 1 < end {
-    frontiers.push(frontier)
-    sweeper.advance(edit frontier)
-  }
-
-  frontiers.push(frontier)
-  frontiers
+  trails.map(trail => trail.pieces)
 }

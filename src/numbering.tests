@@ -42,7 +42,7 @@ test "a long board's tilings differ, and don't depend on how the sweep is tuned"
     expect Set.of(drawn.map(found => as_model(found))).size
       == some_numbers(sweep.total(puzzle)).size
 
-    other = Sweep.new<WideEdge>(puzzle, Tuning { part_size: 50, cache_bytes: 0 }, true)
+    other = Sweep.new<WideEdge>(puzzle, Tuning { part_size: 50, cache_bytes: 0 })
     expect retrace_all(other, total => some_numbers(total)) == drawn.map(found => found.pieces)
   }
 }

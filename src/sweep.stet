@@ -3,19 +3,21 @@
 // The first cell that's still open always gets the next tile, so each tiling is built in exactly
 // one way.
 import big { Nat }
+import ./bands { Bands, Detail }
 import ./board { Board }
-import ./column { Column, Route }
-import ./column_cache { ColumnCache }
+import ./column { Column }
 import ./counts { Counts }
+import ./cycle { Cycle }
 import ./edge { Edge, WideEdge }
-import ./layer { Moves }
 import ./lookahead { Lookahead }
 import ./puzzle { Puzzle }
+import ./route { Route }
 import ./tile { Cell, Tile }
 import ./tiling { Pieces }
+import ./trellis { Moves }
 
 // These change the speed and never the answer. Tests use small ones.
-pub data Tuning { part_size: Size = 1 << 15, cache_bytes: Size = 1 << 30 }
+pub data Tuning { part_size: Size = 1 << 15, cache_bytes: Size = 1 << 30, least_laps: Size = 4 }
 
 // Calls `report` with each length from 1 to the board's, and the number of ways to tile that many
 // of its first columns.
@@ -37,17 +39,51 @@ fn sweep_totals<F>(puzzle: Puzzle, report: fn(Int, Nat) fails F) {
 
 // Returns the number of ways to tile the whole board.
 pub fn total(puzzle: Puzzle) -> Nat {
-  var last = Nat.zero()
-  sweep_totals(if puzzle.is_upright() { puzzle.transposed() } else { puzzle }, (_, count) => {
-    last = count
-  })
-
-  last
+  lying = if puzzle.is_upright() { puzzle.transposed() } else { puzzle }
+  if lying.span() <= edge.word_bits {
+    Sweep.new<u64>(lying).last_total()
+  } else {
+    Sweep.new<WideEdge>(lying).last_total()
+  }
 }
 
-// All the edges that can be reached by covering the columns before `column`, sorted, with the
-// number of ways to reach each.
-pub data Frontier<E: Edge> { column: Int, edges: Frozen<List<E>>, counts: Counts }
+// All the edges that can be reached by covering the columns before `column`, with the number of
+// ways to reach each.
+pub data Frontier<E: Edge> { column: Int, form: Form<E> }
+
+pub type Form<E: Edge> = listed(Batch<E>) | cycling(Lap<E>, Bands)
+
+// Sorted edges, and their counts.
+pub data Batch<E: Edge> { edges: List<E>, counts: Counts }
+
+// A cycle, and the columns that it's good for.
+pub data Lap<E: Edge> { cycle: Frozen<Cycle<E>>, start: Int, end: Int }
+
+fn Lap.phase<E: Edge>(self, column: Int) -> Size { (column - @start) % @cycle.circuits.size }
+
+fn Lap.edges<E: Edge>(self, column: Int) -> [E] { @cycle.entries[@phase(column)] }
+
+// Returns the number of tilings that end exactly at the frontier. The flat edge sorts first.
+pub fn Frontier.total<E: Edge>(self) -> Nat {
+  if @edges().first() is some(first) and first.area() == 0 { @count(0) } else { Nat.zero() }
+}
+
+fn Frontier.edges<E: Edge>(self) -> [E] {
+  match @form {
+    :listed(batch) => batch.edges
+    :cycling(lap, _) => lap.edges(@column)
+  }
+}
+
+fn Frontier.count<E: Edge>(self, position: Int) -> Nat {
+  match @form {
+    :listed(batch) => batch.counts.get(position)
+    :cycling(_, counts) => counts.get(position)
+  }
+}
+
+// Frontiers with the same outline probably have the same edges, and the same moves ahead.
+data Outline { fingerprint: u64, terrain: List<Bool> }
 
 pub type Sweep<E: Edge> {
   pub readonly board: Board,
@@ -55,16 +91,14 @@ pub type Sweep<E: Edge> {
   span: Int,
   pub readonly flat: E,  // The edge from which no tile sticks out.
   tuning: Tuning,
-  is_retraceable: Bool,
-  cache: ColumnCache<E>,
+  moves_by_terrain: Map<List<Bool>, Frozen<List<Moves<E>>>>,
+  last_seen: Map<Outline, Int>,
+  cycles: Map<Outline, Frozen<Cycle<E>>?>,  // It has none where one couldn't be compiled.
+  spare_bytes: Int,
   work: Counts,
 }
 
-pub fn Sweep.new<E: Edge>(
-  puzzle: Puzzle,
-  tuning: Tuning = Tuning {},
-  is_retraceable: Bool = false,
-) -> Sweep<E> {
+pub fn Sweep.new<E: Edge>(puzzle: Puzzle, tuning: Tuning = Tuning {}) -> Sweep<E> {
   span = puzzle.span()
   Sweep {
     board: puzzle.board,
@@ -72,87 +106,196 @@ pub fn Sweep.new<E: Edge>(
     span,
     flat: E.covering([], span),
     tuning,
-    is_retraceable,
-    cache: ColumnCache.new<E>(tuning.cache_bytes),
+    moves_by_terrain: Map(),
+    last_seen: Map(),
+    cycles: Map(),
+    spare_bytes: tuning.cache_bytes,
     work: Counts([]),
   }
 }
 
 fn Sweep.report_totals<E: Edge, F>(take self, report: fn(Int, Nat) fails F) {
   var frontier = @start()
-  while frontier.column < @board.length {
-    @advance(edit frontier)
-    report(frontier.column, @total(frontier))
-  }
+  @advance(edit frontier, @board.length, :first_count, passed => {
+    for each_one in passed { report(each_one.column, each_one.total()) }
+  })
+}
+
+fn Sweep.last_total<E: Edge>(take self) -> Nat {
+  var frontier = @start()
+  @skip_to(edit frontier, @board.length)
+  frontier.total()
 }
 
 pub fn Sweep.start<E: Edge>(self) -> Frontier<E> {
-  Frontier { column: 0, edges: Frozen.of([@flat].list()), counts: Counts([Nat.from_u64(1)]) }
+  Frontier { column: 0, form: :listed(Batch { edges: [@flat], counts: Counts([Nat.from_u64(1)]) }) }
 }
 
-// Returns the number of tilings that end exactly at the frontier. The flat edge sorts first.
-pub fn Sweep.total<E: Edge>(self, frontier: Frontier<E>) -> Nat {
-  if frontier.edges.first() == @flat { frontier.counts.get(0) } else { Nat.zero() }
+pub fn Sweep.skip_to<E: Edge>(edit self, edit frontier: Frontier<E>, end: Int) {
+  @advance(edit frontier, end, :nothing, _ => {})
 }
 
-pub fn Sweep.advance<E: Edge>(edit self, edit frontier: Frontier<E>) {
-  _ = @cross_column(edit frontier)
-}
-
-// Moves each route back from the column after the frontier's to the frontier. Returns the pieces
-// that each one places there.
-pub fn Sweep.retrace<E: Edge>(
+// Returns this frontier, and each later one up to the column `last`.
+pub fn Sweep.frontiers<E: Edge>(
   edit self,
   take frontier: Frontier<E>,
-  edit routes: [Route<E>],
-) -> List<Pieces> {
-  anchors = List.filled_by(@board.width, row => Cell { column: frontier.column, row })
-  crossed = @cross_column(edit frontier)
-  var placed = List<Pieces>()
-  for edit route in routes {
-    var pieces = Pieces()
-    for row, choice in crossed.retrace(edit route, @work) {
-      if choice is some(index) and @board.is_open(anchors[row]) {
-        tile = @board.fitting(@tiles, anchors[row])[index]
-        pieces.push(tile.cells.map(offset => anchors[row].plus(offset)))
-      }
-    }
-
-    placed.push(pieces)
-  }
-
-  placed
+  last: Int,
+) -> List<Frontier<E>> {
+  var found: List<Frontier<E>> = [frontier]
+  @advance(edit frontier, last, :all_counts, passed => found.extend(passed))
+  found
 }
 
-fn Sweep.cross_column<E: Edge>(edit self, edit frontier: Frontier<E>) -> Frozen<Column<E>> {
-  top = Cell { column: frontier.column, row: 0 }
+// Moves the frontier on to the column `end`, and shows `visit` the frontiers that it passes, a few
+// at a time. They may have no more counts than `detail` asks for.
+fn Sweep.advance<E: Edge, F>(
+  edit self,
+  edit frontier: Frontier<E>,
+  end: Int,
+  detail: Detail,
+  visit: fn([Frontier<E>]) fails F,
+) {
+  while frontier.column < end {
+    @change_form(edit frontier)
+    match edit frontier.form {
+      :listed(batch) => {
+        @cross(edit batch, frontier.column)
+        frontier.column += 1
+        if detail is not :nothing { visit([copy frontier]) }
+      }
+      :cycling(lap, counts) => {
+        var column = frontier.column
+        frontier.column = min(end, lap.end)
+        counts.run(
+          lap.cycle.circuits,
+          lap.phase(column),
+          frontier.column - column,
+          detail,
+          (take reports) => {
+            var passed = List<Frontier<E>>()
+            for after in take reports {
+              column += 1
+              passed.push(Frontier { column, form: :cycling(lap, after) })
+            }
 
-  // These are all the cells that the column's moves depend on.
-  terrain = List.filled_by(@board.width + @span, i => @board.is_open(@board.cell_after(top, i)))
-  compiled = @cache.get(frontier.edges, terrain, () => {
-    moves =
-      List.filled_by(@board.width, row => moves_at<E>(@board, @tiles, @span, Cell { ..top, row }))
-    Column.compile(frontier.edges.value, moves, @tuning.part_size, @is_retraceable)
+            visit(passed)
+          },
+        )
+      }
+    }
+  }
+}
+
+fn Sweep.cross<E: Edge>(edit self, edit batch: Batch<E>, column: Int) {
+  compiled = Column.compile(batch.edges, @moves(column).value, @tuning.part_size)
+  compiled.run(edit batch.counts, edit @work)
+  batch.edges = compiled.exits.value
+}
+
+// Leaves a cycle at its end, or enters one if that would pay.
+fn Sweep.change_form<E: Edge>(edit self, edit frontier: Frontier<E>) {
+  match frontier.form {
+    :cycling(lap, counts) => if frontier.column == lap.end {
+      frontier.form = :listed(Batch { edges: lap.edges(lap.end).list(), counts: counts.counts() })
+    }
+    :listed(batch) => if @find_lap(batch, frontier.column) is some(lap)
+        and lap.cycle.entries[0] == batch.edges {
+      frontier.form = :cycling(lap, Bands(batch.counts, lap.cycle.limb_bits()))
+    }
+  }
+}
+
+// Returns a cycle that probably starts with these edges.
+fn Sweep.find_lap<E: Edge>(edit self, batch: Batch<E>, column: Int) -> Lap<E>? {
+  var fingerprint = u64(batch.edges.size)
+  for each_edge in batch.edges { fingerprint = fingerprint +% edge.mix(each_edge.digest()) }
+  outline = Outline { fingerprint, terrain: @terrain(column) }
+  period = column - (@last_seen.get(outline) else column)
+  @last_seen[outline] = column
+
+  if not @cycles.has(outline) {
+    // Compiling a column takes as long as crossing several.
+    likely_bytes = 8 * batch.edges.size * @board.width
+    if period < 1 or likely_bytes >= @spare_bytes / period { return none }
+    if @lap_end(column, period) - column < @tuning.least_laps * (period + 2) { return none }
+    @cycles[outline] = @compile_cycle(batch, column, period)
+  }
+
+  found = try (try @cycles.get(outline))
+  for phase, terrain in found.terrains {
+    if @terrain(column + phase) != terrain { return none }
+  }
+
+  Lap { cycle: found, start: column, end: @lap_end(column, found.circuits.size) }
+}
+
+// Returns the first column whose terrain may not be that of a period earlier. The board's end is no
+// obstacle, since a tile that sticks out past it is in no total.
+fn Sweep.lap_end<E: Edge>(self, start: Int, period: Int) -> Int {
+  change = @board.first_change(start + period, period) else return @board.length
+  max(change - @span.ceil_div(@board.width), start + period)
+}
+
+fn Sweep.compile_cycle<E: Edge>(
+  edit self,
+  take batch: Batch<E>,
+  start: Int,
+  period: Int,
+) -> Frozen<Cycle<E>>? {
+  var columns = List<cycle.Column<E>>()
+  for column in start..start + period {
+    if column > start { @cross(edit batch, column - 1) }
+    columns.push(cycle.Column {
+      entries: batch.edges,
+      terrain: @terrain(column),
+      moves: @moves(column),
+    })
+  }
+
+  compiled = try Cycle.compile(columns)
+  @spare_bytes -= compiled.bytes()
+  Frozen.of(compiled)
+}
+
+// A route, and the pieces that it has placed so far.
+pub data Trail<E: Edge> { route: Route<E>, pieces: Pieces = [] }
+
+// Moves each trail back from the column after the frontier's to the frontier.
+pub fn Sweep.retrace<E: Edge>(edit self, frontier: Frontier<E>, edit trails: [Trail<E>]) {
+  moves = @moves(frontier.column)
+  trails.parallel_each((_, edit trail) => {
+    for placed in trail.route.retrace(frontier.edges(), i => frontier.count(i), moves.value) {
+      anchor = Cell { column: frontier.column, row: placed.row }
+      if not @board.is_open(anchor) { continue }
+      tile = @board.fitting(@tiles, anchor)[placed.tile]
+      trail.pieces.push(tile.cells.map(offset => anchor.plus(offset)))
+    }
   })
+}
 
-  compiled.run(edit frontier.counts, edit @work)
-  frontier.edges = compiled.exits
-  frontier.column += 1
-  compiled
+// Returns which cells are open, of all those that a column's moves depend on.
+fn Sweep.terrain<E: Edge>(self, column: Int) -> List<Bool> {
+  top = Cell { column, row: 0 }
+  List.filled_by(@board.width + @span, i => @board.is_open(@board.cell_after(top, i)))
+}
+
+// Returns the moves for each row of a column.
+fn Sweep.moves<E: Edge>(edit self, column: Int) -> Frozen<List<Moves<E>>> {
+  @moves_by_terrain.get_or_insert_by(@terrain(column), () => {
+    Frozen.of(List.filled_by(@board.width, row => moves_at<E>(@board, @tiles, @span, Cell {
+      column,
+      row,
+    })))
+  })
 }
 
 // No tile is ever placed over a hole or off the board, so an edge needn't record those. The sweep
 // steps over a hole by covering it with a single square.
 fn moves_at<E: Edge>(board: Board, tiles: [Tile], span: Int, cell: Cell) -> Moves<E> {
-  nothing = E.covering([], span)
-  if not board.is_open(cell) { return Moves { tiles: [E.covering([0], span)], nothing } }
+  if not board.is_open(cell) { return Moves { tiles: [E.covering([0], span)] } }
 
   masks = board.fitting(tiles, cell).map(tile => E.covering(board.distances(tile), span))
-  if masks.is_empty() { return Moves { tiles: [], nothing } }
+  if masks.is_empty() { return Moves { tiles: [] } }
 
-  Moves {
-    tiles: masks,
-    nothing,
-    lookahead: Lookahead(board, tiles, board.cell_after(cell, 1), span),
-  }
+  Moves { tiles: masks, lookahead: Lookahead(board, tiles, board.cell_after(cell, 1), span) }
 }

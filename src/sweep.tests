@@ -44,7 +44,8 @@ test "each total of a larger board is what the model counts" {
 test "reusing columns changes no total of a longer board" (sample: Sample) {
   puzzle = sample.puzzle().with_length(30)
   expected = totals_by<u64>(puzzle, Tuning { cache_bytes: 0 })
-  expect totals_by<u64>(puzzle, Tuning { cache_bytes: each(300, 1 << 20) }) == expected
+  expect totals_by<u64>(puzzle, Tuning { cache_bytes: each(300, 1 << 20), least_laps: each(0, 4) })
+    == expected
 }
 
 test "a kept column isn't used where a distant hole is in the way" {

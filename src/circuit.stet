@@ -1,0 +1,229 @@
+// A column's trellis, compiled to the fewest additions that carry the counts across it.
+//
+// It works in place, on a table with a row of limbs for each count. The limbs have spare bits, so a
+// whole row is added at once, and carries wait until the column's end.
+import ./trellis { Link, Node }
+
+pub const row_limbs = 8
+
+// A part of one count, with the lowest limb first.
+pub type Row = [u64; row_limbs]
+
+// How many bits of a limb aren't spare. What's carried out of the others has to fit in a u32.
+pub type LimbBits = Int where 32 <= it < 64
+
+// A position in the table.
+type Slot = u32
+
+// Some sums that have the same number of terms.
+data Run { terms: Size, sums: Size }
+
+data Transfer { from: Slot, to: Slot }
+
+// The entries' counts start in the first slots, and the exits' counts end up there.
+pub type Circuit {
+  runs: List<Run>,
+  operands: List<Slot>,  // For each sum, its slot and then those of its terms.
+  transfers: List<Transfer>,
+  pub readonly slot_count: Size,
+  pub readonly limb_bits: LimbBits,  // The most for which no sum can overflow.
+}
+
+pub fn Circuit.exit_count(self) -> Size { @transfers.size }
+
+// This is also a measure of the time that it takes.
+pub fn Circuit.bytes(self) -> Size { 4 * @operands.size + 8 * @transfers.size }
+
+// Sums are done in the order of their nodes' ranks, which have to rise along each link. Returns
+// none if a count can grow by more bits than a limb can spare.
+pub fn Circuit.compile(entry_count: Size, links: [Link], exits: [Node], ranks: [u32]) -> Circuit? {
+  needed = trellis.links_toward(exits, links, ranks.size)
+  limb_bits = try LimbBits.of(63 - most_paths(entry_count, needed, ranks.size).bit_width())
+  graph = Graph(entry_count, needed, ranks.size)
+
+  var uses = List.filled(ranks.size, u32(0))
+  for term in graph.terms { uses[term] += 1 }
+  for exit in exits { uses[graph.origins[exit]] += 1 }
+
+  // A sum takes the slot that was freed last, which is often that of its own term.
+  var slots = List.filled_by(ranks.size, node => Slot(node)), slot_count = entry_count
+  var free = List<Slot>(), runs = List<Run>(), operands = List<Slot>()
+  sums = graph.sums_in_order(ranks)
+  operands.reserve_exact(sums.size + graph.terms.size)
+  for sum in sums {
+    terms = graph.terms_of(sum)
+    for term in terms {
+      uses[term] -= 1
+      if uses[term] == 0 { free.push(slots[term]) }
+    }
+
+    slots[sum] = free.pop() else Slot(slot_count)
+    slot_count = max(slot_count, Int(slots[sum]) + 1)
+    count_sum(edit runs, terms.size)
+    operands.push(slots[sum])
+    for term in terms { operands.push(slots[term]) }
+  }
+
+  var circuit = Circuit {
+    runs,
+    operands,
+    transfers: [],
+    slot_count: max(slot_count, exits.size),
+    limb_bits,
+  }
+
+  circuit.plan_transfers(exits.map(exit => slots[graph.origins[exit]]))
+  circuit
+}
+
+// Returns the most paths that lead to any node, or the largest u64 if there are more.
+fn most_paths(entry_count: Size, links: [Link], node_count: Size) -> u64 {
+  var paths = List.filled_by(node_count, node => u64(Int(node < entry_count)))
+  for link in links {
+    paths[link.target] = paths[link.target].saturating_add(paths[link.source])
+  }
+
+  paths.max() else 0
+}
+
+// A node with one link has the same count as its source. So each node's count is that of its
+// origin, which is an entry or a sum. The terms are origins too.
+type Graph { origins: List<Node>, starts: List<u32>, terms: List<Node> }
+
+fn Graph.new(entry_count: Size, links: [Link], node_count: Size) -> Graph {
+  var sources = List.filled(node_count, u32(0))
+  for link in links { sources[link.target] += 1 }
+
+  // Each node's start begins at its end, and moves down as its terms are filled in.
+  var starts = List.filled(node_count + 1, u32(0)), term_count: u32 = 0
+  for node in entry_count..node_count {
+    term_count += if sources[node] > 1 { sources[node] } else { 0 }
+    starts[node] = term_count
+  }
+
+  starts[node_count] = term_count
+  var origins = List.filled_by(node_count, node => Node(node))
+  var terms = List.filled(term_count, Node(0))
+  for link in links {
+    if sources[link.target] == 1 {
+      origins[link.target] = origins[link.source]
+    } else {
+      starts[link.target] -= 1
+      terms[starts[link.target]] = origins[link.source]
+    }
+  }
+
+  Graph { origins, starts, terms }
+}
+
+inline fn Graph.terms_of(self, node: Int) -> [Node] { @terms[@starts[node]..@starts[node + 1]] }
+
+// Within a rank, sums of the same size go together, so that the loops over them are predictable.
+fn Graph.sums_in_order(self, ranks: [u32]) -> List<Node> {
+  var sums = List<Node>(), most_terms = 0
+  for node in 0..ranks.size {
+    terms = @terms_of(node).size
+    most_terms = max(most_terms, terms)
+    if terms > 0 { sums.push(Node(node)) }
+  }
+
+  sums.sort_by_int(sum => Int(ranks[sum]) * (most_terms + 1) + @terms_of(sum).size)
+  sums
+}
+
+fn count_sum(edit runs: List<Run>, terms: Size) {
+  if edit runs.last() is some(run) and run.terms == terms {
+    run.sums += 1
+  } else {
+    runs.push(Run { terms, sums: 1 })
+  }
+}
+
+// Brings the count in `sources[i]` to slot i, in an order that overwrites none before it's read.
+fn Circuit.plan_transfers(edit self, take sources: List<Slot>) {
+  var readers = List.filled(@slot_count, u32(0)), is_done = List.filled(sources.size, false)
+  for to, from in sources {
+    if from != to { readers[from] += 1 }
+  }
+
+  @transfers.reserve_exact(sources.size)
+  for may_break_rings in [false, true] {
+    for start in 0..sources.size {
+      if may_break_rings and not is_done[start] {
+        @break_ring(edit sources, start)
+        readers[start] = 0
+        readers.push(1)
+      }
+
+      var to = start
+      while to < sources.size and not is_done[to] and readers[to] == 0 {
+        from = sources[to]
+        @transfers.push(Transfer { from, to: Slot(to) })
+        is_done[to] = true
+        if from != to { readers[from] -= 1 }
+        to = from
+      }
+    }
+  }
+}
+
+// In a ring, each transfer waits for the next. A sum of one term saves one count in a new slot.
+fn Circuit.break_ring(edit self, edit sources: [Slot], start: Int) {
+  var reader = start
+  while sources[reader] != start { reader = sources[reader] }
+  sources[reader] = Slot(@slot_count)
+  count_sum(edit @runs, 1)
+  @operands.extend([Slot(@slot_count), Slot(start)])
+  @slot_count += 1
+}
+
+// Carries a table across the column. `carries` has what the same column carried out of the table of
+// the next lower limbs, and is replaced with what it carries out of this one.
+//
+// Each limb starts and ends below 2^(limb_bits + 1), and fewer than 2^(63 - limb_bits) paths lead
+// to any sum. So no addition here wraps.
+pub simd fn Circuit.run(self, edit table: [Row], edit carries: [u32], limb_bits: LimbBits) {
+  require limb_bits <= @limb_bits, carries.size == @exit_count()
+
+  var at = 0
+  for run in @runs {
+    operands = @operands[at..at + run.sums * (run.terms + 1)]
+    at += operands.size
+    match run.terms {
+      2 => add_rows(edit table, operands, 2)
+      3 => add_rows(edit table, operands, 3)
+      4 => add_rows(edit table, operands, 4)
+      5 => add_rows(edit table, operands, 5)
+      else => add_rows(edit table, operands, run.terms)
+    }
+  }
+
+  mask = (u64(1) << limb_bits) - 1
+  for i, transfer in @transfers {
+    row = table[transfer.from]
+    carry = u64(carries[i])
+    var high = [u64(0); row_limbs], carried = [u64(0); row_limbs]
+    for k in 0..row_limbs { high[k] = row[k] >> limb_bits }
+    for k in 0..row_limbs {
+      carried[k] =
+        (row[k] & mask) +% (if k == 0 { carry } else { high[(k + row_limbs - 1) % row_limbs] })
+    }
+
+    table[transfer.to] = carried
+    carries[i] = u32(high[row_limbs - 1])
+  }
+}
+
+inline fn add_rows(edit table: [Row], operands: [Slot], terms: Size) {
+  var rest = operands
+  while rest.size > terms {
+    var sum = [u64(0); row_limbs]
+    for i in 1..=terms {
+      term = table[rest[i]]
+      for k in 0..row_limbs { sum[k] = sum[k] +% term[k] }
+    }
+
+    table[rest[0]] = sum
+    rest = rest[terms + 1..]
+  }
+}

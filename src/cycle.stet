@@ -1,0 +1,78 @@
+// Along a long board the same edges soon come round again. The columns in between are compiled
+// once, and from then on the sweep only has to add.
+import parallel
+import ./circuit { Circuit, LimbBits }
+import ./edge { Edge }
+import ./trellis { Moves, Trellis }
+
+// Each circuit leads from its own sorted entries to the next one's, and the last to the first's.
+pub type Cycle<E: Edge> {
+  pub readonly entries: List<List<E>>,
+  pub readonly terrains: List<List<Bool>>,
+  pub readonly circuits: List<Circuit>,
+}
+
+// A column's sorted entries and its moves. The terrain says which cells are open, and settles
+// those.
+pub data Column<E: Edge> { entries: List<E>, terrain: List<Bool>, moves: Frozen<List<Moves<E>>> }
+
+// Returns none unless the columns really do come round, and each can be compiled.
+pub fn Cycle.compile<E: Edge>(columns: [Column<E>]) -> Cycle<E>? {
+  compiled = parallel.filled_by(
+    columns.size,
+    i => compile_column(columns[i], columns[(i + 1) % columns.size].entries),
+  )
+  var circuits = List<Circuit>()
+  for found in take compiled { circuits.push(try found) }
+  Cycle {
+    entries: columns.map(column => column.entries),
+    terrains: columns.map(column => column.terrain),
+    circuits,
+  }
+}
+
+fn compile_column<E: Edge>(column: Column<E>, next_entries: [E]) -> Circuit? {
+  paths = Trellis.of(column.entries, column.moves.value)
+  var exits = paths.exits.map(node => (paths.edges[node], node))
+  exits.sort()
+  if exits.map(((edge, _)) => edge) != next_entries { return none }
+  Circuit.compile(
+    column.entries.size,
+    paths.links,
+    exits.map(((_, node)) => node),
+    ranks(paths, column.moves.value),
+  )
+}
+
+const stage_count = 2
+const group_bits = 8
+
+// Orders the nodes so that a circuit works on a few counts at a time. The column is cut into
+// stages. Within one, edges that differ in the cells that it can't touch never meet, so each group
+// of edges goes through the whole stage before the next group starts.
+fn ranks<E: Edge>(paths: Trellis<E>, moves: [Moves<E>]) -> List<u32> {
+  var found = List.filled(paths.edges.size, u32(0))
+  bits = min(u64(paths.starts[0] / 256).bit_width(), group_bits)
+  for stage in 0..stage_count {
+    (from, to) = (moves.size * stage / stage_count, moves.size * (stage + 1) / stage_count)
+    touched = trellis.reach(moves[from..to])
+    for level in from + 1..=to {
+      for node in paths.starts[level]..(paths.starts.get(level + 1) else paths.edges.size) {
+        group =
+          Int(edge.mix(paths.edges[node].skip(to - level).nearest() & ~touched) >> 1 >> (63 - bits))
+        found[node] = u32((from << bits) + group * (to - from) + level - from)
+      }
+    }
+  }
+
+  found
+}
+
+pub fn Cycle.limb_bits<E: Edge>(self) -> LimbBits {
+  @circuits.map(column => column.limb_bits).min() else panic("a cycle has a column")
+}
+
+// Returns roughly how much memory it takes.
+pub fn Cycle.bytes<E: Edge>(self) -> Int {
+  @circuits.sum(column => Int(column.bytes()) + 8 * column.exit_count())
+}
