@@ -46,11 +46,6 @@ pub fn Bands.get(self, slot: Int) -> Nat {
   Nat.from_limbs(limbs)
 }
 
-// Returns 0 if there are no counts.
-pub fn Bands.first(self) -> Nat {
-  if @size == 0 { Nat.zero() } else { @get(0) }
-}
-
 pub fn Bands.counts(self) -> Counts { Counts(List.filled_by(@size, slot => @get(slot))) }
 
 // Which counts to report after each column.

@@ -1,32 +1,10 @@
 // A table of big integers, stored flat so that adding them allocates nothing.
 import big { Nat }
-
-// The position of a count in a table.
-pub type Slot = u32
-
-// A batch of additions. Sum i adds up the counts in the slots `terms[starts[i]..starts[i + 1]]`, of
-// which there are at least two.
-pub data Sums { starts: List<u32> = [0], terms: List<Slot> = [] }
-
-pub fn Sums.count(self) -> Int { @starts.size - 1 }
-
-pub inline fn Sums.terms_of(self, sum: Int) -> [Slot] { @terms[@starts[sum]..@starts[sum + 1]] }
-
-// Ends a sum, whose terms are those that were pushed since the last one.
-pub inline fn Sums.finish_sum(edit self) { @starts.push(u32(@terms.size)) }
-
-// Returns how many bits longer than its longest term a sum can be.
-pub fn Sums.growth_bits(self) -> Int {
-  var most_terms: u32 = 1
-  for i in 1..@starts.size { most_terms = max(most_terms, @starts[i] - @starts[i - 1]) }
-  u64(most_terms - 1).bit_width()
-}
-
-// How many limbs one thread handles at a time.
-const chunk_limbs = 1 << 14
+import hint
+import ./trellis { Link }
 
 // Each count has `stride` limbs of 64 bits, with the lowest first.
-pub type Counts { limbs: List<u64>, stride: Size } where stride > 0
+pub type Counts { limbs: List<u64>, pub readonly stride: Size } where stride > 0
 
 pub fn Counts.new(values: [Nat]) -> Counts {
   stride = max(values.map(value => value.limbs.size).max() else 0, 1)
@@ -44,23 +22,6 @@ pub fn Counts.bits(self, slot: Int, from: Size, width: Size) -> u64 {
   ((low >> (from % 64)) | (high <<% 1 <<% (63 - from % 64))) & ((u64(1) << width) - 1)
 }
 
-// Makes this a table of `size` counts that begins with `inputs`, and in which a count can be up to
-// `headroom` bits longer than they are. The other slots hold leftovers until they're written.
-pub fn Counts.load(edit self, inputs: Counts, size: Int, headroom: Int) {
-  stride = max((inputs.longest_bits() + headroom).ceil_div(64), 1)
-  kept = min(stride, inputs.stride)
-  @stride = stride
-  @limbs.grow_to(size * stride, 0)
-  each_count(
-    edit @limbs[..inputs.limbs.size / inputs.stride * stride],
-    stride,
-    (slot, edit count) => {
-      count[..kept].copy_from(inputs.limbs.chunk(slot, inputs.stride)[..kept])
-      count[kept..].fill(0)
-    },
-  )
-}
-
 pub fn Counts.longest_bits(self) -> Int {
   for limb in reverse 0..@stride {
     var bits: u64 = 0
@@ -71,57 +32,99 @@ pub fn Counts.longest_bits(self) -> Int {
   0
 }
 
-// Writes the sums to the slots from `first` on. Their terms have to be in earlier slots.
-pub fn Counts.write_sums(edit self, first: Int, sums: Sums) {
-  stride = @stride
-  @limbs.edit_split(first * stride, (edit earlier, edit later) => {
-    write_each_sum(earlier, edit later[..sums.count() * stride], stride, sums)
-  })
+// There's room for some counts, before it has to allocate again.
+pub fn Counts.empty(stride: Size, room: Size) -> Counts {
+  var limbs = List<u64>()
+  limbs.reserve_exact(room * stride)
+  Counts { limbs, stride }
 }
 
-fn write_each_sum(earlier: [u64], edit totals: [u64], stride: Size, sums: Sums) {
-  each_count(edit totals, stride, (sum, edit total) => {
-    terms = sums.terms_of(sum)
-    add(edit total, earlier.chunk(terms[0], stride), earlier.chunk(terms[1], stride))
-    for term in terms[2..] { add_to(edit total, earlier.chunk(term, stride)) }
-  })
-}
-
-// Replaces this table's counts with those in some slots of another.
-pub fn Counts.gather(edit self, source: Counts, slots: [Slot]) {
-  stride = source.stride
+pub fn Counts.clear(edit self, stride: Size) {
+  @limbs.clear()
   @stride = stride
-  @limbs.grow_to(slots.size * stride, 0)
-  @limbs.truncate(slots.size * stride)
-  each_count(edit @limbs, stride, (i, edit count) => {
-    count.copy_from(source.limbs.chunk(slots[i], stride))
-  })
 }
 
-// Calls `write` with each count's position and limbs, on all cores.
-inline fn each_count(edit limbs: [u64], stride: Size, write: pure fn(Int, edit [u64])) {
-  require stride > 0
+pub fn Counts.widen(edit self, stride: Size) {
+  require stride >= @stride
 
-  limbs.parallel_chunks(chunk_limbs.round_up(stride), (start, edit chunk) => {
-    first = start / stride
-    for i in 0..chunk.size / stride { write(first + i, edit chunk.chunk(i, stride)) }
-  })
+  if stride == @stride { return }
+  var limbs = List.filled(@size() * stride, u64(0))
+  for slot in 0..@size() {
+    for i, limb in @limbs.chunk(slot, @stride) { limbs[slot * stride + i] = limb }
+  }
+
+  self = Counts { limbs, stride }
 }
 
-inline fn add(edit total: [u64], a: [u64], b: [u64]) {
-  require a.size == total.size, b.size == total.size
-
-  var carry: u64 = 0
-  for i in 0..total.size { (total[i], carry) = add_limbs(a[i], b[i], carry) }
-  if carry != 0 { panic("a count outgrew its headroom") }
+pub fn Counts.append(edit self, take more: Counts) {
+  more.widen(@stride)
+  @limbs.extend(more.limbs)
 }
 
-inline fn add_to(edit total: [u64], term: [u64]) {
-  require term.size == total.size
+pub inline fn Counts.push_from(edit self, source: Counts, slot: Int) {
+  require source.stride == @stride
 
-  var carry: u64 = 0
-  for i in 0..total.size { (total[i], carry) = add_limbs(total[i], term[i], carry) }
-  if carry != 0 { panic("a count outgrew its headroom") }
+  if @stride == 1 {
+    @limbs.push(source.limbs[slot])
+  } else {
+    @limbs.extend(source.limbs.chunk(slot, source.stride))
+  }
+}
+
+// Returns the counts in these slots.
+pub fn Counts.picked(self, slots: [u32]) -> Counts {
+  var limbs = List.filled(slots.size * @stride, u64(0))
+  match @stride {
+    1 => pick(edit limbs, @limbs, slots, 1)
+    2 => pick(edit limbs, @limbs, slots, 2)
+    else => pick(edit limbs, @limbs, slots, @stride)
+  }
+
+  Counts { limbs, stride: @stride }
+}
+
+inline fn pick(edit picked: [u64], limbs: [u64], slots: [u32], stride: Size) {
+  for i, slot in slots { picked.chunk(i, stride).copy_from(limbs.chunk(slot, stride)) }
+}
+
+// Takes these as the counts of a trellis's entries, and adds those of its other nodes.
+pub fn Counts.follow(edit self, links: [Link], node_count: Size) {
+  entry_count = @size()
+  loop {
+    @limbs.grow_to(node_count * @stride, 0)
+    if add_along(edit @limbs, links, @stride) { return }
+    @limbs.truncate(entry_count * @stride)
+    @widen(@stride + 1)
+  }
+}
+
+// Returns false if a count outgrew its limbs. The short strides have their loops unrolled.
+fn add_along(edit limbs: [u64], links: [Link], stride: Size) -> Bool {
+  hint.no_inline()
+  match stride {
+    1 => add_each(edit limbs, links, 1)
+    2 => add_each(edit limbs, links, 2)
+    3 => add_each(edit limbs, links, 3)
+    4 => add_each(edit limbs, links, 4)
+    5 => add_each(edit limbs, links, 5)
+    6 => add_each(edit limbs, links, 6)
+    else => add_each(edit limbs, links, stride)
+  }
+}
+
+inline fn add_each(edit limbs: [u64], links: [Link], stride: Size) -> Bool {
+  var lost: u64 = 0
+  for link in links {
+    (from, to) = (link.source * stride, link.target * stride)
+    var carry: u64 = 0
+    for i in 0..stride {
+      (limbs[to + i], carry) = add_limbs(limbs[to + i], limbs[from + i], carry)
+    }
+
+    lost |= carry
+  }
+
+  lost == 0
 }
 
 // Returns a limb of a sum, and the carry into the next.

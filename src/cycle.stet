@@ -3,7 +3,7 @@
 import parallel
 import ./circuit { Circuit, LimbBits }
 import ./edge { Edge }
-import ./trellis { Moves, Trellis }
+import ./trellis { Grouping, Moves, Trellis }
 
 // Each circuit leads from its own sorted entries to the next one's, and the last to the first's.
 pub type Cycle<E: Edge> {
@@ -45,22 +45,26 @@ fn compile_column<E: Edge>(column: Column<E>, next_entries: [E]) -> Circuit? {
 }
 
 const stage_count = 2
-const group_bits = 8
+const part_size = 128
 
 // Orders the nodes so that a circuit works on a few counts at a time. The column is cut into
 // stages. Within one, edges that differ in the cells that it can't touch never meet, so each group
 // of edges goes through the whole stage before the next group starts.
 fn ranks<E: Edge>(paths: Trellis<E>, moves: [Moves<E>]) -> List<u32> {
   var found = List.filled(paths.edges.size, u32(0))
-  bits = min(u64(paths.starts[0] / 256).bit_width(), group_bits)
+  part_count = paths.starts[0] / part_size + 1
   for stage in 0..stage_count {
     (from, to) = (moves.size * stage / stage_count, moves.size * (stage + 1) / stage_count)
-    touched = trellis.reach(moves[from..to])
+    whole_stage = Grouping(moves[from..to])
     for level in from + 1..=to {
+      grouping = Grouping { ..whole_stage, rows: to - level }
       for node in paths.starts[level]..(paths.starts.get(level + 1) else paths.edges.size) {
-        group =
-          Int(edge.mix(paths.edges[node].skip(to - level).nearest() & ~touched) >> 1 >> (63 - bits))
-        found[node] = u32((from << bits) + group * (to - from) + level - from)
+        found[node] = u32(
+          from * part_count
+            + grouping.part_of(paths.edges[node], part_count) * (to - from)
+            + level
+            - from
+        )
       }
     }
   }

@@ -4,9 +4,6 @@
 // edge says which cells ahead are covered too. Its top bit is the sweep's own cell, the bit below
 // is the next cell, and so on. A tile that's anchored at the sweep's cell is a mask of the same
 // kind.
-//
-// With the bits in this order, a sorted list of edges has the open ones first, and placing one tile
-// on each of them gives a sorted list again. That lets the sweep merge equal edges without hashing.
 
 pub trait Edge: Ordered + Equal + Key + Copy + Owned {
   // Returns the edge that covers the cells at these distances ahead, which are all below `span`.
@@ -16,8 +13,6 @@ pub trait Edge: Ordered + Equal + Key + Copy + Owned {
   // Returns the bits for the nearest 64 cells.
   nearest(self) -> u64
 
-  // Returns true if the sweep's own cell isn't covered yet.
-  is_open(self) -> Bool
   overlaps(self, tile: Self) -> Bool
 
   // Places a tile that doesn't overlap, and moves on by one cell.
@@ -37,11 +32,6 @@ pub trait Edge: Ordered + Equal + Key + Copy + Owned {
 
   // Its top bits are the best mixed.
   digest(self) -> u64
-
-  // The same as `self.after(tile) < next` if the tile doesn't overlap. But it goes from true to
-  // false just once along sorted open edges, or along sorted covered ones, even if the tile
-  // overlaps some of them, so it suits a binary search.
-  lands_before(self, tile: Self, next: Self) -> Bool
 }
 
 // Nearly every problem that can be counted at all fits in one word.
@@ -57,7 +47,6 @@ u64 is Edge {
   }
 
   inline fn nearest(self) -> u64 { self }
-  inline fn is_open(self) -> Bool { self < top_bit }
   inline fn overlaps(self, tile: u64) -> Bool { (self & tile) != 0 }
   inline fn after(self, tile: u64) -> u64 { word_after(self, tile) }
   inline fn covered_run(self) -> Size { (~self).leading_zeros() }
@@ -69,7 +58,6 @@ u64 is Edge {
   inline fn is_within(self, other: u64) -> Bool { (self & ~other) == 0 }
   inline fn area(self) -> Size { @count_ones() }
   inline fn digest(self) -> u64 { mix(self) }
-  inline fn lands_before(self, tile: u64, next: u64) -> Bool { word_lands_before(self, tile, next) }
 }
 
 pub inline fn mix(word: u64) -> u64 { (word ^ (word >> 29)) *% 0x9e37_79b9_7f4a_7c15 }
@@ -81,15 +69,6 @@ inline fn word_after(edge: u64, tile: u64) -> u64 {
   } by bits
 
   (edge | tile) <<% 1
-}
-
-// Adding is the same as placing where there's no overlap, and it keeps the order where there is.
-inline fn word_lands_before(edge: u64, tile: u64, next: u64) -> Bool {
-  claim if (edge & tile) == 0 and (next & 1) == 0 {
-    result == (word_after(edge, tile) < next)
-  } by bits
-
-  (edge & ~top_bit) + (tile & ~top_bit) < next >> 1
 }
 
 spec fn covers(bits: u64, distance: Int) -> Bool {
@@ -112,7 +91,6 @@ pub WideEdge is Edge {
   }
 
   fn nearest(self) -> u64 { @words[0] }
-  fn is_open(self) -> Bool { @words[0] < top_bit }
 
   fn overlaps(self, tile: WideEdge) -> Bool {
     for i, word in @words {
@@ -122,7 +100,14 @@ pub WideEdge is Edge {
     false
   }
 
-  fn after(self, tile: WideEdge) -> WideEdge { @add_and_shift(tile).0 }
+  fn after(self, tile: WideEdge) -> WideEdge {
+    WideEdge {
+      words: List.filled_by(
+        @words.size,
+        i => @word_from(1 + i * word_bits) | tile.word_from(1 + i * word_bits),
+      ),
+    }
+  }
 
   fn covered_run(self) -> Size {
     for i, word in @words {
@@ -151,11 +136,6 @@ pub WideEdge is Edge {
     for word in @words { mixed = mix(mixed ^ word) }
     mixed
   }
-
-  fn lands_before(self, tile: WideEdge, next: WideEdge) -> Bool {
-    (landing, has_overflowed) = @add_and_shift(tile)
-    not has_overflowed and landing < next
-  }
 }
 
 // Returns the bits for 64 cells from this distance on. The cells beyond the span aren't covered.
@@ -163,20 +143,4 @@ inline fn WideEdge.word_from(self, distance: Size) -> u64 {
   at = distance / word_bits
   shift = distance % word_bits
   ((@words.get(at) else 0) <<% shift) | ((@words.get(at + 1) else 0) >> 1 >> (63 - shift))
-}
-
-// Shifts both masks on by one cell and adds them. Also returns whether the sum overflowed.
-fn WideEdge.add_and_shift(self, tile: WideEdge) -> (WideEdge, Bool) {
-  var words = List.filled(@words.size, u64(0)), carry: i128 = 0
-  for i in reverse 0..words.size {
-    sum = carry + shifted_word(@words, i) + shifted_word(tile.words, i)
-    words[i] = u64.wrap(sum)
-    carry = sum >> word_bits
-  }
-
-  (WideEdge { words }, carry != 0)
-}
-
-inline fn shifted_word(words: [u64], i: Int) -> u64 {
-  (words[i] <<% 1) | (if i + 1 < words.size { words[i + 1] >> 63 } else { 0 })
 }

@@ -11,19 +11,12 @@ table Distance | cells: Int {
 }
 
 // Compares an edge's operations with the same ones on lists of distances.
-fn check_edge<E: Edge>(
-  span: Int,
-  edge_cells: [Distance],
-  tile_cells: [Distance],
-  next_cells: [Distance],
-) {
+fn check_edge<E: Edge>(span: Int, edge_cells: [Distance], tile_cells: [Distance]) {
   covered = edge_cells.map(d => d.cells).filter(d => d < span)
   placed = tile_cells.map(d => d.cells).filter(d => d < span)
   edge = E.covering(covered, span)
   tile = E.covering(placed, span)
-  next = E.covering(next_cells.map(d => d.cells).filter(d => d < span - 1), span)
 
-  expect edge.is_open() == not covered.has(0)
   expect edge.overlaps(tile) == covered.any(d => placed.has(d))
   expect edge.is_within(tile) == covered.all(d => placed.has(d))
   expect edge.area() == Set.of(covered).size
@@ -35,22 +28,10 @@ fn check_edge<E: Edge>(
   if not edge.overlaps(tile) {
     ahead = (covered + placed).filter(d => d > 0).map(d => d - 1)
     expect edge.after(tile) == E.covering(ahead, span)
-    expect edge.lands_before(tile, next) == (edge.after(tile) < next)
-  }
-
-  // Uncovering a cell ahead makes an edge smaller, so it can't land later.
-  for gone in covered.filter(d => d > 0) {
-    smaller = E.covering(covered.filter(d => d != gone), span)
-    expect smaller < edge
-    if edge.lands_before(tile, next) { expect smaller.lands_before(tile, next) }
   }
 }
 
-test "both kinds of edge act like a set of cells" (
-  edge: List<Distance>,
-  tile: List<Distance>,
-  next: List<Distance>,
-) {
-  check_edge<u64>(64, edge, tile, next)
-  check_edge<WideEdge>(each(3, 64, 65, 129), edge, tile, next)
+test "both kinds of edge act like a set of cells" (edge: List<Distance>, tile: List<Distance>) {
+  check_edge<u64>(64, edge, tile)
+  check_edge<WideEdge>(each(3, 64, 65, 129), edge, tile)
 }

@@ -1,169 +1,202 @@
-// One step of the sweep: cover one cell in every way, and merge the edges that come out equal.
+// All the edges that can be reached at one cell, with their counts, and how they cross a column.
+//
+// A column is crossed in stages of a few rows. Edges that differ in the cells that a stage can't
+// touch never merge during it. So those cells divide the layer into parts, each of which goes
+// through the whole stage by itself, in one core's cache.
+import big { Nat }
 import parallel
-import ./counts { Slot, Sums }
+import ./counts { Counts }
 import ./edge { Edge }
-import ./lookahead { Lookahead, lanes }
-import ./trellis { Moves }
+import ./trellis { Grouping, Moves, Trellis }
 
-// The edges that can be reached at one cell, sorted and all different. The number of ways to reach
-// `edges[i]` is in the slot `slots[i]`.
-pub data Layer<E: Edge> { edges: List<E> = [], slots: List<Slot> = [] }
+// Some edges, and the number of ways to reach each.
+pub data Batch<E: Edge> { edges: List<E>, counts: Counts }
 
-// The next layer, and the sums that work out its counts. An edge that's reached in just one way
-// needs no sum, and keeps its slot.
-pub data Step<E: Edge> { layer: Layer<E>, sums: Sums }
+// An edge may be listed more than once, and then its counts add up.
+pub type Layer<E: Edge> { batches: List<Batch<E>> }
 
-// One way to reach an edge of the next layer.
-data Link<E: Edge> { edge: E, source: Slot }
+pub fn Layer.new<E: Edge>(take batch: Batch<E>) -> Layer<E> { Layer { batches: [batch] } }
 
-// The edges `from..to` of a layer, and a mask to place on each of them.
-data Stream<E: Edge> { tile: E, from: Int, to: Int }
+pub fn Layer.size<E: Edge>(self) -> Size { @batches.sum(batch => Int(batch.edges.size)) }
 
-// The sums get the slots from `first_slot` on. The work is divided by ranges of the next layer's
-// edges, into parts of about `part_size` links, so that each fits in a core's cache.
-pub fn Layer.step<E: Edge>(self, moves: Moves<E>, first_slot: Slot, part_size: Size) -> Step<E> {
-  if @edges.is_empty() { return Step { layer: Layer {}, sums: Sums {} } }
-
-  nothing = @edges[0].skip(Size.max_items())
-  streams = @streams(moves, nothing)
-  pivots = @pivots(streams, part_size)
-  parts = parallel.filled_by(pivots.size + 1, part => {
-    narrowed = streams.map(stream => Stream {
-      tile: stream.tile,
-      from: if part == 0 { stream.from } else { @first_landing(stream, pivots[part - 1]) },
-      to: if part == pivots.size { stream.to } else { @first_landing(stream, pivots[part]) },
-    })
-
-    group(@sorted_links(narrowed, moves.lookahead), first_slot)
-  })
-
-  join(parts, first_slot, nothing)
+pub fn Layer.count_of<E: Edge>(self, wanted: E) -> Nat {
+  var total = Nat.zero()
+  for count in parallel.map(@batches, batch => batch.count_of(wanted)) { total = total.add(count) }
+  total
 }
 
-// The last stream has the covered edges.
-fn Layer.streams<E: Edge>(self, moves: Moves<E>, nothing: E) -> List<Stream<E>> {
-  open_count = @edges.partition_point(edge => edge.is_open())
-  var streams = moves.tiles.map(tile => Stream { tile, from: 0, to: open_count })
-  streams.push(Stream { tile: nothing, from: open_count, to: @edges.size })
-  streams
-}
-
-// Returns where the stream's edges start to land on `next` or above.
-fn Layer.first_landing<E: Edge>(self, stream: Stream<E>, next: E) -> Int {
-  stream.from
-    + @edges[stream.from..stream.to].partition_point(edge => edge.lands_before(stream.tile, next))
-}
-
-const samples_per_part = 32
-
-// Returns sorted edges that divide the next layer about evenly, going by a sample of its links.
-fn Layer.pivots<E: Edge>(self, streams: [Stream<E>], part_size: Size) -> List<E> {
-  // An odd gap doesn't fall into step with the patterns in the edges' low bits.
-  gap = (part_size / samples_per_part) | 1
-  per_part = part_size.ceil_div(gap)
-  var samples = List<E>()
-  for stream in streams {
-    for i in stream.from + gap / 2..stream.to by gap {
-      if not @edges[i].overlaps(stream.tile) { samples.push(@edges[i].after(stream.tile)) }
-    }
+fn Batch.count_of<E: Edge>(self, wanted: E) -> Nat {
+  var total = Nat.zero()
+  for slot, edge in @edges {
+    if edge == wanted { total = total.add(@counts.get(slot)) }
   }
 
-  samples.sort()
-  List.filled_by(samples.size / (per_part + 1), part => samples[(part + 1) * per_part])
+  total
 }
 
-fn Layer.sorted_links<E: Edge>(self, streams: [Stream<E>], lookahead: Lookahead?) -> List<Link<E>> {
-  var links = List<Link<E>>()
-  for stream in streams[..streams.size - 1] { @add_links(edit links, stream) }
+// It doesn't depend on the edges' order.
+pub fn Layer.fingerprint<E: Edge>(self) -> u64 {
+  var sum: u64 = 0
+  for batch in @batches {
+    for each_edge in batch.edges { sum = sum +% edge.mix(~each_edge.digest()) }
+  }
 
-  // Only a new tile can make a gap, so the covered edges don't need testing again.
-  if lookahead is some(ahead) { drop_hopeless(edit links, ahead) }
-  @add_links(edit links, streams[streams.size - 1])
-  links.sort_with((a, b) => a.edge < b.edge)
-  links
+  sum
 }
 
-fn Layer.add_links<E: Edge>(self, edit links: List<Link<E>>, stream: Stream<E>) {
-  slots = @slots[stream.from..stream.to]
-  for i, edge in @edges[stream.from..stream.to] {
-    if not edge.overlaps(stream.tile) {
-      links.push(Link { edge: edge.after(stream.tile), source: slots[i] })
-    }
+// Lists each edge once, in order.
+pub fn Layer.sorted<E: Edge>(take self, part_size: Size) -> Batch<E> {
+  whole = @merged(part_size)
+  var order = List.filled_by(whole.edges.size, slot => (whole.edges[slot], u32(slot)))
+  order.sort()
+  Batch {
+    edges: order.map(((edge, _)) => edge),
+    counts: whole.counts.picked(order.map(((_, slot)) => slot)),
   }
 }
 
-fn drop_hopeless<E: Edge>(edit links: List<Link<E>>, lookahead: Lookahead) {
-  var kept = 0
-  for start in 0..links.size by lanes {
-    size = min(lanes, links.size - start)
-    var edges = [u64(0); lanes]
-    for k in 0..size { edges[k] = links[start + k].edge.nearest() }
-    hopeful = lookahead.hopeful(edges)
-    for k in 0..size {
-      links.swap(kept, start + k)
-      kept += Int((hopeful >> k) & 1)
+// Lists each edge once.
+pub fn Layer.merged<E: Edge>(take self, part_size: Size) -> Batch<E> {
+  @run_stage([], part_size)
+  var whole = Batch.empty<E>(1)
+  whole.refill(take @batches)
+  whole
+}
+
+// A part has about `part_size` edges.
+pub fn Layer.cross<E: Edge>(edit self, moves: [Moves<E>], part_size: Size) {
+  var rest = moves
+  while not rest.is_empty() {
+    rows = @stage_rows(rest, part_size)
+    @run_stage(rest[..rows], part_size)
+    rest = rest[rows..]
+  }
+}
+
+const sample_size = 400
+
+// Returns the most rows for which a stage's groups stay small, going by a sample of the edges.
+fn Layer.stage_rows<E: Edge>(self, moves: [Moves<E>], part_size: Size) -> Size {
+  size = @size()
+  if size <= part_size { return moves.size }
+
+  // An odd gap doesn't fall into step with the patterns in the edges.
+  gap = (size / sample_size) | 1
+  var sample = List<E>(), at = gap / 2
+  for batch in @batches {
+    while at < batch.edges.size {
+      sample.push(batch.edges[at])
+      at += gap
+    }
+
+    at -= batch.edges.size
+  }
+
+  limit = min(4 * part_size, size / 16)
+  for rows in 2..=moves.size {
+    grouping = Grouping(moves[..rows])
+    groups = sample.map(edge => grouping.of(edge)).sorted()
+    pairs = groups.chunks_by(group => group).sum(alike => alike.size * (alike.size - 1))
+
+    // This is how many others are in the average edge's group.
+    if pairs * gap / sample.size > limit { return rows - 1 }
+  }
+
+  moves.size
+}
+
+// The work is cut into enough jobs for the cores to share it evenly.
+const most_jobs = 32
+
+fn Layer.run_stage<E: Edge>(edit self, moves: [Moves<E>], part_size: Size) {
+  var jobs = deal(@take_parts(Grouping(moves), max(@size().ceil_div(part_size), 1)), most_jobs)
+  jobs.parallel_each((_, edit parts) => {
+    var paths = Trellis.new<E>(), work = Batch.empty<E>(1)
+    for edit part in parts {
+      work.refill(part.take())
+      paths.build(work.edges, moves)
+      work.counts.follow(paths.links, paths.edges.size)
+      part.push(Batch {
+        edges: paths.exits.map(node => paths.edges[node]),
+        counts: work.counts.picked(paths.exits),
+      })
+    }
+  })
+
+  for parts in take jobs {
+    for part in take parts { @batches.append(part) }
+  }
+}
+
+// Empties the layer into parts, each of which has whole groups, in a few pieces.
+fn Layer.take_parts<E: Edge>(
+  edit self,
+  grouping: Grouping,
+  part_count: Size,
+) -> List<List<Batch<E>>> {
+  if part_count == 1 { return [@batches.take()] }
+
+  var jobs = deal(@batches.take(), most_jobs / 2)
+  jobs.parallel_each((_, edit batches) => {
+    batches = divide(batches.take(), grouping, part_count)
+  })
+
+  var parts = List.filled(part_count, List<Batch<E>>())
+  for pieces in take jobs {
+    for part, piece in take pieces { parts[part].push(piece) }
+  }
+
+  parts
+}
+
+// Deals items out like cards. No hand is empty.
+fn deal<T>(take items: List<T>, most_hands: Size) -> List<List<T>> {
+  var hands = List.filled_by(min(items.size, most_hands), _ => List<T>())
+  for i, item in take items { hands[i % hands.size].push(item) }
+  hands
+}
+
+// Returns a batch for each part.
+fn divide<E: Edge>(
+  take batches: List<Batch<E>>,
+  grouping: Grouping,
+  part_count: Size,
+) -> List<Batch<E>> {
+  stride = widest(batches)
+  var sizes = List.filled(part_count, 0)
+  for edit batch in batches {
+    batch.counts.widen(stride)
+    for edge in batch.edges { sizes[grouping.part_of(edge, part_count)] += 1 }
+  }
+
+  var pieces = sizes.map(size => Batch.empty<E>(stride, size))
+  for batch in take batches {
+    for slot, edge in batch.edges {
+      edit piece = pieces[grouping.part_of(edge, part_count)]
+      piece.edges.push(edge)
+      piece.counts.push_from(batch.counts, slot)
     }
   }
 
-  links.truncate(kept)
+  pieces
 }
 
-// Makes one edge of each run of equal ones.
-fn group<E: Edge>(links: [Link<E>], first_slot: Slot) -> Step<E> {
-  var layer = Layer<E> {}, sums = Sums {}, start = 0
-  layer.edges.reserve(links.size)
-  layer.slots.reserve(links.size)
-  while start < links.size {
-    var end = start + 1
-    while end < links.size and links[end].edge == links[start].edge { end += 1 }
-    layer.edges.push(links[start].edge)
-    if end == start + 1 {
-      layer.slots.push(links[start].source)
-    } else {
-      layer.slots.push(Slot(first_slot + sums.count()))
-      for link in links[start..end] { sums.terms.push(link.source) }
-      sums.finish_sum()
-    }
+fn widest<E: Edge>(batches: [Batch<E>]) -> Size {
+  batches.map(batch => batch.counts.stride).max() else 1
+}
 
-    start = end
+fn Batch.empty<E: Edge>(stride: Size, room: Size = 0) -> Batch<E> {
+  var edges = List<E>()
+  edges.reserve_exact(room)
+  Batch { edges, counts: Counts.empty(stride, room) }
+}
+
+// Replaces all that's here with the pieces, end to end.
+fn Batch.refill<E: Edge>(edit self, take pieces: List<Batch<E>>) {
+  @edges.clear()
+  @counts.clear(widest(pieces))
+  for piece in take pieces {
+    @edges.extend(piece.edges)
+    @counts.append(take piece.counts)
   }
-
-  Step { layer, sums }
-}
-
-// Each part numbered its own sums from `first_slot`, so they're renumbered as they're copied.
-fn join<E: Edge>(parts: [Step<E>], first_slot: Slot, filler: E) -> Step<E> {
-  edge_bounds = running_totals(parts.map(part => part.layer.edges.size))
-  sum_bounds = running_totals(parts.map(part => part.sums.count()))
-  term_bounds = running_totals(parts.map(part => part.sums.terms.size))
-
-  var edges = List.filled(edge_bounds[parts.size], filler)
-  parallel.parts(edit edges, edge_bounds, (k, edit own) => {
-    for i, edge in parts[k].layer.edges { own[i] = edge }
-  })
-
-  var slots = List.filled(edges.size, Slot(0))
-  parallel.parts(edit slots, edge_bounds, (k, edit own) => {
-    earlier_sums = Slot(sum_bounds[k])
-    for i, slot in parts[k].layer.slots {
-      own[i] = slot + if slot < first_slot { 0 } else { earlier_sums }
-    }
-  })
-
-  var starts = List.filled(sum_bounds[parts.size] + 1, u32(0))
-  parallel.parts(edit starts[1..], sum_bounds, (k, edit own) => {
-    earlier_terms = u32(term_bounds[k])
-    for i, start in parts[k].sums.starts[1..] { own[i] = start + earlier_terms }
-  })
-
-  var terms = List.filled(term_bounds[parts.size], Slot(0))
-  parallel.parts(edit terms, term_bounds, (k, edit own) => own.copy_from(parts[k].sums.terms))
-
-  Step { layer: Layer { edges, slots }, sums: Sums { starts, terms } }
-}
-
-fn running_totals(sizes: [Size]) -> List<Int> {
-  var totals: List<Int> = [0]
-  for i, size in sizes { totals.push(totals[i] + size) }
-  totals
 }

@@ -1,28 +1,33 @@
 type PartSize = Int where 1 <= it <= 80
+type RowCount = Int where 1 <= it <= 4
 
-// The masks only have a few bits, so that many edges merge.
-test "a step merges as a Map would, however it's divided" (
+// The masks only have a few bits, so that many edges merge. The counts are of several lengths.
+test "a layer merges as a Map would, however it's divided" (
   edge_bits: List<u8>,
   tile_bits: List<u8>,
+  rows: RowCount,
   part_size: PartSize,
 ) {
-  edges = Set.of(edge_bits.map(bits => u64(bits % 32) << 59)).keys().sorted()
+  edges = edge_bits.map(bits => u64(bits) << 56)
+  values = edge_bits.map(bits => Nat.from_u64(3).pow(bits))
   tiles = Set.of(tile_bits.map(bits => u64(bits % 16 + 16) << 59)).keys()
 
-  var expected = Map<u64, List<Slot>>()
-  for i, edge in edges {
-    for tile in if edge >> 63 == 1 { [u64(0)].list() } else { tiles } {
-      if (edge & tile) == 0 {
-        expected.get_or_insert((edge | tile) <<% 1, []).push(Slot(i))
+  var expected = List.filled_by(edges.size, i => (edges[i], values[i]))
+  for _ in 0..rows {
+    var next = Map<u64, Nat>()
+    for (edge, count) in expected {
+      for tile in if edge >> 63 == 1 { [u64(0)].list() } else { tiles } {
+        if (edge & tile) != 0 { continue }
+        edit sum = next.get_or_insert((edge | tile) <<% 1, Nat.zero())
+        sum = sum.add(count)
       }
     }
+
+    expected = next.map((edge, count) => (edge, copy count)).sorted_by(((edge, _)) => edge)
   }
 
-  layer = Layer { edges, slots: List.filled_by(edges.size, i => Slot(i)) }
-  step = layer.step(Moves { tiles }, 100, part_size)
-  expect step.layer.edges == expected.keys().sorted()
-  for i, slot in step.layer.slots {
-    sources = if slot < 100 { [slot].list() } else { step.sums.terms_of(slot - 100).sorted() }
-    expect expected.get(step.layer.edges[i]) == sources
-  }
+  var layer = Layer(Batch { edges, counts: Counts(values) })
+  layer.cross(List.filled(rows, Moves { tiles }), part_size)
+  found = layer.sorted(part_size)
+  expect List.filled_by(found.edges.size, i => (found.edges[i], found.counts.get(i))) == expected
 }

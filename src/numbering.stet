@@ -43,8 +43,8 @@ fn retrace_all<E: Edge, F>(
     sweeper.skip_to(edit frontier, min(frontier.column + interval, length))
   }
 
-  var trails =
-    choose(frontier.total()).map(number => Trail { route: Route { edge: sweeper.flat, number } })
+  var trails = choose(frontier.total(sweeper.flat))
+    .map(number => Trail { route: Route { edge: sweeper.flat, number } })
   while checkpoints.pop() is some(checkpoint) {
     end = min(checkpoint.column + interval, length)
     var stretch = sweeper.frontiers(checkpoint, end - 1)

@@ -5,10 +5,10 @@
 import big { Nat }
 import ./bands { Bands, Detail }
 import ./board { Board }
-import ./column { Column }
 import ./counts { Counts }
 import ./cycle { Cycle }
 import ./edge { Edge, WideEdge }
+import ./layer { Batch, Layer }
 import ./lookahead { Lookahead }
 import ./puzzle { Puzzle }
 import ./route { Route }
@@ -17,7 +17,7 @@ import ./tiling { Pieces }
 import ./trellis { Moves }
 
 // These change the speed and never the answer. Tests use small ones.
-pub data Tuning { part_size: Size = 1 << 15, cache_bytes: Size = 1 << 30, least_laps: Size = 4 }
+pub data Tuning { part_size: Size = 1 << 12, cache_bytes: Size = 1 << 30, least_laps: Size = 4 }
 
 // Calls `report` with each length from 1 to the board's, and the number of ways to tile that many
 // of its first columns.
@@ -51,10 +51,7 @@ pub fn total(puzzle: Puzzle) -> Nat {
 // ways to reach each.
 pub data Frontier<E: Edge> { column: Int, form: Form<E> }
 
-pub type Form<E: Edge> = listed(Batch<E>) | cycling(Lap<E>, Bands)
-
-// Sorted edges, and their counts.
-pub data Batch<E: Edge> { edges: List<E>, counts: Counts }
+pub type Form<E: Edge> = listed(Layer<E>) | cycling(Lap<E>, Bands)
 
 // A cycle, and the columns that it's good for.
 pub data Lap<E: Edge> { cycle: Frozen<Cycle<E>>, start: Int, end: Int }
@@ -62,25 +59,6 @@ pub data Lap<E: Edge> { cycle: Frozen<Cycle<E>>, start: Int, end: Int }
 fn Lap.phase<E: Edge>(self, column: Int) -> Size { (column - @start) % @cycle.circuits.size }
 
 fn Lap.edges<E: Edge>(self, column: Int) -> [E] { @cycle.entries[@phase(column)] }
-
-// Returns the number of tilings that end exactly at the frontier. The flat edge sorts first.
-pub fn Frontier.total<E: Edge>(self) -> Nat {
-  if @edges().first() is some(first) and first.area() == 0 { @count(0) } else { Nat.zero() }
-}
-
-fn Frontier.edges<E: Edge>(self) -> [E] {
-  match @form {
-    :listed(batch) => batch.edges
-    :cycling(lap, _) => lap.edges(@column)
-  }
-}
-
-fn Frontier.count<E: Edge>(self, position: Int) -> Nat {
-  match @form {
-    :listed(batch) => batch.counts.get(position)
-    :cycling(_, counts) => counts.get(position)
-  }
-}
 
 // Frontiers with the same outline probably have the same edges, and the same moves ahead.
 data Outline { fingerprint: u64, terrain: List<Bool> }
@@ -95,7 +73,6 @@ pub type Sweep<E: Edge> {
   last_seen: Map<Outline, Int>,
   cycles: Map<Outline, Frozen<Cycle<E>>?>,  // It has none where one couldn't be compiled.
   spare_bytes: Int,
-  work: Counts,
 }
 
 pub fn Sweep.new<E: Edge>(puzzle: Puzzle, tuning: Tuning = Tuning {}) -> Sweep<E> {
@@ -110,25 +87,40 @@ pub fn Sweep.new<E: Edge>(puzzle: Puzzle, tuning: Tuning = Tuning {}) -> Sweep<E
     last_seen: Map(),
     cycles: Map(),
     spare_bytes: tuning.cache_bytes,
-    work: Counts([]),
   }
 }
 
 fn Sweep.report_totals<E: Edge, F>(take self, report: fn(Int, Nat) fails F) {
   var frontier = @start()
+  flat = @flat
   @advance(edit frontier, @board.length, :first_count, passed => {
-    for each_one in passed { report(each_one.column, each_one.total()) }
+    for each_one in passed { report(each_one.column, each_one.total(flat)) }
   })
 }
 
 fn Sweep.last_total<E: Edge>(take self) -> Nat {
   var frontier = @start()
   @skip_to(edit frontier, @board.length)
-  frontier.total()
+  frontier.total(@flat)
 }
 
 pub fn Sweep.start<E: Edge>(self) -> Frontier<E> {
-  Frontier { column: 0, form: :listed(Batch { edges: [@flat], counts: Counts([Nat.from_u64(1)]) }) }
+  Frontier {
+    column: 0,
+    form: :listed(Layer(Batch { edges: [@flat], counts: Counts([Nat.from_u64(1)]) })),
+  }
+}
+
+// Returns the number of tilings that end exactly at the frontier.
+pub fn Frontier.total<E: Edge>(self, flat: E) -> Nat {
+  match @form {
+    :listed(layer) => layer.count_of(flat)
+    :cycling(lap, counts) => if lap.edges(@column).first() == flat {
+      counts.get(0)
+    } else {
+      Nat.zero()
+    }
+  }
 }
 
 pub fn Sweep.skip_to<E: Edge>(edit self, edit frontier: Frontier<E>, end: Int) {
@@ -158,10 +150,12 @@ fn Sweep.advance<E: Edge, F>(
   while frontier.column < end {
     @change_form(edit frontier)
     match edit frontier.form {
-      :listed(batch) => {
-        @cross(edit batch, frontier.column)
+      :listed(layer) => {
+        layer.cross(@moves(frontier.column).value, @tuning.part_size)
         frontier.column += 1
-        if detail is not :nothing { visit([copy frontier]) }
+        var passed: List<Frontier<E>> = [replace(edit frontier, @start())]
+        visit(passed)
+        frontier = passed.remove(0)
       }
       :cycling(lap, counts) => {
         var column = frontier.column
@@ -186,39 +180,36 @@ fn Sweep.advance<E: Edge, F>(
   }
 }
 
-fn Sweep.cross<E: Edge>(edit self, edit batch: Batch<E>, column: Int) {
-  compiled = Column.compile(batch.edges, @moves(column).value, @tuning.part_size)
-  compiled.run(edit batch.counts, edit @work)
-  batch.edges = compiled.exits.value
-}
-
 // Leaves a cycle at its end, or enters one if that would pay.
 fn Sweep.change_form<E: Edge>(edit self, edit frontier: Frontier<E>) {
   match frontier.form {
     :cycling(lap, counts) => if frontier.column == lap.end {
-      frontier.form = :listed(Batch { edges: lap.edges(lap.end).list(), counts: counts.counts() })
+      frontier.form =
+        :listed(Layer(Batch { edges: lap.edges(lap.end).list(), counts: counts.counts() }))
     }
-    :listed(batch) => if @find_lap(batch, frontier.column) is some(lap)
-        and lap.cycle.entries[0] == batch.edges {
-      frontier.form = :cycling(lap, Bands(batch.counts, lap.cycle.limb_bits()))
+    :listed(layer) => if @find_lap(layer, frontier.column) is some(lap) {
+      batch = layer.sorted(@tuning.part_size)
+      if batch.edges == lap.cycle.entries[0] {
+        frontier.form = :cycling(lap, Bands(batch.counts, lap.cycle.limb_bits()))
+      }
     }
   }
 }
 
 // Returns a cycle that probably starts with these edges.
-fn Sweep.find_lap<E: Edge>(edit self, batch: Batch<E>, column: Int) -> Lap<E>? {
-  var fingerprint = u64(batch.edges.size)
-  for each_edge in batch.edges { fingerprint = fingerprint +% edge.mix(each_edge.digest()) }
-  outline = Outline { fingerprint, terrain: @terrain(column) }
+fn Sweep.find_lap<E: Edge>(edit self, layer: Layer<E>, column: Int) -> Lap<E>? {
+  likely_bytes = 8 * layer.size() * @board.width
+  if likely_bytes >= @tuning.cache_bytes { return none }
+
+  outline = Outline { fingerprint: layer.fingerprint(), terrain: @terrain(column) }
   period = column - (@last_seen.get(outline) else column)
   @last_seen[outline] = column
 
   if not @cycles.has(outline) {
     // Compiling a column takes as long as crossing several.
-    likely_bytes = 8 * batch.edges.size * @board.width
     if period < 1 or likely_bytes >= @spare_bytes / period { return none }
     if @lap_end(column, period) - column < @tuning.least_laps * (period + 2) { return none }
-    @cycles[outline] = @compile_cycle(batch, column, period)
+    @cycles[outline] = @compile_cycle(layer, column, period)
   }
 
   found = try (try @cycles.get(outline))
@@ -238,15 +229,15 @@ fn Sweep.lap_end<E: Edge>(self, start: Int, period: Int) -> Int {
 
 fn Sweep.compile_cycle<E: Edge>(
   edit self,
-  take batch: Batch<E>,
+  take layer: Layer<E>,
   start: Int,
   period: Int,
 ) -> Frozen<Cycle<E>>? {
   var columns = List<cycle.Column<E>>()
   for column in start..start + period {
-    if column > start { @cross(edit batch, column - 1) }
+    if column > start { layer.cross(@moves(column - 1).value, @tuning.part_size) }
     columns.push(cycle.Column {
-      entries: batch.edges,
+      entries: (copy layer).sorted(@tuning.part_size).edges,
       terrain: @terrain(column),
       moves: @moves(column),
     })
@@ -261,11 +252,32 @@ fn Sweep.compile_cycle<E: Edge>(
 pub data Trail<E: Edge> { route: Route<E>, pieces: Pieces = [] }
 
 // Moves each trail back from the column after the frontier's to the frontier.
-pub fn Sweep.retrace<E: Edge>(edit self, frontier: Frontier<E>, edit trails: [Trail<E>]) {
-  moves = @moves(frontier.column)
+pub fn Sweep.retrace<E: Edge>(edit self, take frontier: Frontier<E>, edit trails: [Trail<E>]) {
+  match take frontier.form {
+    :listed(layer) => {
+      batch = layer.merged(@tuning.part_size)
+      @retrace_to(frontier.column, batch.edges, slot => batch.counts.get(slot), edit trails)
+    }
+    :cycling(lap, counts) => @retrace_to(
+      frontier.column,
+      lap.edges(frontier.column),
+      slot => counts.get(slot),
+      edit trails,
+    )
+  }
+}
+
+fn Sweep.retrace_to<E: Edge>(
+  edit self,
+  column: Int,
+  entries: [E],
+  count_of: pure fn(Int) -> Nat,
+  edit trails: [Trail<E>],
+) {
+  moves = @moves(column)
   trails.parallel_each((_, edit trail) => {
-    for placed in trail.route.retrace(frontier.edges(), i => frontier.count(i), moves.value) {
-      anchor = Cell { column: frontier.column, row: placed.row }
+    for placed in trail.route.retrace(entries, count_of, moves.value) {
+      anchor = Cell { column, row: placed.row }
       if not @board.is_open(anchor) { continue }
       tile = @board.fitting(@tiles, anchor)[placed.tile]
       trail.pieces.push(tile.cells.map(offset => anchor.plus(offset)))

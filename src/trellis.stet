@@ -177,12 +177,22 @@ pub fn links_toward(exits: [Node], links: [Link], node_count: Size) -> List<Link
   found
 }
 
-// Returns which of the 64 cells after these moves their tiles can cover.
-pub fn reach<E: Edge>(moves: [Moves<E>]) -> u64 {
-  var cells: u64 = 0
+// Puts edges in groups by the cells that some moves can't touch. The moves never merge two edges
+// from different groups.
+pub data Grouping { rows: Size, untouched: u64 }
+
+pub fn Grouping.new<E: Edge>(moves: [Moves<E>]) -> Grouping {
+  var touched: u64 = 0
   for row, at_row in moves {
-    for tile in at_row.tiles { cells |= tile.skip(moves.size - row).nearest() }
+    for tile in at_row.tiles { touched |= tile.skip(moves.size - row).nearest() }
   }
 
-  cells
+  Grouping { rows: moves.size, untouched: ~touched }
+}
+
+pub inline fn Grouping.of<E: Edge>(self, edge: E) -> u64 { edge.skip(@rows).nearest() & @untouched }
+
+// Spreads the groups evenly over some parts.
+pub inline fn Grouping.part_of<E: Edge>(self, member: E, part_count: Size) -> Int {
+  Int(edge.mix(@of(member)).mul_high(u64(part_count)))
 }
