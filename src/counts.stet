@@ -4,7 +4,7 @@ import hint
 import ./trellis { Link }
 
 // Each count has `stride` limbs of 64 bits, with the lowest first.
-pub type Counts { limbs: List<u64>, pub readonly stride: Size } where stride > 0
+pub type Counts { limbs: List<u64>, stride: Size } where stride > 0
 
 pub fn Counts.new(values: [Nat]) -> Counts {
   stride = max(values.map(value => value.limbs.size).max() else 0, 1)
@@ -32,59 +32,75 @@ pub fn Counts.longest_bits(self) -> Int {
   0
 }
 
-// There's room for some counts, before it has to allocate again.
-pub fn Counts.empty(stride: Size, room: Size) -> Counts {
-  var limbs = List<u64>()
-  limbs.reserve_exact(room * stride)
-  Counts { limbs, stride }
-}
-
-pub fn Counts.clear(edit self, stride: Size) {
+pub fn Counts.clear(edit self) {
   @limbs.clear()
+  @stride = 1
+}
+
+// Gives each count at least this many limbs.
+fn Counts.widen(edit self, stride: Size) {
+  if stride <= @stride { return }
+  (size, narrow) = (@size(), @stride)
+  @limbs.grow_to(size * stride, 0)
   @stride = stride
-}
-
-pub fn Counts.widen(edit self, stride: Size) {
-  require stride >= @stride
-
-  if stride == @stride { return }
-  var limbs = List.filled(@size() * stride, u64(0))
-  for slot in 0..@size() {
-    for i, limb in @limbs.chunk(slot, @stride) { limbs[slot * stride + i] = limb }
+  for slot in reverse 0..size {
+    for i in reverse 0..stride {
+      @limbs[slot * stride + i] = if i < narrow { @limbs[slot * narrow + i] } else { 0 }
+    }
   }
-
-  self = Counts { limbs, stride }
 }
 
-pub fn Counts.append(edit self, take more: Counts) {
-  more.widen(@stride)
-  @limbs.extend(more.limbs)
+// Adds the counts from a range of another table's slots, at the end.
+pub fn Counts.add_range(edit self, source: Counts, start: Size, end: Size) {
+  @widen(source.stride)
+  if source.stride == @stride {
+    @limbs.extend(source.limbs[start * source.stride..end * source.stride])
+  } else {
+    @add_picked(source, List.filled_by(end - start, i => u32(start + i)))
+  }
 }
 
-pub inline fn Counts.push_from(edit self, source: Counts, slot: Int) {
+// Adds the counts from some of another table's slots, at the end.
+pub fn Counts.add_picked(edit self, source: Counts, slots: [u32]) {
+  @widen(source.stride)
+  wide = @stride
+  @limbs.grow_by(slots.size * wide, 0)
+  edit added = @limbs.last_items(slots.size * wide)
+  unrolled(source.stride, stride => {
+    for i, slot in slots {
+      added[i * wide..][..stride].copy_from(source.limbs.chunk(slot, stride))
+    }
+  })
+}
+
+// Makes room to scatter another table's counts. The slots hold leftovers until they're written.
+pub fn Counts.make_room_for(edit self, source: Counts) {
+  @limbs.grow_to(source.limbs.size, 0)
+  @stride = source.stride
+}
+
+// Copies another table's counts, from `first` on, to these slots.
+pub fn Counts.scatter(edit self, source: Counts, first: Size, slots: [u32]) {
   require source.stride == @stride
 
-  if @stride == 1 {
-    @limbs.push(source.limbs[slot])
-  } else {
-    @limbs.extend(source.limbs.chunk(slot, source.stride))
-  }
+  edit limbs = @limbs[..]
+  unrolled(source.stride, stride => {
+    counts = source.limbs[first * stride..][..slots.size * stride]
+    for i, slot in slots { limbs.chunk(slot, stride).copy_from(counts.chunk(i, stride)) }
+  })
 }
 
-// Returns the counts in these slots.
-pub fn Counts.picked(self, slots: [u32]) -> Counts {
-  var limbs = List.filled(slots.size * @stride, u64(0))
-  match @stride {
-    1 => pick(edit limbs, @limbs, slots, 1)
-    2 => pick(edit limbs, @limbs, slots, 2)
-    else => pick(edit limbs, @limbs, slots, @stride)
+// Gives each short stride its own copy of a loop.
+inline fn unrolled(stride: Size, run: fn(Size)) {
+  match stride {
+    1 => run(1)
+    2 => run(2)
+    3 => run(3)
+    4 => run(4)
+    5 => run(5)
+    6 => run(6)
+    else => run(stride)
   }
-
-  Counts { limbs, stride: @stride }
-}
-
-inline fn pick(edit picked: [u64], limbs: [u64], slots: [u32], stride: Size) {
-  for i, slot in slots { picked.chunk(i, stride).copy_from(limbs.chunk(slot, stride)) }
 }
 
 // Takes these as the counts of a trellis's entries, and adds those of its other nodes.
@@ -98,31 +114,21 @@ pub fn Counts.follow(edit self, links: [Link], node_count: Size) {
   }
 }
 
-// Returns false if a count outgrew its limbs. The short strides have their loops unrolled.
-fn add_along(edit limbs: [u64], links: [Link], stride: Size) -> Bool {
+// Returns false if a count outgrew its limbs.
+fn add_along(edit limbs: [u64], links: [Link], limb_count: Size) -> Bool {
   hint.no_inline()
-  match stride {
-    1 => add_each(edit limbs, links, 1)
-    2 => add_each(edit limbs, links, 2)
-    3 => add_each(edit limbs, links, 3)
-    4 => add_each(edit limbs, links, 4)
-    5 => add_each(edit limbs, links, 5)
-    6 => add_each(edit limbs, links, 6)
-    else => add_each(edit limbs, links, stride)
-  }
-}
-
-inline fn add_each(edit limbs: [u64], links: [Link], stride: Size) -> Bool {
   var lost: u64 = 0
-  for link in links {
-    (from, to) = (link.source * stride, link.target * stride)
-    var carry: u64 = 0
-    for i in 0..stride {
-      (limbs[to + i], carry) = add_limbs(limbs[to + i], limbs[from + i], carry)
-    }
+  unrolled(limb_count, stride => {
+    for link in links {
+      (from, to) = (link.source * stride, link.target * stride)
+      var carry: u64 = 0
+      for i in 0..stride {
+        (limbs[to + i], carry) = add_limbs(limbs[to + i], limbs[from + i], carry)
+      }
 
-    lost |= carry
-  }
+      lost |= carry
+    }
+  })
 
   lost == 0
 }

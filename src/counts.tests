@@ -15,7 +15,8 @@ test "sums agree with the library's big integers" (a: List<Limb>, b: List<Limb>,
 
   var work = Counts(values)
   work.follow(links, 6)
-  outputs = work.picked([5, 2, 3])
+  var outputs = Counts([])
+  outputs.add_picked(work, [5, 2, 3])
 
   pair = values[0].add(values[1])
   expect outputs.get(0) == pair.add(pair).add(values[2])

@@ -61,7 +61,7 @@ fn ranks<E: Edge>(paths: Trellis<E>, moves: [Moves<E>]) -> List<u32> {
       for node in paths.starts[level]..(paths.starts.get(level + 1) else paths.edges.size) {
         found[node] = u32(
           from * part_count
-            + grouping.part_of(paths.edges[node], part_count) * (to - from)
+            + grouping.part_of(paths.edges[node], u32(part_count)) * (to - from)
             + level
             - from
         )

@@ -44,31 +44,49 @@ pub fn Layer.fingerprint<E: Edge>(self) -> u64 {
   sum
 }
 
-// Lists each edge once, in order.
-pub fn Layer.sorted<E: Edge>(take self, part_size: Size) -> Batch<E> {
-  whole = @merged(part_size)
-  var order = List.filled_by(whole.edges.size, slot => (whole.edges[slot], u32(slot)))
-  order.sort()
-  Batch {
-    edges: order.map(((edge, _)) => edge),
-    counts: whole.counts.picked(order.map(((_, slot)) => slot)),
+// What the cores need to move a layer. It's kept between stages, since fresh memory is slow.
+pub type Crew<E: Edge> {
+  part_size: Size,  // A part has about this many edges.
+  shelves: List<Shelf<E>>,
+  workers: List<Worker<E>>,
+}
+
+// One of the layer's batches, sorted into parts.
+data Shelf<E: Edge> { batch: Batch<E>, starts: List<u32> = [] }
+
+data Worker<E: Edge> { part: Batch<E>, paths: Trellis<E> }
+
+pub fn Crew.new<E: Edge>(workers: Size, part_size: Size) -> Crew<E> {
+  Crew {
+    part_size,
+    shelves: List.filled(workers, Shelf { batch: Batch.empty<E>() }),
+    workers: List.filled(workers, Worker { part: Batch.empty<E>(), paths: Trellis.new<E>() }),
   }
 }
 
+// Lists each edge once, in order.
+pub fn Crew.sorted<E: Edge>(edit self, take layer: Layer<E>) -> Batch<E> {
+  whole = @merged(layer)
+  var order = List.filled_by(whole.edges.size, slot => (whole.edges[slot], u32(slot)))
+  order.sort()
+  var batch = Batch.empty<E>()
+  batch.add_picked(whole.edges, whole.counts, order.map(((_, slot)) => slot))
+  batch
+}
+
 // Lists each edge once.
-pub fn Layer.merged<E: Edge>(take self, part_size: Size) -> Batch<E> {
-  @run_stage([], part_size)
-  var whole = Batch.empty<E>(1)
-  whole.refill(take @batches)
+pub fn Crew.merged<E: Edge>(edit self, take layer: Layer<E>) -> Batch<E> {
+  @run_stage(edit layer, [])
+  var whole = Batch.empty<E>()
+  for batch in layer.batches { whole.add_range(batch, 0, batch.edges.size) }
   whole
 }
 
-// A part has about `part_size` edges.
-pub fn Layer.cross<E: Edge>(edit self, moves: [Moves<E>], part_size: Size) {
+pub fn Crew.cross<E: Edge>(edit self, edit layer: Layer<E>, moves: [Moves<E>]) {
   var rest = moves
   while not rest.is_empty() {
-    rows = @stage_rows(rest, part_size)
-    @run_stage(rest[..rows], part_size)
+    rows = layer.stage_rows(rest, @part_size)
+    @run_stage(edit layer, rest[..rows])
     rest = rest[rows..]
   }
 }
@@ -92,7 +110,7 @@ fn Layer.stage_rows<E: Edge>(self, moves: [Moves<E>], part_size: Size) -> Size {
     at -= batch.edges.size
   }
 
-  limit = min(4 * part_size, size / 16)
+  limit = min(2 * part_size, size / 16)
   for rows in 2..=moves.size {
     grouping = Grouping(moves[..rows])
     groups = sample.map(edge => grouping.of(edge)).sorted()
@@ -105,98 +123,100 @@ fn Layer.stage_rows<E: Edge>(self, moves: [Moves<E>], part_size: Size) -> Size {
   moves.size
 }
 
-// The work is cut into enough jobs for the cores to share it evenly.
-const most_jobs = 32
+fn Crew.run_stage<E: Edge>(edit self, edit layer: Layer<E>, moves: [Moves<E>]) {
+  part_count = layer.size().ceil_div(@part_size)
+  if part_count <= 1 {
+    edit worker = @workers[0]
+    for batch in layer.batches { worker.part.add_range(batch, 0, batch.edges.size) }
+    layer.batches.truncate(1)
+    layer.batches[0].clear()
+    worker.finish_part(moves, edit layer.batches[0])
+    return
+  }
 
-fn Layer.run_stage<E: Edge>(edit self, moves: [Moves<E>], part_size: Size) {
-  var jobs = deal(@take_parts(Grouping(moves), max(@size().ceil_div(part_size), 1)), most_jobs)
-  jobs.parallel_each((_, edit parts) => {
-    var paths = Trellis.new<E>(), work = Batch.empty<E>(1)
-    for edit part in parts {
-      work.refill(part.take())
-      paths.build(work.edges, moves)
-      work.counts.follow(paths.links, paths.edges.size)
-      part.push(Batch {
-        edges: paths.exits.map(node => paths.edges[node]),
-        counts: work.counts.picked(paths.exits),
-      })
+  grouping = Grouping(moves)
+  layer.batches.grow_to(@workers.size, Batch.empty<E>())
+  @shelves.parallel_each((i, edit shelf) => shelf.stock(layer.batches[i], grouping, part_count))
+
+  shelves = @shelves[..]
+  shares = even_shares(shelves, part_count, @workers.size)
+  edit workers = @workers[..]
+  edit batches = layer.batches[..]
+  parallel.each_index(workers.size, i => {
+    batches[i].clear()
+    for part in shares[i]..shares[i + 1] {
+      for shelf in shelves {
+        workers[i].part.add_range(shelf.batch, shelf.starts[part], shelf.starts[part + 1])
+      }
+
+      workers[i].finish_part(moves, edit batches[i])
     }
   })
-
-  for parts in take jobs {
-    for part in take parts { @batches.append(part) }
-  }
 }
 
-// Empties the layer into parts, each of which has whole groups, in a few pieces.
-fn Layer.take_parts<E: Edge>(
-  edit self,
-  grouping: Grouping,
-  part_count: Size,
-) -> List<List<Batch<E>>> {
-  if part_count == 1 { return [@batches.take()] }
-
-  var jobs = deal(@batches.take(), most_jobs / 2)
-  jobs.parallel_each((_, edit batches) => {
-    batches = divide(batches.take(), grouping, part_count)
-  })
-
-  var parts = List.filled(part_count, List<Batch<E>>())
-  for pieces in take jobs {
-    for part, piece in take pieces { parts[part].push(piece) }
-  }
-
-  parts
+// Returns each worker's first part, and then the number of parts.
+fn even_shares<E: Edge>(shelves: [Shelf<E>], part_count: Size, workers: Size) -> List<Int> {
+  edges_before =
+    List.filled_by(part_count + 1, part => shelves.sum(shelf => Int(shelf.starts[part])))
+  List.filled_by(
+    workers,
+    i => edges_before.partition_point(edges => edges < edges_before[part_count] * i / workers),
+  ) + [part_count]
 }
 
-// Deals items out like cards. No hand is empty.
-fn deal<T>(take items: List<T>, most_hands: Size) -> List<List<T>> {
-  var hands = List.filled_by(min(items.size, most_hands), _ => List<T>())
-  for i, item in take items { hands[i % hands.size].push(item) }
-  hands
-}
-
-// Returns a batch for each part.
-fn divide<E: Edge>(
-  take batches: List<Batch<E>>,
-  grouping: Grouping,
-  part_count: Size,
-) -> List<Batch<E>> {
-  stride = widest(batches)
-  var sizes = List.filled(part_count, 0)
-  for edit batch in batches {
-    batch.counts.widen(stride)
-    for edge in batch.edges { sizes[grouping.part_of(edge, part_count)] += 1 }
+simd fn Shelf.stock<E: Edge>(edit self, batch: Batch<E>, grouping: Grouping, part_count: Size) {
+  // Each part's start is counted two places on, and moves back one as the part is filled.
+  @starts = List.filled(part_count + 2, u32(0))
+  edit starts = @starts[..]
+  var places = [u32(0); stock_size]
+  for chunk in batch.edges.chunks(stock_size) {
+    for k, edit part in places[..chunk.size] { part = grouping.part_of(chunk[k], u32(part_count)) }
+    for part in places[..chunk.size] { starts[Int(part) + 2] += 1 }
   }
 
-  var pieces = sizes.map(size => Batch.empty<E>(stride, size))
-  for batch in take batches {
-    for slot, edge in batch.edges {
-      edit piece = pieces[grouping.part_of(edge, part_count)]
-      piece.edges.push(edge)
-      piece.counts.push_from(batch.counts, slot)
+  for part in 2..starts.size { starts[part] += starts[part - 1] }
+  filler = batch.edges.first() else return
+  @batch.edges.grow_to(batch.edges.size, filler)
+  @batch.counts.make_room_for(batch.counts)
+  edit edges = @batch.edges[..]
+  for first in 0..batch.edges.size by stock_size {
+    chunk = batch.edges[first..].first_items(stock_size)
+    edit own = places[..chunk.size]
+    for k, edit part in own { part = grouping.part_of(chunk[k], u32(part_count)) }
+    for k, edit place in own {
+      edit start = starts[Int(place) + 1]
+      place = start
+      start += 1
+      edges[place] = chunk[k]
     }
+
+    @batch.counts.scatter(batch.counts, first, own)
   }
-
-  pieces
 }
 
-fn widest<E: Edge>(batches: [Batch<E>]) -> Size {
-  batches.map(batch => batch.counts.stride).max() else 1
+const stock_size = 512
+
+// Takes the part through a stage, and adds what comes out to `exits`.
+fn Worker.finish_part<E: Edge>(edit self, moves: [Moves<E>], edit exits: Batch<E>) {
+  @paths.build(@part.edges, moves)
+  @part.counts.follow(@paths.links, @paths.edges.size)
+  exits.add_picked(@paths.edges, @part.counts, @paths.exits)
+  @part.clear()
 }
 
-fn Batch.empty<E: Edge>(stride: Size, room: Size = 0) -> Batch<E> {
-  var edges = List<E>()
-  edges.reserve_exact(room)
-  Batch { edges, counts: Counts.empty(stride, room) }
-}
+fn Batch.empty<E: Edge>() -> Batch<E> { Batch { edges: [], counts: Counts([]) } }
 
-// Replaces all that's here with the pieces, end to end.
-fn Batch.refill<E: Edge>(edit self, take pieces: List<Batch<E>>) {
+fn Batch.clear<E: Edge>(edit self) {
   @edges.clear()
-  @counts.clear(widest(pieces))
-  for piece in take pieces {
-    @edges.extend(piece.edges)
-    @counts.append(take piece.counts)
-  }
+  @counts.clear()
+}
+
+fn Batch.add_range<E: Edge>(edit self, source: Batch<E>, start: Size, end: Size) {
+  @edges.extend(source.edges[start..end])
+  @counts.add_range(source.counts, start, end)
+}
+
+fn Batch.add_picked<E: Edge>(edit self, edges: [E], counts: Counts, slots: [u32]) {
+  for slot in slots { @edges.push(edges[slot]) }
+  @counts.add_picked(counts, slots)
 }

@@ -27,7 +27,8 @@ test "a layer merges as a Map would, however it's divided" (
   }
 
   var layer = Layer(Batch { edges, counts: Counts(values) })
-  layer.cross(List.filled(rows, Moves { tiles }), part_size)
-  found = layer.sorted(part_size)
+  var crew = Crew.new<u64>(3, part_size)
+  crew.cross(edit layer, List.filled(rows, Moves { tiles }))
+  found = crew.sorted(layer)
   expect List.filled_by(found.edges.size, i => (found.edges[i], found.counts.get(i))) == expected
 }

@@ -3,12 +3,13 @@
 // The first cell that's still open always gets the next tile, so each tiling is built in exactly
 // one way.
 import big { Nat }
+import cores
 import ./bands { Bands, Detail }
 import ./board { Board }
 import ./counts { Counts }
 import ./cycle { Cycle }
 import ./edge { Edge, WideEdge }
-import ./layer { Batch, Layer }
+import ./layer { Batch, Crew, Layer }
 import ./lookahead { Lookahead }
 import ./puzzle { Puzzle }
 import ./route { Route }
@@ -17,7 +18,7 @@ import ./tiling { Pieces }
 import ./trellis { Moves }
 
 // These change the speed and never the answer. Tests use small ones.
-pub data Tuning { part_size: Size = 1 << 12, cache_bytes: Size = 1 << 30, least_laps: Size = 4 }
+pub data Tuning { part_size: Size = 1 << 11, cache_bytes: Size = 1 << 30, least_laps: Size = 4 }
 
 // Calls `report` with each length from 1 to the board's, and the number of ways to tile that many
 // of its first columns.
@@ -69,6 +70,7 @@ pub type Sweep<E: Edge> {
   span: Int,
   pub readonly flat: E,  // The edge from which no tile sticks out.
   tuning: Tuning,
+  crew: Crew<E>,
   moves_by_terrain: Map<List<Bool>, Frozen<List<Moves<E>>>>,
   last_seen: Map<Outline, Int>,
   cycles: Map<Outline, Frozen<Cycle<E>>?>,  // It has none where one couldn't be compiled.
@@ -83,6 +85,7 @@ pub fn Sweep.new<E: Edge>(puzzle: Puzzle, tuning: Tuning = Tuning {}) -> Sweep<E
     span,
     flat: E.covering([], span),
     tuning,
+    crew: Crew.new<E>(2 * cores.count(), tuning.part_size),
     moves_by_terrain: Map(),
     last_seen: Map(),
     cycles: Map(),
@@ -151,7 +154,7 @@ fn Sweep.advance<E: Edge, F>(
     @change_form(edit frontier)
     match edit frontier.form {
       :listed(layer) => {
-        layer.cross(@moves(frontier.column).value, @tuning.part_size)
+        @cross(edit layer, frontier.column)
         frontier.column += 1
         var passed: List<Frontier<E>> = [replace(edit frontier, @start())]
         visit(passed)
@@ -180,6 +183,11 @@ fn Sweep.advance<E: Edge, F>(
   }
 }
 
+fn Sweep.cross<E: Edge>(edit self, edit layer: Layer<E>, column: Int) {
+  moves = @moves(column)
+  @crew.cross(edit layer, moves.value)
+}
+
 // Leaves a cycle at its end, or enters one if that would pay.
 fn Sweep.change_form<E: Edge>(edit self, edit frontier: Frontier<E>) {
   match frontier.form {
@@ -188,7 +196,7 @@ fn Sweep.change_form<E: Edge>(edit self, edit frontier: Frontier<E>) {
         :listed(Layer(Batch { edges: lap.edges(lap.end).list(), counts: counts.counts() }))
     }
     :listed(layer) => if @find_lap(layer, frontier.column) is some(lap) {
-      batch = layer.sorted(@tuning.part_size)
+      batch = @crew.sorted(layer)
       if batch.edges == lap.cycle.entries[0] {
         frontier.form = :cycling(lap, Bands(batch.counts, lap.cycle.limb_bits()))
       }
@@ -235,9 +243,9 @@ fn Sweep.compile_cycle<E: Edge>(
 ) -> Frozen<Cycle<E>>? {
   var columns = List<cycle.Column<E>>()
   for column in start..start + period {
-    if column > start { layer.cross(@moves(column - 1).value, @tuning.part_size) }
+    if column > start { @cross(edit layer, column - 1) }
     columns.push(cycle.Column {
-      entries: (copy layer).sorted(@tuning.part_size).edges,
+      entries: @crew.sorted(copy layer).edges,
       terrain: @terrain(column),
       moves: @moves(column),
     })
@@ -255,7 +263,7 @@ pub data Trail<E: Edge> { route: Route<E>, pieces: Pieces = [] }
 pub fn Sweep.retrace<E: Edge>(edit self, take frontier: Frontier<E>, edit trails: [Trail<E>]) {
   match take frontier.form {
     :listed(layer) => {
-      batch = layer.merged(@tuning.part_size)
+      batch = @crew.merged(layer)
       @retrace_to(frontier.column, batch.edges, slot => batch.counts.get(slot), edit trails)
     }
     :cycling(lap, counts) => @retrace_to(

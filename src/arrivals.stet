@@ -1,0 +1,201 @@
+// The edges that are on their way to each level of a trellis, and how equal ones are merged.
+import hint
+import ./edge { Edge }
+import ./trellis { Link, Node }
+
+// Each level has a stretch of the two lists, which is `capacity` long, and is filled up to its end.
+pub type Arrivals<E: Edge> {
+  edges: List<E> = [],
+  sources: List<Node> = [],
+  ends: List<u32> = [],
+  capacity: Size = 0,
+  room: Int = 0,  // Every level has at least this much.
+  scratch: Scratch = Scratch {},
+}
+
+data Scratch {
+  places: List<u32> = [],
+  nodes: List<Node> = [],
+  unlucky: List<u32> = [],
+  table: List<u32> = [],
+}
+
+pub fn Arrivals.new<E: Edge>() -> Arrivals<E> { Arrivals {} }
+
+pub fn Arrivals.reset<E: Edge>(edit self, levels: Size, filler: E) {
+  @capacity = @edges.size / levels
+  @ends = List.filled_by(levels, level => u32(level * @capacity))
+  @room = @capacity
+  @edges.grow_to(1, filler)
+  @sources.grow_to(1, 0)
+}
+
+// This has to come before that many calls of `add`.
+pub inline fn Arrivals.reserve<E: Edge>(edit self, count: Size) {
+  if @room < count { @make_room(count) }
+  @room -= count
+}
+
+fn Arrivals.make_room<E: Edge>(edit self, count: Size) {
+  hint.no_inline()
+  var fullest = 0
+  for level, end in @ends { fullest = max(fullest, end - level * @capacity) }
+  if fullest + count > @capacity { @spread((fullest + count) * 3 / 2) }
+  @room = @capacity - fullest
+}
+
+fn Arrivals.spread<E: Edge>(edit self, capacity: Size) {
+  @edges.grow_to(capacity * @ends.size, @edges[0])
+  @sources.grow_to(capacity * @ends.size, 0)
+  for level in reverse 1..@ends.size {
+    shift = level * (capacity - @capacity)
+    for at in reverse level * @capacity..@ends[level] {
+      @edges.swap(at, at + shift)
+      @sources[at + shift] = @sources[at]
+    }
+
+    @ends[level] += u32(shift)
+  }
+
+  @capacity = capacity
+}
+
+// Sends an edge to the first level from `earliest` on at which it's open, or else to the last.
+inline fn send<E: Edge>(
+  edit edges: [E],
+  edit sources: [Node],
+  edit ends: [u32],
+  edge: E,
+  source: Node,
+) {
+  require ends.size > 0, sources.size == edges.size
+
+  leap = min(edge.covered_run(), ends.size - 1)
+  at = ends[leap]
+  ends[leap] = at + 1
+  edges[at] = edge.skip(leap)
+  sources[at] = source
+}
+
+// Sends on some entries, whose nodes start at `first`.
+pub simd fn Arrivals.enter<E: Edge>(edit self, entries: [E], first: Node) {
+  @reserve(entries.size)
+  for i, entry in entries {
+    send(edit @edges, edit @sources, edit @ends, entry, first + Node(i))
+  }
+}
+
+// Places a tile on the edges of a block that `chosen` has a bit for, unless it overlaps them, and
+// sends them on to the levels from `level` on. The block's nodes start at `first`.
+pub inline fn Arrivals.place<E: Edge>(
+  edit self,
+  level: Size,
+  tile: E,
+  block: [E],
+  first: Node,
+  chosen: u64,
+) {
+  @reserve(chosen.count_ones())
+  edit edges = @edges[..]
+  edit sources = @sources[..edges.size]
+  edit ends = @ends[level..]
+  var rest = chosen
+  while rest != 0 {
+    k = rest.trailing_zeros()
+    rest &= rest - 1
+    if not block[k].overlaps(tile) {
+      send(edit edges, edit sources, edit ends, block[k].after(tile), first + Node(k))
+    }
+  }
+}
+
+// Adds a node for each different edge that has arrived at a level, and a link for each arrival.
+pub fn Arrivals.merge<E: Edge>(
+  edit self,
+  level: Size,
+  edit nodes: List<E>,
+  edit links: List<Link>,
+) {
+  (start, end) = (level * @capacity, Int(@ends[level]))
+  size = end - start
+  if size == 0 { return }
+
+  @scratch.places.grow_to(size, 0)
+  @scratch.nodes.grow_to(size, 0)
+  @scratch.unlucky.grow_to(size, 0)
+  @scratch.table.grow_to(1 << table_bits(size), 0)
+  first = nodes.size
+  nodes.grow_by(size, @edges[0])
+  links.grow_by(size, Link { source: 0, target: 0 })
+  found = number(
+    @edges[start..end],
+    @sources[start..end],
+    edit nodes,
+    Node(first),
+    edit links.last_items(size),
+    edit @scratch,
+  )
+  nodes.truncate(found)
+}
+
+type TableBits = Int where 1 <= it <= 32
+
+fn table_bits(arrivals: Size) -> TableBits { min(u64(2 * arrivals + 1).bit_width(), 32) }
+
+// Numbers the different edges from `first` on, and returns the next number.
+//
+// The first arrival at each place of a hash table owns it, and those with the same edge share its
+// node. The unlucky others try again among themselves, with another hash. No branch depends on the
+// data, which makes this several times faster than probing.
+simd fn number<E: Edge>(
+  edges: [E],
+  sources: [Node],
+  edit merged: [E],
+  first: Node,
+  edit links: [Link],
+  edit scratch: Scratch,
+) -> Int {
+  require sources.size == edges.size, links.size == edges.size
+  require edges.size <= merged.size <= u32.max_value()
+
+  edit places = scratch.places[..edges.size]
+  edit nodes = scratch.nodes[..edges.size]
+  edit unlucky = scratch.unlucky[..edges.size]
+  edit table = scratch.table[..]
+  shift = 64 - table_bits(edges.size)
+  for i, each_edge in edges { places[i] = u32(each_edge.digest() >> shift) }
+  for i in reverse 0..edges.size { table[places[i]] = u32(i) }
+
+  var next = Int(first), left = 0
+  for i, each_edge in edges {
+    owner = table[places[i]]
+    merged[next] = each_edge
+    nodes[i] = Node(next)
+    next += Int(owner == i)
+    links[i] = Link { source: sources[i], target: nodes[owner] }
+    unlucky[left] = u32(i)
+    left += Int(edges[owner] != each_edge)
+  }
+
+  var salt: u64 = 0
+  while left > 0 {
+    salt = edge.mix(~salt)
+    for i in reverse unlucky[..left] {
+      places[i] = u32(edge.mix(edges[i].digest() ^ salt) >> shift)
+      table[places[i]] = i
+    }
+
+    for at in 0..replace(edit left, 0) {
+      i = unlucky[at]
+      owner = table[places[i]]
+      merged[next] = edges[i]
+      nodes[i] = Node(next)
+      next += Int(owner == i)
+      links[i].target = nodes[owner]
+      unlucky[left] = i
+      left += Int(edges[owner] != edges[i])
+    }
+  }
+
+  next
+}
