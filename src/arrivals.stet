@@ -1,6 +1,6 @@
 // The edges that are on their way to each level of a trellis, and how equal ones are merged.
 import hint
-import ./edge { Edge }
+import ./edge { Edge, Rows }
 import ./trellis { Link, Node }
 
 // Each level has a stretch of the two lists, which is `capacity` long, and is filled up to its end.
@@ -106,6 +106,14 @@ pub inline fn Arrivals.place<E: Edge>(
     if not block[k].overlaps(tile) {
       send(edit edges, edit sources, edit ends, block[k].after(tile), first + Node(k))
     }
+  }
+}
+
+// Replaces each edge at a level with its upside-down image, if that's greater.
+pub simd fn Arrivals.fold<E: Edge>(edit self, level: Size, width: Rows) {
+  for edit each_edge in @edges[level * @capacity..@ends[level]] {
+    image = each_edge.flipped(width)
+    each_edge = if image > each_edge { image } else { each_edge }
   }
 }
 

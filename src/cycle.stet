@@ -8,13 +8,16 @@ import ./trellis { Grouping, Moves, Trellis }
 // Each circuit leads from its own sorted entries to the next one's, and the last to the first's.
 pub type Cycle<E: Edge> {
   pub readonly entries: List<List<E>>,
-  pub readonly terrains: List<List<Bool>>,
+  pub readonly terrains: List<Terrain>,
   pub readonly circuits: List<Circuit>,
 }
 
-// A column's sorted entries and its moves. The terrain says which cells are open, and settles
-// those.
-pub data Column<E: Edge> { entries: List<E>, terrain: List<Bool>, moves: Frozen<List<Moves<E>>> }
+// All that a column's moves depend on: which cells are open, from its top on, and whether it merges
+// its exits with their images.
+pub data Terrain { is_open: List<Bool>, is_folded: Bool }
+
+// The entries are sorted.
+pub data Column<E: Edge> { entries: List<E>, terrain: Terrain, moves: Frozen<List<Moves<E>>> }
 
 // Returns none unless the columns really do come round, and each can be compiled.
 pub fn Cycle.compile<E: Edge>(columns: [Column<E>]) -> Cycle<E>? {
@@ -53,19 +56,25 @@ const part_size = 128
 fn ranks<E: Edge>(paths: Trellis<E>, moves: [Moves<E>]) -> List<u32> {
   var found = List.filled(paths.edges.size, u32(0))
   part_count = paths.starts[0] / part_size + 1
+  last_level = (u32(1) << u64(moves.size).bit_width()) - 1
   for stage in 0..stage_count {
     (from, to) = (moves.size * stage / stage_count, moves.size * (stage + 1) / stage_count)
     whole_stage = Grouping(moves[from..to])
     for level in from + 1..=to {
       grouping = Grouping { ..whole_stage, rows: to - level }
       for node in paths.starts[level]..(paths.starts.get(level + 1) else paths.edges.size) {
-        found[node] = u32(
-          from * part_count
-            + grouping.part_of(paths.edges[node], u32(part_count)) * (to - from)
-            + level
-            - from
-        )
+        part = stage * part_count + grouping.part_of(paths.edges[node], u32(part_count))
+        found[node] = u32(part * (last_level + 1) + level)
       }
+    }
+  }
+
+  // A fold merges edges from different groups, so an exit goes at the end of its last source's.
+  first_exit = paths.starts[moves.size]
+  found[first_exit..].fill(0)
+  for link in paths.links {
+    if link.target >= first_exit {
+      found[link.target] = max(found[link.target], found[link.source] | last_level)
     }
   }
 

@@ -30,12 +30,19 @@ pub trait Edge: Ordered + Equal + Key + Copy + Owned {
   // Returns how many cells it covers.
   area(self) -> Size
 
+  // Turns each column upside down. The sweep has to be at the top of one. Each column that
+  // the edge touches has to fit in the span.
+  flipped(self, width: Rows) -> Self
+
   // Its top bits are the best mixed.
   digest(self) -> u64
 }
 
 // Nearly every problem that can be counted at all fits in one word.
 pub const word_bits = 64
+
+// The height of a column that fits in a word.
+pub type Rows = Int where 1 <= it <= word_bits
 
 pub const top_bit: u64 = 1 << 63
 
@@ -58,6 +65,16 @@ u64 is Edge {
   inline fn is_within(self, other: u64) -> Bool { (self & ~other) == 0 }
   inline fn area(self) -> Size { @count_ones() }
   inline fn digest(self) -> u64 { mix(self) }
+
+  inline fn flipped(self, width: Rows) -> u64 {
+    reversed = @reverse_bits()
+    var bits: u64 = 0
+    for top in 0..=word_bits - width by width {
+      bits |= reversed >> top <<% (word_bits - width) >> top
+    }
+
+    bits
+  }
 }
 
 pub inline fn mix(word: u64) -> u64 { (word ^ (word >> 29)) *% 0x9e37_79b9_7f4a_7c15 }
@@ -130,6 +147,18 @@ pub WideEdge is Edge {
   }
 
   fn area(self) -> Size { @words.sum(word => word.count_ones()) }
+
+  fn flipped(self, width: Rows) -> WideEdge {
+    var words = List.filled(@words.size, u64(0))
+    for top in 0..=words.size * word_bits - width by width {
+      column = @word_from(top).reverse_bits() <<% (word_bits - width)
+      shift = top % word_bits
+      words[top / word_bits] |= column >> shift
+      if shift + width > word_bits { words[top / word_bits + 1] |= column <<% (word_bits - shift) }
+    }
+
+    WideEdge { words }
+  }
 
   fn digest(self) -> u64 {
     var mixed: u64 = 0

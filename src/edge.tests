@@ -25,6 +25,12 @@ fn check_edge<E: Edge>(span: Int, edge_cells: [Distance], tile_cells: [Distance]
     expect edge.skip(leap) == E.covering(covered.filter(d => d >= leap).map(d => d - leap), span)
   }
 
+  for width in [1, 3, 5, 21, 64] {
+    if covered.any(d => d >= span / width * width) { continue }
+    expect edge.flipped(width)
+      == E.covering(covered.map(d => d + width - 1 - 2 * (d % width)), span)
+  }
+
   if not edge.overlaps(tile) {
     ahead = (covered + placed).filter(d => d > 0).map(d => d - 1)
     expect edge.after(tile) == E.covering(ahead, span)

@@ -35,6 +35,7 @@ fn retrace_all<E: Edge, F>(
   take sweeper: Sweep<E>,
   choose: fn(Nat) -> List<Nat> fails F,
 ) -> List<Pieces> {
+  sweeper.make_retraceable()
   length = sweeper.board.length
   interval = length.isqrt()
   var frontier = sweeper.start(), checkpoints = List<Frontier<E>>()

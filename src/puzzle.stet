@@ -1,7 +1,7 @@
 // A board, and the tiles that may go on it.
 import ./board { Board }
 import ./shapes { Side }
-import ./tile { Tile }
+import ./tile { Cell, Tile }
 
 // The tiles are all different, as `tile.orientations` gives them.
 pub data Puzzle { board: Board, tiles: List<Tile> }
@@ -16,6 +16,23 @@ pub fn Puzzle.with_length(self, length: Side) -> Puzzle {
 
 pub fn Puzzle.transposed(self) -> Puzzle {
   Puzzle { board: @board.transposed(), tiles: @tiles.map(tile => tile.transposed()) }
+}
+
+// Returns the first column from which the puzzle is the same upside down, or its length.
+pub fn Puzzle.symmetric_from(self) -> Int {
+  tiles = Set.of(@usable_tiles())
+  if not tiles.all(tile => tiles.has(tile.upside_down())) { return @board.length }
+
+  lopsided = @board.holes.filter_map(hole => {
+    if @board.holes.has(Cell { ..hole, row: @board.width - 1 - hole.row }) {
+      none
+    } else {
+      hole.column + 1
+    }
+  })
+
+  last = lopsided.max() else return 0
+  if @board.period is none { last } else { @board.length }
 }
 
 // Returns how many bits an edge needs.

@@ -12,6 +12,7 @@ pub data Placement { row: Size, tile: Size }
 
 // Moves a route back from the end of a column to one of its entries, and returns what it places
 // there, from the top down. `count_of` gives the number of ways to reach the entry at a position.
+// If the moves fold, so did those before them, and an entry stands for its image too.
 //
 // The ways to reach an edge are those through its first source, then those through its second, and
 // so on. So each number picks one source, and one of the ways to reach that.
@@ -21,14 +22,29 @@ pub fn Route.retrace<E: Edge>(
   count_of: fn(Int) -> Nat,
   moves: [Moves<E>],
 ) -> List<Placement> {
-  (paths, positions) = trellis_toward(@edge, entries, moves)
+  toward = moves_toward(@edge, moves)
+  var starts = entries_toward(@edge, entries, toward)
+    .map(position => Start { edge: entries[position], position })
+  if moves[moves.size - 1].fold_width is some(width) {
+    for edit start in starts { start.is_shared = start.edge != start.edge.flipped(width) }
+    image = @edge.flipped(width)
+    for position in entries_toward(image, entries, moves_toward(image, moves)) {
+      edge = entries[position].flipped(width)
+      if edge != entries[position] { starts.push(Start { edge, position, is_shared: true }) }
+    }
+  }
+
+  paths = Trellis.of(starts.map(start => start.edge), toward)
   var node = paths.exits.first_where(exit => paths.edges[exit] == @edge)
     else panic("a route's edge can be reached")
   links = trellis.links_toward([node], paths.links, paths.edges.size)
-  counts = count_ways(links, positions.size, entry => count_of(positions[entry]))
+  counts = count_ways(links, starts.size, entry => {
+    count = count_of(starts[entry].position)
+    if starts[entry].is_shared { count.shr(1) } else { count }
+  })
 
   var placements = List<Placement>()
-  while node >= positions.size {
+  while node >= starts.size {
     var sources = links.filter_map(link => {
       if link.target == node { (link.source, placement(link, paths, moves)) } else { none }
     })
@@ -48,17 +64,29 @@ pub fn Route.retrace<E: Edge>(
   placements.reversed()
 }
 
-// Builds a trellis that has every path to the exit, and few others. Also returns the positions of
-// the entries that it kept.
-fn trellis_toward<E: Edge>(exit: E, entries: [E], moves: [Moves<E>]) -> (Trellis<E>, List<Int>) {
+// An entry, or its image, and the position of its count. If two images share that, each has half.
+data Start<E: Edge> { edge: E, position: Int, is_shared: Bool = false }
+
+// Narrows the moves to those that may lead to the exit.
+fn moves_toward<E: Edge>(exit: E, moves: [Moves<E>]) -> List<Moves<E>> {
   width = moves.size
   tiles = List.filled_by(
     width,
     row => moves[row].tiles.filter(tile => tile.skip(width - row).is_within(exit)),
   )
-  largest = tiles.flatten().map(tile => tile.area()).max() else 0
-  ahead = lookahead_toward(exit, tiles)
+  var narrowed = tiles.map(fitting => Moves { tiles: fitting })
+  for row in 0..width {
+    narrowed[row].lookahead = lookahead_toward(exit, narrowed[row + 1..])
+  }
 
+  narrowed
+}
+
+// Returns the positions of all the entries that lead to the exit, and of few others.
+fn entries_toward<E: Edge>(exit: E, entries: [E], moves: [Moves<E>]) -> List<Int> {
+  width = moves.size
+  largest = moves.flat_map(at_row => at_row.tiles.map(tile => tile.area())).max() else 0
+  ahead = lookahead_toward(exit, moves)
   var positions = List<Int>(), words = [u64(0); lanes]
   for block in entries_within(exit, entries, width, largest).chunks(lanes) {
     for k, position in block { words[k] = entries[position].nearest() }
@@ -68,12 +96,7 @@ fn trellis_toward<E: Edge>(exit: E, entries: [E], moves: [Moves<E>]) -> (Trellis
     }
   }
 
-  narrowed = List.filled_by(width, row => Moves {
-    tiles: tiles[row],
-    lookahead: lookahead_toward(exit, tiles[row + 1..]),
-  })
-
-  (Trellis.of(positions.map(position => entries[position]), narrowed), positions)
+  positions
 }
 
 // Returns the positions of the entries that don't stick out past the exit, and have enough open
@@ -92,14 +115,14 @@ simd fn entries_within<E: Edge>(exit: E, entries: [E], width: Size, tile_area: S
   positions
 }
 
-// `tiles` has a list for each row that's left in the column.
-fn lookahead_toward<E: Edge>(exit: E, tiles: [List<E>]) -> Lookahead {
+// The moves are for the rows that are left in the column.
+fn lookahead_toward<E: Edge>(exit: E, moves: [Moves<E>]) -> Lookahead {
   var placements = List<u64>()
-  for row, anchored in tiles.first_items(word_bits) {
-    for tile in anchored { placements.push(tile.nearest() >> row) }
+  for row, at_row in moves.first_items(word_bits) {
+    for tile in at_row.tiles { placements.push(tile.nearest() >> row) }
   }
 
-  outside = if tiles.size < word_bits { ~exit.nearest() >> tiles.size } else { 0 }
+  outside = if moves.size < word_bits { ~exit.nearest() >> moves.size } else { 0 }
   :toward(~outside, placements)
 }
 

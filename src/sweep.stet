@@ -7,7 +7,7 @@ import cores
 import ./bands { Bands, Detail }
 import ./board { Board }
 import ./counts { Counts }
-import ./cycle { Cycle }
+import ./cycle { Cycle, Terrain }
 import ./edge { Edge, WideEdge }
 import ./layer { Batch, Crew, Layer }
 import ./lookahead { Lookahead }
@@ -62,16 +62,17 @@ fn Lap.phase<E: Edge>(self, column: Int) -> Size { (column - @start) % @cycle.ci
 fn Lap.edges<E: Edge>(self, column: Int) -> [E] { @cycle.entries[@phase(column)] }
 
 // Frontiers with the same outline probably have the same edges, and the same moves ahead.
-data Outline { fingerprint: u64, terrain: List<Bool> }
+data Outline { fingerprint: u64, terrain: Terrain }
 
 pub type Sweep<E: Edge> {
   pub readonly board: Board,
   tiles: List<Tile>,
   span: Int,
+  folded_from: Int,      // From this column on, each one merges its exits with their images.
   pub readonly flat: E,  // The edge from which no tile sticks out.
   tuning: Tuning,
   crew: Crew<E>,
-  moves_by_terrain: Map<List<Bool>, Frozen<List<Moves<E>>>>,
+  moves_by_terrain: Map<Terrain, Frozen<List<Moves<E>>>>,
   last_seen: Map<Outline, Int>,
   cycles: Map<Outline, Frozen<Cycle<E>>?>,  // It has none where one couldn't be compiled.
   spare_bytes: Int,
@@ -83,6 +84,11 @@ pub fn Sweep.new<E: Edge>(puzzle: Puzzle, tuning: Tuning = Tuning {}) -> Sweep<E
     board: puzzle.board,
     tiles: puzzle.usable_tiles(),
     span,
+    folded_from: if puzzle.board.width <= edge.word_bits {
+      puzzle.symmetric_from()
+    } else {
+      puzzle.board.length
+    },
     flat: E.covering([], span),
     tuning,
     crew: Crew.new<E>(2 * cores.count(), tuning.part_size),
@@ -105,6 +111,11 @@ fn Sweep.last_total<E: Edge>(take self) -> Nat {
   var frontier = @start()
   @skip_to(edit frontier, @board.length)
   frontier.total(@flat)
+}
+
+// A route can only be retraced through a fold if both images have the same count.
+pub fn Sweep.make_retraceable<E: Edge>(edit self) {
+  if @folded_from > 0 { @folded_from = @board.length }
 }
 
 pub fn Sweep.start<E: Edge>(self) -> Frontier<E> {
@@ -293,19 +304,21 @@ fn Sweep.retrace_to<E: Edge>(
   })
 }
 
-// Returns which cells are open, of all those that a column's moves depend on.
-fn Sweep.terrain<E: Edge>(self, column: Int) -> List<Bool> {
+fn Sweep.terrain<E: Edge>(self, column: Int) -> Terrain {
   top = Cell { column, row: 0 }
-  List.filled_by(@board.width + @span, i => @board.is_open(@board.cell_after(top, i)))
+  Terrain {
+    is_open: List.filled_by(@board.width + @span, i => @board.is_open(@board.cell_after(top, i))),
+    is_folded: column >= @folded_from,
+  }
 }
 
 // Returns the moves for each row of a column.
 fn Sweep.moves<E: Edge>(edit self, column: Int) -> Frozen<List<Moves<E>>> {
   @moves_by_terrain.get_or_insert_by(@terrain(column), () => {
-    Frozen.of(List.filled_by(@board.width, row => moves_at<E>(@board, @tiles, @span, Cell {
-      column,
-      row,
-    })))
+    var moves =
+      List.filled_by(@board.width, row => moves_at<E>(@board, @tiles, @span, Cell { column, row }))
+    if column >= @folded_from { moves[moves.size - 1].fold_width = moves.size }
+    Frozen.of(moves)
   })
 }
 

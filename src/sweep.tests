@@ -86,3 +86,18 @@ test "bars on both sides of the largest span that fits in a word" {
   expect totals_of("1x{width}", width, 40) == expected[1..].map(n => "{n}")
   expect totals_of("1x{each(64, 65)}", 1, 65).count(total => total == "1") == 1
 }
+
+test "edges are only merged with their images where the rest of the board is symmetric" {
+  holes: (u8?, u8?, u8?) = each((8, 11, none), (8, 11, 1), (8, 11, 21), (none, none, none))
+  sample = Sample {
+    width: 4,
+    length: 12,
+    shape: :hook,
+    more_shapes: (:corner, none),
+    turns: each(tile.Turns.all),
+    holes,
+    period: none,
+  }
+
+  expect_totals(sample, List.filled_by(12, i => "{sample.total(i + 1)}"))
+}

@@ -48,6 +48,8 @@ pub fn Tile.rotated(self) -> Tile {
   Tile(@cells.map(cell => Cell { column: -cell.row, row: cell.column }))
 }
 
+pub fn Tile.upside_down(self) -> Tile { Tile(@cells.map(cell => Cell { ..cell, row: -cell.row })) }
+
 // Flips the tile over its diagonal, so that its rows become columns.
 pub fn Tile.transposed(self) -> Tile { Tile(@cells.map(cell => cell.transposed())) }
 

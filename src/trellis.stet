@@ -4,12 +4,16 @@
 // nodes come in levels, one for each cell, and a last one for the edges that are past them all.
 import masks
 import ./arrivals { Arrivals }
-import ./edge { Edge }
+import ./edge { Edge, Rows }
 import ./lookahead { Lookahead, lanes }
 
 // What can happen at one cell: an open edge takes any of the tiles that doesn't overlap it. The
 // lookahead is for the next cell.
-pub data Moves<E: Edge> { tiles: List<E>, lookahead: Lookahead? = none }
+//
+// At the bottom of a column of `fold_width` rows, each edge may be merged with its upside-down
+// image. The greater of the two stands for both. It has more of its first cells covered, which
+// keeps the number of edges near half all through the next column.
+pub data Moves<E: Edge> { tiles: List<E>, lookahead: Lookahead? = none, fold_width: Rows? = none }
 
 pub type Node = u32
 
@@ -53,6 +57,7 @@ pub fn Trellis.build<E: Edge>(edit self, entries: [E], moves: [Moves<E>]) {
   for level in 0..=moves.size {
     first = @edges.size
     @starts.push(first)
+    if level > 0 and moves[level - 1].fold_width is some(width) { @arrivals.fold(level, width) }
     @arrivals.merge(level, edit @edges, edit @links)
     branch(@edges, first, moves, level, edit @arrivals, edit @exits)
   }
