@@ -1,6 +1,8 @@
 // The edges that are on their way to each level of a trellis, and how equal ones are merged.
 import hint
+import masks
 import ./edge { Edge, Rows }
+import ./lookahead { Lookahead, lanes }
 import ./trellis { Link, Node }
 
 // Each level has a stretch of the two lists, which is `capacity` long, and is filled up to its end.
@@ -30,8 +32,8 @@ pub fn Arrivals.reset<E: Edge>(edit self, levels: Size, filler: E) {
   @sources.grow_to(1, 0)
 }
 
-// This has to come before that many calls of `add`.
-pub inline fn Arrivals.reserve<E: Edge>(edit self, count: Size) {
+// This has to come before that many arrivals.
+inline fn Arrivals.reserve<E: Edge>(edit self, count: Size) {
   if @room < count { @make_room(count) }
   @room -= count
 }
@@ -60,8 +62,8 @@ fn Arrivals.spread<E: Edge>(edit self, capacity: Size) {
   @capacity = capacity
 }
 
-// Sends an edge to the first level from `earliest` on at which it's open, or else to the last.
-inline fn send<E: Edge>(
+// Sends an edge to the first of some levels at which it's open, or else to the last.
+inline fn arrive<E: Edge>(
   edit edges: [E],
   edit sources: [Node],
   edit ends: [u32],
@@ -81,30 +83,44 @@ inline fn send<E: Edge>(
 pub simd fn Arrivals.enter<E: Edge>(edit self, entries: [E], first: Node) {
   @reserve(entries.size)
   for i, entry in entries {
-    send(edit @edges, edit @sources, edit @ends, entry, first + Node(i))
+    arrive(edit @edges, edit @sources, edit @ends, entry, first + Node(i))
   }
 }
 
-// Places a tile on the edges of a block that `chosen` has a bit for, unless it overlaps them, and
-// sends them on to the levels from `level` on. The block's nodes start at `first`.
-pub inline fn Arrivals.place<E: Edge>(
+// Sends the hopeful ones among some new edges to the levels from `level` on.
+pub simd fn Arrivals.send<E: Edge>(
   edit self,
   level: Size,
-  tile: E,
-  block: [E],
-  first: Node,
-  chosen: u64,
+  placed: [E],
+  from: [Node],
+  ahead: Lookahead?,
 ) {
-  @reserve(chosen.count_ones())
+  require from.size == placed.size, level < @ends.size
+
+  hint.no_inline()
+
+  @reserve(placed.size)
   edit edges = @edges[..]
   edit sources = @sources[..edges.size]
   edit ends = @ends[level..]
-  var rest = chosen
-  while rest != 0 {
-    k = rest.trailing_zeros()
-    rest &= rest - 1
-    if not block[k].overlaps(tile) {
-      send(edit edges, edit sources, edit ends, block[k].after(tile), first + Node(k))
+  filter = ahead else {
+    for i, each_edge in placed {
+      arrive(edit edges, edit sources, edit ends, each_edge, from[i])
+    }
+
+    return
+  }
+
+  var words = [u64(0); lanes]
+  for start in 0..placed.size by lanes {
+    block = placed[start..].first_items(lanes)
+    block_sources = from[start..start + block.size]
+    for k, each_edge in block { words[k] = each_edge.nearest() }
+    var hopeful = filter.hopeful(words) & lookahead.first_lanes(block.size)
+    while hopeful != 0 {
+      k = masks.first_set_bit(hopeful)
+      hopeful = masks.clear_first_set_bit(hopeful)
+      arrive(edit edges, edit sources, edit ends, block[k], block_sources[k])
     }
   }
 }

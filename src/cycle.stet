@@ -3,7 +3,7 @@
 import parallel
 import ./circuit { Circuit, LimbBits }
 import ./edge { Edge }
-import ./trellis { Grouping, Moves, Trellis }
+import ./trellis { Grouping, Moves, Node, Trellis }
 
 // Each circuit leads from its own sorted entries to the next one's, and the last to the first's.
 pub type Cycle<E: Edge> {
@@ -36,7 +36,8 @@ pub fn Cycle.compile<E: Edge>(columns: [Column<E>]) -> Cycle<E>? {
 
 fn compile_column<E: Edge>(column: Column<E>, next_entries: [E]) -> Circuit? {
   paths = Trellis.of(column.entries, column.moves.value)
-  var exits = paths.exits.map(node => (paths.edges[node], node))
+  var exits = List<(E, Node)>()
+  for node in paths.first_exit()..paths.edges.size { exits.push((paths.edges[node], Node(node))) }
   exits.sort()
   if exits.map(((edge, _)) => edge) != next_entries { return none }
   Circuit.compile(

@@ -15,6 +15,9 @@ pub trait Edge: Ordered + Equal + Key + Copy + Owned {
 
   overlaps(self, tile: Self) -> Bool
 
+  // The same, if they're known not to overlap in the nearest 64 cells.
+  overlaps_far(self, tile: Self) -> Bool
+
   // Places a tile that doesn't overlap, and moves on by one cell.
   after(self, tile: Self) -> Self
 
@@ -55,6 +58,7 @@ u64 is Edge {
 
   inline fn nearest(self) -> u64 { self }
   inline fn overlaps(self, tile: u64) -> Bool { (self & tile) != 0 }
+  inline fn overlaps_far(self, _tile: u64) -> Bool { false }
   inline fn after(self, tile: u64) -> u64 { word_after(self, tile) }
   inline fn covered_run(self) -> Size { (~self).leading_zeros() }
 
@@ -116,6 +120,8 @@ pub WideEdge is Edge {
 
     false
   }
+
+  fn overlaps_far(self, tile: WideEdge) -> Bool { @overlaps(tile) }
 
   fn after(self, tile: WideEdge) -> WideEdge {
     WideEdge {

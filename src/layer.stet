@@ -69,9 +69,9 @@ pub fn Crew.sorted<E: Edge>(edit self, take layer: Layer<E>) -> Batch<E> {
   whole = @merged(layer)
   var order = List.filled_by(whole.edges.size, slot => (whole.edges[slot], u32(slot)))
   order.sort()
-  var batch = Batch.empty<E>()
-  batch.add_picked(whole.edges, whole.counts, order.map(((_, slot)) => slot))
-  batch
+  var counts = Counts([])
+  counts.add_picked(whole.counts, order.map(((_, slot)) => slot))
+  Batch { edges: order.map(((edge, _)) => edge), counts }
 }
 
 // Lists each edge once.
@@ -200,7 +200,8 @@ const stock_size = 512
 fn Worker.finish_part<E: Edge>(edit self, moves: [Moves<E>], edit exits: Batch<E>) {
   @paths.build(@part.edges, moves)
   @part.counts.follow(@paths.links, @paths.edges.size)
-  exits.add_picked(@paths.edges, @part.counts, @paths.exits)
+  exits.edges.extend(@paths.edges[@paths.first_exit()..])
+  exits.counts.add_range(@part.counts, @paths.first_exit(), @paths.edges.size)
   @part.clear()
 }
 
@@ -214,9 +215,4 @@ fn Batch.clear<E: Edge>(edit self) {
 fn Batch.add_range<E: Edge>(edit self, source: Batch<E>, start: Size, end: Size) {
   @edges.extend(source.edges[start..end])
   @counts.add_range(source.counts, start, end)
-}
-
-fn Batch.add_picked<E: Edge>(edit self, edges: [E], counts: Counts, slots: [u32]) {
-  for slot in slots { @edges.push(edges[slot]) }
-  @counts.add_picked(counts, slots)
 }

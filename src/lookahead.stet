@@ -13,24 +13,50 @@ pub type Distance = u8 where it < word_bits
 // A tile, and the cells where it can be anchored without crossing the board's top or bottom.
 pub data Pattern { distances: List<Distance>, anchors: u64 }
 
+// Which of the nearest cells can be covered, and which are at the top of a column.
+pub data Grid { width: Distance, open: u64, tops: u64 }
+
 pub type Lookahead =
   // Some tile has to fit each gap. `blocked` has the holes, and the cells past the board's end.
   | gaps(patterns: List<Pattern>, blocked: u64)
+  // The pockets that are walled in need an area that the tiles can add up to. Bit n is for area n.
+  | pockets(grid: Grid, areas: u64)
   // The edge has to grow into the goal, and these masks are all that can still be placed.
   | toward(goal: u64, placements: List<u64>)
 
-// Returns the test for edges at the cell `from`. It only looks for holes in `span` cells.
-pub fn Lookahead.new(board: Board, tiles: [Tile], from: Cell, span: Int) -> Lookahead {
+// Returns the test for edges at the cell `from`, or none if no test would pay. It only looks for
+// holes in `span` cells.
+pub fn Lookahead.at(
+  board: Board,
+  tiles: [Tile],
+  family: Size?,
+  from: Cell,
+  span: Int,
+) -> Lookahead? {
   cells = List.filled_by(word_bits, distance => board.cell_after(from, distance))
-  patterns = tiles.map(tile => Pattern {
+  blocked = mask_where(cells.first_items(span), cell => not board.is_open(cell))
+
+  // A whole family has a tile for any gap that's large enough, and is slow to try one by one.
+  (some(squares), some(width)) =
+    (family, Distance.of(board.width)) else return :gaps(patterns_at(board, tiles, cells), blocked)
+  if squares <= 2 { return none }
+
+  var areas: u64 = 1
+  for area in Set.of(tiles.map(tile => tile.cells.size)) {
+    for sum in area..word_bits { areas |= ((areas >> (sum - area)) & 1) << sum }
+  }
+
+  :pockets(Grid { width, open: ~blocked, tops: mask_where(cells, cell => cell.row == 0) }, areas)
+}
+
+fn patterns_at(board: Board, tiles: [Tile], cells: [Cell]) -> List<Pattern> {
+  tiles.map(tile => Pattern {
     distances: board.distances(tile).filter_map(distance => Distance.of(distance)),
     anchors: mask_where(
       cells,
       anchor => tile.cells.all(cell => 0 <= anchor.row + cell.row < board.width),
     ),
   })
-
-  :gaps(patterns, mask_where(cells.first_items(span), cell => not board.is_open(cell)))
 }
 
 fn mask_where(cells: [Cell], is_wanted: fn(Cell) -> Bool) -> u64 {
@@ -49,10 +75,47 @@ pub const lanes = 64
 pub simd fn Lookahead.hopeful(self, edges: [u64; lanes]) -> u64 {
   gaps = match self {
     :gaps(patterns, blocked) => unfillable_gaps(edges, patterns, blocked)
+    :pockets(grid, areas) => misfit_pockets(edges, grid, areas)
     :toward(goal, placements) => out_of_reach(edges, goal, placements)
   }
 
   masks.bitmask_x64(k => gaps[k] == 0)
+}
+
+// Returns 1 for each edge whose pockets have the wrong area. They're the free cells that stay dry
+// in a flood from beyond the edge.
+inline fn misfit_pockets(edges: [u64; lanes], grid: Grid, areas: u64) -> [u64; lanes] {
+  last_column = (u64(1) << grid.width) - 1
+  var free = [u64(0); lanes], wet = [u64(0); lanes]
+  for k in 0..lanes {
+    free[k] = grid.open & ~edges[k]
+    wet[k] = free[k] & (~from_last_covered(edges[k]) | last_column)
+  }
+
+  loop {
+    var newly_wet: u64 = 0
+    for k in 0..lanes {
+      once = flood(wet[k], free[k], grid)
+      wet[k] = flood(once, free[k], grid)
+      newly_wet |= wet[k] ^ once
+    }
+
+    if newly_wet == 0 { break }
+  }
+
+  for k in 0..lanes {
+    free[k] = (~areas >> ((free[k] ^ wet[k]).count_ones() % word_bits)) & 1
+  }
+
+  free
+}
+
+// Spreads to the left, up, down and to the right.
+inline fn flood(take wet: u64, free: u64, grid: Grid) -> u64 {
+  wet |= (wet <<% grid.width) & free
+  wet |= ((wet & ~grid.tops) <<% 1) & free
+  wet |= (wet >> 1) & ~grid.tops & free
+  wet | ((wet >> grid.width) & free)
 }
 
 inline fn out_of_reach(edges: [u64; lanes], goal: u64, placements: [u64]) -> [u64; lanes] {
@@ -92,3 +155,5 @@ inline fn unfillable_gaps(edges: [u64; lanes], patterns: [Pattern], blocked: u64
 
 // Returns the edge's lowest bit that's set, and all the bits above it.
 inline fn from_last_covered(edge: u64) -> u64 { edge | (0 -% edge) }
+
+pub inline fn first_lanes(count: Size) -> u64 { u64.max_value() >> (lanes - count) }

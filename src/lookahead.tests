@@ -6,7 +6,8 @@ fn domino_gaps(board: Board, covered: Str) -> List<Cell> {
   cells = List.filled_by(word_bits, distance => board.cell_after(start, distance))
   picture = Picture.parse(covered) else panic("it's a picture")
   edge = mask_where(cells, cell => picture.squares.has(cell))
-  :gaps(patterns, blocked) = Lookahead(board, shapes.parse("domino"), start, 64) else return []
+  some(:gaps(patterns, blocked)) =
+    Lookahead.at(board, shapes.parse("domino"), none, start, 64) else panic("it tries each tile")
   gaps = unfillable_gaps([edge; lanes], patterns, blocked)[lanes - 1]
   cells.filter(cell => (gaps & mask_where(cells, other => other == cell)) != 0)
 }
@@ -34,4 +35,28 @@ test "each cell of a goal has to be covered, or in reach of a placement that fit
   var edges = [u64(0); lanes]
   edges[..4].copy_from([0b1000, 0b1010, 0b1100, 0b0111])
   expect ahead.hopeful(edges) == 0b0101
+}
+
+fn suits_trominoes(board: Board, covered: Str) -> Bool {
+  start = Cell { column: 0, row: 0 }
+  picture = Picture.parse(covered) else panic("it's a picture")
+  edge = mask_where(
+    List.filled_by(word_bits, i => board.cell_after(start, i)),
+    cell => picture.squares.has(cell),
+  )
+  ahead = Lookahead.at(board, shapes.parse("trominoes"), 3, start, 64) else panic("there's a test")
+  ahead.hopeful([edge; lanes]) != 0
+}
+
+test "a whole family can fill pockets whose area is right" {
+  board = Board { width: 3, length: 9 }
+  expect suits_trominoes(
+    board,
+    each("...x/xxxx/x", "..x/.xx/xx", "x../..x/xxx", "...x/...x/xxx", "x/x/x"),
+  )
+  expect not suits_trominoes(board, each(".x/xx/x", "..x/..x/xx", "x./xx/.x", "xx./..x/xx"))
+  expect not suits_trominoes(
+    Board { ..board, holes: Set.of([Cell { column: 1, row: 1 }]) },
+    "x/./x",
+  )
 }

@@ -35,8 +35,8 @@ pub fn Route.retrace<E: Edge>(
   }
 
   paths = Trellis.of(starts.map(start => start.edge), toward)
-  var node = paths.exits.first_where(exit => paths.edges[exit] == @edge)
-    else panic("a route's edge can be reached")
+  exit = paths.edges[paths.first_exit()..].find(@edge) else panic("a route's edge can be reached")
+  var node = Node(paths.first_exit() + exit)
   links = trellis.links_toward([node], paths.links, paths.edges.size)
   counts = count_ways(links, starts.size, entry => {
     count = count_of(starts[entry].position)

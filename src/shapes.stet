@@ -63,6 +63,17 @@ fn parse_rectangle(word: Str) -> Tile? {
   Tile(List.filled_by(rows * columns, i => Cell { column: i / rows, row: i % rows }))
 }
 
+// Returns how many squares the smallest tiles have, if those are a whole family. The tiles have to
+// be different.
+pub fn smallest_family(tiles: [Tile]) -> Size? {
+  squares = try tiles.map(tile => tile.cells.size).min()
+  count = tiles.count(tile => tile.cells.size == squares)
+
+  // Each family has at least twice the tiles of the one before, which saves listing a large one.
+  if squares > families.size or count < 1 << (squares - 1) { return none }
+  if count == polyominoes(squares).size { squares } else { none }
+}
+
 // Returns every polyomino of this many squares, in every orientation.
 fn polyominoes(square_count: Int) -> List<Tile> {
   if square_count <= 1 { return [Tile([Cell { column: 0, row: 0 }])] }

@@ -13,6 +13,7 @@ import ./layer { Batch, Crew, Layer }
 import ./lookahead { Lookahead }
 import ./puzzle { Puzzle }
 import ./route { Route }
+import ./shapes
 import ./tile { Cell, Tile }
 import ./tiling { Pieces }
 import ./trellis { Moves }
@@ -67,6 +68,7 @@ data Outline { fingerprint: u64, terrain: Terrain }
 pub type Sweep<E: Edge> {
   pub readonly board: Board,
   tiles: List<Tile>,
+  family: Size?,
   span: Int,
   folded_from: Int,      // From this column on, each one merges its exits with their images.
   pub readonly flat: E,  // The edge from which no tile sticks out.
@@ -83,6 +85,7 @@ pub fn Sweep.new<E: Edge>(puzzle: Puzzle, tuning: Tuning = Tuning {}) -> Sweep<E
   Sweep {
     board: puzzle.board,
     tiles: puzzle.usable_tiles(),
+    family: shapes.smallest_family(puzzle.tiles),
     span,
     folded_from: if puzzle.board.width <= edge.word_bits {
       puzzle.symmetric_from()
@@ -315,8 +318,10 @@ fn Sweep.terrain<E: Edge>(self, column: Int) -> Terrain {
 // Returns the moves for each row of a column.
 fn Sweep.moves<E: Edge>(edit self, column: Int) -> Frozen<List<Moves<E>>> {
   @moves_by_terrain.get_or_insert_by(@terrain(column), () => {
-    var moves =
-      List.filled_by(@board.width, row => moves_at<E>(@board, @tiles, @span, Cell { column, row }))
+    var moves = List.filled_by(
+      @board.width,
+      row => moves_at<E>(@board, @tiles, @family, @span, Cell { column, row }),
+    )
     if column >= @folded_from { moves[moves.size - 1].fold_width = moves.size }
     Frozen.of(moves)
   })
@@ -324,11 +329,20 @@ fn Sweep.moves<E: Edge>(edit self, column: Int) -> Frozen<List<Moves<E>>> {
 
 // No tile is ever placed over a hole or off the board, so an edge needn't record those. The sweep
 // steps over a hole by covering it with a single square.
-fn moves_at<E: Edge>(board: Board, tiles: [Tile], span: Int, cell: Cell) -> Moves<E> {
+fn moves_at<E: Edge>(
+  board: Board,
+  tiles: [Tile],
+  family: Size?,
+  span: Int,
+  cell: Cell,
+) -> Moves<E> {
   if not board.is_open(cell) { return Moves { tiles: [E.covering([0], span)] } }
 
   masks = board.fitting(tiles, cell).map(tile => E.covering(board.distances(tile), span))
   if masks.is_empty() { return Moves { tiles: [] } }
 
-  Moves { tiles: masks, lookahead: Lookahead(board, tiles, board.cell_after(cell, 1), span) }
+  Moves {
+    tiles: masks,
+    lookahead: Lookahead.at(board, tiles, family, board.cell_after(cell, 1), span),
+  }
 }

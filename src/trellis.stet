@@ -20,12 +20,17 @@ pub type Node = u32
 // One way to reach the target: by placing a tile on the source, unless that's an entry.
 pub data Link { source: Node, target: Node }
 
+// New edges wait here until there are enough to fill the lookahead's lanes.
+data Queue<E: Edge> { edges: List<E> = [], sources: List<Node> = [] }
+
+const queue_size = 4 * lanes
+
 // A trellis can be built again and again, and keeps its memory in between.
 pub type Trellis<E: Edge> {
   pub readonly edges: List<E> = [],     // Each node's edge. The entries come before the levels.
   pub readonly starts: List<Int> = [],  // Each level's first node.
   pub readonly links: List<Link> = [],  // They're in the order of their targets' levels.
-  pub readonly exits: List<Node> = [],  // The last level, without its hopeless edges.
+  queue: Queue<E> = Queue {},
   arrivals: Arrivals<E>,
 }
 
@@ -42,12 +47,13 @@ pub fn Trellis.build<E: Edge>(edit self, entries: [E], moves: [Moves<E>]) {
   @edges.clear()
   @starts.clear()
   @links.clear()
-  @exits.clear()
   filler = entries.first() else {
     @starts.grow_to(moves.size + 1, 0)
     return
   }
 
+  @queue.edges.grow_to(queue_size, filler)
+  @queue.sources.grow_to(queue_size, 0)
   @arrivals.reset(moves.size + 1, filler)
   for batch in entries.chunks(4 * lanes) {
     @arrivals.enter(batch, Node(@edges.size))
@@ -59,51 +65,60 @@ pub fn Trellis.build<E: Edge>(edit self, entries: [E], moves: [Moves<E>]) {
     @starts.push(first)
     if level > 0 and moves[level - 1].fold_width is some(width) { @arrivals.fold(level, width) }
     @arrivals.merge(level, edit @edges, edit @links)
-    branch(@edges, first, moves, level, edit @arrivals, edit @exits)
+    if level < moves.size and first < @edges.size {
+      branch(@edges, first, moves[level], level + 1, edit @queue, edit @arrivals)
+    }
   }
 }
+
+// The exits are the nodes of the last level.
+pub fn Trellis.first_exit<E: Edge>(self) -> Size { @starts[@starts.size - 1] }
 
 // Returns the cell at which a node is open, or none for an entry.
 pub fn Trellis.level_of<E: Edge>(self, node: Node) -> Size? {
   Size.of(@starts.partition_point(start => start <= node) - 1)
 }
 
-// Places each tile on the hopeful edges from `first` on, or lists them as exits at the last level.
+// Places each tile on the edges from `first` on, and sends the results to the levels from `level`
+// on.
 simd fn branch<E: Edge>(
   edges: [E],
   first: Size,
-  moves: [Moves<E>],
+  moves: Moves<E>,
   level: Size,
+  edit queue: Queue<E>,
   edit arrivals: Arrivals<E>,
-  edit exits: List<Node>,
 ) {
-  var words = [u64(0); lanes]
+  require edges.size <= u32.max_value()
+
+  edit placed = queue.edges[..queue_size]
+  edit sources = queue.sources[..queue_size]
+  var words = [u64(0); lanes], count = 0
   for start in first..edges.size by lanes {
     block = edges[start..].first_items(lanes)
     for k, edge in block { words[k] = edge.nearest() }
-
-    var hopeful = u64.max_value() >> (lanes - block.size)
-    if level > 0 and moves[level - 1].lookahead is some(ahead) { hopeful &= ahead.hopeful(words) }
-
-    if level == moves.size {
-      each_bit(hopeful, k => exits.push(Node(start + k)))
-      continue
-    }
-
-    for tile in moves[level].tiles {
+    for tile in moves.tiles {
       near = tile.nearest()
-      fitting = hopeful & masks.bitmask_x64(k => (words[k] & near) == 0)
-      arrivals.place(level + 1, tile, block, Node(start), fitting)
+      var fitting =
+        masks.bitmask_x64(k => (words[k] & near) == 0) & lookahead.first_lanes(block.size)
+      while fitting != 0 {
+        k = masks.first_set_bit(fitting)
+        fitting = masks.clear_first_set_bit(fitting)
+        if block[k].overlaps_far(tile) { continue }
+        placed[count] = block[k].after(tile)
+        sources[count] = Node(start + k)
+        count += 1
+      }
+
+      if count > queue_size - lanes {
+        kept = count % lanes
+        arrivals.send(level, placed[kept..count], sources[kept..count], moves.lookahead)
+        count = kept
+      }
     }
   }
-}
 
-inline fn each_bit(bits: u64, visit: fn(Int)) {
-  var rest = bits
-  while rest != 0 {
-    visit(masks.first_set_bit(rest))
-    rest = masks.clear_first_set_bit(rest)
-  }
+  arrivals.send(level, placed[..count], sources[..count], moves.lookahead)
 }
 
 // Returns the links that lie on a path to any of the exits, in order.

@@ -24,8 +24,9 @@ fn expect_plain_ways(entries: [u64], tiles: [u64], cells: Int) {
   for link in trellis.links { paths[link.target] += paths[link.source] }
 
   expected = plain_ways(entries, tiles, cells)
-  expect trellis.exits.size == expected.size
-  expect Map.of(trellis.exits, node => (trellis.edges[node], paths[node])) == expected
+  exits = List.filled_by(trellis.edges.size - trellis.first_exit(), i => trellis.first_exit() + i)
+  expect exits.size == expected.size
+  expect Map.of(exits, node => (trellis.edges[node], paths[node])) == expected
 }
 
 // The masks only have a few bits, so that many edges merge.
