@@ -15,6 +15,8 @@ pub fn Counts.get(self, slot: Int) -> Nat { Nat.from_limbs(@limbs.chunk(slot, @s
 
 pub fn Counts.size(self) -> Size { @limbs.size / @stride }
 
+pub fn Counts.bytes(self) -> Int { 8 * @limbs.size }
+
 // Returns `width` bits of a count, from the bit `from` up.
 pub fn Counts.bits(self, slot: Int, from: Size, width: Size) -> u64 {
   limbs = @limbs.chunk(slot, @stride)
@@ -133,10 +135,32 @@ fn add_along(edit limbs: [u64], links: [Link], limb_count: Size) -> Bool {
   lost == 0
 }
 
+// Multiplies the counts at the two ends of each link, and adds up.
+pub fn Counts.sum_products(self, links: [Link]) -> Nat {
+  var columns = List.filled(2 * @stride + 1, i128(0))
+  for link in links {
+    for i, a in @limbs.chunk(link.source, @stride) {
+      for j, b in @limbs.chunk(link.target, @stride) {
+        columns[i + j] += a *% b
+        columns[i + j + 1] += a.mul_high(b)
+      }
+    }
+  }
+
+  for i in 1..columns.size { columns[i] += columns[i - 1] >> 64 }
+  Nat.from_limbs(columns.map(column => u64.wrap(column)))
+}
+
+pub fn sum(values: [Nat]) -> Nat {
+  var total = Nat.zero()
+  for value in values { total = total.add(value) }
+  total
+}
+
 // Returns a limb of a sum, and the carry into the next.
 inline fn add_limbs(a: u64, b: u64, carry: u64) -> (u64, u64) {
   claim result.0 + result.1 * (1 << 64) == a + b + carry
 
-  sum = i128(a) + b + carry
-  (u64.wrap(sum), u64(sum >> 64))
+  whole = i128(a) + b + carry
+  (u64.wrap(whole), u64(whole >> 64))
 }

@@ -6,7 +6,7 @@
 import big { Nat }
 import parallel
 import ./counts { Counts }
-import ./edge { Edge }
+import ./edge { Edge, Rows }
 import ./trellis { Grouping, Moves, Trellis }
 
 // Some edges, and the number of ways to reach each.
@@ -19,10 +19,13 @@ pub fn Layer.new<E: Edge>(take batch: Batch<E>) -> Layer<E> { Layer { batches: [
 
 pub fn Layer.size<E: Edge>(self) -> Size { @batches.sum(batch => Int(batch.edges.size)) }
 
+// Returns roughly how much memory it takes.
+pub fn Layer.bytes<E: Edge>(self) -> Int {
+  @batches.sum(batch => 8 * batch.edges.size + batch.counts.bytes())
+}
+
 pub fn Layer.count_of<E: Edge>(self, wanted: E) -> Nat {
-  var total = Nat.zero()
-  for count in parallel.map(@batches, batch => batch.count_of(wanted)) { total = total.add(count) }
-  total
+  counts.sum(parallel.map(@batches, batch => batch.count_of(wanted)))
 }
 
 fn Batch.count_of<E: Edge>(self, wanted: E) -> Nat {
@@ -42,6 +45,26 @@ pub fn Layer.fingerprint<E: Edge>(self) -> u64 {
   }
 
   sum
+}
+
+pub fn Layer.change_edges<E: Edge>(edit self, change: pure fn(E) -> E) {
+  @batches.parallel_each((_, edit batch) => {
+    for edit each_edge in batch.edges { each_edge = change(each_edge) }
+  })
+}
+
+// Merges each edge with its upside-down image. One that's its own image is counted twice.
+pub fn Layer.fold_evenly<E: Edge>(edit self, width: Rows) {
+  @batches.parallel_each((_, edit batch) => {
+    var symmetric = Batch.empty<E>()
+    for slot in 0..batch.edges.size {
+      image = batch.edges[slot].flipped(width)
+      if image == batch.edges[slot] { symmetric.add_range(batch, slot, slot + 1) }
+      if image > batch.edges[slot] { batch.edges[slot] = image }
+    }
+
+    batch.add_range(symmetric, 0, symmetric.edges.size)
+  })
 }
 
 // What the cores need to move a layer. It's kept between stages, since fresh memory is slow.
@@ -69,9 +92,9 @@ pub fn Crew.sorted<E: Edge>(edit self, take layer: Layer<E>) -> Batch<E> {
   whole = @merged(layer)
   var order = List.filled_by(whole.edges.size, slot => (whole.edges[slot], u32(slot)))
   order.sort()
-  var counts = Counts([])
-  counts.add_picked(whole.counts, order.map(((_, slot)) => slot))
-  Batch { edges: order.map(((edge, _)) => edge), counts }
+  var picked = Counts([])
+  picked.add_picked(whole.counts, order.map(((_, slot)) => slot))
+  Batch { edges: order.map(((edge, _)) => edge), counts: picked }
 }
 
 // Lists each edge once.
@@ -145,13 +168,70 @@ fn Crew.run_stage<E: Edge>(edit self, edit layer: Layer<E>, moves: [Moves<E>]) {
   parallel.each_index(workers.size, i => {
     batches[i].clear()
     for part in shares[i]..shares[i + 1] {
-      for shelf in shelves {
-        workers[i].part.add_range(shelf.batch, shelf.starts[part], shelf.starts[part + 1])
-      }
-
+      workers[i].part.add_part(shelves, part)
       workers[i].finish_part(moves, edit batches[i])
     }
   })
+}
+
+// For each of the other layers, multiplies each edge's count by its count in the first, and adds
+// up.
+pub fn Crew.products<E: Edge>(
+  edit self,
+  take layer: Layer<E>,
+  take others: List<Layer<E>>,
+) -> List<Nat> {
+  for edit shelf in @shelves { shelf.batch = Batch.empty<E>() }
+  part_count = (layer.size() + others.sum(other => Int(other.size()))) / (4 * @part_size) + 1
+  own = shelved(layer, part_count)
+  var stocks = List<List<Shelf<E>>>()
+  for other in take others { stocks.push(shelved(other, part_count)) }
+
+  shares = even_shares(own, part_count, @workers.size)
+  edit workers = @workers[..]
+  var sums = List.filled(workers.size, List.filled(stocks.size, Nat.zero()))
+  parallel.each_index(workers.size, i => {
+    for part in shares[i]..shares[i + 1] {
+      workers[i].add_products(own, stocks, part, edit sums[i])
+    }
+  })
+
+  List.filled_by(stocks.size, other => counts.sum(sums.map(found => found[other])))
+}
+
+fn shelved<E: Edge>(take layer: Layer<E>, part_count: Size) -> List<Shelf<E>> {
+  var shelves = List<Shelf<E>>()
+  for batch in take layer.batches { shelves.push(Shelf { batch }) }
+  shelves.parallel_each((_, edit shelf) => {
+    batch = replace(edit shelf.batch, Batch.empty<E>())
+    shelf.stock(batch, Grouping.new<E>([]), part_count)
+  })
+
+  shelves
+}
+
+fn Worker.add_products<E: Edge>(
+  edit self,
+  own: [Shelf<E>],
+  others: [List<Shelf<E>>],
+  part: Size,
+  edit sums: [Nat],
+) {
+  @part.add_part(own, part)
+  var ends: List<Int> = [@part.edges.size]
+  for shelves in others {
+    @part.add_part(shelves, part)
+    ends.push(@part.edges.size)
+  }
+
+  // With no moves, each entry has one link, and they're in order.
+  @paths.build(@part.edges, [])
+  @part.counts.follow(@paths.links[..ends[0]], @paths.edges.size)
+  for i, edit sum in sums {
+    sum = sum.add(@part.counts.sum_products(@paths.links[ends[i]..ends[i + 1]]))
+  }
+
+  @part.clear()
 }
 
 // Returns each worker's first part, and then the number of parts.
@@ -215,4 +295,10 @@ fn Batch.clear<E: Edge>(edit self) {
 fn Batch.add_range<E: Edge>(edit self, source: Batch<E>, start: Size, end: Size) {
   @edges.extend(source.edges[start..end])
   @counts.add_range(source.counts, start, end)
+}
+
+fn Batch.add_part<E: Edge>(edit self, shelves: [Shelf<E>], part: Size) {
+  for shelf in shelves {
+    @add_range(shelf.batch, shelf.starts[part], shelf.starts[part + 1])
+  }
 }

@@ -16,11 +16,22 @@ pub data Pattern { distances: List<Distance>, anchors: u64 }
 // Which of the nearest cells can be covered, and which are at the top of a column.
 pub data Grid { width: Distance, open: u64, tops: u64 }
 
+// A seam's cells, and how many the sweep has passed. Its edge has the others, and then the notches.
+pub data Window { size: Distance, passed: Distance } where passed <= size
+
+// Returns the seam's cells that no tile covers, from its first on.
+pub inline fn Window.uncovered(self, edge: u64) -> u64 {
+  notches = edge <<% (@size - @passed)
+  notches | ((~edge >> @passed) & ~(u64.max_value() >> @size))
+}
+
 pub type Lookahead =
   // Some tile has to fit each gap. `blocked` has the holes, and the cells past the board's end.
   | gaps(patterns: List<Pattern>, blocked: u64)
   // The pockets that are walled in need an area that the tiles can add up to. Bit n is for area n.
   | pockets(grid: Grid, areas: u64)
+  // Each cell of a seam that isn't covered needs a tile that can still be placed, from either side.
+  | seam(patterns: List<Pattern>, window: Window)
   // The edge has to grow into the goal, and these masks are all that can still be placed.
   | toward(goal: u64, placements: List<u64>)
 
@@ -47,6 +58,18 @@ pub fn Lookahead.at(
   }
 
   :pockets(Grid { width, open: ~blocked, tops: mask_where(cells, cell => cell.row == 0) }, areas)
+}
+
+pub fn Lookahead.in_seam(strip: Board, tiles: [Tile], window: Window) -> Lookahead {
+  cells =
+    List.filled_by(window.size, distance => strip.cell_after(Cell { column: 0, row: 0 }, distance))
+  var patterns = patterns_at(strip, tiles, cells)
+  for i, edit pattern in patterns {
+    crossing = mask_where(cells, anchor => anchor.column + tiles[i].length() > strip.length)
+    pattern.anchors &= crossing | (u64.max_value() >> window.passed)
+  }
+
+  :seam(patterns, window)
 }
 
 fn patterns_at(board: Board, tiles: [Tile], cells: [Cell]) -> List<Pattern> {
@@ -76,6 +99,7 @@ pub simd fn Lookahead.hopeful(self, edges: [u64; lanes]) -> u64 {
   gaps = match self {
     :gaps(patterns, blocked) => unfillable_gaps(edges, patterns, blocked)
     :pockets(grid, areas) => misfit_pockets(edges, grid, areas)
+    :seam(patterns, window) => unfillable_notches(edges, patterns, window)
     :toward(goal, placements) => out_of_reach(edges, goal, placements)
   }
 
@@ -139,6 +163,28 @@ inline fn unfillable_gaps(edges: [u64; lanes], patterns: [Pattern], blocked: u64
     gaps[k] = ~taken[k] & from_last_covered(edges[k])
   }
 
+  unfillable(gaps, taken, patterns)
+}
+
+inline fn unfillable_notches(
+  edges: [u64; lanes],
+  patterns: [Pattern],
+  window: Window,
+) -> [u64; lanes] {
+  var taken = [u64(0); lanes], gaps = [u64(0); lanes]
+  for k in 0..lanes {
+    gaps[k] = window.uncovered(edges[k])
+    taken[k] = ~gaps[k] & ~(u64.max_value() >> window.size)
+  }
+
+  unfillable(gaps, taken, patterns)
+}
+
+inline fn unfillable(
+  take gaps: [u64; lanes],
+  taken: [u64; lanes],
+  patterns: [Pattern],
+) -> [u64; lanes] {
   for pattern in patterns {
     var anchors = [pattern.anchors; lanes]
     for distance in pattern.distances {

@@ -2,6 +2,7 @@
 import big { Nat }
 import cli
 import io
+import parallel
 import system
 import ./board_options { BoardOptions }
 import ./choice { Choice }
@@ -11,8 +12,8 @@ import ./outline
 import ./puzzle { Puzzle }
 import ./recurrence
 import ./shapes
-import ./sweep
 import ./tile { Tile, Turns }
+import ./totals { each_total }
 
 // Counts and draws the ways to tile a narrow board with polyominoes.
 data Options {
@@ -59,17 +60,20 @@ fn show_counts(puzzle: Puzzle) {
   margin = max("{puzzle.board.length}".size, "length".size)
   Console.print("{"length".pad_start(margin)}  tilings")
 
-  var totals: List<Nat> = [Nat.from_u64(1)]  // A board of length 0 has the empty tiling.
-  sweep.each_total(puzzle, (length, total) => {
-    totals.push(total)
-    Console.print("{"{length}".pad_start(margin)}  {total}")
+  var found: List<Nat> = [Nat.from_u64(1)]  // A board of length 0 has the empty tiling.
+  each_total(puzzle, more => {
+    first = found.size
+    for line in parallel.filled_by(more.size, i => "{"{first + i}".pad_start(margin)}  {more[i]}") {
+      Console.print(line)
+    }
+
+    found.extend(more)
   })
 
   Console.print(
-    "\nImpossible lengths up to {puzzle.board.length}: {lengths.describe_impossible(totals)}"
+    "\nImpossible lengths up to {puzzle.board.length}: {lengths.describe_impossible(found)}"
   )
-
-  show_recurrence(puzzle, totals)
+  show_recurrence(puzzle, found)
 }
 
 fn show_recurrence(puzzle: Puzzle, totals: [Nat]) {
@@ -129,7 +133,8 @@ fn show_shapes(tiles: [Tile]) {
 fn run(options: Options) {
   match options.command {
     :count(words, board) => show_counts(read_puzzle(words, options.turns, board))
-    :total(words, board) => Console.print("{sweep.total(read_puzzle(words, options.turns, board))}")
+    :total(words, board) =>
+      Console.print("{totals.total(read_puzzle(words, options.turns, board))}")
     :draw(numbers, words, board) =>
       show_tilings(read_choices(numbers), read_puzzle(words, options.turns, board))
     :shapes(words) => show_shapes(read_tiles(words, options.turns))

@@ -3,6 +3,7 @@ import ./model { Sample }
 import ./shapes
 import ./sweep { Tuning }
 import ./tile
+import ./totals
 
 fn every_number(total: Nat) -> List<Nat> {
   List.filled_by(Int(total.to_u64() else panic("it's small")), n => Nat.from_u64(u64(n)))
@@ -40,7 +41,7 @@ test "a long board's tilings differ, and don't depend on how the sweep is tuned"
     puzzle = Sample.from_seed(seed).puzzle().with_length(40)
     drawn = tilings(puzzle, total => some_numbers(total))
     expect Set.of(drawn.map(found => as_model(found))).size
-      == some_numbers(sweep.total(puzzle)).size
+      == some_numbers(totals.total(puzzle)).size
 
     other = Sweep.new<WideEdge>(puzzle, Tuning { part_size: 50, cache_bytes: 0 })
     expect retrace_all(other, total => some_numbers(total)) == drawn.map(found => found.pieces)

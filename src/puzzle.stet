@@ -35,6 +35,13 @@ pub fn Puzzle.symmetric_from(self) -> Int {
   if @board.period is none { last } else { @board.length }
 }
 
+// Returns false if no set of tiles has the area of this many columns without holes.
+pub fn Puzzle.suits_area(self, length: Int) -> Bool {
+  var unit = 0
+  for tile in @tiles { unit = unit.gcd(tile.cells.size) }
+  unit > 0 and @board.width * length % unit == 0
+}
+
 // Returns how many bits an edge needs.
 pub fn Puzzle.span(self) -> Int {
   (@usable_tiles().flat_map(tile => @board.distances(tile)).max() else 0) + 1

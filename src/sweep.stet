@@ -19,34 +19,11 @@ import ./tiling { Pieces }
 import ./trellis { Moves }
 
 // These change the speed and never the answer. Tests use small ones.
-pub data Tuning { part_size: Size = 1 << 11, cache_bytes: Size = 1 << 30, least_laps: Size = 4 }
-
-// Calls `report` with each length from 1 to the board's, and the number of ways to tile that many
-// of its first columns.
-pub fn each_total<F>(puzzle: Puzzle, report: fn(Int, Nat) fails F) {
-  if puzzle.is_upright() {
-    for length in 1..=puzzle.board.length { report(length, total(puzzle.with_length(length))) }
-  } else {
-    sweep_totals(puzzle, report)
-  }
-}
-
-fn sweep_totals<F>(puzzle: Puzzle, report: fn(Int, Nat) fails F) {
-  if puzzle.span() <= edge.word_bits {
-    Sweep.new<u64>(puzzle).report_totals(report)
-  } else {
-    Sweep.new<WideEdge>(puzzle).report_totals(report)
-  }
-}
-
-// Returns the number of ways to tile the whole board.
-pub fn total(puzzle: Puzzle) -> Nat {
-  lying = if puzzle.is_upright() { puzzle.transposed() } else { puzzle }
-  if lying.span() <= edge.word_bits {
-    Sweep.new<u64>(lying).last_total()
-  } else {
-    Sweep.new<WideEdge>(lying).last_total()
-  }
+pub data Tuning {
+  part_size: Size = 1 << 11,
+  cache_bytes: Size = 1 << 30,
+  least_laps: Size = 4,  // How often a cycle has to come round to be worth compiling.
+  seam_cost: Size = 3,  // A seam takes about as long as this many columns, times its depth squared.
 }
 
 // All the edges that can be reached by covering the columns before `column`, with the number of
@@ -72,8 +49,8 @@ pub type Sweep<E: Edge> {
   span: Int,
   folded_from: Int,      // From this column on, each one merges its exits with their images.
   pub readonly flat: E,  // The edge from which no tile sticks out.
-  tuning: Tuning,
-  crew: Crew<E>,
+  pub readonly tuning: Tuning,
+  pub crew: Crew<E>,
   moves_by_terrain: Map<Terrain, Frozen<List<Moves<E>>>>,
   last_seen: Map<Outline, Int>,
   cycles: Map<Outline, Frozen<Cycle<E>>?>,  // It has none where one couldn't be compiled.
@@ -102,20 +79,6 @@ pub fn Sweep.new<E: Edge>(puzzle: Puzzle, tuning: Tuning = Tuning {}) -> Sweep<E
   }
 }
 
-fn Sweep.report_totals<E: Edge, F>(take self, report: fn(Int, Nat) fails F) {
-  var frontier = @start()
-  flat = @flat
-  @advance(edit frontier, @board.length, :first_count, passed => {
-    for each_one in passed { report(each_one.column, each_one.total(flat)) }
-  })
-}
-
-fn Sweep.last_total<E: Edge>(take self) -> Nat {
-  var frontier = @start()
-  @skip_to(edit frontier, @board.length)
-  frontier.total(@flat)
-}
-
 // A route can only be retraced through a fold if both images have the same count.
 pub fn Sweep.make_retraceable<E: Edge>(edit self) {
   if @folded_from > 0 { @folded_from = @board.length }
@@ -142,6 +105,22 @@ pub fn Frontier.total<E: Edge>(self, flat: E) -> Nat {
 
 pub fn Sweep.skip_to<E: Edge>(edit self, edit frontier: Frontier<E>, end: Int) {
   @advance(edit frontier, end, :nothing, _ => {})
+}
+
+// Moves the frontier on to the column `end`, and reports the totals on the way, a few at a time.
+pub fn Sweep.report_to<E: Edge, F>(
+  edit self,
+  edit frontier: Frontier<E>,
+  end: Int,
+  report: fn([Nat]) fails F,
+) {
+  flat = @flat
+  @advance(
+    edit frontier,
+    end,
+    :first_count,
+    passed => report(passed.map(each_one => each_one.total(flat))),
+  )
 }
 
 // Returns this frontier, and each later one up to the column `last`.
@@ -228,9 +207,11 @@ fn Sweep.find_lap<E: Edge>(edit self, layer: Layer<E>, column: Int) -> Lap<E>? {
   @last_seen[outline] = column
 
   if not @cycles.has(outline) {
-    // Compiling a column takes as long as crossing several.
     if period < 1 or likely_bytes >= @spare_bytes / period { return none }
-    if @lap_end(column, period) - column < @tuning.least_laps * (period + 2) { return none }
+
+    // Compiling a column takes as long as crossing several, or dozens if it overflows the cache.
+    overhead = 2 + min(layer.size() >> 13, 30)
+    if @lap_end(column, period) - column < @tuning.least_laps * (period + overhead) { return none }
     @cycles[outline] = @compile_cycle(layer, column, period)
   }
 

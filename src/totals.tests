@@ -1,10 +1,25 @@
+import ./board { Board }
 import ./model { Sample }
 import ./shapes
+import ./tile { Cell }
 
+// This sweeps the whole board.
 fn totals_by<E: Edge>(puzzle: Puzzle, tuning: Tuning) -> List<Text> {
-  var totals = List<Text>()
-  Sweep.new<E>(puzzle, tuning).report_totals((_, total) => totals.push("{total}"))
-  totals
+  var sweeper = Sweep.new<E>(puzzle, tuning), frontier = sweeper.start(), found = List<Nat>()
+  sweeper.report_to(edit frontier, puzzle.board.length, more => found.extend(more))
+  found.map(count => "{count}")
+}
+
+// This uses a seam wherever there can be one.
+fn totals_by_halves(puzzle: Puzzle, shortest: Int = 1, cache_bytes: Size = 1 << 30) -> List<Text> {
+  var found = List<Nat>()
+  report_from(
+    shortest,
+    puzzle,
+    Tuning { cache_bytes, least_laps: 1000, seam_cost: 0 },
+    more => found.extend(more),
+  )
+  found.map(count => "{count}")
 }
 
 fn totals_of(word: Str, width: shapes.Side, length: shapes.Side) -> List<Text> {
@@ -13,16 +28,17 @@ fn totals_of(word: Str, width: shapes.Side, length: shapes.Side) -> List<Text> {
     tiles: tile.orientations(shapes.parse(word), :free),
   }
 
-  var totals = List<Text>()
-  each_total(puzzle, (_, total) => totals.push("{total}"))
-  totals
+  var found = List<Nat>()
+  each_total(puzzle, more => found.extend(more))
+  found.map(count => "{count}")
 }
 
 fn expect_totals(sample: Sample, expected: [Text]) {
   var reported = List<Text>()
-  each_total(sample.puzzle(), (_, count) => reported.push("{count}"))
+  each_total(sample.puzzle(), more => reported.extend(more.map(count => "{count}")))
   expect reported == expected
   expect "{total(sample.puzzle())}" == expected[expected.size - 1]
+  expect totals_by_halves(sample.puzzle()) == expected
   expect totals_by<u64>(sample.puzzle(), Tuning {}) == expected
   expect totals_by<u64>(sample.puzzle(), Tuning { part_size: 2 }) == expected
   expect totals_by<WideEdge>(sample.puzzle(), Tuning { part_size: 2 }) == expected
@@ -100,4 +116,17 @@ test "edges are only merged with their images where the rest of the board is sym
   }
 
   expect_totals(sample, List.filled_by(12, i => "{sample.total(i + 1)}"))
+}
+
+test "meeting halfway changes no total, and nor does giving up on it" {
+  set_time_limit(120s)
+  for seed in 0..60 {
+    length = 25 + seed
+    puzzle =
+      Sample { ..Sample.from_seed(seed), holes: (none, none, none) }.puzzle().with_length(length)
+    expected = totals_by<u64>(puzzle, Tuning {})
+    expect totals_by_halves(puzzle) == expected
+    expect totals_by_halves(puzzle, length) == expected.last_items(1)
+    expect totals_by_halves(puzzle.with_length(25), cache_bytes: 500) == expected[..25]
+  }
 }
