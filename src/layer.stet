@@ -133,7 +133,7 @@ fn Layer.stage_rows<E: Edge>(self, moves: [Moves<E>], part_size: Size) -> Size {
     at -= batch.edges.size
   }
 
-  limit = min(2 * part_size, size / 16)
+  limit = min(6 * part_size, size / 16)
   for rows in 2..=moves.size {
     grouping = Grouping(moves[..rows])
     groups = sample.map(edge => grouping.of(edge)).sorted()

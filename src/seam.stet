@@ -38,6 +38,9 @@ pub fn Seam.of(puzzle: Puzzle) -> Seam? {
 
 pub fn Seam.depth(self) -> Int { @strip.length }
 
+// Returns about how many columns could be swept in the time that a join takes, as measured.
+pub fn Seam.cost(self) -> Int { @depth().pow(3) / 3 }
+
 // `left` is the layer at the seam's start. Returns the total of the board that has each of the
 // other layers' columns after the cut.
 pub fn Seam.join(

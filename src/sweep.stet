@@ -22,8 +22,8 @@ import ./trellis { Moves }
 pub data Tuning {
   part_size: Size = 1 << 11,
   cache_bytes: Size = 1 << 30,
-  least_laps: Size = 4,  // How often a cycle has to come round to be worth compiling.
-  seam_cost: Size = 3,  // A seam takes about as long as this many columns, times its depth squared.
+  least_laps: Size = 4,    // How often a cycle has to come round to be worth compiling.
+  seam_caution: Size = 1,  // How many times its cost a seam has to save.
 }
 
 // All the edges that can be reached by covering the columns before `column`, with the number of

@@ -61,14 +61,18 @@ fn meet_halfway<F>(
 ) -> List<Nat>? {
   joint = try Seam.of(puzzle)
   length = puzzle.board.length
-  cut = length.ceil_div(2)
-  if cut < joint.depth() or length - cut < sweeper.tuning.seam_cost * joint.depth().pow(2) {
+
+  // The seam can't give the totals before the cut, so the sweep has to get there if any are wanted.
+  balanced = (length + joint.depth()) / 2
+  cut = if shortest > balanced { balanced } else { length.ceil_div(2) }
+  last = if shortest > cut { length - cut } else { cut }
+  if cut < joint.depth() or length - cut < sweeper.tuning.seam_caution * joint.cost() {
     return none
   }
 
   var left: Layer<u64>? = none, rights = List<Layer<u64>>(), lengths = List<Int>()
   var spare_bytes: Int = sweeper.tuning.cache_bytes
-  for column in 0..=cut {
+  for column in 0..=last {
     advance(edit sweeper, edit frontier, column, shortest, report)
     :listed(layer) = frontier.form else return none
     if spare_bytes < 0 { return none }

@@ -16,7 +16,7 @@ fn totals_by_halves(puzzle: Puzzle, shortest: Int = 1, cache_bytes: Size = 1 << 
   report_from(
     shortest,
     puzzle,
-    Tuning { cache_bytes, least_laps: 1000, seam_cost: 0 },
+    Tuning { cache_bytes, least_laps: 1000, seam_caution: 0 },
     more => found.extend(more),
   )
   found.map(count => "{count}")
