@@ -5,12 +5,13 @@ import ./edge { Edge, Rows }
 import ./lookahead { Lookahead, lanes }
 import ./trellis { Link, Node }
 
-// Each level has a stretch of the two lists, which is `capacity` long, and is filled up to its end.
+// Each level has a stretch of the two lists, from its start to the next, and is filled up to its
+// end.
 pub type Arrivals<E: Edge> {
   edges: List<E> = [],
   sources: List<Node> = [],
+  starts: List<u32> = [0],
   ends: List<u32> = [],
-  capacity: Size = 0,
   room: Int = 0,  // Every level has at least this much.
   scratch: Scratch = Scratch {},
 }
@@ -25,9 +26,10 @@ data Scratch {
 pub fn Arrivals.new<E: Edge>() -> Arrivals<E> { Arrivals {} }
 
 pub fn Arrivals.reset<E: Edge>(edit self, levels: Size, filler: E) {
-  @capacity = @edges.size / levels
-  @ends = List.filled_by(levels, level => u32(level * @capacity))
-  @room = @capacity
+  @starts.grow_to(levels + 1, @starts[@starts.size - 1])
+  @ends.clear()
+  @ends.extend(@starts[..levels])
+  @room = 0
   @edges.grow_to(1, filler)
   @sources.grow_to(1, 0)
 }
@@ -40,26 +42,42 @@ inline fn Arrivals.reserve<E: Edge>(edit self, count: Size) {
 
 fn Arrivals.make_room<E: Edge>(edit self, count: Size) {
   hint.no_inline()
-  var fullest = 0
-  for level, end in @ends { fullest = max(fullest, end - level * @capacity) }
-  if fullest + count > @capacity { @spread((fullest + count) * 3 / 2) }
-  @room = @capacity - fullest
+  if @least_room() < count { @spread(count) }
+  @room = @least_room()
 }
 
-fn Arrivals.spread<E: Edge>(edit self, capacity: Size) {
-  @edges.grow_to(capacity * @ends.size, @edges[0])
-  @sources.grow_to(capacity * @ends.size, 0)
-  for level in reverse 1..@ends.size {
-    shift = level * (capacity - @capacity)
-    for at in reverse level * @capacity..@ends[level] {
+fn Arrivals.least_room<E: Edge>(self) -> Int {
+  var least = Int.max_value()
+  for level, end in @ends { least = min(least, Int(@starts[level + 1] - end)) }
+  least
+}
+
+// Gives each level room for some more arrivals, and for half as many again as it has.
+fn Arrivals.spread<E: Edge>(edit self, count: Size) {
+  var starts: List<u32> = [0]
+  for level in 0..@starts.size - 1 {
+    wanted = if @ends.get(level) is some(end) {
+      Int(end - @starts[level]) * 3 / 2 + 2 * count
+    } else {
+      0
+    }
+
+    starts.push(starts[level] + max(u32(wanted), @starts[level + 1] - @starts[level]))
+  }
+
+  @edges.grow_to(starts[starts.size - 1], @edges[0])
+  @sources.grow_to(@edges.size, 0)
+  for level in reverse 0..@ends.size {
+    shift = starts[level] - @starts[level]
+    for at in reverse @starts[level]..@ends[level] {
       @edges.swap(at, at + shift)
       @sources[at + shift] = @sources[at]
     }
 
-    @ends[level] += u32(shift)
+    @ends[level] += shift
   }
 
-  @capacity = capacity
+  @starts = starts
 }
 
 // Sends an edge to the first of some levels at which it's open, or else to the last.
@@ -127,7 +145,7 @@ pub simd fn Arrivals.send<E: Edge>(
 
 // Replaces each edge at a level with its upside-down image, if that's greater.
 pub simd fn Arrivals.fold<E: Edge>(edit self, level: Size, width: Rows) {
-  for edit each_edge in @edges[level * @capacity..@ends[level]] {
+  for edit each_edge in @edges[@starts[level]..@ends[level]] {
     image = each_edge.flipped(width)
     each_edge = if image > each_edge { image } else { each_edge }
   }
@@ -140,7 +158,7 @@ pub fn Arrivals.merge<E: Edge>(
   edit nodes: List<E>,
   edit links: List<Link>,
 ) {
-  (start, end) = (level * @capacity, Int(@ends[level]))
+  (start, end) = (Int(@starts[level]), Int(@ends[level]))
   size = end - start
   if size == 0 { return }
 

@@ -1,49 +1,48 @@
-// Big counts in the form that circuits work on, and the pipeline that carries them along a board.
+// Big counts in the form that circuits work on, and how all the cores carry them along a board.
 //
 // A band is one row of limbs from every count. Bands only meet where one carries into the next, so
-// each can stay in one core's cache for several columns, while the band above it is a few behind.
+// each core works on bands of its own.
 import big { Nat }
-import ./circuit { Circuit, LimbBits, Row, row_limbs }
+import parallel
+import ./circuit { Circuit, LimbBits, Row }
 import ./counts { Counts }
 
-// There are `size` counts. The lowest band's rows come first.
-pub type Bands { rows: List<Row>, size: Size, limb_bits: LimbBits }
-
-const zero_row = [u64(0); row_limbs]
+// There are `size` counts, and each table has a row for each. The lowest band's table is first.
+pub type Bands { tables: List<List<u64>>, size: Size, row: Row, limb_bits: LimbBits }
 
 pub fn Bands.new(counts: Counts, limb_bits: LimbBits) -> Bands {
-  size = counts.size()
-  var rows = List.filled(counts.longest_bits().ceil_div(row_limbs * limb_bits) * size, zero_row)
-  for i, edit row in rows {
-    for k in 0..row_limbs {
-      row[k] = counts.bits(i % size, (i / size * row_limbs + k) * limb_bits, limb_bits)
-    }
-  }
+  row = Row.two
+  tables = List.filled_by(counts.longest_bits().ceil_div(row.limbs * limb_bits), band => {
+    List.filled_by(
+      counts.size() * row.limbs,
+      i => counts.bits(i / row.limbs, (band * row.limbs + i % row.limbs) * limb_bits, limb_bits),
+    )
+  })
 
-  Bands { rows, size, limb_bits }
-}
-
-fn Bands.band_count(self) -> Size {
-  if @size == 0 { 0 } else { @rows.size / @size }
+  Bands { tables, size: counts.size(), row, limb_bits }
 }
 
 pub fn Bands.get(self, slot: Int) -> Nat {
-  var limbs = List<u64>(), pending: i128 = 0, shift = 0
-  limbs.reserve(@band_count() * row_limbs + 2)
-  for at in slot..@rows.size by @size {
-    for limb in @rows[at] {
-      pending += i128(limb) * (u64(1) << shift)
-      shift += @limb_bits
-      if shift >= 64 {
-        limbs.push(u64.wrap(pending))
-        pending >>= 64
-        shift -= 64
+  require 0 <= slot < @size
+
+  var words = List<u64>(), word: u64 = 0, filled = 0, carry: u64 = 0
+  words.reserve(@tables.size * @row.limbs + 2)
+  for table in @tables {
+    for limb in table.chunk(slot, @row.limbs) {
+      digit = (limb + carry) & ((u64(1) << @limb_bits) - 1)
+      carry = (limb + carry) >> @limb_bits
+      word |= digit <<% filled
+      filled += @limb_bits
+      if filled >= 64 {
+        words.push(word)
+        filled -= 64
+        word = digit >> (@limb_bits - filled)
       }
     }
   }
 
-  limbs.extend([u64.wrap(pending), u64(pending >> 64)])
-  Nat.from_limbs(limbs)
+  words.extend([word | (carry <<% filled), carry >> 1 >> (63 - filled)])
+  Nat.from_limbs(words)
 }
 
 pub fn Bands.counts(self) -> Counts { Counts(List.filled_by(@size, slot => @get(slot))) }
@@ -51,10 +50,16 @@ pub fn Bands.counts(self) -> Counts { Counts(List.filled_by(@size, slot => @get(
 // Which counts to report after each column.
 pub type Detail = nothing | first_count | all_counts
 
-// A few columns, on their way up through the bands.
-data Parcel { first_step: Size, steps: Size, carries: List<u32>, reports: List<Bands> }
+fn Detail.of(self, size: Size) -> Size {
+  match self {
+    :nothing => 0
+    :first_count => min(size, 1)
+    :all_counts => size
+  }
+}
 
-data Station { table: List<Row>, parcel: Parcel? = none }
+// A table of more slots than this won't stay in a core's cache from one column to the next.
+pub const cached_slots = 50_000
 
 // Runs `steps` circuits in turn, going round them from the one at `phase`. It calls `report` with
 // the results of a few columns at a time, in order.
@@ -65,94 +70,162 @@ pub fn Bands.run<F>(
   steps: Size,
   detail: Detail,
   report: fn(take List<Bands>) fails F,
+  most_slots: Size = cached_slots,
 ) {
-  slot_count = circuits.map(each_circuit => each_circuit.slot_count).max() else 0
-  limb_bits = @limb_bits
-  var stations =
-    List.filled_by(@band_count(), band => Station.new(@rows.chunk(band, @size), slot_count))
-  @rows = []
-
-  end = phase + steps
-  stride = parcel_steps(circuits[0], steps)
-  var next_step = phase
-  while next_step < end or stations.any(station => station.parcel is not none) {
-    var moving: Parcel? = none
-    if next_step < end {
-      moving = Parcel.new(
-        circuits,
-        next_step,
-        min(stride, end - next_step),
-        detail,
-        limb_bits,
-        stations.size,
-      )
-      next_step += stride
+  slot_count = circuits.map(column => column.slot_count).max() else 0
+  var done = 0
+  while done < steps {
+    // The counts grow, so the rows are widened from time to time.
+    @widen_rows(if slot_count > most_slots { :two } else { :eight })
+    for edit table in @tables {
+      table.reserve_exact(max(slot_count * @row.limbs - table.size, 0))
+      table.grow_to(slot_count * @row.limbs, 0)
     }
 
-    for edit station in stations { swap(edit station.parcel, edit moving) }
-    if take moving is some(parcel) {
-      if parcel.carries.any(carry => carry != 0) {
-        stations.push(Station { ..Station.new([], slot_count), parcel })
-      } else {
-        report(take parcel.reports)
+    course = Course {
+      circuits,
+      first: phase + done,
+      steps: min(steps - done, done + 128),
+      slot_count,
+      detail,
+    }
+
+    if slot_count > most_slots {
+      @run_in_step(course, report)
+    } else {
+      @run_as_pipeline(course, report)
+    }
+
+    done += course.steps
+    @size = course.circuit(course.steps - 1).exit_count()
+  }
+
+  for edit table in @tables { table.truncate(@size * @row.limbs) }
+}
+
+// A long row is faster for each limb, but there have to be enough bands for the cores to share.
+// In the cache, a row of eight takes no longer than a row of two.
+const most_bands = 12
+
+fn Bands.widen_rows(edit self, least: Row) {
+  while (@tables.size > most_bands or @row.limbs < least.limbs)
+      and Row.all.get(Int(@row) + 1) is some(wider) {
+    var tables = List.filled(@tables.size.ceil_div(2), List.filled(@size * wider.limbs, u64(0)))
+    for band, table in @tables {
+      for slot in 0..@size {
+        tables[band / 2].chunk(2 * slot + band % 2, @row.limbs)
+          .copy_from(table.chunk(slot, @row.limbs))
       }
     }
 
-    stations.parallel_each((_, edit station) => {
-      if edit station.parcel is some(parcel) {
-        parcel.pass(edit station.table, circuits, limb_bits)
+    (@tables, @row) = (tables, wider)
+  }
+}
+
+// Some columns to cross, of which the first has the circuit at `first`.
+data Course { circuits: [Circuit], first: Size, steps: Size, slot_count: Size, detail: Detail }
+
+fn Course.circuit(self, step: Size) -> read Circuit { @circuits[(@first + step) % @circuits.size] }
+
+// All the bands cross one column together, and then each takes in the carries from the one below.
+fn Bands.run_in_step<F>(edit self, course: Course, report: fn(take List<Bands>) fails F) {
+  (row, limb_bits) = (@row, @limb_bits)
+  var carries = List<List<u32>>()
+  for step in 0..course.steps {
+    column = course.circuit(step)
+    carries.grow_to(@tables.size, [])
+    edit tables = @tables[..]
+    parallel.each_index(tables.size, band => {
+      carries[band].clear()
+      carries[band].grow_to(column.exit_count(), 0)
+      column.run(edit tables[band], row, edit carries[band], limb_bits)
+    })
+
+    if carries.last() is some(highest) and highest.any(carry => carry != 0) {
+      @tables.push(List.filled(course.slot_count * row.limbs, u64(0)))
+    }
+
+    size = course.detail.of(column.exit_count())
+    var kept = List.filled(@tables.size, List<u64>())
+    edit grown = @tables[..]
+    parallel.each_index(grown.size, band => {
+      if band > 0 { add_carries(edit grown[band], row, carries[band - 1]) }
+      kept[band] = copy grown[band][..size * row.limbs]
+    })
+
+    report([Bands { tables: kept, size, row, limb_bits }])
+  }
+}
+
+fn add_carries(edit table: [u64], row: Row, carries: [u32]) {
+  for slot, carry in carries { table[slot * row.limbs] += carry }
+}
+
+// A few columns, on their way up through the bands.
+data Parcel { first: Size, steps: Size, carries: List<u32>, reports: List<Bands> }
+
+// Each band stays in a core's cache for a parcel of columns, while the one above is a parcel
+// behind.
+fn Bands.run_as_pipeline<F>(edit self, course: Course, report: fn(take List<Bands>) fails F) {
+  (row, limb_bits) = (@row, @limb_bits)
+  stride = course.parcel_steps()
+  var parcels = List<Parcel?>.filled(@tables.size, none), step = 0
+  while step < course.steps or parcels.any(parcel => parcel is not none) {
+    parcels.insert(
+      0,
+      if step < course.steps {
+        @parcel(course, step, min(stride, course.steps - step))
+      } else {
+        none
+      },
+    )
+    step += stride
+    if parcels.remove(@tables.size) is some(finished) {
+      if finished.carries.any(carry => carry != 0) {
+        @tables.push(List.filled(course.slot_count * row.limbs, u64(0)))
+        parcels.push(finished)
+      } else {
+        report(take finished.reports)
+      }
+    }
+
+    edit tables = @tables[..]
+    parallel.each_index(tables.size, band => {
+      if edit parcels[band] is some(parcel) {
+        parcel.pass(course, edit tables[band], row, limb_bits)
       }
     })
   }
-
-  if steps > 0 { @size = circuits[(end - 1) % circuits.size].exit_count() }
-  @rows.reserve_exact(stations.size * @size)
-  for station in take stations { @rows.extend(station.table[..@size]) }
-}
-
-fn Station.new(rows: [Row], slot_count: Size) -> Station {
-  var table = List.filled(slot_count, zero_row)
-  table[..rows.size].copy_from(rows)
-  Station { table }
 }
 
 // A long parcel makes good use of the cache, but the pipeline takes longer to fill.
-fn parcel_steps(sample: Circuit, steps: Size) -> Size {
-  wanted = ((1 << 22) / (sample.bytes() + 1)).clamp(8, 256)
-  max(min(wanted, steps / 16), 1)
+fn Course.parcel_steps(self) -> Size {
+  bytes = @circuit(0).bytes() + 1
+  worthwhile = ((1 << 12) / bytes).clamp(1, 256)
+  max(min(((1 << 22) / bytes).clamp(8, 256), @steps / 32), worthwhile)
 }
 
-fn Parcel.new(
-  circuits: [Circuit],
-  first_step: Size,
-  steps: Size,
-  detail: Detail,
-  limb_bits: LimbBits,
-  band_count: Size,
-) -> Parcel {
-  sizes = List.filled_by(steps, i => circuits[(first_step + i) % circuits.size].exit_count())
-  reported: List<Size> = match detail {
-    :nothing => []
-    :first_count => sizes.map(size => min(size, 1))
-    :all_counts => copy sizes
+fn Bands.parcel(self, course: Course, first: Size, steps: Size) -> Parcel {
+  var carry_count = 0, reports = List<Bands>()
+  for step in first..first + steps {
+    size = course.circuit(step).exit_count()
+    carry_count += size
+    if course.detail is :nothing { continue }
+    var tables = List<List<u64>>()
+    tables.reserve_exact(@tables.size)
+    reports.push(Bands { tables, size: course.detail.of(size), row: @row, limb_bits: @limb_bits })
   }
 
-  reports = reported.map(size => {
-    var rows = List<Row>()
-    rows.reserve_exact(size * band_count)
-    Bands { rows, size, limb_bits }
-  })
-
-  Parcel { first_step, steps, carries: List.filled(sizes.sum(size => Int(size)), u32(0)), reports }
+  Parcel { first, steps, carries: List.filled(carry_count, u32(0)), reports }
 }
 
 // Carries one band across the parcel's columns.
-fn Parcel.pass(edit self, edit table: [Row], circuits: [Circuit], limb_bits: LimbBits) {
+fn Parcel.pass(edit self, course: Course, edit table: [u64], row: Row, limb_bits: LimbBits) {
   var at = 0
   for i in 0..@steps {
-    column = circuits[(@first_step + i) % circuits.size]
-    column.run(edit table, edit @carries[at..at + column.exit_count()], limb_bits)
+    column = course.circuit(@first + i)
+    column.run(edit table, row, edit @carries[at..at + column.exit_count()], limb_bits)
     at += column.exit_count()
-    if edit @reports.get(i) is some(kept) { kept.rows.extend(table[..kept.size]) }
+    if edit @reports.get(i) is some(kept) { kept.tables.push(copy table[..kept.size * row.limbs]) }
   }
 }

@@ -28,7 +28,14 @@ fn expect_plain_sums(mixings: [Mixing], take values: List<Nat>, steps: Steps) {
   circuits = mixings.map(mixing => mixing.circuit())
   limb_bits = circuits.map(column => column.limb_bits).min() else panic("there's a circuit")
   var bands = Bands(Counts(values), limb_bits), reported = List<Bands>()
-  bands.run(circuits, 1, steps, :all_counts, (take more) => reported.append(more))
+  bands.run(
+    circuits,
+    1,
+    steps,
+    :all_counts,
+    (take more) => reported.append(more),
+    each(0, cached_slots),
+  )
 
   expect reported.size == steps
   for step, after in reported {

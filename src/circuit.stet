@@ -4,10 +4,13 @@
 // whole row is added at once, and carries wait until the column's end.
 import ./trellis { Link, Node }
 
-pub const row_limbs = 8
-
-// A part of one count, with the lowest limb first.
-pub type Row = [u64; row_limbs]
+// How many limbs of one count are in a row, with the lowest first.
+pub table Row | limbs: Size {
+  two         | 2
+  four        | 4
+  eight       | 8
+  sixteen     | 16
+}
 
 // How many bits of a limb aren't spare. What's carried out of the others has to fit in a u32.
 pub type LimbBits = Int where 32 <= it < 64
@@ -182,48 +185,71 @@ fn Circuit.break_ring(edit self, edit sources: [Slot], start: Int) {
 //
 // Each limb starts and ends below 2^(limb_bits + 1), and fewer than 2^(63 - limb_bits) paths lead
 // to any sum. So no addition here wraps.
-pub simd fn Circuit.run(self, edit table: [Row], edit carries: [u32], limb_bits: LimbBits) {
-  require limb_bits <= @limb_bits, carries.size == @exit_count()
+pub fn Circuit.run(self, edit table: [u64], row: Row, edit carries: [u32], limb_bits: LimbBits) {
+  require limb_bits <= @limb_bits
+
+  match row {
+    :two => run_rows<2>(self, edit table, edit carries, limb_bits)
+    :four => run_rows<4>(self, edit table, edit carries, limb_bits)
+    :eight => run_rows<8>(self, edit table, edit carries, limb_bits)
+    :sixteen => run_rows<16>(self, edit table, edit carries, limb_bits)
+  }
+}
+
+simd fn run_rows<n>(circuit: Circuit, edit table: [u64], edit carries: [u32], limb_bits: LimbBits) {
+  require carries.size == circuit.transfers.size
 
   var at = 0
-  for run in @runs {
-    operands = @operands[at..at + run.sums * (run.terms + 1)]
+  for run in circuit.runs {
+    operands = circuit.operands[at..at + run.sums * (run.terms + 1)]
     at += operands.size
     match run.terms {
-      2 => add_rows(edit table, operands, 2)
-      3 => add_rows(edit table, operands, 3)
-      4 => add_rows(edit table, operands, 4)
-      5 => add_rows(edit table, operands, 5)
-      else => add_rows(edit table, operands, run.terms)
+      2 => add_rows<n>(edit table, operands, 2)
+      3 => add_rows<n>(edit table, operands, 3)
+      4 => add_rows<n>(edit table, operands, 4)
+      5 => add_rows<n>(edit table, operands, 5)
+      6 => add_rows<n>(edit table, operands, 6)
+      else => add_rows<n>(edit table, operands, run.terms)
     }
   }
 
   mask = (u64(1) << limb_bits) - 1
-  for i, transfer in @transfers {
-    row = table[transfer.from]
-    carry = u64(carries[i])
-    var high = [u64(0); row_limbs], carried = [u64(0); row_limbs]
-    for k in 0..row_limbs { high[k] = row[k] >> limb_bits }
-    for k in 0..row_limbs {
-      carried[k] =
-        (row[k] & mask) +% (if k == 0 { carry } else { high[(k + row_limbs - 1) % row_limbs] })
+  for transfer in circuit.transfers {
+    row = load<n>(table, transfer.from)
+    carry = u64(carries[transfer.to])
+    var high = [u64(0); n], carried = [u64(0); n]
+    for k in 0..n { high[k] = row[k] >> limb_bits }
+    for k in 0..n {
+      carried[k] = (row[k] & mask) +% (if k == 0 { carry } else { high[(k + n - 1) % n] })
     }
 
-    table[transfer.to] = carried
-    carries[i] = u32(high[row_limbs - 1])
+    store<n>(edit table, transfer.to, carried)
+    carries[transfer.to] = u32(high[n - 1])
   }
 }
 
-inline fn add_rows(edit table: [Row], operands: [Slot], terms: Size) {
+inline fn add_rows<n>(edit table: [u64], operands: [Slot], terms: Size) {
   var rest = operands
   while rest.size > terms {
-    var sum = [u64(0); row_limbs]
-    for i in 1..=terms {
-      term = table[rest[i]]
-      for k in 0..row_limbs { sum[k] = sum[k] +% term[k] }
+    var sum = load<n>(table, rest[1])
+    for i in 2..=terms {
+      term = load<n>(table, rest[i])
+      for k in 0..n { sum[k] = sum[k] +% term[k] }
     }
 
-    table[rest[0]] = sum
+    store<n>(edit table, rest[0], sum)
     rest = rest[terms + 1..]
   }
+}
+
+inline fn load<n>(table: [u64], slot: Slot) -> [u64; n] {
+  limbs = table.chunk(slot, n)
+  var row = [u64(0); n]
+  for k in 0..n { row[k] = limbs[k] }
+  row
+}
+
+inline fn store<n>(edit table: [u64], slot: Slot, row: [u64; n]) {
+  edit limbs = table.chunk(slot, n)
+  for k in 0..n { limbs[k] = row[k] }
 }

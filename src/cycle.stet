@@ -1,55 +1,74 @@
 // Along a long board the same edges soon come round again. The columns in between are compiled
 // once, and from then on the sweep only has to add.
 import parallel
-import ./circuit { Circuit, LimbBits }
+import ./bands { Bands }
+import ./circuit { Circuit }
+import ./counts { Counts }
 import ./edge { Edge }
+import ./layer { Batch }
 import ./trellis { Grouping, Moves, Node, Trellis }
 
-// Each circuit leads from its own sorted entries to the next one's, and the last to the first's.
+// Each circuit leads from its own entries to the next one's, and the last to the first's.
+// The flat edge comes first among any entries that it's in.
 pub type Cycle<E: Edge> {
   pub readonly entries: List<List<E>>,
   pub readonly terrains: List<Terrain>,
   pub readonly circuits: List<Circuit>,
+  first_grouping: Grouping,
 }
 
 // All that a column's moves depend on: which cells are open, from its top on, and whether it merges
 // its exits with their images.
 pub data Terrain { is_open: List<Bool>, is_folded: Bool }
 
-// The entries are sorted.
+// The entries are all different.
 pub data Column<E: Edge> { entries: List<E>, terrain: Terrain, moves: Frozen<List<Moves<E>>> }
 
 // Returns none unless the columns really do come round, and each can be compiled.
 pub fn Cycle.compile<E: Edge>(columns: [Column<E>]) -> Cycle<E>? {
-  compiled = parallel.filled_by(
-    columns.size,
-    i => compile_column(columns[i], columns[(i + 1) % columns.size].entries),
-  )
+  groupings = columns.map(column => Grouping(column.moves.value[..column.moves.size / stage_count]))
+  entries = parallel.filled_by(columns.size, i => arranged(columns[i].entries, groupings[i]).edges)
+  compiled = parallel.filled_by(columns.size, i => {
+    next = (i + 1) % columns.size
+    paths = Trellis.of(entries[i], columns[i].moves.value)
+    exits = arranged(paths.edges[paths.first_exit()..], groupings[next])
+    if exits.edges != entries[next] { return none }
+    nodes = exits.positions.map(position => position + Node(paths.first_exit()))
+    Circuit.compile(entries[i].size, paths.links, nodes, ranks(paths, columns[i].moves.value))
+  })
+
   var circuits = List<Circuit>()
   for found in take compiled { circuits.push(try found) }
   Cycle {
-    entries: columns.map(column => column.entries),
+    entries,
     terrains: columns.map(column => column.terrain),
     circuits,
+    first_grouping: groupings[0],
   }
 }
 
-fn compile_column<E: Edge>(column: Column<E>, next_entries: [E]) -> Circuit? {
-  paths = Trellis.of(column.entries, column.moves.value)
-  var exits = List<(E, Node)>()
-  for node in paths.first_exit()..paths.edges.size { exits.push((paths.edges[node], Node(node))) }
-  exits.sort()
-  if exits.map(((edge, _)) => edge) != next_entries { return none }
-  Circuit.compile(
-    column.entries.size,
-    paths.links,
-    exits.map(((_, node)) => node),
-    ranks(paths, column.moves.value),
-  )
+// Returns the batch's counts in the order of the first entries, or none if it has other edges.
+pub fn Cycle.admit<E: Edge>(self, batch: Batch<E>) -> Bands? {
+  order = arranged(batch.edges, @first_grouping)
+  if order.edges != @entries[0] { return none }
+
+  var counts = Counts([])
+  counts.add_picked(batch.counts, order.positions)
+  Bands(counts, try @circuits.map(column => column.limb_bits).min())
+}
+
+// Some edges in a new order, and where each was before.
+data Arrangement<E: Edge> { edges: List<E>, positions: List<u32> }
+
+// Keeps each group together, in the order in which a circuit takes them.
+fn arranged<E: Edge>(edges: [E], grouping: Grouping) -> Arrangement<E> {
+  var order = List.filled_by(edges.size, i => (edge.mix(grouping.of(edges[i])), edges[i], u32(i)))
+  order.sort()
+  Arrangement { edges: order.map(item => item.1), positions: order.map(item => item.2) }
 }
 
 const stage_count = 2
-const part_size = 128
+const part_size = 256
 
 // Orders the nodes so that a circuit works on a few counts at a time. The column is cut into
 // stages. Within one, edges that differ in the cells that it can't touch never meet, so each group
@@ -80,10 +99,6 @@ fn ranks<E: Edge>(paths: Trellis<E>, moves: [Moves<E>]) -> List<u32> {
   }
 
   found
-}
-
-pub fn Cycle.limb_bits<E: Edge>(self) -> LimbBits {
-  @circuits.map(column => column.limb_bits).min() else panic("a cycle has a column")
 }
 
 // Returns roughly how much memory it takes.

@@ -87,15 +87,8 @@ pub fn Crew.new<E: Edge>(workers: Size, part_size: Size) -> Crew<E> {
   }
 }
 
-// Lists each edge once, in order.
-pub fn Crew.sorted<E: Edge>(edit self, take layer: Layer<E>) -> Batch<E> {
-  whole = @merged(layer)
-  var order = List.filled_by(whole.edges.size, slot => (whole.edges[slot], u32(slot)))
-  order.sort()
-  var picked = Counts([])
-  picked.add_picked(whole.counts, order.map(((_, slot)) => slot))
-  Batch { edges: order.map(((edge, _)) => edge), counts: picked }
-}
+// Frees its memory.
+pub fn Crew.rest<E: Edge>(edit self) { self = Crew.new<E>(@workers.size, @part_size) }
 
 // Lists each edge once.
 pub fn Crew.merged<E: Edge>(edit self, take layer: Layer<E>) -> Batch<E> {
@@ -181,7 +174,7 @@ pub fn Crew.products<E: Edge>(
   take layer: Layer<E>,
   take others: List<Layer<E>>,
 ) -> List<Nat> {
-  for edit shelf in @shelves { shelf.batch = Batch.empty<E>() }
+  @rest()
   part_count = (layer.size() + others.sum(other => Int(other.size()))) / (4 * @part_size) + 1
   own = shelved(layer, part_count)
   var stocks = List<List<Shelf<E>>>()

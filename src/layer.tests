@@ -29,6 +29,7 @@ test "a layer merges as a Map would, however it's divided" (
   var layer = Layer(Batch { edges, counts: Counts(values) })
   var crew = Crew.new<u64>(3, part_size)
   crew.cross(edit layer, List.filled(rows, Moves { tiles }))
-  found = crew.sorted(layer)
-  expect List.filled_by(found.edges.size, i => (found.edges[i], found.counts.get(i))) == expected
+  found = crew.merged(layer)
+  listed = List.filled_by(found.edges.size, i => (found.edges[i], found.counts.get(i)))
+  expect listed.sorted_by(((edge, _)) => edge) == expected
 }

@@ -189,9 +189,8 @@ fn Sweep.change_form<E: Edge>(edit self, edit frontier: Frontier<E>) {
         :listed(Layer(Batch { edges: lap.edges(lap.end).list(), counts: counts.counts() }))
     }
     :listed(layer) => if @find_lap(layer, frontier.column) is some(lap) {
-      batch = @crew.sorted(layer)
-      if batch.edges == lap.cycle.entries[0] {
-        frontier.form = :cycling(lap, Bands(batch.counts, lap.cycle.limb_bits()))
+      if lap.cycle.admit(@crew.merged(layer)) is some(counts) {
+        frontier.form = :cycling(lap, counts)
       }
     }
   }
@@ -240,12 +239,13 @@ fn Sweep.compile_cycle<E: Edge>(
   for column in start..start + period {
     if column > start { @cross(edit layer, column - 1) }
     columns.push(cycle.Column {
-      entries: @crew.sorted(copy layer).edges,
+      entries: @crew.merged(copy layer).edges,
       terrain: @terrain(column),
       moves: @moves(column),
     })
   }
 
+  @crew.rest()
   compiled = try Cycle.compile(columns)
   @spare_bytes -= compiled.bytes()
   Frozen.of(compiled)
