@@ -72,7 +72,7 @@ pub fn Bands.run<F>(
   report: fn(take List<Bands>) fails F,
   most_slots: Size = cached_slots,
 ) {
-  slot_count = circuits.map(column => column.slot_count).max() else 0
+  slot_count = circuits.map(column => column.slot_count()).max() else 0
   var done = 0
   while done < steps {
     // The counts grow, so the rows are widened from time to time.

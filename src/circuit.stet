@@ -24,18 +24,25 @@ data Run { terms: Size, sums: Size }
 data Transfer { from: Slot, to: Slot }
 
 // The entries' counts start in the first slots, and the exits' counts end up there.
-pub type Circuit {
+data Program {
   runs: List<Run>,
   operands: List<Slot>,  // For each sum, its slot and then those of its terms.
   transfers: List<Transfer>,
-  pub readonly slot_count: Size,
-  pub readonly limb_bits: LimbBits,  // The most for which no sum can overflow.
+  slot_count: Size,
 }
 
-pub fn Circuit.exit_count(self) -> Size { @transfers.size }
+// Testing the slots once here saves a test for each term that's added.
+pub type Circuit {
+  program: Program,
+  pub readonly limb_bits: LimbBits,  // The most for which no sum can overflow.
+} where every i in 0..program.operands.size { program.operands[i] < program.slot_count }
+
+pub fn Circuit.slot_count(self) -> Size { @program.slot_count }
+
+pub fn Circuit.exit_count(self) -> Size { @program.transfers.size }
 
 // This is also a measure of the time that it takes.
-pub fn Circuit.bytes(self) -> Size { 4 * @operands.size + 8 * @transfers.size }
+pub fn Circuit.bytes(self) -> Size { 4 * @program.operands.size + 8 * @exit_count() }
 
 // Sums are done in the order of their nodes' ranks, which have to rise along each link. Returns
 // none if a count can grow by more bits than a limb can spare.
@@ -67,16 +74,9 @@ pub fn Circuit.compile(entry_count: Size, links: [Link], exits: [Node], ranks: [
     for term in terms { operands.push(slots[term]) }
   }
 
-  var circuit = Circuit {
-    runs,
-    operands,
-    transfers: [],
-    slot_count: max(slot_count, exits.size),
-    limb_bits,
-  }
-
-  circuit.plan_transfers(exits.map(exit => slots[graph.origins[exit]]))
-  circuit
+  var program = Program { runs, operands, transfers: [], slot_count: max(slot_count, exits.size) }
+  program.plan_transfers(exits.map(exit => slots[graph.origins[exit]]))
+  Circuit { program, limb_bits }
 }
 
 // Returns the most paths that lead to any node, or the largest u64 if there are more.
@@ -143,7 +143,7 @@ fn count_sum(edit runs: List<Run>, terms: Size) {
 }
 
 // Brings the count in `sources[i]` to slot i, in an order that overwrites none before it's read.
-fn Circuit.plan_transfers(edit self, take sources: List<Slot>) {
+fn Program.plan_transfers(edit self, take sources: List<Slot>) {
   var readers = List.filled(@slot_count, u32(0)), is_done = List.filled(sources.size, false)
   for to, from in sources {
     if from != to { readers[from] += 1 }
@@ -171,7 +171,7 @@ fn Circuit.plan_transfers(edit self, take sources: List<Slot>) {
 }
 
 // In a ring, each transfer waits for the next. A sum of one term saves one count in a new slot.
-fn Circuit.break_ring(edit self, edit sources: [Slot], start: Int) {
+fn Program.break_ring(edit self, edit sources: [Slot], start: Int) {
   var reader = start
   while sources[reader] != start { reader = sources[reader] }
   sources[reader] = Slot(@slot_count)
@@ -197,11 +197,12 @@ pub fn Circuit.run(self, edit table: [u64], row: Row, edit carries: [u32], limb_
 }
 
 simd fn run_rows<n>(circuit: Circuit, edit table: [u64], edit carries: [u32], limb_bits: LimbBits) {
-  require carries.size == circuit.transfers.size
+  require carries.size == circuit.program.transfers.size,
+    circuit.program.slot_count * n <= table.size
 
   var at = 0
-  for run in circuit.runs {
-    operands = circuit.operands[at..at + run.sums * (run.terms + 1)]
+  for run in circuit.program.runs {
+    operands = circuit.program.operands[at..at + run.sums * (run.terms + 1)]
     at += operands.size
     match run.terms {
       2 => add_rows<n>(edit table, operands, 2)
@@ -214,7 +215,7 @@ simd fn run_rows<n>(circuit: Circuit, edit table: [u64], edit carries: [u32], li
   }
 
   mask = (u64(1) << limb_bits) - 1
-  for transfer in circuit.transfers {
+  for transfer in circuit.program.transfers {
     row = load<n>(table, transfer.from)
     carry = u64(carries[transfer.to])
     var high = [u64(0); n], carried = [u64(0); n]
@@ -229,16 +230,16 @@ simd fn run_rows<n>(circuit: Circuit, edit table: [u64], edit carries: [u32], li
 }
 
 inline fn add_rows<n>(edit table: [u64], operands: [Slot], terms: Size) {
-  var rest = operands
-  while rest.size > terms {
-    var sum = load<n>(table, rest[1])
-    for i in 2..=terms {
-      term = load<n>(table, rest[i])
+  var at: Size = 0
+  while at + terms < operands.size {
+    var sum = load<n>(table, operands[at + terms])
+    for i in 1..terms {
+      term = load<n>(table, operands[at + i])
       for k in 0..n { sum[k] = sum[k] +% term[k] }
     }
 
-    store<n>(edit table, rest[0], sum)
-    rest = rest[terms + 1..]
+    store<n>(edit table, operands[at], sum)
+    at += terms + 1
   }
 }
 
