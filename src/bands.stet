@@ -1,11 +1,37 @@
-// Big counts in the form that circuits work on, and how all the cores carry them along a board.
+// Big counts in the form that vectors work on, and how all the cores carry them along a board.
 //
 // A band is one row of limbs from every count. Bands only meet where one carries into the next, so
 // each core works on bands of its own.
 import big { Nat }
 import parallel
-import ./circuit { Circuit, LimbBits, Row }
 import ./counts { Counts }
+
+// How many limbs of one count are in a row, with the lowest first.
+pub table Row | limbs: Size {
+  one         | 1
+  two         | 2
+  four        | 4
+  eight       | 8
+  sixteen     | 16
+}
+
+// How many bits of a limb aren't spare. What's carried out of the others has to fit in a u32.
+pub type LimbBits = Int where 32 <= it < 64
+
+// The additions that carry the counts across one column. The entries' counts start in the first
+// slots of a table, and the exits' counts end up there.
+pub trait Pass {
+  exit_count(self) -> Size
+  slot_count(self) -> Size
+  widest_row(self) -> Row
+
+  // `carries` has what the same column carried out of the band below, and is replaced with what it
+  // carries out of this one.
+  //
+  // Each limb starts and ends below 2^(limb_bits + 1), and `limb_bits` has to be so small that
+  // fewer than 2^(63 - limb_bits) paths lead to any sum. So no addition wraps.
+  pure run(self, edit table: [u64], row: Row, edit carries: [u32], limb_bits: LimbBits)
+}
 
 // There are `size` counts, and each table has a row for each. The lowest band's table is first.
 pub type Bands { tables: List<List<u64>>, size: Size, row: Row, limb_bits: LimbBits }
@@ -20,6 +46,38 @@ pub fn Bands.new(counts: Counts, limb_bits: LimbBits) -> Bands {
   })
 
   Bands { tables, size: counts.size(), row, limb_bits }
+}
+
+// One count is 1, and the others are 0.
+pub fn Bands.unit(size: Size, slot: Size, limb_bits: LimbBits) -> Bands {
+  var table = List.filled(size, u64(0))
+  table[slot] = 1
+  Bands { tables: [table], size, row: :one, limb_bits }
+}
+
+// Multiplies the counts from `start` on by those of the other bands from `other_start` on, and adds
+// up.
+pub fn Bands.sum_products(self, start: Size, other: Bands, other_start: Size, size: Size) -> Nat {
+  require @row is :one, other.row is :one, @limb_bits == other.limb_bits
+
+  counts.sum(parallel.filled_by(@tables.size * other.tables.size, pair => {
+    (i, j) = (pair / other.tables.size, pair % other.tables.size)
+    dot(@tables[i][start..start + size], other.tables[j][other_start..other_start + size])
+      .shl((i + j) * @limb_bits)
+  }))
+}
+
+fn dot(xs: [u64], ys: [u64]) -> Nat {
+  require xs.size == ys.size
+
+  var low: i128 = 0, high: i128 = 0
+  for i, x in xs {
+    low += x *% ys[i]
+    high += x.mul_high(ys[i])
+  }
+
+  high += low >> 64
+  Nat.from_limbs([u64.wrap(low), u64.wrap(high), u64(high >> 64)])
 }
 
 pub fn Bands.get(self, slot: Int) -> Nat {
@@ -58,46 +116,44 @@ fn Detail.of(self, size: Size) -> Size {
   }
 }
 
-// A table of more slots than this won't stay in a core's cache from one column to the next.
-pub const cached_slots = 50_000
+// A table of more limbs than this won't stay in a core's cache from one column to the next.
+pub const cached_limbs = 400_000
 
-// Runs `steps` circuits in turn, going round them from the one at `phase`. It calls `report` with
+// Runs `steps` passes in turn, going round them from the one at `phase`. It calls `report` with
 // the results of a few columns at a time, in order.
-pub fn Bands.run<F>(
+pub fn Bands.run<P: Pass, F>(
   edit self,
-  circuits: [Circuit],
+  passes: [P],
   phase: Size,
   steps: Size,
   detail: Detail,
   report: fn(take List<Bands>) fails F,
-  most_slots: Size = cached_slots,
+  most_limbs: Size = cached_limbs,
 ) {
-  slot_count = circuits.map(column => column.slot_count()).max() else 0
+  slot_count = passes.map(column => column.slot_count()).max() else 0
+  widest = passes[0].widest_row()
+  is_large = slot_count * min(widest.limbs, 8) > most_limbs
   var done = 0
   while done < steps {
     // The counts grow, so the rows are widened from time to time.
-    @widen_rows(if slot_count > most_slots { :two } else { :eight })
+    @widen_rows(if is_large { :two } else { :eight }, widest)
     for edit table in @tables {
       table.reserve_exact(max(slot_count * @row.limbs - table.size, 0))
       table.grow_to(slot_count * @row.limbs, 0)
     }
 
     course = Course {
-      circuits,
+      passes,
       first: phase + done,
       steps: min(steps - done, done + 128),
       slot_count,
       detail,
     }
 
-    if slot_count > most_slots {
-      @run_in_step(course, report)
-    } else {
-      @run_as_pipeline(course, report)
-    }
+    if is_large { @run_in_step(course, report) } else { @run_as_pipeline(course, report) }
 
     done += course.steps
-    @size = course.circuit(course.steps - 1).exit_count()
+    @size = course.pass(course.steps - 1).exit_count()
   }
 
   for edit table in @tables { table.truncate(@size * @row.limbs) }
@@ -107,9 +163,9 @@ pub fn Bands.run<F>(
 // In the cache, a row of eight takes no longer than a row of two.
 const most_bands = 12
 
-fn Bands.widen_rows(edit self, least: Row) {
+fn Bands.widen_rows(edit self, least: Row, widest: Row) {
   while (@tables.size > most_bands or @row.limbs < least.limbs)
-      and Row.all.get(Int(@row) + 1) is some(wider) {
+      and Row.all[..Int(widest) + 1].get(Int(@row) + 1) is some(wider) {
     var tables = List.filled(@tables.size.ceil_div(2), List.filled(@size * wider.limbs, u64(0)))
     for band, table in @tables {
       for slot in 0..@size {
@@ -122,17 +178,21 @@ fn Bands.widen_rows(edit self, least: Row) {
   }
 }
 
-// Some columns to cross, of which the first has the circuit at `first`.
-data Course { circuits: [Circuit], first: Size, steps: Size, slot_count: Size, detail: Detail }
+// Some columns to cross, of which the first has the pass at `first`.
+data Course<P: Pass> { passes: [P], first: Size, steps: Size, slot_count: Size, detail: Detail }
 
-fn Course.circuit(self, step: Size) -> read Circuit { @circuits[(@first + step) % @circuits.size] }
+fn Course.pass<P: Pass>(self, step: Size) -> read P { @passes[(@first + step) % @passes.size] }
 
 // All the bands cross one column together, and then each takes in the carries from the one below.
-fn Bands.run_in_step<F>(edit self, course: Course, report: fn(take List<Bands>) fails F) {
+fn Bands.run_in_step<P: Pass, F>(
+  edit self,
+  course: Course<P>,
+  report: fn(take List<Bands>) fails F,
+) {
   (row, limb_bits) = (@row, @limb_bits)
   var carries = List<List<u32>>()
   for step in 0..course.steps {
-    column = course.circuit(step)
+    column = course.pass(step)
     carries.grow_to(@tables.size, [])
     edit tables = @tables[..]
     parallel.each_index(tables.size, band => {
@@ -158,7 +218,11 @@ fn Bands.run_in_step<F>(edit self, course: Course, report: fn(take List<Bands>) 
 }
 
 fn add_carries(edit table: [u64], row: Row, carries: [u32]) {
-  for slot, carry in carries { table[slot * row.limbs] += carry }
+  table[..carries.size * row.limbs].parallel_chunks(1 << 18, (start, edit limbs) => {
+    for i, carry in carries[start / row.limbs..][..limbs.size / row.limbs] {
+      limbs[i * row.limbs] += carry
+    }
+  })
 }
 
 // A few columns, on their way up through the bands.
@@ -166,7 +230,11 @@ data Parcel { first: Size, steps: Size, carries: List<u32>, reports: List<Bands>
 
 // Each band stays in a core's cache for a parcel of columns, while the one above is a parcel
 // behind.
-fn Bands.run_as_pipeline<F>(edit self, course: Course, report: fn(take List<Bands>) fails F) {
+fn Bands.run_as_pipeline<P: Pass, F>(
+  edit self,
+  course: Course<P>,
+  report: fn(take List<Bands>) fails F,
+) {
   (row, limb_bits) = (@row, @limb_bits)
   stride = course.parcel_steps()
   var parcels = List<Parcel?>.filled(@tables.size, none), step = 0
@@ -192,23 +260,23 @@ fn Bands.run_as_pipeline<F>(edit self, course: Course, report: fn(take List<Band
     edit tables = @tables[..]
     parallel.each_index(tables.size, band => {
       if edit parcels[band] is some(parcel) {
-        parcel.pass(course, edit tables[band], row, limb_bits)
+        parcel.carry(course, edit tables[band], row, limb_bits)
       }
     })
   }
 }
 
 // A long parcel makes good use of the cache, but the pipeline takes longer to fill.
-fn Course.parcel_steps(self) -> Size {
-  bytes = @circuit(0).bytes() + 1
-  worthwhile = ((1 << 12) / bytes).clamp(1, 256)
-  max(min(((1 << 22) / bytes).clamp(8, 256), @steps / 32), worthwhile)
+fn Course.parcel_steps<P: Pass>(self) -> Size {
+  slots = @pass(0).slot_count() + 1
+  worthwhile = max(128 / slots, 1)
+  max(min(((1 << 17) / slots).clamp(8, 256), @steps / 32), worthwhile)
 }
 
-fn Bands.parcel(self, course: Course, first: Size, steps: Size) -> Parcel {
+fn Bands.parcel<P: Pass>(self, course: Course<P>, first: Size, steps: Size) -> Parcel {
   var carry_count = 0, reports = List<Bands>()
   for step in first..first + steps {
-    size = course.circuit(step).exit_count()
+    size = course.pass(step).exit_count()
     carry_count += size
     if course.detail is :nothing { continue }
     var tables = List<List<u64>>()
@@ -220,10 +288,16 @@ fn Bands.parcel(self, course: Course, first: Size, steps: Size) -> Parcel {
 }
 
 // Carries one band across the parcel's columns.
-fn Parcel.pass(edit self, course: Course, edit table: [u64], row: Row, limb_bits: LimbBits) {
+fn Parcel.carry<P: Pass>(
+  edit self,
+  course: Course<P>,
+  edit table: [u64],
+  row: Row,
+  limb_bits: LimbBits,
+) {
   var at = 0
   for i in 0..@steps {
-    column = course.circuit(@first + i)
+    column = course.pass(@first + i)
     column.run(edit table, row, edit @carries[at..at + column.exit_count()], limb_bits)
     at += column.exit_count()
     if edit @reports.get(i) is some(kept) { kept.tables.push(copy table[..kept.size * row.limbs]) }

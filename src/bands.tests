@@ -1,4 +1,5 @@
 import ./trellis { Link, Node }
+import ./circuit
 
 type Corner = Int where 0 <= it < 4
 type Steps = Int where 0 <= it <= 150
@@ -11,8 +12,9 @@ fn Mixing.links(self) -> List<Link> {
   pairs.map(((from, to)) => Link { source: Node(from), target: Node(4 + to) })
 }
 
-fn Mixing.circuit(self) -> Circuit {
-  Circuit.compile(4, @links(), [4, 5, 6, 7], [0, 0, 0, 0, 1, 1, 1, 1]) else panic("it's small")
+fn Mixing.circuit(self) -> circuit.Circuit {
+  circuit.Circuit.compile(4, @links(), [4, 5, 6, 7], [0, 0, 0, 0, 1, 1, 1, 1])
+    else panic("it's small")
 }
 
 fn Mixing.apply(self, values: [Nat]) -> List<Nat> {
@@ -34,7 +36,7 @@ fn expect_plain_sums(mixings: [Mixing], take values: List<Nat>, steps: Steps) {
     steps,
     :all_counts,
     (take more) => reported.append(more),
-    each(0, cached_slots),
+    each(0, cached_limbs),
   )
 
   expect reported.size == steps
@@ -77,6 +79,6 @@ test "there's no circuit if a count can grow too fast" {
   doublings = each(30, 31, 70)
   links = List.filled_by(2 * doublings, i => Link { source: Node(i / 2), target: Node(i / 2 + 1) })
   compiled =
-    Circuit.compile(1, links, [Node(doublings)], List.filled_by(doublings + 1, i => u32(i)))
+    circuit.Circuit.compile(1, links, [Node(doublings)], List.filled_by(doublings + 1, i => u32(i)))
   expect (compiled is none) == (doublings > 30)
 }

@@ -2,18 +2,8 @@
 //
 // It works in place, on a table with a row of limbs for each count. The limbs have spare bits, so a
 // whole row is added at once, and carries wait until the column's end.
+import ./bands { LimbBits, Pass, Row }
 import ./trellis { Link, Node }
-
-// How many limbs of one count are in a row, with the lowest first.
-pub table Row | limbs: Size {
-  two         | 2
-  four        | 4
-  eight       | 8
-  sixteen     | 16
-}
-
-// How many bits of a limb aren't spare. What's carried out of the others has to fit in a u32.
-pub type LimbBits = Int where 32 <= it < 64
 
 // A position in the table.
 type Slot = u32
@@ -23,7 +13,6 @@ data Run { terms: Size, sums: Size }
 
 data Transfer { from: Slot, to: Slot }
 
-// The entries' counts start in the first slots, and the exits' counts end up there.
 data Program {
   runs: List<Run>,
   operands: List<Slot>,  // For each sum, its slot and then those of its terms.
@@ -37,11 +26,6 @@ pub type Circuit {
   pub readonly limb_bits: LimbBits,  // The most for which no sum can overflow.
 } where every i in 0..program.operands.size { program.operands[i] < program.slot_count }
 
-pub fn Circuit.slot_count(self) -> Size { @program.slot_count }
-
-pub fn Circuit.exit_count(self) -> Size { @program.transfers.size }
-
-// This is also a measure of the time that it takes.
 pub fn Circuit.bytes(self) -> Size { 4 * @program.operands.size + 8 * @exit_count() }
 
 // Sums are done in the order of their nodes' ranks, which have to rise along each link. Returns
@@ -180,23 +164,24 @@ fn Program.break_ring(edit self, edit sources: [Slot], start: Int) {
   @slot_count += 1
 }
 
-// Carries a table across the column. `carries` has what the same column carried out of the table of
-// the next lower limbs, and is replaced with what it carries out of this one.
-//
-// Each limb starts and ends below 2^(limb_bits + 1), and fewer than 2^(63 - limb_bits) paths lead
-// to any sum. So no addition here wraps.
-pub fn Circuit.run(self, edit table: [u64], row: Row, edit carries: [u32], limb_bits: LimbBits) {
-  require limb_bits <= @limb_bits
+pub Circuit is Pass {
+  fn exit_count(self) -> Size { @program.transfers.size }
+  fn slot_count(self) -> Size { @program.slot_count }
+  fn widest_row(self) -> Row { :sixteen }
 
-  match row {
-    :two => run_rows<2>(self, edit table, edit carries, limb_bits)
-    :four => run_rows<4>(self, edit table, edit carries, limb_bits)
-    :eight => run_rows<8>(self, edit table, edit carries, limb_bits)
-    :sixteen => run_rows<16>(self, edit table, edit carries, limb_bits)
+  fn run(self, edit table: [u64], row: Row, edit carries: [u32], limb_bits: LimbBits) {
+    match row {
+      :one => run_rows<1>(self, edit table, edit carries, limb_bits)
+      :two => run_rows<2>(self, edit table, edit carries, limb_bits)
+      :four => run_rows<4>(self, edit table, edit carries, limb_bits)
+      :eight => run_rows<8>(self, edit table, edit carries, limb_bits)
+      :sixteen => run_rows<16>(self, edit table, edit carries, limb_bits)
+    }
   }
 }
 
 simd fn run_rows<n>(circuit: Circuit, edit table: [u64], edit carries: [u32], limb_bits: LimbBits) {
+  require limb_bits <= circuit.limb_bits
   require carries.size == circuit.program.transfers.size,
     circuit.program.slot_count * n <= table.size
 

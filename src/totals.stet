@@ -1,5 +1,6 @@
 // Counts the tilings of a board, or of each of its lengths.
 import big { Nat }
+import ./dominoes
 import ./edge { Edge, WideEdge }
 import ./layer { Layer }
 import ./puzzle { Puzzle }
@@ -11,6 +12,8 @@ import ./sweep { Frontier, Sweep, Tuning }
 pub fn each_total<F>(puzzle: Puzzle, report: fn([Nat]) fails F) {
   if puzzle.is_upright() {
     for length in 1..=puzzle.board.length { report([total(puzzle.with_length(length))]) }
+  } else if dominoes.suits(puzzle, puzzle.board.length) {
+    dominoes.each_total(puzzle.board.width, puzzle.board.length, report)
   } else {
     report_from(1, puzzle, Tuning {}, report)
   }
@@ -19,6 +22,10 @@ pub fn each_total<F>(puzzle: Puzzle, report: fn([Nat]) fails F) {
 // Returns the number of ways to tile the whole board.
 pub fn total(puzzle: Puzzle) -> Nat {
   lying = if puzzle.is_upright() { puzzle.transposed() } else { puzzle }
+  if dominoes.suits(lying, lying.board.length / 2) {
+    return dominoes.total(lying.board.width, lying.board.length)
+  }
+
   var found = List<Nat>()
   report_from(lying.board.length, lying, Tuning {}, more => found.extend(more))
   found[0]
