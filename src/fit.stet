@@ -58,30 +58,65 @@ fn lift(edit numbers: [Integer], edit modulus: Integer, residues: [Int], prime: 
 
 // Returns the coefficients of the shortest recurrence modulo the prime.
 fn berlekamp_massey(numbers: [Nat], prime: Int) -> List<Int> {
-  values = numbers.map(number => remainder(number, prime))
+  var latest_first = parallel.map(numbers, number => Residue(remainder(number, prime)))
+  latest_first.reverse()
 
   // Each list is a polynomial whose products with the latest values add up to 0. `previous` is the
-  // one from before the order last grew, which missed by `previous_miss` at `previous_at`.
-  var current: List<Int> = [1], previous: List<Int> = [1], previous_miss = 1, previous_at = -1
-  for at in 0..values.size {
-    var sum: i128 = 0
-    for lag, coefficient in current { sum += coefficient * values[at - lag] }
-    miss = Int(sum % prime)
+  // one from before the order last grew, which missed at `previous_at`, by the inverse of
+  // `to_unit`.
+  var current: List<Residue> = [1], previous: List<Residue> = [1], to_unit = 1, previous_at = -1
+  for at in 0..numbers.size {
+    miss = Int(dot(current, latest_first[numbers.size - 1 - at..][..current.size]) % prime)
     if miss == 0 { continue }
 
     shift = at - previous_at
-    scale = prime - miss * inverse(previous_miss, prime) % prime
     var mended = current
     mended.grow_to(shift + previous.size, 0)
-    for i, coefficient in previous {
-      mended[shift + i] = (mended[shift + i] + scale * coefficient) % prime
+    add_multiple(
+      edit mended[shift..shift + previous.size],
+      previous,
+      Residue(prime - miss * to_unit % prime),
+      Residue(prime),
+    )
+    if mended.size > current.size {
+      (previous, to_unit, previous_at) = (current, inverse(miss, prime), at)
     }
 
-    if mended.size > current.size { (previous, previous_miss, previous_at) = (current, miss, at) }
     current = mended
   }
 
   current[1..].map(coefficient => (prime - coefficient) % prime)
+}
+
+type Residue = u32 where it < prime_limit
+
+simd fn dot(xs: [Residue], ys: [Residue]) -> i128 {
+  require xs.size == ys.size <= u32.max_value()
+
+  var low: u64 = 0, high: u64 = 0
+  for i, x in xs {
+    product = u64(x) * ys[i]
+    low += product & 0xffff_ffff
+    high += product >> 32
+  }
+
+  (i128(high) << 32) + low
+}
+
+// By Shoup's method, one division gives each product's quotient, or one less.
+simd fn add_multiple(edit sums: [Residue], terms: [Residue], scale: Residue, prime: Residue) {
+  require sums.size == terms.size, scale < prime
+
+  fraction = u32((u64(scale) << 32) / prime)
+  for i, term in terms {
+    quotient = u32((u64(fraction) * term) >> 32)
+    product = reduced(scale *% term -% quotient *% prime, prime)
+    sums[i] = reduced(product + sums[i], prime)
+  }
+}
+
+inline fn reduced(n: u32, prime: Residue) -> u32 {
+  if n < prime { n } else { n - prime }
 }
 
 fn remainder(number: Nat, prime: Int) -> Int {

@@ -2,6 +2,7 @@
 import big { Integer, Nat }
 import parallel
 import ./fit
+import ./sliding
 
 // `coefficient` times the total from `lag` lengths earlier.
 pub data Term { lag: Size, coefficient: Integer }
@@ -90,8 +91,55 @@ fn find_terms(totals: [Nat]) -> List<Term>? {
 fn holds_from(terms: [Term], totals: [Nat]) -> Size {
   claim every n in result..totals.size { is_predicted(terms, totals, n) }
 
-  is_right = parallel.filled_by(totals.size, n => predicts(terms, totals, n))
-  if is_right.find_last(false) is some(wrong) { wrong + 1 } else { 0 }
+  if right_lengths(terms, totals).find_last(false) is some(wrong) { wrong + 1 } else { 0 }
+}
+
+// Returns whether the terms give each total. If all the lags are multiples of some step, the totals
+// that are a step apart make a sequence of their own.
+fn right_lengths(terms: [Term], totals: [Nat]) -> List<Bool> {
+  tested claim same as plain_right_lengths
+
+  longest = terms.map(term => term.lag).max() else return plain_right_lengths(terms, totals)
+  var step = 0
+  for term in terms { step = step.gcd(term.lag) }
+  if terms.size < 8 or longest >= totals.size or terms.any(term => term.lag == 0) {
+    return plain_right_lengths(terms, totals)
+  }
+
+  order = longest / step
+  var weights = List.filled(order, Integer.from_int(0))
+  for term in terms {
+    edit weight = weights[order - term.lag / step]
+    weight = weight.add(term.coefficient)
+  }
+
+  var is_right = List.filled_by(totals.size, n => n >= longest)
+  for first in 0..step {
+    values = List.filled_by(
+      (totals.size - first).ceil_div(step),
+      i => totals[first + i * step].to_integer(),
+    )
+    if values.all(value => value.is_zero()) { continue }
+
+    // It takes a stretch at a time, to save memory.
+    for start in order..values.size by stretch(order) {
+      end = min(start + stretch(order), values.size)
+      for i, sum in sliding.sums(weights, values[start - order..end - 1]) {
+        is_right[first + (start + i) * step] = sum == values[start + i]
+      }
+    }
+  }
+
+  is_right
+}
+
+fn stretch(order: Size) -> Size { max(2 * order, 256) }
+
+fn plain_right_lengths(terms: [Term], totals: [Nat]) -> List<Bool> {
+  claim result.size == totals.size
+  claim every n in 0..totals.size { result[n] == is_predicted(terms, totals, n) }
+
+  parallel.filled_by(totals.size, n => predicts(terms, totals, n))
 }
 
 fn predicts(terms: [Term], totals: [Nat], n: Int) -> Bool {

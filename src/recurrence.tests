@@ -54,3 +54,27 @@ test "a formula can begin with a minus sign" {
   expect Recurrence { terms, holds_from: 3, first_predicted: 9 }.formula()
     == "a(n) = -a(n-1) - 2*a(n-3)"
 }
+
+test "a long recurrence is checked at every length, and at those between its steps" {
+  step = each(1, 3)
+  terms = List.filled_by(9, i => Term {
+    lag: step * (i + 1 + i / 4),
+    coefficient: Integer.from_int(i + 1),
+  })
+
+  var totals = List.filled_by(11 * step, n => Nat.from_u64(u64(Int(n % step == 0))))
+  while totals.size < 300 * step {
+    var sum = Nat.zero()
+    for term in terms {
+      sum = sum.add(term.coefficient.magnitude.mul(totals[totals.size - term.lag]))
+    }
+
+    totals.push(sum)
+  }
+
+  expect holds_from(terms, totals) == 11 * step
+  (place, offset) = (each(20, 255, 256, 266, 267, 299), each(0..min(step, 2)))
+  spoiled = place * step + offset
+  totals[spoiled] = totals[spoiled].add(Nat.from_u64(1))
+  expect holds_from(terms, totals) == min(place + 11, 299) * step + offset + 1
+}
