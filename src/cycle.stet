@@ -2,10 +2,10 @@
 // once, and from then on the sweep only has to add.
 import parallel
 import ./bands { Bands }
+import ./batch { Batch }
 import ./circuit { Circuit }
 import ./counts { Counts }
 import ./edge { Edge }
-import ./layer { Batch }
 import ./trellis { Grouping, Moves, Node, Trellis }
 
 // Each circuit leads from its own entries to the next one's, and the last to the first's.

@@ -7,8 +7,9 @@
 // stays inside it, or is left as a notch.
 import big { Nat }
 import ./board { Board }
+import ./crew { Crew }
 import ./edge { Edge, Rows, top_bit, word_bits }
-import ./layer { Crew, Layer }
+import ./layer { Layer }
 import ./lookahead { Distance, Lookahead, Window }
 import ./puzzle { Puzzle }
 import ./tile { Cell, Tile }

@@ -5,11 +5,13 @@
 import big { Nat }
 import cores
 import ./bands { Bands, Detail }
+import ./batch { Batch }
 import ./board { Board }
 import ./counts { Counts }
+import ./crew { Crew }
 import ./cycle { Cycle, Terrain }
 import ./edge { Edge, WideEdge }
-import ./layer { Batch, Crew, Layer }
+import ./layer { Layer }
 import ./lookahead { Lookahead }
 import ./puzzle { Puzzle }
 import ./route { Route }
@@ -71,7 +73,7 @@ pub fn Sweep.new<E: Edge>(puzzle: Puzzle, tuning: Tuning = Tuning {}) -> Sweep<E
     },
     flat: E.covering([], span),
     tuning,
-    crew: Crew.new<E>(2 * cores.count(), tuning.part_size),
+    crew: Crew.new<E>(cores.count(), tuning.part_size),
     moves_by_terrain: Map(),
     last_seen: Map(),
     cycles: Map(),

@@ -86,12 +86,15 @@ fn meet_halfway<F>(
     if column == cut - joint.depth() { left = copy layer }
     if max(shortest, cut + 1) <= cut + column <= length and puzzle.suits_area(cut + column) {
       spare_bytes -= layer.bytes()
-      rights.push(copy layer)
       lengths.push(cut + column)
+      if column < last { rights.push(copy layer) }
     }
   }
 
-  frontier = sweeper.start()
+  // The last layer is the largest, and needn't be copied.
+  finished = replace(edit frontier, sweeper.start())
+  if rights.size < lengths.size and take finished.form is :listed(layer) { rights.push(layer) }
+
   first = max(shortest, cut + 1)
   var rest = List.filled(length + 1 - first, Nat.zero())
   if rights.is_empty() { return rest }

@@ -1,3 +1,5 @@
+import ./counts { Counts }
+
 type PartSize = Int where 1 <= it <= 80
 type RowCount = Int where 1 <= it <= 4
 
