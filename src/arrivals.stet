@@ -144,11 +144,8 @@ pub simd fn Arrivals.send<E: Edge>(
 }
 
 // Replaces each edge at a level with its upside-down image, if that's greater.
-pub simd fn Arrivals.fold<E: Edge>(edit self, level: Size, width: Rows) {
-  for edit each_edge in @edges[@starts[level]..@ends[level]] {
-    image = each_edge.flipped(width)
-    each_edge = if image > each_edge { image } else { each_edge }
-  }
+pub fn Arrivals.fold<E: Edge>(edit self, level: Size, width: Rows) {
+  E.fold_all(edit @edges[@starts[level]..@ends[level]], width)
 }
 
 // Adds a node for each different edge that has arrived at a level, and a link for each arrival.

@@ -67,7 +67,7 @@ fn stage_rows<E: Edge>(layer: Layer<E>, moves: [Moves<E>], part_size: Size) -> S
     at -= batch.edges.size
   }
 
-  limit = min(6 * part_size, size / 16)
+  limit = min(12 * part_size, size / 100)
   for rows in 2..=moves.size {
     grouping = Grouping(moves[..rows])
     groups = sample.map(edge => grouping.of(edge)).sorted()

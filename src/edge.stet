@@ -37,6 +37,9 @@ pub trait Edge: Ordered + Equal + Key + Copy + Owned {
   // the edge touches has to fit in the span.
   flipped(self, width: Rows) -> Self
 
+  // Replaces each edge with its flipped image, if that's greater.
+  fold_all(edit edges: [Self], width: Rows)
+
   // Its top bits are the best mixed.
   digest(self) -> u64
 }
@@ -70,6 +73,8 @@ u64 is Edge {
   inline fn area(self) -> Size { @count_ones() }
   inline fn digest(self) -> u64 { mix(self) }
 
+  fn fold_all(edit edges: [u64], width: Rows) { fold_words(edit edges, width) }
+
   inline fn flipped(self, width: Rows) -> u64 {
     reversed = @reverse_bits()
     var bits: u64 = 0
@@ -79,6 +84,38 @@ u64 is Edge {
 
     bits
   }
+}
+
+fn fold_each<E: Edge>(edit edges: [E], width: Rows) {
+  for edit edge in edges {
+    image = edge.flipped(width)
+    if image > edge { edge = image }
+  }
+}
+
+const fold_lanes = 32
+
+// Vectors can't reverse their bits, so this swaps each pair of rows in all the columns at once.
+simd fn fold_words(edit edges: [u64], width: Rows) {
+  var tops: u64 = 0
+  for top in 0..word_bits by width { tops |= top_bit >> top }
+
+  for block in 0..edges.size / fold_lanes {
+    edit own = edges.chunk(block, fold_lanes)
+    var words = [u64(0); fold_lanes], images = [u64(0); fold_lanes]
+    for k in 0..fold_lanes { words[k] = own[k] }
+    for row in 0..(width + 1) / 2 {
+      upper = tops >> row
+      gap = width - 1 - 2 * row
+      for k in 0..fold_lanes {
+        images[k] |= ((words[k] & upper) >> gap) | ((words[k] <<% gap) & upper)
+      }
+    }
+
+    for k in 0..fold_lanes { own[k] = max(words[k], images[k]) }
+  }
+
+  fold_each(edit edges.last_items(edges.size % fold_lanes), width)
 }
 
 pub inline fn mix(word: u64) -> u64 { (word ^ (word >> 29)) *% 0x9e37_79b9_7f4a_7c15 }
@@ -165,6 +202,8 @@ pub WideEdge is Edge {
 
     WideEdge { words }
   }
+
+  fn fold_all(edit edges: [WideEdge], width: Rows) { fold_each(edit edges, width) }
 
   fn digest(self) -> u64 {
     var mixed: u64 = 0

@@ -41,3 +41,11 @@ test "both kinds of edge act like a set of cells" (edge: List<Distance>, tile: L
   check_edge<u64>(64, edge, tile)
   check_edge<WideEdge>(each(3, 64, 65, 129), edge, tile)
 }
+
+test "folding many words at once is the same as flipping each" (seed: u64, width: Rows) {
+  spare = word_bits % width
+  var edges = List.filled_by(70, i => mix(mix(seed +% u64(i))) >> spare << spare)
+  expected = edges.map(edge => max(edge, edge.flipped(width)))
+  u64.fold_all(edit edges, width)
+  expect edges == expected
+}

@@ -3,7 +3,6 @@
 //
 // It looks at no more than the nearest 64 cells, as one word, and supposes that the cells beyond
 // are free. So it may keep a hopeless edge, but never drops a useful one.
-import masks
 import ./board { Board }
 import ./edge { top_bit, word_bits }
 import ./tile { Cell, Tile }
@@ -103,7 +102,7 @@ pub simd fn Lookahead.hopeful(self, edges: [u64; lanes]) -> u64 {
     :toward(goal, placements) => out_of_reach(edges, goal, placements)
   }
 
-  masks.bitmask_x64(k => gaps[k] == 0)
+  clear_of(gaps, u64.max_value())
 }
 
 // Returns 1 for each edge whose pockets have the wrong area. They're the free cells that stay dry
@@ -203,3 +202,21 @@ inline fn unfillable(
 inline fn from_last_covered(edge: u64) -> u64 { edge | (0 -% edge) }
 
 pub inline fn first_lanes(count: Size) -> u64 { u64.max_value() >> (lanes - count) }
+
+// Returns a bit for each word that has none of the mask's bits.
+pub inline fn clear_of(words: [u64; lanes], mask: u64) -> u64 {
+  var bits = [u64(0); 8]
+  for row in 0..lanes / 8 {
+    for k in 0..8 {
+      bits[k] = if (words[8 * row + k] & mask) == 0 {
+        bits[k] | (u64(1) << (8 * row + k))
+      } else {
+        bits[k]
+      }
+    }
+  }
+
+  var found: u64 = 0
+  for k in 0..8 { found |= bits[k] }
+  found
+}

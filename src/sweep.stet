@@ -22,7 +22,7 @@ import ./trellis { Moves }
 
 // These change the speed and never the answer. Tests use small ones.
 pub data Tuning {
-  part_size: Size = 1 << 11,
+  part_size: Size = 1 << 10,
   cache_bytes: Size = 1 << 30,
   least_laps: Size = 4,    // How often a cycle has to come round to be worth compiling.
   seam_caution: Size = 1,  // How many times its cost a seam has to save.

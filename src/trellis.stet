@@ -100,8 +100,7 @@ simd fn branch<E: Edge>(
     for k, edge in block { words[k] = edge.nearest() }
     for tile in moves.tiles {
       near = tile.nearest()
-      var fitting =
-        masks.bitmask_x64(k => (words[k] & near) == 0) & lookahead.first_lanes(block.size)
+      var fitting = lookahead.clear_of(words, near) & lookahead.first_lanes(block.size)
       while fitting != 0 {
         k = masks.first_set_bit(fitting)
         fitting = masks.clear_first_set_bit(fitting)
