@@ -33,7 +33,9 @@ pub trait Pass {
   pure run(self, edit table: [u64], row: Row, edit carries: [u32], limb_bits: LimbBits)
 }
 
-// There are `size` counts, and each table has a row for each. The lowest band's table is first.
+// There are `size` counts, and each band has a row for each. The lowest band is first. Each has a
+// table of its own, except that in a report, which can only be read, they may lie end to end in
+// one.
 pub type Bands { tables: List<List<u64>>, size: Size, row: Row, limb_bits: LimbBits }
 
 pub fn Bands.new(counts: Counts, limb_bits: LimbBits) -> Bands {
@@ -83,24 +85,32 @@ fn dot(xs: [u64], ys: [u64]) -> Nat {
 pub fn Bands.get(self, slot: Int) -> Nat {
   require 0 <= slot < @size
 
-  var words = List<u64>(), word: u64 = 0, filled = 0, carry: u64 = 0
-  words.reserve(@tables.size * @row.limbs + 2)
+  band_size = @size * @row.limbs
+  limb_bits = @limb_bits
+  mask = (u64(1) << limb_bits) - 1
+  var words = List.filled(@tables.sum(table => table.size / @size) + 2, u64(0))
+  var at = 0, word: u64 = 0, filled = 0, carry: u64 = 0
   for table in @tables {
-    for limb in table.chunk(slot, @row.limbs) {
-      digit = (limb + carry) & ((u64(1) << @limb_bits) - 1)
-      carry = (limb + carry) >> @limb_bits
-      word |= digit <<% filled
-      filled += @limb_bits
-      if filled >= 64 {
-        words.push(word)
-        filled -= 64
-        word = digit >> (@limb_bits - filled)
+    for start in slot * @row.limbs..table.size by band_size {
+      for limb in table[start..start + @row.limbs] {
+        digit = (limb + carry) & mask
+        carry = (limb + carry) >> limb_bits
+        word |= digit <<% filled
+        filled += limb_bits
+        if filled >= 64 {
+          words[at] = word
+          at += 1
+          filled -= 64
+          word = digit >> (limb_bits - filled)
+        }
       }
     }
   }
 
-  words.extend([word | (carry <<% filled), carry >> 1 >> (63 - filled)])
-  Nat.from_limbs(words)
+  words[at] = word | (carry <<% filled)
+  words[at + 1] = carry >> 1 >> (63 - filled)
+  words.truncate(if words.find_last_where(bits => bits != 0) is some(top) { top + 1 } else { 0 })
+  Nat { limbs: words }
 }
 
 pub fn Bands.counts(self) -> Counts { Counts(List.filled_by(@size, slot => @get(slot))) }
@@ -279,9 +289,14 @@ fn Bands.parcel<P: Pass>(self, course: Course<P>, first: Size, steps: Size) -> P
     size = course.pass(step).exit_count()
     carry_count += size
     if course.detail is :nothing { continue }
-    var tables = List<List<u64>>()
-    tables.reserve_exact(@tables.size)
-    reports.push(Bands { tables, size: course.detail.of(size), row: @row, limb_bits: @limb_bits })
+    var table = List<u64>()
+    table.reserve_exact((@tables.size + 1) * course.detail.of(size) * @row.limbs)
+    reports.push(Bands {
+      tables: [table],
+      size: course.detail.of(size),
+      row: @row,
+      limb_bits: @limb_bits,
+    })
   }
 
   Parcel { first, steps, carries: List.filled(carry_count, u32(0)), reports }
@@ -300,6 +315,6 @@ fn Parcel.carry<P: Pass>(
     column = course.pass(@first + i)
     column.run(edit table, row, edit @carries[at..at + column.exit_count()], limb_bits)
     at += column.exit_count()
-    if edit @reports.get(i) is some(kept) { kept.tables.push(copy table[..kept.size * row.limbs]) }
+    if edit @reports.get(i) is some(kept) { kept.tables[0].extend(table[..kept.size * row.limbs]) }
   }
 }

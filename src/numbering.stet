@@ -30,25 +30,29 @@ fn find_pieces<F>(puzzle: Puzzle, choose: fn(Nat) -> List<Nat> fails F) -> List<
 }
 
 // Going back needs every column's counts, which may not fit in memory together. So the first pass
-// only keeps a checkpoint every sqrt(length) columns, and the rest are worked out again from those.
+// only keeps some checkpoints, and the rest are worked out again from those. They get closer toward
+// the end, where the counts are longer and more checkpoints are held.
 fn retrace_all<E: Edge, F>(
   take sweeper: Sweep<E>,
   choose: fn(Nat) -> List<Nat> fails F,
 ) -> List<Pieces> {
   sweeper.make_retraceable()
   length = sweeper.board.length
-  interval = length.isqrt()
   var frontier = sweeper.start(), checkpoints = List<Frontier<E>>()
   while frontier.column < length {
     checkpoints.push(frontier)
+    interval = (3 * (length - frontier.column)).isqrt()
     sweeper.skip_to(edit frontier, min(frontier.column + interval, length))
   }
 
   var trails = choose(frontier.total(sweeper.flat))
     .map(number => Trail { route: Route { edge: sweeper.flat, number } })
+  frontier = sweeper.start()  // This frees the last counts.
+
+  var end: Int = length
   while checkpoints.pop() is some(checkpoint) {
-    end = min(checkpoint.column + interval, length)
-    var stretch = sweeper.frontiers(checkpoint, end - 1)
+    last = replace(edit end, checkpoint.column) - 1
+    var stretch = sweeper.frontiers(checkpoint, last)
     while stretch.pop() is some(latest) { sweeper.retrace(latest, edit trails) }
   }
 

@@ -1,7 +1,9 @@
 // Follows one way to reach an edge back across a column.
 import big { Nat }
+import masks
 import ./edge { Edge, word_bits }
 import ./lookahead { Lookahead, lanes }
+import ./shapes { Side }
 import ./trellis { Link, Moves, Node, Trellis }
 
 // One of the ways to reach an edge. The ways are numbered from 0.
@@ -51,11 +53,16 @@ pub fn Route.retrace<E: Edge>(
 
     // This order gives each tiling its number: the lowest row first, and last of all no tile.
     sources.sort_by(((_, placed)) => if placed is some(at) { (-at.row, at.tile) } else { (1, 0) })
-    (chosen, number) = locate(sources.map(((source, _)) => counts.of(source)), @number) else {
-      panic("a route's number is below its edge's count")
+    var chosen = 0
+    if sources.size > 1 {
+      (chosen, @number) = locate(
+        sources.map(((source, _)) => counts.of(source).value),
+        @number,
+      ) else {
+        panic("a route's number is below its edge's count")
+      }
     }
 
-    @number = number
     node = sources[chosen].0
     if sources[chosen].1 is some(placed) { placements.push(placed) }
   }
@@ -88,7 +95,7 @@ fn entries_toward<E: Edge>(exit: E, entries: [E], moves: [Moves<E>]) -> List<Int
   largest = moves.flat_map(at_row => at_row.tiles.map(tile => tile.area())).max() else 0
   ahead = lookahead_toward(exit, moves)
   var positions = List<Int>(), words = [u64(0); lanes]
-  for block in entries_within(exit, entries, width, largest).chunks(lanes) {
+  for block in entries_within(exit, entries, width, u32(largest)).chunks(lanes) {
     for k, position in block { words[k] = entries[position].nearest() }
     hopeful = ahead.hopeful(words)
     for k, position in block {
@@ -99,20 +106,30 @@ fn entries_toward<E: Edge>(exit: E, entries: [E], moves: [Moves<E>]) -> List<Int
   positions
 }
 
-// Returns the positions of the entries that don't stick out past the exit, and have enough open
-// cells in the column to anchor the tiles that would make up the difference.
-simd fn entries_within<E: Edge>(exit: E, entries: [E], width: Size, tile_area: Size) -> List<Int> {
-  goal_area = width + exit.area()
+simd fn entries_within<E: Edge>(exit: E, entries: [E], width: Side, tile_area: u32) -> List<Int> {
   var positions = List<Int>()
-  for position, entry in entries {
-    beyond = entry.skip(width)
-    open_cells = width - entry.area() + beyond.area()
-    if beyond.is_within(exit) & (entry.area() + open_cells * tile_area >= goal_area) {
-      positions.push(position)
+  for start in 0..entries.size / lanes * lanes by lanes {
+    block = entries[start..start + lanes]
+    var found = masks.bitmask_x64(k => may_grow_into(block[k], exit, width, tile_area))
+    while found != 0 {
+      positions.push(start + masks.first_set_bit(found))
+      found = masks.clear_first_set_bit(found)
     }
   }
 
+  for position in entries.size / lanes * lanes..entries.size {
+    if may_grow_into(entries[position], exit, width, tile_area) { positions.push(position) }
+  }
+
   positions
+}
+
+// The entry mustn't stick out past the exit, and needs enough open cells in the column to anchor
+// the tiles that would make up the difference.
+inline fn may_grow_into<E: Edge>(entry: E, exit: E, width: Side, tile_area: u32) -> Bool {
+  beyond = entry.skip(width)
+  open_cells = width - entry.area() + beyond.area()
+  beyond.is_within(exit) & (entry.area() + open_cells * tile_area >= width + exit.area())
 }
 
 // The moves are for the rows that are left in the column.
@@ -126,17 +143,17 @@ fn lookahead_toward<E: Edge>(exit: E, moves: [Moves<E>]) -> Lookahead {
   :toward(~outside, placements)
 }
 
-// The number of ways to reach each of some nodes.
-type Ways { by_node: Map<Node, Nat> }
+// The number of ways to reach each of some nodes. A node with one link shares its source's.
+type Ways { by_node: Map<Node, Frozen<Nat>> }
 
-fn Ways.of(self, node: Node) -> read Nat { @by_node.get(node) else panic("it was counted") }
+fn Ways.of(self, node: Node) -> Frozen<Nat> { @by_node.get(node) else panic("it was counted") }
 
 fn count_ways(links: [Link], entry_count: Size, count_of: fn(Int) -> Nat) -> Ways {
   var ways = Ways { by_node: Map() }
   for link in links {
-    if link.source < entry_count { ways.by_node[link.source] = count_of(link.source) }
-    more = ways.of(link.source)
-    sum = if ways.by_node.get(link.target) is some(earlier) { earlier.add(more) } else { copy more }
+    if link.source < entry_count { ways.by_node[link.source] = Frozen.of(count_of(link.source)) }
+    var sum = ways.of(link.source)
+    if ways.by_node.get(link.target) is some(earlier) { sum = Frozen.of(earlier.add(sum.value)) }
     ways.by_node[link.target] = sum
   }
 
@@ -159,15 +176,15 @@ fn placement<E: Edge>(link: Link, paths: Trellis<E>, moves: [Moves<E>]) -> Place
 
 // Lays groups of these sizes end to end, and returns the group that has a number and its place
 // there.
-fn locate(sizes: [Nat], number: Nat) -> (Int, Nat)? {
+fn locate(sizes: [Nat], take number: Nat) -> (Int, Nat)? {
   // No two numbers get the same place, and each number below the total gets one.
   claim if result is some((group, place)) {
     0 <= group < sizes.size
       and place.value() < sizes[group].value()
-      and number.value() == sizes[..group].sum(size => size.value()) + place.value()
+      and (old number).value() == sizes[..group].sum(size => size.value()) + place.value()
   }
 
-  claim if number.value() < sizes.sum(size => size.value()) { result is not none }
+  claim if (old number).value() < sizes.sum(size => size.value()) { result is not none }
 
   var rest = number
   for group, size in sizes { rest = rest.checked_sub(size) else return (group, rest) }

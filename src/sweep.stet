@@ -106,7 +106,9 @@ pub fn Frontier.total<E: Edge>(self, flat: E) -> Nat {
 }
 
 pub fn Sweep.skip_to<E: Edge>(edit self, edit frontier: Frontier<E>, end: Int) {
-  @advance(edit frontier, end, :nothing, _ => {})
+  while frontier.column < end {
+    @advance(edit frontier, end, :nothing, (take _) => {})
+  }
 }
 
 // Moves the frontier on to the column `end`, and reports the totals on the way, a few at a time.
@@ -117,12 +119,13 @@ pub fn Sweep.report_to<E: Edge, F>(
   report: fn([Nat]) fails F,
 ) {
   flat = @flat
-  @advance(
-    edit frontier,
-    end,
-    :first_count,
-    passed => report(passed.map(each_one => each_one.total(flat))),
-  )
+  while frontier.column < end {
+    @advance(edit frontier, end, :first_count, (take passed) => {
+      report(passed.map(each_one => each_one.total(flat)))
+    })
+
+    if frontier.form is :listed(_) { report([frontier.total(flat)]) }
+  }
 }
 
 // Returns this frontier, and each later one up to the column `last`.
@@ -132,48 +135,42 @@ pub fn Sweep.frontiers<E: Edge>(
   last: Int,
 ) -> List<Frontier<E>> {
   var found: List<Frontier<E>> = [frontier]
-  @advance(edit frontier, last, :all_counts, passed => found.extend(passed))
+  while frontier.column < last {
+    @advance(edit frontier, last, :all_counts, (take passed) => found.append(passed))
+    if frontier.form is :listed(_) { found.push(frontier) }
+  }
+
   found
 }
 
-// Moves the frontier on to the column `end`, and shows `visit` the frontiers that it passes, a few
-// at a time. They may have no more counts than `detail` asks for.
+// Moves listed edges on by one column. In a cycle it goes as far as it can toward `end`, and gives
+// `visit` each frontier that it reaches, a few at a time, with the counts that `detail` asks for.
 fn Sweep.advance<E: Edge, F>(
   edit self,
   edit frontier: Frontier<E>,
   end: Int,
   detail: Detail,
-  visit: fn([Frontier<E>]) fails F,
+  visit: fn(take List<Frontier<E>>) fails F,
 ) {
-  while frontier.column < end {
-    @change_form(edit frontier)
-    match edit frontier.form {
-      :listed(layer) => {
-        @cross(edit layer, frontier.column)
-        frontier.column += 1
-        var passed: List<Frontier<E>> = [replace(edit frontier, @start())]
-        visit(passed)
-        frontier = passed.remove(0)
-      }
-      :cycling(lap, counts) => {
-        var column = frontier.column
-        frontier.column = min(end, lap.end)
-        counts.run(
-          lap.cycle.circuits,
-          lap.phase(column),
-          frontier.column - column,
-          detail,
-          (take reports) => {
-            var passed = List<Frontier<E>>()
-            for after in take reports {
-              column += 1
-              passed.push(Frontier { column, form: :cycling(lap, after) })
-            }
+  @change_form(edit frontier)
+  match edit frontier.form {
+    :listed(layer) => {
+      @cross(edit layer, frontier.column)
+      frontier.column += 1
+    }
+    :cycling(lap, counts) => {
+      var column = frontier.column
+      frontier.column = min(end, lap.end)
+      steps = frontier.column - column
+      counts.run(lap.cycle.circuits, lap.phase(column), steps, detail, (take reports) => {
+        var passed = List<Frontier<E>>()
+        for after in take reports {
+          column += 1
+          passed.push(Frontier { column, form: :cycling(lap, after) })
+        }
 
-            visit(passed)
-          },
-        )
-      }
+        visit(passed)
+      })
     }
   }
 }
@@ -280,14 +277,20 @@ fn Sweep.retrace_to<E: Edge>(
   edit trails: [Trail<E>],
 ) {
   moves = @moves(column)
-  trails.parallel_each((_, edit trail) => {
-    for placed in trail.route.retrace(entries, count_of, moves.value) {
-      anchor = Cell { column, row: placed.row }
-      if not @board.is_open(anchor) { continue }
-      tile = @board.fitting(@tiles, anchor)[placed.tile]
-      trail.pieces.push(tile.cells.map(offset => anchor.plus(offset)))
-    }
-  })
+
+  // With few entries, a trail is too little work to be worth another core.
+  share = if entries.size < 100 { 100 } else { 1 }
+  trails.parallel_chunks(
+    share,
+    (_, edit own) => for edit trail in own {
+      for placed in trail.route.retrace(entries, count_of, moves.value) {
+        anchor = Cell { column, row: placed.row }
+        if not @board.is_open(anchor) { continue }
+        tile = @board.fitting(@tiles, anchor)[placed.tile]
+        trail.pieces.push(tile.cells.map(offset => anchor.plus(offset)))
+      }
+    },
+  )
 }
 
 fn Sweep.terrain<E: Edge>(self, column: Int) -> Terrain {
