@@ -1,9 +1,11 @@
 // Finds a tiling by its number, by retracing the sweep from the board's end to its start.
 import big { Nat }
+import parallel
 import ./edge { Edge, WideEdge }
 import ./puzzle { Puzzle }
 import ./route { Route }
-import ./sweep { Frontier, Sweep, Trail }
+import ./sweep { Crossing, Frontier, Sweep }
+import ./tile { Cell }
 import ./tiling { Pieces, Tiling }
 
 // Gives the total to `choose`, and returns the tilings with the numbers that it picks, which have
@@ -49,12 +51,40 @@ fn retrace_all<E: Edge, F>(
     .map(number => Trail { route: Route { edge: sweeper.flat, number } })
   frontier = sweeper.start()  // This frees the last counts.
 
-  var end: Int = length
+  // Each stretch is retraced while the one before it is being worked out.
+  puzzle = Puzzle { board: sweeper.board, tiles: sweeper.tiles }
+  var end: Int = length, stretch = List<Crossing<E>>()
   while checkpoints.pop() is some(checkpoint) {
     last = replace(edit end, checkpoint.column) - 1
-    var stretch = sweeper.frontiers(checkpoint, last)
-    while stretch.pop() is some(latest) { sweeper.retrace(latest, edit trails) }
+    (stretch, _) = parallel.both_complete(
+      () => sweeper.crossings(copy checkpoint, last),
+      () => retrace(puzzle, stretch.take(), edit trails),
+    )
   }
 
+  retrace(puzzle, stretch, edit trails)
   trails.map(trail => trail.pieces)
+}
+
+// A route, and the pieces that it has placed so far.
+data Trail<E: Edge> { route: Route<E>, pieces: Pieces = [] }
+
+// Moves each trail back across some columns. It frees them as it goes, a few at a time.
+fn retrace<E: Edge>(puzzle: Puzzle, take stretch: List<Crossing<E>>, edit trails: [Trail<E>]) {
+  few = stretch.size.ceil_div(8)
+  while not stretch.is_empty() {
+    latest = stretch.split_off(max(stretch.size - few, 0))
+    trails.parallel_each((_, edit trail) => {
+      for crossing in reverse latest { trail.step_back(puzzle, crossing) }
+    })
+  }
+}
+
+fn Trail.step_back<E: Edge>(edit self, puzzle: Puzzle, crossing: Crossing<E>) {
+  for placed in crossing.retrace(edit @route) {
+    anchor = Cell { column: crossing.column, row: placed.row }
+    if not puzzle.board.is_open(anchor) { continue }
+    chosen = puzzle.board.fitting(puzzle.tiles, anchor)[placed.tile]
+    @pieces.push(chosen.cells.map(offset => anchor.plus(offset)))
+  }
 }

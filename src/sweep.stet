@@ -14,10 +14,9 @@ import ./edge { Edge, WideEdge }
 import ./layer { Layer }
 import ./lookahead { Lookahead }
 import ./puzzle { Puzzle }
-import ./route { Route }
+import ./route { Placement, Route }
 import ./shapes
 import ./tile { Cell, Tile }
-import ./tiling { Pieces }
 import ./trellis { Moves }
 
 // These change the speed and never the answer. Tests use small ones.
@@ -46,7 +45,7 @@ data Outline { fingerprint: u64, terrain: Terrain }
 
 pub type Sweep<E: Edge> {
   pub readonly board: Board,
-  tiles: List<Tile>,
+  pub readonly tiles: List<Tile>,
   family: Size?,
   span: Int,
   folded_from: Int,      // From this column on, each one merges its exits with their images.
@@ -129,11 +128,7 @@ pub fn Sweep.report_to<E: Edge, F>(
 }
 
 // Returns this frontier, and each later one up to the column `last`.
-pub fn Sweep.frontiers<E: Edge>(
-  edit self,
-  take frontier: Frontier<E>,
-  last: Int,
-) -> List<Frontier<E>> {
+fn Sweep.frontiers<E: Edge>(edit self, take frontier: Frontier<E>, last: Int) -> List<Frontier<E>> {
   var found: List<Frontier<E>> = [frontier]
   while frontier.column < last {
     @advance(edit frontier, last, :all_counts, (take passed) => found.append(passed))
@@ -250,47 +245,38 @@ fn Sweep.compile_cycle<E: Edge>(
   Frozen.of(compiled)
 }
 
-// A route, and the pieces that it has placed so far.
-pub data Trail<E: Edge> { route: Route<E>, pieces: Pieces = [] }
+// All that's needed to retrace a route across one column.
+pub data Crossing<E: Edge> { column: Int, moves: Frozen<List<Moves<E>>>, entries: Entries<E> }
 
-// Moves each trail back from the column after the frontier's to the frontier.
-pub fn Sweep.retrace<E: Edge>(edit self, take frontier: Frontier<E>, edit trails: [Trail<E>]) {
-  match take frontier.form {
-    :listed(layer) => {
-      batch = @crew.merged(layer)
-      @retrace_to(frontier.column, batch.edges, slot => batch.counts.get(slot), edit trails)
+// Each edge is listed once.
+pub type Entries<E: Edge> = listed(Batch<E>) | cycling(Lap<E>, Bands)
+
+// Returns the crossings of the columns from the frontier's to `last`.
+pub fn Sweep.crossings<E: Edge>(
+  edit self,
+  take first: Frontier<E>,
+  last: Int,
+) -> List<Crossing<E>> {
+  frontiers = @frontiers(first, last)
+  var found = List<Crossing<E>>()
+  for frontier in take frontiers {
+    entries: Entries<E> = match take frontier.form {
+      :listed(layer) => :listed(@crew.merged(layer))
+      :cycling(lap, counts) => :cycling(lap, counts)
     }
-    :cycling(lap, counts) => @retrace_to(
-      frontier.column,
-      lap.edges(frontier.column),
-      slot => counts.get(slot),
-      edit trails,
-    )
+
+    found.push(Crossing { column: frontier.column, moves: @moves(frontier.column), entries })
   }
+
+  found
 }
 
-fn Sweep.retrace_to<E: Edge>(
-  edit self,
-  column: Int,
-  entries: [E],
-  count_of: pure fn(Int) -> Nat,
-  edit trails: [Trail<E>],
-) {
-  moves = @moves(column)
-
-  // With few entries, a trail is too little work to be worth another core.
-  share = if entries.size < 100 { 100 } else { 1 }
-  trails.parallel_chunks(
-    share,
-    (_, edit own) => for edit trail in own {
-      for placed in trail.route.retrace(entries, count_of, moves.value) {
-        anchor = Cell { column, row: placed.row }
-        if not @board.is_open(anchor) { continue }
-        tile = @board.fitting(@tiles, anchor)[placed.tile]
-        trail.pieces.push(tile.cells.map(offset => anchor.plus(offset)))
-      }
-    },
-  )
+pub fn Crossing.retrace<E: Edge>(self, edit route: Route<E>) -> List<Placement> {
+  match @entries {
+    :listed(batch) => route.retrace(batch.edges, slot => batch.counts.get(slot), @moves.value)
+    :cycling(lap, counts) =>
+      route.retrace(lap.edges(@column), slot => counts.get(slot), @moves.value)
+  }
 }
 
 fn Sweep.terrain<E: Edge>(self, column: Int) -> Terrain {
