@@ -133,88 +133,117 @@ spec fn covers(bits: u64, distance: Int) -> Bool {
   0 <= distance < 64 and (bits >> (63 - distance)) & 1 == 1
 }
 
-// An edge of any span. The nearest cells are in the first word.
-pub type WideEdge { words: List<u64> }
+// An edge of any span. The nearest cells are in the first word. The first few words are kept in
+// place, so that only a very long edge has to allocate.
+pub type WideEdge { near: [u64; near_words], far: List<u64> }
+
+const near_words = 4
 
 pub WideEdge is Ordered
 
-pub WideEdge is Edge {
-  fn covering(distances: [Int], span: Int) -> WideEdge {
-    var words = List.filled(span.ceil_div(word_bits), u64(0))
-    for distance in distances {
-      words[distance / word_bits] |= top_bit >> (distance % word_bits)
-    }
+inline fn WideEdge.size(self) -> Size { near_words + @far.size }
 
-    WideEdge { words }
+// The cells beyond the span aren't covered.
+inline fn WideEdge.word(self, i: Size) -> u64 {
+  if i < near_words { @near[i] } else { @far.get(i - near_words) else 0 }
+}
+
+// Returns the bits for 64 cells from this distance on.
+inline fn WideEdge.word_from(self, distance: Size) -> u64 {
+  at = distance / word_bits
+  shift = distance % word_bits
+  (@word(at) <<% shift) | (@word(at + 1) >> 1 >> (63 - shift))
+}
+
+inline fn WideEdge.of_words(size: Size, word: fn(Size) -> u64) -> WideEdge {
+  var near = [u64(0); near_words], far = List<u64>()
+  for i in 0..near_words { near[i] = word(i) }
+  if size > near_words {
+    far = List.filled_by(size - near_words, i => word(near_words + i))
   }
 
-  fn nearest(self) -> u64 { @words[0] }
+  WideEdge { near, far }
+}
+
+inline fn WideEdge.cover(edit self, i: Size, bits: u64) {
+  if i < near_words { @near[i] |= bits } else { @far[i - near_words] |= bits }
+}
+
+pub WideEdge is Edge {
+  fn covering(distances: [Int], span: Int) -> WideEdge {
+    var edge = WideEdge.of_words(span.ceil_div(word_bits), _ => 0)
+    for distance in distances {
+      edge.cover(distance / word_bits, top_bit >> (distance % word_bits))
+    }
+
+    edge
+  }
+
+  fn nearest(self) -> u64 { @near[0] }
 
   fn overlaps(self, tile: WideEdge) -> Bool {
-    for i, word in @words {
-      if (word & tile.words[i]) != 0 { return true }
+    (@near[0] & tile.near[0]) != 0 or @overlaps_far(tile)
+  }
+
+  fn overlaps_far(self, tile: WideEdge) -> Bool {
+    for i in 1..@size() {
+      if (@word(i) & tile.word(i)) != 0 { return true }
     }
 
     false
   }
 
-  fn overlaps_far(self, tile: WideEdge) -> Bool { @overlaps(tile) }
-
   fn after(self, tile: WideEdge) -> WideEdge {
-    WideEdge {
-      words: List.filled_by(
-        @words.size,
-        i => @word_from(1 + i * word_bits) | tile.word_from(1 + i * word_bits),
-      ),
-    }
+    WideEdge.of_words(
+      @size(),
+      i => ((@word(i) | tile.word(i)) <<% 1) | ((@word(i + 1) | tile.word(i + 1)) >> 63),
+    )
   }
 
   fn covered_run(self) -> Size {
-    for i, word in @words {
-      if ~word != 0 { return i * word_bits + (~word).leading_zeros() }
+    for i in 0..@size() {
+      if ~@word(i) != 0 { return i * word_bits + (~@word(i)).leading_zeros() }
     }
 
-    @words.size * word_bits
+    @size() * word_bits
   }
 
   fn skip(self, cells: Size) -> WideEdge {
-    WideEdge { words: List.filled_by(@words.size, i => @word_from(cells + i * word_bits)) }
+    WideEdge.of_words(@size(), i => @word_from(cells + i * word_bits))
   }
 
   fn is_within(self, other: WideEdge) -> Bool {
-    for i, word in @words {
-      if (word & ~other.words[i]) != 0 { return false }
+    for i in 0..@size() {
+      if (@word(i) & ~other.word(i)) != 0 { return false }
     }
 
     true
   }
 
-  fn area(self) -> Size { @words.sum(word => word.count_ones()) }
+  fn area(self) -> Size {
+    @near.sum(word => word.count_ones()) + @far.sum(word => word.count_ones())
+  }
 
   fn flipped(self, width: Rows) -> WideEdge {
-    var words = List.filled(@words.size, u64(0))
-    for top in 0..=words.size * word_bits - width by width {
+    var image = WideEdge.of_words(@size(), _ => 0)
+    for top in 0..=@size() * word_bits - width by width {
       column = @word_from(top).reverse_bits() <<% (word_bits - width)
       shift = top % word_bits
-      words[top / word_bits] |= column >> shift
-      if shift + width > word_bits { words[top / word_bits + 1] |= column <<% (word_bits - shift) }
+      image.cover(top / word_bits, column >> shift)
+      if shift + width > word_bits {
+        image.cover(top / word_bits + 1, column <<% (word_bits - shift))
+      }
     }
 
-    WideEdge { words }
+    image
   }
 
   fn fold_all(edit edges: [WideEdge], width: Rows) { fold_each(edit edges, width) }
 
   fn digest(self) -> u64 {
     var mixed: u64 = 0
-    for word in @words { mixed = mix(mixed ^ word) }
+    for word in @near { mixed = mix(mixed ^ word) }
+    for word in @far { mixed = mix(mixed ^ word) }
     mixed
   }
-}
-
-// Returns the bits for 64 cells from this distance on. The cells beyond the span aren't covered.
-inline fn WideEdge.word_from(self, distance: Size) -> u64 {
-  at = distance / word_bits
-  shift = distance % word_bits
-  ((@words.get(at) else 0) <<% shift) | ((@words.get(at + 1) else 0) >> 1 >> (63 - shift))
 }

@@ -8,6 +8,9 @@ table Distance | cells: Int {
   over         | 64
   beyond       | 65
   far          | 128
+  last_near    | 255
+  first_far    | 256
+  farthest     | 320
 }
 
 // Compares an edge's operations with the same ones on lists of distances.
@@ -39,7 +42,7 @@ fn check_edge<E: Edge>(span: Int, edge_cells: [Distance], tile_cells: [Distance]
 
 test "both kinds of edge act like a set of cells" (edge: List<Distance>, tile: List<Distance>) {
   check_edge<u64>(64, edge, tile)
-  check_edge<WideEdge>(each(3, 64, 65, 129), edge, tile)
+  check_edge<WideEdge>(each(3, 64, 65, 129, 257, 384), edge, tile)
 }
 
 test "folding many words at once is the same as flipping each" (seed: u64, width: Rows) {
