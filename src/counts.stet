@@ -8,7 +8,12 @@ pub type Counts { limbs: List<u64>, stride: Size } where stride > 0
 
 pub fn Counts.new(values: [Nat]) -> Counts {
   stride = max(values.map(value => value.limbs.size).max() else 0, 1)
-  Counts { limbs: values.flat_map(value => value.low_limbs(stride)), stride }
+  var limbs = List.filled(values.size * stride, u64(0))
+  for slot, value in values {
+    limbs[slot * stride..][..value.limbs.size].copy_from(value.limbs)
+  }
+
+  Counts { limbs, stride }
 }
 
 pub fn Counts.get(self, slot: Int) -> Nat { Nat.from_limbs(@limbs.chunk(slot, @stride)) }

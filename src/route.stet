@@ -1,6 +1,7 @@
 // Follows one way to reach an edge back across a column.
 import big { Nat }
 import masks
+import ./counts { Counts }
 import ./edge { Edge, word_bits }
 import ./lookahead { Lookahead, lanes }
 import ./shapes { Side }
@@ -39,15 +40,18 @@ pub fn Route.retrace<E: Edge>(
   paths = Trellis.of(starts.map(start => start.edge), toward)
   exit = paths.edges[paths.first_exit()..].find(@edge) else panic("a route's edge can be reached")
   var node = Node(paths.first_exit() + exit)
-  links = trellis.links_toward([node], paths.links, paths.edges.size)
-  counts = count_ways(links, starts.size, entry => {
+  var links = trellis.links_toward([node], paths.links, paths.edges.size)
+  ways = Ways(links, starts.size, paths.edges.size, entry => {
     count = count_of(starts[entry].position)
     if starts[entry].is_shared { count.shr(1) } else { count }
   })
 
   var placements = List<Placement>()
   while node >= starts.size {
-    var sources = links.filter_map(link => {
+    level = paths.level_of(node) else panic("it isn't an entry")
+    start = links.partition_point(link => link.target < paths.starts[level])
+    links_to_level = links.split_off(start)
+    var sources = links_to_level.filter_map(link => {
       if link.target == node { (link.source, placement(link, paths, moves)) } else { none }
     })
 
@@ -55,10 +59,7 @@ pub fn Route.retrace<E: Edge>(
     sources.sort_by(((_, placed)) => if placed is some(at) { (-at.row, at.tile) } else { (1, 0) })
     var chosen = 0
     if sources.size > 1 {
-      (chosen, @number) = locate(
-        sources.map(((source, _)) => counts.of(source).value),
-        @number,
-      ) else {
+      (chosen, @number) = locate(sources.map(((source, _)) => ways.of(source)), @number) else {
         panic("a route's number is below its edge's count")
       }
     }
@@ -143,21 +144,39 @@ fn lookahead_toward<E: Edge>(exit: E, moves: [Moves<E>]) -> Lookahead {
   :toward(~outside, placements)
 }
 
-// The number of ways to reach each of some nodes. A node with one link shares its source's.
-type Ways { by_node: Map<Node, Frozen<Nat>> }
+// The number of ways to reach each node that some links touch.
+type Ways { slots: List<u32>, counts: Counts }
 
-fn Ways.of(self, node: Node) -> Frozen<Nat> { @by_node.get(node) else panic("it was counted") }
+fn Ways.of(self, node: Node) -> Nat { @counts.get(@slots[node]) }
 
-fn count_ways(links: [Link], entry_count: Size, count_of: fn(Int) -> Nat) -> Ways {
-  var ways = Ways { by_node: Map() }
+fn Ways.new(links: [Link], entry_count: Size, node_count: Size, count_of: fn(Int) -> Nat) -> Ways {
+  var slots = List.filled(node_count, u32(0)), sources = List.filled(node_count, u32(0))
+  var entries = List<Nat>()
   for link in links {
-    if link.source < entry_count { ways.by_node[link.source] = Frozen.of(count_of(link.source)) }
-    var sum = ways.of(link.source)
-    if ways.by_node.get(link.target) is some(earlier) { sum = Frozen.of(earlier.add(sum.value)) }
-    ways.by_node[link.target] = sum
+    sources[link.target] += 1
+    if link.source >= entry_count { continue }
+    slots[link.source] = u32(entries.size)
+    entries.push(count_of(link.source))
   }
 
-  ways
+  // A node with one link shares its source's slot. A sum never gets slot 0, which is an entry's.
+  var slot_count = u32(entries.size), additions = List<Link>()
+  for link in links {
+    if sources[link.target] == 1 {
+      slots[link.target] = slots[link.source]
+      continue
+    }
+
+    if slots[link.target] == 0 {
+      slots[link.target] = replace(edit slot_count, slot_count + 1)
+    }
+
+    additions.push(Link { source: slots[link.source], target: slots[link.target] })
+  }
+
+  var counts = Counts(entries)
+  counts.follow(additions, slot_count)
+  Ways { slots, counts }
 }
 
 // Returns none for a link from an entry.

@@ -203,7 +203,7 @@ fn Sweep.find_lap<E: Edge>(edit self, layer: Layer<E>, column: Int) -> Lap<E>? {
     if period < 1 or likely_bytes >= @spare_bytes / period { return none }
 
     // Compiling a column takes as long as crossing several, or dozens if it overflows the cache.
-    overhead = 2 + min(layer.size() >> 13, 30)
+    overhead = 2 + min(layer.size() >> 15, 30)
     if @lap_end(column, period) - column < @tuning.least_laps * (period + overhead) { return none }
     @cycles[outline] = @compile_cycle(layer, column, period)
   }
