@@ -159,6 +159,7 @@ pub fn Arrivals.merge<E: Edge>(
   size = end - start
   if size == 0 { return }
 
+  @ends[level] = @starts[level]
   @scratch.places.grow_to(size, 0)
   @scratch.nodes.grow_to(size, 0)
   @scratch.unlucky.grow_to(size, 0)

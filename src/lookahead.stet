@@ -35,7 +35,7 @@ pub type Lookahead =
   | toward(goal: u64, placements: List<u64>)
 
 // Returns the test for edges at the cell `from`, or none if no test would pay. It only looks for
-// holes in `span` cells.
+// holes in `span` cells. If the smallest tiles are a whole family, `family` is their area.
 pub fn Lookahead.at(
   board: Board,
   tiles: [Tile],
@@ -46,10 +46,16 @@ pub fn Lookahead.at(
   cells = List.filled_by(word_bits, distance => board.cell_after(from, distance))
   blocked = mask_where(cells.first_items(span), cell => not board.is_open(cell))
 
-  // A whole family has a tile for any gap that's large enough, and is slow to try one by one.
-  (some(squares), some(width)) =
-    (family, Distance.of(board.width)) else return :gaps(patterns_at(board, tiles, cells), blocked)
-  if squares <= 2 { return none }
+  squares = family else return :gaps(patterns_at(board, tiles, cells), blocked)
+
+  // A whole family has a tile for any gap that a larger tile would fit.
+  members = tiles.filter(tile => tile.cells.size == squares)
+  is_alone = members.size == tiles.size
+  if squares == 1 or (squares == 2 and is_alone) { return none }
+
+  // Its tiles are slow to try one by one, but with mixed sizes nearly any area is right.
+  width = Distance.of(board.width) else return :gaps(patterns_at(board, members, cells), blocked)
+  if squares <= 4 and not is_alone { return :gaps(patterns_at(board, members, cells), blocked) }
 
   var areas: u64 = 1
   for area in Set.of(tiles.map(tile => tile.cells.size)) {

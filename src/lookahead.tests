@@ -60,3 +60,10 @@ test "a whole family can fill pockets whose area is right" {
     "x/./x",
   )
 }
+
+test "a larger tile among dominoes can wall in a cell, so there's still a test" {
+  tiles = shapes.parse("domino") + shapes.parse("U5")
+  ahead = Lookahead.at(Board { width: 3, length: 9 }, tiles, 2, Cell { column: 0, row: 0 }, 64)
+    else panic("there's a test")
+  expect ahead.hopeful([0b101_010 << 58; lanes]) == 0
+}
