@@ -117,7 +117,7 @@ pub fn Counts.follow(edit self, links: [Link], node_count: Size) {
     @limbs.grow_to(node_count * @stride, 0)
     if add_along(edit @limbs, links, @stride) { return }
     @limbs.truncate(entry_count * @stride)
-    @widen(@stride + 1)
+    @widen(@stride + 1 + @stride / 16)
   }
 }
 
