@@ -18,11 +18,16 @@ pub const nonzero_predictions = 5
 // recurrence has to predict at least `least_predicted` lengths in a row.
 pub fn propose(totals: [Nat], start: Size, least_predicted: Size) -> Recurrence? {
   // It gives exactly the right total for each length that it's said to hold for.
-  claim if result is some(found) {
+  tested claim if result is some(found) {
     every n in found.holds_from..totals.size { is_predicted(found.terms, totals, n) }
   }
 
-  // Those include all the totals that were held back, and enough of them aren't 0.
+  // For the totals that were held back, that doesn't rest on the fast check.
+  claim if result is some(found) {
+    every n in found.first_predicted..totals.size { is_predicted(found.terms, totals, n) }
+  }
+
+  // It's said to hold for all of those, and enough of them aren't 0.
   claim if result is some(found) {
     found.holds_from <= found.first_predicted <= totals.size - least_predicted
       and totals[found.first_predicted..].count(total => total.value() != 0) >= 5
@@ -38,6 +43,9 @@ pub fn propose(totals: [Nat], start: Size, least_predicted: Size) -> Recurrence?
   if first_predicted < start { return none }
 
   terms = try find_terms(totals[start..first_predicted])
+  foreseen = parallel.filled_by(totals.size, n => n < first_predicted or predicts(terms, totals, n))
+  if foreseen.has(false) { return none }
+
   holds_from = holds_from(terms, totals)
   if holds_from > first_predicted { return none }
   Recurrence { terms, holds_from, first_predicted }
@@ -89,7 +97,7 @@ fn find_terms(totals: [Nat]) -> List<Term>? {
 
 // Returns the length after the last one whose total the terms get wrong.
 fn holds_from(terms: [Term], totals: [Nat]) -> Size {
-  claim every n in result..totals.size { is_predicted(terms, totals, n) }
+  tested claim every n in result..totals.size { is_predicted(terms, totals, n) }
 
   if right_lengths(terms, totals).find_last(false) is some(wrong) { wrong + 1 } else { 0 }
 }
