@@ -1,5 +1,4 @@
 // The edges that are on their way to each level of a trellis, and how equal ones are merged.
-import hint
 import masks
 import ./edge { Edge, Rows }
 import ./lookahead { Lookahead, lanes }
@@ -41,7 +40,6 @@ inline fn Arrivals.reserve<E: Edge>(edit self, count: Size) {
 }
 
 fn Arrivals.make_room<E: Edge>(edit self, count: Size) {
-  hint.no_inline()
   if @least_room() < count { @spread(count) }
   @room = @least_room()
 }
@@ -114,8 +112,6 @@ pub simd fn Arrivals.send<E: Edge>(
   ahead: Lookahead?,
 ) {
   require from.size == placed.size, level < @ends.size
-
-  hint.no_inline()
 
   @reserve(placed.size)
   edit edges = @edges[..]

@@ -1,6 +1,5 @@
 // A table of big integers, stored flat so that adding them allocates nothing.
 import big { Nat }
-import hint
 import ./trellis { Link }
 
 // Each count has `stride` limbs of 64 bits, with the lowest first.
@@ -123,7 +122,6 @@ pub fn Counts.follow(edit self, links: [Link], node_count: Size) {
 
 // Returns false if a count outgrew its limbs.
 fn add_along(edit limbs: [u64], links: [Link], limb_count: Size) -> Bool {
-  hint.no_inline()
   var lost: u64 = 0
   unrolled(limb_count, stride => {
     for link in links {
