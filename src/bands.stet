@@ -170,7 +170,6 @@ pub fn Bands.run<P: Pass, F>(
 }
 
 // A long row is faster for each limb, but there have to be enough bands for the cores to share.
-// In the cache, a row of eight takes no longer than a row of two.
 const most_bands = 12
 
 fn Bands.widen_rows(edit self, least: Row, widest: Row) {

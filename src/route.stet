@@ -26,17 +26,7 @@ pub fn Route.retrace<E: Edge>(
   moves: [Moves<E>],
 ) -> List<Placement> {
   toward = moves_toward(@edge, moves)
-  var starts = entries_toward(@edge, entries, toward)
-    .map(position => Start { edge: entries[position], position })
-  if moves[moves.size - 1].fold_width is some(width) {
-    for edit start in starts { start.is_shared = start.edge != start.edge.flipped(width) }
-    image = @edge.flipped(width)
-    for position in entries_toward(image, entries, moves_toward(image, moves)) {
-      edge = entries[position].flipped(width)
-      if edge != entries[position] { starts.push(Start { edge, position, is_shared: true }) }
-    }
-  }
-
+  starts = starts_toward(@edge, entries, moves, toward)
   paths = Trellis.of(starts.map(start => start.edge), toward)
   exit = paths.edges[paths.first_exit()..].find(@edge) else panic("a route's edge can be reached")
   var node = Node(paths.first_exit() + exit)
@@ -74,6 +64,27 @@ pub fn Route.retrace<E: Edge>(
 
 // An entry, or its image, and the position of its count. If two images share that, each has half.
 data Start<E: Edge> { edge: E, position: Int, is_shared: Bool = false }
+
+// `toward` has the moves that may lead to the exit.
+fn starts_toward<E: Edge>(
+  exit: E,
+  entries: [E],
+  moves: [Moves<E>],
+  toward: [Moves<E>],
+) -> List<Start<E>> {
+  var starts = entries_toward(exit, entries, toward)
+    .map(position => Start { edge: entries[position], position })
+  width = moves[moves.size - 1].fold_width else return starts
+
+  for edit start in starts { start.is_shared = start.edge != start.edge.flipped(width) }
+  image = exit.flipped(width)
+  for position in entries_toward(image, entries, moves_toward(image, moves)) {
+    edge = entries[position].flipped(width)
+    if edge != entries[position] { starts.push(Start { edge, position, is_shared: true }) }
+  }
+
+  starts
+}
 
 // Narrows the moves to those that may lead to the exit.
 fn moves_toward<E: Edge>(exit: E, moves: [Moves<E>]) -> List<Moves<E>> {

@@ -10,7 +10,7 @@ import ./board { Board }
 import ./counts { Counts }
 import ./crew { Crew }
 import ./cycle { Cycle, Terrain }
-import ./edge { Edge, WideEdge }
+import ./edge { Edge }
 import ./layer { Layer }
 import ./lookahead { Lookahead }
 import ./puzzle { Puzzle }
@@ -46,7 +46,7 @@ data Outline { fingerprint: u64, terrain: Terrain }
 pub type Sweep<E: Edge> {
   pub readonly board: Board,
   pub readonly tiles: List<Tile>,
-  family: Size?,
+  family: Size?,  // The area of the smallest tiles, if those are a whole family.
   span: Int,
   folded_from: Int,      // From this column on, each one merges its exits with their images.
   pub readonly flat: E,  // The edge from which no tile sticks out.

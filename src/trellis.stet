@@ -40,7 +40,7 @@ pub fn Trellis.new<E: Edge>() -> Trellis<E> { Trellis { arrivals: Arrivals.new<E
 pub fn Trellis.of<E: Edge>(entries: [E], moves: [Moves<E>]) -> Trellis<E> {
   var trellis = Trellis.new<E>()
   trellis.build(entries, moves)
-  trellis.arrivals = Arrivals.new<E>()
+  trellis.arrivals = Arrivals.new<E>()  // This frees their memory.
   trellis
 }
 
