@@ -9,6 +9,13 @@ expect_total() {
   [ "$actual" = "$expected" ] || { echo "$*: expected $expected, but got $actual"; exit 1; }
 }
 
+expect_checksum() {
+  expected=$1
+  shift
+  actual=$("$PROGRAM" "$@" | cksum | cut -d ' ' -f 1)
+  [ "$actual" = "$expected" ] || { echo "$*: the output has changed"; exit 1; }
+}
+
 # This is from Kasteleyn's product formula.
 expect_total 7435775679122922965141930394167684120105535297322308613569173527105536 \
   domino -w 24 -l 24
@@ -16,6 +23,14 @@ expect_total 7435775679122922965141930394167684120105535297322308613569173527105
 # These are the ways to cut an n by n square into n-ominoes, A172477 in the OEIS.
 expect_total 451206 hexominoes -w 6 -l 6
 expect_total 158753814 heptominoes -w 7 -l 7
+
+# The program gave these before it was tuned, when it had no seams, folds or circuits.
+expect_total 729748655181974778 pentominoes -w 10 -l 10
+expect_total 36438981149172 Y5 -w 14 -l 40
+expect_checksum 17663260 count trominoes -w 9 -l 1000
+expect_checksum 2846112897 draw 0,123456789012345678901234567890,last pentominoes -w 8 -l 40
+expect_checksum 1931611810 total tetrominoes -w 10 -l 60 \
+  $(printf -- '--hole %s ' 3,5 8,12 1,19 6,26 10,33 4,40 7,47 2,54)
 
 # Dominoes on 2k rows have a recurrence of order 2^k.
 "$PROGRAM" count domino -w 14 -l 270 > out
