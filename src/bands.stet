@@ -145,7 +145,8 @@ pub fn Bands.run<P: Pass, F>(
   is_large = slot_count * min(widest.limbs, 8) > most_limbs
   var done = 0
   while done < steps {
-    // The counts grow, so the rows are widened from time to time.
+    // The counts grow, so the rows are widened from time to time. In the cache, a row of eight
+    // takes no longer than a row of two.
     @widen_rows(if is_large { :two } else { :eight }, widest)
     for edit table in @tables {
       table.reserve_exact(max(slot_count * @row.limbs - table.size, 0))
