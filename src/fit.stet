@@ -14,30 +14,28 @@ const primes_per_round = 4
 // Returns whole numbers c such that values[n] = c[0] values[n - 1] + c[1] values[n - 2] + ...
 // Any 2k values fit some recurrence of order k, so this returns none unless there's one to spare.
 pub fn coefficients(values: [Nat]) -> List<Integer>? {
-  var prime = prime_below(prime_limit)
-  first = berlekamp_massey(values, prime)
-  order = first.size
+  // Once in about 2^31 times, a prime hides a part of the recurrence. So several find the order.
+  var primes = primes_below(prime_limit)
+  var fits = parallel.map(primes, prime => berlekamp_massey(values, prime))
+  order = fits.map(residues => residues.size).max() else 0
   if 2 * order >= values.size { return none }
 
   // Whole coefficients are far shorter than this, and fractions would never settle.
   most_bits = (values.map(value => value.bit_length()).max() else 0) + order + 64
   var lifted = List.filled(order, Integer.from_int(0)), modulus = Integer.from_int(1)
-  _ = lift(edit lifted, edit modulus, first, prime)
-  while modulus.magnitude.bit_length() <= most_bits {
-    var primes = List<Int>()
-    for _ in 0..primes_per_round {
-      prime = prime_below(prime)
-      primes.push(prime)
-    }
-
-    for i, residues in parallel.map(primes, p => berlekamp_massey(values[..2 * order], p)) {
-      // Once in about 2^31 times, a prime hides a part of the recurrence.
+  loop {
+    for i, residues in fits {
       if residues.size != order { continue }
-      if not lift(edit lifted, edit modulus, residues, primes[i]) { return lifted }
+      is_first = modulus == Integer.from_int(1)
+      has_changed = lift(edit lifted, edit modulus, residues, primes[i])
+      if not has_changed and not is_first { return lifted }
     }
-  }
 
-  none
+    if modulus.magnitude.bit_length() > most_bits { return none }
+
+    primes = primes_below(primes[primes.size - 1])
+    fits = parallel.map(primes, prime => berlekamp_massey(values[..2 * order], prime))
+  }
 }
 
 // Makes each number agree with its residue too, while keeping it as near to 0 as it can be. Returns
@@ -135,6 +133,13 @@ fn inverse(n: Int, prime: Int) -> Int {
   }
 
   product
+}
+
+// Returns the primes for one round, with the largest first.
+fn primes_below(limit: Int) -> List<Int> {
+  var primes = List<Int>()
+  for _ in 0..primes_per_round { primes.push(prime_below(primes.last() else limit)) }
+  primes
 }
 
 fn prime_below(limit: Int) -> Int {

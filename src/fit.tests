@@ -26,3 +26,13 @@ test "a prime that divides every value is passed over" {
   unlucky = u64(prime_below(prime_below(prime_limit)))
   expect fit_small([1, 1, 2, 3, 5].map(n => u64(n) * unlucky)) == [1, 1]
 }
+
+test "the first prime may hide a part of the recurrence" {
+  // Modulo 2^31 - 1, these are all 2.
+  values = List.filled_by(6, n => Nat.from_u64(1 << 31).pow(n).add(Nat.from_u64(1)))
+  expect coefficients(values) == [Integer.from_int((1 << 31) + 1), Integer.from_int(-(1 << 31))]
+
+  unlucky = prime_below(prime_limit)
+  expect fit_small([1, 1, 2, 3, 5].map(n => u64(n * unlucky))) == [1, 1]
+  expect fit_small([1, u64(unlucky), u64(unlucky * unlucky)]) == [unlucky]
+}
