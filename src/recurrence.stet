@@ -1,8 +1,10 @@
 // Proposes a recurrence for the totals, once it has predicted some that it wasn't shown.
+part proofs/recurrence
+
 import big { Integer, Nat }
 import parallel
 import ./fit
-import ./sliding
+import ./sliding { item, weighted }
 
 // `coefficient` times the total from `lag` lengths earlier.
 pub data Term { lag: Size, coefficient: Integer }
@@ -18,11 +20,11 @@ pub const nonzero_predictions = 5
 // recurrence has to predict at least `least_predicted` lengths in a row.
 pub fn propose(totals: [Nat], start: Size, least_predicted: Size) -> Recurrence? {
   // It gives exactly the right total for each length that it's said to hold for.
-  tested claim if result is some(found) {
+  claim if result is some(found) {
     every n in found.holds_from..totals.size { is_predicted(found.terms, totals, n) }
   }
 
-  // For the totals that were held back, that doesn't rest on the fast check.
+  // It predicted each of the totals that were held back.
   claim if result is some(found) {
     every n in found.first_predicted..totals.size { is_predicted(found.terms, totals, n) }
   }
@@ -43,9 +45,6 @@ pub fn propose(totals: [Nat], start: Size, least_predicted: Size) -> Recurrence?
   if first_predicted < start { return none }
 
   terms = try find_terms(totals[start..first_predicted])
-  foreseen = parallel.filled_by(totals.size, n => n < first_predicted or predicts(terms, totals, n))
-  if foreseen.has(false) { return none }
-
   holds_from = holds_from(terms, totals)
   if holds_from > first_predicted { return none }
   Recurrence { terms, holds_from, first_predicted }
@@ -97,7 +96,8 @@ fn find_terms(totals: [Nat]) -> List<Term>? {
 
 // Returns the length after the last one whose total the terms get wrong.
 fn holds_from(terms: [Term], totals: [Nat]) -> Size {
-  tested claim every n in result..totals.size { is_predicted(terms, totals, n) }
+  claim every n in result..totals.size { is_predicted(terms, totals, n) }
+  claim result == 0 or (result <= totals.size and not is_predicted(terms, totals, result - 1))
 
   if right_lengths(terms, totals).find_last(false) is some(wrong) { wrong + 1 } else { 0 }
 }
@@ -105,43 +105,141 @@ fn holds_from(terms: [Term], totals: [Nat]) -> Size {
 // Returns whether the terms give each total. If all the lags are multiples of some step, the totals
 // that are a step apart make a sequence of their own.
 fn right_lengths(terms: [Term], totals: [Nat]) -> List<Bool> {
-  tested claim same as plain_right_lengths
+  claim result.size == totals.size
+  claim every n in 0..totals.size { result[n] == is_predicted(terms, totals, n) }
 
   longest = terms.map(term => term.lag).max() else return plain_right_lengths(terms, totals)
-  var step = 0
-  for term in terms { step = step.gcd(term.lag) }
   if terms.size < 8 or longest >= totals.size or terms.any(term => term.lag == 0) {
     return plain_right_lengths(terms, totals)
   }
 
-  order = longest / step
+  step = common_step(terms)
+  weights = weights_of(terms, step, longest / step)
+  sequences = List.filled_by(step, first => right_in_sequence(terms, weights, totals, first, step))
+  List.filled_by(totals.size, n => sequences[n % step][n / step])
+}
+
+fn common_step(terms: [Term]) -> Size {
+  require terms.size > 0, every term in terms { term.lag > 0 }
+  claim result > 0 and every term in terms { term.lag % result == 0 }
+
+  var step = 0
+  for at, term in terms {
+    invariant step >= 0 and (at == 0) == (step == 0)
+    invariant every earlier in terms[..at] { earlier.lag % step == 0 }
+
+    spec before = step
+    step = step.gcd(term.lag)
+    prove every earlier in terms[..at] { earlier.lag % step == 0 } by {
+      divides_multiple(step, before, earlier.lag)
+    }
+  }
+
+  step
+}
+
+// The coefficient for each lag of `order` steps or fewer, with the longest first.
+spec fn are_weights(weights: [Integer], terms: [Term], step: Int) -> Bool {
+  step > 0
+    and (every term in terms {
+      term.lag % step == 0 and 1 <= term.lag / step <= weights.size
+    })
+    and every j in 0..weights.size {
+      item(weights, j) == coefficient_at(terms, step, weights.size - j)
+    }
+}
+
+spec fn coefficient_at(terms: [Term], step: Int, steps: Int) -> Int {
+  require step > 0
+
+  terms.sum(term => if term.lag / step == steps { term.coefficient.value() } else { 0 })
+}
+
+fn weights_of(terms: [Term], step: Size, order: Size) -> List<Integer> {
+  require step > 0
+  proved require every term in terms { term.lag % step == 0 and 1 <= term.lag / step <= order }
+  claim result.size == order and are_weights(result, terms, step)
+
   var weights = List.filled(order, Integer.from_int(0))
-  for term in terms {
+  for at, term in terms {
+    invariant weights.size == order
+    invariant every j in 0..order {
+      item(weights, j) == coefficient_at(terms[..at], step, order - j)
+    }
+
     edit weight = weights[order - term.lag / step]
     weight = weight.add(term.coefficient)
   }
 
-  var is_right = List.filled_by(totals.size, n => n >= longest)
-  for first in 0..step {
-    values = List.filled_by(
-      (totals.size - first).ceil_div(step),
-      i => totals[first + i * step].to_integer(),
-    )
-    if values.all(value => value.is_zero()) { continue }
+  weights
+}
 
-    // It takes a stretch at a time, to save memory.
-    for start in order..values.size by stretch(order) {
-      end = min(start + stretch(order), values.size)
-      for i, sum in sliding.sums(weights, values[start - order..end - 1]) {
-        is_right[first + (start + i) * step] = sum == values[start + i]
-      }
+// Returns whether the terms give the total at `first`, and each one that's some steps later.
+fn right_in_sequence(
+  terms: [Term],
+  weights: [Integer],
+  totals: [Nat],
+  first: Size,
+  step: Size,
+) -> List<Bool> {
+  require first < step <= totals.size, weights.size > 0
+  proved require are_weights(weights, terms, step)
+  proved require any term in terms { term.lag == weights.size * step }
+  claim result.size == (totals.size - first).ceil_div(step)
+  claim every i in 0..result.size { result[i] == is_predicted(terms, totals, first + i * step) }
+
+  values =
+    List.filled_by((totals.size - first).ceil_div(step), i => totals[first + i * step].to_integer())
+
+  prove every i in 0..values.size {
+    is_predicted(terms, totals, first + i * step) == is_weighted_sum(weights, values, i)
+  } by {
+    weights_predict(terms, weights, totals, values, first, step, i)
+  }
+
+  weighted_sums_in(weights, values)
+}
+
+// The value at `at` is the weighted sum of those just before it.
+spec fn is_weighted_sum(weights: [Integer], values: [Integer], at: Int) -> Bool {
+  at >= weights.size
+    and item(values, at) == weighted(weights, values, at - weights.size, weights.size)
+}
+
+fn weighted_sums_in(weights: [Integer], values: [Integer]) -> List<Bool> {
+  require weights.size > 0
+  claim result.size == values.size
+  claim every i in 0..values.size { result[i] == is_weighted_sum(weights, values, i) }
+
+  order = weights.size
+  if values.all(value => value.is_zero()) {
+    prove every i in 0..values.size { weighted(weights, values, i - order, order) == 0 } by {
+      zeros_weigh_nothing(weights, values, i - order, order)
     }
+
+    return List.filled_by(values.size, i => i >= order)
+  }
+
+  // It takes a stretch at a time, to save memory.
+  var is_right = List.filled(min(order, values.size), false)
+  while is_right.size < values.size {
+    invariant min(order, values.size) <= is_right.size <= values.size
+    invariant every i in 0..is_right.size { is_right[i] == is_weighted_sum(weights, values, i) }
+
+    start = is_right.size
+    end = min(start + max(2 * order, 256), values.size)
+    sums = sliding.sums(weights, values[start - order..end - 1])
+    prove every i in 0..sums.size {
+      sums[i].value() == weighted(weights, values, start - order + i, order)
+    } by {
+      weighted_in_range(weights, values, start - order, end - 1, i, order)
+    }
+
+    is_right.append(List.filled_by(sums.size, i => sums[i].compare(values[start + i]) == 0))
   }
 
   is_right
 }
-
-fn stretch(order: Size) -> Size { max(2 * order, 256) }
 
 fn plain_right_lengths(terms: [Term], totals: [Nat]) -> List<Bool> {
   claim result.size == totals.size
