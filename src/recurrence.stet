@@ -10,8 +10,12 @@ import ./sliding { item, weighted }
 pub data Term { lag: Size, coefficient: Integer }
 
 // The total for each length from `holds_from` on is the sum of the terms. They were found without
-// the totals from `first_predicted` on.
-pub data Recurrence { terms: List<Term>, holds_from: Size, first_predicted: Size }
+// the totals from `first_predicted` on. Other modules can only get one from `propose`.
+pub type Recurrence {
+  pub readonly terms: List<Term>,
+  pub readonly holds_from: Size,
+  pub readonly first_predicted: Size,
+}
 
 // Zeros are too easy to predict, so they don't count toward this.
 pub const nonzero_predictions = 5
@@ -41,6 +45,16 @@ pub fn propose(totals: [Nat], start: Size, least_predicted: Size) -> Recurrence?
       and find_terms(totals[start..found.first_predicted]) == found.terms
   }
 
+  // It holds back no more than it must, and never turns down terms that predict those. That the
+  // search finds terms where there are some is only tested.
+  claim every cut in start..totals.size {
+    if is_last_cut(totals, least_predicted, cut)
+        and find_terms(totals[start..cut]) returns some(terms)
+        and every n in cut..totals.size { is_predicted(terms, totals, n) } {
+      result is some(found) and found.terms == terms and found.first_predicted == cut
+    }
+  }
+
   first_predicted = try first_held_back(totals, least_predicted)
   if first_predicted < start { return none }
 
@@ -64,10 +78,31 @@ spec fn term_value(term: Term, totals: [Nat], n: Int) -> Int {
   }
 }
 
+// The totals from `cut` on are enough to hold back.
+spec fn is_cut(totals: [Nat], least_count: Int, cut: Int) -> Bool {
+  0 <= cut < totals.size
+    and totals.size - cut >= least_count
+    and totals[cut..].count(total => total.value() != 0) >= 5
+}
+
+spec fn is_last_cut(totals: [Nat], least_count: Int, cut: Int) -> Bool {
+  is_cut(totals, least_count, cut)
+    and every later in cut + 1..totals.size { not is_cut(totals, least_count, later) }
+}
+
 // Holds back as few totals as it may, which leaves the most to search in.
 fn first_held_back(totals: [Nat], least_count: Size) -> Size? {
+  claim if result is some(cut) {
+    is_last_cut(totals, least_count, cut)
+  } else {
+    every cut in 0..totals.size { not is_cut(totals, least_count, cut) }
+  }
+
   var nonzero = 0
   for n in reverse 0..totals.size {
+    invariant nonzero == totals[n..].count(total => total.value() != 0)
+    invariant every later in n..totals.size { not is_cut(totals, least_count, later) }
+
     if not totals[n].is_zero() { nonzero += 1 }
     if nonzero >= nonzero_predictions and totals.size - n >= least_count { return n }
   }

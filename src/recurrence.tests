@@ -78,3 +78,35 @@ test "a long recurrence is checked at every length, and at those between its ste
   totals[spoiled] = totals[spoiled].add(Nat.from_u64(1))
   expect holds_from(terms, totals) == min(place + 11, 299) * step + offset + 1
 }
+
+type Order = Int where 1 <= it <= 12
+type Spacing = Int where 1 <= it <= 4
+type Offset = Int where 0 <= it <= 5
+
+// The coefficients are positive, so every total of the sequence is, and zeros are put between them.
+test "a recurrence of order k is found from 2k + 1 totals, and five more" (
+  coefficients: [u64; 12],
+  seeds: [u64; 12],
+  order: Order,
+  step: Spacing,
+  start: Offset,
+) {
+  var values = seeds[..order].map(seed => Nat.from_u64(seed).add(Nat.from_u64(1)))
+  while values.size < 4 * order + 6 {
+    var sum = copy values[values.size - order]
+    for i in 0..order {
+      sum = sum.add(Nat.from_u64(coefficients[i]).mul(values[values.size - 1 - i]))
+    }
+
+    values.push(sum)
+  }
+
+  totals = List.filled(start, Nat.from_u64(7))
+    + values.flat_map(value => List.filled(step - 1, Nat.zero()) + [copy value])
+  some(found) =
+    propose(totals[..start + (2 * order + 6) * step], start, 0) else panic("none was found")
+
+  // It's the right one, since it goes on to give totals that `propose` never saw.
+  expect found.terms.all(term => term.lag <= order * step)
+  expect plain_right_lengths(found.terms, totals)[found.holds_from..].all(is_right => is_right)
+}
