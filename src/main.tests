@@ -1,4 +1,5 @@
 // These tests run the real main on a simulated machine.
+import big { Integer }
 import server/scenarios { CommandResult, run_command, start_command }
 
 fn with_tool(scene: fn()) { scenarios.run(main, autostart: false, scene) }
@@ -59,6 +60,51 @@ test "count proposes a recurrence, and says what it predicted" with scenarios {
         It was found from lengths up to 45, and then predicted lengths 46 to 50 exactly.
         """,
     )
+  })
+}
+
+fn number_in(text: Str) -> Integer { Integer.parse_decimal(text) else panic("it's a number") }
+
+// Works out the right side of a formula, such as "4*a(n-2) - a(n-4)", as a person would.
+fn evaluate(sum: Str, totals: [Integer], n: Int) -> Integer {
+  var value = Integer.from_int(0)
+  for term in sum.replace(" - ", " + -").split_text(" + ") {
+    (factor, some(lag)) = term.cut_text("a(n-") else panic("it's a term")
+    coefficient =
+      number_in(if factor.ends_with("*") { factor.trim_suffix("*") } else { "{factor}1" })
+    value = value.add(
+      coefficient.mul(totals[n - (lag.trim_suffix(")").to_int() else panic("it's a lag"))])
+    )
+  }
+
+  value
+}
+
+fn rest_of_line(output: Str, start: Str) -> Text {
+  output.lines().filter_map(line => line.strip_prefix(start))[0]
+}
+
+test "the printed formula gives the printed totals, even of a longer board" with scenarios {
+  puzzle = each(
+    "domino -w 6",
+    "trominoes -w 3",
+    "L4 -w 3",
+    "T4 O4 -w 4",
+    "x L3 -w 2 --hole 1,7",
+    "domino -w 3 --hole 2,2 --repeat 3",
+  )
+
+  with_tool(() => {
+    short = run_command("count {puzzle} -l 150").stdout
+    from = rest_of_line(short, "Proposed recurrence, for n >= ").trim_suffix(":").to_int()
+      else panic("it's a length")
+    sum = rest_of_line(short, "  a(n) = ")
+
+    lines = run_command("count {puzzle} -l 200").stdout.lines()
+    totals =
+      [Integer.from_int(1)].list() + lines[1..=200].map(line => number_in(line.words().list()[1]))
+    expect from <= 150
+    for n in from..=200 { expect evaluate(sum, totals, n) == totals[n] }
   })
 }
 

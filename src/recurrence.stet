@@ -301,21 +301,51 @@ fn predicts(terms: [Term], totals: [Nat], n: Int) -> Bool {
 
 // Writes it as in "a(n) = 4*a(n-2) - a(n-4)", which most algebra systems can read.
 pub fn Recurrence.formula(self) -> Text {
+  // It has each term in turn, with its own sign, coefficient and lag.
+  claim result == "a(n) =" + written_terms(@terms)
+
   var text = "a(n) ="
   for i, term in @terms {
-    is_negative = term.coefficient.negative
-    text.add(
-      if i == 0 {
-        if is_negative { " -" } else { " " }
-      } else if is_negative {
-        " - "
-      } else {
-        " + "
-      }
-    )
-    if term.coefficient.magnitude.to_u64() != 1 { text.add("{term.coefficient.magnitude}*") }
-    text.add("a(n-{term.lag})")
+    invariant text == "a(n) =" + written_terms(@terms[..i])
+
+    text.add(term.written(i == 0))
   }
 
   text
+}
+
+spec fn written_terms(terms: [Term]) -> [u8] {
+  last = terms.last() else return []
+  written_terms(terms[..terms.size - 1]) + written_term(last, terms.size == 1)
+}
+
+spec fn written_term(term: Term, is_first: Bool) -> [u8] {
+  value = term.coefficient.value()
+  total = "a(n-" + decimal(term.lag) + ")"
+  product = if value == 1 or value == -1 {
+    total
+  } else {
+    decimal(max(value, -value)) + "*" + total
+  }
+
+  if is_first {
+    if value < 0 { " -" + product } else { " " + product }
+  } else {
+    if value < 0 { " - " + product } else { " + " + product }
+  }
+}
+
+fn Term.written(self, is_first: Bool) -> Text {
+  claim result == written_term(self, is_first)
+
+  sign = match (is_first, @coefficient.sign() < 0) {
+    (true, true) => " -"
+    (true, false) => " "
+    (false, true) => " - "
+    (false, false) => " + "
+  }
+
+  magnitude = @coefficient.magnitude
+  factor = if magnitude.to_u64() == 1 { "" } else { "{magnitude.decimal()}*" }
+  "{sign}{factor}a(n-{@lag})"
 }
