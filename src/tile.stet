@@ -1,4 +1,5 @@
 // Tiles, and the ways to turn them.
+part proofs/tile
 
 // Cells are ordered as the sweep visits them: down each column, and then on to the next.
 pub data Cell { column: Int, row: Int }
@@ -20,22 +21,84 @@ pub fn Cell.neighbors(self) -> [Cell; 4] {
   ]
 }
 
+// One of the eight ways to turn the grid. Rows and columns change places first, if they do.
+pub data Motion { swaps: Bool = false, mirrors_columns: Bool = false, mirrors_rows: Bool = false }
+
+pub spec data Shift { columns: Int, rows: Int }
+
+// The motion and then the shift take `from` to `to`.
+pub spec fn lands_on(from: Cell, motion: Motion, shift: Shift, to: Cell) -> Bool {
+  (column, row) = if motion.swaps { (from.row, from.column) } else { (from.column, from.row) }
+  to.column == shift.columns + (if motion.mirrors_columns { -column } else { column })
+    and to.row == shift.rows + (if motion.mirrors_rows { -row } else { row })
+}
+
+pub spec fn all_land_on(cells: [Cell], motion: Motion, shift: Shift, image: [Cell]) -> Bool {
+  (every from in cells {
+    any to in image { lands_on(from, motion, shift, to) }
+  })
+    and every to in image {
+      any from in cells { lands_on(from, motion, shift, to) }
+    }
+}
+
+// After the motion, the cells can slide onto exactly those of the image.
+pub spec fn turns_into(cells: [Cell], motion: Motion, image: [Cell]) -> Bool {
+  opaque
+
+  any shift: Shift { all_land_on(cells, motion, shift, image) }
+}
+
+pub spec fn slides_onto(cells: [Cell], image: [Cell]) -> Bool {
+  turns_into(cells, Motion {}, image)
+}
+
 // A shape in one orientation. Its cells are sorted, and are offsets from the first of them, which
-// is its anchor. So two tiles are equal exactly when one can slide onto the other.
+// is its anchor.
 pub type Tile { pub readonly cells: List<Cell> }
+  claim @cells.size > 0 and @cells[0] == Cell { column: 0, row: 0 }
+  claim is_in_order(@cells)
+
+pub spec fn is_before(a: Cell, b: Cell) -> Bool {
+  a.column < b.column or (a.column == b.column and a.row < b.row)
+}
+
+pub spec fn is_in_order(cells: [Cell]) -> Bool {
+  every j in 0..cells.size {
+    every i in 0..j { is_before(cells[i], cells[j]) }
+  }
+}
+
+// A tile has only one form, so two are equal exactly when one can slide onto the other.
+pub proof fn has_one_form(a: Tile, b: Tile) {
+  claim slides_onto(a.cells, b.cells) == (a == b)
+
+  unfold turns_into(a.cells, Motion {}, b.cells)
+  stays_in_place(a.cells)
+  prove every shift: Shift {
+    if all_land_on(a.cells, Motion {}, shift, b.cells) { a == b }
+  } by {
+    anchors_meet(a, b, shift)
+  }
+}
 
 pub fn Tile.new(cells: [Cell]) -> Tile {
   require cells.size > 0
+  claim slides_onto(cells, result.cells)
 
   var sorted = cells.sorted()
   sorted.dedup()
+  prove is_in_order(sorted)
+  prove every cell in cells { sorted.has(cell) }
+  prove every cell in sorted { cells.has(cell) }
   anchor = sorted[0]
-  Tile {
-    cells: sorted.map(cell => Cell {
-      column: cell.column - anchor.column,
-      row: cell.row - anchor.row,
-    }),
-  }
+  offsets =
+    sorted.map(cell => Cell { column: cell.column - anchor.column, row: cell.row - anchor.row })
+  spec shift = Shift { columns: -anchor.column, rows: -anchor.row }
+  prove every i in 0..sorted.size { lands_on(sorted[i], Motion {}, shift, offsets[i]) }
+  prove all_land_on(cells, Motion {}, shift, offsets)
+  proof unfold turns_into(cells, Motion {}, offsets)
+  Tile { cells: offsets }
 }
 
 // Returns how many columns the tile spans.
@@ -45,13 +108,32 @@ pub fn Tile.length(self) -> Int { @cells[@cells.size - 1].column + 1 }
 pub fn Tile.width(self) -> Int { @transposed().length() }
 
 pub fn Tile.rotated(self) -> Tile {
-  Tile(@cells.map(cell => Cell { column: -cell.row, row: cell.column }))
+  claim turns_into(@cells, Motion { swaps: true, mirrors_columns: true }, result.cells)
+
+  turned = @cells.map(cell => Cell { column: -cell.row, row: cell.column })
+  tile = Tile(turned)
+  proof turn_and_slide(@cells, Motion { swaps: true, mirrors_columns: true }, turned, tile.cells)
+  tile
 }
 
-pub fn Tile.upside_down(self) -> Tile { Tile(@cells.map(cell => Cell { ..cell, row: -cell.row })) }
+pub fn Tile.upside_down(self) -> Tile {
+  claim turns_into(@cells, Motion { mirrors_rows: true }, result.cells)
+
+  turned = @cells.map(cell => Cell { ..cell, row: -cell.row })
+  tile = Tile(turned)
+  proof turn_and_slide(@cells, Motion { mirrors_rows: true }, turned, tile.cells)
+  tile
+}
 
 // Flips the tile over its diagonal, so that its rows become columns.
-pub fn Tile.transposed(self) -> Tile { Tile(@cells.map(cell => cell.transposed())) }
+pub fn Tile.transposed(self) -> Tile {
+  claim turns_into(@cells, Motion { swaps: true }, result.cells)
+
+  turned = @cells.map(cell => cell.transposed())
+  tile = Tile(turned)
+  proof turn_and_slide(@cells, Motion { swaps: true }, turned, tile.cells)
+  tile
+}
 
 pub fn Tile.is_connected(self) -> Bool {
   var unreached = Set.of(@cells[1..]), pending: List<Cell> = [@cells[0]]
@@ -71,21 +153,124 @@ pub table Turns | rotations: Int | may_flip: Bool {
   fixed         | 1              | false
 }
 
-// Returns every orientation of the shapes, once each. A tile that was listed twice would double the
-// count for each place where it's used.
+// Each swap or mirror turns a shape over, so a rotation has none of them, or two.
+pub spec fn Turns.allows(self, motion: Motion) -> Bool {
+  match self {
+    :free => true
+    :rotate => motion.swaps == (motion.mirrors_columns != motion.mirrors_rows)
+    :fixed => motion == Motion {}
+  }
+}
+
+pub spec fn is_orientation(tile: Tile, shape: Tile, turns: Turns) -> Bool {
+  any motion: Motion {
+    turns.allows(motion) and turns_into(shape.cells, motion, tile.cells)
+  }
+}
+
+// Returns every orientation of the shapes, once each.
 pub fn orientations(shapes: [Tile], turns: Turns) -> List<Tile> {
+  // No two look alike. A tile that was listed twice would double the count for each place where
+  // it's used.
   claim every i in 0..result.size {
-    every j in 0..i { result[i] != result[j] }
+    every j in 0..i {
+      result[i] != result[j] and not slides_onto(result[i].cells, result[j].cells)
+    }
   }
 
+  // Each is one of the shapes, turned in a way that's allowed.
+  claim every tile in result {
+    any shape in shapes { is_orientation(tile, shape, turns) }
+  }
+
+  // None is missing.
+  claim every shape in shapes { has_every_turn(result, shape, turns) }
+
   var tiles = List<Tile>()
-  for shape in shapes {
-    var tile = shape
-    for _ in 0..turns.rotations {
-      tiles.push_unique(tile)
-      if turns.may_flip { tiles.push_unique(tile.transposed()) }
-      tile = tile.rotated()
+  for at, shape in shapes {
+    invariant every i in 0..tiles.size {
+      every j in 0..i { tiles[i] != tiles[j] }
     }
+
+    invariant every tile in tiles {
+      any named in shapes { is_orientation(tile, named, turns) }
+    }
+
+    invariant every earlier in shapes[..at] { has_every_turn(tiles, earlier, turns) }
+
+    add_new(edit tiles, shape.turned(turns))
+  }
+
+  prove every i in 0..tiles.size {
+    every j in 0..i { not slides_onto(tiles[i].cells, tiles[j].cells) }
+  } by {
+    has_one_form(tiles[i], tiles[j])
+  }
+
+  tiles
+}
+
+pub spec fn has_every_turn(tiles: [Tile], shape: Tile, turns: Turns) -> Bool {
+  every motion: Motion {
+    if turns.allows(motion) {
+      any tile in tiles { turns_into(shape.cells, motion, tile.cells) }
+    }
+  }
+}
+
+fn add_new(edit tiles: List<Tile>, more: [Tile]) {
+  proved require every i in 0..tiles.size {
+    every j in 0..i { tiles[i] != tiles[j] }
+  }
+
+  claim every i in 0..tiles.size {
+    every j in 0..i { tiles[i] != tiles[j] }
+  }
+
+  claim every tile in tiles { (old tiles).has(tile) or more.has(tile) }
+  claim every tile in old tiles + more { tiles.has(tile) }
+
+  for tile in more { tiles.push_unique(tile) }
+}
+
+// A symmetric shape gives some of them more than once.
+fn Tile.turned(self, turns: Turns) -> List<Tile> {
+  claim every tile in result { is_orientation(tile, self, turns) }
+  claim has_every_turn(result, self, turns)
+
+  var tiles = List<Tile>(), tile = copy self
+  proof stays_in_place(@cells)
+  for done in 0..turns.rotations {
+    invariant turns_into(@cells, rotation(done), tile.cells)
+    invariant every found in tiles { is_orientation(found, self, turns) }
+    invariant every earlier in 0..done {
+      (any found in tiles { turns_into(@cells, rotation(earlier), found.cells) })
+        and (not turns.may_flip or any found in tiles {
+          turns_into(@cells, rotation(earlier).then(Motion { swaps: true }), found.cells)
+        })
+    }
+
+    tiles.push(tile)
+    if turns.may_flip {
+      flipped = tile.transposed()
+      proof turn_twice(@cells, rotation(done), tile.cells, Motion { swaps: true }, flipped.cells)
+      prove is_orientation(flipped, self, turns)
+      tiles.push(flipped)
+    }
+
+    next = tile.rotated()
+    proof turn_twice(@cells, rotation(done), tile.cells, rotation(1), next.cells)
+    tile = next
+  }
+
+  prove every motion: Motion {
+    if turns.allows(motion) {
+      any found in tiles { turns_into(@cells, motion, found.cells) }
+    }
+  } by {
+    prove 0 <= quarter_turns(motion) < turns.rotations
+    prove motion == rotation(quarter_turns(motion))
+      or (turns.may_flip and motion == rotation(quarter_turns(motion)).then(Motion { swaps: true }))
   }
 
   tiles

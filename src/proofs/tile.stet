@@ -1,0 +1,112 @@
+// How turns and slides combine.
+part of tile
+
+// The one motion that does the same as both.
+pub spec fn Motion.then(self, next: Motion) -> Motion {
+  Motion {
+    swaps: @swaps != next.swaps,
+    mirrors_columns: next.mirrors_columns
+      != (if next.swaps { @mirrors_rows } else { @mirrors_columns }),
+    mirrors_rows: next.mirrors_rows != (if next.swaps { @mirrors_columns } else { @mirrors_rows }),
+  }
+}
+
+spec fn rotation(quarters: Int) -> Motion {
+  Motion {
+    swaps: quarters == 1 or quarters == 3,
+    mirrors_columns: quarters == 1 or quarters == 2,
+    mirrors_rows: quarters == 2 or quarters == 3,
+  }
+}
+
+// Any motion is so many quarter turns, and perhaps a flip over the diagonal.
+spec fn quarter_turns(motion: Motion) -> Int {
+  turn = if Turns.rotate.allows(motion) { motion } else { motion.then(Motion { swaps: true }) }
+  if turn.mirrors_rows { 2 + Int(turn.swaps) } else { Int(turn.swaps) }
+}
+
+proof fn stays_in_place(cells: [Cell]) {
+  claim slides_onto(cells, cells)
+
+  prove all_land_on(cells, Motion {}, Shift { columns: 0, rows: 0 }, cells)
+
+  unfold turns_into(cells, Motion {}, cells)
+}
+
+spec fn Shift.then(self, motion: Motion, next: Shift) -> Shift {
+  (columns, rows) = if motion.swaps { (@rows, @columns) } else { (@columns, @rows) }
+  Shift {
+    columns: next.columns + (if motion.mirrors_columns { -columns } else { columns }),
+    rows: next.rows + (if motion.mirrors_rows { -rows } else { rows }),
+  }
+}
+
+proof fn land_twice(
+  a: [Cell],
+  first: Motion,
+  one: Shift,
+  b: [Cell],
+  second: Motion,
+  other: Shift,
+  c: [Cell],
+) {
+  require all_land_on(a, first, one, b), all_land_on(b, second, other, c)
+  claim turns_into(a, first.then(second), c)
+
+  prove every x in a {
+    every y in b {
+      every z in c {
+        if lands_on(x, first, one, y) and lands_on(y, second, other, z) {
+          lands_on(x, first.then(second), one.then(second, other), z)
+        }
+      }
+    }
+  }
+
+  prove all_land_on(a, first.then(second), one.then(second, other), c)
+
+  unfold turns_into(a, first.then(second), c)
+}
+
+pub proof fn turn_twice(a: [Cell], first: Motion, b: [Cell], second: Motion, c: [Cell]) {
+  require turns_into(a, first, b), turns_into(b, second, c)
+  claim turns_into(a, first.then(second), c)
+
+  unfold turns_into(a, first, b)
+  unfold turns_into(b, second, c)
+  prove every one: Shift {
+    if all_land_on(a, first, one, b) { turns_into(a, first.then(second), c) }
+  } by {
+    prove every other: Shift {
+      if all_land_on(b, second, other, c) { turns_into(a, first.then(second), c) }
+    } by {
+      land_twice(a, first, one, b, second, other, c)
+    }
+  }
+}
+
+proof fn turn_and_slide(cells: [Cell], motion: Motion, turned: [Cell], slid: [Cell]) {
+  require turned.size == cells.size, slides_onto(turned, slid)
+  require every i in 0..cells.size {
+    lands_on(cells[i], motion, Shift { columns: 0, rows: 0 }, turned[i])
+  }
+
+  claim turns_into(cells, motion, slid)
+
+  prove all_land_on(cells, motion, Shift { columns: 0, rows: 0 }, turned)
+
+  unfold turns_into(cells, motion, turned)
+  turn_twice(cells, motion, turned, Motion {}, slid)
+}
+
+// A slide keeps the cells' order, so it takes one anchor to the other, and moves nothing.
+proof fn anchors_meet(a: Tile, b: Tile, shift: Shift) {
+  require all_land_on(a.cells, Motion {}, shift, b.cells)
+  claim a == b
+
+  prove any to in b.cells { lands_on(a.cells[0], Motion {}, shift, to) }
+  prove any from in a.cells { lands_on(from, Motion {}, shift, b.cells[0]) }
+  prove shift.columns == 0 and shift.rows == 0
+
+  same_members_sorted(a.cells, b.cells, (x, y) => is_before(x, y))
+}
