@@ -11,6 +11,12 @@ import ./tiling { Pieces, Tiling }
 // Gives the total to `choose`, and returns the tilings with the numbers that it picks, which have
 // to be below the total.
 pub fn tilings<F>(puzzle: Puzzle, choose: fn(Nat) -> List<Nat> fails F) -> List<Tiling> {
+  claim if succeeds {
+    every drawn in result {
+      identical(drawn.board, puzzle.board) and drawn.tiles == puzzle.tiles
+    }
+  }
+
   found = if puzzle.is_upright() {
     find_pieces(puzzle.transposed(), choose)
       .map(pieces => pieces.map(piece => piece.map(cell => cell.transposed())))
@@ -19,7 +25,7 @@ pub fn tilings<F>(puzzle: Puzzle, choose: fn(Nat) -> List<Nat> fails F) -> List<
   }
 
   found.map(
-    pieces => Tiling.of(puzzle.board, pieces) else panic("a route covers the board exactly")
+    pieces => Tiling.of(puzzle.board, puzzle.tiles, pieces) else panic("a route tiles the board")
   )
 }
 

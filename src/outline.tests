@@ -1,4 +1,5 @@
 import ./board { Board }
+import ./tile
 
 // Each letter is a piece, and a period is a hole.
 fn tiling_of(rows: [Str]) -> Tiling {
@@ -11,7 +12,8 @@ fn tiling_of(rows: [Str]) -> Tiling {
   for (letter, cell) in cells { pieces.get_or_insert(letter, []).push(cell) }
   holes = Set.of(pieces.swap_remove('.') else [])
   board = Board { width: rows.size, length: rows[0].size, holes }
-  Tiling.of(board, pieces.values()) else panic("it covers the board")
+  Tiling.of(board, pieces.values().map(piece => tile.Tile(piece)), pieces.values())
+    else panic("it covers the board")
 }
 
 test "pieces are outlined, and holes are shaded" {

@@ -1,13 +1,23 @@
-// A tiling that's known to cover its board.
+// A tiling that's known to cover its board, with the right tiles.
 import ./board { Board }
-import ./tile { Cell }
+import ./tile { Cell, Tile, slides_onto }
 
 // Each piece is the cells that one tile covers.
 pub type Pieces = List<List<Cell>>
 
-pub type Tiling { pub readonly board: Board, pub readonly pieces: Pieces }
+pub type Tiling {
+  pub readonly board: Board,
+  pub readonly tiles: ProofOnly<List<Tile>>,
+  pub readonly pieces: Pieces,
+}
   // Each cell of the board is covered exactly once. No hole is, and nothing off the board.
   claim is_exact_cover(@board, @pieces.flatten())
+  // Each piece is one of the tiles, slid into place.
+  claim every piece in @pieces { is_placed_tile(piece, @tiles) }
+
+spec fn is_placed_tile(piece: [Cell], tiles: [Tile]) -> Bool {
+  any each_tile in tiles { slides_onto(piece, each_tile.cells) }
+}
 
 spec fn is_exact_cover(board: Board, cells: [Cell]) -> Bool {
   every cell: Cell {
@@ -15,17 +25,49 @@ spec fn is_exact_cover(board: Board, cells: [Cell]) -> Bool {
   }
 }
 
-// Returns none if the pieces overlap, stick out or leave a gap.
-pub fn Tiling.of(board: Board, take pieces: Pieces) -> Tiling? {
+// Returns none if the pieces overlap, stick out or leave a gap, or if one isn't among the tiles.
+pub fn Tiling.of(board: Board, tiles: [Tile], take pieces: Pieces) -> Tiling? {
   claim if result is some(tiling) {
-    tiling.pieces == old pieces and identical(tiling.board, board)
+    tiling.pieces == old pieces and identical(tiling.board, board) and tiling.tiles == tiles
   }
 
-  if covers_exactly(board, pieces.flatten()) { Tiling { board, pieces } } else { none }
+  // It refuses nothing else.
+  claim if is_exact_cover(board, (old pieces).flatten())
+      and every piece in old pieces { is_placed_tile(piece, tiles) } {
+    result is not none
+  }
+
+  if not covers_exactly(board, pieces.flatten()) { return none }
+  for piece in pieces {
+    if not is_among(piece, tiles) { return none }
+  }
+
+  Tiling { board, tiles: proof_only(tiles), pieces }
+}
+
+fn is_among(piece: [Cell], tiles: [Tile]) -> Bool {
+  claim result == is_placed_tile(piece, tiles)
+
+  if piece.is_empty() {
+    prove every other in tiles { not slides_onto(piece, other.cells) } by {
+      unfold tile.turns_into(piece, tile.Motion {}, other.cells)
+    }
+
+    return false
+  }
+
+  shape = Tile(piece)
+  prove every other in tiles {
+    if slides_onto(piece, other.cells) { shape == other }
+  } by {
+    tile.has_one_image(piece, tile.Motion {}, shape, other)
+  }
+
+  tiles.has(shape)
 }
 
 fn covers_exactly(board: Board, cells: [Cell]) -> Bool {
-  claim if result { is_exact_cover(board, cells) }
+  claim result == is_exact_cover(board, cells)
 
   var covered = Set<Cell>()
   for at, cell in cells {

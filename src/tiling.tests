@@ -1,7 +1,11 @@
-// The board is 2 by 2, with a hole at the bottom right.
+import ./shapes
+
+// The board is 2 by 2, with a hole at the bottom right. The tiles are a square and an upright
+// domino.
 fn is_tiling(pieces: [List<(Int, Int)>]) -> Bool {
   board = Board { width: 2, length: 2, holes: Set.of([Cell { column: 1, row: 1 }]) }
-  Tiling.of(board, pieces.map(piece => piece.map(((column, row)) => Cell { column, row })))
+  tiles = shapes.parse("x") + shapes.parse("2x1")
+  Tiling.of(board, tiles, pieces.map(piece => piece.map(((column, row)) => Cell { column, row })))
     is not none
 }
 
@@ -12,4 +16,12 @@ test "a gap, an overlap, a covered hole or a cell off the board is refused" {
   expect not is_tiling([[(0, 0), (0, 1)], [(0, 0), (1, 0)]])
   expect not is_tiling([[(0, 0), (0, 1)], [(1, 0), (1, 1)]])
   expect not is_tiling([[(0, 0), (0, 1)], [(1, 0), (2, 0)]])
+}
+
+test "a piece has to be one of the tiles, and the same way up" {
+  expect is_tiling([[(1, 0)], [(0, 1), (0, 0)]])
+  expect not is_tiling([[(0, 0), (1, 0)], [(0, 1)]])
+  expect not is_tiling([[(0, 0)], [(0, 1), (1, 0)]])
+  expect not is_tiling([[(0, 0), (0, 1), (1, 0)]])
+  expect not is_tiling([[(0, 0), (0, 1)], [(1, 0)], []])
 }

@@ -110,3 +110,45 @@ proof fn anchors_meet(a: Tile, b: Tile, shift: Shift) {
 
   same_members_sorted(a.cells, b.cells, (x, y) => is_before(x, y))
 }
+
+spec fn Motion.undone(self) -> Motion {
+  if @swaps {
+    Motion { swaps: true, mirrors_columns: @mirrors_rows, mirrors_rows: @mirrors_columns }
+  } else {
+    self
+  }
+}
+
+proof fn turn_back(a: [Cell], motion: Motion, b: [Cell]) {
+  require turns_into(a, motion, b)
+  claim turns_into(b, motion.undone(), a)
+
+  unfold turns_into(a, motion, b)
+  unfold turns_into(b, motion.undone(), a)
+  prove every shift: Shift {
+    if all_land_on(a, motion, shift, b) { turns_into(b, motion.undone(), a) }
+  } by {
+    back = Shift { columns: -shift.columns, rows: -shift.rows }.then(motion.undone(), Shift {
+      columns: 0,
+      rows: 0,
+    })
+
+    prove every x in a {
+      every y in b {
+        lands_on(x, motion, shift, y) == lands_on(y, motion.undone(), back, x)
+      }
+    }
+
+    prove all_land_on(b, motion.undone(), back, a)
+  }
+}
+
+// A motion turns some cells into only one tile.
+pub proof fn has_one_image(cells: [Cell], motion: Motion, a: Tile, b: Tile) {
+  require turns_into(cells, motion, a.cells), turns_into(cells, motion, b.cells)
+  claim a == b
+
+  turn_back(cells, motion, a.cells)
+  turn_twice(a.cells, motion.undone(), cells, motion, b.cells)
+  has_one_form(a, b)
+}
