@@ -5,7 +5,7 @@ import ./sweep { Sweep }
 test "the totals are those of the sweep that stores its edges" {
   set_time_limit(120s)
   width = each(2..=13)
-  puzzle = Puzzle { board: Board { width, length: 40 }, tiles: shapes.parse("domino") }
+  puzzle = Puzzle(Board { width, length: 40 }, shapes.parse("domino"), :free)
   var sweeper = Sweep.new<u64>(puzzle), frontier = sweeper.start(), expected = List<Nat>()
   sweeper.report_to(edit frontier, 40, more => expected.extend(more))
 

@@ -43,17 +43,15 @@ fn NoSuchTiling.message(self) -> Text {
   "there's no such tiling: they're numbered from 0 to {last}"
 }
 
-fn read_tiles(words: [Text], turns: Turns) -> List<Tile> {
-  named = words.flat_map(word => {
+fn read_shapes(words: [Text]) -> List<Tile> {
+  words.flat_map(word => {
     shapes.parse(word) catch e { fail Refusal { message: "\"{word}\" {e.message}" } }
   })
-
-  tile.orientations(named, turns)
 }
 
 fn read_puzzle(words: [Text], turns: Turns, options: BoardOptions) -> Puzzle {
   board = options.board() catch e { fail Refusal { message: e.message } }
-  Puzzle { board, tiles: read_tiles(words, turns) }
+  Puzzle(board, read_shapes(words), turns)
 }
 
 fn show_counts(puzzle: Puzzle) {
@@ -137,7 +135,7 @@ fn run(options: Options) {
       Console.print("{totals.total(read_puzzle(words, options.turns, board))}")
     :draw(numbers, words, board) =>
       show_tilings(read_choices(numbers), read_puzzle(words, options.turns, board))
-    :shapes(words) => show_shapes(read_tiles(words, options.turns))
+    :shapes(words) => show_shapes(tile.orientations(read_shapes(words), options.turns))
   }
 }
 

@@ -70,15 +70,8 @@ fn Sample.first_holes(self) -> List<Square> {
 // Returns the sample in the form that the real code takes.
 pub fn Sample.puzzle(self) -> Puzzle {
   holes = Set.of(@first_holes().map(((column, row)) => Cell { column, row }))
-  Puzzle {
-    board: Board {
-      width: @width,
-      length: @length,
-      holes,
-      period: @period.map(n => shapes.Side(n)),
-    },
-    tiles: tile.orientations(@shapes().flat_map(shape => shapes.parse(shape.picture)), @turns),
-  }
+  board = Board { width: @width, length: @length, holes, period: @period.map(n => shapes.Side(n)) }
+  Puzzle(board, @shapes().flat_map(shape => shapes.parse(shape.picture)), @turns)
 }
 
 // Returns every tiling of the sample's first columns.

@@ -1,11 +1,12 @@
 // Finds a tiling by its number, by retracing the sweep from the board's end to its start.
 import big { Nat }
 import parallel
+import ./board { Board }
 import ./edge { Edge, WideEdge }
 import ./puzzle { Puzzle }
 import ./route { Route }
 import ./sweep { Crossing, Frontier, Sweep }
-import ./tile { Cell }
+import ./tile { Cell, Tile }
 import ./tiling { Pieces, Tiling }
 
 // Gives the total to `choose`, and returns the tilings with the numbers that it picks, which have
@@ -58,17 +59,17 @@ fn retrace_all<E: Edge, F>(
   frontier = sweeper.start()  // This frees the last counts.
 
   // Each stretch is retraced while the one before it is being worked out.
-  puzzle = Puzzle { board: sweeper.board, tiles: sweeper.tiles }
+  (board, tiles) = (copy sweeper.board, copy sweeper.tiles)
   var end: Int = length, stretch = List<Crossing<E>>()
   while checkpoints.pop() is some(checkpoint) {
     last = replace(edit end, checkpoint.column) - 1
     (stretch, _) = parallel.both_complete(
       () => sweeper.crossings(copy checkpoint, last),
-      () => retrace(puzzle, stretch.take(), edit trails),
+      () => retrace(board, tiles, stretch.take(), edit trails),
     )
   }
 
-  retrace(puzzle, stretch, edit trails)
+  retrace(board, tiles, stretch, edit trails)
   trails.map(trail => trail.pieces)
 }
 
@@ -76,21 +77,26 @@ fn retrace_all<E: Edge, F>(
 data Trail<E: Edge> { route: Route<E>, pieces: Pieces = [] }
 
 // Moves each trail back across some columns. It frees them as it goes, a few at a time.
-fn retrace<E: Edge>(puzzle: Puzzle, take stretch: List<Crossing<E>>, edit trails: [Trail<E>]) {
+fn retrace<E: Edge>(
+  board: Board,
+  tiles: [Tile],
+  take stretch: List<Crossing<E>>,
+  edit trails: [Trail<E>],
+) {
   few = stretch.size.ceil_div(8)
   while not stretch.is_empty() {
     latest = stretch.split_off(max(stretch.size - few, 0))
     trails.parallel_each((_, edit trail) => {
-      for crossing in reverse latest { trail.step_back(puzzle, crossing) }
+      for crossing in reverse latest { trail.step_back(board, tiles, crossing) }
     })
   }
 }
 
-fn Trail.step_back<E: Edge>(edit self, puzzle: Puzzle, crossing: Crossing<E>) {
+fn Trail.step_back<E: Edge>(edit self, board: Board, tiles: [Tile], crossing: Crossing<E>) {
   for placed in crossing.retrace(edit @route) {
     anchor = Cell { column: crossing.column, row: placed.row }
-    if not puzzle.board.is_open(anchor) { continue }
-    chosen = puzzle.board.fitting(puzzle.tiles, anchor)[placed.tile]
+    if not board.is_open(anchor) { continue }
+    chosen = board.fitting(tiles, anchor)[placed.tile]
     @pieces.push(chosen.cells.map(offset => anchor.plus(offset)))
   }
 }

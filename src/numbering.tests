@@ -1,8 +1,6 @@
-import ./board { Board }
 import ./model { Sample }
 import ./shapes
 import ./sweep { Tuning }
-import ./tile
 import ./totals
 
 fn every_number(total: Nat) -> List<Nat> {
@@ -49,11 +47,7 @@ test "a long board's tilings differ, and don't depend on how the sweep is tuned"
 }
 
 test "an edge may take more than a word" {
-  puzzle = Puzzle {
-    board: Board { width: 9, length: 20 },
-    tiles: tile.orientations(shapes.parse("1x9"), :free),
-  }
-
+  puzzle = Puzzle(Board { width: 9, length: 20 }, shapes.parse("1x9"), :free)
   drawn = tilings(puzzle, total => every_number(total))
   expect Set.of(drawn.map(found => as_model(found))).size == 19
 }

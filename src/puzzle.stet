@@ -1,10 +1,16 @@
 // A board, and the tiles that may go on it.
 import ./board { Board }
 import ./shapes { Side }
-import ./tile { Cell, Tile }
+import ./tile { Cell, Motion, Tile, Turns, are_distinct, turns_into }
 
-// The tiles are all different, as `tile.orientations` gives them.
-pub data Puzzle { board: Board, tiles: List<Tile> }
+pub type Puzzle { pub readonly board: Board, pub readonly tiles: List<Tile> }
+  claim are_distinct(@tiles)
+
+pub fn Puzzle.new(take board: Board, named: [Tile], turns: Turns) -> Puzzle {
+  claim identical(result.board, old board) and result.tiles == tile.orientations(named, turns)
+
+  Puzzle { board, tiles: tile.orientations(named, turns) }
+}
 
 // The number of edges grows exponentially with the width, so a board that has more rows than
 // columns is swept on its side.
@@ -15,13 +21,31 @@ pub fn Puzzle.with_length(self, length: Side) -> Puzzle {
 }
 
 pub fn Puzzle.transposed(self) -> Puzzle {
-  Puzzle { board: @board.transposed(), tiles: @tiles.map(tile => tile.transposed()) }
+  claim result.tiles.size == @tiles.size
+  claim every i in 0..@tiles.size {
+    turns_into(@tiles[i].cells, Motion { swaps: true }, result.tiles[i].cells)
+  }
+
+  tiles = @tiles.map(each_tile => each_tile.transposed())
+  prove every i in 0..tiles.size {
+    turns_into(@tiles[i].cells, Motion { swaps: true }, tiles[i].cells)
+  }
+
+  prove every i in 0..tiles.size {
+    every j in 0..i {
+      if tiles[i] == tiles[j] { @tiles[i] == @tiles[j] }
+    }
+  } by {
+    tile.has_one_source(@tiles[i], @tiles[j], Motion { swaps: true }, tiles[i].cells)
+  }
+
+  Puzzle { board: @board.transposed(), tiles }
 }
 
 // Returns the first column from which the puzzle is the same upside down, or its length.
 pub fn Puzzle.symmetric_from(self) -> Int {
   tiles = Set.of(@usable_tiles())
-  if not tiles.all(tile => tiles.has(tile.upside_down())) { return @board.length }
+  if not tiles.all(each_tile => tiles.has(each_tile.upside_down())) { return @board.length }
 
   lopsided = @board.holes.filter_map(hole => {
     if @board.holes.has(Cell { ..hole, row: @board.width - 1 - hole.row }) {
@@ -38,25 +62,31 @@ pub fn Puzzle.symmetric_from(self) -> Int {
 // Returns false if no set of tiles has the area of this many columns without holes.
 pub fn Puzzle.suits_area(self, length: Int) -> Bool {
   var unit = 0
-  for tile in @tiles { unit = unit.gcd(tile.cells.size) }
+  for each_tile in @tiles { unit = unit.gcd(each_tile.cells.size) }
   unit > 0 and @board.width * length % unit == 0
 }
 
 // Returns how many bits an edge needs.
 pub fn Puzzle.span(self) -> Int {
-  (@usable_tiles().flat_map(tile => @board.distances(tile)).max() else 0) + 1
+  (@usable_tiles().flat_map(each_tile => @board.distances(each_tile)).max() else 0) + 1
 }
 
 // Returns a length in which every tile has room, and the holes have time to repeat. A pattern in
 // fewer totals than this may just not have met them yet.
 pub fn Puzzle.longest_feature(self) -> Size {
-  lengths = @tiles.filter(tile => tile.width() <= @board.width).map(tile => tile.length())
+  lengths = @tiles
+    .filter(each_tile => each_tile.width() <= @board.width)
+    .map(each_tile => each_tile.length())
   max(lengths.max() else 1, @board.period else 1)
 }
 
 // They're sorted so that a tiling's number doesn't depend on the order in which shapes were named.
 pub fn Puzzle.usable_tiles(self) -> List<Tile> {
+  // These are the tiles that the sweep places, so it never tries one twice.
+  claim are_distinct(result)
+  claim every usable in result { @tiles.has(usable) }
+
   @tiles
-    .filter(tile => tile.width() <= @board.width and tile.length() <= @board.length)
-    .sorted_by(tile => tile.cells)
+    .filter(each_tile => each_tile.width() <= @board.width and each_tile.length() <= @board.length)
+    .sorted_by(each_tile => each_tile.cells)
 }

@@ -168,6 +168,12 @@ pub spec fn is_orientation(tile: Tile, shape: Tile, turns: Turns) -> Bool {
   }
 }
 
+pub spec fn are_distinct(tiles: [Tile]) -> Bool {
+  every i in 0..tiles.size {
+    every j in 0..i { tiles[i] != tiles[j] }
+  }
+}
+
 // Returns every orientation of the shapes, once each.
 pub fn orientations(shapes: [Tile], turns: Turns) -> List<Tile> {
   // No two look alike. A tile that was listed twice would double the count for each place where
@@ -188,10 +194,7 @@ pub fn orientations(shapes: [Tile], turns: Turns) -> List<Tile> {
 
   var tiles = List<Tile>()
   for at, shape in shapes {
-    invariant every i in 0..tiles.size {
-      every j in 0..i { tiles[i] != tiles[j] }
-    }
-
+    invariant are_distinct(tiles)
     invariant every tile in tiles {
       any named in shapes { is_orientation(tile, named, turns) }
     }
@@ -219,14 +222,8 @@ pub spec fn has_every_turn(tiles: [Tile], shape: Tile, turns: Turns) -> Bool {
 }
 
 fn add_new(edit tiles: List<Tile>, more: [Tile]) {
-  proved require every i in 0..tiles.size {
-    every j in 0..i { tiles[i] != tiles[j] }
-  }
-
-  claim every i in 0..tiles.size {
-    every j in 0..i { tiles[i] != tiles[j] }
-  }
-
+  proved require are_distinct(tiles)
+  claim are_distinct(tiles)
   claim every tile in tiles { (old tiles).has(tile) or more.has(tile) }
   claim every tile in old tiles + more { tiles.has(tile) }
 

@@ -23,11 +23,7 @@ fn totals_by_halves(puzzle: Puzzle, shortest: Int = 1, cache_bytes: Size = 1 << 
 }
 
 fn totals_of(word: Str, width: shapes.Side, length: shapes.Side) -> List<Text> {
-  puzzle = Puzzle {
-    board: Board { width, length },
-    tiles: tile.orientations(shapes.parse(word), :free),
-  }
-
+  puzzle = Puzzle(Board { width, length }, shapes.parse(word), :free)
   var found = List<Nat>()
   each_total(puzzle, more => found.extend(more))
   found.map(count => "{count}")
@@ -66,11 +62,7 @@ test "reusing columns changes no total of a longer board" (sample: Sample) {
 
 test "a kept column isn't used where a distant hole is in the way" {
   board = Board { width: 3, length: 40, holes: Set.of([Cell { column: 30, row: each(0..3) }]) }
-  puzzle = Puzzle {
-    board,
-    tiles: tile.orientations(shapes.parse("x") + shapes.parse("1x4"), :free),
-  }
-
+  puzzle = Puzzle(board, shapes.parse("x") + shapes.parse("1x4"), :free)
   expect totals_by<u64>(puzzle, Tuning {}) == totals_by<u64>(puzzle, Tuning { cache_bytes: 0 })
 }
 

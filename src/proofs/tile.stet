@@ -152,3 +152,13 @@ pub proof fn has_one_image(cells: [Cell], motion: Motion, a: Tile, b: Tile) {
   turn_twice(a.cells, motion.undone(), cells, motion, b.cells)
   has_one_form(a, b)
 }
+
+// Different tiles stay different when they're turned.
+pub proof fn has_one_source(a: Tile, b: Tile, motion: Motion, image: [Cell]) {
+  require turns_into(a.cells, motion, image), turns_into(b.cells, motion, image)
+  claim a == b
+
+  turn_back(a.cells, motion, image)
+  turn_back(b.cells, motion, image)
+  has_one_image(image, motion.undone(), a, b)
+}
