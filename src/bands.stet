@@ -4,47 +4,23 @@
 // each core works on bands of its own.
 import big { Nat }
 import parallel
+import ./band { Band, LimbBits, Pass, Row }
 import ./counts { Counts }
-
-// How many limbs of one count are in a row, with the lowest first.
-pub table Row | limbs: Size {
-  one         | 1
-  two         | 2
-  four        | 4
-  eight       | 8
-  sixteen     | 16
-}
-
-// How many bits of a limb aren't spare. What's carried out of the others has to fit in a u32.
-pub type LimbBits = Int where 32 <= it < 64
-
-// The additions that carry the counts across one column. The entries' counts start in the first
-// slots of a table, and the exits' counts end up there.
-pub trait Pass {
-  exit_count(self) -> Size
-  slot_count(self) -> Size
-  widest_row(self) -> Row
-
-  // `carries` has what the same column carried out of the band below, and is replaced with what it
-  // carries out of this one.
-  //
-  // Each limb starts and ends below 2^(limb_bits + 1), and `limb_bits` has to be so small that
-  // fewer than 2^(63 - limb_bits) paths lead to any sum. So no addition wraps.
-  pure run(self, edit table: [u64], row: Row, edit carries: [u32], limb_bits: LimbBits)
-}
 
 // There are `size` counts, and each band has a row for each. The lowest band is first. Each has a
 // table of its own, except that in a report, which can only be read, they may lie end to end in
 // one.
-pub type Bands { tables: List<List<u64>>, size: Size, row: Row, limb_bits: LimbBits }
+pub type Bands { tables: List<Band>, size: Size, row: Row, limb_bits: LimbBits }
 
 pub fn Bands.new(counts: Counts, limb_bits: LimbBits) -> Bands {
   row = Row.two
   tables = List.filled_by(counts.longest_bits().ceil_div(row.limbs * limb_bits), band => {
-    List.filled_by(
+    limbs = List.filled_by(
       counts.size() * row.limbs,
       i => counts.bits(i / row.limbs, (band * row.limbs + i % row.limbs) * limb_bits, limb_bits),
     )
+
+    Band(limbs, limb_bits)
   })
 
   Bands { tables, size: counts.size(), row, limb_bits }
@@ -54,7 +30,7 @@ pub fn Bands.new(counts: Counts, limb_bits: LimbBits) -> Bands {
 pub fn Bands.unit(size: Size, slot: Size, limb_bits: LimbBits) -> Bands {
   var table = List.filled(size, u64(0))
   table[slot] = 1
-  Bands { tables: [table], size, row: :one, limb_bits }
+  Bands { tables: [Band(table, limb_bits)], size, row: :one, limb_bits }
 }
 
 // Multiplies the counts from `start` on by those of the other bands from `other_start` on, and adds
@@ -64,8 +40,10 @@ pub fn Bands.sum_products(self, start: Size, other: Bands, other_start: Size, si
 
   counts.sum(parallel.filled_by(@tables.size * other.tables.size, pair => {
     (i, j) = (pair / other.tables.size, pair % other.tables.size)
-    dot(@tables[i][start..start + size], other.tables[j][other_start..other_start + size])
-      .shl((i + j) * @limb_bits)
+    dot(
+      @tables[i].limbs[start..start + size],
+      other.tables[j].limbs[other_start..other_start + size],
+    ).shl((i + j) * @limb_bits)
   }))
 }
 
@@ -88,11 +66,11 @@ pub fn Bands.get(self, slot: Int) -> Nat {
   band_size = @size * @row.limbs
   limb_bits = @limb_bits
   mask = (u64(1) << limb_bits) - 1
-  var words = List.filled(@tables.sum(table => table.size / @size) + 2, u64(0))
+  var words = List.filled(@tables.sum(table => table.limbs.size / @size) + 2, u64(0))
   var at = 0, word: u64 = 0, filled = 0, carry: u64 = 0
   for table in @tables {
-    for start in slot * @row.limbs..table.size by band_size {
-      for limb in table[start..start + @row.limbs] {
+    for start in slot * @row.limbs..table.limbs.size by band_size {
+      for limb in table.limbs[start..start + @row.limbs] {
         digit = (limb + carry) & mask
         carry = (limb + carry) >> limb_bits
         word |= digit <<% filled
@@ -148,10 +126,7 @@ pub fn Bands.run<P: Pass, F>(
     // The counts grow, so the rows are widened from time to time. In the cache, a row of eight
     // takes no longer than a row of two.
     @widen_rows(if is_large { :two } else { :eight }, widest)
-    for edit table in @tables {
-      table.reserve_exact(max(slot_count * @row.limbs - table.size, 0))
-      table.grow_to(slot_count * @row.limbs, 0)
-    }
+    for edit table in @tables { table.grow_to(slot_count * @row.limbs) }
 
     course = Course {
       passes,
@@ -180,11 +155,13 @@ fn Bands.widen_rows(edit self, least: Row, widest: Row) {
     for band, table in @tables {
       for slot in 0..@size {
         tables[band / 2].chunk(2 * slot + band % 2, @row.limbs)
-          .copy_from(table.chunk(slot, @row.limbs))
+          .copy_from(table.limbs.chunk(slot, @row.limbs))
       }
     }
 
-    (@tables, @row) = (tables, wider)
+    @tables.clear()
+    for limbs in take tables { @tables.push(Band(limbs, @limb_bits)) }
+    @row = wider
   }
 }
 
@@ -208,31 +185,23 @@ fn Bands.run_in_step<P: Pass, F>(
     parallel.each_index(tables.size, band => {
       carries[band].clear()
       carries[band].grow_to(column.exit_count(), 0)
-      column.run(edit tables[band], row, edit carries[band], limb_bits)
+      tables[band].cross(column, row, edit carries[band])
     })
 
     if carries.last() is some(highest) and highest.any(carry => carry != 0) {
-      @tables.push(List.filled(course.slot_count * row.limbs, u64(0)))
+      @tables.push(Band.zeros(course.slot_count * row.limbs, limb_bits))
     }
 
     size = course.detail.of(column.exit_count())
-    var kept = List.filled(@tables.size, List<u64>())
+    var kept = List.filled(@tables.size, Band.zeros(0, limb_bits))
     edit grown = @tables[..]
     parallel.each_index(grown.size, band => {
-      if band > 0 { add_carries(edit grown[band], row, carries[band - 1]) }
-      kept[band] = copy grown[band][..size * row.limbs]
+      if band > 0 { grown[band].add_carries(row, carries[band - 1]) }
+      kept[band] = Band.for_report(copy grown[band].limbs[..size * row.limbs], limb_bits)
     })
 
     report([Bands { tables: kept, size, row, limb_bits }])
   }
-}
-
-fn add_carries(edit table: [u64], row: Row, carries: [u32]) {
-  table[..carries.size * row.limbs].parallel_chunks(1 << 18, (start, edit limbs) => {
-    for i, carry in carries[start / row.limbs..][..limbs.size / row.limbs] {
-      limbs[i * row.limbs] += carry
-    }
-  })
 }
 
 // A few columns, on their way up through the bands.
@@ -260,7 +229,7 @@ fn Bands.run_as_pipeline<P: Pass, F>(
     step += stride
     if parcels.remove(@tables.size) is some(finished) {
       if finished.carries.any(carry => carry != 0) {
-        @tables.push(List.filled(course.slot_count * row.limbs, u64(0)))
+        @tables.push(Band.zeros(course.slot_count * row.limbs, limb_bits))
         parcels.push(finished)
       } else {
         report(take finished.reports)
@@ -269,9 +238,7 @@ fn Bands.run_as_pipeline<P: Pass, F>(
 
     edit tables = @tables[..]
     parallel.each_index(tables.size, band => {
-      if edit parcels[band] is some(parcel) {
-        parcel.carry(course, edit tables[band], row, limb_bits)
-      }
+      if edit parcels[band] is some(parcel) { parcel.carry(course, edit tables[band], row) }
     })
   }
 }
@@ -292,7 +259,7 @@ fn Bands.parcel<P: Pass>(self, course: Course<P>, first: Size, steps: Size) -> P
     var table = List<u64>()
     table.reserve_exact((@tables.size + 1) * course.detail.of(size) * @row.limbs)
     reports.push(Bands {
-      tables: [table],
+      tables: [Band.for_report(table, @limb_bits)],
       size: course.detail.of(size),
       row: @row,
       limb_bits: @limb_bits,
@@ -303,18 +270,14 @@ fn Bands.parcel<P: Pass>(self, course: Course<P>, first: Size, steps: Size) -> P
 }
 
 // Carries one band across the parcel's columns.
-fn Parcel.carry<P: Pass>(
-  edit self,
-  course: Course<P>,
-  edit table: [u64],
-  row: Row,
-  limb_bits: LimbBits,
-) {
+fn Parcel.carry<P: Pass>(edit self, course: Course<P>, edit table: Band, row: Row) {
   var at = 0
   for i in 0..@steps {
     column = course.pass(@first + i)
-    column.run(edit table, row, edit @carries[at..at + column.exit_count()], limb_bits)
+    table.cross(column, row, edit @carries[at..at + column.exit_count()])
     at += column.exit_count()
-    if edit @reports.get(i) is some(kept) { kept.tables[0].extend(table[..kept.size * row.limbs]) }
+    if edit @reports.get(i) is some(kept) {
+      kept.tables[0].extend(table.limbs[..kept.size * row.limbs])
+    }
   }
 }

@@ -2,7 +2,7 @@
 //
 // It works in place, on a table with a row of limbs for each count. The limbs have spare bits, so a
 // whole row is added at once, and carries wait until the column's end.
-import ./bands { LimbBits, Pass, Row }
+import ./band { LimbBits, Pass, Row, have_room, largest_limb }
 import ./trellis { Link, Node }
 
 // A position in the table.
@@ -17,6 +17,7 @@ data Program {
   runs: List<Run>,
   operands: List<Slot>,  // For each sum, its slot and then those of its terms.
   transfers: List<Transfer>,
+  entry_count: Size,
   slot_count: Size,
 }
 
@@ -25,6 +26,7 @@ pub type Circuit {
   program: Program,
   pub readonly limb_bits: LimbBits,  // The most for which no sum can overflow.
 } where every i in 0..program.operands.size { program.operands[i] < program.slot_count }
+  claim fill_exits(@program.transfers)
 
 pub fn Circuit.bytes(self) -> Size { 4 * @program.operands.size + 8 * @exit_count() }
 
@@ -58,9 +60,41 @@ pub fn Circuit.compile(entry_count: Size, links: [Link], exits: [Node], ranks: [
     for term in terms { operands.push(slots[term]) }
   }
 
-  var program = Program { runs, operands, transfers: [], slot_count: max(slot_count, exits.size) }
+  var program = Program {
+    runs,
+    operands,
+    transfers: [],
+    entry_count,
+    slot_count: max(slot_count, exits.size),
+  }
+
   program.plan_transfers(exits.map(exit => slots[graph.origins[exit]]))
+  if not program.check_exits() { panic("each exit has a transfer") }
   Circuit { program, limb_bits }
+}
+
+spec fn fill_exits(transfers: [Transfer]) -> Bool {
+  every slot in 0..transfers.size { is_filled_by(transfers, slot) }
+}
+
+spec fn is_filled_by(transfers: [Transfer], slot: Int) -> Bool {
+  any transfer in transfers { transfer.to == slot }
+}
+
+fn Program.check_exits(self) -> Bool {
+  claim if result { fill_exits(@transfers) }
+
+  var is_filled = List.filled(@transfers.size, false)
+  for transfer in @transfers {
+    invariant is_filled.size == @transfers.size
+    invariant every slot in 0..is_filled.size {
+      if is_filled[slot] { is_filled_by(@transfers, slot) }
+    }
+
+    is_filled[transfer.to] = true
+  }
+
+  not is_filled.has(false)
 }
 
 // Returns the most paths that lead to any node, or the largest u64 if there are more.
@@ -165,6 +199,7 @@ fn Program.break_ring(edit self, edit sources: [Slot], start: Int) {
 }
 
 pub Circuit is Pass {
+  fn entry_count(self) -> Size { @program.entry_count }
   fn exit_count(self) -> Size { @program.transfers.size }
   fn slot_count(self) -> Size { @program.slot_count }
   fn widest_row(self) -> Row { :sixteen }
@@ -184,6 +219,7 @@ simd fn run_rows<n>(circuit: Circuit, edit table: [u64], edit carries: [u32], li
   require limb_bits <= circuit.limb_bits
   require carries.size == circuit.program.transfers.size,
     circuit.program.slot_count * n <= table.size
+  claim have_room(table, circuit.program.transfers.size * n, limb_bits)
 
   var at = 0
   for run in circuit.program.runs {
@@ -199,19 +235,57 @@ simd fn run_rows<n>(circuit: Circuit, edit table: [u64], edit carries: [u32], li
     }
   }
 
-  mask = (u64(1) << limb_bits) - 1
-  for transfer in circuit.program.transfers {
-    row = load<n>(table, transfer.from)
-    carry = u64(carries[transfer.to])
-    var high = [u64(0); n], carried = [u64(0); n]
-    for k in 0..n { high[k] = row[k] >> limb_bits }
-    for k in 0..n {
-      carried[k] = (row[k] & mask) +% (if k == 0 { carry } else { high[(k + n - 1) % n] })
+  transfer_rows<n>(circuit.program.transfers, edit table, edit carries, limb_bits)
+}
+
+// Brings each exit's count to its slot, and carries on the way.
+inline fn transfer_rows<n>(
+  transfers: [Transfer],
+  edit table: [u64],
+  edit carries: [u32],
+  limb_bits: LimbBits,
+) {
+  require transfers.size * n <= table.size
+  proved require fill_exits(transfers)
+  claim have_room(table, transfers.size * n, limb_bits)
+
+  for done, transfer in transfers {
+    invariant every i in 0..table.size {
+      every earlier in 0..done {
+        if transfers[earlier].to == i / n { table[i] <= largest_limb(limb_bits) }
+      }
     }
 
+    (carried, carry) = carry_row<n>(load<n>(table, transfer.from), carries[transfer.to], limb_bits)
     store<n>(edit table, transfer.to, carried)
-    carries[transfer.to] = u32(high[n - 1])
+    carries[transfer.to] = carry
   }
+
+  prove every i in 0..transfers.size * n { table[i] <= largest_limb(limb_bits) } by {
+    prove is_filled_by(transfers, i / n)
+  }
+}
+
+// Moves each limb's excess up to the next, and returns what's carried out of the last.
+inline fn carry_row<n>(row: [u64; n], carry: u32, limb_bits: LimbBits) -> ([u64; n], u32) {
+  claim every k in 0..n { result.0[k] <= largest_limb(limb_bits) }
+
+  // Nothing is lost.
+  claim every k in 0..n {
+    result.0[k] + (band.excess(row[k], limb_bits) << limb_bits)
+      == row[k] + (if k == 0 { u64(carry) } else { band.excess(row[k - 1], limb_bits) })
+  }
+
+  claim result.1 == band.excess(row[n - 1], limb_bits)
+
+  var high = [u64(0); n], carried = [u64(0); n]
+  for k in 0..n { high[k] = band.excess(row[k], limb_bits) }
+  for k in 0..n {
+    carried[k] =
+      band.keep(row[k], if k == 0 { u64(carry) } else { high[(k + n - 1) % n] }, limb_bits)
+  }
+
+  (carried, u32(high[n - 1]))
 }
 
 inline fn add_rows<n>(edit table: [u64], operands: [Slot], terms: Size) {
@@ -229,6 +303,8 @@ inline fn add_rows<n>(edit table: [u64], operands: [Slot], terms: Size) {
 }
 
 inline fn load<n>(table: [u64], slot: Slot) -> [u64; n] {
+  claim (slot + 1) * n <= table.size and every k in 0..n { result[k] == table[slot * n + k] }
+
   limbs = table.chunk(slot, n)
   var row = [u64(0); n]
   for k in 0..n { row[k] = limbs[k] }
@@ -236,6 +312,11 @@ inline fn load<n>(table: [u64], slot: Slot) -> [u64; n] {
 }
 
 inline fn store<n>(edit table: [u64], slot: Slot, row: [u64; n]) {
+  claim (slot + 1) * n <= table.size
+  claim every i in 0..table.size {
+    table[i] == if slot * n <= i < (slot + 1) * n { row[i - slot * n] } else { (old table)[i] }
+  }
+
   edit limbs = table.chunk(slot, n)
   for k in 0..n { limbs[k] = row[k] }
 }

@@ -10,7 +10,8 @@
 // the block is transposed, and the same goes for the other half.
 import big { Nat }
 import parallel
-import ./bands { Bands, LimbBits, Pass, Row }
+import ./band { LimbBits, Pass, Row, have_room, largest_limb }
+import ./bands { Bands }
 import ./counts
 import ./puzzle { Puzzle }
 
@@ -200,16 +201,20 @@ fn choose(n: Int, k: Int) -> Int {
 }
 
 DominoPass is Pass {
+  fn entry_count(self) -> Size { @size }
   fn exit_count(self) -> Size { @size }
   fn slot_count(self) -> Size { @size }
   fn widest_row(self) -> Row { :one }
 
-  fn run(self, edit table: [u64], _row: Row, edit carries: [u32], limb_bits: LimbBits) {
+  fn run(self, edit table: [u64], row: Row, edit carries: [u32], limb_bits: LimbBits) {
+    if row is not :one or table.size != @size { panic("the table has one limb for each slot") }
     add_spans(edit table, @across)
     bounds = @blocks.map(block => Int(block.start)) + [@size]
     parallel.parts(edit table, bounds, (i, edit slots) => @blocks[i].cross(edit slots))
     table[0] = if @flat_exit is some(slot) { table[slot] } else { 0 }
     parallel.each_index(@size.ceil_div(carry_chunk), i => {
+      invariant have_room(table, min(i * carry_chunk, table.size), limb_bits)
+
       carry(
         edit table.chunk_up_to(i, carry_chunk),
         edit carries.chunk_up_to(i, carry_chunk),
@@ -232,7 +237,8 @@ fn Block.cross(self, edit slots: [u64]) {
   add_spans(edit slots, @after)
 }
 
-// No sum wraps, for the reason that `Pass.run` gives.
+// The limbs have room for these sums by the bound in `DominoPass.new`, which is only tested. So
+// each addition keeps its test for overflow, which costs little while the loop waits for memory.
 simd fn add_spans(edit table: [u64], spans: [Span]) {
   for each_span in spans {
     whole = each_span.size / side * side
@@ -244,7 +250,7 @@ simd fn add_spans(edit table: [u64], spans: [Span]) {
 inline fn add_vector(edit table: [u64], from: Size, to: Size) {
   var sum = load(table, to)
   term = load(table, from)
-  for k in 0..side { sum[k] = sum[k] +% term[k] }
+  for k in 0..side { sum[k] = sum[k] + term[k] }
   store(edit table, to, sum)
 }
 
@@ -306,15 +312,30 @@ inline fn shuffled(square: [Vector; side]) -> [Vector; side] {
 }
 
 simd fn carry(edit table: [u64], edit carries: [u32], limb_bits: LimbBits) {
-  require carries.size == table.size
+  require carries.size == table.size, table.size % side == 0
+  claim have_room(table, table.size, limb_bits)
 
-  mask = (u64(1) << limb_bits) - 1
-  for at in 0..=table.size - side by side {
+  // Nothing is lost.
+  claim every i in 0..table.size {
+    table[i] + (carries[i] << limb_bits) == (old table)[i] + (old carries)[i]
+  }
+
+  for vector in 0..table.size / side {
+    invariant have_room(table, vector * side, limb_bits)
+    invariant every i in 0..vector * side {
+      table[i] + (carries[i] << limb_bits) == (old table)[i] + (old carries)[i]
+    }
+
+    invariant every i in vector * side..table.size {
+      table[i] == (old table)[i] and carries[i] == (old carries)[i]
+    }
+
+    at = vector * side
     limbs = load(table, at)
     edit own = carries[at..at + side]
     var carried = [u64(0); side]
-    for k in 0..side { carried[k] = (limbs[k] & mask) +% u64(own[k]) }
-    for k in 0..side { own[k] = u32(limbs[k] >> limb_bits) }
+    for k in 0..side { carried[k] = band.keep(limbs[k], u64(own[k]), limb_bits) }
+    for k in 0..side { own[k] = u32(band.excess(limbs[k], limb_bits)) }
     store(edit table, at, carried)
   }
 }
