@@ -2,6 +2,11 @@
 //
 // It works in place, on a table with a row of limbs for each count. The limbs have spare bits, so a
 // whole row is added at once, and carries wait until the column's end.
+//
+// The additions have no test for overflow. Each circuit is tried once on the largest limbs that it
+// can be given, and it's proved that no smaller ones can then make a sum wrap.
+part proofs/circuit
+
 import ./band { LimbBits, Pass, Row, have_room, largest_limb }
 import ./trellis { Link, Node }
 
@@ -27,6 +32,7 @@ pub type Circuit {
   pub readonly limb_bits: LimbBits,  // The most for which no sum can overflow.
 } where every i in 0..program.operands.size { program.operands[i] < program.slot_count }
   claim fill_exits(@program.transfers)
+  claim @program.never_wraps(@limb_bits)
 
 pub fn Circuit.bytes(self) -> Size { 4 * @program.operands.size + 8 * @exit_count() }
 
@@ -70,7 +76,59 @@ pub fn Circuit.compile(entry_count: Size, links: [Link], exits: [Node], ranks: [
 
   program.plan_transfers(exits.map(exit => slots[graph.origins[exit]]))
   if not program.check_exits() { panic("each exit has a transfer") }
+  if not program.check_room(limb_bits) { panic("the limbs have a spare bit for each doubling") }
   Circuit { program, limb_bits }
+}
+
+// Does the sums with each entry as large as it can be. The other slots may start with anything.
+fn Program.check_room(self, limb_bits: LimbBits) -> Bool {
+  claim result == @never_wraps(limb_bits)
+
+  var bounds = List.filled_by(@slot_count, slot => if slot < @entry_count {
+    largest_limb(limb_bits)
+  } else {
+    u64.max_value()
+  })
+
+  prove bounds == @first_bounds(limb_bits)
+  var at = 0
+  for done, run in @runs {
+    invariant @never_wraps(limb_bits) == @fits_from(bounds, done, at)
+
+    operands = @operands[at..at + run.sums * (run.terms + 1)]
+    at += operands.size
+    if not add_bounds(edit bounds, operands, run.terms) { return false }
+  }
+
+  true
+}
+
+// Returns false if a sum overflows.
+fn add_bounds(edit bounds: [u64], operands: [Slot], terms: Size) -> Bool {
+  require terms > 0
+  claim if bounds_after(old bounds, operands, terms, 0) is some(after) {
+    result and bounds == after
+  } else {
+    not result
+  }
+
+  var at: Size = 0
+  while at + terms < operands.size {
+    invariant bounds_after(bounds, operands, terms, at)
+      == bounds_after(old bounds, operands, terms, 0)
+
+    var sum: i128 = 0
+    for i in 0..terms {
+      invariant sum == bound_of_sum(bounds, operands, at, i)
+
+      sum += bounds[operands[at + 1 + i]]
+    }
+
+    bounds[operands[at]] = u64.of(sum) else return false
+    at += terms + 1
+  }
+
+  true
 }
 
 spec fn fill_exits(transfers: [Transfer]) -> Bool {
@@ -219,20 +277,27 @@ simd fn run_rows<n>(circuit: Circuit, edit table: [u64], edit carries: [u32], li
   require limb_bits <= circuit.limb_bits
   require carries.size == circuit.program.transfers.size,
     circuit.program.slot_count * n <= table.size
+  proved require have_room(table, circuit.program.entry_count * n, limb_bits)
   claim have_room(table, circuit.program.transfers.size * n, limb_bits)
 
   var at = 0
-  for run in circuit.program.runs {
+  var bounds: ProofOnly<List<u64>> = proof_only(circuit.program.first_bounds(circuit.limb_bits))
+  prove largest_limb(limb_bits) <= largest_limb(circuit.limb_bits)
+  for done, run in circuit.program.runs {
+    invariant are_within<n>(table, bounds) and circuit.program.fits_from(bounds, done, at)
+
     operands = circuit.program.operands[at..at + run.sums * (run.terms + 1)]
     at += operands.size
     match run.terms {
-      2 => add_rows<n>(edit table, operands, 2)
-      3 => add_rows<n>(edit table, operands, 3)
-      4 => add_rows<n>(edit table, operands, 4)
-      5 => add_rows<n>(edit table, operands, 5)
-      6 => add_rows<n>(edit table, operands, 6)
-      else => add_rows<n>(edit table, operands, run.terms)
+      2 => add_rows<n>(edit table, operands, 2, bounds)
+      3 => add_rows<n>(edit table, operands, 3, bounds)
+      4 => add_rows<n>(edit table, operands, 4, bounds)
+      5 => add_rows<n>(edit table, operands, 5, bounds)
+      6 => add_rows<n>(edit table, operands, 6, bounds)
+      else => add_rows<n>(edit table, operands, run.terms, bounds)
     }
+
+    bounds = proof_only(bounds_after(bounds, operands, run.terms, 0) else [])
   }
 
   transfer_rows<n>(circuit.program.transfers, edit table, edit carries, limb_bits)
@@ -288,18 +353,46 @@ inline fn carry_row<n>(row: [u64; n], carry: u32, limb_bits: LimbBits) -> ([u64;
   (carried, u32(high[n - 1]))
 }
 
-inline fn add_rows<n>(edit table: [u64], operands: [Slot], terms: Size) {
+// No limb in a slot is above that slot's bound.
+inline fn add_rows<n>(
+  edit table: [u64],
+  operands: [Slot],
+  terms: Size,
+  bounds: ProofOnly<List<u64>>,
+) {
+  require terms > 0
+  proved require are_within<n>(table, bounds), bounds_after(bounds, operands, terms, 0) is not none
+  claim bounds_after(bounds, operands, terms, 0) is some(after) and are_within<n>(table, after)
+
   var at: Size = 0
+  spec var now = bounds
   while at + terms < operands.size {
+    invariant are_within<n>(table, now)
+    invariant bounds_after(now, operands, terms, at) == bounds_after(bounds, operands, terms, 0)
+
+    spec last = bound_of(now, operands[at + terms])
     var sum = load<n>(table, operands[at + terms])
     for i in 1..terms {
+      invariant every k in 0..n { sum[k] <= last + bound_of_sum(now, operands, at, i - 1) }
+
       term = load<n>(table, operands[at + i])
-      for k in 0..n { sum[k] = sum[k] +% term[k] }
+      proof more_terms_add_more(now, operands, at, i, terms - 1)
+      sum = add_row<n>(sum, term)
     }
 
     store<n>(edit table, operands[at], sum)
+    spec now = with_bound(now, operands[at], bound_of_sum(now, operands, at, terms))
     at += terms + 1
   }
+}
+
+inline fn add_row<n>(a: [u64; n], b: [u64; n]) -> [u64; n] {
+  proved require every k in 0..n { a[k] + b[k] <= u64.max_value() }
+  claim every k in 0..n { result[k] == a[k] + b[k] }
+
+  var sum = [u64(0); n]
+  for k in 0..n { sum[k] = band.add_exactly(a[k], b[k]) }
+  sum
 }
 
 inline fn load<n>(table: [u64], slot: Slot) -> [u64; n] {
