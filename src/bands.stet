@@ -2,6 +2,8 @@
 //
 // A band is one row of limbs from every count. Bands only meet where one carries into the next, so
 // each core works on bands of its own.
+part proofs/bands
+
 import big { Nat }
 import parallel
 import ./band { Band, LimbBits, Pass, Row }
@@ -33,31 +35,75 @@ pub fn Bands.unit(size: Size, slot: Size, limb_bits: LimbBits) -> Bands {
   Bands { tables: [Band(table, limb_bits)], size, row: :one, limb_bits }
 }
 
+// If a row has one limb, this is the part of a count that's in one band.
+spec fn Bands.share(self, band: Int, slot: Int) -> Int {
+  table = @tables.get(band) else return 0
+  (table.limbs.get(slot) else 0) * big.power(2, band * @limb_bits)
+}
+
+spec fn Bands.shares(self, band_count: Int, slot: Int) -> Int {
+  decreases band_count
+
+  if band_count <= 0 { 0 } else { @shares(band_count - 1, slot) + @share(band_count - 1, slot) }
+}
+
+spec fn Bands.value(self, slot: Int) -> Int { @shares(@tables.size, slot) }
+
 // Multiplies the counts from `start` on by those of the other bands from `other_start` on, and adds
 // up.
 pub fn Bands.sum_products(self, start: Size, other: Bands, other_start: Size, size: Size) -> Nat {
   require @row is :one, other.row is :one, @limb_bits == other.limb_bits
+  claim result.value()
+    == range_list(0, size).sum(i => @value(start + i) * other.value(other_start + i))
 
-  counts.sum(parallel.filled_by(@tables.size * other.tables.size, pair => {
-    (i, j) = (pair / other.tables.size, pair % other.tables.size)
-    dot(
-      @tables[i].limbs[start..start + size],
-      other.tables[j].limbs[other_start..other_start + size],
-    ).shl((i + j) * @limb_bits)
-  }))
+  parts = parallel.filled_by(
+    @tables.size * other.tables.size,
+    pair => @pair_products(start, other, other_start, size, pair),
+  )
+  proof pairs_add_up(Join { left: self, start, right: other, other_start }, size, parts)
+  counts.sum(parts)
+}
+
+// The same, for just one band of each.
+fn Bands.pair_products(
+  self,
+  start: Size,
+  other: Bands,
+  other_start: Size,
+  size: Size,
+  pair: Size,
+) -> Nat {
+  require @limb_bits == other.limb_bits
+  claim result.value() == Join { left: self, start, right: other, other_start }.by_pair(pair, size)
+
+  (i, j) = (pair / other.tables.size, pair % other.tables.size)
+  xs = @tables[i].limbs[start..start + size]
+  ys = other.tables[j].limbs[other_start..other_start + size]
+  proof shifts_add_up(Join { left: self, start, right: other, other_start }, pair, xs, ys, size)
+  dot(xs, ys).shl((i + j) * @limb_bits)
+}
+
+spec fn products(xs: [u64], ys: [u64], count: Int) -> Int {
+  decreases count
+
+  if count <= 0 { return 0 }
+  products(xs, ys, count - 1) + (xs.get(count - 1) else 0) * (ys.get(count - 1) else 0)
 }
 
 fn dot(xs: [u64], ys: [u64]) -> Nat {
   require xs.size == ys.size
+  claim result.value() == products(xs, ys, xs.size)
 
   var low: i128 = 0, high: i128 = 0
   for i, x in xs {
+    invariant low + high * (1 << 64) == products(xs, ys, i)
+
+    proof big.word_product_splits(x, ys[i])
     low += x *% ys[i]
     high += x.mul_high(ys[i])
   }
 
-  high += low >> 64
-  Nat.from_limbs([u64.wrap(low), u64.wrap(high), u64(high >> 64)])
+  counts.from_columns([low, high])
 }
 
 pub fn Bands.get(self, slot: Int) -> Nat {

@@ -82,3 +82,30 @@ test "there's no circuit if a count can grow too fast" {
     circuit.Circuit.compile(1, links, [Node(doublings)], List.filled_by(doublings + 1, i => u32(i)))
   expect (compiled is none) == (doublings > 30)
 }
+
+// Each row has one limb.
+fn single_limbs(values: [Nat], limb_bits: LimbBits) -> Bands {
+  whole = Counts(values)
+  tables = List.filled_by(whole.longest_bits().ceil_div(limb_bits), band => {
+    Band(
+      List.filled_by(values.size, slot => whole.bits(slot, band * limb_bits, limb_bits)),
+      limb_bits,
+    )
+  })
+
+  Bands { tables, size: values.size, row: :one, limb_bits }
+}
+
+test "two halves can be joined though one has more bands" (sizes: [u8; 5], limb_bits: LimbBits) {
+  values = sizes.map(size => all_ones(size))
+  (left, right) = (single_limbs(values[..2], limb_bits), single_limbs(values[2..], limb_bits))
+  expect left.sum_products(0, right, 1, 2) == values[0].mul(values[3]).add(values[1].mul(values[4]))
+}
+
+test "a count is read exactly, even if each limb is as large as it can be" {
+  (limb_bits, band_count) = (each(32..64), each(1..6))
+  limb = min(band.largest_limb(limb_bits), (u64(1) << limb_bits) + u32.max_value())
+  tables = List.filled(band_count, Band([limb], limb_bits))
+  expect Bands { tables, size: 1, row: :one, limb_bits }.get(0)
+    == counts.sum(List.filled_by(band_count, i => Nat.from_u64(limb).shl(i * limb_bits)))
+}

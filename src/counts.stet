@@ -1,5 +1,7 @@
 // A table of big integers, stored flat so that adding them allocates nothing.
-import big { Nat }
+part proofs/counts
+
+import big { Nat, limbs_value, place_value }
 import ./trellis { Link }
 
 // Each count has `stride` limbs of 64 bits, with the lowest first.
@@ -15,7 +17,16 @@ pub fn Counts.new(values: [Nat]) -> Counts {
   Counts { limbs, stride }
 }
 
-pub fn Counts.get(self, slot: Int) -> Nat { Nat.from_limbs(@limbs.chunk(slot, @stride)) }
+pub spec fn Counts.value(self, slot: Int) -> Int {
+  if slot < 0 or slot * @stride + @stride > @limbs.size { return 0 }
+  limbs_value(@limbs[slot * @stride..slot * @stride + @stride])
+}
+
+pub fn Counts.get(self, slot: Int) -> Nat {
+  claim result.value() == @value(slot)
+
+  Nat.from_limbs(@limbs.chunk(slot, @stride))
+}
 
 pub fn Counts.size(self) -> Size { @limbs.size / @stride }
 
@@ -140,21 +151,88 @@ fn add_along(edit limbs: [u64], links: [Link], limb_count: Size) -> Bool {
 
 // Multiplies the counts at the two ends of each link, and adds up.
 pub fn Counts.sum_products(self, links: [Link]) -> Nat {
-  var columns = List.filled(2 * @stride + 1, i128(0))
-  for link in links {
-    for i, a in @limbs.chunk(link.source, @stride) {
-      for j, b in @limbs.chunk(link.target, @stride) {
-        columns[i + j] += a *% b
-        columns[i + j + 1] += a.mul_high(b)
-      }
-    }
+  claim result.value() == links.sum(link => @value(link.source) * @value(link.target))
+
+  var columns = List.filled(2 * @stride, i128(0))
+  proof zeros_are_nothing(columns, columns.size)
+  for done, link in links {
+    invariant columns_value(columns, columns.size)
+      == links[..done].sum(earlier => @value(earlier.source) * @value(earlier.target))
+
+    add_product(
+      edit columns,
+      @limbs.chunk(link.source, @stride),
+      @limbs.chunk(link.target, @stride),
+    )
   }
 
-  for i in 1..columns.size { columns[i] += columns[i - 1] >> 64 }
-  Nat.from_limbs(columns.map(column => u64.wrap(column)))
+  from_columns(columns)
+}
+
+// The first columns of a long multiplication, which are limbs that haven't carried yet.
+pub spec fn columns_value(columns: [i128], count: Int) -> Int {
+  decreases count
+
+  if count <= 0 { return 0 }
+  columns_value(columns, count - 1) + (columns.get(count - 1) else 0) * place_value(2 * count - 2)
+}
+
+inline fn add_product(edit columns: [i128], xs: [u64], ys: [u64]) {
+  claim columns_value(columns, columns.size)
+    == columns_value(old columns, columns.size) + limbs_value(xs) * limbs_value(ys)
+
+  for i, x in xs {
+    invariant columns_value(columns, columns.size)
+      == columns_value(old columns, columns.size) + limbs_value(xs[..i]) * limbs_value(ys)
+
+    spec before = columns_value(columns, columns.size)
+    for j, y in ys {
+      invariant columns_value(columns, columns.size)
+        == before + place_value(2 * i) * x * limbs_value(ys[..j])
+
+      add_to_column(edit columns, i + j, x *% y)
+      add_to_column(edit columns, i + j + 1, x.mul_high(y))
+      proof halves_in_place(x, y, i, j)
+      proof big.prefix_value_step(ys, j)
+    }
+
+    proof big.prefix_value_step(xs, i)
+  }
+}
+
+inline fn add_to_column(edit columns: [i128], at: Int, word: u64) {
+  claim columns_value(columns, columns.size)
+    == columns_value(old columns, columns.size) + word * place_value(2 * at)
+
+  columns[at] += word
+  proof one_column_differs(old columns, columns, at, columns.size)
+}
+
+pub fn from_columns(columns: [i128]) -> Nat {
+  claim result.value() == columns_value(columns, columns.size)
+
+  var limbs = List<u64>(), carry: i128 = 0
+  for at, column in columns {
+    invariant limbs.size == at
+    invariant limbs_value(limbs) + carry * place_value(2 * at) == columns_value(columns, at)
+
+    whole = column + carry
+    carry = whole >> 64
+    proof big.value_after_push(limbs, u64.wrap(whole))
+    proof big.limb_place_value(at)
+    prove whole == u64.wrap(whole) + carry * (1 << 64)
+    limbs.push(u64.wrap(whole))
+  }
+
+  top = u64(carry)
+  proof big.value_after_push(limbs, top)
+  limbs.push(top)
+  Nat.from_limbs(limbs)
 }
 
 pub fn sum(values: [Nat]) -> Nat {
+  claim result.value() == values.sum(value => value.value())
+
   var total = Nat.zero()
   for value in values { total = total.add(value) }
   total

@@ -33,3 +33,9 @@ test "a count can grow by many limbs at once" {
   )
   expect work.get(doublings) == Nat.from_u64(1).shl(doublings)
 }
+
+test "sums of products agree with the library's big integers" (a: List<Limb>, b: List<Limb>) {
+  values = [a, b].map(limbs => Nat.from_limbs(limbs.map(limb => limb.bits)))
+  links = List.filled_by(4, i => Link { source: u32(i / 2), target: u32(i % 2) })
+  expect Counts(values).sum_products(links) == values[0].add(values[1]).pow(2)
+}
