@@ -129,7 +129,7 @@ inline fn word_after(edge: u64, tile: u64) -> u64 {
   (edge | tile) <<% 1
 }
 
-spec fn covers(bits: u64, distance: Int) -> Bool {
+pub spec fn covers(bits: u64, distance: Int) -> Bool {
   0 <= distance < 64 and (bits >> (63 - distance)) & 1 == 1
 }
 

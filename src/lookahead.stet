@@ -3,8 +3,10 @@
 //
 // It looks at no more than the nearest 64 cells, as one word, and supposes that the cells beyond
 // are free. So it may keep a hopeless edge, but never drops a useful one.
+part proofs/lookahead
+
 import ./board { Board }
-import ./edge { top_bit, word_bits }
+import ./edge { covers, top_bit, word_bits }
 import ./tile { Cell, Tile }
 
 pub type Distance = u8 where it < word_bits
@@ -24,6 +26,8 @@ pub inline fn Window.uncovered(self, edge: u64) -> u64 {
   notches | ((~edge >> @passed) & ~(u64.max_value() >> @size))
 }
 
+inline fn Window.covered(self, edge: u64) -> u64 { ~@uncovered(edge) & ~(u64.max_value() >> @size) }
+
 pub type Lookahead =
   // Some tile has to fit each gap. `blocked` has the holes, and the cells past the board's end.
   | gaps(patterns: List<Pattern>, blocked: u64)
@@ -33,6 +37,68 @@ pub type Lookahead =
   | seam(patterns: List<Pattern>, window: Window)
   // The edge has to grow into the goal, and these masks are all that can still be placed.
   | toward(goal: u64, placements: List<u64>)
+
+// Why an edge may be dropped.
+pub spec fn Lookahead.rules_out(self, edge: u64) -> Bool {
+  match self {
+    :gaps(patterns, blocked) => any gap in 0..64 {
+      is_gap(edge, gap)
+        and not covers(blocked, gap)
+        and is_unfillable(gap, edge | blocked, patterns)
+    }
+    :pockets(grid, areas) => any pocket: u64 {
+      grid.is_pocket(edge, pocket) and not has_bit(areas, pocket.count_ones())
+    }
+    :seam(patterns, window) => any gap in 0..64 {
+      covers(window.uncovered(edge), gap) and is_unfillable(gap, window.covered(edge), patterns)
+    }
+    :toward(goal, placements) => any cell in 0..64 {
+      covers(goal, cell) and is_out_of_reach(cell, edge, placements)
+    }
+  }
+}
+
+// Only the cells before an edge's last covered one count as gaps, since a shorter board might end
+// before the others.
+pub spec fn is_gap(edge: u64, cell: Int) -> Bool {
+  not covers(edge, cell) and any later in 0..64 { later > cell and covers(edge, later) }
+}
+
+spec fn Pattern.fits(self, anchor: Int, taken: u64) -> Bool {
+  covers(@anchors, anchor) and every distance in @distances { not covers(taken, anchor + distance) }
+}
+
+spec fn Pattern.misses(self, gap: Int, taken: u64) -> Bool {
+  every distance in @distances { not @fits(gap - distance, taken) }
+}
+
+spec fn is_unfillable(gap: Int, taken: u64, patterns: [Pattern]) -> Bool {
+  every pattern in patterns { pattern.misses(gap, taken) }
+}
+
+spec fn is_out_of_reach(cell: Int, edge: u64, placements: [u64]) -> Bool {
+  not covers(edge, cell)
+    and every mask in placements { (edge & mask) != 0 or not covers(mask, cell) }
+}
+
+// Some gaps whose free neighbors are all among them. They needn't be in one piece.
+spec fn Grid.is_pocket(self, edge: u64, pocket: u64) -> Bool {
+  every cell in 0..64 {
+    if covers(pocket, cell) {
+      covers(@open, cell)
+        and is_gap(edge, cell)
+        and cell + @width < 64
+        and not @is_beside(cell, @open & ~edge & ~pocket)
+    }
+  }
+}
+
+spec fn Grid.is_beside(self, cell: Int, others: u64) -> Bool {
+  covers(others, cell - @width)
+    or covers(others, cell + @width)
+    or (covers(others, cell - 1) and not covers(@tops, cell))
+    or (covers(others, cell + 1) and not covers(@tops, cell + 1))
+}
 
 // Returns the test for edges at the cell `from`, or none if no test would pay. It only looks for
 // holes in `span` cells. If the smallest tiles are a whole family, `family` is their area.
@@ -101,6 +167,8 @@ pub const lanes = 64
 
 // Returns a bit for each edge that may still lead to a tiling, with the first edge's lowest.
 pub simd fn Lookahead.hopeful(self, edges: [u64; lanes]) -> u64 {
+  claim every k in 0..lanes { has_bit(result, k) or @rules_out(edges[k]) }
+
   gaps = match self {
     :gaps(patterns, blocked) => unfillable_gaps(edges, patterns, blocked)
     :pockets(grid, areas) => misfit_pockets(edges, grid, areas)
@@ -108,67 +176,174 @@ pub simd fn Lookahead.hopeful(self, edges: [u64; lanes]) -> u64 {
     :toward(goal, placements) => out_of_reach(edges, goal, placements)
   }
 
+  prove every k in 0..lanes { gaps[k] == 0 or @rules_out(edges[k]) } by { covers_a_cell(gaps[k]) }
   clear_of(gaps, u64.max_value())
 }
 
-// Returns 1 for each edge whose pockets have the wrong area. They're the free cells that stay dry
-// in a flood from beyond the edge.
+// Returns 1 for each edge whose pockets have the wrong area.
 inline fn misfit_pockets(edges: [u64; lanes], grid: Grid, areas: u64) -> [u64; lanes] {
-  last_column = (u64(1) << grid.width) - 1
+  claim every k in 0..lanes {
+    result[k] == 0 or Lookahead.pockets(grid, areas).rules_out(edges[k])
+  }
+
+  pockets = pockets_of(edges, grid)
+  var misfits = [u64(0); lanes]
+  for k in 0..lanes { misfits[k] = misfit(pockets[k], areas) }
+  misfits
+}
+
+inline fn misfit(pocket: u64, areas: u64) -> u64 {
+  claim result == 0 or not has_bit(areas, pocket.count_ones())
+
+  (~areas >> (pocket.count_ones() % word_bits)) & 1
+}
+
+// Returns the free cells that stay dry in a flood from beyond each edge.
+inline fn pockets_of(edges: [u64; lanes], grid: Grid) -> [u64; lanes] {
+  claim every k in 0..lanes { grid.is_pocket(edges[k], result[k]) }
+
   var free = [u64(0); lanes], wet = [u64(0); lanes]
   for k in 0..lanes {
     free[k] = grid.open & ~edges[k]
-    wet[k] = free[k] & (~from_last_covered(edges[k]) | last_column)
+    wet[k] = first_wet(edges[k], grid)
   }
 
   loop {
-    var newly_wet: u64 = 0
-    for k in 0..lanes {
-      once = flood(wet[k], free[k], grid)
-      wet[k] = flood(once, free[k], grid)
-      newly_wet |= wet[k] ^ once
+    invariant every k in 0..lanes { is_between(first_wet(edges[k], grid), wet[k], free[k]) }
+
+    if not flood_twice(edit wet, free, grid) { break }
+  }
+
+  prove every k in 0..lanes { grid.is_pocket(edges[k], without(free[k], wet[k])) } by {
+    flood_stops_at_pockets(wet[k], edges[k], grid)
+  }
+
+  var dry = [u64(0); lanes]
+  for k in 0..lanes { dry[k] = without(free[k], wet[k]) }
+  dry
+}
+
+// Returns true if the water may still be spreading.
+inline fn flood_twice(edit wet: [u64; lanes], free: [u64; lanes], grid: Grid) -> Bool {
+  claim every k in 0..lanes {
+    wet[k] == flood(flood((old wet)[k], free[k], grid), free[k], grid)
+  }
+
+  claim result or every k in 0..lanes { wet[k] == flood((old wet)[k], free[k], grid) }
+
+  var newly_wet: u64 = 0
+  for k in 0..lanes {
+    invariant every lane in k..lanes { wet[lane] == (old wet)[lane] }
+    invariant every lane in 0..k {
+      wet[lane] == flood(flood((old wet)[lane], free[lane], grid), free[lane], grid)
     }
 
-    if newly_wet == 0 { break }
+    invariant newly_wet != 0
+      or every lane in 0..k { wet[lane] == flood((old wet)[lane], free[lane], grid) }
+
+    once = flood(wet[k], free[k], grid)
+    wet[k] = flood(once, free[k], grid)
+    newly_wet = with_changes(newly_wet, once, wet[k])
   }
 
-  for k in 0..lanes {
-    free[k] = (~areas >> ((free[k] ^ wet[k]).count_ones() % word_bits)) & 1
-  }
+  newly_wet != 0
+}
 
-  free
+inline fn with_changes(changes: u64, before: u64, after: u64) -> u64 {
+  claim (result == 0) == (changes == 0 and before == after) by bits
+
+  changes | (before ^ after)
+}
+
+inline fn first_wet(edge: u64, grid: Grid) -> u64 {
+  claim every cell in 0..64 {
+    covers(result, cell)
+      == (covers(grid.open & ~edge, cell) and (not is_gap(edge, cell) or cell + grid.width >= 64))
+  } by bits
+
+  last_column = (u64(1) << grid.width) - 1
+  grid.open & ~edge & (~from_last_covered(edge) | last_column)
 }
 
 // Spreads to the left, up, down and to the right.
-inline fn flood(take wet: u64, free: u64, grid: Grid) -> u64 {
-  wet |= (wet <<% grid.width) & free
-  wet |= ((wet & ~grid.tops) <<% 1) & free
-  wet |= (wet >> 1) & ~grid.tops & free
-  wet | ((wet >> grid.width) & free)
+inline fn flood(wet: u64, free: u64, grid: Grid) -> u64 {
+  claim every cell in 0..64 {
+    if covers(wet, cell) or (covers(free, cell) and grid.is_beside(cell, wet)) {
+      covers(result, cell)
+    } else {
+      covers(free, cell) or not covers(result, cell)
+    }
+  }
+
+  left = soak(wet, nearer(wet, grid.width), free)
+  up = soak(left, nearer(without(left, grid.tops), 1), free)
+  down = soak(up, without(farther(up, 1), grid.tops), free)
+  soak(down, farther(down, grid.width), free)
+}
+
+inline fn soak(wet: u64, reached: u64, free: u64) -> u64 {
+  claim every cell in 0..64 {
+    covers(result, cell) == (covers(wet, cell) or (covers(reached, cell) and covers(free, cell)))
+  } by bits
+
+  wet | (reached & free)
 }
 
 inline fn out_of_reach(edges: [u64; lanes], goal: u64, placements: [u64]) -> [u64; lanes] {
-  var missing = [goal; lanes]
-  for k in 0..lanes { missing[k] &= ~edges[k] }
-  for mask in placements {
+  claim every k in 0..lanes {
+    every cell in 0..64 {
+      if covers(result[k], cell) {
+        covers(goal, cell) and is_out_of_reach(cell, edges[k], placements)
+      }
+    }
+  }
+
+  var missing = [u64(0); lanes]
+  for k in 0..lanes { missing[k] = without(goal, edges[k]) }
+  for done, mask in placements {
+    invariant every k in 0..lanes {
+      every cell in 0..64 {
+        if covers(missing[k], cell) {
+          covers(goal, cell) and is_out_of_reach(cell, edges[k], placements[..done])
+        }
+      }
+    }
+
     for k in 0..lanes {
-      missing[k] = if (edges[k] & mask) == 0 { missing[k] & ~mask } else { missing[k] }
+      missing[k] = if (edges[k] & mask) == 0 { without(missing[k], mask) } else { missing[k] }
     }
   }
 
   missing
 }
 
-// Returns the gaps in each edge that no tile can cover. Only the cells before an edge's last
-// covered one count as gaps, since a shorter board might end before the others.
+// Returns the gaps in each edge that no tile can cover.
 inline fn unfillable_gaps(edges: [u64; lanes], patterns: [Pattern], blocked: u64) -> [u64; lanes] {
+  claim every k in 0..lanes {
+    every gap in 0..64 {
+      if covers(result[k], gap) {
+        is_gap(edges[k], gap)
+          and not covers(blocked, gap)
+          and is_unfillable(gap, edges[k] | blocked, patterns)
+      }
+    }
+  }
+
   var taken = [u64(0); lanes], gaps = [u64(0); lanes]
   for k in 0..lanes {
     taken[k] = edges[k] | blocked
-    gaps[k] = ~taken[k] & from_last_covered(edges[k])
+    gaps[k] = open_gaps(edges[k], blocked)
   }
 
   unfillable(gaps, taken, patterns)
+}
+
+inline fn open_gaps(edge: u64, blocked: u64) -> u64 {
+  claim every cell in 0..64 {
+    covers(result, cell) == (is_gap(edge, cell) and not covers(blocked, cell))
+  } by bits
+
+  ~(edge | blocked) & from_last_covered(edge)
 }
 
 inline fn unfillable_notches(
@@ -176,10 +351,19 @@ inline fn unfillable_notches(
   patterns: [Pattern],
   window: Window,
 ) -> [u64; lanes] {
+  claim every k in 0..lanes {
+    every gap in 0..64 {
+      if covers(result[k], gap) {
+        covers(window.uncovered(edges[k]), gap)
+          and is_unfillable(gap, window.covered(edges[k]), patterns)
+      }
+    }
+  }
+
   var taken = [u64(0); lanes], gaps = [u64(0); lanes]
   for k in 0..lanes {
     gaps[k] = window.uncovered(edges[k])
-    taken[k] = ~gaps[k] & ~(u64.max_value() >> window.size)
+    taken[k] = window.covered(edges[k])
   }
 
   unfillable(gaps, taken, patterns)
@@ -190,18 +374,91 @@ inline fn unfillable(
   taken: [u64; lanes],
   patterns: [Pattern],
 ) -> [u64; lanes] {
-  for pattern in patterns {
-    var anchors = [pattern.anchors; lanes]
-    for distance in pattern.distances {
-      for k in 0..lanes { anchors[k] &= ~(taken[k] <<% distance) }
-    }
-
-    for distance in pattern.distances {
-      for k in 0..lanes { gaps[k] &= ~(anchors[k] >> distance) }
+  claim every k in 0..lanes {
+    every gap in 0..64 {
+      if covers(result[k], gap) {
+        covers((old gaps)[k], gap) and is_unfillable(gap, taken[k], patterns)
+      }
     }
   }
 
+  for done, pattern in patterns {
+    invariant every k in 0..lanes {
+      every gap in 0..64 {
+        if covers(gaps[k], gap) {
+          covers((old gaps)[k], gap) and is_unfillable(gap, taken[k], patterns[..done])
+        }
+      }
+    }
+
+    pattern.fill(edit gaps, taken)
+  }
+
   gaps
+}
+
+// Removes the gaps that the tile can cover.
+inline fn Pattern.fill(self, edit gaps: [u64; lanes], taken: [u64; lanes]) {
+  claim every k in 0..lanes {
+    every gap in 0..64 {
+      if covers(gaps[k], gap) { covers((old gaps)[k], gap) and @misses(gap, taken[k]) }
+    }
+  }
+
+  anchors = @free_anchors(taken)
+  for done, distance in @distances {
+    invariant every k in 0..lanes {
+      every gap in 0..64 {
+        if covers(gaps[k], gap) {
+          covers((old gaps)[k], gap)
+            and every i in 0..done { not covers(anchors[k], gap - @distances[i]) }
+        }
+      }
+    }
+
+    for k in 0..lanes { gaps[k] = without(gaps[k], farther(anchors[k], distance)) }
+  }
+}
+
+inline fn Pattern.free_anchors(self, taken: [u64; lanes]) -> [u64; lanes] {
+  claim every k in 0..lanes {
+    every anchor in 0..64 {
+      if @fits(anchor, taken[k]) { covers(result[k], anchor) }
+    }
+  }
+
+  var anchors = [@anchors; lanes]
+  for distance in @distances {
+    invariant every k in 0..lanes {
+      every anchor in 0..64 {
+        if @fits(anchor, taken[k]) { covers(anchors[k], anchor) }
+      }
+    }
+
+    for k in 0..lanes { anchors[k] = without(anchors[k], nearer(taken[k], distance)) }
+  }
+
+  anchors
+}
+
+inline fn without(cells: u64, others: u64) -> u64 {
+  claim every cell in 0..64 {
+    covers(result, cell) == (covers(cells, cell) and not covers(others, cell))
+  } by bits
+
+  cells & ~others
+}
+
+inline fn nearer(cells: u64, distance: Distance) -> u64 {
+  claim every cell in 0..64 { covers(result, cell) == covers(cells, cell + distance) } by bits
+
+  cells <<% distance
+}
+
+inline fn farther(cells: u64, distance: Distance) -> u64 {
+  claim every cell in 0..64 { covers(result, cell) == covers(cells, cell - distance) } by bits
+
+  cells >> distance
 }
 
 // Returns the edge's lowest bit that's set, and all the bits above it.
@@ -211,6 +468,8 @@ pub inline fn first_lanes(count: Size) -> u64 { u64.max_value() >> (lanes - coun
 
 // Returns a bit for each word that has none of the mask's bits.
 pub inline fn clear_of(words: [u64; lanes], mask: u64) -> u64 {
+  claim every lane in 0..lanes { has_bit(result, lane) == ((words[lane] & mask) == 0) }
+
   var bits = [u64(0); 8]
   for row in 0..lanes / 8 {
     for k in 0..8 {
