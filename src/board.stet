@@ -14,7 +14,19 @@ pub fn Board.is_open(self, cell: Cell) -> Bool {
   not @holes.has(Cell { column, row: cell.row })
 }
 
+pub spec fn Board.is_open_at(self, column: Int, row: Int) -> Bool {
+  0 <= column < @length and 0 <= row < @width and @is_open(Cell { column, row })
+}
+
+pub spec fn Board.has_room(self, tile: Tile, anchor: Cell) -> Bool {
+  every offset in tile.cells {
+    @is_open_at(anchor.column + offset.column, anchor.row + offset.row)
+  }
+}
+
 fn Board.fits(self, tile: Tile, anchor: Cell) -> Bool {
+  claim result == @has_room(tile, anchor)
+
   tile.cells.all(offset => @is_open(anchor.plus(offset)))
 }
 

@@ -55,7 +55,7 @@ pub const top_bit: u64 = 1 << 63
 u64 is Edge {
   fn covering(distances: [Int], _span: Int) -> u64 {
     var bits: u64 = 0
-    for distance in distances { bits |= top_bit >> distance }
+    for distance in distances { bits = with_cell(bits, distance) }
     bits
   }
 
@@ -127,6 +127,15 @@ inline fn word_after(edge: u64, tile: u64) -> u64 {
   } by bits
 
   (edge | tile) <<% 1
+}
+
+pub inline fn with_cell(bits: u64, distance: Int) -> u64 {
+  require 0 <= distance < word_bits
+  claim every cell in 0..64 {
+    covers(result, cell) == (cell == distance or covers(bits, cell))
+  } by bits
+
+  bits | (top_bit >> distance)
 }
 
 pub spec fn covers(bits: u64, distance: Int) -> Bool {

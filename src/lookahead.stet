@@ -5,6 +5,7 @@
 // are free. So it may keep a hopeless edge, but never drops a useful one.
 part proofs/lookahead
 
+import masks
 import ./board { Board }
 import ./edge { covers, top_bit, word_bits }
 import ./tile { Cell, Tile }
@@ -109,10 +110,9 @@ pub fn Lookahead.at(
   from: Cell,
   span: Int,
 ) -> Lookahead? {
-  cells = List.filled_by(word_bits, distance => board.cell_after(from, distance))
-  blocked = mask_where(cells.first_items(span), cell => not board.is_open(cell))
+  claim if family is none { result == gaps_at(board, tiles, from, span) }
 
-  squares = family else return :gaps(patterns_at(board, tiles, cells), blocked)
+  squares = family else return gaps_at(board, tiles, from, span)
 
   // A whole family has a tile for any gap that a larger tile would fit.
   members = tiles.filter(tile => tile.cells.size == squares)
@@ -120,15 +120,137 @@ pub fn Lookahead.at(
   if squares == 1 or (squares == 2 and is_alone) { return none }
 
   // Its tiles are slow to try one by one, but with mixed sizes nearly any area is right.
-  width = Distance.of(board.width) else return :gaps(patterns_at(board, members, cells), blocked)
-  if squares <= 4 and not is_alone { return :gaps(patterns_at(board, members, cells), blocked) }
-
-  var areas: u64 = 1
-  for area in Set.of(tiles.map(tile => tile.cells.size)) {
-    for sum in area..word_bits { areas |= ((areas >> (sum - area)) & 1) << sum }
+  if board.width >= word_bits or (squares <= 4 and not is_alone) {
+    return gaps_at(board, members, from, span)
   }
 
-  :pockets(Grid { width, open: ~blocked, tops: mask_where(cells, cell => cell.row == 0) }, areas)
+  :pockets(grid_at(board, from, span), areas_of(tiles))
+}
+
+// How many steps after its anchor the sweep reaches a tile's cell.
+spec fn steps_to(offset: Cell, board: Board) -> Int { offset.column * board.width + offset.row }
+
+// The tile can be anchored this far from `from`, on open cells that the edge doesn't cover.
+spec fn can_place(tile: Tile, anchor: Int, board: Board, from: Cell, edge: u64) -> Bool {
+  board.has_room(tile, board.cell_after(from, anchor))
+    and every offset in tile.cells { not covers(edge, anchor + steps_to(offset, board)) }
+}
+
+spec fn can_cover(gap: Int, tiles: [Tile], board: Board, from: Cell, edge: u64) -> Bool {
+  any tile in tiles { can_lie_over(tile, gap, board, from, edge) }
+}
+
+spec fn can_lie_over(tile: Tile, gap: Int, board: Board, from: Cell, edge: u64) -> Bool {
+  any anchor in 0..64 {
+    can_place(tile, anchor, board, from, edge) and reaches(tile, gap - anchor, board)
+  }
+}
+
+spec fn reaches(tile: Tile, distance: Int, board: Board) -> Bool {
+  any offset in tile.cells { steps_to(offset, board) == distance }
+}
+
+// An edge has no gaps beyond its span.
+spec fn is_open_gap(gap: Int, board: Board, from: Cell, span: Int, edge: u64) -> Bool {
+  is_gap(edge, gap) and (gap >= span or board.is_open(board.cell_after(from, gap)))
+}
+
+fn gaps_at(board: Board, tiles: [Tile], from: Cell, span: Int) -> Lookahead {
+  require 0 <= from.row < board.width, 0 <= from.column <= board.length
+
+  // It only rules out an edge that has a gap which none of the tiles can cover, and isn't a hole.
+  claim every edge: u64 {
+    if result.rules_out(edge) {
+      any gap in 0..64 {
+        is_open_gap(gap, board, from, span, edge) and not can_cover(gap, tiles, board, from, edge)
+      }
+    }
+  }
+
+  cells = nearest_cells(board, from)
+  (patterns, blocked) = (patterns_at(board, tiles, cells), blocked_among(board, cells, span))
+  prove every edge: u64 {
+    every gap in 0..64 {
+      if is_unfillable(gap, edge | blocked, patterns) {
+        not can_cover(gap, tiles, board, from, edge)
+      }
+    }
+  } by {
+    unfillable_on_board(gap, patterns, tiles, board, from, cells, edge, blocked)
+  }
+
+  prove every edge: u64 {
+    every gap in 0..64 {
+      if is_gap(edge, gap) and not covers(blocked, gap) {
+        is_open_gap(gap, board, from, span, edge)
+      }
+    }
+  }
+
+  :gaps(patterns, blocked)
+}
+
+fn grid_at(board: Board, from: Cell, span: Int) -> Grid {
+  require board.width < word_bits
+  claim result.width == board.width
+  claim every distance in 0..64 {
+    cell = board.cell_after(from, distance)
+    covers(result.open, distance) == (distance >= span or board.is_open(cell))
+      and covers(result.tops, distance) == (cell.row == 0)
+  }
+
+  cells = nearest_cells(board, from)
+  Grid {
+    width: Distance(board.width),
+    open: without(u64.max_value(), blocked_among(board, cells, span)),
+    tops: mask_where(cells, cell => cell.row == 0),
+  }
+}
+
+// Bit n is set if some of the tiles have n squares in all.
+fn areas_of(tiles: [Tile]) -> u64 {
+  claim has_bit(result, 0)
+  claim every sum in 0..64 {
+    every tile in tiles {
+      if has_bit(result, sum - tile.cells.size) { has_bit(result, sum) }
+    }
+  }
+
+  sizes = Set.of(tiles.map(tile => tile.cells.size)).keys()
+  var is_sum: List<Bool> = [true]
+  for sum in 1..word_bits {
+    invariant is_sum.size == sum and is_sum[0]
+    invariant every less in 1..sum {
+      every size in sizes {
+        if 0 < size <= less and is_sum[less - size] { is_sum[less] }
+      }
+    }
+
+    is_sum.push(sizes.any(size => size <= sum and is_sum[sum - size]))
+  }
+
+  prove every tile in tiles { sizes.has(tile.cells.size) }
+  masks.bitmask_x64(sum => is_sum[sum])
+}
+
+spec fn are_nearest(cells: [Cell], board: Board, from: Cell) -> Bool {
+  cells.size == 64
+    and every distance in 0..64 { cells[distance] == board.cell_after(from, distance) }
+}
+
+fn nearest_cells(board: Board, from: Cell) -> List<Cell> {
+  claim are_nearest(result, board, from)
+
+  List.filled_by(word_bits, distance => board.cell_after(from, distance))
+}
+
+fn blocked_among(board: Board, cells: [Cell], span: Int) -> u64 {
+  require cells.size == word_bits
+  claim every distance in 0..64 {
+    covers(result, distance) == (distance < span and not board.is_open(cells[distance]))
+  }
+
+  mask_where(cells.first_items(span), cell => not board.is_open(cell))
 }
 
 pub fn Lookahead.in_seam(strip: Board, tiles: [Tile], window: Window) -> Lookahead {
@@ -143,20 +265,50 @@ pub fn Lookahead.in_seam(strip: Board, tiles: [Tile], window: Window) -> Lookahe
   :seam(patterns, window)
 }
 
-fn patterns_at(board: Board, tiles: [Tile], cells: [Cell]) -> List<Pattern> {
-  tiles.map(tile => Pattern {
-    distances: board.distances(tile).filter_map(distance => Distance.of(distance)),
-    anchors: mask_where(
-      cells,
-      anchor => tile.cells.all(cell => 0 <= anchor.row + cell.row < board.width),
-    ),
+spec fn is_pattern_of(pattern: Pattern, tile: Tile, board: Board, cells: [Cell]) -> Bool {
+  (every distance: Distance {
+    pattern.distances.has(distance) == reaches(tile, distance, board)
   })
+    and every anchor in 0..cells.size {
+      covers(pattern.anchors, anchor)
+        == every offset in tile.cells { 0 <= cells[anchor].row + offset.row < board.width }
+    }
 }
 
-fn mask_where(cells: [Cell], is_wanted: fn(Cell) -> Bool) -> u64 {
+fn patterns_at(board: Board, tiles: [Tile], cells: [Cell]) -> List<Pattern> {
+  claim result.size == tiles.size
+  claim every i in 0..tiles.size { is_pattern_of(result[i], tiles[i], board, cells) }
+
+  tiles.map(tile => pattern_at(board, tile, cells))
+}
+
+fn pattern_at(board: Board, tile: Tile, cells: [Cell]) -> Pattern {
+  claim is_pattern_of(result, tile, board, cells)
+
+  Pattern {
+    distances: board.distances(tile).filter_map(distance => Distance.of(distance)),
+    anchors: mask_where(cells, anchor => stays_in_rows(tile, anchor, board)),
+  }
+}
+
+fn stays_in_rows(tile: Tile, anchor: Cell, board: Board) -> Bool {
+  claim never panics
+  claim result == every offset in tile.cells { 0 <= anchor.row + offset.row < board.width }
+
+  tile.cells.all(offset => 0 <= i128(anchor.row) + offset.row < board.width)
+}
+
+fn mask_where(cells: [Cell], is_wanted: pure fn(Cell) -> Bool) -> u64 {
+  require cells.size <= word_bits
+  claim every at in 0..64 {
+    covers(result, at) == (at < cells.size and is_wanted(cells[at]))
+  }
+
   var mask: u64 = 0
   for distance, cell in cells {
-    if is_wanted(cell) { mask |= top_bit >> distance }
+    invariant every at in 0..64 { covers(mask, at) == (at < distance and is_wanted(cells[at])) }
+
+    if is_wanted(cell) { mask = edge.with_cell(mask, distance) }
   }
 
   mask

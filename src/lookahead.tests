@@ -67,3 +67,9 @@ test "a larger tile among dominoes can wall in a cell, so there's still a test" 
     else panic("there's a test")
   expect ahead.hopeful([0b101_010 << 58; lanes]) == 0
 }
+
+test "a pocket's area can be any sum of the tiles' areas" {
+  areas = areas_of(shapes.parse("pentominoes") + shapes.parse("1x7") + shapes.parse("1x70"))
+  expect List.filled_by(word_bits, area => area).filter(area => (areas >> area) & 1 == 0)
+    == [1, 2, 3, 4, 6, 8, 9, 11, 13, 16, 18, 23]
+}
