@@ -64,6 +64,25 @@ pub fn Board.first_change(self, start: Int, period: Int) -> Int? {
   none
 }
 
+// Returns the column after the last hole that has none opposite, leaving out any repeats.
+pub fn Board.symmetric_from(self) -> Int {
+  claim result >= 0
+  claim every hole in @holes {
+    if hole.column >= result and 0 <= hole.row < @width {
+      @holes.has(Cell { ..hole, row: @width - 1 - hole.row })
+    }
+  }
+
+  var first = 0
+  for hole in @holes {
+    if not @holes.has(Cell { ..hole, row: @width - 1 - hole.row }) {
+      first = max(first, hole.column + 1)
+    }
+  }
+
+  first
+}
+
 // Swaps rows and columns.
 pub fn Board.transposed(self) -> Board {
   var holes = Set<Cell>()

@@ -7,7 +7,8 @@ part proofs/lookahead
 
 import masks
 import ./board { Board }
-import ./edge { covers, top_bit, word_bits }
+import ./cell_mask { covers, covers_a_cell, farther, nearer, with_cell, without }
+import ./edge { word_bits }
 import ./tile { Cell, Tile }
 
 pub type Distance = u8 where it < word_bits
@@ -308,7 +309,7 @@ fn mask_where(cells: [Cell], is_wanted: pure fn(Cell) -> Bool) -> u64 {
   for distance, cell in cells {
     invariant every at in 0..64 { covers(mask, at) == (at < distance and is_wanted(cells[at])) }
 
-    if is_wanted(cell) { mask = edge.with_cell(mask, distance) }
+    if is_wanted(cell) { mask = with_cell(mask, distance) }
   }
 
   mask
@@ -591,26 +592,6 @@ inline fn Pattern.free_anchors(self, taken: [u64; lanes]) -> [u64; lanes] {
   }
 
   anchors
-}
-
-inline fn without(cells: u64, others: u64) -> u64 {
-  claim every cell in 0..64 {
-    covers(result, cell) == (covers(cells, cell) and not covers(others, cell))
-  } by bits
-
-  cells & ~others
-}
-
-inline fn nearer(cells: u64, distance: Distance) -> u64 {
-  claim every cell in 0..64 { covers(result, cell) == covers(cells, cell + distance) } by bits
-
-  cells <<% distance
-}
-
-inline fn farther(cells: u64, distance: Distance) -> u64 {
-  claim every cell in 0..64 { covers(result, cell) == covers(cells, cell - distance) } by bits
-
-  cells >> distance
 }
 
 // Returns the edge's lowest bit that's set, and all the bits above it.

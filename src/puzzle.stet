@@ -1,7 +1,7 @@
 // A board, and the tiles that may go on it.
 import ./board { Board }
 import ./shapes { Side }
-import ./tile { Cell, Motion, Tile, Turns, are_distinct, turns_into }
+import ./tile { Cell, Motion, Tile, Turns, are_distinct, has_images, turns_into }
 
 pub type Puzzle { pub readonly board: Board, pub readonly tiles: List<Tile> }
   claim are_distinct(@tiles)
@@ -44,19 +44,18 @@ pub fn Puzzle.transposed(self) -> Puzzle {
 
 // Returns the first column from which the puzzle is the same upside down, or its length.
 pub fn Puzzle.symmetric_from(self) -> Int {
-  tiles = Set.of(@usable_tiles())
-  if not tiles.all(each_tile => tiles.has(each_tile.upside_down())) { return @board.length }
-
-  lopsided = @board.holes.filter_map(hole => {
-    if @board.holes.has(Cell { ..hole, row: @board.width - 1 - hole.row }) {
-      none
-    } else {
-      hole.column + 1
+  // The sweep only folds from here on.
+  claim result >= @board.length or has_images(@usable_tiles(), Motion { mirrors_rows: true })
+  claim every column in result..@board.length {
+    every row in 0..@board.width {
+      @board.is_open_at(column, row) == @board.is_open_at(column, @board.width - 1 - row)
     }
-  })
+  }
 
-  last = lopsided.max() else return 0
-  if @board.period is none { last } else { @board.length }
+  if not tile.has_mirror_images(@usable_tiles()) { return @board.length }
+
+  first = @board.symmetric_from()
+  if first == 0 or @board.period is none { first } else { @board.length }
 }
 
 // Returns false if no set of tiles has the area of this many columns without holes.

@@ -135,6 +135,24 @@ pub fn Tile.transposed(self) -> Tile {
   tile
 }
 
+// The motion turns each of the tiles into one of them.
+pub spec fn has_images(tiles: [Tile], motion: Motion) -> Bool {
+  every tile in tiles {
+    any image in tiles { turns_into(tile.cells, motion, image.cells) }
+  }
+}
+
+pub fn has_mirror_images(tiles: [Tile]) -> Bool {
+  claim if result { has_images(tiles, Motion { mirrors_rows: true }) }
+
+  known = Set.of(tiles)
+  for tile in tiles {
+    if not known.has(tile.upside_down()) { return false }
+  }
+
+  true
+}
+
 pub fn Tile.is_connected(self) -> Bool {
   var unreached = Set.of(@cells[1..]), pending: List<Cell> = [@cells[0]]
   while pending.pop() is some(cell) {

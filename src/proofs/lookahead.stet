@@ -3,10 +3,6 @@ part of lookahead
 
 import big
 
-proof fn covers_a_cell(cells: u64) {
-  claim cells == 0 or any cell in 0..64 { covers(cells, cell) } by bits
-}
-
 spec fn is_between(least: u64, cells: u64, most: u64) -> Bool {
   every cell in 0..64 {
     if covers(cells, cell) { covers(most, cell) } else { not covers(least, cell) }
