@@ -238,6 +238,14 @@ pub fn sum(values: [Nat]) -> Nat {
   total
 }
 
+// An edge and its image have the same count, so what they have together is even.
+pub fn half(pair: Nat) -> Nat {
+  claim 2 * result.value() == pair.value()
+
+  if pair.is_odd() { panic("an edge and its image have the same count") }
+  pair.shr(1)
+}
+
 // Returns a limb of a sum, and the carry into the next.
 inline fn add_limbs(a: u64, b: u64, carry: u64) -> (u64, u64) {
   claim result.0 + result.1 * (1 << 64) == a + b + carry

@@ -7,7 +7,7 @@ part proofs/lookahead
 
 import masks
 import ./board { Board }
-import ./cell_mask { covers, covers_a_cell, farther, nearer, with_cell, without }
+import ./cell_mask { covers, covers_a_cell, either, farther, nearer, with_cell, without }
 import ./edge { word_bits }
 import ./tile { Cell, Tile }
 
@@ -24,9 +24,20 @@ pub data Window { size: Distance, passed: Distance } where passed <= size
 
 // Returns the seam's cells that no tile covers, from its first on.
 pub inline fn Window.uncovered(self, edge: u64) -> u64 {
-  notches = edge <<% (@size - @passed)
-  notches | ((~edge >> @passed) & ~(u64.max_value() >> @size))
+  // Those are the notches, and the open cells that the sweep hasn't passed.
+  claim every cell in 0..64 {
+    covers(result, cell)
+      == (covers(edge, cell + @size - @passed)
+        or (@passed <= cell < @size and not covers(edge, cell - @passed)))
+  }
+
+  notches = nearer(edge, @size - @passed)
+  ahead = without(farther(all_cells, @passed), farther(all_cells, @size))
+  prove every cell in 0..64 { covers(all_cells, cell) } by bits
+  either(notches, without(ahead, farther(edge, @passed)))
 }
+
+const all_cells = u64.max_value()
 
 inline fn Window.covered(self, edge: u64) -> u64 { ~@uncovered(edge) & ~(u64.max_value() >> @size) }
 

@@ -33,7 +33,7 @@ pub fn Route.retrace<E: Edge>(
   var links = trellis.links_toward([node], paths.links, paths.edges.size)
   ways = Ways(links, starts.size, paths.edges.size, entry => {
     count = count_of(starts[entry].position)
-    if starts[entry].is_shared { count.shr(1) } else { count }
+    if starts[entry].is_shared { counts.half(count) } else { count }
   })
 
   var placements = List<Placement>()

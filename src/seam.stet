@@ -7,34 +7,55 @@
 // stays inside it, or is left as a notch.
 import big { Nat }
 import ./board { Board }
+import ./cell_mask { covers, nearer, reversed }
+import ./counts
 import ./crew { Crew }
 import ./edge { Edge, Rows, top_bit, word_bits }
 import ./layer { Layer }
 import ./lookahead { Distance, Lookahead, Window }
 import ./puzzle { Puzzle }
-import ./tile { Cell, Tile }
+import ./tile { Cell, Motion, Tile, has_images }
 import ./trellis { Moves }
 
 // The strip is the columns before the cut that a tile from beyond it can reach.
 pub type Seam { strip: Board, tiles: List<Tile>, is_folded: Bool }
+  // The right part can be turned by half a circle, and no tile reaches across the whole strip.
+  claim has_images(@tiles, Motion { mirrors_columns: true, mirrors_rows: true })
+  claim every each_tile in @tiles {
+    every cell in each_tile.cells { cell.column <= @strip.length }
+  }
+  claim if @is_folded { has_images(@tiles, Motion { mirrors_rows: true }) }
 
 // Returns none unless the puzzle is the same from both ends at every length, and the seam fits in a
 // word.
 pub fn Seam.of(puzzle: Puzzle) -> Seam? {
-  tiles = puzzle.usable_tiles()
-  known = Set.of(tiles)
-  if not puzzle.board.holes.is_empty()
-      or not tiles.all(tile => known.has(tile.rotated().rotated())) {
-    return none
+  claim if result is some(seam) {
+    puzzle.board.holes.is_empty()
+      and seam.strip.width == puzzle.board.width
+      and seam.tiles == puzzle.usable_tiles()
   }
 
-  depth = (try tiles.map(tile => tile.length()).max()) - 1
+  tiles = puzzle.usable_tiles()
+  if not puzzle.board.holes.is_empty() or not tile.has_half_turns(tiles) { return none }
+
+  depth = depth_of(tiles)
   if not 0 < depth * puzzle.board.width < word_bits { return none }
   Seam {
     strip: Board { width: puzzle.board.width, length: depth },
     tiles,
     is_folded: puzzle.symmetric_from() == 0,
   }
+}
+
+// Returns the most columns that a tile has after its first.
+fn depth_of(tiles: [Tile]) -> Int {
+  claim every each_tile in tiles {
+    every cell in each_tile.cells { cell.column <= result }
+  }
+
+  var depth = 0
+  for each_tile in tiles { depth = max(depth, each_tile.length() - 1) }
+  depth
 }
 
 pub fn Seam.depth(self) -> Int { @strip.length }
@@ -55,14 +76,23 @@ pub fn Seam.join(
 
   // No tile fits after the last move, so the cells that are still open are notches too.
   window = @window(moves.size)
-  left.change_edges(
-    each_edge => window.uncovered(each_edge).reverse_bits() <<% (word_bits - window.size)
-  )
+  left.change_edges(each_edge => facing(each_edge, window))
   if not @is_folded { return crew.products(left, rights) }
 
   // A pair of images has twice its count on both sides, but only stands for two edges.
   left.fold_evenly(Rows(@strip.width))
-  crew.products(left, rights).map(twice => twice.shr(1))
+  crew.products(left, rights).map(twice => counts.half(twice))
+}
+
+// Returns the one edge of the right part that fits this edge of the left.
+inline fn facing(edge: u64, window: Window) -> u64 {
+  // Half a turn reverses the order of the seam's cells. It then covers just those that are left.
+  claim every cell in 0..64 {
+    covers(result, cell)
+      == (cell < window.size and covers(window.uncovered(edge), window.size - 1 - cell))
+  }
+
+  nearer(reversed(window.uncovered(edge)), word_bits - window.size)
 }
 
 fn Seam.window(self, passed: Int) -> Window {

@@ -153,6 +153,28 @@ pub fn has_mirror_images(tiles: [Tile]) -> Bool {
   true
 }
 
+pub fn has_half_turns(tiles: [Tile]) -> Bool {
+  claim if result {
+    has_images(tiles, Motion { mirrors_columns: true, mirrors_rows: true })
+  }
+
+  known = Set.of(tiles)
+  for tile in tiles {
+    if not known.has(tile.half_turned()) { return false }
+  }
+
+  true
+}
+
+fn Tile.half_turned(self) -> Tile {
+  claim turns_into(@cells, Motion { mirrors_columns: true, mirrors_rows: true }, result.cells)
+
+  once = @rotated()
+  twice = once.rotated()
+  proof turn_twice(@cells, rotation(1), once.cells, rotation(1), twice.cells)
+  twice
+}
+
 pub fn Tile.is_connected(self) -> Bool {
   var unreached = Set.of(@cells[1..]), pending: List<Cell> = [@cells[0]]
   while pending.pop() is some(cell) {
