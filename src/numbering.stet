@@ -70,6 +70,12 @@ fn retrace_all<E: Edge, F>(
   }
 
   retrace(board, tiles, stretch, edit trails)
+
+  // Two numbers that have placed the same tiles are still different, so they can't both end as 0.
+  if not trails.all(trail => trail.route.edge == sweeper.flat and trail.route.number.is_zero()) {
+    panic("there's only one way to start")
+  }
+
   trails.map(trail => trail.pieces)
 }
 

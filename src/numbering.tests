@@ -7,8 +7,10 @@ fn every_number(total: Nat) -> List<Nat> {
   List.filled_by(Int(total.to_u64() else panic("it's small")), n => Nat.from_u64(u64(n)))
 }
 
-fn as_model(found: Tiling) -> model.Tiling {
-  found.pieces.map(piece => piece.map(cell => (cell.column, cell.row)).sorted()).sorted()
+fn as_model(found: Tiling) -> model.Tiling { in_order(found.pieces) }
+
+fn in_order(pieces: Pieces) -> model.Tiling {
+  pieces.map(piece => piece.map(cell => (cell.column, cell.row)).sorted()).sorted()
 }
 
 fn expect_each_tiling_once(sample: Sample) {
@@ -50,4 +52,23 @@ test "an edge may take more than a word" {
   puzzle = Puzzle(Board { width: 9, length: 20 }, shapes.parse("1x9"), :free)
   drawn = tilings(puzzle, total => every_number(total))
   expect Set.of(drawn.map(found => as_model(found))).size == 19
+}
+
+test "the numbers give each of the model's tilings once, where the sweep goes round a cycle" {
+  set_time_limit(120s)
+  (width, shape, hole): (model.Width, model.Shape, u8?) =
+    each((2, :domino, none), (3, :bar, none), (3, :domino, 0))
+  sample = Sample {
+    width,
+    length: 12,
+    shape,
+    more_shapes: (none, none),
+    turns: :free,
+    holes: (hole, none, none),
+    period: 3,
+  }
+
+  sweeper = Sweep.new<u64>(sample.puzzle(), Tuning { least_laps: 0 })
+  drawn = retrace_all(sweeper, total => every_number(total)).map(pieces => in_order(pieces))
+  expect drawn.size > 50 and drawn.sorted() == sample.tilings(12).keys().sorted()
 }

@@ -29,37 +29,116 @@ pub fn Route.retrace<E: Edge>(
   starts = starts_toward(@edge, entries, moves, toward)
   paths = Trellis.of(starts.map(start => start.edge), toward)
   exit = paths.edges[paths.first_exit()..].find(@edge) else panic("a route's edge can be reached")
-  var node = Node(paths.first_exit() + exit)
-  var links = trellis.links_toward([node], paths.links, paths.edges.size)
+  node = Node(paths.first_exit() + exit)
+  links = trellis.links_toward([node], paths.links, paths.edges.size)
   ways = Ways(links, starts.size, paths.edges.size, entry => {
     count = count_of(starts[entry].position)
     if starts[entry].is_shared { counts.half(count) } else { count }
   })
 
-  var placements = List<Placement>()
-  while node >= starts.size {
-    level = paths.level_of(node) else panic("it isn't an entry")
-    start = links.partition_point(link => link.target < paths.starts[level])
-    links_to_level = links.split_off(start)
-    var sources = links_to_level.filter_map(link => {
-      if link.target == node { (link.source, placement(link, paths, moves)) } else { none }
-    })
+  walk = Maze { paths, links, moves, ways }.walk(node, replace(edit @number, Nat.zero()))
+  @edge = paths.edges[walk.entry]
+  @number = take walk.number
+  walk.placements.reversed()
+}
 
-    // This order gives each tiling its number: the lowest row first, and last of all no tile.
-    sources.sort_by(((_, placed)) => if placed is some(at) { (-at.row, at.tile) } else { (1, 0) })
-    var chosen = 0
-    if sources.size > 1 {
-      (chosen, @number) = locate(sources.map(((source, _)) => ways.of(source)), @number) else {
-        panic("a route's number is below its edge's count")
-      }
-    }
+// The links that lead to one exit, and the number of ways to reach each of their nodes.
+data Maze<E: Edge> { paths: read Trellis<E>, links: [Link], moves: [Moves<E>], ways: Ways }
 
-    node = sources[chosen].0
-    if sources[chosen].1 is some(placed) { placements.push(placed) }
+// A way back to an entry, from the bottom up, and the number of a way to reach that.
+data Walk { placements: List<Placement>, entry: Node, number: Nat }
+
+// One way back from a node. Only one that leads to an entry has no tile.
+data Branch { source: Node, placed: Placement? }
+
+fn Maze.walk<E: Edge>(self, exit: Node, take number: Nat) -> Walk {
+  // The tiles that it places decide where it ends, and how much it takes off the number.
+  claim (old number).value() - result.number.value() == @end_of(exit, result.placements).skipped
+  claim result.entry == @end_of(exit, result.placements).node
+
+  var node = exit, placements = List<Placement>(), rest = number
+  loop {
+    invariant node == @follow(exit, placements).node
+    invariant (old number).value() - rest.value() == @follow(exit, placements).skipped
+
+    (branch, place) = @choose(node, rest)
+    (node, rest) = (branch.source, place)
+    placements.push(branch.placed else return Walk { placements, entry: node, number: rest })
+  }
+}
+
+// Where some tiles lead back to, and how many of the ways to the exit come before those with them.
+spec data Reached { node: Node, skipped: Int }
+
+spec fn Maze.end_of<E: Edge>(self, exit: Node, placements: [Placement]) -> Reached {
+  @step(@follow(exit, placements), none)
+}
+
+spec fn Maze.follow<E: Edge>(self, exit: Node, placements: [Placement]) -> Reached {
+  last = placements.last() else return Reached { node: exit, skipped: 0 }
+  @step(@follow(exit, placements[..placements.size - 1]), last)
+}
+
+spec fn Maze.step<E: Edge>(self, from: Reached, placed: Placement?) -> Reached {
+  branches = @branches(from.node)
+  at = branches.find_where(branch => branch.placed == placed) else return from
+  Reached {
+    node: branches[at].source,
+    skipped: from.skipped + branches[..at].sum(branch => @ways.value(branch.source)),
+  }
+}
+
+// Two numbers for one exit place different tiles in a column, or go on as two numbers for one
+// entry.
+pub proof fn numbers_stay_apart<E: Edge>(maze: Maze<E>, exit: Node, a: Nat, b: Nat) {
+  require a.value() != b.value()
+  claim if maze.walk(exit, a) returns first and maze.walk(exit, b) returns second {
+    first.placements != second.placements
+      or (first.entry == second.entry and first.number.value() != second.number.value())
+  }
+}
+
+// Returns the branch that has a number, and its place among the ways to reach that branch's source.
+fn Maze.choose<E: Edge>(self, node: Node, take number: Nat) -> (Branch, Nat) {
+  claim @step(Reached { node, skipped: 0 }, result.0.placed)
+    == Reached { node: result.0.source, skipped: (old number).value() - result.1.value() }
+
+  branches = @branches(node)
+  if branches.size == 1 { return (branches[0], number) }
+
+  sizes = branches.map(branch => @ways.of(branch.source))
+  (chosen, place) = locate(sizes, number) else panic("a route's number is below its edge's count")
+  if branches.find_where(branch => branch.placed == branches[chosen].placed) != chosen {
+    panic("a tile leads to an edge in only one way")
   }
 
-  @edge = paths.edges[node]
-  placements.reversed()
+  prove every count in 0..=sizes.size {
+    sizes[..count].sum(size => size.value())
+      == branches[..count].sum(branch => @ways.value(branch.source))
+  }
+
+  (branches[chosen], place)
+}
+
+// Their order gives each tiling its number: the lowest row first, and last of all no tile.
+fn Maze.branches<E: Edge>(self, node: Node) -> List<Branch> {
+  level = @paths.level_of(node) else panic("it isn't an entry")
+  (first, end) = (@paths.starts[level], @paths.starts.get(level + 1) else @paths.edges.size)
+  links_to_level = @links[
+    @links.partition_point(link => link.target < first)..@links.partition_point(
+      link => link.target < end
+    )
+  ]
+  var found = links_to_level.filter_map(link => {
+    if link.target == node {
+      Branch { source: link.source, placed: placement(link, @paths, @moves) }
+    } else {
+      none
+    }
+  })
+
+  found.sort_by(branch => if branch.placed is some(at) { (-at.row, at.tile) } else { (1, 0) })
+  found
 }
 
 // An entry, or its image, and the position of its count. If two images share that, each has half.
@@ -158,7 +237,13 @@ fn lookahead_toward<E: Edge>(exit: E, moves: [Moves<E>]) -> Lookahead {
 // The number of ways to reach each node that some links touch.
 type Ways { slots: List<u32>, counts: Counts }
 
-fn Ways.of(self, node: Node) -> Nat { @counts.get(@slots[node]) }
+spec fn Ways.value(self, node: Node) -> Int { @counts.value(@slots.get(node) else 0) }
+
+fn Ways.of(self, node: Node) -> Nat {
+  claim result.value() == @value(node)
+
+  @counts.get(@slots[node])
+}
 
 fn Ways.new(links: [Link], entry_count: Size, node_count: Size, count_of: fn(Int) -> Nat) -> Ways {
   var slots = List.filled(node_count, u32(0)), sources = List.filled(node_count, u32(0))
