@@ -4,7 +4,7 @@ import random
 import ./board { Board }
 import ./puzzle { Puzzle }
 import ./shapes
-import ./tile { Cell, Turns }
+import ./tile { Cell, Tile, Turns }
 
 // A column and a row.
 pub type Square = (Int, Int)
@@ -161,4 +161,67 @@ fn covers(free: [Square], placements: [List<Square>]) -> List<Tiling> {
   }
 
   found
+}
+
+// A small puzzle, with the shapes that the lookahead, folds and seams treat specially:
+// whole families, alone or with larger shapes, and odd shapes that may have no symmetry.
+pub fn varied_puzzle(seed: Int) -> Puzzle {
+  var rng = random.new(u64(seed))
+  width = 2 + rng.below(5)
+  length = min(3 + rng.below(14), 42 / width)
+  var holes = Set<Cell>()
+  for _ in 0..[0, 0, 1, 2][rng.below(4)] {
+    hole = Cell { column: rng.below(length), row: rng.below(width) }
+    holes.add(hole)
+    if rng.below(2) == 0 { holes.add(Cell { ..hole, row: width - 1 - hole.row }) }
+  }
+
+  words = ["domino", "trominoes", "tetrominoes", "pentominoes", "1x2", "L3", "L4", "P5"]
+  var named = shapes.parse(words[seed % words.size])
+  for _ in 0..rng.below(4) { named.push(grown(edit rng, 2 + rng.below(6))) }
+  Puzzle(Board { width, length, holes }, named, Turns.all[rng.below(3)])
+}
+
+fn grown(edit rng: random.Rng, squares: Int) -> Tile {
+  var cells: List<Cell> = [Cell { column: 0, row: 0 }]
+  while cells.size < squares {
+    cells.push_unique(cells[rng.below(cells.size)].neighbors()[rng.below(4)])
+  }
+
+  Tile(cells)
+}
+
+// Counts the tilings of a puzzle's first columns, with a bit for each cell of the board. Unlike the
+// other models, it takes the puzzle's word for the orientations.
+pub fn total_by_bits(puzzle: Puzzle, length: Int) -> i128 {
+  width = puzzle.board.width
+  var bits = Map<Cell, u64>()
+  for at in 0..width * length {
+    cell = Cell { column: at / width, row: at % width }
+    if not puzzle.board.holes.has(cell) { bits[cell] = u64(1) << at }
+  }
+
+  var ways = Map.of_pairs([(u64(0), i128(1))])
+  for cell, bit in bits {
+    pieces = puzzle.tiles.filter_map(each_tile => {
+      found = each_tile.cells.filter_map(offset => bits.get(cell.plus(offset)))
+      if found.size == each_tile.cells.size { found.sum() } else { none }
+    })
+
+    var next = Map<u64, i128>()
+    for covered, count in ways {
+      if (covered & bit) != 0 {
+        next.get_or_insert(covered, 0) += count
+        continue
+      }
+
+      for piece in pieces {
+        if (covered & piece) == 0 { next.get_or_insert(covered | piece, 0) += count }
+      }
+    }
+
+    ways = next
+  }
+
+  ways.values().sum()
 }

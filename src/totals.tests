@@ -122,3 +122,20 @@ test "meeting halfway changes no total, and nor does giving up on it" {
     expect totals_by_halves(puzzle.with_length(25), cache_bytes: 500) == expected[..25]
   }
 }
+
+test "the lookahead, folds and seams change no total, with whole families and odd shapes" {
+  set_time_limit(120s)
+  var tiled = 0
+  first = 100 * each(0..4)
+  for seed in first..first + 100 {
+    puzzle = model.varied_puzzle(seed)
+    length = puzzle.board.length
+    expected = List.filled_by(length, i => "{model.total_by_bits(puzzle, i + 1)}")
+    expect totals_by<u64>(puzzle, Tuning { least_laps: 0 }) == expected
+    expect totals_by_halves(puzzle) == expected
+    expect totals_by_halves(puzzle, length) == expected.last_items(1)
+    tiled += Int(expected.any(count => count != "0"))
+  }
+
+  expect tiled > 50
+}
