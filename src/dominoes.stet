@@ -248,6 +248,8 @@ simd fn add_spans(edit table: [u64], spans: [Span]) {
 }
 
 inline fn add_vector(edit table: [u64], from: Size, to: Size) {
+  claim every k in 0..side { table[to + k] == (old table)[to + k] + (old table)[from + k] }
+
   var sum = load(table, to)
   term = load(table, from)
   for k in 0..side { sum[k] = sum[k] + term[k] }
