@@ -101,8 +101,6 @@ pub inline fn Band.cross<P: Pass>(edit self, column: P, row: Row, edit carries: 
 pub fn Band.add_carries(edit self, row: Row, carries: [u32]) {
   largest = largest_limb(@limb_bits)
   @limbs[..carries.size * row.limbs].parallel_chunks(1 << 18, (start, edit limbs) => {
-    invariant have_room(@limbs, @live, @limb_bits)
-
     add_to_lowest(edit limbs, row, carries[start / row.limbs..][..limbs.size / row.limbs], largest)
   })
 }

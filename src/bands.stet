@@ -98,7 +98,6 @@ fn dot(xs: [u64], ys: [u64]) -> Nat {
   for i, x in xs {
     invariant low + high * (1 << 64) == products(xs, ys, i)
 
-    proof big.word_product_splits(x, ys[i])
     low += x *% ys[i]
     high += x.mul_high(ys[i])
   }

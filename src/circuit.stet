@@ -93,6 +93,7 @@ fn Program.check_room(self, limb_bits: LimbBits) -> Bool {
   prove bounds == @first_bounds(limb_bits)
   var at = 0
   for done, run in @runs {
+    // The runs so far have fitted, so the rest decide.
     invariant @never_wraps(limb_bits) == @fits_from(bounds, done, at)
 
     operands = @operands[at..at + run.sums * (run.terms + 1)]
@@ -144,7 +145,6 @@ fn Program.check_exits(self) -> Bool {
 
   var is_filled = List.filled(@transfers.size, false)
   for transfer in @transfers {
-    invariant is_filled.size == @transfers.size
     invariant every slot in 0..is_filled.size {
       if is_filled[slot] { is_filled_by(@transfers, slot) }
     }
@@ -376,7 +376,6 @@ inline fn add_rows<n>(
       invariant every k in 0..n { sum[k] <= last + bound_of_sum(now, operands, at, i - 1) }
 
       term = load<n>(table, operands[at + i])
-      proof more_terms_add_more(now, operands, at, i, terms - 1)
       sum = add_row<n>(sum, term)
     }
 

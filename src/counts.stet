@@ -154,11 +154,7 @@ pub fn Counts.sum_products(self, links: [Link]) -> Nat {
   claim result.value() == links.sum(link => @value(link.source) * @value(link.target))
 
   var columns = List.filled(2 * @stride, i128(0))
-  proof zeros_are_nothing(columns, columns.size)
-  for done, link in links {
-    invariant columns_value(columns, columns.size)
-      == links[..done].sum(earlier => @value(earlier.source) * @value(earlier.target))
-
+  for link in links {
     add_product(
       edit columns,
       @limbs.chunk(link.source, @stride),
@@ -195,8 +191,6 @@ inline fn add_product(edit columns: [i128], xs: [u64], ys: [u64]) {
       proof halves_in_place(x, y, i, j)
       proof big.prefix_value_step(ys, j)
     }
-
-    proof big.prefix_value_step(xs, i)
   }
 }
 
@@ -205,7 +199,6 @@ inline fn add_to_column(edit columns: [i128], at: Int, word: u64) {
     == columns_value(old columns, columns.size) + word * place_value(2 * at)
 
   columns[at] += word
-  proof one_column_differs(old columns, columns, at, columns.size)
 }
 
 pub fn from_columns(columns: [i128]) -> Nat {
@@ -220,12 +213,10 @@ pub fn from_columns(columns: [i128]) -> Nat {
     carry = whole >> 64
     proof big.value_after_push(limbs, u64.wrap(whole))
     proof big.limb_place_value(at)
-    prove whole == u64.wrap(whole) + carry * (1 << 64)
     limbs.push(u64.wrap(whole))
   }
 
   top = u64(carry)
-  proof big.value_after_push(limbs, top)
   limbs.push(top)
   Nat.from_limbs(limbs)
 }

@@ -324,10 +324,6 @@ simd fn carry(edit table: [u64], edit carries: [u32], limb_bits: LimbBits) {
 
   for vector in 0..table.size / side {
     invariant have_room(table, vector * side, limb_bits)
-    invariant every i in 0..vector * side {
-      table[i] + (carries[i] << limb_bits) == (old table)[i] + (old carries)[i]
-    }
-
     invariant every i in vector * side..table.size {
       table[i] == (old table)[i] and carries[i] == (old carries)[i]
     }

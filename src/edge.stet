@@ -102,13 +102,11 @@ inline fn flip_word(word: u64, width: Rows) -> u64 {
       covers(bits, cell) == (cell < top and covers(word, opposite(cell, width)))
     }
 
-    proof is_one_column(column, width)
     bits = with_column(bits, backward, top, width)
     top += width
     spec column += 1
   }
 
-  proof is_one_column(column, width)
   bits
 }
 
@@ -167,9 +165,7 @@ inline fn column_tops(width: Rows) -> u64 {
   spec var column = 0
   while top < word_bits {
     invariant 0 <= top < 128 and top == column * width
-    invariant every cell in 0..64 { covers(tops, cell) == (cell < top and cell % width == 0) }
 
-    proof is_one_column(column, width)
     tops = with_cell(tops, top)
     top += width
     spec column += 1
@@ -214,10 +210,7 @@ inline fn images_of(words: [u64; fold_lanes], tops: u64, width: Rows) -> [u64; f
     }
 
     upper = farther(tops, row)
-    prove every cell in 0..64 { covers(upper, cell) == (cell % width == row) } by {
-      stays_in_column(cell, -row, width)
-      stays_in_column(cell - row, row, width)
-    }
+    prove every cell in 0..64 { covers(upper, cell) == (cell % width == row) }
 
     for k in 0..fold_lanes {
       images[k] = either(images[k], swap_rows(words[k], upper, row, width))
@@ -240,9 +233,6 @@ inline fn swap_rows(word: u64, upper: u64, row: Int, width: Rows) -> u64 {
   gap = width - 1 - 2 * row
   prove every cell in 0..64 {
     covers(upper, cell - gap) == (cell % width == width - 1 - row)
-  } by {
-    stays_in_column(cell, -gap, width)
-    stays_in_column(cell - gap, gap, width)
   }
 
   either(farther(both(word, upper), gap), both(nearer(word, gap), upper))

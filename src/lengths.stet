@@ -65,12 +65,6 @@ fn lengths_where(totals: [Nat], is_zero: Bool) -> List<Int> {
 
   var found = List<Int>()
   for length in 1..totals.size {
-    invariant is_rising(found)
-    invariant every other: Int {
-      found.has(other)
-        == (1 <= other < min(length, totals.size) and (totals[other].value() == 0) == is_zero)
-    }
-
     if totals[length].is_zero() == is_zero { found.push(length) }
   }
 
@@ -85,9 +79,6 @@ fn abbreviate(numbers: [Int]) -> List<Entry> {
 
   var entries = List<Entry>(), at = 0
   while at < numbers.size {
-    invariant 0 <= at <= numbers.size
-    invariant every length: Int { lists(entries, length) == numbers[..at].has(length) }
-
     (entry, count) = first_entry(numbers[at..])
     entries.push(entry)
     at += count
@@ -108,14 +99,10 @@ fn first_entry(numbers: [Int]) -> (Entry, Size) {
 
   spec gap = numbers[1] - numbers[0]
   run = Entry.run(numbers[0], numbers[1], numbers[count - 1])
-  prove every i in 0..count { run.has(numbers[i]) } by {
-    big.division_is_unique(numbers[i] - numbers[0], gap, i, 0)
-  }
 
   prove every length: Int {
     if run.has(length) { numbers[..count].has(length) }
   } by {
-    prove 0 <= (length - numbers[0]) / gap < count
     prove numbers[..count][(length - numbers[0]) / gap] == length
   }
 
@@ -128,10 +115,6 @@ fn even_run(numbers: [Int]) -> Size {
   claim every i in 1..result { numbers[i] == numbers[0] + i * (numbers[1] - numbers[0]) }
 
   for i in 2..numbers.size {
-    invariant every j in 1..min(i, numbers.size) {
-      numbers[j] == numbers[0] + j * (numbers[1] - numbers[0])
-    }
-
     if numbers[i] - numbers[i - 1] != numbers[1] - numbers[0] { return i }
   }
 

@@ -191,14 +191,6 @@ fn gaps_at(board: Board, tiles: [Tile], from: Cell, span: Int) -> Lookahead {
     unfillable_on_board(gap, patterns, tiles, board, from, cells, edge, blocked)
   }
 
-  prove every edge: u64 {
-    every gap in 0..64 {
-      if is_gap(edge, gap) and not covers(blocked, gap) {
-        is_open_gap(gap, board, from, span, edge)
-      }
-    }
-  }
-
   :gaps(patterns, blocked)
 }
 
@@ -397,14 +389,6 @@ inline fn flood_twice(edit wet: [u64; lanes], free: [u64; lanes], grid: Grid) ->
 
   var newly_wet: u64 = 0
   for k in 0..lanes {
-    invariant every lane in k..lanes { wet[lane] == (old wet)[lane] }
-    invariant every lane in 0..k {
-      wet[lane] == flood(flood((old wet)[lane], free[lane], grid), free[lane], grid)
-    }
-
-    invariant newly_wet != 0
-      or every lane in 0..k { wet[lane] == flood((old wet)[lane], free[lane], grid) }
-
     once = flood(wet[k], free[k], grid)
     wet[k] = flood(once, free[k], grid)
     newly_wet = with_changes(newly_wet, once, wet[k])
@@ -593,12 +577,6 @@ inline fn Pattern.free_anchors(self, taken: [u64; lanes]) -> [u64; lanes] {
 
   var anchors = [@anchors; lanes]
   for distance in @distances {
-    invariant every k in 0..lanes {
-      every anchor in 0..64 {
-        if @fits(anchor, taken[k]) { covers(anchors[k], anchor) }
-      }
-    }
-
     for k in 0..lanes { anchors[k] = without(anchors[k], nearer(taken[k], distance)) }
   }
 

@@ -27,9 +27,6 @@ pub fn Puzzle.transposed(self) -> Puzzle {
   }
 
   tiles = @tiles.map(each_tile => each_tile.transposed())
-  prove every i in 0..tiles.size {
-    turns_into(@tiles[i].cells, Motion { swaps: true }, tiles[i].cells)
-  }
 
   prove every i in 0..tiles.size {
     every j in 0..i {

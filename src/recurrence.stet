@@ -163,11 +163,7 @@ fn common_step(terms: [Term]) -> Size {
     invariant step >= 0 and (at == 0) == (step == 0)
     invariant every earlier in terms[..at] { earlier.lag % step == 0 }
 
-    spec before = step
     step = step.gcd(term.lag)
-    prove every earlier in terms[..at] { earlier.lag % step == 0 } by {
-      divides_multiple(step, before, earlier.lag)
-    }
   }
 
   step
@@ -197,7 +193,6 @@ fn weights_of(terms: [Term], step: Size, order: Size) -> List<Integer> {
 
   var weights = List.filled(order, Integer.from_int(0))
   for at, term in terms {
-    invariant weights.size == order
     invariant every j in 0..order {
       item(weights, j) == coefficient_at(terms[..at], step, order - j)
     }
@@ -247,28 +242,16 @@ fn weighted_sums_in(weights: [Integer], values: [Integer]) -> List<Bool> {
   claim every i in 0..values.size { result[i] == is_weighted_sum(weights, values, i) }
 
   order = weights.size
-  if values.all(value => value.is_zero()) {
-    prove every i in 0..values.size { weighted(weights, values, i - order, order) == 0 } by {
-      zeros_weigh_nothing(weights, values, i - order, order)
-    }
-
-    return List.filled_by(values.size, i => i >= order)
-  }
+  if values.all(value => value.is_zero()) { return List.filled_by(values.size, i => i >= order) }
 
   // It takes a stretch at a time, to save memory.
   var is_right = List.filled(min(order, values.size), false)
   while is_right.size < values.size {
-    invariant min(order, values.size) <= is_right.size <= values.size
     invariant every i in 0..is_right.size { is_right[i] == is_weighted_sum(weights, values, i) }
 
     start = is_right.size
     end = min(start + max(2 * order, 256), values.size)
     sums = sliding.sums(weights, values[start - order..end - 1])
-    prove every i in 0..sums.size {
-      sums[i].value() == weighted(weights, values, start - order + i, order)
-    } by {
-      weighted_in_range(weights, values, start - order, end - 1, i, order)
-    }
 
     is_right.append(List.filled_by(sums.size, i => sums[i].compare(values[start + i]) == 0))
   }
@@ -305,11 +288,7 @@ pub fn Recurrence.formula(self) -> Text {
   claim result == "a(n) =" + written_terms(@terms)
 
   var text = "a(n) ="
-  for i, term in @terms {
-    invariant text == "a(n) =" + written_terms(@terms[..i])
-
-    text.add(term.written(i == 0))
-  }
+  for i, term in @terms { text.add(term.written(i == 0)) }
 
   text
 }

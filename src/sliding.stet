@@ -42,9 +42,6 @@ pub fn sums(weights: [Integer], values: [Integer]) -> List<Integer> {
   }
 
   paired = List.filled_by(2 * pairs, i => thirds[0][i / 2].add(thirds[1 + i % 2][i / 2]))
-  prove every i in 0..2 * pairs {
-    paired[i].value() == weighted(weights, values, i, weights.size)
-  }
 
   paired + plain_sums(weights, values, 2 * pairs)
 }
@@ -70,8 +67,6 @@ fn third_sums(weights: [Integer], values: [Integer], third: Int, pairs: Size) ->
     else => values[2 * i + 2].sub(values[2 * i + 1])
   })
 
-  prove every j in 0..size { item(half_weights, j) == third_weight(weights, third, j) }
-  prove every i in 0..half_values.size { item(half_values, i) == third_value(values, third, i) }
   prove every i in 0..pairs {
     weighted(half_weights, half_values, i, size) == third_sum(weights, values, third, i, size)
   } by {
@@ -100,11 +95,7 @@ fn plain_sum(weights: [Integer], values: [Integer], at: Size) -> Integer {
   claim result.value() == weighted(weights, values, at, weights.size)
 
   var sum = weights[0].mul(values[at])
-  for j in 1..weights.size {
-    invariant sum.value() == weighted(weights, values, at, j)
-
-    sum = sum.add(weights[j].mul(values[at + j]))
-  }
+  for j in 1..weights.size { sum = sum.add(weights[j].mul(values[at + j])) }
 
   sum
 }

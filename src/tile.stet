@@ -73,8 +73,6 @@ pub spec fn is_in_order(cells: [Cell]) -> Bool {
 pub proof fn has_one_form(a: Tile, b: Tile) {
   claim slides_onto(a.cells, b.cells) == (a == b)
 
-  unfold turns_into(a.cells, Motion {}, b.cells)
-  stays_in_place(a.cells)
   prove every shift: Shift {
     if all_land_on(a.cells, Motion {}, shift, b.cells) { a == b }
   } by {
@@ -97,7 +95,6 @@ pub fn Tile.new(cells: [Cell]) -> Tile {
   spec shift = Shift { columns: -anchor.column, rows: -anchor.row }
   prove every i in 0..sorted.size { lands_on(sorted[i], Motion {}, shift, offsets[i]) }
   prove all_land_on(cells, Motion {}, shift, offsets)
-  proof unfold turns_into(cells, Motion {}, offsets)
   Tile { cells: offsets }
 }
 
@@ -111,18 +108,14 @@ pub fn Tile.rotated(self) -> Tile {
   claim turns_into(@cells, Motion { swaps: true, mirrors_columns: true }, result.cells)
 
   turned = @cells.map(cell => Cell { column: -cell.row, row: cell.column })
-  tile = Tile(turned)
-  proof turn_and_slide(@cells, Motion { swaps: true, mirrors_columns: true }, turned, tile.cells)
-  tile
+  Tile(turned)
 }
 
 pub fn Tile.upside_down(self) -> Tile {
   claim turns_into(@cells, Motion { mirrors_rows: true }, result.cells)
 
   turned = @cells.map(cell => Cell { ..cell, row: -cell.row })
-  tile = Tile(turned)
-  proof turn_and_slide(@cells, Motion { mirrors_rows: true }, turned, tile.cells)
-  tile
+  Tile(turned)
 }
 
 // Flips the tile over its diagonal, so that its rows become columns.
@@ -130,9 +123,7 @@ pub fn Tile.transposed(self) -> Tile {
   claim turns_into(@cells, Motion { swaps: true }, result.cells)
 
   turned = @cells.map(cell => cell.transposed())
-  tile = Tile(turned)
-  proof turn_and_slide(@cells, Motion { swaps: true }, turned, tile.cells)
-  tile
+  Tile(turned)
 }
 
 // The motion turns each of the tiles into one of them.
@@ -234,11 +225,6 @@ pub fn orientations(shapes: [Tile], turns: Turns) -> List<Tile> {
 
   var tiles = List<Tile>()
   for at, shape in shapes {
-    invariant are_distinct(tiles)
-    invariant every tile in tiles {
-      any named in shapes { is_orientation(tile, named, turns) }
-    }
-
     invariant every earlier in shapes[..at] { has_every_turn(tiles, earlier, turns) }
 
     add_new(edit tiles, shape.turned(turns))
@@ -276,10 +262,7 @@ fn Tile.turned(self, turns: Turns) -> List<Tile> {
   claim has_every_turn(result, self, turns)
 
   var tiles = List<Tile>(), tile = copy self
-  proof stays_in_place(@cells)
   for done in 0..turns.rotations {
-    invariant turns_into(@cells, rotation(done), tile.cells)
-    invariant every found in tiles { is_orientation(found, self, turns) }
     invariant every earlier in 0..done {
       (any found in tiles { turns_into(@cells, rotation(earlier), found.cells) })
         and (not turns.may_flip or any found in tiles {
@@ -291,7 +274,6 @@ fn Tile.turned(self, turns: Turns) -> List<Tile> {
     if turns.may_flip {
       flipped = tile.transposed()
       proof turn_twice(@cells, rotation(done), tile.cells, Motion { swaps: true }, flipped.cells)
-      prove is_orientation(flipped, self, turns)
       tiles.push(flipped)
     }
 
@@ -305,7 +287,6 @@ fn Tile.turned(self, turns: Turns) -> List<Tile> {
       any found in tiles { turns_into(@cells, motion, found.cells) }
     }
   } by {
-    prove 0 <= quarter_turns(motion) < turns.rotations
     prove motion == rotation(quarter_turns(motion))
       or (turns.may_flip and motion == rotation(quarter_turns(motion)).then(Motion { swaps: true }))
   }

@@ -48,13 +48,7 @@ pub fn Tiling.of(board: Board, tiles: [Tile], take pieces: Pieces) -> Tiling? {
 fn is_among(piece: [Cell], tiles: [Tile]) -> Bool {
   claim result == is_placed_tile(piece, tiles)
 
-  if piece.is_empty() {
-    prove every other in tiles { not slides_onto(piece, other.cells) } by {
-      unfold tile.turns_into(piece, tile.Motion {}, other.cells)
-    }
-
-    return false
-  }
+  if piece.is_empty() { return false }
 
   shape = Tile(piece)
   prove every other in tiles {

@@ -55,7 +55,6 @@ proof fn pairs_multiply(join: Join, at: Int, i: Int, j: Int) {
 
   if j > 0 {
     pairs_multiply(join, at, i, j - 1)
-    big.division_is_unique(i * across + j - 1, across, i, j - 1)
     prove join.by_place(at, i * across + j)
       == join.by_place(at, i * across + j - 1) + join.term(i * across + j - 1, at)
   } else if i > 0 {

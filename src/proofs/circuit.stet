@@ -49,14 +49,6 @@ spec fn bound_of_sum(bounds: [u64], operands: [Slot], at: Int, count: Int) -> In
   bound_of_sum(bounds, operands, at, count - 1) + bound_of(bounds, operands.get(at + count) else 0)
 }
 
-proof fn more_terms_add_more(bounds: [u64], operands: [Slot], at: Int, fewer: Int, more: Int) {
-  require 0 <= fewer <= more
-  decreases more
-  claim bound_of_sum(bounds, operands, at, fewer) <= bound_of_sum(bounds, operands, at, more)
-
-  if fewer < more { more_terms_add_more(bounds, operands, at, fewer, more - 1) }
-}
-
 spec fn are_within<n>(table: [u64], bounds: [u64]) -> Bool {
   every i in 0..table.size { table[i] <= bound_of(bounds, i / n) }
 }

@@ -1,8 +1,6 @@
 // What the lookahead's words say about cells.
 part of lookahead
 
-import big
-
 spec fn is_between(least: u64, cells: u64, most: u64) -> Bool {
   every cell in 0..64 {
     if covers(cells, cell) { covers(most, cell) } else { not covers(least, cell) }
@@ -41,15 +39,6 @@ proof fn lands_at_distance(
     cells[at].column == cells[anchor].column + offset.column
       and cells[at].row == cells[anchor].row + offset.row
   }
-
-  if 0 <= at < 64 {
-    big.division_is_unique(
-      from.row + at,
-      board.width,
-      (from.row + anchor) / board.width + offset.column,
-      cells[anchor].row + offset.row,
-    )
-  }
 }
 
 proof fn placed_pattern_fits(
@@ -77,9 +66,6 @@ proof fn placed_pattern_fits(
   } by bits
 
   prove every offset in tile.cells { 0 <= cells[anchor].row + offset.row < board.width }
-  prove every offset in tile.cells {
-    offset.column > 0 or (offset.column == 0 and offset.row >= 0)
-  }
 
   prove every offset in tile.cells { not covers(blocked, anchor + steps_to(offset, board)) } by {
     lands_at_distance(board, from, cells, anchor, offset)
@@ -107,7 +93,6 @@ proof fn unfillable_on_board(
   claim not can_cover(gap, tiles, board, from, edge)
 
   prove every i in 0..tiles.size { not can_lie_over(tiles[i], gap, board, from, edge) } by {
-    prove patterns[i].misses(gap, edge | blocked)
     prove every anchor in 0..64 {
       if can_place(tiles[i], anchor, board, from, edge) {
         not reaches(tiles[i], gap - anchor, board)
@@ -123,7 +108,6 @@ proof fn unfillable_on_board(
         edge,
         blocked,
       )
-      prove if gap >= anchor { not patterns[i].distances.has(Distance(gap - anchor)) }
     }
   }
 }

@@ -1,39 +1,6 @@
 // Why sliding a recurrence's weights along the totals checks its terms.
 part of recurrence
 
-proof fn divides_multiple(a: Int, b: Int, c: Int) {
-  require a > 0, b > 0, c >= 0, b % a == 0, c % b == 0
-  claim c % a == 0
-
-  prove c == a * (b / a * (c / b))
-
-  big.division_is_unique(c, a, b / a * (c / b), 0)
-}
-
-proof fn zeros_weigh_nothing(weights: [Integer], values: [Integer], at: Int, count: Int) {
-  require every value in values { value.value() == 0 }
-  decreases count
-  claim weighted(weights, values, at, count) == 0
-
-  if count > 0 { zeros_weigh_nothing(weights, values, at, count - 1) }
-}
-
-proof fn weighted_in_range(
-  weights: [Integer],
-  values: [Integer],
-  from: Int,
-  to: Int,
-  at: Int,
-  count: Int,
-) {
-  require 0 <= from <= to <= values.size, 0 <= at, at + count <= to - from
-  decreases count
-  claim weighted(weights, values[from..to], at, count)
-    == weighted(weights, values, from + at, count)
-
-  if count > 0 { weighted_in_range(weights, values, from, to, at, count - 1) }
-}
-
 // What the terms whose lags are more than `least` steps add to the value at `at`.
 spec fn lagged(terms: [Term], values: [Integer], step: Int, at: Int, least: Int) -> Int {
   require step > 0
@@ -99,13 +66,6 @@ proof fn weights_predict(
       1 <= term.lag <= n
         and term_value(term, totals, n)
           == term.coefficient.value() * item(values, at - term.lag / step)
-    } by {
-      prove n - term.lag == first + (at - term.lag / step) * step
-      prove 0 <= at - term.lag / step < values.size
     }
-
-    prove lagged(terms, values, step, at, 0) == terms.sum(term => term_value(term, totals, n))
-  } else {
-    prove n < weights.size * step
   }
 }

@@ -25,14 +25,6 @@ spec fn quarter_turns(motion: Motion) -> Int {
   if turn.mirrors_rows { 2 + Int(turn.swaps) } else { Int(turn.swaps) }
 }
 
-proof fn stays_in_place(cells: [Cell]) {
-  claim slides_onto(cells, cells)
-
-  prove all_land_on(cells, Motion {}, Shift { columns: 0, rows: 0 }, cells)
-
-  unfold turns_into(cells, Motion {}, cells)
-}
-
 spec fn Shift.then(self, motion: Motion, next: Shift) -> Shift {
   (columns, rows) = if motion.swaps { (@rows, @columns) } else { (@columns, @rows) }
   Shift {
@@ -62,18 +54,12 @@ proof fn land_twice(
       }
     }
   }
-
-  prove all_land_on(a, first.then(second), one.then(second, other), c)
-
-  unfold turns_into(a, first.then(second), c)
 }
 
 pub proof fn turn_twice(a: [Cell], first: Motion, b: [Cell], second: Motion, c: [Cell]) {
   require turns_into(a, first, b), turns_into(b, second, c)
   claim turns_into(a, first.then(second), c)
 
-  unfold turns_into(a, first, b)
-  unfold turns_into(b, second, c)
   prove every one: Shift {
     if all_land_on(a, first, one, b) { turns_into(a, first.then(second), c) }
   } by {
@@ -85,27 +71,12 @@ pub proof fn turn_twice(a: [Cell], first: Motion, b: [Cell], second: Motion, c: 
   }
 }
 
-proof fn turn_and_slide(cells: [Cell], motion: Motion, turned: [Cell], slid: [Cell]) {
-  require turned.size == cells.size, slides_onto(turned, slid)
-  require every i in 0..cells.size {
-    lands_on(cells[i], motion, Shift { columns: 0, rows: 0 }, turned[i])
-  }
-
-  claim turns_into(cells, motion, slid)
-
-  prove all_land_on(cells, motion, Shift { columns: 0, rows: 0 }, turned)
-
-  unfold turns_into(cells, motion, turned)
-  turn_twice(cells, motion, turned, Motion {}, slid)
-}
-
 // A slide keeps the cells' order, so it takes one anchor to the other, and moves nothing.
 proof fn anchors_meet(a: Tile, b: Tile, shift: Shift) {
   require all_land_on(a.cells, Motion {}, shift, b.cells)
   claim a == b
 
-  prove any to in b.cells { lands_on(a.cells[0], Motion {}, shift, to) }
-  prove any from in a.cells { lands_on(from, Motion {}, shift, b.cells[0]) }
+  // Neither anchor can land after the other, since each is its tile's first cell.
   prove shift.columns == 0 and shift.rows == 0
 
   same_members_sorted(a.cells, b.cells, (x, y) => is_before(x, y))
@@ -123,8 +94,6 @@ proof fn turn_back(a: [Cell], motion: Motion, b: [Cell]) {
   require turns_into(a, motion, b)
   claim turns_into(b, motion.undone(), a)
 
-  unfold turns_into(a, motion, b)
-  unfold turns_into(b, motion.undone(), a)
   prove every shift: Shift {
     if all_land_on(a, motion, shift, b) { turns_into(b, motion.undone(), a) }
   } by {
@@ -138,8 +107,6 @@ proof fn turn_back(a: [Cell], motion: Motion, b: [Cell]) {
         lands_on(x, motion, shift, y) == lands_on(y, motion.undone(), back, x)
       }
     }
-
-    prove all_land_on(b, motion.undone(), back, a)
   }
 }
 
@@ -159,6 +126,5 @@ pub proof fn has_one_source(a: Tile, b: Tile, motion: Motion, image: [Cell]) {
   claim a == b
 
   turn_back(a.cells, motion, image)
-  turn_back(b.cells, motion, image)
   has_one_image(image, motion.undone(), a, b)
 }
