@@ -122,7 +122,17 @@ pub fn Lookahead.at(
   from: Cell,
   span: Int,
 ) -> Lookahead? {
-  claim if family is none { result == gaps_at(board, tiles, from, span) }
+  claim match result {
+    none => true
+    some(:pockets(grid, areas)) => grid == grid_at(board, from, span) and areas == areas_of(tiles)
+    some(other) => if family is some(squares) {
+      other == gaps_at(board, tiles.filter(tile => tile.cells.size == squares), from, span)
+    } else {
+      other == gaps_at(board, tiles, from, span)
+    }
+  }
+
+  claim family is not none or result is not none
 
   squares = family else return gaps_at(board, tiles, from, span)
 
