@@ -154,6 +154,15 @@ test "a board that makes no sense is refused" with scenarios {
   })
 }
 
+test "a space at the start of a picture doesn't shift its first row" with scenarios {
+  with_tool(() => {
+    expect run_command("total ' x/xxx' -w 4 -l 4")
+      == refuses("\" x/xxx\" {shapes.ShapeError.unknown.message}")
+    expect run_command("total domino --board ' xx/xxxx/xxxx'")
+      == refuses(board_options.BoardError.bad_picture.message)
+  })
+}
+
 test "draw shows the tilings that are asked for" with scenarios {
   with_tool(() => {
     expect run_command("draw 0,last domino -w 2 -l 2") == prints("""
