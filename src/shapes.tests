@@ -21,6 +21,27 @@ test "a tile's picture reads back as the same tile" {
   for shape in parse("hexominoes") { expect parse(picture_of(shape)) == [shape] }
 }
 
+fn texts_of(symbols: [Str], size: Size) -> List<Text> {
+  if size == 0 { return [""] }
+  texts_of(symbols, size - 1).flat_map(start => symbols.map(symbol => "{start}{symbol}"))
+}
+
+// A person sees each character as a cell, whether or not the program has a meaning for it.
+test "a picture is read with every cell where it was typed, or else refused" {
+  for text in texts_of(["x", ".", "/", " ", "\t", "o"], each(1..=5)) {
+    picture = Picture.parse(text) else {
+      expect text.bytes.any(symbol => symbol is ' ' | '\t' | 'o')
+      continue
+    }
+
+    rows = text.trim_suffix("/").split('/').list()
+    expect picture.rows == rows.size and picture.columns == rows.map(row => row.size).max()
+    expect Set.of(picture.squares).size == text.count("x")
+    expect picture.squares.all(cell => rows[cell.row][cell.column] == 'x')
+    expect Picture.parse("\n{text}\r\n") == picture
+  }
+}
+
 test "a word that isn't a polyomino is refused" {
   expect parse(each("Q4", "0x3", "2x", "2x-1", "x x", "é", "9999999999x2")) fails :unknown
   expect parse(each("", "../..")) fails :empty
