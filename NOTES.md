@@ -24,6 +24,8 @@ The spec leaves these open. Each has the answer that the program gives today.
 - A width, a length, a repeat or a rectangle's side is from 1 to 1,000,000,000, so that an area fits
   in 64 bits.
 - A hole that's off the board is refused, including one in a `--board` picture beyond `--length`.
+- A picture with a space anywhere in it is refused. Its rows may be on separate lines. Line breaks
+  before and after it are ignored, and so is one slash at its end.
 - In a `--board` picture, a row that's shorter than the longest ends in holes.
 - A tiling's number depends on the board and the set of orientations, and not on how or in what
   order the shapes were named. `random` gives each tiling the same chance.

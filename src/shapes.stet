@@ -92,11 +92,13 @@ fn polyominoes(square_count: Int) -> List<Tile> {
 
 pub data Picture { rows: Int, columns: Int, squares: List<Cell> }
 
+const line_ends = ascii_set("\r\n")
+
 // Reads rows that are separated by slashes or newlines, with x or # for a square and a period for
 // a gap. Returns none if there's anything else.
 pub fn Picture.parse(text: Str) -> Picture? {
   var picture = Picture { rows: 0, columns: 0, squares: [] }
-  for row, line in text.trim().replace("/", "\n").lines() {
+  for row, line in text.trim_chars(line_ends).replace("/", "\n").lines() {
     for column, symbol in line.bytes {
       match symbol {
         'x' | 'X' | '#' => picture.squares.push(Cell { column, row })
