@@ -18,6 +18,9 @@ pub fn Choice.resolve(self, total: Nat) -> Nat? {
     if asked.value() < total.value() { result == asked } else { result is none }
   }
 
+  claim if self is not :number(_) and total.value() > 0 { result is not none }
+  claim if self is :last and result is some(number) { number.value() == total.value() - 1 }
+
   last = try total.checked_sub(Nat.from_u64(1))
   match self {
     :number(asked) => if asked.compare(total) < 0 { asked } else { none }

@@ -18,3 +18,16 @@ test "a random choice can be any tiling" {
   expect Set.of(List.filled_by(300, _ => resolved("random", 5) else 99))
     == Set.of([u64(0), 1, 2, 3, 4])
 }
+
+// Each count should be about 1,000, and 200 more or fewer is over six standard deviations away.
+test "a random choice favors no part of the range, however large the total is" {
+  (parts, shift) = (each(3, 5, 8), each(0, 62, 64, 200))
+  total = Nat.from_u64(u64(parts)).shl(shift)
+  var counts = List.filled(parts, 0)
+  for _ in 0..1000 * parts {
+    number = Choice.random.resolve(total) else panic("there are tilings")
+    counts[Int(number.shr(shift).to_u64() else panic("it's below the total"))] += 1
+  }
+
+  expect counts.all(count => 800 < count < 1200)
+}
