@@ -11,8 +11,10 @@ type Entry = single(Int) | run(first: Int, second: Int, last: Int)
 spec fn Entry.has(self, length: Int) -> Bool {
   match self {
     :single(only) => length == only
-    :run(first, second, last) =>
-      first < second and first <= length <= last and (length - first) % (second - first) == 0
+    :run(first, second, last) => length == first
+      or length == second
+      or length == last
+      or (first < second and first <= length <= last and (length - first) % (second - first) == 0)
   }
 }
 
@@ -29,11 +31,21 @@ spec fn Impossible.has(self, length: Int) -> Bool {
   }
 }
 
+spec fn Impossible.lists_only_up_to(self, longest: Int) -> Bool {
+  match self {
+    :no_length | :all => true
+    :just(entries) | :all_except(entries) => every length: Int {
+      if lists(entries, length) { 1 <= length <= longest }
+    }
+  }
+}
+
 // `totals[n]` is the total for length n. Length 0 isn't listed.
 pub fn describe_impossible(totals: [Nat]) -> Text {
-  // A length is called impossible exactly when its total is 0.
+  // A length is called impossible exactly when its total is 0. None is listed that wasn't counted.
   claim any said: Impossible {
     result == said.text()
+      and said.lists_only_up_to(totals.size - 1)
       and every length in 1..totals.size { said.has(length) == (totals[length].value() == 0) }
   }
 
@@ -42,6 +54,7 @@ pub fn describe_impossible(totals: [Nat]) -> Text {
 
 fn impossible_in(totals: [Nat]) -> Impossible {
   claim every length in 1..totals.size { result.has(length) == (totals[length].value() == 0) }
+  claim result.lists_only_up_to(totals.size - 1)
 
   impossible = lengths_where(totals, true)
   possible = lengths_where(totals, false)
