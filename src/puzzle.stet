@@ -82,6 +82,13 @@ pub fn Puzzle.usable_tiles(self) -> List<Tile> {
   claim are_distinct(result)
   claim every usable in result { @tiles.has(usable) }
 
+  // None is left out that could go anywhere on the board.
+  claim every each_tile in @tiles {
+    every anchor: Cell {
+      if @board.has_room(each_tile, anchor) { result.has(each_tile) }
+    }
+  }
+
   @tiles
     .filter(each_tile => each_tile.width() <= @board.width and each_tile.length() <= @board.length)
     .sorted_by(each_tile => each_tile.cells)

@@ -16,7 +16,7 @@ import ./lookahead { Lookahead }
 import ./puzzle { Puzzle }
 import ./route { Placement, Route }
 import ./shapes
-import ./tile { Cell, Tile }
+import ./tile { Cell, Tile, are_distinct }
 import ./trellis { Moves }
 
 // These change the speed and never the answer. Tests use small ones.
@@ -57,8 +57,11 @@ pub type Sweep<E: Edge> {
   cycles: Map<Outline, Frozen<Cycle<E>>?>,  // It has none where one couldn't be compiled.
   spare_bytes: Int,
 }
+  claim are_distinct(@tiles)
 
 pub fn Sweep.new<E: Edge>(puzzle: Puzzle, tuning: Tuning = Tuning {}) -> Sweep<E> {
+  claim identical(result.board, puzzle.board) and result.tiles == puzzle.usable_tiles()
+
   span = puzzle.span()
   Sweep {
     board: puzzle.board,

@@ -102,7 +102,13 @@ pub fn Tile.new(cells: [Cell]) -> Tile {
 pub fn Tile.length(self) -> Int { @cells[@cells.size - 1].column + 1 }
 
 // Returns how many rows the tile spans.
-pub fn Tile.width(self) -> Int { @transposed().length() }
+pub fn Tile.width(self) -> Int {
+  claim any top in @cells {
+    any bottom in @cells { result == bottom.row - top.row + 1 }
+  }
+
+  @transposed().length()
+}
 
 pub fn Tile.rotated(self) -> Tile {
   claim turns_into(@cells, Motion { swaps: true, mirrors_columns: true }, result.cells)
