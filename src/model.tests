@@ -182,6 +182,15 @@ pub fn varied_puzzle(seed: Int) -> Puzzle {
   Puzzle(Board { width, length, holes }, named, Turns.all[rng.below(3)])
 }
 
+// Puts a small puzzle's cells on a square board, from the row `top` down. All the rest is holes, so
+// it has the same tilings.
+pub fn walled_in(puzzle: Puzzle, side: shapes.Side, top: Int) -> Puzzle {
+  holes = List
+    .filled_by(side * side, i => Cell { column: i / side, row: i % side })
+    .filter(cell => not puzzle.board.is_open(Cell { ..cell, row: cell.row - top }))
+  Puzzle(Board { width: side, length: side, holes: Set.of(holes) }, puzzle.tiles, :fixed)
+}
+
 fn grown(edit rng: random.Rng, squares: Int) -> Tile {
   var cells: List<Cell> = [Cell { column: 0, row: 0 }]
   while cells.size < squares {

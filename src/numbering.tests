@@ -72,3 +72,22 @@ test "the numbers give each of the model's tilings once, where the sweep goes ro
   drawn = retrace_all(sweeper, total => every_number(total)).map(pieces => in_order(pieces))
   expect drawn.size > 50 and drawn.sorted() == sample.tilings(12).keys().sorted()
 }
+
+test "a board has the right total and different tilings, whether or not a column fits in a word" {
+  set_time_limit(120s)
+  side = each(21, 32, 63, 64, 65)
+  var tiled = 0
+  for seed in 0..24 {
+    small = model.varied_puzzle(seed)
+    spare_rows = side - small.board.width
+    puzzle = model.walled_in(small, side, [0, spare_rows / 2, spare_rows][seed % 3])
+    total = totals.total(puzzle)
+    expect "{total}" == "{model.total_by_bits(small, small.board.length)}"
+
+    numbers = some_numbers(total)
+    expect Set.of(tilings(puzzle, _ => numbers).map(found => as_model(found))).size == numbers.size
+    tiled += Int(numbers.size > 1)
+  }
+
+  expect tiled >= 5
+}
