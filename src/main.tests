@@ -110,7 +110,11 @@ test "the printed formula gives the printed totals, even of a longer board" with
 
 test "a pattern isn't proposed while a long tile or a repeat could still break it" with scenarios {
   with_tool(() => {
-    for arguments in ["x 1x30 -w 1 -l 25", "domino -w 2 -l 25 --hole 1,1 --hole 2,1 --repeat 30"] {
+    for arguments in [
+      "x 1x30 -w 1 -l 25",
+      "domino 2x30 -w 2 -l 25",
+      "domino -w 2 -l 25 --hole 1,1 --hole 2,1 --repeat 30",
+    ] {
       expect count_ends_with(arguments, "may reveal one.")
     }
   })

@@ -70,6 +70,13 @@ pub fn Puzzle.span(self) -> Int {
 // Returns a length in which every tile has room, and the holes have time to repeat. A pattern in
 // fewer totals than this may just not have met them yet.
 pub fn Puzzle.longest_feature(self) -> Size {
+  claim if @board.period is some(period) { period <= result }
+  claim every each_tile in @tiles {
+    if each_tile.width() <= @board.width {
+      every cell in each_tile.cells { cell.column < result }
+    }
+  }
+
   lengths = @tiles
     .filter(each_tile => each_tile.width() <= @board.width)
     .map(each_tile => each_tile.length())
