@@ -54,7 +54,7 @@ pub fn Cycle.admit<E: Edge>(self, batch: Batch<E>) -> Bands? {
 
   var counts = Counts([])
   counts.add_picked(batch.counts, order.positions)
-  Bands(counts, try @circuits.map(column => column.limb_bits).min())
+  Bands(counts, @circuits.map(column => column.limb_bits).min() else panic("it has a column"))
 }
 
 // Some edges in a new order, and where each was before.

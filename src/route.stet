@@ -278,7 +278,7 @@ fn Ways.new(links: [Link], entry_count: Size, node_count: Size, count_of: fn(Int
 // Returns none for a link from an entry.
 fn placement<E: Edge>(link: Link, paths: Trellis<E>, moves: [Moves<E>]) -> Placement? {
   row = try paths.level_of(link.source)
-  leap = (try paths.level_of(link.target)) - row - 1
+  leap = (paths.level_of(link.target) else panic("no link leads to an entry")) - row - 1
   edge = paths.edges[link.source]
   tile = moves[row].tiles.find_where(mask => {
     not edge.overlaps(mask)

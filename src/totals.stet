@@ -93,7 +93,8 @@ fn meet_halfway<F>(
 
   // The last layer is the largest, and needn't be copied.
   finished = replace(edit frontier, sweeper.start())
-  if rights.size < lengths.size and take finished.form is :listed(layer) { rights.push(layer) }
+  :listed(largest) = take finished.form else panic("the sweep hasn't entered a cycle")
+  if rights.size < lengths.size { rights.push(largest) }
 
   first = max(shortest, cut + 1)
   var rest = List.filled(length + 1 - first, Nat.zero())
