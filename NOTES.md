@@ -8,6 +8,15 @@ The spec leaves these open. Each has the answer that the program gives today.
   where it is, and only the symmetries of a shape are merged.
 - What happens to the holes as the length varies? They stay where they are, measured from the left
   end. A shorter board is the first columns of the whole one.
+- With `--repeat N`, what do a `--board` picture's columns after the first N mean? Only the length.
+  Holes repeat over any squares that are drawn there, and a hole that's drawn there is refused, even
+  if it fits the pattern. The alternative is to accept just the pictures that fit it.
+- Should a job that's too large for the machine be refused? No, it runs until memory runs out. That
+  includes a huge rectangle such as `100000x100000`, even on a board that's too small for it.
+- Should a board be swept in whichever direction is cheaper? No, it's swept along its longer side,
+  even if its holes or fixed shapes make the other way far cheaper. A change would renumber tilings.
+- Should totals that end in nothing but zeros be reported as such? No, `count` says that a greater
+  length may reveal a recurrence, since it doesn't work out whether the zeros go on forever.
 
 ## Rules that must always hold
 1. A total is the exact number of tilings, however large it is.
