@@ -137,6 +137,21 @@ test "holes can be listed, drawn or repeated" with scenarios {
   })
 }
 
+test "with --repeat, a picture that doesn't repeat is refused" with scenarios {
+  with_tool(() => {
+    expect run_command("total domino --board xx.xxx/xxxxxx/xx.xxx --repeat 3")
+      == refuses("--board doesn't follow --repeat 3 at column 6")
+  })
+}
+
+test "with --repeat, a picture may show the repeats" with scenarios {
+  with_tool(() => {
+    expect run_command("total domino --board xx.xx./xxxxxx/xx.xx. --repeat 3 -l 12") == prints("9")
+    expect run_command("total monomino domino --board xx.xx.xx/xxxxxxxx --repeat 3 --hole 2,1 -l 9")
+      == prints("125")
+  })
+}
+
 test "a board that makes no sense is refused" with scenarios {
   with_tool(() => {
     for (options, problem) in [
