@@ -31,6 +31,16 @@ pub table BoardError | message: Str {
 }
 
 pub fn BoardOptions.board(self) -> Board {
+  // The board is the one in the picture. A gap is a hole, and a square is only a hole if --hole
+  // names it, or the cell that it repeats.
+  claim if succeeds and @picture is some(text) and Picture.parse(text) returns some(picture) {
+    every cell: Cell {
+      if result.has(cell) and cell.column < picture.columns {
+        result.is_open(cell) == (picture.squares.has(cell) and not @lists_hole(cell))
+      }
+    }
+  }
+
   var holes = Set.of(@holes.map(text => parse_hole(text) else fail BoardError.bad_hole))
   var width = @width, length = @length
   if @picture is some(text) {
@@ -56,6 +66,11 @@ pub fn BoardOptions.board(self) -> Board {
   }
 
   board
+}
+
+spec fn BoardOptions.lists_hole(self, cell: Cell) -> Bool {
+  column = if @period is some(period) { cell.column % period } else { cell.column }
+  any text in @holes { parse_hole(text) == Cell { ..cell, column } }
 }
 
 fn parse_hole(text: Str) -> Cell? {

@@ -1,5 +1,6 @@
 // These tests run the real main on a simulated machine.
 import big { Integer }
+import random
 import server/scenarios { CommandResult, run_command, start_command }
 
 fn with_tool(scene: fn()) { scenarios.run(main, autostart: false, scene) }
@@ -150,6 +151,51 @@ test "with --repeat, a picture may show the repeats" with scenarios {
     expect run_command("total monomino domino --board xx.xx.xx/xxxxxxxx --repeat 3 --hole 2,1 -l 9")
       == prints("125")
   })
+}
+
+// A row that repeats, but for a rare slip. It may leave out the holes at its end.
+fn nearly_repeating_row(edit rng: random.Rng, period: Size, columns: Size) -> Text {
+  pattern = List.filled_by(period, _ => rng.below(3) > 0)
+  squares = List.filled_by(columns, column => pattern[column % period] != (rng.below(12) == 0))
+  row = squares.map(is_square => if is_square { "x" } else { "." }).join("")
+  if columns > 1 and rng.below(2) == 0 { row.trim_suffix(".") } else { row }
+}
+
+test "a picture is the board that's drawn, or is refused where it stops repeating" with scenarios {
+  var rng = random.new(u64(each(0..300)))
+  (period, longest, length) = (1 + rng.below(4), 1 + rng.below(8), 1 + rng.below(12))
+  rows = List.filled_by(1 + rng.below(3), _ => nearly_repeating_row(edit rng, period, longest))
+  columns = rows.map(row => row.size).max() else panic("there's a row")
+  cells = rows.map(row => row.pad_end(columns, '.'))
+  listed = List.filled_by(rng.below(2), _ => (rng.below(rows.size), rng.below(min(period, length))))
+  with_tool(() => {
+    drawn = run_command(
+      "draw 0 x --board {rows.join("/")} --repeat {period} -l {length} {hole_options(listed)}"
+    )
+    for column in period..columns {
+      if cells.any(row => row[column] != row[column - period]) {
+        expect drawn == refuses("--board doesn't follow --repeat {period} at column {column + 1}")
+        return
+      }
+    }
+
+    // The same board, with each of its holes listed. Some may be off it, and then both are refused.
+    var holes = List<(Int, Int)>()
+    for row, line in cells {
+      for column in 0..max(columns, length) {
+        is_gap = (line.get(column) else line.get(column % period)) == '.'
+        if is_gap or (column < length and listed.has((row, column % period))) {
+          holes.push((row, column))
+        }
+      }
+    }
+
+    expect drawn == run_command("draw 0 x -w {rows.size} -l {length} {hole_options(holes)}")
+  })
+}
+
+fn hole_options(holes: [(Int, Int)]) -> Text {
+  holes.map(((row, column)) => "--hole {row + 1},{column + 1}").join(" ")
 }
 
 test "a board that makes no sense is refused" with scenarios {
