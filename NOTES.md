@@ -8,9 +8,6 @@ The spec leaves these open. Each has the answer that the program gives today.
   where it is, and only the symmetries of a shape are merged.
 - What happens to the holes as the length varies? They stay where they are, measured from the left
   end. A shorter board is the first columns of the whole one.
-- With `--repeat N`, what do a `--board` picture's columns after the first N mean? Only the length.
-  Holes repeat over any squares that are drawn there, and a hole that's drawn there is refused, even
-  if it fits the pattern. The alternative is to accept just the pictures that fit it.
 - Should a job that's too large for the machine be refused? No, it runs until memory runs out. That
   includes a huge rectangle such as `100000x100000`, even on a board that's too small for it.
 - Should a board be swept in whichever direction is cheaper? No, it's swept along its longer side,
@@ -25,6 +22,8 @@ The spec leaves these open. Each has the answer that the program gives today.
 4. Symmetric rotations of a shape never inflate the count, and nor does naming a shape twice.
 5. A recurrence is shown only after it predicts further totals that weren't used to find it.
 6. A length is called impossible exactly when it has no tiling.
+7. A picture that's accepted is the board that's counted and drawn: none of its squares becomes a
+   hole, unless `--hole` says so.
 
 ## Other rules
 - A board with nothing to cover has one tiling. So a(0) is 1 in a recurrence.
@@ -36,6 +35,8 @@ The spec leaves these open. Each has the answer that the program gives today.
 - A picture with a space anywhere in it is refused. Its rows may be on separate lines. Line breaks
   before and after it are ignored, and so is one slash at its end.
 - In a `--board` picture, a row that's shorter than the longest ends in holes.
+- Whether a picture repeats is judged on all of it, whatever `--length` or `--hole` says. If it
+  doesn't, the refusal names the first column that differs, counting from 1.
 - A tiling's number depends on the board and the set of orientations, and not on how or in what
   order the shapes were named. `random` gives each tiling the same chance.
 - If any number that's given to `draw` has no tiling, nothing is drawn.

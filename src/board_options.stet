@@ -30,6 +30,13 @@ pub table BoardError | message: Str {
   hole_past_period   | "with --repeat N, the holes have to be in the first N columns"
 }
 
+// The picture's first column that isn't the same as the one a period before it, counting from 0.
+pub data BrokenRepeat { period: Side, column: Int }
+
+pub fn BrokenRepeat.message(self) -> Text {
+  "--board doesn't follow --repeat {@period} at column {@column + 1}"
+}
+
 pub fn BoardOptions.board(self) -> Board {
   // The board is the one in the picture. A gap is a hole, and a square is only a hole if --hole
   // names it, or the cell that it repeats.
@@ -41,31 +48,40 @@ pub fn BoardOptions.board(self) -> Board {
     }
   }
 
-  var holes = Set.of(@holes.map(text => parse_hole(text) else fail BoardError.bad_hole))
-  var width = @width, length = @length
+  listed = @holes.map(text => parse_hole(text) else fail BoardError.bad_hole)
+  var width = @width, length = @length, drawn = List<Cell>()
   if @picture is some(text) {
     picture = Picture.parse(text) else fail BoardError.bad_picture
     rows = Side.of(picture.rows) else fail BoardError.bad_picture
     columns = Side.of(picture.columns) else fail BoardError.bad_picture
     if width is some(given) and given != rows { fail BoardError.other_width }
+    if @period is some(period) and first_break(picture, period) is some(column) {
+      fail BrokenRepeat { period, column }
+    }
+
     width = rows
     length = length else columns
-    holes.extend(gaps(picture))
+    drawn = gaps(picture)
   }
 
   board = Board {
     width: width else fail BoardError.no_width,
     length: length else fail BoardError.no_length,
-    holes,
+    holes: Set.of(listed + drawn.filter(hole => @is_before_repeats(hole))),
     period: @period,
   }
 
-  for hole in board.holes {
+  for hole in listed {
     if not board.has(hole) { fail BoardError.hole_off_board }
-    if @period is some(period) and hole.column >= period { fail BoardError.hole_past_period }
+    if not @is_before_repeats(hole) { fail BoardError.hole_past_period }
   }
 
+  if not drawn.all(hole => board.has(hole)) { fail BoardError.hole_off_board }
   board
+}
+
+fn BoardOptions.is_before_repeats(self, cell: Cell) -> Bool {
+  if @period is some(period) { cell.column < period } else { true }
 }
 
 spec fn BoardOptions.lists_hole(self, cell: Cell) -> Bool {
@@ -82,11 +98,33 @@ fn parse_hole(text: Str) -> Cell? {
 
 // A row that's shorter than the longest has gaps at its end.
 fn gaps(picture: Picture) -> List<Cell> {
+  claim every cell: Cell {
+    result.has(cell)
+      == (cell.is_within(picture.rows, picture.columns) and not picture.squares.has(cell))
+  }
+
   squares = Set.of(picture.squares)
-  List
-    .filled_by(picture.rows * picture.columns, i => Cell {
-      column: i / picture.rows,
-      row: i % picture.rows,
-    })
-    .filter(cell => not squares.has(cell))
+  tile.grid(picture.rows, picture.columns).filter(cell => not squares.has(cell))
+}
+
+// Returns the first column that isn't the same as the one a period before it. Up to there the
+// picture repeats its first columns, so it's enough to compare with those.
+fn first_break(picture: Picture, period: Side) -> Int? {
+  claim result is not none or every cell: Cell {
+    if cell.is_within(picture.rows, picture.columns) {
+      picture.squares.has(cell)
+        == picture.squares.has(Cell { ..cell, column: cell.column % period })
+    }
+  }
+
+  squares = Set.of(picture.squares)
+  for column in period..picture.columns {
+    for row in 0..picture.rows {
+      if squares.has(Cell { column, row }) != squares.has(Cell { column: column % period, row }) {
+        return column
+      }
+    }
+  }
+
+  none
 }

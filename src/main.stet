@@ -4,7 +4,8 @@ import cli
 import io
 import parallel
 import system
-import ./board_options { BoardOptions }
+import ./board { Board }
+import ./board_options { BoardError, BoardOptions, BrokenRepeat }
 import ./choice { Choice }
 import ./lengths
 import ./numbering
@@ -49,9 +50,17 @@ fn read_shapes(words: [Text]) -> List<Tile> {
   })
 }
 
+fn read_board(options: BoardOptions) -> Board {
+  options.board() catch e {
+    match e {
+      BoardError(problem) => fail Refusal { message: problem.message }
+      BrokenRepeat(broken) => fail Refusal { message: broken.message() }
+    }
+  }
+}
+
 fn read_puzzle(words: [Text], turns: Turns, options: BoardOptions) -> Puzzle {
-  board = options.board() catch e { fail Refusal { message: e.message } }
-  Puzzle(board, read_shapes(words), turns)
+  Puzzle(read_board(options), read_shapes(words), turns)
 }
 
 fn show_counts(puzzle: Puzzle) {

@@ -60,7 +60,7 @@ fn parse_rectangle(word: Str) -> Tile? {
   (before, after) = word.cut('x')
   rows = try Side.of(try before.to_int())
   columns = try Side.of(try (try after).to_int())
-  Tile(List.filled_by(rows * columns, i => Cell { column: i / rows, row: i % rows }))
+  Tile(tile.grid(rows, columns))
 }
 
 // Returns how many squares the smallest tiles have, if those are a whole family. The tiles have to

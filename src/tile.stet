@@ -21,6 +21,24 @@ pub fn Cell.neighbors(self) -> [Cell; 4] {
   ]
 }
 
+pub spec fn Cell.is_within(self, rows: Int, columns: Int) -> Bool {
+  0 <= @row < rows and 0 <= @column < columns
+}
+
+// Returns the cells of a rectangle, in order.
+pub fn grid(rows: Size, columns: Size) -> List<Cell> {
+  claim every cell: Cell { result.has(cell) == cell.is_within(rows, columns) }
+
+  cells = List.filled_by(rows * columns, i => Cell { column: i / rows, row: i % rows })
+  prove every cell: Cell {
+    if cell.is_within(rows, columns) {
+      cells[cell.column * rows + cell.row] == cell and cells.has(cell)
+    }
+  }
+
+  cells
+}
+
 // One of the eight ways to turn the grid. Rows and columns change places first, if they do.
 pub data Motion { swaps: Bool = false, mirrors_columns: Bool = false, mirrors_rows: Bool = false }
 
