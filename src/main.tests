@@ -121,6 +121,39 @@ test "a pattern isn't proposed while a long tile or a repeat could still break i
   })
 }
 
+test "a rectangle that's too large for the board takes no memory" with scenarios {
+  with_tool(() => {
+    expect run_command("total domino 100000x100000 -w 2 -l 2") == prints("2")
+    expect run_command("draw 1 domino 1000000000x1000000000 -w 2 -l 3") == prints("""
+      Tiling 1 of 3
+      ┌───────┬───┐
+      │       │   │
+      ├───────┤   │
+      │       │   │
+      └───────┴───┘
+      """)
+    expect run_command("count domino 1x1000000000 -w 2 -l 12") == prints("""
+      length  tilings
+           1  1
+           2  2
+           3  3
+           4  5
+           5  8
+           6  13
+           7  21
+           8  34
+           9  55
+          10  89
+          11  144
+          12  233
+
+      Impossible lengths up to 12: none
+
+      No recurrence was confirmed. A greater --length may reveal one.
+      """)
+  })
+}
+
 test "holes can be listed, drawn or repeated" with scenarios {
   with_tool(() => {
     expect run_command("total domino -w 8 -l 8 --hole 1,1 --hole 8,8") == prints("0")
