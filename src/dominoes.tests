@@ -15,6 +15,12 @@ test "the totals are those of the sweep that stores its edges" {
   for length in [1, 2, 3, 37, 38, 39, 40] { expect total(width, length) == expected[length - 1] }
 }
 
+test "a shape that's too large for the board doesn't keep dominoes from this sweep" {
+  (word, has_room) = each(("25x1", false), ("x".repeat(25), false), ("24x1", true))
+  named = shapes.parse("domino") + shapes.parse(word)
+  expect suits(Puzzle(Board { width: 24, length: 24 }, named, :free), 12) != has_room
+}
+
 // The widest boards take too much memory to sweep in a test, but their passes can be looked at.
 test "at every width, a pass's sums stay in their blocks, and its limbs have room for them" {
   set_time_limit(120s)

@@ -154,6 +154,22 @@ test "a rectangle that's too large for the board takes no memory" with scenarios
   })
 }
 
+// No side of these boards is above 12, so a side of 13 can stand for any that's longer.
+test "a rectangle of any size gives the answers that a picture of one does" with scenarios {
+  set_time_limit(120s)
+  (width, length) = each((2, 12), (3, 2), (3, 3))
+  options = "-w {width} -l {length} --turns {each(Turns.all).name}"
+  sides = [1_000_000_000, 13, 12, 3, 2, 1]
+  (rows, columns) = (each(sides), each(sides))
+  picture = List.filled(min(rows, 13), "x".repeat(min(columns, 13))).join("/")
+  with_tool(() => {
+    for command in ["count domino", "total domino", "draw 1,last domino", "count", "draw 0"] {
+      expect run_command("{command} {rows}x{columns} {options}")
+        == run_command("{command} {picture} {options}")
+    }
+  })
+}
+
 test "holes can be listed, drawn or repeated" with scenarios {
   with_tool(() => {
     expect run_command("total domino -w 8 -l 8 --hole 1,1 --hole 8,8") == prints("0")
