@@ -8,8 +8,7 @@ The spec leaves these open. Each has the answer that the program gives today.
   where it is, and only the symmetries of a shape are merged.
 - What happens to the holes as the length varies? They stay where they are, measured from the left
   end. A shorter board is the first columns of the whole one.
-- Should a job that's too large for the machine be refused? No, it runs until memory runs out. That
-  includes a huge rectangle such as `100000x100000`, even on a board that's too small for it.
+- Should a job that's too large for the machine be refused? No, it runs until memory runs out.
 - Should a board be swept in whichever direction is cheaper? No, it's swept along its longer side,
   even if its holes or fixed shapes make the other way far cheaper. A change would renumber tilings.
 - Should totals that end in nothing but zeros be reported as such? No, `count` says that a greater
@@ -31,6 +30,9 @@ The spec leaves these open. Each has the answer that the program gives today.
 - A family has every orientation of its shapes, whatever `--turns` says.
 - A width, a length, a repeat or a rectangle's side is from 1 to 1,000,000,000, so that an area fits
   in 64 bits.
+- In `count`, `total` and `draw`, a rectangle that's too large for the board in every allowed
+  orientation costs no noticeable time or memory, and changes no total and no tiling's number. One
+  that fits the rows, and is only too long, still holds back a recurrence.
 - A hole that's off the board is refused, including one in a `--board` picture beyond `--length`.
 - A picture with a space anywhere in it is refused. Its rows may be on separate lines. Line breaks
   before and after it are ignored, and so is one slash at its end.

@@ -1,6 +1,6 @@
 // The board: a strip with a few rows and many columns, and perhaps some holes.
-import ./shapes { Side }
-import ./tile { Cell, Tile }
+import ./shapes { Shape, Side }
+import ./tile { Cell, Tile, Turns }
 
 // If there's a period, the holes are in that many first columns, and repeat all along the board.
 pub data Board { width: Side, length: Side, holes: Set<Cell> = Set(), period: Side? = none }
@@ -32,6 +32,21 @@ fn Board.fits(self, tile: Tile, anchor: Cell) -> Bool {
 
 pub fn Board.fitting(self, tiles: [Tile], anchor: Cell) -> List<Tile> {
   tiles.filter(tile => @fits(tile, anchor))
+}
+
+pub spec fn Board.has_place_for(self, shape: Shape, turns: Turns) -> Bool {
+  any turned: Tile {
+    any anchor: Cell {
+      shape.has_orientation(turned, turns) and @has_room(turned, anchor)
+    }
+  }
+}
+
+// Returns false if the shape is too large for the board in every orientation, holes or no holes.
+pub fn Board.can_hold(self, shape: Shape, turns: Turns) -> Bool {
+  claim result or not @has_place_for(shape, turns)
+
+  shape.extents(turns).any(extent => extent.rows <= @width and extent.columns <= @length)
 }
 
 // Returns the cell that the sweep reaches this many steps later.

@@ -22,7 +22,7 @@ test "holes stay where they are, or repeat" {
 
 test "a tile doesn't fit over a hole or a side" {
   board = Board { width: 3, length: 3, holes: Set.of([Cell { column: 0, row: 2 }]) }
-  hook = shapes.parse(".x/xx")[0]
+  hook = shapes.parse(".x/xx")[0].tile()
   expect board.fits(hook, Cell { column: 0, row: 1 })
   expect not board.fits(hook, Cell { column: 0, row: 0 })
   expect not board.fits(hook, Cell { column: 0, row: 2 })

@@ -2,7 +2,7 @@
 import cli
 import ./board { Board }
 import ./shapes { Picture, Side }
-import ./tile { Cell }
+import ./tile { Cell, Tile }
 
 pub data BoardOptions {
   width: Side?,       // the number of rows
@@ -104,7 +104,7 @@ fn gaps(picture: Picture) -> List<Cell> {
   }
 
   squares = Set.of(picture.squares)
-  tile.grid(picture.rows, picture.columns).filter(cell => not squares.has(cell))
+  Tile.rectangle(picture.rows, picture.columns).cells.filter(cell => not squares.has(cell))
 }
 
 // Returns the first column that isn't the same as the one a period before it. Up to there the

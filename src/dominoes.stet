@@ -21,8 +21,7 @@ pub fn suits(puzzle: Puzzle, columns: Int) -> Bool {
   least_width = if columns <= 200 { 12 } else { 20 }
   least_width <= puzzle.board.width <= 40
     and puzzle.board.holes.is_empty()
-    and puzzle.tiles.size == 2
-    and puzzle.tiles.all(tile => tile.cells.size == 2)
+    and puzzle.usable_tiles().map(tile => tile.cells.size) == [2, 2]
 }
 
 pub type Width = Int where 2 <= it <= 40

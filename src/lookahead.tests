@@ -1,3 +1,4 @@
+import ./helpers { tiles_of }
 import ./shapes { Picture }
 
 // Takes a picture of the covered cells, and returns the gaps that a domino can't fill.
@@ -7,7 +8,7 @@ fn domino_gaps(board: Board, covered: Str) -> List<Cell> {
   picture = Picture.parse(covered) else panic("it's a picture")
   edge = mask_where(cells, cell => picture.squares.has(cell))
   some(:gaps(patterns, blocked)) =
-    Lookahead.at(board, shapes.parse("domino"), none, start, 64) else panic("it tries each tile")
+    Lookahead.at(board, tiles_of("domino"), none, start, 64) else panic("it tries each tile")
   gaps = unfillable_gaps([edge; lanes], patterns, blocked)[lanes - 1]
   cells.filter(cell => (gaps & mask_where(cells, other => other == cell)) != 0)
 }
@@ -44,7 +45,7 @@ fn suits_trominoes(board: Board, covered: Str) -> Bool {
     List.filled_by(word_bits, i => board.cell_after(start, i)),
     cell => picture.squares.has(cell),
   )
-  ahead = Lookahead.at(board, shapes.parse("trominoes"), 3, start, 64) else panic("there's a test")
+  ahead = Lookahead.at(board, tiles_of("trominoes"), 3, start, 64) else panic("there's a test")
   ahead.hopeful([edge; lanes]) != 0
 }
 
@@ -62,14 +63,14 @@ test "a whole family can fill pockets whose area is right" {
 }
 
 test "a larger tile among dominoes can wall in a cell, so there's still a test" {
-  tiles = shapes.parse("domino") + shapes.parse("U5")
+  tiles = tiles_of("domino") + tiles_of("U5")
   ahead = Lookahead.at(Board { width: 3, length: 9 }, tiles, 2, Cell { column: 0, row: 0 }, 64)
     else panic("there's a test")
   expect ahead.hopeful([0b101_010 << 58; lanes]) == 0
 }
 
 test "a pocket's area can be any sum of the tiles' areas" {
-  areas = areas_of(shapes.parse("pentominoes") + shapes.parse("1x7") + shapes.parse("1x70"))
+  areas = areas_of(tiles_of("pentominoes") + tiles_of("1x7") + tiles_of("1x70"))
   expect List.filled_by(word_bits, area => area).filter(area => (areas >> area) & 1 == 0)
     == [1, 2, 3, 4, 6, 8, 9, 11, 13, 16, 18, 23]
 }

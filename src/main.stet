@@ -12,8 +12,8 @@ import ./numbering
 import ./outline
 import ./puzzle { Puzzle }
 import ./recurrence
-import ./shapes
-import ./tile { Tile, Turns }
+import ./shapes { Shape }
+import ./tile { Turns }
 import ./totals { each_total }
 
 // Counts and draws the ways to tile a narrow board with polyominoes.
@@ -44,7 +44,7 @@ fn NoSuchTiling.message(self) -> Text {
   "there's no such tiling: they're numbered from 0 to {last}"
 }
 
-fn read_shapes(words: [Text]) -> List<Tile> {
+fn read_shapes(words: [Text]) -> List<Shape> {
   words.flat_map(word => {
     shapes.parse(word) catch e { fail Refusal { message: "\"{word}\" {e.message}" } }
   })
@@ -132,7 +132,8 @@ fn band_columns(length: Size) -> Size {
   length
 }
 
-fn show_shapes(tiles: [Tile]) {
+fn show_shapes(named: [Shape], turns: Turns) {
+  tiles = tile.orientations(named.map(shape => shape.tile()), turns)
   Console.print(tiles.size.with_noun("orientation", "orientations"))
   for each_tile in tiles { Console.print("\n{shapes.picture_of(each_tile)}") }
 }
@@ -144,7 +145,7 @@ fn run(options: Options) {
       Console.print("{totals.total(read_puzzle(words, options.turns, board))}")
     :draw(numbers, words, board) =>
       show_tilings(read_choices(numbers), read_puzzle(words, options.turns, board))
-    :shapes(words) => show_shapes(tile.orientations(read_shapes(words), options.turns))
+    :shapes(words) => show_shapes(read_shapes(words), options.turns)
   }
 }
 

@@ -178,7 +178,7 @@ pub fn varied_puzzle(seed: Int) -> Puzzle {
 
   words = ["domino", "trominoes", "tetrominoes", "pentominoes", "1x2", "L3", "L4", "P5"]
   var named = shapes.parse(words[seed % words.size])
-  for _ in 0..rng.below(4) { named.push(grown(edit rng, 2 + rng.below(6))) }
+  for _ in 0..rng.below(4) { named.push(:drawn(grown(edit rng, 2 + rng.below(6)))) }
   Puzzle(Board { width, length, holes }, named, Turns.all[rng.below(3)])
 }
 
@@ -188,7 +188,8 @@ pub fn walled_in(puzzle: Puzzle, side: shapes.Side, top: Int) -> Puzzle {
   holes = List
     .filled_by(side * side, i => Cell { column: i / side, row: i % side })
     .filter(cell => not puzzle.board.is_open(Cell { ..cell, row: cell.row - top }))
-  Puzzle(Board { width: side, length: side, holes: Set.of(holes) }, puzzle.tiles, :fixed)
+  named = puzzle.tiles.map(each_tile => shapes.Shape.drawn(each_tile))
+  Puzzle(Board { width: side, length: side, holes: Set.of(holes) }, named, :fixed)
 }
 
 fn grown(edit rng: random.Rng, squares: Int) -> Tile {

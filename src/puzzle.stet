@@ -1,15 +1,41 @@
 // A board, and the tiles that may go on it.
 import ./board { Board }
-import ./shapes { Side }
-import ./tile { Cell, Motion, Tile, Turns, are_distinct, has_images, turns_into }
+import ./shapes { Shape, Side }
+import ./tile { Cell, Extent, Motion, Tile, Turns, are_distinct, has_images, turns_into }
 
-pub type Puzzle { pub readonly board: Board, pub readonly tiles: List<Tile> }
+pub type Puzzle {
+  pub readonly board: Board,
+  pub readonly tiles: List<Tile>,
+  pub readonly oversized: List<Extent>,  // The rectangles that are too large to be made into tiles.
+}
   claim are_distinct(@tiles)
 
-pub fn Puzzle.new(take board: Board, named: [Tile], turns: Turns) -> Puzzle {
-  claim identical(result.board, old board) and result.tiles == tile.orientations(named, turns)
+pub fn Puzzle.new(take board: Board, named: [Shape], turns: Turns) -> Puzzle {
+  claim identical(result.board, old board)
 
-  Puzzle { board, tiles: tile.orientations(named, turns) }
+  // Each tile is one of the shapes, turned in a way that's allowed.
+  claim every each_tile in result.tiles {
+    any shape in named { shape.has_orientation(each_tile, turns) }
+  }
+
+  // It has every turn of each shape, or just the extents of one that can't go anywhere.
+  claim every shape in named {
+    (any whole: Tile {
+      shape.is_tile(whole) and tile.has_every_turn(result.tiles, whole, turns)
+    })
+      or (not result.board.has_place_for(shape, turns)
+        and every extent in shape.extents(turns) { result.oversized.has(extent) })
+  }
+
+  kept = named.filter(shape => not is_oversized(shape, board, turns)).map(shape => shape.tile())
+  oversized =
+    named.filter(shape => is_oversized(shape, board, turns)).flat_map(shape => shape.extents(turns))
+  Puzzle { board, tiles: tile.orientations(kept, turns), oversized }
+}
+
+// Other shapes are kept even if they don't fit, since the sweep is faster with a whole family.
+fn is_oversized(shape: Shape, board: Board, turns: Turns) -> Bool {
+  shape is :rectangle(_, _) and not board.can_hold(shape, turns)
 }
 
 // The number of edges grows exponentially with the width, so a board that has more rows than
@@ -17,6 +43,8 @@ pub fn Puzzle.new(take board: Board, named: [Tile], turns: Turns) -> Puzzle {
 pub fn Puzzle.is_upright(self) -> Bool { @board.width > @board.length }
 
 pub fn Puzzle.with_length(self, length: Side) -> Puzzle {
+  require length <= @board.length or @oversized.is_empty()
+
   Puzzle { ..self, board: Board { ..@board, length } }
 }
 
@@ -36,7 +64,11 @@ pub fn Puzzle.transposed(self) -> Puzzle {
     tile.has_one_source(@tiles[i], @tiles[j], Motion { swaps: true }, tiles[i].cells)
   }
 
-  Puzzle { board: @board.transposed(), tiles }
+  Puzzle {
+    board: @board.transposed(),
+    tiles,
+    oversized: @oversized.map(extent => extent.transposed()),
+  }
 }
 
 // Returns the first column from which the puzzle is the same upside down, or its length.
@@ -77,10 +109,15 @@ pub fn Puzzle.longest_feature(self) -> Size {
     }
   }
 
+  claim every extent in @oversized {
+    if extent.rows <= @board.width { extent.columns <= result }
+  }
+
   lengths = @tiles
     .filter(each_tile => each_tile.width() <= @board.width)
     .map(each_tile => each_tile.length())
-  max(lengths.max() else 1, @board.period else 1)
+  too_long = @oversized.filter(extent => extent.rows <= @board.width).map(extent => extent.columns)
+  max((lengths + too_long).max() else 1, @board.period else 1)
 }
 
 // They're sorted so that a tiling's number doesn't depend on the order in which shapes were named.

@@ -1,8 +1,72 @@
 // Reads the words that name shapes on the command line.
-import ./tile { Cell, Tile }
+import ./tile { Cell, Extent, Tile, Turns, is_orientation }
 
 // No side of a board or a rectangle is longer than this, so an area always fits in an Int.
 pub type Side = Int where 1 <= it <= 1_000_000_000, "has to be from 1 to 1,000,000,000"
+
+// A rectangle is kept as its sides, since it may have far too many squares to list.
+pub type Shape = drawn(Tile) | rectangle(rows: Side, columns: Side)
+
+// The tile has just the shape's squares, as it's named.
+pub spec fn Shape.is_tile(self, whole: Tile) -> Bool {
+  match self {
+    :drawn(drawn) => whole == drawn
+    :rectangle(rows, columns) => whole.cells.size == rows * columns
+      and every cell: Cell { whole.cells.has(cell) == cell.is_within(rows, columns) }
+  }
+}
+
+pub spec fn Shape.has_orientation(self, turned: Tile, turns: Turns) -> Bool {
+  any whole: Tile { @is_tile(whole) and is_orientation(turned, whole, turns) }
+}
+
+pub fn Shape.tile(self) -> Tile {
+  claim @is_tile(result)
+
+  match self {
+    :drawn(whole) => whole
+    :rectangle(rows, columns) => Tile.rectangle(rows, columns)
+  }
+}
+
+fn Shape.extent(self) -> Extent {
+  claim every whole: Tile {
+    if @is_tile(whole) { whole.spans(result) }
+  }
+
+  match self {
+    :drawn(whole) => Extent { rows: whole.width(), columns: whole.length() }
+    :rectangle(rows, columns) => {
+      prove every whole: Tile {
+        if @is_tile(whole) { whole.cells.has(Cell { column: columns - 1, row: rows - 1 }) }
+      }
+
+      Extent { rows, columns }
+    }
+  }
+}
+
+// Returns the extents of the shape's orientations.
+pub fn Shape.extents(self, turns: Turns) -> List<Extent> {
+  claim every turned: Tile {
+    if @has_orientation(turned, turns) {
+      any extent in result { turned.spans(extent) }
+    }
+  }
+
+  as_named = @extent()
+  prove every turned: Tile {
+    every whole: Tile {
+      if whole.spans(as_named) and is_orientation(turned, whole, turns) {
+        turned.spans(as_named) or (turns is not :fixed and turned.spans(as_named.transposed()))
+      }
+    }
+  } by {
+    tile.turn_extent(whole, as_named, turns, turned)
+  }
+
+  if turns is :fixed { [as_named] } else { [as_named, as_named.transposed()] }
+}
 
 pub table ShapeError | message: Str {
   unknown            | "isn't a shape. Give a name such as L4, a size such as 2x3 or a picture such as xx/x."
@@ -40,10 +104,10 @@ const pictures: Map<Text, Text> = Map.of_pairs([
 ])
 
 // Returns the shapes that a word stands for: a whole family, or a single shape.
-pub fn parse(word: Str) -> List<Tile> {
+pub fn parse(word: Str) -> List<Shape> {
   name = word.lower_ascii()
   if families.find_where(family => name == family or name == "{family}es") is some(index) {
-    return polyominoes(index + 1)
+    return polyominoes(index + 1).map(member => Shape.drawn(member))
   }
 
   if parse_rectangle(name) is some(rectangle) { return [rectangle] }
@@ -52,15 +116,15 @@ pub fn parse(word: Str) -> List<Tile> {
   if picture.squares.is_empty() { fail ShapeError.empty }
   shape = Tile(picture.squares)
   if not shape.is_connected() { fail ShapeError.disconnected }
-  [shape]
+  [:drawn(shape)]
 }
 
 // Reads ROWSxCOLUMNS.
-fn parse_rectangle(word: Str) -> Tile? {
+fn parse_rectangle(word: Str) -> Shape? {
   (before, after) = word.cut('x')
   rows = try Side.of(try before.to_int())
   columns = try Side.of(try (try after).to_int())
-  Tile(tile.grid(rows, columns))
+  :rectangle(rows, columns)
 }
 
 // Returns how many squares the smallest tiles have, if those are a whole family. The tiles have to

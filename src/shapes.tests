@@ -1,5 +1,7 @@
+import ./helpers { tiles_of }
+
 fn free_tiles(words: Str) -> Set<Tile> {
-  Set.of(tile.orientations(words.words().list().flat_map(word => parse(word)), :free))
+  Set.of(tile.orientations(words.words().list().flat_map(word => tiles_of(word)), :free))
 }
 
 // These are the numbers of fixed polyominoes, A001168 in the OEIS.
@@ -13,12 +15,12 @@ test "the lettered shapes make up their families" {
 }
 
 test "a shape can be a size or a picture" {
-  expect parse("2x3") == parse("xxx/xxx")
+  expect tiles_of("2x3") == tiles_of("xxx/xxx")
   expect parse("..../.##./.#") == parse("xx\nx.\n")
 }
 
 test "a tile's picture reads back as the same tile" {
-  for shape in parse("hexominoes") { expect parse(picture_of(shape)) == [shape] }
+  for shape in parse("hexominoes") { expect parse(picture_of(shape.tile())) == [shape] }
 }
 
 fn texts_of(symbols: [Str], size: Size) -> List<Text> {

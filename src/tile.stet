@@ -25,20 +25,6 @@ pub spec fn Cell.is_within(self, rows: Int, columns: Int) -> Bool {
   0 <= @row < rows and 0 <= @column < columns
 }
 
-// Returns the cells of a rectangle, in order.
-pub fn grid(rows: Size, columns: Size) -> List<Cell> {
-  claim every cell: Cell { result.has(cell) == cell.is_within(rows, columns) }
-
-  cells = List.filled_by(rows * columns, i => Cell { column: i / rows, row: i % rows })
-  prove every cell: Cell {
-    if cell.is_within(rows, columns) {
-      cells[cell.column * rows + cell.row] == cell and cells.has(cell)
-    }
-  }
-
-  cells
-}
-
 // One of the eight ways to turn the grid. Rows and columns change places first, if they do.
 pub data Motion { swaps: Bool = false, mirrors_columns: Bool = false, mirrors_rows: Bool = false }
 
@@ -101,12 +87,17 @@ pub proof fn has_one_form(a: Tile, b: Tile) {
 pub fn Tile.new(cells: [Cell]) -> Tile {
   require cells.size > 0
   claim slides_onto(cells, result.cells)
+  claim if is_in_order(cells) and cells[0] == Cell { column: 0, row: 0 } { result.cells == cells }
 
   var sorted = cells.sorted()
   sorted.dedup()
   prove is_in_order(sorted)
   prove every cell in cells { sorted.has(cell) }
   prove every cell in sorted { cells.has(cell) }
+  proof if is_in_order(cells) {
+    same_members_sorted(cells, sorted, (x, y) => is_before(x, y))
+  }
+
   anchor = sorted[0]
   offsets =
     sorted.map(cell => Cell { column: cell.column - anchor.column, row: cell.row - anchor.row })
@@ -114,6 +105,22 @@ pub fn Tile.new(cells: [Cell]) -> Tile {
   prove every i in 0..sorted.size { lands_on(sorted[i], Motion {}, shift, offsets[i]) }
   prove all_land_on(cells, Motion {}, shift, offsets)
   Tile { cells: offsets }
+}
+
+pub fn Tile.rectangle(rows: Size, columns: Size) -> Tile {
+  require rows > 0, columns > 0
+  claim result.cells.size == rows * columns
+  claim every cell: Cell { result.cells.has(cell) == cell.is_within(rows, columns) }
+
+  cells = List.filled_by(rows * columns, i => Cell { column: i / rows, row: i % rows })
+  prove is_in_order(cells)
+  prove every cell: Cell {
+    if cell.is_within(rows, columns) {
+      cells[cell.column * rows + cell.row] == cell and cells.has(cell)
+    }
+  }
+
+  Tile(cells)
 }
 
 // Returns how many columns the tile spans.
@@ -126,6 +133,21 @@ pub fn Tile.width(self) -> Int {
   }
 
   @transposed().length()
+}
+
+// How many rows and columns a shape spans.
+pub data Extent { rows: Int, columns: Int }
+
+pub fn Extent.transposed(self) -> Extent { Extent { rows: @columns, columns: @rows } }
+
+// The tile spans at least so many rows and columns.
+pub spec fn Tile.spans(self, extent: Extent) -> Bool {
+  (any top in @cells {
+    any bottom in @cells { extent.rows == bottom.row - top.row + 1 }
+  })
+    and any left in @cells {
+      any right in @cells { extent.columns == right.column - left.column + 1 }
+    }
 }
 
 pub fn Tile.rotated(self) -> Tile {

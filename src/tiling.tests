@@ -1,10 +1,10 @@
-import ./shapes
+import ./helpers { tiles_of }
 
 // The board is 2 by 2, with a hole at the bottom right. The tiles are a square and an upright
 // domino.
 fn is_tiling(pieces: [List<(Int, Int)>]) -> Bool {
   board = Board { width: 2, length: 2, holes: Set.of([Cell { column: 1, row: 1 }]) }
-  tiles = shapes.parse("x") + shapes.parse("2x1")
+  tiles = tiles_of("x") + tiles_of("2x1")
   Tiling.of(board, tiles, pieces.map(piece => piece.map(((column, row)) => Cell { column, row })))
     is not none
 }

@@ -128,3 +128,16 @@ pub proof fn has_one_source(a: Tile, b: Tile, motion: Motion, image: [Cell]) {
   turn_back(a.cells, motion, image)
   has_one_image(image, motion.undone(), a, b)
 }
+
+pub proof fn turn_extent(whole: Tile, extent: Extent, turns: Turns, turned: Tile) {
+  require whole.spans(extent), is_orientation(turned, whole, turns)
+  claim turned.spans(extent) or (turns is not :fixed and turned.spans(extent.transposed()))
+
+  prove every motion: Motion {
+    every shift: Shift {
+      if all_land_on(whole.cells, motion, shift, turned.cells) {
+        turned.spans(if motion.swaps { extent.transposed() } else { extent })
+      }
+    }
+  }
+}
