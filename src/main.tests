@@ -313,6 +313,15 @@ test "draw refuses a number that no tiling has" with scenarios {
   })
 }
 
+const no_tilings = CommandResult { exit_code: 1, stderr: "tilings: the board has no tilings\n" }
+
+test "a board of the wrong area is answered at once" with scenarios {
+  with_tool(() => {
+    expect run_command("draw 0 domino -w 31 -l 31") == no_tilings
+    expect run_command("total domino -w 40 -l 40 --hole 1,1") == prints("0")
+  })
+}
+
 test "a long drawing is cut into bands that fit the terminal" with scenarios {
   with_tool(() => {
     process = start_command("draw 0 domino -w 2 -l 50", has_terminal: true)
