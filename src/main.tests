@@ -2,6 +2,7 @@
 import big { Integer }
 import random
 import server/scenarios { CommandResult, run_command, start_command }
+import ./model { Sample }
 
 fn with_tool(scene: fn()) { scenarios.run(main, autostart: false, scene) }
 
@@ -319,6 +320,55 @@ test "a board of the wrong area is answered at once" with scenarios {
   with_tool(() => {
     expect run_command("draw 0 domino -w 31 -l 31") == no_tilings
     expect run_command("total domino -w 40 -l 40 --hole 1,1") == prints("0")
+  })
+}
+
+test "any board of the wrong area is answered at once, however large it or its shapes are"
+    with scenarios {
+  // With each list is the greatest common divisor of the areas that fit, or 0 if none do.
+  (words, unit) = each(
+    ("100000x100000", 10_000_000_000),
+    ("domino", 2),
+    ("trominoes 1000000000x1", 3),
+    ("tetrominoes 2x3", 2),
+    ("Y5 100000x3 --turns rotate", 5),
+    ("1x2 2000001x1 --turns fixed", 2),
+    ("2000001x2000001", 0),
+  )
+
+  with_tool(() => {
+    var rng = random.new(u64(unit)), tried = 0
+    while tried < 12 {
+      (width, length) = (100_000 + rng.below(1_000_000), 3_000_000 + rng.below(997_000_000))
+      period = if tried % 2 == 0 { length } else { 1 + rng.below(9) }
+      holes = List.filled_by(rng.below(4), _ => (rng.below(2), rng.below(period)))
+      missing =
+        Set.of(holes).keys().sum(((_, column)) => length / period + Int(column < length % period))
+      if unit > 0 and (width * length - missing) % unit == 0 { continue }
+
+      repeat = if period < length { "--repeat {period}" } else { "" }
+      arguments = "{words} -w {width} -l {length} {hole_options(holes)} {repeat}"
+      expect run_command("total {arguments}") == prints("0")
+      expect run_command("draw {["0", "last", "random"][tried % 3]} {arguments}") == no_tilings
+      tried += 1
+    }
+  })
+}
+
+test "total and draw say that a board has no tilings only if the model finds none" with scenarios {
+  sample = Sample.from_seed(each(0..300)).small()
+  expected = sample.total(sample.length)
+  with_tool(() => {
+    expect run_command("total {sample.arguments()}") == prints("{expected}")
+    expect run_command("draw 0 {sample.arguments()}").exit_code == if expected == 0 { 1 } else { 0 }
+  })
+}
+
+test "a board with nothing to cover has one tiling, even if no shape fits" with scenarios {
+  arguments = "{each("domino", "X5", "3x3")} {each("--board ../..", "--board ./. -l 7 --repeat 1")}"
+  with_tool(() => {
+    expect run_command("total {arguments}") == prints("1")
+    expect run_command("draw 0 {arguments}").stdout.starts_with("Tiling 0 of 1\n")
   })
 }
 

@@ -74,6 +74,18 @@ pub fn Sample.puzzle(self) -> Puzzle {
   Puzzle(board, @shapes().flat_map(shape => shapes.parse(shape.picture)), @turns)
 }
 
+// Returns the sample as a command line.
+pub fn Sample.arguments(self) -> Text {
+  var words = @shapes().map(shape => "{shape.picture}")
+  words.push("-w {@width} -l {@length} --turns {@turns.name}")
+  for (column, row) in @first_holes() {
+    if column < @length { words.push("--hole {row + 1},{column + 1}") }
+  }
+
+  if @period is some(period) { words.push("--repeat {period}") }
+  words.join(" ")
+}
+
 // Returns every tiling of the sample's first columns.
 pub fn Sample.tilings(self, length: Int) -> Set<Tiling> {
   free = @free_squares(length)

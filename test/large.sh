@@ -23,6 +23,11 @@ expect_total 7435775679122922965141930394167684120105535297322308613569173527105
 # The largest rectangles cost nothing where they don't fit.
 expect_total 12988816 domino 1000000000x1000000000 1x1000000000 -w 8 -l 8
 
+# The largest boards take no time if their area is wrong.
+expect_total 0 trominoes -w 1000000000 -l 1000000000
+expect_total 0 domino -w 1000000000 -l 999999999 --hole 1,1 --repeat 1
+expect_total 0 999999999x999999999 -w 1000000000 -l 1000000000
+
 # These are the ways to cut an n by n square into n-ominoes, A172477 in the OEIS.
 expect_total 451206 hexominoes -w 6 -l 6
 expect_total 158753814 heptominoes -w 7 -l 7
