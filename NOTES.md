@@ -23,6 +23,7 @@ The spec leaves these open. Each has the answer that the program gives today.
 6. A length is called impossible exactly when it has no tiling.
 7. A picture that's accepted is the board that's counted and drawn: none of its squares becomes a
    hole, unless `--hole` says so.
+8. A board is said to have no tilings only if it has none.
 
 ## Other rules
 - A board with nothing to cover has one tiling. So a(0) is 1 in a recurrence.

@@ -14,6 +14,17 @@ pub fn Board.is_open(self, cell: Cell) -> Bool {
   not @holes.has(Cell { column, row: cell.row })
 }
 
+// Returns how many cells a tiling has to cover.
+pub fn Board.open_count(self) -> Int {
+  @width * @length - @holes.keys().sum(hole => @copies_of(hole))
+}
+
+// Returns how many cells a hole takes, with its repeats.
+fn Board.copies_of(self, hole: Cell) -> Size {
+  period = @period else @length
+  if @has(hole) and hole.column < period { (@length - hole.column).ceil_div(period) } else { 0 }
+}
+
 pub spec fn Board.is_open_at(self, column: Int, row: Int) -> Bool {
   0 <= column < @length and 0 <= row < @width and @is_open(Cell { column, row })
 }

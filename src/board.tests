@@ -20,6 +20,13 @@ test "holes stay where they are, or repeat" {
   expect open_cells(Board { ..board, period: 3 }) == "x.xx.xx/xxxxxxx"
 }
 
+test "the cells to cover are counted wherever the board ends" {
+  holes =
+    Set.of([Cell { column: 0, row: 1 }, Cell { column: 2, row: 0 }, Cell { column: 2, row: 1 }])
+  board = Board { width: 2, length: each(1..=10), holes, period: each(none, 3, 4) }
+  expect board.open_count() == open_cells(board).count("x")
+}
+
 test "a tile doesn't fit over a hole or a side" {
   board = Board { width: 3, length: 3, holes: Set.of([Cell { column: 0, row: 2 }]) }
   hook = shapes.parse(".x/xx")[0].tile()

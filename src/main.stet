@@ -4,6 +4,7 @@ import cli
 import io
 import parallel
 import system
+import ./area
 import ./board { Board }
 import ./board_options { BoardError, BoardOptions, BrokenRepeat }
 import ./choice { Choice }
@@ -61,6 +62,13 @@ fn read_board(options: BoardOptions) -> Board {
 
 fn read_puzzle(words: [Text], turns: Turns, options: BoardOptions) -> Puzzle {
   Puzzle(read_board(options), read_shapes(words), turns)
+}
+
+// Returns none if the board's area shows that it has no tilings. That's known before the shapes are
+// made into tiles, which is slow for a large one.
+fn read_hopeful_puzzle(words: [Text], turns: Turns, options: BoardOptions) -> Puzzle? {
+  (board, named) = (read_board(options), read_shapes(words))
+  if area.rules_out(board, named, turns) { none } else { Puzzle(board, named, turns) }
 }
 
 fn show_counts(puzzle: Puzzle) {
@@ -141,10 +149,16 @@ fn show_shapes(named: [Shape], turns: Turns) {
 fn run(options: Options) {
   match options.command {
     :count(words, board) => show_counts(read_puzzle(words, options.turns, board))
-    :total(words, board) =>
-      Console.print("{totals.total(read_puzzle(words, options.turns, board))}")
-    :draw(numbers, words, board) =>
-      show_tilings(read_choices(numbers), read_puzzle(words, options.turns, board))
+    :total(words, board) => {
+      hopeful = read_hopeful_puzzle(words, options.turns, board) else return Console.print("0")
+      Console.print("{totals.total(hopeful)}")
+    }
+    :draw(numbers, words, board) => {
+      choices = read_choices(numbers)
+      hopeful = read_hopeful_puzzle(words, options.turns, board)
+        else fail NoSuchTiling { total: Nat.zero() }
+      show_tilings(choices, hopeful)
+    }
     :shapes(words) => show_shapes(read_shapes(words), options.turns)
   }
 }

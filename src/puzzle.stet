@@ -1,4 +1,5 @@
 // A board, and the tiles that may go on it.
+import ./area
 import ./board { Board }
 import ./shapes { Shape, Side }
 import ./tile { Cell, Extent, Motion, Tile, Turns, are_distinct, has_images, turns_into }
@@ -89,9 +90,7 @@ pub fn Puzzle.symmetric_from(self) -> Int {
 
 // Returns false if no set of tiles has the area of this many columns without holes.
 pub fn Puzzle.suits_area(self, length: Int) -> Bool {
-  var unit = 0
-  for each_tile in @tiles { unit = unit.gcd(each_tile.cells.size) }
-  unit > 0 and @board.width * length % unit == 0
+  area.may_add_up(@tiles.map(each_tile => each_tile.cells.size), @board.width * length)
 }
 
 // Returns how many bits an edge needs.

@@ -29,6 +29,13 @@ pub fn Shape.tile(self) -> Tile {
   }
 }
 
+pub fn Shape.area(self) -> Int {
+  match self {
+    :drawn(whole) => whole.cells.size
+    :rectangle(rows, columns) => rows * columns
+  }
+}
+
 fn Shape.extent(self) -> Extent {
   claim every whole: Tile {
     if @is_tile(whole) { whole.spans(result) }
