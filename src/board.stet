@@ -1,4 +1,6 @@
 // The board: a strip with a few rows and many columns, and perhaps some holes.
+part proofs/board
+
 import ./shapes { Shape, Side }
 import ./tile { Cell, Tile, Turns }
 
@@ -14,9 +16,26 @@ pub fn Board.is_open(self, cell: Cell) -> Bool {
   not @holes.has(Cell { column, row: cell.row })
 }
 
+// The list has each open cell once, and no other.
+pub spec fn Board.is_listed_by(self, cells: [Cell]) -> Bool {
+  cells.all_distinct(cell => cell) and every cell: Cell { cells.has(cell) == @is_open(cell) }
+}
+
 // Returns how many cells a tiling has to cover.
 pub fn Board.open_count(self) -> Int {
-  @width * @length - @holes.keys().sum(hole => @copies_of(hole))
+  claim every cells: List<Cell> {
+    if @is_listed_by(cells) { result == cells.size }
+  }
+
+  missing = @holes.keys().sum(hole => @copies_of(hole))
+  prove missing == @holes.keys().sum(hole => @copies_before(hole, @length))
+  prove every cells: List<Cell> {
+    if @is_listed_by(cells) { cells.size == @width * @length - missing }
+  } by {
+    open_before(self, cells, @length)
+  }
+
+  @width * @length - missing
 }
 
 // Returns how many cells a hole takes, with its repeats.
