@@ -1,24 +1,74 @@
 // Rules out a board by its area alone. It lists neither the board's cells nor a rectangle's, so it
 // takes no longer when they're huge.
+part proofs/area
+
 import ./board { Board }
 import ./shapes { Shape }
-import ./tile { Turns }
+import ./tile { Cell, Motion, Tile, Turns, slides_onto, turns_into }
+import ./tiling { Pieces, is_exact_cover }
 
 // Returns true if the shapes that aren't too large can't add up to the cells to cover.
 pub fn rules_out(board: Board, named: [Shape], turns: Turns) -> Bool {
+  // It never rules out a board that has a tiling.
+  claim every pieces: Pieces {
+    if is_tiling(pieces, board, named, turns) { not result }
+  }
+
   areas = named.filter(shape => board.can_hold(shape, turns)).map(shape => shape.area())
-  not may_add_up(areas, board.open_count())
+  open_count = board.open_count()
+  prove every pieces: Pieces {
+    if is_tiling(pieces, board, named, turns) { is_sum_of(areas, open_count) }
+  } by {
+    areas_add_up(board, named, turns, pieces, areas)
+  }
+
+  not may_add_up(areas, open_count)
+}
+
+spec fn is_tiling(pieces: Pieces, board: Board, named: [Shape], turns: Turns) -> Bool {
+  is_exact_cover(board, pieces.flatten()) and every piece in pieces {
+    any shape in named { is_placed_shape(piece, shape, turns) }
+  }
+}
+
+spec fn is_placed_shape(piece: [Cell], shape: Shape, turns: Turns) -> Bool {
+  any turned: Tile {
+    shape.has_orientation(turned, turns) and slides_onto(piece, turned.cells)
+  }
+}
+
+// Each area may be used any number of times.
+spec fn is_sum_of(areas: [Int], total: Int) -> Bool {
+  any parts: List<Int> {
+    parts.sum() == total and every part in parts { areas.has(part) }
+  }
 }
 
 // Returns true if the total is a multiple of the areas' greatest common divisor. With no areas,
 // only 0 is.
 pub fn may_add_up(areas: [Int], total: Int) -> Bool {
+  claim if is_sum_of(areas, total) { result }
+
   unit = common_divisor(areas)
+  prove every parts: List<Int> {
+    if unit > 0 and every part in parts { areas.has(part) } { parts.sum() % unit == 0 }
+  } by {
+    multiples_add_up(parts, unit)
+  }
+
   total == 0 or (unit > 0 and total % unit == 0)
 }
 
 fn common_divisor(areas: [Int]) -> Int {
+  claim result >= 0 and every area in areas { area == 0 or (result > 0 and area % result == 0) }
+
   var unit = 0
-  for area in areas { unit = unit.gcd(area) }
+  for at, area in areas {
+    invariant unit >= 0
+    invariant every earlier in areas[..at] { earlier == 0 or (unit > 0 and earlier % unit == 0) }
+
+    unit = unit.gcd(area)
+  }
+
   unit
 }

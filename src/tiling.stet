@@ -19,7 +19,7 @@ spec fn is_placed_tile(piece: [Cell], tiles: [Tile]) -> Bool {
   any each_tile in tiles { slides_onto(piece, each_tile.cells) }
 }
 
-spec fn is_exact_cover(board: Board, cells: [Cell]) -> Bool {
+pub spec fn is_exact_cover(board: Board, cells: [Cell]) -> Bool {
   every cell: Cell {
     cells.count(other => other == cell) == if board.is_open(cell) { 1 } else { 0 }
   }

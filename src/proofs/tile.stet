@@ -141,3 +141,28 @@ pub proof fn turn_extent(whole: Tile, extent: Extent, turns: Turns, turned: Tile
     }
   }
 }
+
+pub proof fn keeps_area(cells: [Cell], motion: Motion, image: Tile) {
+  require cells.all_distinct(cell => cell), turns_into(cells, motion, image.cells)
+  claim cells.size == image.cells.size
+
+  prove every shift: Shift {
+    if all_land_on(cells, motion, shift, image.cells) { cells.size == image.cells.size }
+  } by {
+    land_one_to_one(cells, motion, shift, image)
+  }
+}
+
+spec fn landing(from: Cell, motion: Motion, shift: Shift) -> Shift {
+  Shift { columns: from.column, rows: from.row }.then(motion, shift)
+}
+
+proof fn land_one_to_one(cells: [Cell], motion: Motion, shift: Shift, image: Tile) {
+  require cells.all_distinct(cell => cell), all_land_on(cells, motion, shift, image.cells)
+  claim cells.size == image.cells.size
+
+  landings = cells.map(from => landing(from, motion, shift))
+  targets = image.cells.map(to => Shift { columns: to.column, rows: to.row })
+  pigeonhole(landings, place => place, targets)
+  pigeonhole(targets, place => place, landings)
+}
