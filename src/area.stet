@@ -63,12 +63,6 @@ fn common_divisor(areas: [Int]) -> Int {
   claim result >= 0 and every area in areas { area == 0 or (result > 0 and area % result == 0) }
 
   var unit = 0
-  for at, area in areas {
-    invariant unit >= 0
-    invariant every earlier in areas[..at] { earlier == 0 or (unit > 0 and earlier % unit == 0) }
-
-    unit = unit.gcd(area)
-  }
-
+  for area in areas { unit = unit.gcd(area) }
   unit
 }

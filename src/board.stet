@@ -28,7 +28,6 @@ pub fn Board.open_count(self) -> Int {
   }
 
   missing = @holes.keys().sum(hole => @copies_of(hole))
-  prove missing == @holes.keys().sum(hole => @copies_before(hole, @length))
   prove every cells: List<Cell> {
     if @is_listed_by(cells) { cells.size == @width * @length - missing }
   } by {

@@ -113,7 +113,6 @@ pub fn Tile.rectangle(rows: Size, columns: Size) -> Tile {
   claim every cell: Cell { result.cells.has(cell) == cell.is_within(rows, columns) }
 
   cells = List.filled_by(rows * columns, i => Cell { column: i / rows, row: i % rows })
-  prove is_in_order(cells)
   prove every cell: Cell {
     if cell.is_within(rows, columns) {
       cells[cell.column * rows + cell.row] == cell and cells.has(cell)

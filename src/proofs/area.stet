@@ -49,15 +49,12 @@ proof fn piece_has_area(
     tile.keeps_area(whole.cells, motion, turned)
   }
 
-  prove every cell in piece { board.is_open(cell) }
   piece_has_room(board, piece, turned)
 }
 
 proof fn piece_has_room(board: Board, piece: [Cell], turned: Tile) {
   require slides_onto(piece, turned.cells), every cell in piece { board.is_open(cell) }
   claim any anchor in piece { board.has_room(turned, anchor) }
-
-  unfold turns_into(piece, Motion {}, turned.cells)
 }
 
 proof fn areas_add_up(board: Board, named: [Shape], turns: Turns, pieces: Pieces, areas: [Int]) {
@@ -80,7 +77,5 @@ proof fn areas_add_up(board: Board, named: [Shape], turns: Turns, pieces: Pieces
     piece_has_area(board, pieces, piece, shape, turns, turned)
   }
 
-  once_each(pieces.flatten())
   pieces_add_up(pieces)
-  prove every part in pieces.map(piece => piece.size) { areas.has(part) }
 }

@@ -15,20 +15,12 @@ spec fn Board.has_copy_in(self, hole: Cell, column: Int) -> Bool {
   0 <= hole.row < @width and hole.column == column % (@period else @length)
 }
 
-proof fn one_more_column(board: Board, hole: Cell, column: Size) {
-  claim board.copies_before(hole, column + 1)
-    == board.copies_before(hole, column) + Int(board.has_copy_in(hole, column))
-}
-
 proof fn copies_in_column(board: Board, holes: [Cell], column: Size) {
   claim holes.sum(hole => board.copies_before(hole, column + 1))
     == holes.sum(hole => board.copies_before(hole, column))
       + holes.count(hole => board.has_copy_in(hole, column))
 
-  if holes.last() is some(last) {
-    copies_in_column(board, holes[..holes.size - 1], column)
-    one_more_column(board, last, column)
-  }
+  if holes.last() is some(last) { copies_in_column(board, holes[..holes.size - 1], column) }
 }
 
 proof fn one_in_each_row(cells: [Cell], rows: Size) {

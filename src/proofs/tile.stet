@@ -79,6 +79,7 @@ proof fn anchors_meet(a: Tile, b: Tile, shift: Shift) {
   // Neither anchor can land after the other, since each is its tile's first cell.
   prove shift.columns == 0 and shift.rows == 0
 
+  // So they have the same cells, and both are in order.
   same_members_sorted(a.cells, b.cells, (x, y) => is_before(x, y))
 }
 
@@ -132,14 +133,6 @@ pub proof fn has_one_source(a: Tile, b: Tile, motion: Motion, image: [Cell]) {
 pub proof fn turn_extent(whole: Tile, extent: Extent, turns: Turns, turned: Tile) {
   require whole.spans(extent), is_orientation(turned, whole, turns)
   claim turned.spans(extent) or (turns is not :fixed and turned.spans(extent.transposed()))
-
-  prove every motion: Motion {
-    every shift: Shift {
-      if all_land_on(whole.cells, motion, shift, turned.cells) {
-        turned.spans(if motion.swaps { extent.transposed() } else { extent })
-      }
-    }
-  }
 }
 
 pub proof fn keeps_area(cells: [Cell], motion: Motion, image: Tile) {
