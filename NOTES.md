@@ -1,18 +1,7 @@
 # Notes
 
 ## Open questions
-The spec leaves these open. Each has the answer that the program gives today.
-- May a shape be flipped over as well as rotated? Yes, unless `--turns` says otherwise.
-- May a shape be used more than once? Yes, any number of times, including none.
-- Are two tilings the same if one is a rotation or a reflection of the other? No. The board stays
-  where it is, and only the symmetries of a shape are merged.
-- What happens to the holes as the length varies? They stay where they are, measured from the left
-  end. A shorter board is the first columns of the whole one.
-- Should a job that's too large for the machine be refused? No, it runs until memory runs out.
-- Should a board be swept in whichever direction is cheaper? No, it's swept along its longer side,
-  even if its holes or fixed shapes make the other way far cheaper. A change would renumber tilings.
-- Should totals that end in nothing but zeros be reported as such? No, `count` says that a greater
-  length may reveal a recurrence, since it doesn't work out whether the zeros go on forever.
+None.
 
 ## Rules that must always hold
 1. A total is the exact number of tilings, however large it is.
@@ -26,6 +15,14 @@ The spec leaves these open. Each has the answer that the program gives today.
 8. A board is said to have no tilings only if it has none.
 
 ## Other rules
+- A shape may be flipped as well as rotated, unless `--turns` says otherwise, and may be used any
+  number of times, including none.
+- A tiling differs from its rotations and reflections. Only the symmetries of a shape are merged.
+- Holes are measured from the left end. A shorter board is the first columns of the whole one.
+- A job that's too large for the machine isn't refused beforehand.
+- A board is swept along its longer side, even where the other way is cheaper, because people keep
+  tilings' numbers.
+- When every total is 0, `count` still says that a greater length may reveal a recurrence.
 - A board with nothing to cover has one tiling. So a(0) is 1 in a recurrence.
 - A shape has to be in one piece, joined along its sides. Names aren't case-sensitive.
 - A family has every orientation of its shapes, whatever `--turns` says.
