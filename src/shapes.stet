@@ -75,6 +75,19 @@ pub fn Shape.extents(self, turns: Turns) -> List<Extent> {
   if turns is :fixed { [as_named] } else { [as_named, as_named.transposed()] }
 }
 
+// Two shapes have the same form just if `turns` lets one become the other. It doesn't list a
+// rectangle's squares.
+pub fn Shape.standard_form(self, turns: Turns) -> Shape {
+  Extent { rows, columns } = @extent()
+  if @area() == rows * columns {
+    if turns is :fixed { return :rectangle(rows, columns) }
+    return :rectangle(min(rows, columns), max(rows, columns))
+  }
+
+  turned = tile.orientations([@tile()], turns)
+  :drawn(turned.min_by(each_tile => each_tile.cells) else panic("a shape has an orientation"))
+}
+
 pub table ShapeError | message: Str {
   unknown            | "isn't a shape. Give a name such as L4, a size such as 2x3 or a picture such as xx/x."
   empty              | "has no squares"

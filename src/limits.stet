@@ -1,0 +1,89 @@
+// Reads the options that limit how often shapes are used.
+import cli
+import ./shapes { Shape, ShapeError }
+import ./tile { Turns }
+
+pub data LimitOptions {
+  // limit how many pieces, in all, are one of SHAPES, as in L4,J4=3. RANGE is 3, 2..5, ..5 or 2..
+  together: List<Text>,
+  // put such a limit on each different shape separately, as in pentominoes=1
+  separately: List<Text>,
+}
+
+pub LimitOptions is cli.Cli {
+  together as "--use SHAPES=RANGE"
+  separately as "--each SHAPES=RANGE"
+}
+
+pub table Scope | option: Str {
+  together      | "--use"
+  separately    | "--each"
+}
+
+pub type Bound = Int where 0 <= it <= 1_000_000_000
+
+// How many pieces there may be. Both ends are included.
+pub data Range { least: Bound, most: Bound? }
+
+pub fn Range.allows(self, count: Int) -> Bool { @least <= count and count <= (@most else count) }
+
+// Returns the largest number that was written.
+pub fn Range.largest(self) -> Bound { @most else @least }
+
+// What one option says: the number of pieces from each group of shapes is in the range.
+pub data Rule { groups: List<List<Shape>>, range: Range }
+
+pub type Problem = malformed | backward | bad_shape(Text, ShapeError) | stranger(Text)
+
+pub data LimitError { scope: Scope, problem: Problem }
+
+pub fn LimitError.message(self) -> Text {
+  option = @scope.option
+  match @problem {
+    :malformed => "{option} needs SHAPES=RANGE, where a range is 3, 2..5, ..5 or 2.., with numbers from 0 to 1,000,000,000"
+    :backward => "{option} has a range that runs backward"
+    :bad_shape(word, error) => "{option}: \"{word}\" {error.message}"
+    :stranger(word) => "{option}: \"{word}\" names a shape that isn't among the command's"
+  }
+}
+
+// `named` has the command's shapes.
+pub fn LimitOptions.rules(self, named: [Shape], turns: Turns) -> List<Rule> {
+  @together.map(text => Rule.parse(text, :together, named, turns))
+    + @separately.map(text => Rule.parse(text, :separately, named, turns))
+}
+
+// A group has the command's own shapes, in each of the ways that it names them. So no other module
+// has to know which shapes are the same.
+fn Rule.parse(text: Str, scope: Scope, named: [Shape], turns: Turns) -> Rule {
+  (words, some(numbers)) = text.cut('=') else fail LimitError { scope, problem: :malformed }
+  range = Range.parse(numbers) else fail LimitError { scope, problem: :malformed }
+  if not range.allows(range.least) { fail LimitError { scope, problem: :backward } }
+
+  by_form = named.group_by(shape => shape.standard_form(turns))
+  var picked = Map<Shape, List<Shape>>()
+  for word in words.split(',') {
+    members = shapes.parse(word) catch e { fail LimitError { scope, problem: :bad_shape(word, e) } }
+    for member in members {
+      form = member.standard_form(turns)
+      picked[form] = by_form.get(form) else fail LimitError { scope, problem: :stranger(word) }
+    }
+  }
+
+  match scope {
+    :together => Rule { groups: [picked.values().flatten()], range }
+    :separately => Rule { groups: picked.values(), range }
+  }
+}
+
+fn Range.parse(text: Str) -> Range? {
+  (low, after) = text.cut_text("..")
+  high = after else low
+  if high.is_empty() { return Range { least: try parse_bound(low), most: none } }
+  Range {
+    least: if low.is_empty() { 0 } else { try parse_bound(low) },
+    most: try parse_bound(high),
+  }
+}
+
+fn parse_bound(digits: Str) -> Bound? { Bound.of(try digits.parse_digits(10)) }
