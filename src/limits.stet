@@ -1,7 +1,7 @@
 // Reads the options that limit how often shapes are used.
 import cli
 import ./shapes { Shape, ShapeError }
-import ./tile { Turns }
+import ./tile { Tile, Turns }
 
 pub data LimitOptions {
   // limit how many pieces, in all, are one of SHAPES, as in L4,J4=3. RANGE is 3, 2..5, ..5 or 2..
@@ -32,6 +32,9 @@ pub fn Range.largest(self) -> Bound { @most else @least }
 
 // What one option says: the number of pieces from each group of shapes is in the range.
 pub data Rule { groups: List<List<Shape>>, range: Range }
+
+// The number of pieces that are one of these tiles is in the range.
+pub data Quota { tiles: List<Tile>, range: Range }
 
 pub type Problem = malformed | backward | bad_shape(Text, ShapeError) | stranger(Text)
 
