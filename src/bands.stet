@@ -139,12 +139,12 @@ pub fn Bands.get(self, slot: Int) -> Nat {
 pub fn Bands.counts(self) -> Counts { Counts(List.filled_by(@size, slot => @get(slot))) }
 
 // Which counts to report after each column.
-pub type Detail = nothing | first_count | all_counts
+pub type Detail = nothing | first_counts(Size) | all_counts
 
 fn Detail.of(self, size: Size) -> Size {
   match self {
     :nothing => 0
-    :first_count => min(size, 1)
+    :first_counts(wanted) => min(size, wanted)
     :all_counts => size
   }
 }

@@ -23,10 +23,10 @@ pub fn Batch.add_all<E: Edge>(edit self, pieces: [Batch<E>]) {
   for piece in pieces { @add_range(piece, 0, piece.edges.size) }
 }
 
-pub fn Batch.count_of<E: Edge>(self, wanted: E) -> Nat {
+pub fn Batch.count_where<E: Edge>(self, is_wanted: pure fn(E) -> Bool) -> Nat {
   var total = Nat.zero()
   for slot, edge in @edges {
-    if edge == wanted { total = total.add(@counts.get(slot)) }
+    if is_wanted(edge) { total = total.add(@counts.get(slot)) }
   }
 
   total

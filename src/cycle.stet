@@ -9,7 +9,7 @@ import ./edge { Edge }
 import ./trellis { Grouping, Moves, Node, Trellis }
 
 // Each circuit leads from its own entries to the next one's, and the last to the first's.
-// The flat edge comes first among any entries that it's in.
+// Any flat edges come first among the entries.
 pub type Cycle<E: Edge> {
   pub readonly entries: List<List<E>>,
   pub readonly terrains: List<Terrain>,
@@ -55,6 +55,12 @@ pub fn Cycle.admit<E: Edge>(self, batch: Batch<E>) -> Bands? {
   var counts = Counts([])
   counts.add_picked(batch.counts, order.positions)
   Bands(counts, @circuits.map(column => column.limb_bits).min() else panic("it has a column"))
+}
+
+// Returns the most flat edges that any of its columns has.
+pub fn Cycle.flat_count<E: Edge>(self) -> Size {
+  @entries.map(edges => edges.partition_point(entry => edge.is_flat(entry))).max()
+    else panic("it has a column")
 }
 
 // Some edges in a new order, and where each was before.

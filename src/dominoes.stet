@@ -22,6 +22,7 @@ pub fn suits(puzzle: Puzzle, columns: Int) -> Bool {
   least_width <= puzzle.board.width <= 40
     and puzzle.board.holes.is_empty()
     and puzzle.usable_tiles().map(tile => tile.cells.size) == [2, 2]
+    and puzzle.binding_quotas().is_empty()
 }
 
 pub type Width = Int where 2 <= it <= 40
@@ -34,7 +35,7 @@ pub fn each_total<F>(width: Width, length: Size, report: fn([Nat]) fails F) {
     passes,
     0,
     length,
-    :first_count,
+    :first_counts(1),
     (take passed) => report(passed.map(after => after.get(0))),
   )
 }

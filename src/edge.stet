@@ -3,19 +3,24 @@
 // The sweep visits the cells down each column in turn, and all the cells behind it are covered. An
 // edge says which cells ahead are covered too. Its top bit is the sweep's own cell, the bit below
 // is the next cell, and so on. A tile that's anchored at the sweep's cell is a mask of the same
-// kind.
+// kind. If shapes are limited, an edge also has a tally (src/tallied.stet).
 part proofs/edge
 
 import ./cell_mask { both, covers, either, farther, nearer, reversed, with_cell }
 
 pub trait Edge: Ordered + Equal + Key + Copy + Owned {
   // Returns the edge that covers the cells at these distances ahead, which are all below `span`.
-  // Edges that are used together need the same span.
+  // Edges that are used together need the same span, and as many words in their tallies.
   covering(distances: [Int], span: Int) -> Self
+
+  // A plain edge's tally has no words.
+  with_tally(self, words: [u64]) -> Self
+  tally_word(self, at: Size) -> u64
 
   // Returns the bits for the nearest 64 cells.
   nearest(self) -> u64
 
+  // A tile that would pass a limit counts as overlapping.
   overlaps(self, tile: Self) -> Bool
 
   // The same, if they're known not to overlap in the nearest 64 cells.
@@ -47,6 +52,9 @@ pub trait Edge: Ordered + Equal + Key + Copy + Owned {
   digest(self) -> u64
 }
 
+// Returns true if no tile sticks out.
+pub inline fn is_flat<E: Edge>(edge: E) -> Bool { edge.nearest() == 0 and edge.area() == 0 }
+
 // Nearly every problem that can be counted at all fits in one word.
 pub const word_bits = 64
 
@@ -61,6 +69,12 @@ u64 is Edge {
     for distance in distances { bits = with_cell(bits, distance) }
     bits
   }
+
+  fn with_tally(self, words: [u64]) -> u64 {
+    if words.is_empty() { self } else { panic("a plain edge has no tally") }
+  }
+
+  fn tally_word(self, _at: Size) -> u64 { panic("a plain edge has no tally") }
 
   inline fn nearest(self) -> u64 { self }
   inline fn overlaps(self, tile: u64) -> Bool { (self & tile) != 0 }
@@ -121,7 +135,7 @@ inline fn with_column(bits: u64, backward: u64, top: Int, width: Rows) -> u64 {
   either(bits, farther(nearer(farther(backward, top), word_bits - width), top))
 }
 
-fn fold_each<E: Edge>(edit edges: [E], width: Rows) {
+pub fn fold_each<E: Edge>(edit edges: [E], width: Rows) {
   claim every i in 0..edges.size {
     image = (old edges)[i].flipped(width)
     edges[i] == if image > (old edges)[i] { image } else { (old edges)[i] }
@@ -294,6 +308,12 @@ pub WideEdge is Edge {
 
     edge
   }
+
+  fn with_tally(self, words: [u64]) -> WideEdge {
+    if words.is_empty() { self } else { panic("a plain edge has no tally") }
+  }
+
+  fn tally_word(self, _at: Size) -> u64 { panic("a plain edge has no tally") }
 
   fn nearest(self) -> u64 { @near[0] }
 

@@ -17,8 +17,8 @@ pub fn Layer.bytes<E: Edge>(self) -> Int {
   @batches.sum(batch => 8 * batch.edges.size + batch.counts.bytes())
 }
 
-pub fn Layer.count_of<E: Edge>(self, wanted: E) -> Nat {
-  counts.sum(parallel.map(@batches, batch => batch.count_of(wanted)))
+pub fn Layer.count_where<E: Edge>(self, is_wanted: pure fn(E) -> Bool) -> Nat {
+  counts.sum(parallel.map(@batches, batch => batch.count_where(is_wanted)))
 }
 
 // It doesn't depend on the edges' order.

@@ -9,6 +9,7 @@ import ./board { Board }
 import ./board_options { BoardError, BoardOptions, BrokenRepeat }
 import ./choice { Choice }
 import ./lengths
+import ./limits { LimitOptions, Rule }
 import ./numbering
 import ./outline
 import ./puzzle { Puzzle }
@@ -28,7 +29,7 @@ Options is cli.Cli { turns as "--turns", command as "COMMAND" }
 type Command =
   // print each length's total, the impossible lengths and a recurrence
   | count(shape: Words, BoardOptions)
-  | total(shape: Words, BoardOptions)  // print just the total for the whole board
+  | total(shape: Words, BoardOptions, LimitOptions)  // print just the total for the whole board
   // draw tilings by number, from 0, as in 0,41,last,random
   | draw(numbers: Text, shape: Words, BoardOptions)
   | shapes(shape: Words)  // show each orientation of the shapes
@@ -60,15 +61,25 @@ fn read_board(options: BoardOptions) -> Board {
   }
 }
 
+fn read_rules(options: LimitOptions, named: [Shape], turns: Turns) -> List<Rule> {
+  options.rules(named, turns) catch e { fail Refusal { message: e.message() } }
+}
+
 fn read_puzzle(words: [Text], turns: Turns, options: BoardOptions) -> Puzzle {
   Puzzle(read_board(options), read_shapes(words), turns)
 }
 
 // Returns none if the board's area shows that it has no tilings. That's known before the shapes are
 // made into tiles, which is slow for a large one.
-fn read_hopeful_puzzle(words: [Text], turns: Turns, options: BoardOptions) -> Puzzle? {
+fn read_hopeful_puzzle(
+  words: [Text],
+  turns: Turns,
+  options: BoardOptions,
+  limited: LimitOptions,
+) -> Puzzle? {
   (board, named) = (read_board(options), read_shapes(words))
-  if area.rules_out(board, named, turns) { none } else { Puzzle(board, named, turns) }
+  rules = read_rules(limited, named, turns)
+  if area.rules_out(board, named, turns) { none } else { Puzzle(board, named, turns, rules) }
 }
 
 fn show_counts(puzzle: Puzzle) {
@@ -149,14 +160,18 @@ fn show_shapes(named: [Shape], turns: Turns) {
 fn run(options: Options) {
   match options.command {
     :count(words, board) => show_counts(read_puzzle(words, options.turns, board))
-    :total(words, board) => {
-      hopeful = read_hopeful_puzzle(words, options.turns, board) else return Console.print("0")
+    :total(words, board, limited) => {
+      hopeful =
+        read_hopeful_puzzle(words, options.turns, board, limited) else return Console.print("0")
       Console.print("{totals.total(hopeful)}")
     }
     :draw(numbers, words, board) => {
       choices = read_choices(numbers)
-      hopeful = read_hopeful_puzzle(words, options.turns, board)
-        else fail NoSuchTiling { total: Nat.zero() }
+      hopeful = read_hopeful_puzzle(words, options.turns, board, LimitOptions {
+        together: [],
+        separately: [],
+      }) else fail NoSuchTiling { total: Nat.zero() }
+
       show_tilings(choices, hopeful)
     }
     :shapes(words) => show_shapes(read_shapes(words), options.turns)

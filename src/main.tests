@@ -379,3 +379,41 @@ test "a long drawing is cut into bands that fit the terminal" with scenarios {
     expect process.terminal_output().lines().map(line => line.char_count()).max() == 77
   })
 }
+
+test "total counts just the tilings that meet the limits" with scenarios {
+  with_tool(() => {
+    expect run_command("total pentominoes -w 4 -l 15 --each pentominoes=1") == prints("1472")
+    expect run_command(
+      "total tetrominoes -w 6 -l 4 --use L4,J4,xxx/.x.=3..4 --each tetrominoes=..2"
+    ) == prints("292")
+    expect run_command(
+      "total tetrominoes domino --turns rotate -w 3 -l 8 --hole 1,2 --repeat 4 --each L4,J4=1.. --use domino=..3"
+    ) == prints("1059")
+
+    // Dominoes have a sweep of their own at this width, which can't keep count.
+    expect run_command("total domino --turns fixed -w 12 -l 12 --use 2x1=0") == prints("1")
+  })
+}
+
+test "a limit may name a shape that's too large for the board" with scenarios {
+  shape = each("1000000000x1000000000", "X5")
+  with_tool(() => {
+    expect run_command("total domino {shape} -w 2 -l 3 --use {shape}=0") == prints("3")
+    expect run_command("total domino {shape} -w 2 -l 3 --use {shape},domino=3") == prints("3")
+    expect run_command("total domino {shape} -w 2 -l 3 --each {shape},domino=3") == prints("0")
+  })
+}
+
+test "a bad limit is refused by its option's name, even if the area is wrong" with scenarios {
+  with_tool(() => {
+    expect run_command("total domino I3 -w 2 -l 3 --each trominoes=..1")
+      == refuses("--each: \"trominoes\" names a shape that isn't among the command's")
+    expect run_command("total domino -w 3 -l 3 --use domino=5..4")
+      == refuses("--use has a range that runs backward")
+    expect run_command("total domino -w 3 -l 3 --use x.x=1")
+      == refuses("--use: \"x.x\" isn't in one piece")
+    expect run_command("total domino -w 3 -l 3 --use domino=1 --each domino") == refuses(
+      "--each needs SHAPES=RANGE, where a range is 3, 2..5, ..5 or 2.., with numbers from 0 to 1,000,000,000"
+    )
+  })
+}

@@ -2,6 +2,7 @@
 // with the sweep, and turn the shapes by themselves.
 import random
 import ./board { Board }
+import ./limits { Range, Rule }
 import ./puzzle { Puzzle }
 import ./shapes
 import ./tile { Cell, Tile, Turns }
@@ -175,6 +176,59 @@ fn covers(free: [Square], placements: [List<Square>]) -> List<Tiling> {
   found
 }
 
+// A --use or an --each.
+pub data Limit { is_each: Bool, shapes: List<Shape>, least: Int, most: Int? }
+
+// Returns one to three limits. They may overlap, and may name a shape twice.
+pub fn Sample.some_limits(self, seed: Int) -> List<Limit> {
+  var rng = random.new(~u64(seed))
+  List.filled_by([1, 1, 2, 3][rng.below(4)], _ => {
+    picked = List.filled_by(1 + rng.below(3), _ => @shapes()[rng.below(@shapes().size)])
+    range = some_range(edit rng)
+    Limit {
+      is_each: rng.below(2) == 0,
+      shapes: picked,
+      least: range.least,
+      most: range.most.map(most => Int(most)),
+    }
+  })
+}
+
+fn some_range(edit rng: random.Rng) -> Range {
+  least = [0, 0, 0, 1, 1, 2, 3][rng.below(7)]
+  Range { least, most: if rng.below(4) == 0 { none } else { least + rng.below(5) } }
+}
+
+pub fn Limit.arguments(self) -> Text {
+  range = match @most {
+    none => "{@least}.."
+    some(most) if most == @least => "{most}"
+    some(most) if @least == 0 => "..{most}"
+    some(most) => "{@least}..{most}"
+  }
+
+  words = @shapes.map(shape => shape.picture).join(",")
+  "{if @is_each { "--each" } else { "--use" }} {words}={range}"
+}
+
+pub fn Limit.is_met_by(self, tiling: Tiling, turns: Turns) -> Bool {
+  counts: List<Int> = if @is_each {
+    @shapes.map(shape => tiling.count(piece => is_piece_of(piece, shape, turns)))
+  } else {
+    [tiling.count(piece => @shapes.any(shape => is_piece_of(piece, shape, turns)))]
+  }
+
+  counts.all(count => count >= @least and not (@most is some(most) and count > most))
+}
+
+fn is_piece_of(piece: [Square], shape: Shape, turns: Turns) -> Bool {
+  turned(shape, turns).any(squares => from_first(squares.sorted()) == from_first(piece))
+}
+
+fn from_first(squares: [Square]) -> List<Square> {
+  squares.map(((x, y)) => (x - squares[0].0, y - squares[0].1))
+}
+
 // A small puzzle, with the shapes that the lookahead, folds and seams treat specially:
 // whole families, alone or with larger shapes, and odd shapes that may have no symmetry.
 pub fn varied_puzzle(seed: Int) -> Puzzle {
@@ -192,6 +246,21 @@ pub fn varied_puzzle(seed: Int) -> Puzzle {
   var named = shapes.parse(words[seed % words.size])
   for _ in 0..rng.below(4) { named.push(:drawn(grown(edit rng, 2 + rng.below(6)))) }
   Puzzle(Board { width, length, holes }, named, Turns.all[rng.below(3)])
+}
+
+// Gives a puzzle one or two limits. Each is on some of its tiles, and perhaps on their other turns,
+// so it may or may not be the same upside down.
+pub fn with_limits(puzzle: Puzzle, seed: Int) -> Puzzle {
+  var rng = random.new(~u64(seed))
+  rules = List.filled_by(1 + rng.below(2), _ => {
+    picked = List.filled_by(1 + rng.below(2), _ => puzzle.tiles[rng.below(puzzle.tiles.size)])
+    group = tile.orientations(picked, Turns.all[rng.below(3)])
+      .filter(each_tile => puzzle.tiles.has(each_tile))
+      .map(each_tile => shapes.Shape.drawn(each_tile))
+    Rule { groups: [group], range: some_range(edit rng) }
+  })
+
+  Puzzle(puzzle.board, puzzle.tiles.map(each_tile => shapes.Shape.drawn(each_tile)), :fixed, rules)
 }
 
 // Puts a small puzzle's cells on a square board, from the row `top` down. All the rest is holes, so
@@ -214,7 +283,7 @@ fn grown(edit rng: random.Rng, squares: Int) -> Tile {
 }
 
 // Counts the tilings of a puzzle's first columns, with a bit for each cell of the board. Unlike the
-// other models, it takes the puzzle's word for the orientations.
+// other models, it takes the puzzle's word for the orientations, and for those in each limit.
 pub fn total_by_bits(puzzle: Puzzle, length: Int) -> i128 {
   width = puzzle.board.width
   var bits = Map<Cell, u64>()
@@ -223,26 +292,37 @@ pub fn total_by_bits(puzzle: Puzzle, length: Int) -> i128 {
     if not puzzle.board.holes.has(cell) { bits[cell] = u64(1) << at }
   }
 
-  var ways = Map.of_pairs([(u64(0), i128(1))])
+  var ways = Map.of_pairs([((u64(0), List.filled(puzzle.quotas.size, 0)), i128(1))])
   for cell, bit in bits {
     pieces = puzzle.tiles.filter_map(each_tile => {
       found = each_tile.cells.filter_map(offset => bits.get(cell.plus(offset)))
-      if found.size == each_tile.cells.size { found.sum() } else { none }
+      if found.size == each_tile.cells.size {
+        (found.sum(), puzzle.quotas.map(quota => Int(quota.tiles.has(each_tile))))
+      } else {
+        none
+      }
     })
 
-    var next = Map<u64, i128>()
-    for covered, count in ways {
+    var next = Map<(u64, List<Int>), i128>()
+    for (covered, used), count in ways {
       if (covered & bit) != 0 {
-        next.get_or_insert(covered, 0) += count
+        next.get_or_insert((covered, used), 0) += count
         continue
       }
 
-      for piece in pieces {
-        if (covered & piece) == 0 { next.get_or_insert(covered | piece, 0) += count }
+      for (piece, adds) in pieces {
+        if (covered & piece) != 0 { continue }
+        now_used = List.filled_by(used.size, i => used[i] + adds[i])
+        next.get_or_insert((covered | piece, now_used), 0) += count
       }
     }
 
     ways = next
+  }
+
+  for i, quota in puzzle.quotas {
+    ways.retain((key, _) => key.1[i] >= quota.range.least)
+    if quota.range.most is some(most) { ways.retain((key, _) => key.1[i] <= most) }
   }
 
   ways.values().sum()

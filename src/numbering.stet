@@ -54,8 +54,8 @@ fn retrace_all<E: Edge, F>(
     sweeper.skip_to(edit frontier, min(frontier.column + interval, length))
   }
 
-  var trails = choose(frontier.total(sweeper.flat))
-    .map(number => Trail { route: Route { edge: sweeper.flat, number } })
+  var trails = choose(frontier.total(sweeper.meter.value))
+    .map(number => Trail { route: Route { edge: sweeper.first, number } })
   frontier = sweeper.start()  // This frees the last counts.
 
   // Each stretch is retraced while the one before it is being worked out.
@@ -72,7 +72,7 @@ fn retrace_all<E: Edge, F>(
   retrace(board, tiles, stretch, edit trails)
 
   // Two numbers that have placed the same tiles are still different, so they can't both end as 0.
-  if not trails.all(trail => trail.route.edge == sweeper.flat and trail.route.number.is_zero()) {
+  if not trails.all(trail => trail.route.edge == sweeper.first and trail.route.number.is_zero()) {
     panic("there's only one way to start")
   }
 

@@ -1,17 +1,21 @@
-// A board, and the tiles that may go on it.
+// A board, the tiles that may go on it, and any limits on how often.
 import ./area
 import ./board { Board }
+import ./edge { word_bits }
+import ./limits { Quota, Range, Rule }
 import ./shapes { Shape, Side }
+import ./tally { Meter }
 import ./tile { Cell, Extent, Motion, Tile, Turns, are_distinct, has_images, turns_into }
 
 pub type Puzzle {
   pub readonly board: Board,
   pub readonly tiles: List<Tile>,
   pub readonly oversized: List<Extent>,  // The rectangles that are too large to be made into tiles.
+  pub readonly quotas: List<Quota>,
 }
   claim are_distinct(@tiles)
 
-pub fn Puzzle.new(take board: Board, named: [Shape], turns: Turns) -> Puzzle {
+pub fn Puzzle.new(take board: Board, named: [Shape], turns: Turns, rules: [Rule] = []) -> Puzzle {
   claim identical(result.board, old board)
 
   // Each tile is one of the shapes, turned in a way that's allowed.
@@ -28,10 +32,19 @@ pub fn Puzzle.new(take board: Board, named: [Shape], turns: Turns) -> Puzzle {
         and every extent in shape.extents(turns) { result.oversized.has(extent) })
   }
 
-  kept = named.filter(shape => not is_oversized(shape, board, turns)).map(shape => shape.tile())
+  tiles = tiles_for(named, board, turns)
   oversized =
     named.filter(shape => is_oversized(shape, board, turns)).flat_map(shape => shape.extents(turns))
-  Puzzle { board, tiles: tile.orientations(kept, turns), oversized }
+  quotas = rules.flat_map(rule => {
+    rule.groups.map(group => Quota { tiles: tiles_for(group, board, turns), range: rule.range })
+  })
+
+  Puzzle { board, tiles, oversized, quotas }
+}
+
+fn tiles_for(named: [Shape], board: Board, turns: Turns) -> List<Tile> {
+  kept = named.filter(shape => not is_oversized(shape, board, turns)).map(shape => shape.tile())
+  tile.orientations(kept, turns)
 }
 
 // Other shapes are kept even if they don't fit, since the sweep is faster with a whole family.
@@ -69,6 +82,10 @@ pub fn Puzzle.transposed(self) -> Puzzle {
     board: @board.transposed(),
     tiles,
     oversized: @oversized.map(extent => extent.transposed()),
+    quotas: @quotas.map(quota => Quota {
+      ..quota,
+      tiles: quota.tiles.map(each_tile => each_tile.transposed()),
+    }),
   }
 }
 
@@ -76,6 +93,8 @@ pub fn Puzzle.transposed(self) -> Puzzle {
 pub fn Puzzle.symmetric_from(self) -> Int {
   // The sweep only folds from here on.
   claim result >= @board.length or has_images(@usable_tiles(), Motion { mirrors_rows: true })
+  claim result >= @board.length
+    or every quota in @binding_quotas() { has_images(quota.tiles, Motion { mirrors_rows: true }) }
   claim every column in result..@board.length {
     every row in 0..@board.width {
       @board.is_open_at(column, row) == @board.is_open_at(column, @board.width - 1 - row)
@@ -83,6 +102,9 @@ pub fn Puzzle.symmetric_from(self) -> Int {
   }
 
   if not tile.has_mirror_images(@usable_tiles()) { return @board.length }
+  if not @binding_quotas().all(quota => tile.has_mirror_images(quota.tiles)) {
+    return @board.length
+  }
 
   first = @board.symmetric_from()
   if first == 0 or @board.period is none { first } else { @board.length }
@@ -96,6 +118,18 @@ pub fn Puzzle.suits_area(self, length: Int) -> Bool {
 // Returns how many bits an edge needs.
 pub fn Puzzle.span(self) -> Int {
   (@usable_tiles().flat_map(each_tile => @board.distances(each_tile)).max() else 0) + 1
+}
+
+// The smallest kind of edge that a sweep can use.
+pub type EdgeKind = word | wide | tallied_word | tallied_wide
+
+pub fn Puzzle.edge_kind(self) -> EdgeKind {
+  is_narrow = @span() <= word_bits
+  match Meter(@binding_quotas()).start.size {
+    0 => if is_narrow { :word } else { :wide }
+    1 if is_narrow => :tallied_word
+    else => :tallied_wide
+  }
 }
 
 // Returns a length in which every tile has room, and the holes have time to repeat. A pattern in
@@ -132,7 +166,28 @@ pub fn Puzzle.usable_tiles(self) -> List<Tile> {
     }
   }
 
-  @tiles
-    .filter(each_tile => each_tile.width() <= @board.width and each_tile.length() <= @board.length)
-    .sorted_by(each_tile => each_tile.cells)
+  @tiles.filter(each_tile => @is_usable(each_tile)).sorted_by(each_tile => each_tile.cells)
+}
+
+fn Puzzle.is_usable(self, each_tile: Tile) -> Bool {
+  each_tile.width() <= @board.width and each_tile.length() <= @board.length
+}
+
+// Returns the limits that the sweep has to keep count for. It leaves out an upper bound that the
+// board's area could never pass, and then any limit that allows everything.
+pub fn Puzzle.binding_quotas(self) -> List<Quota> {
+  @quotas.filter_map(quota => {
+    tiles = quota.tiles.filter(each_tile => @is_usable(each_tile))
+    if quota.range.most is some(most) and may_pass(most, tiles, @board.open_count()) {
+      return Quota { tiles, range: quota.range }
+    }
+
+    if quota.range.least == 0 { return none }
+    Quota { tiles, range: Range { least: quota.range.least, most: none } }
+  })
+}
+
+// Returns true if so many cells have the area for more than `most` of the tiles.
+fn may_pass(most: Int, tiles: [Tile], cells: Int) -> Bool {
+  tiles.any(each_tile => cells / each_tile.cells.size > most)
 }

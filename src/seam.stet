@@ -27,16 +27,18 @@ pub type Seam { strip: Board, tiles: List<Tile>, is_folded: Bool }
   claim if @is_folded { has_images(@tiles, Motion { mirrors_rows: true }) }
 
 // Returns none unless the puzzle is the same from both ends at every length, and the seam fits in a
-// word.
+// word. A limit is on both parts together, so it rules out a seam.
 pub fn Seam.of(puzzle: Puzzle) -> Seam? {
   claim if result is some(seam) {
     puzzle.board.holes.is_empty()
+      and puzzle.binding_quotas().is_empty()
       and seam.strip.width == puzzle.board.width
       and seam.tiles == puzzle.usable_tiles()
   }
 
   tiles = puzzle.usable_tiles()
   if not puzzle.board.holes.is_empty() or not tile.has_half_turns(tiles) { return none }
+  if not puzzle.binding_quotas().is_empty() { return none }
 
   depth = depth_of(tiles)
   if not 0 < depth * puzzle.board.width < word_bits { return none }

@@ -16,6 +16,7 @@ import ./lookahead { Lookahead }
 import ./puzzle { Puzzle }
 import ./route { Placement, Route }
 import ./shapes
+import ./tally { Meter }
 import ./tile { Cell, Tile, are_distinct }
 import ./trellis { Moves }
 
@@ -48,8 +49,9 @@ pub type Sweep<E: Edge> {
   pub readonly tiles: List<Tile>,
   family: Size?,  // The area of the smallest tiles, if those are a whole family.
   span: Int,
-  folded_from: Int,      // From this column on, each one merges its exits with their images.
-  pub readonly flat: E,  // The edge from which no tile sticks out.
+  folded_from: Int,  // From this column on, each one merges its exits with their images.
+  pub readonly meter: Frozen<Meter>,
+  pub readonly first: E,  // The edge before any tile is placed.
   pub readonly tuning: Tuning,
   pub crew: Crew<E>,
   moves_by_terrain: Map<Terrain, Frozen<List<Moves<E>>>>,
@@ -63,6 +65,7 @@ pub fn Sweep.new<E: Edge>(puzzle: Puzzle, tuning: Tuning = Tuning {}) -> Sweep<E
   claim identical(result.board, puzzle.board) and result.tiles == puzzle.usable_tiles()
 
   span = puzzle.span()
+  meter = Frozen.of(Meter(puzzle.binding_quotas()))
   Sweep {
     board: puzzle.board,
     tiles: puzzle.usable_tiles(),
@@ -73,7 +76,8 @@ pub fn Sweep.new<E: Edge>(puzzle: Puzzle, tuning: Tuning = Tuning {}) -> Sweep<E
     } else {
       puzzle.board.length
     },
-    flat: E.covering([], span),
+    meter,
+    first: E.covering([], span).with_tally(meter.start),
     tuning,
     crew: Crew.new<E>(cores.count(), tuning.part_size),
     moves_by_terrain: Map(),
@@ -91,25 +95,34 @@ pub fn Sweep.make_retraceable<E: Edge>(edit self) {
 pub fn Sweep.start<E: Edge>(self) -> Frontier<E> {
   Frontier {
     column: 0,
-    form: :listed(Layer(Batch { edges: [@flat], counts: Counts([Nat.from_u64(1)]) })),
+    form: :listed(Layer(Batch { edges: [@first], counts: Counts([Nat.from_u64(1)]) })),
   }
 }
 
 // Returns the number of tilings that end exactly at the frontier.
-pub fn Frontier.total<E: Edge>(self, flat: E) -> Nat {
+pub fn Frontier.total<E: Edge>(self, meter: Meter) -> Nat {
   match @form {
-    :listed(layer) => layer.count_of(flat)
-    :cycling(lap, counts) => if lap.edges(@column).first() == flat {
-      counts.get(0)
-    } else {
-      Nat.zero()
+    :listed(layer) => layer.count_where(last => ends_tiling(last, meter))
+    :cycling(lap, counts) => {
+      var total = Nat.zero()
+      for slot, last in lap.edges(@column) {
+        if not edge.is_flat(last) { break }
+        if ends_tiling(last, meter) { total = total.add(counts.get(slot)) }
+      }
+
+      total
     }
   }
 }
 
+// An edge that has passed an upper bound is never reached.
+inline fn ends_tiling<E: Edge>(last: E, meter: Meter) -> Bool {
+  edge.is_flat(last) and meter.is_met(at => last.tally_word(at))
+}
+
 pub fn Sweep.skip_to<E: Edge>(edit self, edit frontier: Frontier<E>, end: Int) {
   while frontier.column < end {
-    @advance(edit frontier, end, :nothing, (take _) => {})
+    @advance(edit frontier, end, _ => :nothing, (take _) => {})
   }
 }
 
@@ -120,13 +133,16 @@ pub fn Sweep.report_to<E: Edge, F>(
   end: Int,
   report: fn([Nat]) fails F,
 ) {
-  flat = @flat
+  meter = @meter
   while frontier.column < end {
-    @advance(edit frontier, end, :first_count, (take passed) => {
-      report(passed.map(each_one => each_one.total(flat)))
-    })
+    @advance(
+      edit frontier,
+      end,
+      compiled => :first_counts(compiled.flat_count()),
+      (take passed) => { report(passed.map(each_one => each_one.total(meter.value))) },
+    )
 
-    if frontier.form is :listed(_) { report([frontier.total(flat)]) }
+    if frontier.form is :listed(_) { report([frontier.total(meter.value)]) }
   }
 }
 
@@ -134,7 +150,7 @@ pub fn Sweep.report_to<E: Edge, F>(
 fn Sweep.frontiers<E: Edge>(edit self, take frontier: Frontier<E>, last: Int) -> List<Frontier<E>> {
   var found: List<Frontier<E>> = [frontier]
   while frontier.column < last {
-    @advance(edit frontier, last, :all_counts, (take passed) => found.append(passed))
+    @advance(edit frontier, last, _ => :all_counts, (take passed) => found.append(passed))
     if frontier.form is :listed(_) { found.push(frontier) }
   }
 
@@ -147,7 +163,7 @@ fn Sweep.advance<E: Edge, F>(
   edit self,
   edit frontier: Frontier<E>,
   end: Int,
-  detail: Detail,
+  detail: fn(Cycle<E>) -> Detail,
   visit: fn(take List<Frontier<E>>) fails F,
 ) {
   @change_form(edit frontier)
@@ -160,15 +176,21 @@ fn Sweep.advance<E: Edge, F>(
       var column = frontier.column
       frontier.column = min(end, lap.end)
       steps = frontier.column - column
-      counts.run(lap.cycle.circuits, lap.phase(column), steps, detail, (take reports) => {
-        var passed = List<Frontier<E>>()
-        for after in take reports {
-          column += 1
-          passed.push(Frontier { column, form: :cycling(lap, after) })
-        }
+      counts.run(
+        lap.cycle.circuits,
+        lap.phase(column),
+        steps,
+        detail(lap.cycle.value),
+        (take reports) => {
+          var passed = List<Frontier<E>>()
+          for after in take reports {
+            column += 1
+            passed.push(Frontier { column, form: :cycling(lap, after) })
+          }
 
-        visit(passed)
-      })
+          visit(passed)
+        },
+      )
     }
   }
 }
@@ -295,7 +317,7 @@ fn Sweep.moves<E: Edge>(edit self, column: Int) -> Frozen<List<Moves<E>>> {
   @moves_by_terrain.get_or_insert_by(@terrain(column), () => {
     var moves = List.filled_by(
       @board.width,
-      row => moves_at<E>(@board, @tiles, @family, @span, Cell { column, row }),
+      row => moves_at<E>(@board, @tiles, @family, @span, @meter.value, Cell { column, row }),
     )
     if column >= @folded_from { moves[moves.size - 1].fold_width = moves.size }
     Frozen.of(moves)
@@ -309,11 +331,15 @@ fn moves_at<E: Edge>(
   tiles: [Tile],
   family: Size?,
   span: Int,
+  meter: Meter,
   cell: Cell,
 ) -> Moves<E> {
-  if not board.is_open(cell) { return Moves { tiles: [E.covering([0], span)] } }
+  if not board.is_open(cell) {
+    return Moves { tiles: [E.covering([0], span).with_tally(meter.no_charge())] }
+  }
 
-  masks = board.fitting(tiles, cell).map(tile => E.covering(board.distances(tile), span))
+  masks = board.fitting(tiles, cell)
+    .map(tile => E.covering(board.distances(tile), span).with_tally(meter.charge(tile)))
   if masks.is_empty() { return Moves { tiles: [] } }
 
   Moves {

@@ -21,7 +21,7 @@ pub trait Tally: Ordered + Equal + Key + Copy + Owned {
   mixed_into(self, digest: u64) -> u64
 }
 
-u64 is Tally {
+pub u64 is Tally {
   fn from_words(words: [u64]) -> u64 {
     [only] = words else panic("the counters take one word")
     only
@@ -116,8 +116,10 @@ pub fn Meter.new(quotas: [Quota]) -> Meter {
   meter
 }
 
+pub fn Meter.no_charge(self) -> List<u64> { List.filled(@start.size, u64(0)) }
+
 pub fn Meter.charge(self, placed: Tile) -> List<u64> {
-  var words = List.filled(@start.size, u64(0))
+  var words = @no_charge()
   if @counters_by_tile.get(placed) is some(counters) {
     for counter in counters { words[counter.word] |= counter.field }
   }

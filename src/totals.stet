@@ -6,6 +6,7 @@ import ./layer { Layer }
 import ./puzzle { Puzzle }
 import ./seam { Seam }
 import ./sweep { Frontier, Sweep, Tuning }
+import ./tallied { TalliedWide, TalliedWord }
 
 // Calls `report` with the number of ways to tile the board's first column, its first two, and so on
 // to its whole length. They come in order, a few at a time.
@@ -33,11 +34,21 @@ pub fn total(puzzle: Puzzle) -> Nat {
 
 // Reports the total for each length from `shortest` on.
 fn report_from<F>(shortest: Int, puzzle: Puzzle, tuning: Tuning, report: fn([Nat]) fails F) {
-  if puzzle.span() > edge.word_bits {
-    var wide = Sweep.new<WideEdge>(puzzle, tuning), start = wide.start()
-    return advance(edit wide, edit start, puzzle.board.length, shortest, report)
+  match puzzle.edge_kind() {
+    :word => sweep_words(shortest, puzzle, tuning, report)
+    :wide => sweep_whole(shortest, Sweep.new<WideEdge>(puzzle, tuning), report)
+    :tallied_word => sweep_whole(shortest, Sweep.new<TalliedWord>(puzzle, tuning), report)
+    :tallied_wide => sweep_whole(shortest, Sweep.new<TalliedWide>(puzzle, tuning), report)
   }
+}
 
+fn sweep_whole<E: Edge, F>(shortest: Int, take sweeper: Sweep<E>, report: fn([Nat]) fails F) {
+  var frontier = sweeper.start()
+  advance(edit sweeper, edit frontier, sweeper.board.length, shortest, report)
+}
+
+// Only plain edges of one word can meet at a seam.
+fn sweep_words<F>(shortest: Int, puzzle: Puzzle, tuning: Tuning, report: fn([Nat]) fails F) {
   var sweeper = Sweep.new<u64>(puzzle, tuning), frontier = sweeper.start()
   if meet_halfway(puzzle, edit sweeper, edit frontier, shortest, report) is some(rest) {
     report(rest)

@@ -139,3 +139,32 @@ test "the lookahead, folds and seams change no total, with whole families and od
 
   expect tiled > 50
 }
+
+test "limits give the model's totals, with whole families and odd shapes, and any kind of edge" {
+  set_time_limit(120s)
+  var struck = 0
+  first = 50 * each(0..4)
+  for seed in first..first + 50 {
+    unlimited = model.varied_puzzle(seed)
+    puzzle = model.with_limits(unlimited, seed)
+    length = puzzle.board.length
+    expected = List.filled_by(length, i => "{model.total_by_bits(puzzle, i + 1)}")
+    expect totals_by_halves(puzzle) == expected
+    expect totals_by<TalliedWide>(puzzle, Tuning { part_size: 50, least_laps: 0 }) == expected
+    expect "{total(puzzle.transposed())}" == expected[length - 1]
+    struck += Int(expected.any(count => count != "0") and expected != totals_by_halves(unlimited))
+  }
+
+  expect struck > 15
+}
+
+test "reusing columns changes no total with limits" {
+  set_time_limit(120s)
+  for seed in 0..40 {
+    puzzle = model.with_limits(Sample.from_seed(seed).puzzle().with_length(40), seed)
+    var reused = List<Nat>(), swept = List<Nat>()
+    report_from(1, puzzle, Tuning { least_laps: 0 }, more => reused.extend(more))
+    report_from(1, puzzle, Tuning { cache_bytes: 0 }, more => swept.extend(more))
+    expect reused == swept
+  }
+}
