@@ -28,7 +28,7 @@ Options is cli.Cli { turns as "--turns", command as "COMMAND" }
 
 type Command =
   // print each length's total, the impossible lengths and a recurrence
-  | count(shape: Words, BoardOptions)
+  | count(shape: Words, BoardOptions, LimitOptions)
   | total(shape: Words, BoardOptions, LimitOptions)  // print just the total for the whole board
   // draw tilings by number, from 0, as in 0,41,last,random
   | draw(numbers: Text, shape: Words, BoardOptions)
@@ -65,8 +65,14 @@ fn read_rules(options: LimitOptions, named: [Shape], turns: Turns) -> List<Rule>
   options.rules(named, turns) catch e { fail Refusal { message: e.message() } }
 }
 
-fn read_puzzle(words: [Text], turns: Turns, options: BoardOptions) -> Puzzle {
-  Puzzle(read_board(options), read_shapes(words), turns)
+fn read_puzzle(
+  words: [Text],
+  turns: Turns,
+  options: BoardOptions,
+  limited: LimitOptions,
+) -> Puzzle {
+  (board, named) = (read_board(options), read_shapes(words))
+  Puzzle(board, named, turns, read_rules(limited, named, turns))
 }
 
 // Returns none if the board's area shows that it has no tilings. That's known before the shapes are
@@ -86,7 +92,7 @@ fn show_counts(puzzle: Puzzle) {
   margin = max("{puzzle.board.length}".size, "length".size)
   Console.print("{"length".pad_start(margin)}  tilings")
 
-  var found: List<Nat> = [Nat.from_u64(1)]  // A board of length 0 has the empty tiling.
+  var found: List<Nat> = [puzzle.empty_total()]
   each_total(puzzle, more => {
     first = found.size
     for line in parallel.filled_by(more.size, i => "{"{first + i}".pad_start(margin)}  {more[i]}") {
@@ -106,7 +112,7 @@ fn show_recurrence(puzzle: Puzzle, totals: [Nat]) {
   found = recurrence.propose(
     totals,
     puzzle.board.irregular_length(),
-    puzzle.longest_feature(),
+    puzzle.lengths_to_predict(),
   ) else {
     Console.print("\nNo recurrence was confirmed. A greater --length may reveal one.")
     return
@@ -159,7 +165,7 @@ fn show_shapes(named: [Shape], turns: Turns) {
 
 fn run(options: Options) {
   match options.command {
-    :count(words, board) => show_counts(read_puzzle(words, options.turns, board))
+    :count(words, board, limited) => show_counts(read_puzzle(words, options.turns, board, limited))
     :total(words, board, limited) => {
       hopeful =
         read_hopeful_puzzle(words, options.turns, board, limited) else return Console.print("0")

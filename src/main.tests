@@ -94,6 +94,8 @@ test "the printed formula gives the printed totals, even of a longer board" with
     "T4 O4 -w 4",
     "x L3 -w 2 --hole 1,7",
     "domino -w 3 --hole 2,2 --repeat 3",
+    "domino x -w 3 --use x=1",
+    "trominoes -w 3 --each trominoes=2..",
   )
 
   with_tool(() => {
@@ -103,8 +105,9 @@ test "the printed formula gives the printed totals, even of a longer board" with
     sum = rest_of_line(short, "  a(n) = ")
 
     lines = run_command("count {puzzle} -l 200").stdout.lines()
-    totals =
-      [Integer.from_int(1)].list() + lines[1..=200].map(line => number_in(line.words().list()[1]))
+    needs_a_piece = puzzle.contains("=")
+    empty_total = Integer.from_int(if needs_a_piece { 0 } else { 1 })
+    totals = [empty_total].list() + lines[1..=200].map(line => number_in(line.words().list()[1]))
     expect from <= 150
     for n in from..=200 { expect evaluate(sum, totals, n) == totals[n] }
   })
@@ -415,5 +418,95 @@ test "a bad limit is refused by its option's name, even if the area is wrong" wi
     expect run_command("total domino -w 3 -l 3 --use domino=1 --each domino") == refuses(
       "--each needs SHAPES=RANGE, where a range is 3, 2..5, ..5 or 2.., with numbers from 0 to 1,000,000,000"
     )
+  })
+}
+
+test "count applies a limit to each length" with scenarios {
+  with_tool(() => {
+    expect run_command("count domino monomino -w 3 -l 7 --use monomino=1") == prints("""
+      length  tilings
+           1  2
+           2  0
+           3  18
+           4  0
+           5  106
+           6  0
+           7  540
+
+      Impossible lengths up to 7: 2, 4, 6
+
+      No recurrence was confirmed. A greater --length may reveal one.
+      """)
+  })
+}
+
+test "count and total give the number of the model's tilings that meet the limits" with scenarios {
+  set_time_limit(120s)
+  seed = each(0..300)
+  sample = Sample.from_seed(seed).small()
+  limits = sample.some_limits(seed)
+  arguments = "{sample.arguments()} {limits.map(limit => limit.arguments()).join(" ")}"
+  expected = List.filled_by(sample.length, i => {
+    sample.tilings(i + 1).count(found => limits.all(limit => limit.is_met_by(found, sample.turns)))
+  })
+
+  with_tool(() => {
+    lines = run_command("count {arguments}").stdout.lines()
+    expect lines[1..=sample.length].filter_map(line => line.words().list()[1].to_int()) == expected
+    expect run_command("total {arguments}") == prints("{expected[sample.length - 1]}")
+  })
+}
+
+test "a limit that hasn't bitten yet holds back a recurrence" with scenarios {
+  with_tool(() => {
+    expect run_command("count monomino domino -w 1 -l 14 --use monomino=..14") == prints("""
+      length  tilings
+           1  1
+           2  2
+           3  3
+           4  5
+           5  8
+           6  13
+           7  21
+           8  34
+           9  55
+          10  89
+          11  144
+          12  233
+          13  377
+          14  610
+
+      Impossible lengths up to 14: none
+
+      No recurrence was confirmed. A greater --length may reveal one.
+      """)
+    expect count_ends_with(
+      "domino 1x1000000000 -w 2 -l 40 --use domino=..1000000000",
+      "may reveal one.",
+    )
+  })
+}
+
+test "the predicted lengths span N+1 times the longest tile or a repeat" with scenarios {
+  with_tool(() => {
+    for (options, first) in [
+      ("--use domino=9..", 81),
+      ("--use domino=1.. --each 3x3=..14", 71),
+      ("--use domino=9.. --repeat 4", 61),
+    ] {
+      expect count_ends_with(
+        "domino 3x3 -w 2 -l 100 {options}",
+        "predicted lengths {first} to 100 exactly.",
+      )
+    }
+  })
+}
+
+test "the empty tiling counts only if every limit allows 0, and so does a(0)" with scenarios {
+  (range, total, from) = each(("0..", 1, 2), ("1..", 0, 3))
+  with_tool(() => {
+    expect run_command("total domino --board ../.. --use domino={range}") == prints("{total}")
+    output = run_command("count domino -w 2 -l 30 --use domino={range}").stdout
+    expect output.contains("for n >= {from}:\n  a(n) = a(n-1) + a(n-2)\n")
   })
 }

@@ -1,4 +1,5 @@
 // A board, the tiles that may go on it, and any limits on how often.
+import big { Nat }
 import ./area
 import ./board { Board }
 import ./edge { word_bits }
@@ -151,6 +152,24 @@ pub fn Puzzle.longest_feature(self) -> Size {
     .map(each_tile => each_tile.length())
   too_long = @oversized.filter(extent => extent.rows <= @board.width).map(extent => extent.columns)
   max((lengths + too_long).max() else 1, @board.period else 1)
+}
+
+// Returns how many lengths a recurrence has to predict. A limit of N pieces may not bite until
+// there's room for one more.
+pub fn Puzzle.lengths_to_predict(self) -> Int {
+  claim result >= @longest_feature()
+  claim every quota in @quotas {
+    result >= (quota.range.least + 1) * @longest_feature()
+      and result >= ((quota.range.most else 0) + 1) * @longest_feature()
+  }
+
+  largest = @quotas.map(quota => quota.range.largest()).max() else 0
+  (largest + 1) * @longest_feature()
+}
+
+// A board of length 0 has the empty tiling, unless a limit needs a piece.
+pub fn Puzzle.empty_total(self) -> Nat {
+  if @quotas.all(quota => quota.range.allows(0)) { Nat.from_u64(1) } else { Nat.zero() }
 }
 
 // They're sorted so that a tiling's number doesn't depend on the order in which shapes were named.

@@ -22,7 +22,7 @@ pub const nonzero_predictions = 5
 
 // `totals[n]` is the total for length n. The search begins at the length `start`, and the
 // recurrence has to predict at least `least_predicted` lengths in a row.
-pub fn propose(totals: [Nat], start: Size, least_predicted: Size) -> Recurrence? {
+pub fn propose(totals: [Nat], start: Size, least_predicted: Int) -> Recurrence? {
   // It gives exactly the right total for each length that it's said to hold for.
   claim if result is some(found) {
     every n in found.holds_from..totals.size { is_predicted(found.terms, totals, n) }
@@ -91,7 +91,7 @@ spec fn is_last_cut(totals: [Nat], least_count: Int, cut: Int) -> Bool {
 }
 
 // Holds back as few totals as it may, which leaves the most to search in.
-fn first_held_back(totals: [Nat], least_count: Size) -> Size? {
+fn first_held_back(totals: [Nat], least_count: Int) -> Size? {
   claim if result is some(cut) {
     is_last_cut(totals, least_count, cut)
   } else {
