@@ -31,7 +31,7 @@ type Command =
   | count(shape: Words, BoardOptions, LimitOptions)
   | total(shape: Words, BoardOptions, LimitOptions)  // print just the total for the whole board
   // draw tilings by number, from 0, as in 0,41,last,random
-  | draw(numbers: Text, shape: Words, BoardOptions)
+  | draw(numbers: Text, shape: Words, BoardOptions, LimitOptions)
   | shapes(shape: Words)  // show each orientation of the shapes
 
 type Words = List<Text> where it.size > 0
@@ -171,13 +171,10 @@ fn run(options: Options) {
         read_hopeful_puzzle(words, options.turns, board, limited) else return Console.print("0")
       Console.print("{totals.total(hopeful)}")
     }
-    :draw(numbers, words, board) => {
+    :draw(numbers, words, board, limited) => {
       choices = read_choices(numbers)
-      hopeful = read_hopeful_puzzle(words, options.turns, board, LimitOptions {
-        together: [],
-        separately: [],
-      }) else fail NoSuchTiling { total: Nat.zero() }
-
+      hopeful = read_hopeful_puzzle(words, options.turns, board, limited)
+        else fail NoSuchTiling { total: Nat.zero() }
       show_tilings(choices, hopeful)
     }
     :shapes(words) => show_shapes(read_shapes(words), options.turns)

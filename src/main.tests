@@ -510,3 +510,32 @@ test "the empty tiling counts only if every limit allows 0, and so does a(0)" wi
     expect output.contains("for n >= {from}:\n  a(n) = a(n-1) + a(n-2)\n")
   })
 }
+
+test "draw numbers just the tilings that meet the limits" with scenarios {
+  with_tool(() => {
+    expect run_command("draw 1,last 1x2 2x1 --turns fixed -w 3 -l 4 --use 2x1=2") == prints("""
+      Tiling 1 of 6
+      ┌───────┬───────┐
+      │       │       │
+      ├───┬───┴───┬───┤
+      │   │       │   │
+      │   ├───────┤   │
+      │   │       │   │
+      └───┴───────┴───┘
+
+      Tiling 5 of 6
+      ┌───┬───┬───────┐
+      │   │   │       │
+      │   │   ├───────┤
+      │   │   │       │
+      ├───┴───┼───────┤
+      │       │       │
+      └───────┴───────┘
+      """)
+    expect run_command("draw 6 domino --turns fixed -w 3 -l 4 --use 2x1=2").stderr
+      .contains("from 0 to 5")
+    expect run_command("draw random domino x -w 2 -l 9 --use domino=0")
+      == run_command("draw 0 x -w 2 -l 9")
+    expect run_command("draw last domino x -w 2 -l 9 --use x=2 --each x=4") == no_tilings
+  })
+}

@@ -2,7 +2,7 @@
 // with the sweep, and turn the shapes by themselves.
 import random
 import ./board { Board }
-import ./limits { Range, Rule }
+import ./limits { LimitOptions, Range, Rule }
 import ./puzzle { Puzzle }
 import ./shapes
 import ./tile { Cell, Tile, Turns }
@@ -69,10 +69,16 @@ fn Sample.first_holes(self) -> List<Square> {
 }
 
 // Returns the sample in the form that the real code takes.
-pub fn Sample.puzzle(self) -> Puzzle {
+pub fn Sample.puzzle(self, limited: [Limit] = []) -> Puzzle {
   holes = Set.of(@first_holes().map(((column, row)) => Cell { column, row }))
   board = Board { width: @width, length: @length, holes, period: @period.map(n => shapes.Side(n)) }
-  Puzzle(board, @shapes().flat_map(shape => shapes.parse(shape.picture)), @turns)
+  named = @shapes().flat_map(shape => shapes.parse(shape.picture))
+  options = LimitOptions {
+    together: limited.filter(limit => not limit.is_each).map(limit => limit.value()),
+    separately: limited.filter(limit => limit.is_each).map(limit => limit.value()),
+  }
+
+  Puzzle(board, named, @turns, options.rules(named, @turns))
 }
 
 // Returns the sample as a command line.
@@ -199,7 +205,9 @@ fn some_range(edit rng: random.Rng) -> Range {
   Range { least, most: if rng.below(4) == 0 { none } else { least + rng.below(5) } }
 }
 
-pub fn Limit.arguments(self) -> Text {
+pub fn Limit.arguments(self) -> Text { "{if @is_each { "--each" } else { "--use" }} {@value()}" }
+
+fn Limit.value(self) -> Text {
   range = match @most {
     none => "{@least}.."
     some(most) if most == @least => "{most}"
@@ -208,7 +216,7 @@ pub fn Limit.arguments(self) -> Text {
   }
 
   words = @shapes.map(shape => shape.picture).join(",")
-  "{if @is_each { "--each" } else { "--use" }} {words}={range}"
+  "{words}={range}"
 }
 
 pub fn Limit.is_met_by(self, tiling: Tiling, turns: Turns) -> Bool {

@@ -6,6 +6,7 @@ import ./edge { Edge, WideEdge }
 import ./puzzle { Puzzle }
 import ./route { Route }
 import ./sweep { Crossing, Frontier, Sweep }
+import ./tallied { TalliedWide, TalliedWord }
 import ./tile { Cell, Tile }
 import ./tiling { Pieces, Tiling }
 
@@ -31,10 +32,11 @@ pub fn tilings<F>(puzzle: Puzzle, choose: fn(Nat) -> List<Nat> fails F) -> List<
 }
 
 fn find_pieces<F>(puzzle: Puzzle, choose: fn(Nat) -> List<Nat> fails F) -> List<Pieces> {
-  if puzzle.span() <= edge.word_bits {
-    retrace_all(Sweep.new<u64>(puzzle), choose)
-  } else {
-    retrace_all(Sweep.new<WideEdge>(puzzle), choose)
+  match puzzle.edge_kind() {
+    :word => retrace_all(Sweep.new<u64>(puzzle), choose)
+    :wide => retrace_all(Sweep.new<WideEdge>(puzzle), choose)
+    :tallied_word => retrace_all(Sweep.new<TalliedWord>(puzzle), choose)
+    :tallied_wide => retrace_all(Sweep.new<TalliedWide>(puzzle), choose)
   }
 }
 
@@ -54,8 +56,9 @@ fn retrace_all<E: Edge, F>(
     sweeper.skip_to(edit frontier, min(frontier.column + interval, length))
   }
 
+  endings = frontier.endings(sweeper.meter.value)
   var trails = choose(frontier.total(sweeper.meter.value))
-    .map(number => Trail { route: Route { edge: sweeper.first, number } })
+    .map(number => Trail { route: Route { edges: endings, number } })
   frontier = sweeper.start()  // This frees the last counts.
 
   // Each stretch is retraced while the one before it is being worked out.
@@ -72,7 +75,9 @@ fn retrace_all<E: Edge, F>(
   retrace(board, tiles, stretch, edit trails)
 
   // Two numbers that have placed the same tiles are still different, so they can't both end as 0.
-  if not trails.all(trail => trail.route.edge == sweeper.first and trail.route.number.is_zero()) {
+  if not trails.all(
+    trail => trail.route.edges == [sweeper.first] and trail.route.number.is_zero()
+  ) {
     panic("there's only one way to start")
   }
 

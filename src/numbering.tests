@@ -91,3 +91,51 @@ test "a board has the right total and different tilings, whether or not a column
 
   expect tiled >= 5
 }
+
+test "limits strike out just the tilings that break them, and the rest keep their order" {
+  set_time_limit(120s)
+  var struck = 0
+  first = 100 * each(0..3)
+  for seed in first..first + 100 {
+    sample = Sample.from_seed(seed).small()
+    limits = sample.some_limits(seed)
+    all = tilings(sample.puzzle(), total => every_number(total)).map(found => as_model(found))
+    kept =
+      tilings(sample.puzzle(limits), total => every_number(total)).map(found => as_model(found))
+    expect kept == all.filter(found => limits.all(limit => limit.is_met_by(found, sample.turns)))
+    struck += Int(1 < kept.size < all.size)
+  }
+
+  expect struck >= 5
+}
+
+fn meets_limits(pieces: Pieces, puzzle: Puzzle) -> Bool {
+  puzzle.quotas.all(
+    quota => quota.range.allows(pieces.count(piece => quota.tiles.has(Tile(piece))))
+  )
+}
+
+test "they keep their order through folds and cycles, with either kind of tally" {
+  set_time_limit(120s)
+  (word, width, length): (Str, shapes.Side, shapes.Side) = each(
+    ("domino", 2, 13),
+    ("I3", 3, 18),
+    ("trominoes", 2, 15),
+    ("tetrominoes", 4, 5),
+    ("pentominoes", 4, 5),
+  )
+  unlimited = Puzzle(Board { width, length }, shapes.parse(word), :free)
+  all = tilings(unlimited, total => every_number(total)).map(found => found.pieces)
+  var struck = 0
+  for seed in 0..40 {
+    puzzle = model.with_limits(unlimited, seed)
+    expected = all.filter(pieces => meets_limits(pieces, puzzle))
+    expect tilings(puzzle, total => every_number(total)).map(found => found.pieces) == expected
+
+    other = Sweep.new<TalliedWide>(puzzle, Tuning { part_size: 50, least_laps: 0 })
+    expect retrace_all(other, total => every_number(total)) == expected
+    struck += Int(1 < expected.size < all.size)
+  }
+
+  expect struck >= 2
+}

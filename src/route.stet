@@ -7,8 +7,12 @@ import ./lookahead { Lookahead, lanes }
 import ./shapes { Side }
 import ./trellis { Link, Moves, Node, Trellis }
 
-// One of the ways to reach an edge. The ways are numbered from 0.
-pub data Route<E: Edge> { edge: E, number: Nat }
+// One of the ways to reach any of some edges. The ways are numbered from 0.
+//
+// The edges are sorted, and differ only in their tallies, so with no limits there's just one. They
+// are those that meet the limits together with the tiles that have been retraced. Keeping them
+// together makes the order of the ways depend on their tiles alone.
+pub data Route<E: Edge> { edges: List<E>, number: Nat }
 
 // The position of a tile in the moves of a row.
 pub data Placement { row: Size, tile: Size }
@@ -17,126 +21,142 @@ pub data Placement { row: Size, tile: Size }
 // there, from the top down. `count_of` gives the number of ways to reach the entry at a position.
 // If the moves fold, so did those before them, and an entry stands for its image too.
 //
-// The ways to reach an edge are those through its first source, then those through its second, and
-// so on. So each number picks one source, and one of the ways to reach that.
+// The ways to reach the edges are those through their first branch, then those through their
+// second, and so on. So each number picks one branch, and one of the ways to reach its sources.
 pub fn Route.retrace<E: Edge>(
   edit self,
   entries: [E],
   count_of: fn(Int) -> Nat,
   moves: [Moves<E>],
 ) -> List<Placement> {
-  toward = moves_toward(@edge, moves)
-  starts = starts_toward(@edge, entries, moves, toward)
+  toward = moves_toward(@edges[0], moves)
+  starts = starts_toward(@edges[0], entries, moves, toward)
   paths = Trellis.of(starts.map(start => start.edge), toward)
-  exit = paths.edges[paths.first_exit()..].find(@edge) else panic("a route's edge can be reached")
-  node = Node(paths.first_exit() + exit)
-  links = trellis.links_toward([node], paths.links, paths.edges.size)
+  var exits = List<Node>()
+  for node in paths.first_exit()..paths.edges.size {
+    if is_in_sorted(paths.edges[node], @edges) { exits.push(Node(node)) }
+  }
+
+  if exits.size != @edges.size { panic("a route's edges can be reached") }
+  links = trellis.links_toward(exits, paths.links, paths.edges.size)
   ways = Ways(links, starts.size, paths.edges.size, entry => {
     count = count_of(starts[entry].position)
     if starts[entry].is_shared { counts.half(count) } else { count }
   })
 
-  walk = Maze { paths, links, moves, ways }.walk(node, replace(edit @number, Nat.zero()))
-  @edge = paths.edges[walk.entry]
+  walk = Maze { paths, links, moves, ways }.walk(exits, replace(edit @number, Nat.zero()))
+  @edges.clear()
+  for entry in walk.entries { @edges.push(paths.edges[entry]) }
+  @edges.sort()
   @number = take walk.number
   walk.placements.reversed()
 }
 
-// The links that lead to one exit, and the number of ways to reach each of their nodes.
+fn is_in_sorted<T: Ordered + Equal>(wanted: T, sorted: [T]) -> Bool {
+  at = sorted.partition_point(item => item < wanted)
+  at < sorted.size and sorted[at] == wanted
+}
+
+// The links that lead to some exits, and the number of ways to reach each of their nodes.
 data Maze<E: Edge> { paths: read Trellis<E>, links: [Link], moves: [Moves<E>], ways: Ways }
 
-// A way back to an entry, from the bottom up, and the number of a way to reach that.
-data Walk { placements: List<Placement>, entry: Node, number: Nat }
+// A way back to some entries, from the bottom up, and the number of a way to reach those.
+data Walk { placements: List<Placement>, entries: List<Node>, number: Nat }
 
-// One way back from a node. Only one that leads to an entry has no tile.
-data Branch { source: Node, placed: Placement? }
+// One way back from some nodes. Only one that leads to entries has no tile. The sources are sorted.
+data Branch { sources: List<Node>, placed: Placement? }
 
-fn Maze.walk<E: Edge>(self, exit: Node, take number: Nat) -> Walk {
+fn Maze.walk<E: Edge>(self, exits: [Node], take number: Nat) -> Walk {
   // The tiles that it places decide where it ends, and how much it takes off the number.
-  claim (old number).value() - result.number.value() == @end_of(exit, result.placements).skipped
-  claim result.entry == @end_of(exit, result.placements).node
+  claim (old number).value() - result.number.value() == @end_of(exits, result.placements).skipped
+  claim result.entries == @end_of(exits, result.placements).nodes
 
-  var node = exit, placements = List<Placement>(), rest = number
+  var nodes = exits.list(), placements = List<Placement>(), rest = number
   loop {
-    invariant node == @follow(exit, placements).node
-    invariant (old number).value() - rest.value() == @follow(exit, placements).skipped
+    invariant nodes == @follow(exits, placements).nodes
+    invariant (old number).value() - rest.value() == @follow(exits, placements).skipped
 
-    (branch, place) = @choose(node, rest)
-    (node, rest) = (branch.source, place)
-    placements.push(branch.placed else return Walk { placements, entry: node, number: rest })
+    (branch, place) = @choose(nodes, rest)
+    (nodes, rest) = (branch.sources, place)
+    placements.push(branch.placed else return Walk { placements, entries: nodes, number: rest })
   }
 }
 
-// Where some tiles lead back to, and how many of the ways to the exit come before those with them.
-spec data Reached { node: Node, skipped: Int }
+// Where some tiles lead back to, and how many of the ways to the exits come before those with them.
+spec data Reached { nodes: List<Node>, skipped: Int }
 
-spec fn Maze.end_of<E: Edge>(self, exit: Node, placements: [Placement]) -> Reached {
-  @step(@follow(exit, placements), none)
+spec fn Maze.end_of<E: Edge>(self, exits: [Node], placements: [Placement]) -> Reached {
+  @step(@follow(exits, placements), none)
 }
 
-spec fn Maze.follow<E: Edge>(self, exit: Node, placements: [Placement]) -> Reached {
-  last = placements.last() else return Reached { node: exit, skipped: 0 }
-  @step(@follow(exit, placements[..placements.size - 1]), last)
+spec fn Maze.follow<E: Edge>(self, exits: [Node], placements: [Placement]) -> Reached {
+  last = placements.last() else return Reached { nodes: exits, skipped: 0 }
+  @step(@follow(exits, placements[..placements.size - 1]), last)
 }
 
 spec fn Maze.step<E: Edge>(self, from: Reached, placed: Placement?) -> Reached {
-  branches = @branches(from.node)
+  branches = @branches(from.nodes)
   at = branches.find_where(branch => branch.placed == placed) else return from
   Reached {
-    node: branches[at].source,
-    skipped: from.skipped + branches[..at].sum(branch => @ways.value(branch.source)),
+    nodes: branches[at].sources,
+    skipped: from.skipped + branches[..at].sum(branch => @ways.value(branch.sources)),
   }
 }
 
-// Two numbers for one exit place different tiles in a column, or go on as two numbers for one
-// entry.
-pub proof fn numbers_stay_apart<E: Edge>(maze: Maze<E>, exit: Node, a: Nat, b: Nat) {
+// Two numbers for the same exits place different tiles in a column, or go on as two numbers for the
+// same entries.
+pub proof fn numbers_stay_apart<E: Edge>(maze: Maze<E>, exits: [Node], a: Nat, b: Nat) {
   require a.value() != b.value()
-  claim if maze.walk(exit, a) returns first and maze.walk(exit, b) returns second {
+  claim if maze.walk(exits, a) returns first and maze.walk(exits, b) returns second {
     first.placements != second.placements
-      or (first.entry == second.entry and first.number.value() != second.number.value())
+      or (first.entries == second.entries and first.number.value() != second.number.value())
   }
 }
 
-// Returns the branch that has a number, and its place among the ways to reach that branch's source.
-fn Maze.choose<E: Edge>(self, node: Node, take number: Nat) -> (Branch, Nat) {
-  claim @step(Reached { node, skipped: 0 }, result.0.placed)
-    == Reached { node: result.0.source, skipped: (old number).value() - result.1.value() }
+// Returns the branch that has a number, and its place among the ways to reach that branch's
+// sources.
+fn Maze.choose<E: Edge>(self, nodes: [Node], take number: Nat) -> (Branch, Nat) {
+  claim @step(Reached { nodes, skipped: 0 }, result.0.placed)
+    == Reached { nodes: result.0.sources, skipped: (old number).value() - result.1.value() }
 
-  branches = @branches(node)
+  branches = @branches(nodes)
   if branches.size == 1 { return (branches[0], number) }
 
-  sizes = branches.map(branch => @ways.of(branch.source))
+  sizes = branches.map(branch => @ways.of(branch.sources))
   (chosen, place) = locate(sizes, number) else panic("a route's number is below its edge's count")
   if branches.find_where(branch => branch.placed == branches[chosen].placed) != chosen {
-    panic("a tile leads to an edge in only one way")
+    panic("a tile has only one branch")
   }
 
   prove every count in 0..=sizes.size {
     sizes[..count].sum(size => size.value())
-      == branches[..count].sum(branch => @ways.value(branch.source))
+      == branches[..count].sum(branch => @ways.value(branch.sources))
   }
 
   (branches[chosen], place)
 }
 
 // Their order gives each tiling its number: the lowest row first, and last of all no tile.
-fn Maze.branches<E: Edge>(self, node: Node) -> List<Branch> {
-  level = @paths.level_of(node) else panic("it isn't an entry")
+fn Maze.branches<E: Edge>(self, nodes: [Node]) -> List<Branch> {
+  level = @paths.level_of(nodes[0]) else panic("it isn't an entry")
   (first, end) = (@paths.starts[level], @paths.starts.get(level + 1) else @paths.edges.size)
   links_to_level = @links[
     @links.partition_point(link => link.target < first)..@links.partition_point(
       link => link.target < end
     )
   ]
-  var found = links_to_level.filter_map(link => {
-    if link.target == node {
-      Branch { source: link.source, placed: placement(link, @paths, @moves) }
+  var found = List<Branch>()
+  for link in links_to_level {
+    if not is_in_sorted(link.target, nodes) { continue }
+    placed = placement(link, @paths, @moves)
+    if edit found.first_where(other => other.placed == placed) is some(branch) {
+      branch.sources.push(link.source)
     } else {
-      none
+      found.push(Branch { sources: [link.source], placed })
     }
-  })
+  }
 
+  for edit branch in found { branch.sources.sort() }
   found.sort_by(branch => if branch.placed is some(at) { (-at.row, at.tile) } else { (1, 0) })
   found
 }
@@ -237,12 +257,21 @@ fn lookahead_toward<E: Edge>(exit: E, moves: [Moves<E>]) -> Lookahead {
 // The number of ways to reach each node that some links touch.
 type Ways { slots: List<u32>, counts: Counts }
 
-spec fn Ways.value(self, node: Node) -> Int { @counts.value(@slots.get(node) else 0) }
+spec fn Ways.value(self, nodes: [Node]) -> Int {
+  nodes.sum(node => @counts.value(@slots.get(node) else 0))
+}
 
-fn Ways.of(self, node: Node) -> Nat {
-  claim result.value() == @value(node)
+fn Ways.of(self, nodes: [Node]) -> Nat {
+  claim result.value() == @value(nodes)
 
-  @counts.get(@slots[node])
+  var total = @counts.get(@slots[nodes[0]])
+  for at in 1..nodes.size {
+    invariant total.value() == @value(nodes[..at])
+
+    total = total.add(@counts.get(@slots[nodes[at]]))
+  }
+
+  total
 }
 
 fn Ways.new(links: [Link], entry_count: Size, node_count: Size, count_of: fn(Int) -> Nat) -> Ways {

@@ -115,6 +115,19 @@ pub fn Frontier.total<E: Edge>(self, meter: Meter) -> Nat {
   }
 }
 
+// Returns the edges that those tilings end with, in order.
+pub fn Frontier.endings<E: Edge>(self, meter: Meter) -> List<E> {
+  var found = match @form {
+    :listed(layer) =>
+      layer.batches.flat_map(batch => batch.edges.filter(last => ends_tiling(last, meter)))
+    :cycling(lap, _) => lap.edges(@column).filter(last => ends_tiling(last, meter))
+  }
+
+  found.sort()
+  found.dedup()
+  found
+}
+
 // An edge that has passed an upper bound is never reached.
 inline fn ends_tiling<E: Edge>(last: E, meter: Meter) -> Bool {
   edge.is_flat(last) and meter.is_met(at => last.tally_word(at))
