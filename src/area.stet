@@ -3,6 +3,7 @@
 part proofs/area
 
 import ./board { Board }
+import ./limits { Rule }
 import ./shapes { Shape }
 import ./tile { Cell, Motion, Tile, Turns, slides_onto, turns_into }
 import ./tiling { Pieces, is_exact_cover }
@@ -14,7 +15,7 @@ pub fn rules_out(board: Board, named: [Shape], turns: Turns) -> Bool {
     if is_tiling(pieces, board, named, turns) { not result }
   }
 
-  areas = named.filter(shape => board.can_hold(shape, turns)).map(shape => shape.area())
+  areas = fitting_areas(named, board, turns)
   open_count = board.open_count()
   prove every pieces: Pieces {
     if is_tiling(pieces, board, named, turns) { is_sum_of(areas, open_count) }
@@ -35,6 +36,25 @@ spec fn is_placed_shape(piece: [Cell], shape: Shape, turns: Turns) -> Bool {
   any turned: Tile {
     shape.has_orientation(turned, turns) and slides_onto(piece, turned.cells)
   }
+}
+
+// Returns true if an option needs more cells than there are to cover, or is about all the shapes
+// and allows too few. Only the shapes that aren't too large count.
+pub fn rules_out_limit(rule: Rule, board: Board, named: [Shape], turns: Turns) -> Bool {
+  cells = board.open_count()
+  areas = rule.groups.map(group => fitting_areas(group, board, turns))
+  if rule.range.least > 0 and areas.any(own => own.is_empty()) { return true }
+  if rule.range.least * areas.sum(own => i128(own.min() else 0)) > cells { return true }
+
+  most = rule.range.most else return false
+  most * areas.sum(own => i128(own.max() else 0)) < cells
+    and named.all(
+      shape => not board.can_hold(shape, turns) or rule.groups.any(group => group.has(shape))
+    )
+}
+
+fn fitting_areas(named: [Shape], board: Board, turns: Turns) -> List<Int> {
+  named.filter(shape => board.can_hold(shape, turns)).map(shape => shape.area())
 }
 
 // Each area may be used any number of times.

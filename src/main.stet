@@ -85,7 +85,9 @@ fn read_hopeful_puzzle(
 ) -> Puzzle? {
   (board, named) = (read_board(options), read_shapes(words))
   rules = read_rules(limited, named, turns)
-  if area.rules_out(board, named, turns) { none } else { Puzzle(board, named, turns, rules) }
+  if area.rules_out(board, named, turns) { return none }
+  if rules.any(rule => area.rules_out_limit(rule, board, named, turns)) { return none }
+  Puzzle(board, named, turns, rules)
 }
 
 fn show_counts(puzzle: Puzzle) {

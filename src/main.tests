@@ -539,3 +539,37 @@ test "draw numbers just the tilings that meet the limits" with scenarios {
     expect run_command("draw last domino x -w 2 -l 9 --use x=2 --each x=4") == no_tilings
   })
 }
+
+test "an option that needs too many cells, or allows too few, is answered at once" with scenarios {
+  huge = "-w 1000000000 -l 1000000000"
+  with_tool(() => {
+    for arguments in [
+      "pentominoes -w 30 -l 30 --each pentominoes=1",
+      "pentominoes -w 30 -l 30 --each pentominoes=..14",
+      "pentominoes -w 30 -l 30 --each pentominoes=16..",
+      "pentominoes -w 30 -l 30 --each pentominoes=3.. --turns fixed",
+      "pentominoes -w 30 -l 30 --each F5,L5=91",
+      "pentominoes x -w 30 -l 30 --use pentominoes,x=..179",
+      "pentominoes x -w 30 -l 30 --use pentominoes,x=901..",
+      "pentominoes x -w 30 -l 30 --hole 1,1 --repeat 3 --use x=891",
+      "pentominoes 1x31 -w 30 -l 30 --use 1x31=1",
+      "pentominoes 1x31 -w 30 -l 30 --use pentominoes=179",
+      "domino {huge} --use domino=..1000000000",
+      "x 999999999x999999998 {huge} --each x,999999998x999999999=1000000000",
+      "x 999999999x999999999 {huge} --each x,999999999x999999999=1",
+    ] {
+      expect run_command("total {arguments}") == prints("0")
+      expect run_command("draw 0 {arguments}") == no_tilings
+    }
+  })
+}
+
+test "an option that needs or allows just the board's area isn't ruled out" with scenarios {
+  with_tool(() => {
+    expect run_command("total x domino -w 1 -l 3 --each x,domino,1x2=1") == prints("2")
+    expect run_command("total x domino -w 1 -l 4 --use x,domino=4..") == prints("1")
+    expect run_command("total x domino -w 1 -l 4 --use x,domino=..2") == prints("1")
+    expect run_command("total x domino -w 1 -l 4 --use domino=0") == prints("1")
+    expect run_command("total X5 --board ../.. --each X5=0") == prints("1")
+  })
+}
