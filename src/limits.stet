@@ -25,7 +25,15 @@ pub type Bound = Int where 0 <= it <= 1_000_000_000
 // How many pieces there may be. Both ends are included.
 pub data Range { least: Bound, most: Bound? }
 
-pub fn Range.allows(self, count: Int) -> Bool { @least <= count and count <= (@most else count) }
+pub spec fn Range.has(self, count: Int) -> Bool {
+  count >= @least and not (@most is some(most) and count > most)
+}
+
+pub fn Range.allows(self, count: Int) -> Bool {
+  claim result == @has(count)
+
+  @least <= count <= (@most else count)
+}
 
 // Returns the largest number that was written.
 pub fn Range.largest(self) -> Bound { @most else @least }

@@ -19,6 +19,13 @@ pub fn tilings<F>(puzzle: Puzzle, choose: fn(Nat) -> List<Nat> fails F) -> List<
     }
   }
 
+  // No tiling is drawn that breaks a limit.
+  claim if succeeds {
+    every drawn in result {
+      every quota in puzzle.quotas { drawn.meets(quota) }
+    }
+  }
+
   found = if puzzle.is_upright() {
     find_pieces(puzzle.transposed(), choose)
       .map(pieces => pieces.map(piece => piece.map(cell => cell.transposed())))
@@ -26,9 +33,11 @@ pub fn tilings<F>(puzzle: Puzzle, choose: fn(Nat) -> List<Nat> fails F) -> List<
     find_pieces(puzzle, choose)
   }
 
-  found.map(
-    pieces => Tiling.of(puzzle.board, puzzle.tiles, pieces) else panic("a route tiles the board")
-  )
+  found.map(pieces => {
+    drawn = Tiling.of(puzzle.board, puzzle.tiles, pieces) else panic("a route tiles the board")
+    if not drawn.meets_all(puzzle.quotas) { panic("a route meets the limits") }
+    drawn
+  })
 }
 
 fn find_pieces<F>(puzzle: Puzzle, choose: fn(Nat) -> List<Nat> fails F) -> List<Pieces> {

@@ -1,5 +1,6 @@
 // A tiling that's known to cover its board, with the right tiles.
 import ./board { Board }
+import ./limits { Quota }
 import ./tile { Cell, Tile, slides_onto }
 
 // Each piece is the cells that one tile covers.
@@ -43,6 +44,16 @@ pub fn Tiling.of(board: Board, tiles: [Tile], take pieces: Pieces) -> Tiling? {
   }
 
   Tiling { board, tiles: proof_only(tiles), pieces }
+}
+
+pub spec fn Tiling.meets(self, quota: Quota) -> Bool {
+  quota.range.has(@pieces.count(piece => is_placed_tile(piece, quota.tiles)))
+}
+
+pub fn Tiling.meets_all(self, quotas: [Quota]) -> Bool {
+  claim result == every quota in quotas { @meets(quota) }
+
+  quotas.all(quota => quota.range.allows(@pieces.count(piece => is_among(piece, quota.tiles))))
 }
 
 fn is_among(piece: [Cell], tiles: [Tile]) -> Bool {

@@ -25,3 +25,17 @@ test "a piece has to be one of the tiles, and the same way up" {
   expect not is_tiling([[(0, 0), (0, 1), (1, 0)]])
   expect not is_tiling([[(0, 0), (0, 1)], [(1, 0)], []])
 }
+
+test "a tiling meets a limit just if the right number of its pieces are among the limit's tiles" {
+  pieces = [[0].list(), [1, 2].list(), [3].list()].map(piece => piece.map(column => Cell {
+    column,
+    row: 0,
+  }))
+
+  found = Tiling.of(Board { width: 1, length: 4 }, tiles_of("x") + tiles_of("domino"), pieces)
+    else panic("it's a tiling")
+  (word, used) = each(("x", 2), ("domino", 1), ("2x1", 0))
+  (least, most) = (each(0..4), each(0..4))
+  expect found.meets_all([Quota { tiles: tiles_of(word), range: limits.Range { least, most } }])
+    == (least <= used <= most)
+}
