@@ -44,6 +44,21 @@ pub data Rule { groups: List<List<Shape>>, range: Range }
 // The number of pieces that are one of these tiles is in the range.
 pub data Quota { tiles: List<Tile>, range: Range }
 
+// Returns a limit that says the same about a board with so many cells, and is cheaper to keep count
+// for, or none if it allows everything there.
+pub fn Quota.within(self, cells: Int) -> Quota? {
+  room = @tiles.map(each_tile => cells / each_tile.cells.size).max() else 0
+
+  // It can't be met, however many pieces there are, so none need be counted.
+  if @range.least > room {
+    return Quota { tiles: [], range: Range { least: 1, most: none } }
+  }
+
+  if @range.most is some(most) and most < room { return self }
+  if @range.least == 0 { return none }
+  Quota { tiles: @tiles, range: Range { least: @range.least, most: none } }
+}
+
 pub type Problem = malformed | backward | bad_shape(Text, ShapeError) | stranger(Text)
 
 pub data LimitError { scope: Scope, problem: Problem }

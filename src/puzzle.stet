@@ -3,7 +3,7 @@ import big { Nat }
 import ./area
 import ./board { Board }
 import ./edge { word_bits }
-import ./limits { Quota, Range, Rule }
+import ./limits { Quota, Rule }
 import ./shapes { Shape, Side }
 import ./tally { Meter }
 import ./tile { Cell, Extent, Motion, Tile, Turns, are_distinct, has_images, turns_into }
@@ -192,21 +192,14 @@ fn Puzzle.is_usable(self, each_tile: Tile) -> Bool {
   each_tile.width() <= @board.width and each_tile.length() <= @board.length
 }
 
-// Returns the limits that the sweep has to keep count for. It leaves out an upper bound that the
-// board's area could never pass, and then any limit that allows everything.
+// Returns the limits that the sweep has to keep count for.
 pub fn Puzzle.binding_quotas(self) -> List<Quota> {
   @quotas.filter_map(quota => {
-    tiles = quota.tiles.filter(each_tile => @is_usable(each_tile))
-    if quota.range.most is some(most) and may_pass(most, tiles, @board.open_count()) {
-      return Quota { tiles, range: quota.range }
+    usable = Quota {
+      tiles: quota.tiles.filter(each_tile => @is_usable(each_tile)),
+      range: quota.range,
     }
 
-    if quota.range.least == 0 { return none }
-    Quota { tiles, range: Range { least: quota.range.least, most: none } }
+    usable.within(@board.open_count())
   })
-}
-
-// Returns true if so many cells have the area for more than `most` of the tiles.
-fn may_pass(most: Int, tiles: [Tile], cells: Int) -> Bool {
-  tiles.any(each_tile => cells / each_tile.cells.size > most)
 }

@@ -16,6 +16,8 @@ test counted_ranges {
   "domino=..11"  => []
   "domino=0.."   => []
   "domino=2..11" => [(2, none)]
+  "domino=11"    => [(11, none)]
+  "domino=12"    => [(1, none)]
   "L3,I5=..6"    => [(0, 6)]
   "L3,I5=..7"    => []
   "9x9=0"        => []
