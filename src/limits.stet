@@ -23,7 +23,7 @@ pub table Scope | option: Str {
 pub type Bound = Int where 0 <= it <= 1_000_000_000
 
 // How many pieces there may be. Both ends are included.
-pub data Range { least: Bound, most: Bound? }
+pub data Range { least: Bound, most: Bound? } where least <= (most else least)
 
 pub spec fn Range.has(self, count: Int) -> Bool {
   count >= @least and not (@most is some(most) and count > most)
@@ -83,8 +83,9 @@ pub fn LimitOptions.rules(self, named: [Shape], turns: Turns) -> List<Rule> {
 // has to know which shapes are the same.
 fn Rule.parse(text: Str, scope: Scope, named: [Shape], turns: Turns) -> Rule {
   (words, some(numbers)) = text.cut('=') else fail LimitError { scope, problem: :malformed }
-  range = Range.parse(numbers) else fail LimitError { scope, problem: :malformed }
-  if not range.allows(range.least) { fail LimitError { scope, problem: :backward } }
+  (least, most) = parse_ends(numbers) else fail LimitError { scope, problem: :malformed }
+  if most is some(high) and high < least { fail LimitError { scope, problem: :backward } }
+  range = Range { least, most }
 
   by_form = named.group_by(shape => shape.standard_form(turns))
   var picked = Map<Shape, List<Shape>>()
@@ -102,14 +103,11 @@ fn Rule.parse(text: Str, scope: Scope, named: [Shape], turns: Turns) -> Rule {
   }
 }
 
-fn Range.parse(text: Str) -> Range? {
+fn parse_ends(text: Str) -> (Bound, Bound?)? {
   (low, after) = text.cut_text("..")
   high = after else low
-  if high.is_empty() { return Range { least: try parse_bound(low), most: none } }
-  Range {
-    least: if low.is_empty() { 0 } else { try parse_bound(low) },
-    most: try parse_bound(high),
-  }
+  if high.is_empty() { return (try parse_bound(low), none) }
+  (if low.is_empty() { 0 } else { try parse_bound(low) }, try parse_bound(high))
 }
 
 fn parse_bound(digits: Str) -> Bound? { Bound.of(try digits.parse_digits(10)) }

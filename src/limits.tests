@@ -1,11 +1,6 @@
 import ./helpers { shapes_of }
 
-fn ends_of(text: Str) -> (Int, Int?)? {
-  range = try Range.parse(text)
-  (range.least, range.most.map(most => Int(most)))
-}
-
-test ends_of {
+test parse_ends {
   "3"             => (3, 3)
   "0"             => (0, 0)
   "2..5"          => (2, 5)

@@ -95,6 +95,7 @@ spec fn Maze.follow<E: Edge>(self, exits: [Node], placements: [Placement]) -> Re
 }
 
 spec fn Maze.step<E: Edge>(self, from: Reached, placed: Placement?) -> Reached {
+  if from.nodes.size > Size.max_items() { return from }  // No real list is this long.
   branches = @branches(from.nodes)
   at = branches.find_where(branch => branch.placed == placed) else return from
   Reached {

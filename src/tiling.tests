@@ -35,7 +35,8 @@ test "a tiling meets a limit just if the right number of its pieces are among th
   found = Tiling.of(Board { width: 1, length: 4 }, tiles_of("x") + tiles_of("domino"), pieces)
     else panic("it's a tiling")
   (word, used) = each(("x", 2), ("domino", 1), ("2x1", 0))
-  (least, most) = (each(0..4), each(0..4))
+  least = each(0..4)
+  most = each(least..4)
   expect found.meets_all([Quota { tiles: tiles_of(word), range: limits.Range { least, most } }])
     == (least <= used <= most)
 }
