@@ -15,7 +15,7 @@ pub fn rules_out(board: Board, named: [Shape], turns: Turns) -> Bool {
     if is_tiling(pieces, board, named, turns) { not result }
   }
 
-  areas = fitting_areas(named, board, turns)
+  areas = named.filter(shape => board.can_hold(shape, turns)).map(shape => shape.area())
   open_count = board.open_count()
   prove every pieces: Pieces {
     if is_tiling(pieces, board, named, turns) { is_sum_of(areas, open_count) }
@@ -41,20 +41,113 @@ spec fn is_placed_shape(piece: [Cell], shape: Shape, turns: Turns) -> Bool {
 // Returns true if an option needs more cells than there are to cover, or is about all the shapes
 // and allows too few. Only the shapes that aren't too large count.
 pub fn rules_out_limit(rule: Rule, board: Board, named: [Shape], turns: Turns) -> Bool {
-  cells = board.open_count()
-  areas = rule.groups.map(group => fitting_areas(group, board, turns))
-  if rule.range.least > 0 and areas.any(own => own.is_empty()) { return true }
-  if rule.range.least * areas.sum(own => i128(own.min() else 0)) > cells { return true }
+  // It never rules out a board that has a tiling which meets the option.
+  claim every pieces: Pieces {
+    every used: List<Shape> {
+      if is_tiling_by(pieces, used, board, named, turns) and rule.is_met_by(used) { not result }
+    }
+  }
 
-  most = rule.range.most else return false
-  most * areas.sum(own => i128(own.max() else 0)) < cells
-    and named.all(
-      shape => not board.can_hold(shape, turns) or rule.groups.any(group => group.has(shape))
-    )
+  fitting = named.filter(shape => board.can_hold(shape, turns))
+  cells = board.open_count()
+  prove every pieces: Pieces {
+    every used: List<Shape> {
+      if is_tiling_by(pieces, used, board, named, turns) { adds_up(used, fitting, cells) }
+    }
+  } by {
+    shapes_add_up(board, named, turns, pieces, used)
+  }
+
+  needs_more(rule, fitting, cells) or allows_fewer(rule, fitting, cells)
 }
 
-fn fitting_areas(named: [Shape], board: Board, turns: Turns) -> List<Int> {
-  named.filter(shape => board.can_hold(shape, turns)).map(shape => shape.area())
+// `used` has the shape of each piece.
+spec fn is_tiling_by(
+  pieces: Pieces,
+  used: [Shape],
+  board: Board,
+  named: [Shape],
+  turns: Turns,
+) -> Bool {
+  is_exact_cover(board, pieces.flatten()) and used.size == pieces.size and every i in 0..used.size {
+    named.has(used[i]) and is_placed_shape(pieces[i], used[i], turns)
+  }
+}
+
+spec fn adds_up(used: [Shape], fitting: [Shape], cells: Int) -> Bool {
+  used.sum(shape => shape.area()) == cells and every shape in used { fitting.has(shape) }
+}
+
+fn needs_more(rule: Rule, fitting: [Shape], cells: Int) -> Bool {
+  claim every used: List<Shape> {
+    if adds_up(used, fitting, cells) and rule.is_met_by(used) { not result }
+  }
+
+  if rule.range.least == 0 { return false }
+
+  var needed: i128 = 0
+  for done, group in rule.groups {
+    invariant every used: List<Shape> {
+      if adds_up(used, fitting, cells) and rule.is_met_by(used) {
+        needed <= area_in(used, rule.groups, done)
+      }
+    }
+
+    smallest = areas_in(group, fitting).min() else return true
+    prove every used: List<Shape> {
+      if adds_up(used, fitting, cells) and rule.is_met_by(used) {
+        area_in(used, rule.groups, done) + rule.range.least * smallest
+          <= area_in(used, rule.groups, done + 1)
+      }
+    } by {
+      group_takes_at_least(used, rule.groups, done, smallest)
+    }
+
+    needed += i128(smallest) * rule.range.least
+  }
+
+  needed > cells
+}
+
+fn allows_fewer(rule: Rule, fitting: [Shape], cells: Int) -> Bool {
+  claim every used: List<Shape> {
+    if adds_up(used, fitting, cells) and rule.is_met_by(used) { not result }
+  }
+
+  most = rule.range.most else return false
+  if not fitting.all(shape => rule.groups.any(group => group.has(shape))) { return false }
+
+  var allowed: i128 = 0
+  for done, group in rule.groups {
+    invariant every used: List<Shape> {
+      if adds_up(used, fitting, cells) and rule.is_met_by(used) {
+        allowed >= area_in(used, rule.groups, done)
+      }
+    }
+
+    largest = areas_in(group, fitting).max() else 0
+    prove every used: List<Shape> {
+      if adds_up(used, fitting, cells) and rule.is_met_by(used) {
+        area_in(used, rule.groups, done) + most * largest >= area_in(used, rule.groups, done + 1)
+      }
+    } by {
+      group_takes_at_most(used, rule.groups, done, largest)
+    }
+
+    allowed += i128(largest) * most
+  }
+
+  allowed < cells
+}
+
+fn areas_in(group: [Shape], fitting: [Shape]) -> List<Int> {
+  claim every shape in group {
+    if fitting.has(shape) { result.has(shape.area()) }
+  }
+
+  claim every area in result { area > 0 }
+
+  group.filter(shape => fitting.has(shape)).map(shape => shape.area())
 }
 
 // Each area may be used any number of times.

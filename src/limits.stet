@@ -39,15 +39,38 @@ pub fn Range.allows(self, count: Int) -> Bool {
 pub fn Range.largest(self) -> Bound { @most else @least }
 
 // What one option says: the number of pieces from each group of shapes is in the range.
+// No shape is in two groups.
 pub data Rule { groups: List<List<Shape>>, range: Range }
+  where every j in 0..groups.size {
+    every i in 0..j {
+      every shape in groups[i] { not groups[j].has(shape) }
+    }
+  }
+
+// `used` has the shape of each piece.
+pub spec fn Rule.is_met_by(self, used: [Shape]) -> Bool {
+  every group in @groups { @range.has(used.count(shape => group.has(shape))) }
+}
 
 // The number of pieces that are one of these tiles is in the range.
 pub data Quota { tiles: List<Tile>, range: Range }
 
+// `used` has the tile of each piece.
+spec fn Quota.is_met_by(self, used: [Tile]) -> Bool {
+  @range.has(used.count(placed => @tiles.has(placed)))
+}
+
 // Returns a limit that says the same about a board with so many cells, and is cheaper to keep count
 // for, or none if it allows everything there.
 pub fn Quota.within(self, cells: Int) -> Quota? {
-  room = @tiles.map(each_tile => cells / each_tile.cells.size).max() else 0
+  require cells >= 0
+  claim every used: List<Tile> {
+    if used.sum(placed => placed.cells.size) <= cells {
+      @is_met_by(used) == if result is some(cheaper) { cheaper.is_met_by(used) } else { true }
+    }
+  }
+
+  room = most_pieces(@tiles, cells)
 
   // It can't be met, however many pieces there are, so none need be counted.
   if @range.least > room {
@@ -57,6 +80,30 @@ pub fn Quota.within(self, cells: Int) -> Quota? {
   if @range.most is some(most) and most < room { return self }
   if @range.least == 0 { return none }
   Quota { tiles: @tiles, range: Range { least: @range.least, most: none } }
+}
+
+// Returns how many of the tiles so many cells have the area for.
+fn most_pieces(tiles: [Tile], cells: Int) -> Int {
+  require cells >= 0
+  claim every used: List<Tile> {
+    if used.sum(placed => placed.cells.size) <= cells {
+      used.count(placed => tiles.has(placed)) <= result
+    }
+  }
+
+  smallest = tiles.map(each_tile => each_tile.cells.size).min() else return 0
+  prove every used: List<Tile> {
+    used.count(placed => tiles.has(placed)) * smallest <= used.sum(placed => placed.cells.size)
+  } by {
+    pieces_take_area(used, tiles, smallest)
+  }
+
+  cells / smallest
+}
+
+proof fn pieces_take_area(used: [Tile], tiles: [Tile], smallest: Int) {
+  require every each_tile in tiles { smallest <= each_tile.cells.size }
+  claim used.count(placed => tiles.has(placed)) * smallest <= used.sum(placed => placed.cells.size)
 }
 
 pub type Problem = malformed | backward | bad_shape(Text, ShapeError) | stranger(Text)
