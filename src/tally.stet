@@ -4,6 +4,8 @@
 // upper bound, and then its flag turns away any more pieces. With no upper bound, it counts down
 // from the lower one, has no flag, and stays at 0. A tile's charge is a mask of the fields that
 // count it.
+part proofs/tally
+
 import ./edge { word_bits }
 import ./limits { Quota, Range }
 import ./tile { Tile }
@@ -33,22 +35,75 @@ pub u64 is Tally {
   inline fn mixed_into(self, digest: u64) -> u64 { edge.mix(digest ^ self) }
 }
 
+inline fn lowest_bit(bits: u64) -> u64 { bits & (0 -% bits) }
+
+spec fn flag_of(field: u64) -> u64 { field +% lowest_bit(field) }
+
+// The field is a whole run of the charge's bits.
+spec fn is_field(field: u64, charge: u64) -> Bool {
+  field != 0
+    and (flag_of(field) & field) == 0
+    and (charge & (field | (field <<% 1) | (field >> 1))) == field
+}
+
+spec fn is_full(word: u64, field: u64) -> Bool {
+  (word & field) == 0 and (word & flag_of(field)) != 0
+}
+
 // Adding a field's mask to it carries into the flag's place, unless the field is 0.
 inline fn is_used_up(word: u64, charge: u64) -> Bool {
+  // One of the charge's fields has a flag, and is at 0.
+  claim result == any flag in 0..64 {
+    any low in 0..64 {
+      field = (u64(1) << flag) -% (u64(1) << low)
+      is_field(field, charge) and is_full(word, field)
+    }
+  } by bits
+
   flags = word & (charge <<% 1) & ~charge
   (flags & ~((word & charge) +% charge)) != 0
 }
 
+spec fn one_less(word: u64, field: u64) -> u64 {
+  if (word & field) == 0 { 0 } else { (word & field) -% lowest_bit(field) }
+}
+
 inline fn count_down(word: u64, charge: u64) -> u64 {
+  // Each of the charge's fields goes down by one, or stays at 0. Nothing else changes.
+  claim every field: u64 {
+    if is_field(field, charge) { (result & field) == one_less(word, field) }
+  }
+
+  claim (result & ~charge) == (word & ~charge)
+
   var counted = word, rest = charge
   while rest != 0 {
-    unit = rest & (0 -% rest)
-    field = rest & ~(rest +% unit)
-    if (counted & field) != 0 { counted -= unit }
-    rest &= ~field
+    invariant (rest & ~charge) == 0 and (counted & ~charge) == (word & ~charge)
+    invariant every field: u64 { is_under_way(field, word, charge, counted, rest) }
+
+    prove every field: u64 {
+      is_under_way(
+        field,
+        word,
+        charge,
+        with_lowest_counted(counted, rest),
+        rest & ~lowest_field(rest),
+      )
+    } by {
+      counts_one_field(field, word, charge, counted, rest)
+    }
+
+    counted = with_lowest_counted(counted, rest)
+    rest &= ~lowest_field(rest)
   }
 
   counted
+}
+
+inline fn lowest_field(charge: u64) -> u64 { charge & ~(charge +% lowest_bit(charge)) }
+
+inline fn with_lowest_counted(word: u64, charge: u64) -> u64 {
+  if (word & lowest_field(charge)) == 0 { word } else { word - lowest_bit(charge) }
 }
 
 // A tally of any number of words.
