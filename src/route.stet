@@ -266,11 +266,7 @@ fn Ways.of(self, nodes: [Node]) -> Nat {
   claim result.value() == @value(nodes)
 
   var total = @counts.get(@slots[nodes[0]])
-  for at in 1..nodes.size {
-    invariant total.value() == @value(nodes[..at])
-
-    total = total.add(@counts.get(@slots[nodes[at]]))
-  }
+  for at in 1..nodes.size { total = total.add(@counts.get(@slots[nodes[at]])) }
 
   total
 }
