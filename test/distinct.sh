@@ -16,3 +16,5 @@ expect_all_different domino L3 -w 5 -l 4
 expect_all_different tetrominoes -w 4 -l 9 --hole 2,4 --hole 2,5 --hole 3,4 --hole 3,5
 expect_all_different tetrominoes -w 5 -l 6 --hole 1,2 --hole 4,5
 expect_all_different 1x9 -w 9 -l 50
+expect_all_different pentominoes -w 4 -l 15 --each pentominoes=1
+expect_all_different domino x -w 3 -l 6 --use x=..4
