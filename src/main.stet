@@ -19,6 +19,7 @@ import ./tile { Turns }
 import ./totals { each_total }
 
 // Counts and draws the ways to tile a narrow board with polyominoes.
+// To limit how often shapes are used, see --use and --each in the help for count, total or draw.
 data Options {
   turns: Turns = :free,  // whether a shape may be rotated and flipped, only rotated, or neither
   command: Command,

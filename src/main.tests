@@ -573,3 +573,11 @@ test "an option that needs or allows just the board's area isn't ruled out" with
     expect run_command("total X5 --board ../.. --each X5=0") == prints("1")
   })
 }
+
+test "the help describes both kinds of limit" with scenarios {
+  command = each("", "count", "total", "draw")
+  with_tool(() => {
+    help = run_command("{command} --help").stdout
+    expect help.contains("--use") and help.contains("--each")
+  })
+}
