@@ -44,12 +44,13 @@ pub fn Route.retrace<E: Edge>(
     if starts[entry].is_shared { counts.half(count) } else { count }
   })
 
-  walk = Maze { paths, links, moves, ways }.walk(exits, replace(edit @number, Nat.zero()))
+  var walk = Maze { paths, links, moves, ways }.walk(exits, replace(edit @number, Nat.zero()))
   @edges.clear()
   for entry in walk.entries { @edges.push(paths.edges[entry]) }
   @edges.sort()
   @number = take walk.number
-  walk.placements.reversed()
+  walk.placements.reverse()
+  take walk.placements
 }
 
 fn is_in_sorted<T: Ordered + Equal>(wanted: T, sorted: [T]) -> Bool {
@@ -120,8 +121,8 @@ fn Maze.choose<E: Edge>(self, nodes: [Node], take number: Nat) -> (Branch, Nat) 
   claim @step(Reached { nodes, skipped: 0 }, result.0.placed)
     == Reached { nodes: result.0.sources, skipped: (old number).value() - result.1.value() }
 
-  branches = @branches(nodes)
-  if branches.size == 1 { return (branches[0], number) }
+  var branches = @branches(nodes)
+  if branches.size == 1 { return (branches.remove(0), number) }
 
   sizes = branches.map(branch => @ways.of(branch.sources))
   (chosen, place) = locate(sizes, number) else panic("a route's number is below its edge's count")
@@ -189,11 +190,10 @@ fn starts_toward<E: Edge>(
 // Narrows the moves to those that may lead to the exit.
 fn moves_toward<E: Edge>(exit: E, moves: [Moves<E>]) -> List<Moves<E>> {
   width = moves.size
-  tiles = List.filled_by(
-    width,
-    row => moves[row].tiles.filter(tile => tile.skip(width - row).is_within(exit)),
-  )
-  var narrowed = tiles.map(fitting => Moves { tiles: fitting })
+  var narrowed = List.filled_by(width, row => Moves {
+    tiles: moves[row].tiles.filter(tile => tile.skip(width - row).is_within(exit)),
+  })
+
   for row in 0..width {
     narrowed[row].lookahead = lookahead_toward(exit, narrowed[row + 1..])
   }
@@ -204,7 +204,11 @@ fn moves_toward<E: Edge>(exit: E, moves: [Moves<E>]) -> List<Moves<E>> {
 // Returns the positions of all the entries that lead to the exit, and of few others.
 fn entries_toward<E: Edge>(exit: E, entries: [E], moves: [Moves<E>]) -> List<Int> {
   width = moves.size
-  largest = moves.flat_map(at_row => at_row.tiles.map(tile => tile.area())).max() else 0
+  var largest = 0
+  for at_row in moves {
+    for tile in at_row.tiles { largest = max(largest, tile.area()) }
+  }
+
   ahead = lookahead_toward(exit, moves)
   var positions = List<Int>(), words = [u64(0); lanes]
   for block in entries_within(exit, entries, width, u32(largest)).chunks(lanes) {
