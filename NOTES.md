@@ -1,7 +1,9 @@
 # Notes
 
 ## Open questions
-None.
+- Should `--letters` ever mark where two pieces meet? Touching pieces may have the same letter, so
+  two different tilings may print the same grid: both of `draw 0,1 I3 -w 3 -l 3 --letters` are all I.
+  The letters are printed as the ticket gives them, and rule 3 is taken to be about the tilings.
 
 ## Rules that must always hold
 1. A total is the exact number of tilings, however large it is.
@@ -17,6 +19,8 @@ None.
    tiling that meets them has exactly one number, and those tilings keep their order, however the
    limits are written. With limits, the rules above are about just the tilings that meet them.
 10. Limits change neither the answer, the numbering nor the speed of a command that has none.
+11. `--letters` changes neither the total nor which tiling has which number, and changes neither the
+    output nor the speed of a command without it.
 
 ## Other rules
 - A shape may be flipped as well as rotated, unless `--turns` says otherwise, and may be used any
@@ -46,7 +50,13 @@ None.
 - A tiling's number depends on the board and the set of orientations, and not on how or in what
   order the shapes were named. `random` gives each tiling the same chance.
 - If any number that's given to `draw` has no tiling, nothing is drawn.
-- A drawing is cut into bands to fit a terminal, and is left whole in a file or a pipe.
+- An outline is cut into bands to fit a terminal, and is left whole in a file or a pipe. Rows of
+  letters are always left whole.
+- With `--letters`, a hole is a period, and a piece with a name from `I3` to `Z5` is that name's
+  capital, as the piece lies. Only J4 and L4, and S4 and Z4, change letters when they're flipped.
+- The other pieces take a to z, and then a again, as they're first met in reading the rows. Each
+  tiling starts from a, and no letter is skipped to keep neighbors apart.
+- Only `draw` takes `--letters`. The other commands refuse it, with exit code 2.
 - The search for a recurrence starts at the last hole, unless the holes repeat.
 - The lengths that a recurrence predicts have to span N+1 times the longest tile or one repeat of
   the holes, whichever is longer. N is the largest number that's written in any limit, even one that
