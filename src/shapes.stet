@@ -123,6 +123,26 @@ const pictures: Map<Text, Text> = Map.of_pairs([
   ("z5", "xx./.x./.xx"),
 ])
 
+// Returns the capital letter of the tile's name, as it lies, or none if its shape has no name.
+pub fn letter_of(shape: Tile) -> u8? { capitals.get(shape) }
+
+const capitals: Map<Tile, u8> = letter_each_orientation()
+
+fn letter_each_orientation() -> Map<Tile, u8> {
+  var letters = Map<Tile, u8>()
+  for name, text in pictures {
+    picture = Picture.parse(text) else panic("a name has a picture")
+
+    // A tetromino's mirror image has a name of its own, unless it's one of its rotations.
+    turns = if picture.squares.size == 4 { Turns.rotate } else { Turns.free }
+    for turned in tile.orientations([Tile(picture.squares)], turns) {
+      letters[turned] = name.upper_ascii()[0]
+    }
+  }
+
+  letters
+}
+
 // Returns the shapes that a word stands for: a whole family, or a single shape.
 pub fn parse(word: Str) -> List<Shape> {
   name = word.lower_ascii()

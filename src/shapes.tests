@@ -14,6 +14,30 @@ test "the lettered shapes make up their families" {
   expect parse("J4") != parse("L4") and free_tiles("J4 Z4") == free_tiles("L4 S4")
 }
 
+fn letters_of(word: Str, turns: Turns) -> Set<u8?> {
+  Set.of(tile.orientations(tiles_of(word), turns).map(turned => letter_of(turned)))
+}
+
+test "a named shape keeps its letter when it's rotated" {
+  name = each("I3 L3 I4 J4 L4 O4 S4 T4 Z4 F5 I5 L5 N5 P5 T5 U5 V5 W5 X5 Y5 Z5".words().list())
+  expect letters_of(name, :rotate).keys() == [name[0]]
+}
+
+test "only J4, L4, S4 and Z4 change their letters when they're flipped" {
+  for name in "I3 L3 I4 O4 T4 F5 I5 L5 N5 P5 T5 U5 V5 W5 X5 Y5 Z5".words() {
+    expect letters_of(name, :free).keys() == [name[0]]
+  }
+
+  for (name, image) in [("J4", "L4"), ("L4", "J4"), ("S4", "Z4"), ("Z4", "S4")] {
+    expect letter_of(tiles_of(name)[0].upside_down()) == image[0]
+  }
+}
+
+test "other shapes have no letter" {
+  word = each("monomino", "domino", "hexominoes", "heptominoes", "1x30")
+  expect letters_of(word, :free).keys() == [none]
+}
+
 test "a shape can be a size or a picture" {
   expect tiles_of("2x3") == tiles_of("xxx/xxx")
   expect parse("..../.##./.#") == parse("xx\nx.\n")
