@@ -1,5 +1,7 @@
+import ./board { Board }
 import ./shapes { Shape }
-import ./tile { Tile }
+import ./tile { Cell, Tile }
+import ./tiling { Tiling }
 
 // Returns the shapes that a word stands for, as they're named.
 pub fn tiles_of(word: Str) -> List<Tile> { shapes.parse(word).map(shape => shape.tile()) }
@@ -7,4 +9,19 @@ pub fn tiles_of(word: Str) -> List<Tile> { shapes.parse(word).map(shape => shape
 // The words have spaces between them.
 pub fn shapes_of(words: Str) -> List<Shape> {
   words.words().list().flat_map(word => shapes.parse(word))
+}
+
+// Each letter is a piece, and a period is a hole.
+pub fn tiling_of(rows: [Str]) -> Tiling {
+  var cells = List<(u8, Cell)>()
+  for row, line in rows {
+    for column, letter in line.bytes { cells.push((letter, Cell { column, row })) }
+  }
+
+  var pieces = Map<u8, List<Cell>>()
+  for (letter, cell) in cells { pieces.get_or_insert(letter, []).push(cell) }
+  holes = Set.of(pieces.swap_remove('.') else [])
+  board = Board { width: rows.size, length: rows[0].size, holes }
+  Tiling.of(board, pieces.values().map(piece => Tile(piece)), pieces.values())
+    else panic("it covers the board")
 }
