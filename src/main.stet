@@ -9,6 +9,7 @@ import ./board { Board }
 import ./board_options { BoardError, BoardOptions, BrokenRepeat }
 import ./choice { Choice }
 import ./lengths
+import ./letters
 import ./limits { LimitOptions, Rule }
 import ./numbering
 import ./outline
@@ -20,6 +21,7 @@ import ./totals { each_total }
 
 // Counts and draws the ways to tile a narrow board with polyominoes.
 // To limit how often shapes are used, see --use and --each in the help for count, total or draw.
+// To draw a tiling as a grid of letters, give draw --letters.
 data Options {
   turns: Turns = :free,  // whether a shape may be rotated and flipped, only rotated, or neither
   command: Command,
@@ -32,8 +34,15 @@ type Command =
   | count(shape: Words, BoardOptions, LimitOptions)
   | total(shape: Words, BoardOptions, LimitOptions)  // print just the total for the whole board
   // draw tilings by number, from 0, as in 0,41,last,random
-  | draw(numbers: Text, shape: Words, BoardOptions, LimitOptions)
+  | draw(numbers: Text, shape: Words, BoardOptions, LimitOptions, DrawOptions)
   | shapes(shape: Words)  // show each orientation of the shapes
+
+data DrawOptions {
+  // print a grid of letters: a capital for a named shape, a to z for others and a period for a hole
+  in_letters: Bool,
+}
+
+DrawOptions is cli.Cli { in_letters as "--letters" }
 
 type Words = List<Text> where it.size > 0
 
@@ -136,7 +145,7 @@ fn read_choices(list: Str) -> List<Choice> {
   })
 }
 
-fn show_tilings(choices: [Choice], puzzle: Puzzle) {
+fn show_tilings(choices: [Choice], puzzle: Puzzle, options: DrawOptions) {
   var headings = List<Text>()
   tilings = numbering.tilings(puzzle, total => {
     numbers =
@@ -147,11 +156,17 @@ fn show_tilings(choices: [Choice], puzzle: Puzzle) {
 
   for i, tiling in tilings {
     if i > 0 { Console.print("") }
-    Console.print("{headings[i]}\n{outline.draw(tiling, band_columns(puzzle.board.length))}")
+    drawing = if options.in_letters {
+      letters.draw(tiling)
+    } else {
+      outline.draw(tiling, band_columns(puzzle.board.length))
+    }
+
+    Console.print("{headings[i]}\n{drawing}")
   }
 }
 
-// A drawing is cut to fit a terminal, and left whole in a file or a pipe.
+// An outline is cut to fit a terminal, and left whole in a file or a pipe.
 fn band_columns(length: Size) -> Size {
   if Terminal.is_terminal(:output) and Terminal.size(:output) is :ok(characters, _) {
     if characters > outline.cell_characters { return (characters - 1) / outline.cell_characters }
@@ -174,11 +189,11 @@ fn run(options: Options) {
         read_hopeful_puzzle(words, options.turns, board, limited) else return Console.print("0")
       Console.print("{totals.total(hopeful)}")
     }
-    :draw(numbers, words, board, limited) => {
+    :draw(numbers, words, board, limited, draw_options) => {
       choices = read_choices(numbers)
       hopeful = read_hopeful_puzzle(words, options.turns, board, limited)
         else fail NoSuchTiling { total: Nat.zero() }
-      show_tilings(choices, hopeful)
+      show_tilings(choices, hopeful, draw_options)
     }
     :shapes(words) => show_shapes(read_shapes(words), options.turns)
   }

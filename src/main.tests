@@ -581,3 +581,114 @@ test "the help describes both kinds of limit" with scenarios {
     expect help.contains("--use") and help.contains("--each")
   })
 }
+
+test "--letters writes each pentomino in its letter, whichever way up it is" with scenarios {
+  with_tool(() => {
+    expect run_command("draw 0,last pentominoes -w 3 -l 20 --each pentominoes=1 --letters")
+      == prints("""
+        Tiling 0 of 8
+        VLLLLFTTTWWZIIIIIXUU
+        VLNNFFFTWWYZZZPPXXXU
+        VVVNNNFTWYYYYZPPPXUU
+
+        Tiling 7 of 8
+        UUXPPPZYYYYWTFNNNVVV
+        UXXXPPZZZYWWTFFFNNLV
+        UUXIIIIIZWWTTTFLLLLV
+        """)
+    expect run_command(
+      "draw 100 pentominoes -w 8 -l 8 --hole 4,4 --hole 4,5 --hole 5,4 --hole 5,5 --each pentominoes=1 --letters"
+    )
+      == prints("""
+        Tiling 100 of 520
+        YNNNUULI
+        YYXNNULI
+        YXXXUULI
+        YFX..LLI
+        FFF..WWI
+        VZFTTTWW
+        VZZZTPPW
+        VVVZTPPP
+        """)
+  })
+}
+
+test "a capital goes by the piece as it lies, however it was named" with scenarios {
+  with_tool(() => {
+    expect run_command("draw 1050 L4 S4 2x2 xxx/.x. -w 4 -l 8 --letters") == prints("""
+      Tiling 1050 of 6439
+      LLLZZTTT
+      LOOTZZTJ
+      JOOTTSSJ
+      JJJTSSJJ
+      """)
+    expect run_command("draw 0 xxx/x.. --turns fixed --board xxx/x.. --letters")
+      == prints("Tiling 0 of 1\nLLL\nL..")
+    expect run_command("draw 0 L4 --board xxx/..x --letters") == prints("Tiling 0 of 1\nJJJ\n..J")
+  })
+}
+
+test "the other pieces take small letters, from a in each tiling" with scenarios {
+  with_tool(() => {
+    expect run_command("draw 0,24 domino L3 --board xxx/xx./xxx/xxx/.xx --letters") == prints("""
+      Tiling 0 of 27
+      Laa
+      LL.
+      bcc
+      bdd
+      .ee
+
+      Tiling 24 of 27
+      abb
+      ac.
+      dce
+      dLe
+      .LL
+      """)
+    expect run_command("draw 12 2x3 1x3 --turns rotate -w 3 -l 6 --letters") == prints("""
+      Tiling 12 of 52
+      aaIbbI
+      aaIbbI
+      aaIbbI
+      """)
+    expect run_command("draw 0 monomino -w 1 -l 29 --hole 1,3 --letters") == prints("""
+      Tiling 0 of 1
+      ab.cdefghijklmnopqrstuvwxyzab
+      """)
+  })
+}
+
+test "draw fails in the same ways with --letters" with scenarios {
+  with_tool(() => {
+    expect run_command("draw 0,3 domino -w 2 -l 3 --letters") == CommandResult {
+      exit_code: 1,
+      stderr: "tilings: there's no such tiling: they're numbered from 0 to 2\n",
+    }
+
+    expect run_command("draw 0 domino -w 31 -l 31 --letters") == no_tilings
+    expect run_command("draw 0 domino -w 2 -l 3 --use domino=5..4 --letters")
+      == refuses("--use has a range that runs backward")
+  })
+}
+
+test "the other commands refuse --letters" with scenarios {
+  command = each("total domino -w 2 -l 3", "count domino -w 2 -l 3", "shapes domino")
+  with_tool(() => {
+    expect run_command("{command} --letters") == refuses("unknown option --letters (see --help)")
+  })
+}
+
+test "rows of letters are left whole in a terminal" with scenarios {
+  with_tool(() => {
+    process = start_command("draw 0 I4 -w 1 -l 400 --letters", has_terminal: true)
+    expect process.wait_for_exit(1m) == 0
+    expect process.terminal_output().lines() == ["Tiling 0 of 1", "I".repeat(400)]
+  })
+}
+
+test "the help describes --letters" with scenarios {
+  command = each("", "draw")
+  with_tool(() => {
+    expect run_command("{command} --help").stdout.contains("--letters")
+  })
+}
