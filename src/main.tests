@@ -658,6 +658,29 @@ test "the other pieces take small letters, from a in each tiling" with scenarios
   })
 }
 
+test "a number is the same tiling of the same total, in letters or in outlines" with scenarios {
+  set_time_limit(120s)
+  seed = each(0..200)
+  sample = Sample.from_seed(seed).small()
+  limits = if seed % 2 == 0 { sample.some_limits(seed) } else { [] }
+  arguments = "{sample.arguments()} {limits.map(limit => limit.arguments()).join(" ")}"
+  total = totals.total(sample.puzzle(limits))
+  number = total.shr(1)
+  with_tool(() => {
+    outlined = run_command("draw {number} {arguments}")
+    lettered = run_command("draw {number} {arguments} --letters")
+    if total.is_zero() {
+      expect outlined == no_tilings and lettered == no_tilings
+      return
+    }
+
+    found = numbering.tilings(sample.puzzle(limits), _ => [number])[0]
+    heading = "Tiling {number} of {total}"
+    expect outlined == prints("{heading}\n{outline.draw(found, sample.length)}")
+    expect lettered == prints("{heading}\n{model.in_letters(found.board, found.pieces)}")
+  })
+}
+
 test "draw fails in the same ways with --letters" with scenarios {
   with_tool(() => {
     expect run_command("draw 0,3 domino -w 2 -l 3 --letters") == CommandResult {

@@ -137,7 +137,7 @@ fn Sample.free_squares(self, length: Int) -> List<Square> {
 fn Sample.placements(self, free: [Square]) -> List<List<Square>> {
   // The Set drops the repeats that a symmetric shape gives.
   var placements = Set<List<Square>>()
-  for squares in @shapes().flat_map(shape => turned(shape, @turns)) {
+  for squares in @shapes().flat_map(shape => turned(shape.picture, @turns)) {
     for (column, row) in free {
       placed = squares.map(((x, y)) => (x - squares[0].0 + column, y - squares[0].1 + row))
       if placed.all(square => free.has(square)) { placements.add(placed.sorted()) }
@@ -147,9 +147,9 @@ fn Sample.placements(self, free: [Square]) -> List<List<Square>> {
   placements.keys()
 }
 
-fn turned(shape: Shape, turns: Turns) -> List<List<Square>> {
+fn turned(picture: Str, turns: Turns) -> List<List<Square>> {
   var squares = List<Square>()
-  for y, line in shape.picture.split('/').list() {
+  for y, line in picture.split('/').list() {
     for x, symbol in line.bytes {
       if symbol == 'x' { squares.push((x, y)) }
     }
@@ -221,20 +221,70 @@ fn Limit.value(self) -> Text {
 
 pub fn Limit.is_met_by(self, tiling: Tiling, turns: Turns) -> Bool {
   counts: List<Int> = if @is_each {
-    @shapes.map(shape => tiling.count(piece => is_piece_of(piece, shape, turns)))
+    @shapes.map(shape => tiling.count(piece => is_piece_of(piece, shape.picture, turns)))
   } else {
-    [tiling.count(piece => @shapes.any(shape => is_piece_of(piece, shape, turns)))]
+    [tiling.count(piece => @shapes.any(shape => is_piece_of(piece, shape.picture, turns)))]
   }
 
   counts.all(count => count >= @least and not (@most is some(most) and count > most))
 }
 
-fn is_piece_of(piece: [Square], shape: Shape, turns: Turns) -> Bool {
-  turned(shape, turns).any(squares => from_first(squares.sorted()) == from_first(piece))
+fn is_piece_of(piece: [Square], picture: Str, turns: Turns) -> Bool {
+  turned(picture, turns).any(squares => from_first(squares.sorted()) == from_first(piece))
 }
 
 fn from_first(squares: [Square]) -> List<Square> {
   squares.map(((x, y)) => (x - squares[0].0, y - squares[0].1))
+}
+
+table Named | picture: Str  | turns: Turns {
+  i3        | "x/x/x"       | :free
+  l3        | "xx/.x"       | :free
+  i4        | "x/x/x/x"     | :free
+  j4        | "x../xxx"     | :rotate
+  l4        | "..x/xxx"     | :rotate
+  o4        | "xx/xx"       | :free
+  s4        | "x./xx/.x"    | :rotate
+  t4        | ".x./xxx"     | :free
+  z4        | ".x/xx/x."    | :rotate
+  f5        | "x../xxx/.x." | :free
+  i5        | "x/x/x/x/x"   | :free
+  l5        | "xxxx/x..."   | :free
+  n5        | "xx../.xxx"   | :free
+  p5        | "xxx/xx."     | :free
+  t5        | "x../xxx/x.." | :free
+  u5        | "xx/x./xx"    | :free
+  v5        | "xxx/x../x.." | :free
+  w5        | "xx./.xx/..x" | :free
+  x5        | ".x./xxx/.x." | :free
+  y5        | "xxxx/.x.."   | :free
+  z5        | "x../xxx/..x" | :free
+}
+
+// Reads the board a cell at a time, and gives each piece its letter when it's first met.
+pub fn in_letters(board: Board, pieces: [List<Cell>]) -> Text {
+  var given = Map<Cell, Char>(), next: u8 = 'a', lines = List<Text>()
+  for row in 0..board.width {
+    var line = ""
+    for column in 0..board.length {
+      cell = Cell { column, row }
+      if not given.has(cell) and pieces.first_where(piece => piece.has(cell)) is some(piece) {
+        squares = piece.map(part => (part.column, part.row)).sorted()
+        named = Named.all.first_where(shape => is_piece_of(squares, shape.picture, shape.turns))
+        letter = if named is some(shape) { shape.name.upper_ascii()[0] } else { next }
+        for part in piece { given[part] = Char(letter) }
+        if named is none {
+          next = if next == 'z' { 'a' } else { next + 1 }
+        }
+      }
+
+      line.push_char(given.get(cell) else '.')
+    }
+
+    lines.push(line)
+  }
+
+  lines.join("\n")
 }
 
 // A small puzzle, with the shapes that the lookahead, folds and seams treat specially:
