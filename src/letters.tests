@@ -1,5 +1,4 @@
 import random
-import ./board { Board }
 import ./helpers { tiles_of, tiling_of }
 import ./model
 

@@ -123,13 +123,15 @@ const pictures: Map<Text, Text> = Map.of_pairs([
   ("z5", "xx./.x./.xx"),
 ])
 
+pub type Capital = u8 where 'A' <= it <= 'Z'
+
 // Returns the capital letter of the tile's name, as it lies, or none if its shape has no name.
-pub fn letter_of(shape: Tile) -> u8? { capitals.get(shape) }
+pub fn letter_of(shape: Tile) -> Capital? { capitals.get(shape) }
 
-const capitals: Map<Tile, u8> = letter_each_orientation()
+const capitals: Map<Tile, Capital> = letter_each_orientation()
 
-fn letter_each_orientation() -> Map<Tile, u8> {
-  var letters = Map<Tile, u8>()
+fn letter_each_orientation() -> Map<Tile, Capital> {
+  var letters = Map<Tile, Capital>()
   for name, text in pictures {
     picture = Picture.parse(text) else panic("a name has a picture")
 

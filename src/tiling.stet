@@ -1,4 +1,6 @@
 // A tiling that's known to cover its board, with the right tiles.
+part proofs/tiling
+
 import ./board { Board }
 import ./limits { Quota }
 import ./tile { Cell, Tile, slides_onto }
@@ -12,7 +14,7 @@ pub type Tiling {
   pub readonly pieces: Pieces,
 }
   // Each cell of the board is covered exactly once. No hole is, and nothing off the board.
-  claim is_exact_cover(@board, @pieces.flatten())
+  claim is_exact_cover(@board, @pieces.flat_map(piece => piece))
   // Each piece is one of the tiles, slid into place.
   claim every piece in @pieces { is_placed_tile(piece, @tiles) }
 
