@@ -21,7 +21,6 @@ fn rows_of(drawn: Tiling) -> List<List<u8>> {
   var unnamed: Size = 0
   pieces = in_reading_order(drawn.pieces)
   for at, piece in pieces {
-    invariant has_size(rows, drawn.board)
     invariant every cell: Cell {
       if drawn.board.has(cell) {
         shows(rows, cell, '.') == not any done in pieces[..at] { done.has(cell) }

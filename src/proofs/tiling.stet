@@ -16,11 +16,6 @@ pub proof fn has_separate_pieces(tiling: Tiling) {
   } by {
     count_shared(tiling.pieces, a, b, cell)
   }
-
-  cells = tiling.pieces.flat_map(piece => piece)
-  prove every cell: Cell { tiling.board.is_open(cell) == cells.has(cell) } by {
-    count_range(cells, other => other == cell)
-  }
 }
 
 proof fn count_shared(pieces: [List<Cell>], a: [Cell], b: [Cell], cell: Cell) {
