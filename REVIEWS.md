@@ -34,3 +34,37 @@ None of these breaks a stated rule, but each could hurt a user.
    It isn't counted as a bug, since such tiles are far from ordinary use, and a plain sweep in Python
    took 136 s for the last.
 5. **Different tilings can have the same letters,** which is the open question in NOTES.md.
+
+## 2027-01-08, at d4d7f28
+**No bug was found.** This review looked where the one above didn't.
+
+### What was tried
+- About 5,600 random boards of 300 to 5,000 columns, whose holes fall into a pattern, stop and start
+  again, some with `--repeat` or with limits in the hundreds, and 239 such boards of 6 to 17 rows and
+  up to 300 columns. `STET_CORES` was 1, 2, 5, 7 or 16. Every `count` and `total` agreed with a
+  separately written counter, modulo 2^61 - 1. About 1,700 more were too large for that counter.
+- On the 2,100 that had tilings, the first and last were drawn, and pairs of neighboring numbers,
+  including those on either side of a power of 2^64. Each was an exact cover within the limits, and
+  they were all different and in order.
+- The printed text of 3,000 counts of up to 1,500 lengths. The impossible lengths and all 1,780
+  formulas matched the totals, and a second search found no recurrence that was plainly missed.
+- 1,000 `draw` commands against builds from before `--letters` (15b2e95) and before the tuning
+  (01888a8). All printed the same. Four timed jobs are no slower than before `--letters`.
+- Aztec diamonds, a squared rectangle, all the squares or rectangles as shapes, hexominoes and
+  heptominoes, pictures of 120,000 cells, boards of nothing but holes, repeated options, bytes that
+  aren't UTF-8, and stopping a job partway.
+
+### For the owner to decide
+None of these breaks a stated rule, but each could hurt a user.
+
+1. **Stopping `count` loses the totals that it has found, if they're going to a file or a pipe.** In a
+   terminal, `count Y5 -w 17 -l 300` shows 23 totals in 20 s. With `> totals.txt`, an interrupt at
+   20 s leaves the file empty, and a pipe gets nothing either. Many commands buffer like this, but a
+   user may well let this one run as far as it can. Should each total be written as it's found?
+2. **An unquoted picture's later rows are silently taken as shapes.** `total domino --board xxxx xxxx`
+   prints 2, for one row with a domino and an I4, where `--board xxxx/xxxx` prints 5. That's also what
+   `--board $(cat board.txt)` does without quotes. It's a valid command, so should README.md warn of it?
+3. **Scattered holes make a long board much slower.** `total x domino` on 8 by 15,000 takes 0.4 s, but
+   about 25 s if a random 5% of the cells are holes. On 16 by 1,000 it takes 4 s, and 55 s with 2%.
+   Both totals with holes were checked exactly. It isn't counted as a bug, since such pictures are far
+   from ordinary use, and a sweep in C++ for just those two shapes took 8 s and 232 s on one core.
