@@ -658,6 +658,57 @@ test "the other pieces take small letters, from a in each tiling" with scenarios
   })
 }
 
+test "a piece gives up its capital if an earlier neighbor has it" with scenarios {
+  with_tool(() => {
+    expect run_command("draw 0,1 L3 -w 2 -l 3 --letters")
+      == prints("Tiling 0 of 2\nLLa\nLaa\n\nTiling 1 of 2\nLaa\nLLa")
+    expect run_command("draw 0,1 I3 I4 -w 1 -l 7 --letters")
+      == prints("Tiling 0 of 2\nIIIIaaa\n\nTiling 1 of 2\nIIIaaaa")
+    expect run_command("draw 0,9 Y5 -w 5 -l 10 --letters") == prints("""
+      Tiling 0 of 10
+      YaaaaYbbbb
+      YYcaYYYYbY
+      YccccddddY
+      YeYYYYfdYY
+      eeeeYffffY
+
+      Tiling 9 of 10
+      YYYYaYYYYb
+      cYdaaaaYbb
+      cddddeeeeb
+      ccYffffeYb
+      cYYYYfYYYY
+      """)
+  })
+}
+
+test "a piece skips its neighbors' small letters, and takes a digit if they have all"
+    with scenarios {
+  with_tool(() => {
+    expect run_command("draw 0 monomino -w 2 -l 26 --letters") == prints("""
+      Tiling 0 of 1
+      abcdefghijklmnopqrstuvwxyz
+      bcdefghijklmnopqrstuvwxyza
+      """)
+    expect run_command("draw 0,1,2 monomino 1x26 -w 3 -l 26 --use 1x26=1 --letters") == prints("""
+      Tiling 0 of 3
+      aaaaaaaaaaaaaaaaaaaaaaaaaa
+      bcdefghijklmnopqrstuvwxyzb
+      cdefghijklmnopqrstuvwxyzac
+
+      Tiling 1 of 3
+      abcdefghijklmnopqrstuvwxyz
+      00000000000000000000000000
+      abcdefghijklmnopqrstuvwxyz
+
+      Tiling 2 of 3
+      abcdefghijklmnopqrstuvwxyz
+      bcdefghijklmnopqrstuvwxyza
+      00000000000000000000000000
+      """)
+  })
+}
+
 test "a number is the same tiling of the same total, in letters or in outlines" with scenarios {
   set_time_limit(120s)
   seed = each(0..200)
