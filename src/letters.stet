@@ -15,6 +15,7 @@ fn rows_of(drawn: Tiling) -> List<List<u8>> {
   }
 
   claim every piece in drawn.pieces { shows_piece(result, piece) }
+  claim every piece in drawn.pieces { stands_out(result, piece) }
 
   proof tiling.has_separate_pieces(drawn)
   var rows = List.filled(drawn.board.width, List.filled(drawn.board.length, u8('.')))
@@ -50,6 +51,23 @@ spec fn shows_piece(rows: [List<u8>], piece: [Cell]) -> Bool {
   any letter: u8 {
     suits(letter, piece) and every cell in piece { shows(rows, cell, letter) }
   }
+}
+
+// No cell that shares a side with the piece has its letter, so it can be read back.
+spec fn stands_out(rows: [List<u8>], piece: [Cell]) -> Bool {
+  every cell in piece {
+    every other: Cell {
+      every letter: u8 {
+        if share_a_side(cell, other) and shows(rows, cell, letter) and shows(rows, other, letter) {
+          piece.has(other)
+        }
+      }
+    }
+  }
+}
+
+spec fn share_a_side(a: Cell, b: Cell) -> Bool {
+  (a.row - b.row).abs() + (a.column - b.column).abs() == 1
 }
 
 // The letter is the capital of the piece's shape, as it lies, or a small one if that has no name.

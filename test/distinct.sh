@@ -1,12 +1,15 @@
 #!/bin/sh
-# Has the built program, $PROGRAM, draw every tiling of boards that have thousands.
+# Has the built program, $PROGRAM, draw every tiling of boards that have thousands, in outlines and
+# in letters.
 set -eu
 
 expect_all_different() {
   total=$("$PROGRAM" total "$@")
-  "$PROGRAM" draw "$(seq -s , 0 $((total - 1)))" "$@" > out
-  drawn=$(grep -v '^Tiling' out | awk -v RS= '{ gsub("\n", "/"); print }' | LC_ALL=C sort -u | wc -l)
-  [ "$drawn" -eq "$total" ] || { echo "$*: only $drawn of $total are different"; exit 1; }
+  for style in '' --letters; do
+    "$PROGRAM" draw "$(seq -s , 0 $((total - 1)))" "$@" $style > out
+    drawn=$(grep -v '^Tiling' out | awk -v RS= '{ gsub("\n", "/"); print }' | LC_ALL=C sort -u | wc -l)
+    [ "$drawn" -eq "$total" ] || { echo "$* $style: only $drawn of $total are different"; exit 1; }
+  done
 }
 
 expect_all_different domino -w 6 -l 6
