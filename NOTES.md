@@ -1,14 +1,13 @@
 # Notes
 
 ## Open questions
-- Should `--letters` ever mark where two pieces meet? Touching pieces may have the same letter, so
-  two different tilings may print the same grid: both of `draw 0,1 I3 -w 3 -l 3 --letters` are all I.
-  The letters are printed as the ticket gives them, and rule 3 is taken to be about the tilings.
+None.
 
 ## Rules that must always hold
 1. A total is the exact number of tilings, however large it is.
 2. Every number below the total draws a tiling that covers each cell exactly once, and no hole.
-3. Two different numbers never draw the same tiling.
+3. Two different numbers never print the same drawing, in outlines or in letters. In letters, two
+   pieces that share a side never have the same character.
 4. Symmetric rotations of a shape never inflate the count, and nor does naming a shape twice.
 5. A recurrence is shown only after it predicts further totals that weren't used to find it.
 6. A length is called impossible exactly when it has no tiling.
@@ -52,10 +51,7 @@
 - If any number that's given to `draw` has no tiling, nothing is drawn.
 - An outline is cut into bands to fit a terminal, and is left whole in a file or a pipe. Rows of
   letters are always left whole.
-- With `--letters`, a hole is a period, and a piece with a name from `I3` to `Z5` is that name's
-  capital, as the piece lies. Only J4 and L4, and S4 and Z4, change letters when they're flipped.
-- The other pieces take a to z, and then a again, as they're first met in reading the rows. Each
-  tiling starts from a, and no letter is skipped to keep neighbors apart.
+- If the letters and digits run out in any of the tilings that are asked for, nothing is drawn.
 - Only `draw` takes `--letters`. The other commands refuse it, with exit code 2.
 - The search for a recurrence starts at the last hole, unless the holes repeat.
 - The lengths that a recurrence predicts have to span N+1 times the longest tile or one repeat of

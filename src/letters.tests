@@ -12,9 +12,46 @@ test "the other pieces take small letters in the order that the rows meet them" 
   expect draw(tiling_of(["1123", "1.23", "3333", "4455"])) == "LLab\nL.ab\nbbbb\nccdd"
 }
 
-test "the small letters begin again after z, even beside the same letter" {
+test "the small letters begin again after z, and skip a neighbor's" {
   expect draw(tiling_of(["abcdefghijklmnopqrstuvwxyz", "123......................."]))
-    == "abcdefghijklmnopqrstuvwxyz\nabc......................."
+    == "abcdefghijklmnopqrstuvwxyz\nbcd......................."
+}
+
+// Lays 26 squares in a row, and then bars that have to take the first so many digits. Each bar
+// touches the one before it, and has such a row above it with the other lower digits. Returns the
+// column after the last.
+fn lay_row(edit pieces: Pieces, start: Cell, digits: Int) -> Int {
+  for i in 0..26 { pieces.push([Cell { ..start, column: start.column + i }]) }
+  var end = start.column + 26
+  for digit in 0..digits {
+    end = lay_bar(edit pieces, Cell { ..start, column: end }, digit - 1)
+  }
+
+  end
+}
+
+fn lay_bar(edit pieces: Pieces, start: Cell, digits_above: Int) -> Int {
+  end = lay_row(edit pieces, Cell { ..start, row: start.row - 1 }, digits_above)
+  pieces.push(List.filled_by(end - start.column, i => Cell { ..start, column: start.column + i }))
+  end
+}
+
+// The bottom row is one bar, whose neighbors have every small letter and so many digits.
+fn crowded(digits: Int) -> Tiling {
+  var pieces: Pieces = []
+  length = lay_bar(edit pieces, Cell { column: 0, row: 6 }, digits)
+  holes = Set.of(Tile.rectangle(7, length).cells).difference(Set.of(pieces.flatten()))
+  Tiling.of(Board { width: 7, length, holes }, pieces.map(piece => Tile(piece)), pieces)
+    else panic("it covers the board")
+}
+
+test "a piece takes the lowest digit that no neighbor has, until they run out" {
+  for digits in 0..=9 {
+    bottom = draw(crowded(digits)).lines()[6].char_list()
+    expect bottom.all(symbol => symbol.to_digit(10) == digits)
+  }
+
+  expect draw(crowded(10)) fails OutOfLetters {}
 }
 
 fn expect_model_letters(found: Tiling) {

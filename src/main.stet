@@ -9,7 +9,7 @@ import ./board { Board }
 import ./board_options { BoardError, BoardOptions, BrokenRepeat }
 import ./choice { Choice }
 import ./lengths
-import ./letters
+import ./letters { OutOfLetters }
 import ./limits { LimitOptions, Rule }
 import ./numbering
 import ./outline
@@ -38,7 +38,7 @@ type Command =
   | shapes(shape: Words)  // show each orientation of the shapes
 
 data DrawOptions {
-  // print a grid of letters: a capital for a named shape, a to z for others and a period for a hole
+  // print a grid of letters: a shape's capital, or else a to z or a digit, so that neighbors differ
   in_letters: Bool,
 }
 
@@ -154,10 +154,12 @@ fn show_tilings(choices: [Choice], puzzle: Puzzle, options: DrawOptions) {
     numbers
   })
 
+  // The letters may run out, and then nothing is drawn.
+  grids = if options.in_letters { tilings.map(tiling => letters.draw(tiling)) } else { [] }
   for i, tiling in tilings {
     if i > 0 { Console.print("") }
     drawing = if options.in_letters {
-      letters.draw(tiling)
+      grids[i]
     } else {
       outline.draw(tiling, band_columns(puzzle.board.length))
     }
@@ -208,6 +210,10 @@ fn main() -> u8 {
   run(options) catch e {
     return match e {
       NoSuchTiling(missing) => report(1, missing.message())
+      OutOfLetters(_) => report(
+        1,
+        "a piece's neighbors have all the letters and digits. Leave out --letters to draw the outlines",
+      )
       Refusal(refusal) => report(2, refusal.message)
     }
   }

@@ -756,7 +756,8 @@ test "rows of letters are left whole in a terminal" with scenarios {
   with_tool(() => {
     process = start_command("draw 0 I4 -w 1 -l 400 --letters", has_terminal: true)
     expect process.wait_for_exit(1m) == 0
-    expect process.terminal_output().lines() == ["Tiling 0 of 1", "I".repeat(400)]
+    row = List.filled_by(50, i => "IIII" + "{Char('a' + u8(i % 26))}".repeat(4)).join("")
+    expect process.terminal_output().lines() == ["Tiling 0 of 1", row]
   })
 }
 

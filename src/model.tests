@@ -263,7 +263,7 @@ table Named | picture: Str  | turns: Turns {
 
 // Reads the board a cell at a time, and gives each piece its letter when it's first met.
 pub fn in_letters(board: Board, pieces: [List<Cell>]) -> Text {
-  var given = Map<Cell, Char>(), next: u8 = 'a', lines = List<Text>()
+  var given = Map<Cell, Char>(), used = 0, lines = List<Text>()
   for row in 0..board.width {
     var line = ""
     for column in 0..board.length {
@@ -271,11 +271,15 @@ pub fn in_letters(board: Board, pieces: [List<Cell>]) -> Text {
       if not given.has(cell) and pieces.first_where(piece => piece.has(cell)) is some(piece) {
         squares = piece.map(part => (part.column, part.row)).sorted()
         named = Named.all.first_where(shape => is_piece_of(squares, shape.picture, shape.turns))
-        letter = if named is some(shape) { shape.name.upper_ascii()[0] } else { next }
+        alphabet = "abcdefghijklmnopqrstuvwxyz"
+        capital = if named is some(shape) { shape.name[..1].upper_ascii() } else { "" }
+        choices = "{capital}{alphabet[used..]}{alphabet[..used]}0123456789"
+        beside = squares
+          .flat_map(((x, y)) => [(x - 1, y), (x + 1, y), (x, y - 1), (x, y + 1)].list())
+          .filter_map(((x, y)) => given.get(Cell { column: x, row: y }))
+        letter = choices.bytes.filter(choice => not beside.has(Char(choice)))[0]
         for part in piece { given[part] = Char(letter) }
-        if named is none {
-          next = if next == 'z' { 'a' } else { next + 1 }
-        }
+        if alphabet.bytes.find(letter) is some(at) { used = at + 1 }
       }
 
       line.push_char(given.get(cell) else '.')
