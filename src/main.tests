@@ -281,6 +281,28 @@ test "a space at the start of a picture doesn't shift its first row" with scenar
   })
 }
 
+test "a slash at the end of a line doesn't add a row" with scenarios {
+  with_tool(() => {
+    expect run_command("total domino --board 'xxxx/\nxxxx/\nxxxx/\nxxxx'") == prints("36")
+  })
+}
+
+test "an empty row is refused, wherever a picture is given" with scenarios {
+  picture = each("xx//xx", "/xx", "xx\n\nxx")
+  with_tool(() => {
+    for arguments in [
+      "total domino --board '{picture}'",
+      "total '{picture}' -w 2 -l 2",
+      "total domino -w 2 -l 2 --use '{picture}=1'",
+      "shapes '{picture}'",
+    ] {
+      refused = run_command(arguments)
+      expect refused.exit_code == 2 and refused.stdout == ""
+      expect refused.stderr.ends_with("has an empty row. A row of holes is written with periods\n")
+    }
+  })
+}
+
 test "draw shows the tilings that are asked for" with scenarios {
   with_tool(() => {
     expect run_command("draw 0,last domino -w 2 -l 2") == prints("""
