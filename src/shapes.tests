@@ -68,6 +68,24 @@ test "a picture is read with every cell where it was typed, or else refused" {
   }
 }
 
+test "a picture has just the rows that were written, however they're divided" {
+  line_break = each("\n", "\r\n")
+  for text in texts_of(["x", ".", "/", "\n"], each(1..=6)) {
+    typed = text.replace("\n", line_break)
+    inner = text.trim()
+    if inner.starts_with("/") or ["//", "\n/", "\n\n"].any(pair => inner.contains(pair)) {
+      expect Picture.parse(typed) is none
+      continue
+    }
+
+    rows = text.replace("/", " ").words().map(word => "{word}")
+    picture = Picture.parse(typed) else panic("it has no empty row")
+    expect picture.rows == rows.size and picture.columns == (rows.map(row => row.size).max() else 0)
+    expect Set.of(picture.squares).size == text.count("x")
+    expect picture.squares.all(cell => rows[cell.row][cell.column] == 'x')
+  }
+}
+
 test "a word that isn't a polyomino is refused" {
   expect parse(each("Q4", "0x3", "2x", "2x-1", "x x", "é", "9999999999x2")) fails :unknown
   expect parse(each("", "../..")) fails :empty
