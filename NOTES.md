@@ -41,8 +41,8 @@ None.
   that fits the rows, and is only too long, still holds back a recurrence.
 - A hole that's off the board is refused, including one in a `--board` picture beyond `--length`,
   even if the picture repeats.
-- A picture with a space anywhere in it is refused. Its rows may be on separate lines. Line breaks
-  before and after it are ignored, and so is one slash at its end.
+- A picture with a space anywhere in it is refused. A slash at the start of a line ends an empty row,
+  and so is refused, even if it's the picture's last character.
 - In a `--board` picture, a row that's shorter than the longest ends in holes.
 - Whether a picture repeats is judged on all of it, whatever `--length` or `--hole` says. If it
   doesn't, the refusal names the first column that differs, counting from 1.

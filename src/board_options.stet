@@ -24,6 +24,7 @@ pub table BoardError | message: Str {
   no_width           | "the board needs --width, or a picture after --board"
   no_length          | "the board needs --length, or a picture after --board"
   bad_picture        | "--board needs rows of x and . with a slash between them, as in xxx/x.x/xxx"
+  empty_row          | "--board has an empty row. A row of holes is written with periods"
   other_width        | "--width isn't the number of rows in --board"
   bad_hole           | "--hole needs a row and a column, as in 2,5"
   hole_off_board     | "a hole is off the board"
@@ -40,7 +41,7 @@ pub fn BrokenRepeat.message(self) -> Text {
 pub fn BoardOptions.board(self) -> Board {
   // The board is the one in the picture. A gap is a hole, and a square is only a hole if --hole
   // names it, or the cell that it repeats.
-  claim if succeeds and @picture is some(text) and Picture.parse(text) returns some(picture) {
+  claim if succeeds and @picture is some(text) and Picture.parse(text) returns picture {
     every cell: Cell {
       if result.has(cell) and cell.column < picture.columns {
         result.is_open(cell) == (picture.squares.has(cell) and not @lists_hole(cell))
@@ -51,7 +52,13 @@ pub fn BoardOptions.board(self) -> Board {
   listed = @holes.map(text => parse_hole(text) else fail BoardError.bad_hole)
   var width = @width, length = @length, drawn = List<Cell>()
   if @picture is some(text) {
-    picture = Picture.parse(text) else fail BoardError.bad_picture
+    picture = Picture.parse(text) catch e {
+      match e {
+        :bad_symbol => fail BoardError.bad_picture
+        :empty_row => fail BoardError.empty_row
+      }
+    }
+
     rows = Side.of(picture.rows) else fail BoardError.bad_picture
     columns = Side.of(picture.columns) else fail BoardError.bad_picture
     if width is some(given) and given != rows { fail BoardError.other_width }

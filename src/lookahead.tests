@@ -5,7 +5,7 @@ import ./shapes { Picture }
 fn domino_gaps(board: Board, covered: Str) -> List<Cell> {
   start = Cell { column: 0, row: 0 }
   cells = List.filled_by(word_bits, distance => board.cell_after(start, distance))
-  picture = Picture.parse(covered) else panic("it's a picture")
+  picture = Picture.parse(covered)
   edge = mask_where(cells, cell => picture.squares.has(cell))
   some(:gaps(patterns, blocked)) =
     Lookahead.at(board, tiles_of("domino"), none, start, 64) else panic("it tries each tile")
@@ -40,7 +40,7 @@ test "each cell of a goal has to be covered, or in reach of a placement that fit
 
 fn suits_trominoes(board: Board, covered: Str) -> Bool {
   start = Cell { column: 0, row: 0 }
-  picture = Picture.parse(covered) else panic("it's a picture")
+  picture = Picture.parse(covered)
   edge = mask_where(
     List.filled_by(word_bits, i => board.cell_after(start, i)),
     cell => picture.squares.has(cell),

@@ -257,7 +257,8 @@ test "a board that makes no sense is refused" with scenarios {
       ("-l 3", board_options.BoardError.no_width),
       ("-w 3", :no_length),
       ("--board xo", :bad_picture),
-      ("--board /", :bad_picture),
+      ("--board ''", :bad_picture),
+      ("--board /", :empty_row),
       ("--board xx/xx -w 3", :other_width),
       ("-w 3 -l 3 --hole 2", :bad_hole),
       ("-w 3 -l 3 --hole 0,1", :hole_off_board),

@@ -91,6 +91,7 @@ pub fn Shape.standard_form(self, turns: Turns) -> Shape {
 pub table ShapeError | message: Str {
   unknown            | "isn't a shape. Give a name such as L4, a size such as 2x3 or a picture such as xx/x."
   empty              | "has no squares"
+  empty_row          | "has an empty row. A row of holes is written with periods"
   disconnected       | "isn't in one piece"
 }
 
@@ -133,7 +134,7 @@ const capitals: Map<Tile, Capital> = letter_each_orientation()
 fn letter_each_orientation() -> Map<Tile, Capital> {
   var letters = Map<Tile, Capital>()
   for name, text in pictures {
-    picture = Picture.parse(text) else panic("a name has a picture")
+    picture = Picture.parse(text) catch _ { panic("a name has a picture") }
 
     // A tetromino's mirror image has a name of its own, unless it's one of its rotations.
     turns = if picture.squares.size == 4 { Turns.rotate } else { Turns.free }
@@ -154,7 +155,13 @@ pub fn parse(word: Str) -> List<Shape> {
 
   if parse_rectangle(name) is some(rectangle) { return [rectangle] }
 
-  picture = Picture.parse(pictures.get(name) else name) else fail ShapeError.unknown
+  picture = Picture.parse(pictures.get(name) else name) catch e {
+    match e {
+      :bad_symbol => fail ShapeError.unknown
+      :empty_row => fail ShapeError.empty_row
+    }
+  }
+
   if picture.squares.is_empty() { fail ShapeError.empty }
   shape = Tile(picture.squares)
   if not shape.is_connected() { fail ShapeError.disconnected }
@@ -200,16 +207,26 @@ pub data Picture { rows: Int, columns: Int, squares: List<Cell> }
 
 const line_ends = ascii_set("\r\n")
 
-// Reads rows that are separated by slashes or newlines, with x or # for a square and a period for
-// a gap. Returns none if there's anything else.
-pub fn Picture.parse(text: Str) -> Picture? {
+pub type PictureError = bad_symbol | empty_row
+
+// A row ends with a slash, a line break, or a slash and then a line break. A CR is left before each
+// slash if those were put in place of a Windows file's LFs.
+fn rows_in(text: Str) -> List<Str> {
+  text.trim_chars(line_ends)
+    .lines()
+    .flat_map(line => line.trim_suffix("/").split('/').map(row => row.trim_suffix("\r")))
+}
+
+// Reads rows that have x or # for a square, and a period for a gap.
+pub fn Picture.parse(text: Str) -> Picture {
   var picture = Picture { rows: 0, columns: 0, squares: [] }
-  for row, line in text.trim_chars(line_ends).replace("/", "\n").lines() {
+  for row, line in rows_in(text) {
+    if line.is_empty() { fail PictureError.empty_row }
     for column, symbol in line.bytes {
       match symbol {
         'x' | 'X' | '#' => picture.squares.push(Cell { column, row })
         '.' => {}
-        else => return none
+        else => fail PictureError.bad_symbol
       }
     }
 

@@ -55,12 +55,16 @@ fn texts_of(symbols: [Str], size: Size) -> List<Text> {
 // A person sees each character as a cell, whether or not the program has a meaning for it.
 test "a picture is read with every cell where it was typed, or else refused" {
   for text in texts_of(["x", ".", "/", " ", "\t", "o"], each(1..=5)) {
-    picture = Picture.parse(text) else {
-      expect text.bytes.any(symbol => symbol is ' ' | '\t' | 'o')
+    rows = text.trim_suffix("/").split('/').list()
+    picture = Picture.parse(text) catch e {
+      match e {
+        :bad_symbol => expect text.bytes.any(symbol => symbol is ' ' | '\t' | 'o')
+        :empty_row => expect rows.has("")
+      }
+
       continue
     }
 
-    rows = text.trim_suffix("/").split('/').list()
     expect picture.rows == rows.size and picture.columns == rows.map(row => row.size).max()
     expect Set.of(picture.squares).size == text.count("x")
     expect picture.squares.all(cell => rows[cell.row][cell.column] == 'x')
@@ -74,12 +78,12 @@ test "a picture has just the rows that were written, however they're divided" {
     typed = text.replace("\n", line_break)
     inner = text.trim()
     if inner.starts_with("/") or ["//", "\n/", "\n\n"].any(pair => inner.contains(pair)) {
-      expect Picture.parse(typed) is none
+      expect Picture.parse(typed) fails :empty_row
       continue
     }
 
     rows = text.replace("/", " ").words().map(word => "{word}")
-    picture = Picture.parse(typed) else panic("it has no empty row")
+    picture = Picture.parse(typed)
     expect picture.rows == rows.size and picture.columns == (rows.map(row => row.size).max() else 0)
     expect Set.of(picture.squares).size == text.count("x")
     expect picture.squares.all(cell => rows[cell.row][cell.column] == 'x')
@@ -89,5 +93,6 @@ test "a picture has just the rows that were written, however they're divided" {
 test "a word that isn't a polyomino is refused" {
   expect parse(each("Q4", "0x3", "2x", "2x-1", "x x", "é", "9999999999x2")) fails :unknown
   expect parse(each("", "../..")) fails :empty
-  expect parse(each("x.x", "x./.x", "x//x")) fails :disconnected
+  expect parse(each("x.x", "x./.x", "x/./x")) fails :disconnected
+  expect parse("x//x") fails :empty_row
 }
