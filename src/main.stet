@@ -106,6 +106,9 @@ fn show_counts(puzzle: Puzzle) {
 
   var found: List<Nat> = [puzzle.empty_total()]
   each_total(puzzle, more => {
+    // No total waits in a buffer while the next are worked out.
+    claim after Console.print(_) returned _ { Stdout.flush called }
+
     first = found.size
     for line in parallel.filled_by(more.size, i => "{"{first + i}".pad_start(margin)}  {more[i]}") {
       Console.print(line)

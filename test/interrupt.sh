@@ -18,12 +18,25 @@ expect_lines() {
 expect_totals_kept() {
   count=$1
   shift
-  "$PROGRAM" count "$@" -l "$count" | head -n $((count + 1)) > expected
+  echo 'length  tilings' > expected
+  for length in $(seq "$count"); do
+    printf '%6d  %s\n' "$length" "$("$PROGRAM" total "$@" -l "$length")" >> expected
+  done
 
-  : > out
-  "$PROGRAM" count "$@" -l 300 > out &
-  job=$!
-  expect_lines
+  for target in out pipe; do
+    : > out
+    "$PROGRAM" count "$@" -l 300 > $target &
+    job=$!
+    if [ $target = pipe ]; then cat pipe > out & fi
+    expect_lines
+  done
 }
 
+mkfifo pipe
 expect_totals_kept 6 Y5 -w 17
+expect_totals_kept 4 Y5 x -w 16 --use x=..1
+expect_totals_kept 2 domino -w 26
+
+# These are swept on their sides. In the second, even the first total is slow.
+expect_totals_kept 2 x -w 10000000
+expect_totals_kept 0 x domino -w 1000000000
