@@ -103,6 +103,7 @@ fn read_hopeful_puzzle(
 fn show_counts(puzzle: Puzzle) {
   margin = max("{puzzle.board.length}".size, "length".size)
   Console.print("{"length".pad_start(margin)}  tilings")
+  flush()
 
   var found: List<Nat> = [puzzle.empty_total()]
   each_total(puzzle, more => {
@@ -114,14 +115,20 @@ fn show_counts(puzzle: Puzzle) {
       Console.print(line)
     }
 
+    flush()
     found.extend(more)
   })
 
   Console.print(
     "\nImpossible lengths up to {puzzle.board.length}: {lengths.describe_impossible(found)}"
   )
+  flush()
   show_recurrence(puzzle, found)
 }
+
+// What's still in the buffer is lost if the command is stopped. If it can't be written, the runtime
+// says so at the end, and exits with 101.
+fn flush() { _ = Stdout.flush() }
 
 fn show_recurrence(puzzle: Puzzle, totals: [Nat]) {
   found = recurrence.propose(
