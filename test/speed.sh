@@ -1,0 +1,39 @@
+#!/bin/bash
+# Checks that the built program, $PROGRAM, is quick at jobs that it wasn't first tuned for. So that
+# the machine and its load don't matter, it compares the CPU time on one core with a plain job's.
+# The checksums are of what the program printed before it was tuned.
+set -eu
+export STET_CORES=1 LC_ALL=C
+
+TIMEFORMAT=%U
+plain=$({ time "$PROGRAM" total x domino -w 8 -l 15000 > out; } 2>&1)
+seconds=$(awk -v plain="$plain" 'BEGIN { print int(15 * plain) + 1 }')
+status=0
+
+expect_quick() {
+  expected=$1
+  shift
+  name=$(echo "$*" | cut -c -50)
+  if ! (ulimit -t "$seconds"; exec "$PROGRAM" "$@" > out); then
+    echo "$name: it failed, or took over $seconds s"
+    status=1
+  elif [ "$(cksum < out | cut -d ' ' -f 1)" != "$expected" ]; then
+    echo "$name: the output has changed"
+    status=1
+  fi
+}
+
+# Takes the rows, the columns and how many cells in 1000 are holes.
+scattered() {
+  awk -v rows="$1" -v columns="$2" -v holes="$3" 'BEGIN {
+    seed = 1
+    for (cell = 1; cell <= rows * columns; cell++) {
+      seed = seed * 48271 % 2147483647
+      printf "%s%s", (seed % 1000 < holes ? "." : "x"), (cell % columns ? "" : "/")
+    }
+  }'
+}
+
+expect_quick 3294972100 total x domino --board "$(scattered 8 15000 50)"
+
+exit $status
