@@ -28,7 +28,7 @@ data Program {
 
 // Testing the slots once here saves a test for each term that's added.
 pub type Circuit {
-  program: Program,
+  program: Frozen<Program>,
   pub readonly limb_bits: LimbBits,  // The most for which no sum can overflow.
 } where every i in 0..program.operands.size { program.operands[i] < program.slot_count }
   claim fill_exits(@program.transfers)
@@ -77,7 +77,7 @@ pub fn Circuit.compile(entry_count: Size, links: [Link], exits: [Node], ranks: [
   program.plan_transfers(exits.map(exit => slots[graph.origins[exit]]))
   if not program.check_exits() { panic("each exit has a transfer") }
   if not program.check_room(limb_bits) { panic("the limbs have a spare bit for each doubling") }
-  Circuit { program, limb_bits }
+  Circuit { program: Frozen.of(program), limb_bits }
 }
 
 // Does the sums with each entry as large as it can be. The other slots may start with anything.

@@ -10,8 +10,10 @@ import ./trellis { Grouping, Moves, Node, Trellis }
 
 // Each circuit leads from its own entries to the next one's, and the last to the first's.
 // Any flat edges come first among the entries.
+//
+// A stretch is only run once. It ends in one more list of edges, and has no terrains to match.
 pub type Cycle<E: Edge> {
-  pub readonly entries: List<List<E>>,
+  pub readonly entries: List<Frozen<List<E>>>,
   pub readonly terrains: List<Terrain>,
   pub readonly circuits: List<Circuit>,
   first_grouping: Grouping,
@@ -30,27 +32,51 @@ pub fn Cycle.compile<E: Edge>(columns: [Column<E>]) -> Cycle<E>? {
   entries = parallel.filled_by(columns.size, i => arranged(columns[i].entries, groupings[i]).edges)
   compiled = parallel.filled_by(columns.size, i => {
     next = (i + 1) % columns.size
-    paths = Trellis.of(entries[i], columns[i].moves.value)
-    exits = arranged(paths.edges[paths.first_exit()..], groupings[next])
-    if exits.edges != entries[next] { return none }
-    nodes = exits.positions.map(position => position + Node(paths.first_exit()))
-    Circuit.compile(entries[i].size, paths.links, nodes, ranks(paths, columns[i].moves.value))
+    (circuit, exits) = try compile_column(entries[i], columns[i].moves.value, groupings[next])
+    if exits == entries[next] { circuit } else { none }
   })
 
   var circuits = List<Circuit>()
   for found in take compiled { circuits.push(try found) }
+  var kept = List<Frozen<List<E>>>()
+  for edges in take entries { kept.push(Frozen.of(edges)) }
   Cycle {
-    entries,
+    entries: kept,
     terrains: columns.map(column => column.terrain),
     circuits,
     first_grouping: groupings[0],
   }
 }
 
+// Returns a column's circuit, and its exits in the order that it leaves their counts in.
+pub fn compile_column<E: Edge>(
+  entries: [E],
+  moves: [Moves<E>],
+  next: Grouping,
+) -> (Circuit, List<E>)? {
+  paths = Trellis.of(entries, moves)
+  exits = arranged(paths.edges[paths.first_exit()..], next)
+  nodes = exits.positions.map(position => position + Node(paths.first_exit()))
+  (try Circuit.compile(entries.size, paths.links, nodes, ranks(paths, moves)), exits.edges)
+}
+
+// With this, arranging edges just sorts them, which suits any column.
+pub const ungrouped = Grouping { rows: 0, untouched: 0 }
+
+// Each list of edges is sorted.
+pub fn Cycle.stretch<E: Edge>(
+  take entries: List<Frozen<List<E>>>,
+  take circuits: List<Circuit>,
+) -> Cycle<E> {
+  require entries.size == circuits.size + 1
+
+  Cycle { entries, terrains: [], circuits, first_grouping: ungrouped }
+}
+
 // Returns the batch's counts in the order of the first entries, or none if it has other edges.
 pub fn Cycle.admit<E: Edge>(self, batch: Batch<E>) -> Bands? {
   order = arranged(batch.edges, @first_grouping)
-  if order.edges != @entries[0] { return none }
+  if order.edges != @entries[0].value { return none }
 
   var counts = Counts([])
   counts.add_picked(batch.counts, order.positions)
@@ -59,7 +85,7 @@ pub fn Cycle.admit<E: Edge>(self, batch: Batch<E>) -> Bands? {
 
 // Returns the most flat edges that any of its columns has.
 pub fn Cycle.flat_count<E: Edge>(self) -> Size {
-  @entries.map(edges => edges.partition_point(entry => edge.is_flat(entry))).max()
+  @entries.map(edges => edges.value.partition_point(entry => edge.is_flat(entry))).max()
     else panic("it has a column")
 }
 

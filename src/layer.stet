@@ -3,7 +3,7 @@ import big { Nat }
 import parallel
 import ./batch { Batch }
 import ./counts
-import ./edge { Edge, Rows }
+import ./edge { Edge, Rows, word_bits }
 
 // An edge may be listed more than once, and then its counts add up.
 pub type Layer<E: Edge> { pub batches: List<Batch<E>> }
@@ -15,6 +15,16 @@ pub fn Layer.size<E: Edge>(self) -> Size { @batches.sum(batch => Int(batch.edges
 // Returns roughly how much memory it takes.
 pub fn Layer.bytes<E: Edge>(self) -> Int {
   @batches.sum(batch => 8 * batch.edges.size + batch.counts.bytes())
+}
+
+// Returns about how long each edge takes to cross a column, as measured, if each limb takes 1.
+pub fn Layer.crossing_cost<E: Edge>(self, span: Int) -> Int {
+  8 * span.ceil_div(word_bits) + @bytes() / (8 * @size() + 8)
+}
+
+// The same, to compile the column. That's done on one core, so a large layer loses more by it.
+pub fn Layer.compiling_cost<E: Edge>(self, span: Int) -> Int {
+  8 * span.ceil_div(word_bits) + 32 + min(@size() >> 6, 160)
 }
 
 pub fn Layer.count_where<E: Edge>(self, is_wanted: pure fn(E) -> Bool) -> Nat {

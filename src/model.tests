@@ -310,6 +310,25 @@ pub fn varied_puzzle(seed: Int) -> Puzzle {
   Puzzle(Board { width, length, holes }, named, Turns.all[rng.below(3)])
 }
 
+// A long board with many holes. They may repeat, or be the same upside down from some column on.
+pub fn scattered_puzzle(seed: Int) -> Puzzle {
+  var rng = random.new(u64(seed))
+  var board = Board { width: 1 + rng.below(4), length: 60 + rng.below(100) }
+  if rng.below(4) == 0 { board.period = 5 + rng.below(40) }
+  mirrored_from = [0, 30, 1000][rng.below(3)]
+  for _ in 0..1 + rng.below((board.period else board.length) / 4) {
+    hole = Cell { column: rng.below(board.period else board.length), row: rng.below(board.width) }
+    board.holes.add(hole)
+    if hole.column >= mirrored_from {
+      board.holes.add(Cell { ..hole, row: board.width - 1 - hole.row })
+    }
+  }
+
+  var named = shapes.parse(["domino", "trominoes", "L4", "2x2"][seed % 4])
+  if rng.below(6) > 0 { named.append(shapes.parse("x")) }
+  Puzzle(board, named, Turns.all[rng.below(3)])
+}
+
 // Gives a puzzle one or two limits. Each is on some of its tiles, and perhaps on their other turns,
 // so it may or may not be the same upside down.
 pub fn with_limits(puzzle: Puzzle, seed: Int) -> Puzzle {

@@ -60,6 +60,7 @@ fn retrace_all<E: Edge, F>(
   length = sweeper.board.length
   var frontier = sweeper.start(), checkpoints = List<Frontier<E>>()
   while frontier.column < length {
+    frontier.finish_lap()  // Otherwise the checkpoints would keep every stretch.
     checkpoints.push(frontier)
     interval = (3 * (length - frontier.column)).isqrt()
     sweeper.skip_to(edit frontier, min(frontier.column + interval, length))

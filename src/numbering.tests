@@ -48,6 +48,15 @@ test "a long board's tilings differ, and don't depend on how the sweep is tuned"
   }
 }
 
+test "stretches change no tiling's number" {
+  set_time_limit(120s)
+  puzzle = model.scattered_puzzle(each(0..30))
+  stretched = Sweep.new<u64>(puzzle, Tuning { stretch_caution: 0 })
+  swept = Sweep.new<u64>(puzzle, Tuning { cache_bytes: 0 })
+  expect retrace_all(stretched, total => some_numbers(total))
+    == retrace_all(swept, total => some_numbers(total))
+}
+
 test "an edge may take more than a word" {
   puzzle = Puzzle(Board { width: 9, length: 20 }, shapes.parse("1x9"), :free)
   drawn = tilings(puzzle, total => every_number(total))

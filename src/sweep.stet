@@ -7,6 +7,7 @@ import cores
 import ./bands { Bands, Detail }
 import ./batch { Batch }
 import ./board { Board }
+import ./circuit { Circuit }
 import ./counts { Counts }
 import ./crew { Crew }
 import ./cycle { Cycle, Terrain }
@@ -16,6 +17,7 @@ import ./lookahead { Lookahead }
 import ./puzzle { Puzzle }
 import ./route { Placement, Route }
 import ./shapes
+import ./stock { Stock }
 import ./tally { Meter }
 import ./tile { Cell, Tile, are_distinct }
 import ./trellis { Moves }
@@ -24,7 +26,9 @@ import ./trellis { Moves }
 pub data Tuning {
   part_size: Size = 1 << 10,
   cache_bytes: Size = 1 << 30,
-  least_laps: Size = 4,    // How often a cycle has to come round to be worth compiling.
+  least_laps: Size = 4,  // How often a cycle has to come round to be worth compiling.
+  // Stretches that don't pay may waste one part in this many of the time.
+  stretch_caution: Size = 4,
   seam_caution: Size = 1,  // How many times its cost a seam has to save.
 }
 
@@ -34,12 +38,12 @@ pub data Frontier<E: Edge> { column: Int, form: Form<E> }
 
 pub type Form<E: Edge> = listed(Layer<E>) | cycling(Lap<E>, Bands)
 
-// A cycle, and the columns that it's good for.
+// A cycle or a stretch, and the columns that it's good for.
 pub data Lap<E: Edge> { cycle: Frozen<Cycle<E>>, start: Int, end: Int }
 
-fn Lap.phase<E: Edge>(self, column: Int) -> Size { (column - @start) % @cycle.circuits.size }
+fn Lap.phase<E: Edge>(self, column: Int) -> Size { (column - @start) % @cycle.entries.size }
 
-fn Lap.edges<E: Edge>(self, column: Int) -> [E] { @cycle.entries[@phase(column)] }
+fn Lap.edges<E: Edge>(self, column: Int) -> [E] { @cycle.entries[@phase(column)].value }
 
 // Frontiers with the same outline probably have the same edges, and the same moves ahead.
 data Outline { fingerprint: u64, terrain: Terrain }
@@ -58,6 +62,9 @@ pub type Sweep<E: Edge> {
   last_seen: Map<Outline, Int>,
   cycles: Map<Outline, Frozen<Cycle<E>>?>,  // It has none where one couldn't be compiled.
   spare_bytes: Int,
+  scattered: Columns,  // Where there may be stretches.
+  stock: Stock<E>,
+  credit: Int,  // What it may spend on compiling for the stock, as `Layer.crossing_cost` measures.
 }
   claim are_distinct(@tiles)
 
@@ -84,6 +91,9 @@ pub fn Sweep.new<E: Edge>(puzzle: Puzzle, tuning: Tuning = Tuning {}) -> Sweep<E
     last_seen: Map(),
     cycles: Map(),
     spare_bytes: tuning.cache_bytes,
+    scattered: scattered_columns(puzzle.board),
+    stock: Stock.new<E>(span),
+    credit: 0,
   }
 }
 
@@ -179,7 +189,7 @@ fn Sweep.advance<E: Edge, F>(
   detail: fn(Cycle<E>) -> Detail,
   visit: fn(take List<Frontier<E>>) fails F,
 ) {
-  @change_form(edit frontier)
+  @change_form(edit frontier, end)
   match edit frontier.form {
     :listed(layer) => {
       @cross(edit layer, frontier.column)
@@ -213,19 +223,83 @@ fn Sweep.cross<E: Edge>(edit self, edit layer: Layer<E>, column: Int) {
   @crew.cross(edit layer, moves.value)
 }
 
-// Leaves a cycle at its end, or enters one if that would pay.
-fn Sweep.change_form<E: Edge>(edit self, edit frontier: Frontier<E>) {
-  match frontier.form {
-    :cycling(lap, counts) => if frontier.column == lap.end {
-      frontier.form =
-        :listed(Layer(Batch { edges: lap.edges(lap.end).list(), counts: counts.counts() }))
-    }
-    :listed(layer) => if @find_lap(layer, frontier.column) is some(lap) {
-      if lap.cycle.admit(@crew.merged(layer)) is some(counts) {
-        frontier.form = :cycling(lap, counts)
-      }
+// Lists the edges again, if it's at the end of a lap.
+pub fn Frontier.finish_lap<E: Edge>(edit self) {
+  if @form is :cycling(lap, counts) and @column == lap.end {
+    @form = :listed(Layer(Batch { edges: lap.edges(lap.end).list(), counts: counts.counts() }))
+  }
+}
+
+// Leaves a lap at its end, and enters another if that would pay.
+fn Sweep.change_form<E: Edge>(edit self, edit frontier: Frontier<E>, end: Int) {
+  frontier.finish_lap()
+  :listed(layer) = frontier.form else return
+  lap = @find_stretch(layer, frontier.column, end)
+    else @find_lap(layer, frontier.column)
+    else return
+  if lap.cycle.admit(@crew.merged(layer)) is some(counts) { frontier.form = :cycling(lap, counts) }
+}
+
+data Columns { start: Int, end: Int }
+
+fn scattered_columns(board: Board) -> Columns {
+  if board.period is some(period) and not board.holes.is_empty() {
+    // If the holes repeat many times, a cycle is better, and it takes a few repeats to find one.
+    return Columns {
+      start: if board.length >= 8 * period { 3 * period } else { 0 },
+      end: board.length,
     }
   }
+
+  Columns { start: 0, end: board.irregular_length() }
+}
+
+// Returns a stretch that starts with these edges, if there's a hole in reach.
+//
+// There's no telling whether a column will come back often enough to be worth compiling. So the
+// sweep only spends on that a share of what its plain crossings cost, and all that the stock saves.
+fn Sweep.find_stretch<E: Edge>(edit self, layer: Layer<E>, start: Int, end: Int) -> Lap<E>? {
+  if not @scattered.start <= start < @scattered.end { return none }
+
+  // The stock needs room for a good few columns.
+  if 512 * layer.size() * @board.width >= @tuning.cache_bytes { return none }
+
+  @credit += layer.crossing_cost(@span)
+  if @credit < 8 * @tuning.stretch_caution * layer.compiling_cost(@span) { return none }
+  if not @terrain(start).is_open.has(false) { return none }
+  @lay_stretch(layer, start, min(min(end, @scattered.end), start + longest_stretch))
+}
+
+const longest_stretch = 2048
+
+// Strings columns together from the stock, and compiles those that it lacks. It stops early if it
+// runs out of credit, or has compiled so much that the totals would be held up.
+fn Sweep.lay_stretch<E: Edge>(edit self, layer: Layer<E>, start: Int, end: Int) -> Lap<E>? {
+  if @stock.bytes > @tuning.cache_bytes / 2 { @stock = Stock.new<E>(@span) }
+  most_bytes = @stock.bytes + @tuning.cache_bytes / 16
+  saving = @tuning.stretch_caution * layer.crossing_cost(@span)
+  cost = @tuning.stretch_caution * layer.compiling_cost(@span)
+
+  var at = @stock.id_of(@crew.merged(copy layer).edges.sorted())
+  var entries: List<Frozen<List<E>>> = [@stock.lists[at]], circuits = List<Circuit>()
+  for column in start..end {
+    terrain = @terrain(column)
+    var known = @stock.get(at, terrain)
+    if known is none and @credit >= cost and @stock.bytes < most_bytes {
+      @credit -= cost
+      moves = @moves(column)
+      known = @stock.add(at, terrain, moves.value)
+    }
+
+    compiled = known else break
+    @credit += saving
+    at = compiled.exits
+    entries.push(@stock.lists[at])
+    circuits.push(compiled.circuit)
+  }
+
+  if circuits.is_empty() { return none }
+  Lap { start, end: start + circuits.size, cycle: Frozen.of(Cycle.stretch(entries, circuits)) }
 }
 
 // Returns a cycle that probably starts with these edges.

@@ -37,6 +37,7 @@ fn expect_totals(sample: Sample, expected: [Text]) {
   expect totals_by_halves(sample.puzzle()) == expected
   expect totals_by<u64>(sample.puzzle(), Tuning {}) == expected
   expect totals_by<u64>(sample.puzzle(), Tuning { part_size: 2 }) == expected
+  expect totals_by<u64>(sample.puzzle(), Tuning { stretch_caution: 0 }) == expected
   expect totals_by<WideEdge>(sample.puzzle(), Tuning { part_size: 2 }) == expected
 }
 
@@ -166,5 +167,23 @@ test "reusing columns changes no total with limits" {
     report_from(1, puzzle, Tuning { least_laps: 0 }, more => reused.extend(more))
     report_from(1, puzzle, Tuning { cache_bytes: 0 }, more => swept.extend(more))
     expect reused == swept
+  }
+}
+
+test "stretches change no total, even with limits, or with little credit or memory" {
+  set_time_limit(120s)
+  seed = each(0..80)
+  unlimited = model.scattered_puzzle(seed)
+  puzzle = if seed % 3 == 0 { model.with_limits(unlimited, seed) } else { unlimited }
+  var swept = List<Nat>()
+  report_from(1, puzzle, Tuning { cache_bytes: 0 }, more => swept.extend(more))
+  for tuning in [
+    Tuning { stretch_caution: 0 },
+    Tuning { stretch_caution: 1 },
+    Tuning { stretch_caution: 0, cache_bytes: 40_000 },
+  ] {
+    var stretched = List<Nat>()
+    report_from(1, puzzle, tuning, more => stretched.extend(more))
+    expect stretched == swept
   }
 }
