@@ -133,6 +133,8 @@ pub fn Counts.follow(edit self, links: [Link], node_count: Size) {
 
 // Returns false if a count outgrew its limbs.
 fn add_along(edit limbs: [u64], links: [Link], limb_count: Size) -> Bool {
+  if limb_count >= long_stride { return add_long(edit limbs, links, limb_count) }
+
   var lost: u64 = 0
   unrolled(limb_count, stride => {
     for link in links {
@@ -147,6 +149,31 @@ fn add_along(edit limbs: [u64], links: [Link], limb_count: Size) -> Bool {
   })
 
   lost == 0
+}
+
+const long_stride = 16
+
+// A long count is much quicker to copy than to add, so the first link to each node copies it.
+fn add_long(edit limbs: [u64], links: [Link], stride: Size) -> Bool {
+  var is_reached = List.filled(limbs.size / stride, false)
+  for link in links {
+    (from, to) = (link.source * stride, link.target * stride)
+    if not replace(edit is_reached[link.target], true) {
+      limbs.copy_items(from, to, stride)
+    } else if add_to(edit limbs[to..to + stride], limbs[..to], from) != 0 {
+      return false
+    }
+  }
+
+  true
+}
+
+// Adds the count whose limbs start at `from`, and returns the carry out of the last.
+fn add_to(edit sum: [u64], earlier: [u64], from: Size) -> u64 {
+  term = earlier[from..][..sum.size]
+  var carry: u64 = 0
+  for i in 0..sum.size { (sum[i], carry) = add_limbs(sum[i], term[i], carry) }
+  carry
 }
 
 // Multiplies the counts at the two ends of each link, and adds up.

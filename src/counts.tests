@@ -7,7 +7,8 @@ table Limb | bits: u64 {
 }
 
 test "sums agree with the library's big integers" (a: List<Limb>, b: List<Limb>, c: List<Limb>) {
-  values = [a, b, c].map(limbs => Nat.from_limbs(limbs.map(limb => limb.bits)))
+  low = List.filled(each(0, long_stride - 2, long_stride), Limb.full)
+  values = [a, b, c].map(limbs => Nat.from_limbs((low + limbs).map(limb => limb.bits)))
   links = [(0, 3), (1, 3), (2, 4), (1, 4), (0, 4), (3, 5), (4, 5)].map(((source, target)) => Link {
     source: u32(source),
     target: u32(target),
@@ -25,7 +26,7 @@ test "sums agree with the library's big integers" (a: List<Limb>, b: List<Limb>,
 }
 
 test "a count can grow by many limbs at once" {
-  doublings = each(63, 64, 500)
+  doublings = each(63, 64, 500, 1500)
   var work = Counts([Nat.from_u64(1)])
   work.follow(
     List.filled_by(2 * doublings, i => Link { source: u32(i / 2), target: u32(i / 2 + 1) }),

@@ -1,6 +1,7 @@
 // Follows one way to reach an edge back across a column.
 import big { Nat }
 import masks
+import parallel
 import ./counts { Counts }
 import ./edge { Edge, word_bits }
 import ./lookahead { Lookahead, lanes }
@@ -26,7 +27,7 @@ pub data Placement { row: Size, tile: Size }
 pub fn Route.retrace<E: Edge>(
   edit self,
   entries: [E],
-  count_of: fn(Int) -> Nat,
+  count_of: pure fn(Int) -> Nat,
   moves: [Moves<E>],
 ) -> List<Placement> {
   toward = moves_toward(@edges[0], moves)
@@ -275,14 +276,19 @@ fn Ways.of(self, nodes: [Node]) -> Nat {
   total
 }
 
-fn Ways.new(links: [Link], entry_count: Size, node_count: Size, count_of: fn(Int) -> Nat) -> Ways {
+fn Ways.new(
+  links: [Link],
+  entry_count: Size,
+  node_count: Size,
+  count_of: pure fn(Int) -> Nat,
+) -> Ways {
   var slots = List.filled(node_count, u32(0)), sources = List.filled(node_count, u32(0))
-  var entries = List<Nat>()
+  var entries = List<Node>()
   for link in links {
     sources[link.target] += 1
     if link.source >= entry_count { continue }
     slots[link.source] = u32(entries.size)
-    entries.push(count_of(link.source))
+    entries.push(link.source)
   }
 
   // A node with one link shares its source's slot. A sum never gets slot 0, which is an entry's.
@@ -300,7 +306,7 @@ fn Ways.new(links: [Link], entry_count: Size, node_count: Size, count_of: fn(Int
     additions.push(Link { source: slots[link.source], target: slots[link.target] })
   }
 
-  var counts = Counts(entries)
+  var counts = Counts(parallel.map(entries, entry => count_of(entry)))
   counts.follow(additions, slot_count)
   Ways { slots, counts }
 }
