@@ -35,6 +35,7 @@ expect_total 158753814 heptominoes -w 7 -l 7
 # The program gave these before it was tuned, when it had no seams, folds or circuits.
 expect_total 729748655181974778 pentominoes -w 10 -l 10
 expect_total 36438981149172 Y5 -w 14 -l 40
+expect_total 663829824594506700762427292303605769599251271 1x1000 x -w 1 -l 20000
 expect_checksum 17663260 count trominoes -w 9 -l 1000
 expect_checksum 2846112897 draw 0,123456789012345678901234567890,last pentominoes -w 8 -l 40
 expect_checksum 1931611810 total tetrominoes -w 10 -l 60 \

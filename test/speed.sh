@@ -39,4 +39,6 @@ expect_quick 647867738 total x domino --board "$(scattered 2000 12 20)"
 expect_quick 2050524777 total x domino --board "$(scattered 8 5000 50)" --repeat 5000 -l 15000
 expect_quick 1882649738 total x tetrominoes --board "$(scattered 5 8000 20)"
 
+expect_quick 3207155381 total 1x3000 x -w 1 -l 20000
+
 exit $status
