@@ -40,5 +40,9 @@ expect_quick 2050524777 total x domino --board "$(scattered 8 5000 50)" --repeat
 expect_quick 1882649738 total x tetrominoes --board "$(scattered 5 8000 20)"
 
 expect_quick 3207155381 total 1x3000 x -w 1 -l 20000
+expect_quick 962994685 total 2x2000 x -w 2 -l 20000
+expect_quick 2770108959 total 2000x2 domino -w 10000 -l 2
+expect_quick 869881251 draw 0,last 1x1700 x -w 1 -l 6000
+expect_quick 3614385787 total 1x1000 x --board "$(scattered 1 30000 1)"
 
 exit $status
