@@ -73,5 +73,5 @@ None.
 - With `--each pentominoes=1`, `total` and `draw` each take under 30 seconds and 2 GB on 6 by 10, and
   on 8 by 8 without its middle. So does `count domino monomino -w 9 -l 1000 --use monomino=1`, which
   finds its recurrence.
-- A long board with scattered holes is about as fast as it was before the program was tuned (ab210ee),
-  or faster.
+- Jobs with scattered holes or long bars are about as fast as they were before the program was tuned
+  (ab210ee), or faster.

@@ -7,7 +7,7 @@ import big { Nat }
 import parallel
 import ./batch { Batch, Shelf }
 import ./counts
-import ./edge { Edge }
+import ./edge { Edge, word_bits }
 import ./layer { Layer }
 import ./trellis { Grouping, Moves, Trellis }
 
@@ -42,7 +42,7 @@ pub fn Crew.merged<E: Edge>(edit self, take layer: Layer<E>) -> Batch<E> {
 pub fn Crew.cross<E: Edge>(edit self, edit layer: Layer<E>, moves: [Moves<E>]) {
   var rest = moves
   while not rest.is_empty() {
-    rows = stage_rows(layer, rest, @part_size)
+    rows = stage_rows(layer, rest, @part_size) else return @run_whole(edit layer, rest)
     @run_stage(edit layer, rest[..rows])
     rest = rest[rows..]
   }
@@ -51,9 +51,10 @@ pub fn Crew.cross<E: Edge>(edit self, edit layer: Layer<E>, moves: [Moves<E>]) {
 const sample_size = 400
 
 // Returns the most rows for which a stage's groups stay small, going by a sample of the edges.
-fn stage_rows<E: Edge>(layer: Layer<E>, moves: [Moves<E>], part_size: Size) -> Size {
+// Returns none if the layer isn't worth dividing.
+fn stage_rows<E: Edge>(layer: Layer<E>, moves: [Moves<E>], part_size: Size) -> Size? {
   size = layer.size()
-  if size <= part_size { return moves.size }
+  if size <= part_size { return none }
 
   // An odd gap doesn't fall into step with the patterns in the edges.
   gap = (size / sample_size) | 1
@@ -66,6 +67,9 @@ fn stage_rows<E: Edge>(layer: Layer<E>, moves: [Moves<E>], part_size: Size) -> S
 
     at -= batch.edges.size
   }
+
+  // Long bars may cover all the cells that a grouping can see, which puts those edges in one group.
+  if 2 * sample.count(member => member.covered_run() > word_bits) > sample.size { return none }
 
   limit = min(12 * part_size, size / 100)
   for rows in 2..=moves.size {
@@ -80,16 +84,17 @@ fn stage_rows<E: Edge>(layer: Layer<E>, moves: [Moves<E>], part_size: Size) -> S
   moves.size
 }
 
+fn Crew.run_whole<E: Edge>(edit self, edit layer: Layer<E>, moves: [Moves<E>]) {
+  edit worker = @workers[0]
+  worker.part.add_all(layer.batches)
+  layer.batches.truncate(1)
+  layer.batches[0].clear()
+  worker.finish_part(moves, edit layer.batches[0])
+}
+
 fn Crew.run_stage<E: Edge>(edit self, edit layer: Layer<E>, moves: [Moves<E>]) {
   part_count = layer.size().ceil_div(@part_size)
-  if part_count <= 1 {
-    edit worker = @workers[0]
-    worker.part.add_all(layer.batches)
-    layer.batches.truncate(1)
-    layer.batches[0].clear()
-    worker.finish_part(moves, edit layer.batches[0])
-    return
-  }
+  if part_count <= 1 { return @run_whole(edit layer, moves) }
 
   grouping = Grouping(moves)
   layer.batches.grow_to(@workers.size, Batch.empty<E>())

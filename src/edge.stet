@@ -252,6 +252,21 @@ inline fn swap_rows(word: u64, upper: u64, row: Int, width: Rows) -> u64 {
   either(farther(both(word, upper), gap), both(nearer(word, gap), upper))
 }
 
+// Flips a word that's in whole columns. It goes by rows or by columns, whichever are fewer.
+inline fn flip_columns(word: u64, tops: u64, width: Rows) -> u64 {
+  proved require is_row(tops, 0, width)
+
+  if width * width > word_bits { return flip_word(word, width) }
+  var image: u64 = 0
+  for row in 0..(width + 1) / 2 {
+    upper = farther(tops, row)
+    prove every cell in 0..64 { covers(upper, cell) == (cell % width == row) }
+    image = either(image, swap_rows(word, upper, row, width))
+  }
+
+  image
+}
+
 pub inline fn mix(word: u64) -> u64 { (word ^ (word >> 29)) *% 0x9e37_79b9_7f4a_7c15 }
 
 inline fn word_after(edge: u64, tile: u64) -> u64 {
@@ -362,13 +377,17 @@ pub WideEdge is Edge {
 
   fn flipped(self, width: Rows) -> WideEdge {
     var image = WideEdge.of_words(@size(), _ => 0)
-    for top in 0..=@size() * word_bits - width by width {
-      column = @word_from(top).reverse_bits() <<% (word_bits - width)
-      shift = top % word_bits
-      image.cover(top / word_bits, column >> shift)
-      if shift + width > word_bits {
-        image.cover(top / word_bits + 1, column <<% (word_bits - shift))
-      }
+
+    // It takes as many columns at a time as fit in a word.
+    cells = word_bits / width * width
+    tops = column_tops(width)
+    for top in 0..@size() * word_bits by cells {
+      columns = @word_from(top) >> (word_bits - cells) <<% (word_bits - cells)
+      if columns == 0 { continue }
+      turned = flip_columns(columns, tops, width)
+      (at, shift) = (top / word_bits, top % word_bits)
+      image.cover(at, turned >> shift)
+      if shift > 0 and at + 1 < @size() { image.cover(at + 1, turned <<% (word_bits - shift)) }
     }
 
     image

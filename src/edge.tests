@@ -52,3 +52,11 @@ test "folding many words at once is the same as flipping each" (seed: u64, width
   u64.fold_all(edit edges, width)
   expect edges == expected
 }
+
+test "a wide edge flips each of its columns, whatever their height" (seed: u64) {
+  (width, span) = (each(1..=64), each(256, 300, 384))
+  covered =
+    List.filled_by(span / width * width, d => d).filter(d => mix(mix(seed +% u64(d))) >= top_bit)
+  expect WideEdge.covering(covered, span).flipped(width)
+    == WideEdge.covering(covered.map(d => d + width - 1 - 2 * (d % width)), span)
+}

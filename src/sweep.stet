@@ -78,7 +78,8 @@ pub fn Sweep.new<E: Edge>(puzzle: Puzzle, tuning: Tuning = Tuning {}) -> Sweep<E
     tiles: puzzle.usable_tiles(),
     family: shapes.smallest_family(puzzle.tiles),
     span,
-    folded_from: if puzzle.board.width <= edge.word_bits {
+    // On one row, each edge is its own image.
+    folded_from: if 1 < puzzle.board.width <= edge.word_bits {
       puzzle.symmetric_from()
     } else {
       puzzle.board.length

@@ -96,6 +96,16 @@ test "bars on both sides of the largest span that fits in a word" {
   expect totals_of("1x{each(64, 65)}", 1, 65).count(total => total == "1") == 1
 }
 
+// With upright dominoes and a bar as wide as the board, a(n) = a(n - 1) + a(n - bar).
+test "a bar that reaches past all the cells that divide a layer" {
+  bar = each(70, 200)
+  var expected = List.filled(bar, 1)
+  for n in bar..=450 { expected.push(expected[n - 1] + expected[n - bar]) }
+  puzzle =
+    Puzzle(Board { width: 2, length: 450 }, shapes.parse("2x1") + shapes.parse("2x{bar}"), :fixed)
+  expect totals_by<WideEdge>(puzzle, Tuning { part_size: 20 }) == expected[1..].map(n => "{n}")
+}
+
 test "edges are only merged with their images where the rest of the board is symmetric" {
   holes: (u8?, u8?, u8?) = each((8, 11, none), (8, 11, 1), (8, 11, 21), (none, none, none))
   sample = Sample {
