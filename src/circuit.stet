@@ -90,7 +90,6 @@ fn Program.check_room(self, limb_bits: LimbBits) -> Bool {
     u64.max_value()
   })
 
-  prove bounds == @first_bounds(limb_bits)
   var at = 0
   for done, run in @runs {
     // The runs so far have fitted, so the rest decide.

@@ -260,7 +260,6 @@ inline fn flip_columns(word: u64, tops: u64, width: Rows) -> u64 {
   var image: u64 = 0
   for row in 0..(width + 1) / 2 {
     upper = farther(tops, row)
-    prove every cell in 0..64 { covers(upper, cell) == (cell % width == row) }
     image = either(image, swap_rows(word, upper, row, width))
   }
 

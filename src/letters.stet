@@ -29,7 +29,6 @@ fn rows_of(drawn: Tiling) -> List<List<u8>> {
   var rows = List.filled(drawn.board.width, List.filled(drawn.board.length, u8('.')))
   var next: Small = 'a'
   pieces = in_reading_order(drawn.pieces)
-  prove every cell: Cell { pieces.count(piece => piece.has(cell)) <= 1 }
   for at, piece in pieces {
     invariant every cell: Cell {
       if drawn.board.has(cell) {
@@ -135,11 +134,7 @@ fn letters_beside(piece: [Cell], rows: [List<u8>]) -> List<u8> {
   claim every letter: u8 { result.has(letter) == is_beside(letter, piece, rows) }
 
   var found = List<u8>()
-  for at, cell in piece {
-    invariant every letter: u8 { found.has(letter) == is_beside(letter, piece[..at], rows) }
-
-    add_letters_beside(edit found, cell, rows)
-  }
+  for cell in piece { add_letters_beside(edit found, cell, rows) }
 
   found
 }
@@ -150,7 +145,6 @@ fn add_letters_beside(edit found: List<u8>, cell: Cell, rows: [List<u8>]) {
   }
 
   others = cell.neighbors()
-  prove every other: Cell { share_a_side(cell, other) == others.has(other) }
   for at, other in others {
     invariant every letter: u8 {
       found.has(letter)

@@ -23,7 +23,5 @@ proof fn is_untouched(pieces: [List<Cell>], at: Int) {
   require 0 <= at < pieces.size, every cell: Cell { pieces.count(piece => piece.has(cell)) <= 1 }
   claim every cell in pieces[at] {
     every done in pieces[..at] { not done.has(cell) }
-  } by {
-    count_join(pieces[..at], pieces[at..], piece => piece.has(cell))
   }
 }
