@@ -43,6 +43,7 @@ None.
   even if the picture repeats.
 - A picture with a space anywhere in it is refused. A slash at the start of a line ends an empty row,
   and so is refused, even if it's the picture's last character.
+- Words after an unquoted picture are shapes, and not more of its rows.
 - In a `--board` picture, a row that's shorter than the longest ends in holes.
 - Whether a picture repeats is judged on all of it, whatever `--length` or `--hole` says. If it
   doesn't, the refusal names the first column that differs, counting from 1.
