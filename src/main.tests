@@ -16,6 +16,8 @@ test "shapes shows each orientation once" with scenarios {
   with_tool(() => {
     expect run_command("shapes domino 2x1") == prints("2 orientations\n\nx\nx\n\nxx")
     expect run_command("shapes S4 --turns fixed") == prints("1 orientation\n\n.xx\nxx.")
+    expect run_command("shapes S4 --turns rotate")
+      == prints("2 orientations\n\n.xx\nxx.\n\nx.\nxx\n.x")
     expect run_command("shapes x.x") == refuses("\"x.x\" isn't in one piece")
   })
 }
@@ -62,6 +64,119 @@ test "count proposes a recurrence, and says what it predicted" with scenarios {
         It was found from lengths up to 45, and then predicted lengths 46 to 50 exactly.
         """,
     )
+  })
+}
+
+test "a recurrence may have several terms, of either sign" with scenarios {
+  with_tool(() => {
+    expect run_command("count domino -w 4 -l 16") == prints("""
+      length  tilings
+           1  1
+           2  5
+           3  11
+           4  36
+           5  95
+           6  281
+           7  781
+           8  2245
+           9  6336
+          10  18061
+          11  51205
+          12  145601
+          13  413351
+          14  1174500
+          15  3335651
+          16  9475901
+
+      Impossible lengths up to 16: none
+
+      Proposed recurrence, for n >= 4:
+        a(n) = a(n-1) + 5*a(n-2) + a(n-3) - a(n-4)
+      It was found from lengths up to 11, and then predicted lengths 12 to 16 exactly.
+      """)
+  })
+}
+
+test "a hole changes which lengths are impossible, and delays the recurrence" with scenarios {
+  with_tool(() => {
+    expect run_command("count domino -w 3 -l 25 --hole 1,5") == prints("""
+      length  tilings
+           1  0
+           2  3
+           3  0
+           4  11
+           5  15
+           6  0
+           7  56
+           8  0
+           9  209
+          10  0
+          11  780
+          12  0
+          13  2911
+          14  0
+          15  10864
+          16  0
+          17  40545
+          18  0
+          19  151316
+          20  0
+          21  564719
+          22  0
+          23  2107560
+          24  0
+          25  7865521
+
+      Impossible lengths up to 25: 1, 3, 6, 8, ..., 24
+
+      Proposed recurrence, for n >= 9:
+        a(n) = 4*a(n-2) - a(n-4)
+      It was found from lengths up to 16, and then predicted lengths 17 to 25 exactly.
+      """)
+  })
+}
+
+test "if most lengths are impossible, count names the others" with scenarios {
+  with_tool(() => {
+    expect run_command("count L3 -w 2 -l 30") == prints("""
+      length  tilings
+           1  0
+           2  0
+           3  2
+           4  0
+           5  0
+           6  4
+           7  0
+           8  0
+           9  8
+          10  0
+          11  0
+          12  16
+          13  0
+          14  0
+          15  32
+          16  0
+          17  0
+          18  64
+          19  0
+          20  0
+          21  128
+          22  0
+          23  0
+          24  256
+          25  0
+          26  0
+          27  512
+          28  0
+          29  0
+          30  1024
+
+      Impossible lengths up to 30: all except 3, 6, ..., 30
+
+      Proposed recurrence, for n >= 3:
+        a(n) = 2*a(n-3)
+      It was found from lengths up to 17, and then predicted lengths 18 to 30 exactly.
+      """)
   })
 }
 
@@ -191,6 +306,37 @@ test "holes can be listed, drawn or repeated" with scenarios {
   })
 }
 
+test "a long picture may have holes scattered all along it" with scenarios {
+  board = """
+    xx.xxxxxxxxxxxxx.xxxxx.xxxxxxxxxx.xxxxxxxxxxxxxxxxxxxxxxxxxxxxxxxxxxxxxxxxx.xxxx
+    xxxxxxxxxxxx.xxxxxxxxxxxxxxxxxxxxx.xxxxxxxxxxxxxxxxxxxxxxxxxxxxxxxxxxxxxxx.xxxx.
+    xxxxx.xxxxxxxxxxxxxxxxxxxxxxxxxxxxxxxxxxxxxxxxxxxxxxxxxxxxxxx.x.xxxxxxxxxxxxxxxx
+    xxxxxxxxxx.xxxxxxxxxxxxxxxxxxxxxxxxxxxxxxxxxxxxxx.xxxxxxxxx.xxxxxxxxxxxxxxxxxxxx
+    xxxxxxxxxxxx.xxxxxxxxxxxxxxxxxxxxxxxxx.xxxxxxxxxxxxxxxxxxxxxxxxxxxxxxxxxx.xxxxxx/
+    xxxxx.xxxxxxxxxxxxxxxx.xxxx.xxxxxxxxxxxxxxxxxxxxxxxxx.xxxxxxxxxxx.xxxx.xxxxxxxxx
+    xxxxxxxxxxxxxxxxxxxxxxxxxxxxxxxxxxxxxxxx.xxxxxxxxxxxxxx.xxxxxxxxxx.xxxxxxxxxxxxx
+    xxxxxx.xxxxxxxxxx.xxxxxxxx.xxxxxxxxxxxxx.xxxxxxxx.xxxxxxxxxxxxxxxxxxxxxxxxxxxxxx
+    xxxxxxxxxxxxxxxxxxxxxxxxxxxxxxxxxxxxxxxx..xxxxxxx.xxxxxxxxxxxxxxxxxxxxxxx..xxxxx
+    xxxxxxxxxxxx.xxxxxxxxxxxxxxxxxxxxxxxxxxxxxxxxxxxxxxxxxxxxxxxxxxxxxxxxxxxxxxxxx.x/
+    xxxxxxxx.xxxxxxxxxx..xxxxxxxxxxxxxxx.xxxxxxxxxxxxxxxxxxxxxxxxxxxxxx.xxxx.xxxxxxx
+    x.xxxxxxxxxxxxxxxxxx.x.xxxxxxxxxxxx.xxxxxxxxxxxxxxxxxxxxxxxxxxxxx.x.xxxxxxxxxxxx
+    xxxxxxxxxxxx.xxxxxxxxxxxxxxxxxxxxxxx.xxxxxxxxxxxxxxxxxxx.xxxxxxxxxxxxxxxxxxxx.xx
+    xxxxxxxxxxxxxxxxxxxxxxxxxxxxxxxxxxxxxxxxxxxxxxxxxxxxxxxxxxxxx.xxxxxxxx.xxxxxxxxx
+    xxxxxxxxxxxxx.xxxxxxx.xxxxxxxxxxxxxxxxxxxxxxx.xxxxxxxxxxxxxxxxxxxxxxxxxxxxxxxxx.
+    """
+  total = """
+    11052491535362537730141276850709036579642743119403865875848675864477387792872900
+    13527510874056232994570247517996892573159372637137994113585012061180530034804463
+    72530059996680930424093273299729734988804881175193140688211389183957739286205780
+    92953555781613903529024274736148845108126300644513280
+    """
+
+  with_tool(() => {
+    expect run_command("total x domino --board {board.lines().join("")}")
+      == prints(total.lines().join(""))
+  })
+}
+
 test "with --repeat, a picture that doesn't repeat is refused" with scenarios {
   with_tool(() => {
     expect run_command("total domino --board xx.xxx/xxxxxx/xx.xxx --repeat 3")
@@ -285,6 +431,19 @@ test "a space at the start of a picture doesn't shift its first row" with scenar
 test "a slash at the end of a line doesn't add a row" with scenarios {
   with_tool(() => {
     expect run_command("total domino --board 'xxxx/\nxxxx/\nxxxx/\nxxxx'") == prints("36")
+  })
+}
+
+test "the later rows of an unquoted picture are taken as shapes" with scenarios {
+  with_tool(() => {
+    expect run_command("total domino --board xxxx xxxx") == prints("2")
+  })
+}
+
+test "a shape with an empty row is named in the refusal" with scenarios {
+  with_tool(() => {
+    expect run_command("total xx//x -w 2 -l 3")
+      == refuses("\"xx//x\" has an empty row. A row of holes is written with periods")
   })
 }
 
@@ -560,6 +719,21 @@ test "draw numbers just the tilings that meet the limits" with scenarios {
     expect run_command("draw random domino x -w 2 -l 9 --use domino=0")
       == run_command("draw 0 x -w 2 -l 9")
     expect run_command("draw last domino x -w 2 -l 9 --use x=2 --each x=4") == no_tilings
+  })
+}
+
+test "a piece may be drawn around a hole" with scenarios {
+  with_tool(() => {
+    expect run_command("draw random U5 x -w 3 -l 2 --hole 2,2 --use U5=1") == prints("""
+      Tiling 0 of 1
+      ┌───────┐
+      │       │
+      │   ┌───┤
+      │   │░░░│
+      │   └───┤
+      │       │
+      └───────┘
+      """)
   })
 }
 
