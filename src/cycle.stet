@@ -6,6 +6,7 @@ import ./batch { Batch }
 import ./circuit { Circuit }
 import ./counts { Counts }
 import ./edge { Edge }
+import ./move_table { Terrain }
 import ./trellis { Grouping, Moves, Node, Trellis }
 
 // Each circuit leads from its own entries to the next one's, and the last to the first's.
@@ -18,10 +19,6 @@ pub type Cycle<E: Edge> {
   pub readonly circuits: List<Circuit>,
   first_grouping: Grouping,
 }
-
-// All that a column's moves depend on: which cells are open, from its top on, and whether it merges
-// its exits with their images.
-pub data Terrain { is_open: List<Bool>, is_folded: Bool }
 
 // The entries are all different.
 pub data Column<E: Edge> { entries: List<E>, terrain: Terrain, moves: Frozen<List<Moves<E>>> }

@@ -56,8 +56,8 @@ fn retrace_all<E: Edge, F>(
   take sweeper: Sweep<E>,
   choose: fn(Nat) -> List<Nat> fails F,
 ) -> List<Pieces> {
-  sweeper.make_retraceable()
-  length = sweeper.board.length
+  sweeper.table.make_retraceable()
+  length = sweeper.table.board.length
   var frontier = sweeper.start(), checkpoints = List<Frontier<E>>()
   while frontier.column < length {
     frontier.finish_lap()  // Otherwise the checkpoints would keep every stretch.
@@ -66,13 +66,13 @@ fn retrace_all<E: Edge, F>(
     sweeper.skip_to(edit frontier, min(frontier.column + interval, length))
   }
 
-  endings = frontier.endings(sweeper.meter.value)
-  var trails = choose(frontier.total(sweeper.meter.value))
+  endings = frontier.endings(sweeper.table.meter.value)
+  var trails = choose(frontier.total(sweeper.table.meter.value))
     .map(number => Trail { route: Route { edges: endings, number } })
   frontier = sweeper.start()  // This frees the last counts.
 
   // Each stretch is retraced while the one before it is being worked out.
-  (board, tiles) = (copy sweeper.board, copy sweeper.tiles)
+  (board, tiles) = (copy sweeper.table.board, copy sweeper.table.tiles)
   var end: Int = length, stretch = List<Crossing<E>>()
   while checkpoints.pop() is some(checkpoint) {
     last = replace(edit end, checkpoint.column) - 1
@@ -85,9 +85,8 @@ fn retrace_all<E: Edge, F>(
   retrace(board, tiles, stretch, edit trails)
 
   // Two numbers that have placed the same tiles are still different, so they can't both end as 0.
-  if not trails.all(
-    trail => trail.route.edges == [sweeper.first] and trail.route.number.is_zero()
-  ) {
+  first = sweeper.table.first_edge()
+  if not trails.all(trail => trail.route.edges == [first] and trail.route.number.is_zero()) {
     panic("there's only one way to start")
   }
 

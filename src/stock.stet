@@ -1,8 +1,9 @@
 // Among scattered holes no cycle lasts for long, but the same columns keep coming back in some
 // other order. A stock has each of them compiled, so that the sweep can string them together.
 import ./circuit { Circuit }
-import ./cycle { Terrain }
+import ./cycle
 import ./edge { Edge }
+import ./move_table { Terrain }
 import ./trellis { Moves }
 
 // A position in a stock's lists of edges.

@@ -10,16 +10,14 @@ import ./board { Board }
 import ./circuit { Circuit }
 import ./counts { Counts }
 import ./crew { Crew }
-import ./cycle { Cycle, Terrain }
+import ./cycle { Cycle }
 import ./edge { Edge }
 import ./layer { Layer }
-import ./lookahead { Lookahead }
+import ./move_table { MoveTable, Terrain }
 import ./puzzle { Puzzle }
 import ./route { Placement, Route }
-import ./shapes
 import ./stock { Stock }
 import ./tally { Meter }
-import ./tile { Cell, Tile, are_distinct }
 import ./trellis { Moves }
 
 // These change the speed and never the answer. Tests use small ones.
@@ -49,16 +47,9 @@ fn Lap.edges<E: Edge>(self, column: Int) -> [E] { @cycle.entries[@phase(column)]
 data Outline { fingerprint: u64, terrain: Terrain }
 
 pub type Sweep<E: Edge> {
-  pub readonly board: Board,
-  pub readonly tiles: List<Tile>,
-  family: Size?,  // The area of the smallest tiles, if those are a whole family.
-  span: Int,
-  folded_from: Int,  // From this column on, each one merges its exits with their images.
-  pub readonly meter: Frozen<Meter>,
-  pub readonly first: E,  // The edge before any tile is placed.
+  pub table: MoveTable<E>,
   pub readonly tuning: Tuning,
   pub crew: Crew<E>,
-  moves_by_terrain: Map<Terrain, Frozen<List<Moves<E>>>>,
   last_seen: Map<Outline, Int>,
   cycles: Map<Outline, Frozen<Cycle<E>>?>,  // It has none where one couldn't be compiled.
   spare_bytes: Int,
@@ -66,47 +57,27 @@ pub type Sweep<E: Edge> {
   stock: Stock<E>,
   credit: Int,  // What it may spend on compiling for the stock, as `Layer.crossing_cost` measures.
 }
-  claim are_distinct(@tiles)
 
 pub fn Sweep.new<E: Edge>(puzzle: Puzzle, tuning: Tuning = Tuning {}) -> Sweep<E> {
-  claim identical(result.board, puzzle.board) and result.tiles == puzzle.usable_tiles()
+  claim identical(result.table.board, puzzle.board) and result.table.tiles == puzzle.usable_tiles()
 
-  span = puzzle.span()
-  meter = Frozen.of(Meter(puzzle.binding_quotas()))
   Sweep {
-    board: puzzle.board,
-    tiles: puzzle.usable_tiles(),
-    family: shapes.smallest_family(puzzle.tiles),
-    span,
-    // On one row, each edge is its own image.
-    folded_from: if 1 < puzzle.board.width <= edge.word_bits {
-      puzzle.symmetric_from()
-    } else {
-      puzzle.board.length
-    },
-    meter,
-    first: E.covering([], span).with_tally(meter.start),
+    table: MoveTable.new<E>(puzzle),
     tuning,
     crew: Crew.new<E>(cores.count(), tuning.part_size),
-    moves_by_terrain: Map(),
     last_seen: Map(),
     cycles: Map(),
     spare_bytes: tuning.cache_bytes,
     scattered: scattered_columns(puzzle.board),
-    stock: Stock.new<E>(span),
+    stock: Stock.new<E>(puzzle.span()),
     credit: 0,
   }
-}
-
-// A route can only be retraced through a fold if both images have the same count.
-pub fn Sweep.make_retraceable<E: Edge>(edit self) {
-  if @folded_from > 0 { @folded_from = @board.length }
 }
 
 pub fn Sweep.start<E: Edge>(self) -> Frontier<E> {
   Frontier {
     column: 0,
-    form: :listed(Layer(Batch { edges: [@first], counts: Counts([Nat.from_u64(1)]) })),
+    form: :listed(Layer(Batch { edges: [@table.first_edge()], counts: Counts([Nat.from_u64(1)]) })),
   }
 }
 
@@ -157,7 +128,7 @@ pub fn Sweep.report_to<E: Edge, F>(
   end: Int,
   report: fn([Nat]) fails F,
 ) {
-  meter = @meter
+  meter = @table.meter
   while frontier.column < end {
     @advance(
       edit frontier,
@@ -220,7 +191,7 @@ fn Sweep.advance<E: Edge, F>(
 }
 
 fn Sweep.cross<E: Edge>(edit self, edit layer: Layer<E>, column: Int) {
-  moves = @moves(column)
+  moves = @table.moves(column)
   @crew.cross(edit layer, moves.value)
 }
 
@@ -263,11 +234,11 @@ fn Sweep.find_stretch<E: Edge>(edit self, layer: Layer<E>, start: Int, end: Int)
   if not @scattered.start <= start < @scattered.end { return none }
 
   // The stock needs room for a good few columns.
-  if 512 * layer.size() * @board.width >= @tuning.cache_bytes { return none }
+  if 512 * layer.size() * @table.board.width >= @tuning.cache_bytes { return none }
 
-  @credit += layer.crossing_cost(@span)
-  if @credit < 8 * @tuning.stretch_caution * layer.compiling_cost(@span) { return none }
-  if not @terrain(start).is_open.has(false) { return none }
+  @credit += layer.crossing_cost(@table.span)
+  if @credit < 8 * @tuning.stretch_caution * layer.compiling_cost(@table.span) { return none }
+  if not @table.terrain(start).is_open.has(false) { return none }
   @lay_stretch(layer, start, min(min(end, @scattered.end), start + longest_stretch))
 }
 
@@ -276,19 +247,19 @@ const longest_stretch = 2048
 // Strings columns together from the stock, and compiles those that it lacks. It stops early if it
 // runs out of credit, or has compiled so much that the totals would be held up.
 fn Sweep.lay_stretch<E: Edge>(edit self, layer: Layer<E>, start: Int, end: Int) -> Lap<E>? {
-  if @stock.bytes > @tuning.cache_bytes / 2 { @stock = Stock.new<E>(@span) }
+  if @stock.bytes > @tuning.cache_bytes / 2 { @stock = Stock.new<E>(@table.span) }
   most_bytes = @stock.bytes + @tuning.cache_bytes / 16
-  saving = @tuning.stretch_caution * layer.crossing_cost(@span)
-  cost = @tuning.stretch_caution * layer.compiling_cost(@span)
+  saving = @tuning.stretch_caution * layer.crossing_cost(@table.span)
+  cost = @tuning.stretch_caution * layer.compiling_cost(@table.span)
 
   var at = @stock.id_of(@crew.merged(copy layer).edges.sorted())
   var entries: List<Frozen<List<E>>> = [@stock.lists[at]], circuits = List<Circuit>()
   for column in start..end {
-    terrain = @terrain(column)
+    terrain = @table.terrain(column)
     var known = @stock.get(at, terrain)
     if known is none and @credit >= cost and @stock.bytes < most_bytes {
       @credit -= cost
-      moves = @moves(column)
+      moves = @table.moves(column)
       known = @stock.add(at, terrain, moves.value)
     }
 
@@ -305,10 +276,10 @@ fn Sweep.lay_stretch<E: Edge>(edit self, layer: Layer<E>, start: Int, end: Int) 
 
 // Returns a cycle that probably starts with these edges.
 fn Sweep.find_lap<E: Edge>(edit self, layer: Layer<E>, column: Int) -> Lap<E>? {
-  likely_bytes = 8 * layer.size() * @board.width
+  likely_bytes = 8 * layer.size() * @table.board.width
   if likely_bytes >= @tuning.cache_bytes { return none }
 
-  outline = Outline { fingerprint: layer.fingerprint(), terrain: @terrain(column) }
+  outline = Outline { fingerprint: layer.fingerprint(), terrain: @table.terrain(column) }
   period = column - (@last_seen.get(outline) else column)
   @last_seen[outline] = column
 
@@ -323,7 +294,7 @@ fn Sweep.find_lap<E: Edge>(edit self, layer: Layer<E>, column: Int) -> Lap<E>? {
 
   found = try (try @cycles.get(outline))
   for phase, terrain in found.terrains {
-    if @terrain(column + phase) != terrain { return none }
+    if @table.terrain(column + phase) != terrain { return none }
   }
 
   Lap { cycle: found, start: column, end: @lap_end(column, found.circuits.size) }
@@ -332,8 +303,8 @@ fn Sweep.find_lap<E: Edge>(edit self, layer: Layer<E>, column: Int) -> Lap<E>? {
 // Returns the first column whose terrain may not be that of a period earlier. The board's end is no
 // obstacle, since a tile that sticks out past it is in no total.
 fn Sweep.lap_end<E: Edge>(self, start: Int, period: Int) -> Int {
-  change = @board.first_change(start + period, period) else return @board.length
-  max(change - @span.ceil_div(@board.width), start + period)
+  change = @table.board.first_change(start + period, period) else return @table.board.length
+  max(change - @table.span.ceil_div(@table.board.width), start + period)
 }
 
 fn Sweep.compile_cycle<E: Edge>(
@@ -347,8 +318,8 @@ fn Sweep.compile_cycle<E: Edge>(
     if column > start { @cross(edit layer, column - 1) }
     columns.push(cycle.Column {
       entries: @crew.merged(copy layer).edges,
-      terrain: @terrain(column),
-      moves: @moves(column),
+      terrain: @table.terrain(column),
+      moves: @table.moves(column),
     })
   }
 
@@ -378,7 +349,7 @@ pub fn Sweep.crossings<E: Edge>(
       :cycling(lap, counts) => :cycling(lap, counts)
     }
 
-    found.push(Crossing { column: frontier.column, moves: @moves(frontier.column), entries })
+    found.push(Crossing { column: frontier.column, moves: @table.moves(frontier.column), entries })
   }
 
   found
@@ -389,49 +360,5 @@ pub fn Crossing.retrace<E: Edge>(self, edit route: Route<E>) -> List<Placement> 
     :listed(batch) => route.retrace(batch.edges, slot => batch.counts.get(slot), @moves.value)
     :cycling(lap, counts) =>
       route.retrace(lap.edges(@column), slot => counts.get(slot), @moves.value)
-  }
-}
-
-fn Sweep.terrain<E: Edge>(self, column: Int) -> Terrain {
-  top = Cell { column, row: 0 }
-  Terrain {
-    is_open: List.filled_by(@board.width + @span, i => @board.is_open(@board.cell_after(top, i))),
-    is_folded: column >= @folded_from,
-  }
-}
-
-// Returns the moves for each row of a column.
-fn Sweep.moves<E: Edge>(edit self, column: Int) -> Frozen<List<Moves<E>>> {
-  @moves_by_terrain.get_or_insert_by(@terrain(column), () => {
-    var moves = List.filled_by(
-      @board.width,
-      row => moves_at<E>(@board, @tiles, @family, @span, @meter.value, Cell { column, row }),
-    )
-    if column >= @folded_from { moves[moves.size - 1].fold_width = moves.size }
-    Frozen.of(moves)
-  })
-}
-
-// No tile is ever placed over a hole or off the board, so an edge needn't record those. The sweep
-// steps over a hole by covering it with a single square.
-fn moves_at<E: Edge>(
-  board: Board,
-  tiles: [Tile],
-  family: Size?,
-  span: Int,
-  meter: Meter,
-  cell: Cell,
-) -> Moves<E> {
-  if not board.is_open(cell) {
-    return Moves { tiles: [E.covering([0], span).with_tally(meter.no_charge())] }
-  }
-
-  masks = board.fitting(tiles, cell)
-    .map(tile => E.covering(board.distances(tile), span).with_tally(meter.charge(tile)))
-  if masks.is_empty() { return Moves { tiles: [] } }
-
-  Moves {
-    tiles: masks,
-    lookahead: Lookahead.at(board, tiles, family, board.cell_after(cell, 1), span),
   }
 }

@@ -44,7 +44,7 @@ fn report_from<F>(shortest: Int, puzzle: Puzzle, tuning: Tuning, report: fn([Nat
 
 fn sweep_whole<E: Edge, F>(shortest: Int, take sweeper: Sweep<E>, report: fn([Nat]) fails F) {
   var frontier = sweeper.start()
-  advance(edit sweeper, edit frontier, sweeper.board.length, shortest, report)
+  advance(edit sweeper, edit frontier, sweeper.table.board.length, shortest, report)
 }
 
 // Only plain edges of one word can meet at a seam.
