@@ -1,7 +1,7 @@
 // Among scattered holes no cycle lasts for long, but the same columns keep coming back in some
 // other order. A stock has each of them compiled, so that the sweep can string them together.
 import ./circuit { Circuit }
-import ./cycle
+import ./column_circuit { ungrouped }
 import ./edge { Edge }
 import ./move_table { Terrain }
 import ./trellis { Moves }
@@ -42,7 +42,7 @@ pub fn Stock.add<E: Edge>(
   terrain: Terrain,
   moves: [Moves<E>],
 ) -> Compiled? {
-  (circuit, exits) = try cycle.compile_column(@lists[entries].value, moves, cycle.ungrouped)
+  (circuit, exits) = try column_circuit.compile(@lists[entries].value, moves, ungrouped)
   compiled = Compiled { circuit, exits: @id_of(exits) }
   @bytes += circuit.bytes() + terrain.is_open.size
   @columns[(entries, terrain)] = compiled

@@ -12,6 +12,7 @@ import ./counts { Counts }
 import ./crew { Crew }
 import ./cycle { Cycle }
 import ./edge { Edge }
+import ./lap { Lap, Stretch }
 import ./layer { Layer }
 import ./move_table { MoveTable, Terrain }
 import ./puzzle { Puzzle }
@@ -34,14 +35,7 @@ pub data Tuning {
 // ways to reach each.
 pub data Frontier<E: Edge> { column: Int, form: Form<E> }
 
-pub type Form<E: Edge> = listed(Layer<E>) | cycling(Lap<E>, Bands)
-
-// A cycle or a stretch, and the columns that it's good for.
-pub data Lap<E: Edge> { cycle: Frozen<Cycle<E>>, start: Int, end: Int }
-
-fn Lap.phase<E: Edge>(self, column: Int) -> Size { (column - @start) % @cycle.entries.size }
-
-fn Lap.edges<E: Edge>(self, column: Int) -> [E] { @cycle.entries[@phase(column)].value }
+pub type Form<E: Edge> = listed(Layer<E>) | compiled(Lap<E>, Bands)
 
 // Frontiers with the same outline probably have the same edges, and the same moves ahead.
 data Outline { fingerprint: u64, terrain: Terrain }
@@ -85,7 +79,7 @@ pub fn Sweep.start<E: Edge>(self) -> Frontier<E> {
 pub fn Frontier.total<E: Edge>(self, meter: Meter) -> Nat {
   match @form {
     :listed(layer) => layer.count_where(last => ends_tiling(last, meter))
-    :cycling(lap, counts) => {
+    :compiled(lap, counts) => {
       var total = Nat.zero()
       for slot, last in lap.edges(@column) {
         if not edge.is_flat(last) { break }
@@ -102,7 +96,7 @@ pub fn Frontier.endings<E: Edge>(self, meter: Meter) -> List<E> {
   var found = match @form {
     :listed(layer) =>
       layer.batches.flat_map(batch => batch.edges.filter(last => ends_tiling(last, meter)))
-    :cycling(lap, _) => lap.edges(@column).filter(last => ends_tiling(last, meter))
+    :compiled(lap, _) => lap.edges(@column).filter(last => ends_tiling(last, meter))
   }
 
   found.sort()
@@ -133,7 +127,7 @@ pub fn Sweep.report_to<E: Edge, F>(
     @advance(
       edit frontier,
       end,
-      compiled => :first_counts(compiled.flat_count()),
+      lap => :first_counts(lap.flat_count()),
       (take passed) => { report(passed.map(each_one => each_one.total(meter.value))) },
     )
 
@@ -152,13 +146,13 @@ fn Sweep.frontiers<E: Edge>(edit self, take frontier: Frontier<E>, last: Int) ->
   found
 }
 
-// Moves listed edges on by one column. In a cycle it goes as far as it can toward `end`, and gives
+// Moves listed edges on by one column. In a lap it goes as far as it can toward `end`, and gives
 // `visit` each frontier that it reaches, a few at a time, with the counts that `detail` asks for.
 fn Sweep.advance<E: Edge, F>(
   edit self,
   edit frontier: Frontier<E>,
   end: Int,
-  detail: fn(Cycle<E>) -> Detail,
+  detail: fn(Lap<E>) -> Detail,
   visit: fn(take List<Frontier<E>>) fails F,
 ) {
   @change_form(edit frontier, end)
@@ -167,25 +161,19 @@ fn Sweep.advance<E: Edge, F>(
       @cross(edit layer, frontier.column)
       frontier.column += 1
     }
-    :cycling(lap, counts) => {
+    :compiled(lap, counts) => {
       var column = frontier.column
       frontier.column = min(end, lap.end)
       steps = frontier.column - column
-      counts.run(
-        lap.cycle.circuits,
-        lap.phase(column),
-        steps,
-        detail(lap.cycle.value),
-        (take reports) => {
-          var passed = List<Frontier<E>>()
-          for after in take reports {
-            column += 1
-            passed.push(Frontier { column, form: :cycling(lap, after) })
-          }
+      counts.run(lap.circuits(), lap.phase(column), steps, detail(lap), (take reports) => {
+        var passed = List<Frontier<E>>()
+        for after in take reports {
+          column += 1
+          passed.push(Frontier { column, form: :compiled(lap, after) })
+        }
 
-          visit(passed)
-        },
-      )
+        visit(passed)
+      })
     }
   }
 }
@@ -197,7 +185,7 @@ fn Sweep.cross<E: Edge>(edit self, edit layer: Layer<E>, column: Int) {
 
 // Lists the edges again, if it's at the end of a lap.
 pub fn Frontier.finish_lap<E: Edge>(edit self) {
-  if @form is :cycling(lap, counts) and @column == lap.end {
+  if @form is :compiled(lap, counts) and @column == lap.end {
     @form = :listed(Layer(Batch { edges: lap.edges(lap.end).list(), counts: counts.counts() }))
   }
 }
@@ -209,7 +197,7 @@ fn Sweep.change_form<E: Edge>(edit self, edit frontier: Frontier<E>, end: Int) {
   lap = @find_stretch(layer, frontier.column, end)
     else @find_lap(layer, frontier.column)
     else return
-  if lap.cycle.admit(@crew.merged(layer)) is some(counts) { frontier.form = :cycling(lap, counts) }
+  if lap.admit(@crew.merged(layer)) is some(counts) { frontier.form = :compiled(lap, counts) }
 }
 
 data Columns { start: Int, end: Int }
@@ -253,7 +241,7 @@ fn Sweep.lay_stretch<E: Edge>(edit self, layer: Layer<E>, start: Int, end: Int) 
   cost = @tuning.stretch_caution * layer.compiling_cost(@table.span)
 
   var at = @stock.id_of(@crew.merged(copy layer).edges.sorted())
-  var entries: List<Frozen<List<E>>> = [@stock.lists[at]], circuits = List<Circuit>()
+  var boundaries: List<Frozen<List<E>>> = [@stock.lists[at]], circuits = List<Circuit>()
   for column in start..end {
     terrain = @table.terrain(column)
     var known = @stock.get(at, terrain)
@@ -266,12 +254,16 @@ fn Sweep.lay_stretch<E: Edge>(edit self, layer: Layer<E>, start: Int, end: Int) 
     compiled = known else break
     @credit += saving
     at = compiled.exits
-    entries.push(@stock.lists[at])
+    boundaries.push(@stock.lists[at])
     circuits.push(compiled.circuit)
   }
 
   if circuits.is_empty() { return none }
-  Lap { start, end: start + circuits.size, cycle: Frozen.of(Cycle.stretch(entries, circuits)) }
+  Lap {
+    start,
+    end: start + circuits.size,
+    track: :stretch(Frozen.of(Stretch { boundaries, circuits })),
+  }
 }
 
 // Returns a cycle that probably starts with these edges.
@@ -297,7 +289,7 @@ fn Sweep.find_lap<E: Edge>(edit self, layer: Layer<E>, column: Int) -> Lap<E>? {
     if @table.terrain(column + phase) != terrain { return none }
   }
 
-  Lap { cycle: found, start: column, end: @lap_end(column, found.circuits.size) }
+  Lap { track: :cycle(found), start: column, end: @lap_end(column, found.circuits.size) }
 }
 
 // Returns the first column whose terrain may not be that of a period earlier. The board's end is no
@@ -333,7 +325,7 @@ fn Sweep.compile_cycle<E: Edge>(
 pub data Crossing<E: Edge> { column: Int, moves: Frozen<List<Moves<E>>>, entries: Entries<E> }
 
 // Each edge is listed once.
-pub type Entries<E: Edge> = listed(Batch<E>) | cycling(Lap<E>, Bands)
+pub type Entries<E: Edge> = listed(Batch<E>) | compiled(Lap<E>, Bands)
 
 // Returns the crossings of the columns from the frontier's to `last`.
 pub fn Sweep.crossings<E: Edge>(
@@ -346,7 +338,7 @@ pub fn Sweep.crossings<E: Edge>(
   for frontier in take frontiers {
     entries: Entries<E> = match take frontier.form {
       :listed(layer) => :listed(@crew.merged(layer))
-      :cycling(lap, counts) => :cycling(lap, counts)
+      :compiled(lap, counts) => :compiled(lap, counts)
     }
 
     found.push(Crossing { column: frontier.column, moves: @table.moves(frontier.column), entries })
@@ -358,7 +350,7 @@ pub fn Sweep.crossings<E: Edge>(
 pub fn Crossing.retrace<E: Edge>(self, edit route: Route<E>) -> List<Placement> {
   match @entries {
     :listed(batch) => route.retrace(batch.edges, slot => batch.counts.get(slot), @moves.value)
-    :cycling(lap, counts) =>
+    :compiled(lap, counts) =>
       route.retrace(lap.edges(@column), slot => counts.get(slot), @moves.value)
   }
 }

@@ -104,7 +104,7 @@ fn meet_halfway<F>(
 
   // The last layer is the largest, and needn't be copied.
   finished = replace(edit frontier, sweeper.start())
-  :listed(largest) = take finished.form else panic("the sweep hasn't entered a cycle")
+  :listed(largest) = take finished.form else panic("the sweep hasn't entered a lap")
   if rights.size < lengths.size { rights.push(largest) }
 
   first = max(shortest, cut + 1)
