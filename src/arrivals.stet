@@ -4,7 +4,7 @@ import ./edge { Edge, Rows }
 import ./lookahead { Lookahead, lanes }
 import ./trellis { Link, Node }
 
-// Each level has a stretch of the two lists, from its start to the next, and is filled up to its
+// Each level has a range of the two lists, from its start to the next, and is filled up to its
 // end.
 pub type Arrivals<E: Edge> {
   edges: List<E> = [],

@@ -44,12 +44,12 @@ pub type Shelf<E: Edge> { batch: Batch<E>, pub readonly starts: List<u32> = [] }
 
 pub fn Shelf.new<E: Edge>() -> Shelf<E> { Shelf { batch: Batch.empty<E>() } }
 
-pub simd fn Shelf.stock<E: Edge>(edit self, batch: Batch<E>, grouping: Grouping, part_count: Size) {
+pub simd fn Shelf.fill<E: Edge>(edit self, batch: Batch<E>, grouping: Grouping, part_count: Size) {
   // Each part's start is counted two places on, and moves back one as the part is filled.
   @starts = List.filled(part_count + 2, u32(0))
   edit starts = @starts[..]
-  var places = [u32(0); stock_size]
-  for chunk in batch.edges.chunks(stock_size) {
+  var places = [u32(0); chunk_size]
+  for chunk in batch.edges.chunks(chunk_size) {
     for k, edit part in places[..chunk.size] { part = grouping.part_of(chunk[k], u32(part_count)) }
     for part in places[..chunk.size] { starts[Int(part) + 2] += 1 }
   }
@@ -59,8 +59,8 @@ pub simd fn Shelf.stock<E: Edge>(edit self, batch: Batch<E>, grouping: Grouping,
   @batch.edges.grow_to(batch.edges.size, filler)
   @batch.counts.make_room_for(batch.counts)
   edit edges = @batch.edges[..]
-  for first in 0..batch.edges.size by stock_size {
-    chunk = batch.edges[first..].first_items(stock_size)
+  for first in 0..batch.edges.size by chunk_size {
+    chunk = batch.edges[first..].first_items(chunk_size)
     edit own = places[..chunk.size]
     for k, edit part in own { part = grouping.part_of(chunk[k], u32(part_count)) }
     for k, edit place in own {
@@ -74,7 +74,7 @@ pub simd fn Shelf.stock<E: Edge>(edit self, batch: Batch<E>, grouping: Grouping,
   }
 }
 
-const stock_size = 512
+const chunk_size = 512
 
 pub fn Batch.add_part<E: Edge>(edit self, shelves: [Shelf<E>], part: Size) {
   for shelf in shelves {

@@ -98,7 +98,7 @@ fn Crew.run_stage<E: Edge>(edit self, edit layer: Layer<E>, moves: [Moves<E>]) {
 
   grouping = Grouping(moves)
   layer.batches.grow_to(@workers.size, Batch.empty<E>())
-  @shelves.parallel_each((i, edit shelf) => shelf.stock(layer.batches[i], grouping, part_count))
+  @shelves.parallel_each((i, edit shelf) => shelf.fill(layer.batches[i], grouping, part_count))
 
   shelves = @shelves[..]
   shares = even_shares(shelves, part_count, @workers.size)
@@ -123,25 +123,25 @@ pub fn Crew.products<E: Edge>(
   @rest()
   part_count = (layer.size() + others.sum(other => Int(other.size()))) / (4 * @part_size) + 1
   own = shelved(layer, part_count)
-  var stocks = List<List<Shelf<E>>>()
-  for other in take others { stocks.push(shelved(other, part_count)) }
+  var theirs = List<List<Shelf<E>>>()
+  for other in take others { theirs.push(shelved(other, part_count)) }
 
   shares = even_shares(own, part_count, @workers.size)
   edit workers = @workers[..]
-  var sums = List.filled(workers.size, List.filled(stocks.size, Nat.zero()))
+  var sums = List.filled(workers.size, List.filled(theirs.size, Nat.zero()))
   parallel.each_index(workers.size, i => {
     for part in shares[i]..shares[i + 1] {
-      workers[i].add_products(own, stocks, part, edit sums[i])
+      workers[i].add_products(own, theirs, part, edit sums[i])
     }
   })
 
-  List.filled_by(stocks.size, other => counts.sum(sums.map(found => found[other])))
+  List.filled_by(theirs.size, other => counts.sum(sums.map(found => found[other])))
 }
 
 fn shelved<E: Edge>(take layer: Layer<E>, part_count: Size) -> List<Shelf<E>> {
   parallel.map(layer.batches, whole => {
     var shelf = Shelf.new<E>()
-    shelf.stock(whole, Grouping.new<E>([]), part_count)
+    shelf.fill(whole, Grouping.new<E>([]), part_count)
     shelf
   })
 }

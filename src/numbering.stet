@@ -71,18 +71,18 @@ fn retrace_all<E: Edge, F>(
     .map(number => Trail { route: Route { edges: endings, number } })
   frontier = sweeper.start()  // This frees the last counts.
 
-  // Each stretch is retraced while the one before it is being worked out.
+  // The crossings after each checkpoint are retraced while those before it are being worked out.
   (board, tiles) = (copy sweeper.table.board, copy sweeper.table.tiles)
-  var end: Int = length, stretch = List<Crossing<E>>()
+  var end: Int = length, crossings = List<Crossing<E>>()
   while checkpoints.pop() is some(checkpoint) {
     last = replace(edit end, checkpoint.column) - 1
-    (stretch, _) = parallel.both_complete(
+    (crossings, _) = parallel.both_complete(
       () => sweeper.crossings(copy checkpoint, last),
-      () => retrace(board, tiles, stretch.take(), edit trails),
+      () => retrace(board, tiles, crossings.take(), edit trails),
     )
   }
 
-  retrace(board, tiles, stretch, edit trails)
+  retrace(board, tiles, crossings, edit trails)
 
   // Two numbers that have placed the same tiles are still different, so they can't both end as 0.
   first = sweeper.table.first_edge()
@@ -100,12 +100,12 @@ data Trail<E: Edge> { route: Route<E>, pieces: Pieces = [] }
 fn retrace<E: Edge>(
   board: Board,
   tiles: [Tile],
-  take stretch: List<Crossing<E>>,
+  take crossings: List<Crossing<E>>,
   edit trails: [Trail<E>],
 ) {
-  few = stretch.size.ceil_div(8)
-  while not stretch.is_empty() {
-    latest = stretch.split_off(max(stretch.size - few, 0))
+  few = crossings.size.ceil_div(8)
+  while not crossings.is_empty() {
+    latest = crossings.split_off(max(crossings.size - few, 0))
     trails.parallel_each((_, edit trail) => {
       for crossing in reverse latest { trail.step_back(board, tiles, crossing) }
     })

@@ -244,7 +244,7 @@ fn weighted_sums_in(weights: [Integer], values: [Integer]) -> List<Bool> {
   order = weights.size
   if values.all(value => value.is_zero()) { return List.filled_by(values.size, i => i >= order) }
 
-  // It takes a stretch at a time, to save memory.
+  // It takes a block of values at a time, to save memory.
   var is_right = List.filled(min(order, values.size), false)
   while is_right.size < values.size {
     invariant every i in 0..is_right.size { is_right[i] == is_weighted_sum(weights, values, i) }

@@ -37,15 +37,15 @@ pub data Frontier<E: Edge> { column: Int, form: Form<E> }
 
 pub type Form<E: Edge> = listed(Layer<E>) | compiled(Lap<E>, Bands)
 
-// Frontiers with the same outline probably have the same edges, and the same moves ahead.
-data Outline { fingerprint: u64, terrain: Terrain }
+// Frontiers with the same signature probably have the same edges, and the same moves ahead.
+data Signature { fingerprint: u64, terrain: Terrain }
 
 pub type Sweep<E: Edge> {
   pub table: MoveTable<E>,
   pub readonly tuning: Tuning,
   pub crew: Crew<E>,
-  last_seen: Map<Outline, Int>,
-  cycles: Map<Outline, Frozen<Cycle<E>>?>,  // It has none where one couldn't be compiled.
+  last_seen: Map<Signature, Int>,
+  cycles: Map<Signature, Frozen<Cycle<E>>?>,  // It has none where one couldn't be compiled.
   spare_bytes: Int,
   scattered: Columns,  // Where there may be stretches.
   stock: Stock<E>,
@@ -271,20 +271,20 @@ fn Sweep.find_lap<E: Edge>(edit self, layer: Layer<E>, column: Int) -> Lap<E>? {
   likely_bytes = 8 * layer.size() * @table.board.width
   if likely_bytes >= @tuning.cache_bytes { return none }
 
-  outline = Outline { fingerprint: layer.fingerprint(), terrain: @table.terrain(column) }
-  period = column - (@last_seen.get(outline) else column)
-  @last_seen[outline] = column
+  signature = Signature { fingerprint: layer.fingerprint(), terrain: @table.terrain(column) }
+  period = column - (@last_seen.get(signature) else column)
+  @last_seen[signature] = column
 
-  if not @cycles.has(outline) {
+  if not @cycles.has(signature) {
     if period < 1 or likely_bytes >= @spare_bytes / period { return none }
 
     // Compiling a column takes as long as crossing several, or dozens if it overflows the cache.
     overhead = 2 + min(layer.size() >> 15, 30)
     if @lap_end(column, period) - column < @tuning.least_laps * (period + overhead) { return none }
-    @cycles[outline] = @compile_cycle(layer, column, period)
+    @cycles[signature] = @compile_cycle(layer, column, period)
   }
 
-  found = try (try @cycles.get(outline))
+  found = try (try @cycles.get(signature))
   for phase, terrain in found.terrains {
     if @table.terrain(column + phase) != terrain { return none }
   }
