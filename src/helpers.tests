@@ -2,6 +2,7 @@ import ./board { Board }
 import ./shapes { Shape }
 import ./tile { Cell, Tile }
 import ./tiling { Tiling }
+import ./tuning { Tuning }
 
 // Returns the shapes that a word stands for, as they're named.
 pub fn tiles_of(word: Str) -> List<Tile> { shapes.parse(word).map(shape => shape.tile()) }
@@ -24,4 +25,9 @@ pub fn tiling_of(rows: [Str]) -> Tiling {
   board = Board { width: rows.size, length: rows[0].size, holes }
   Tiling.of(board, pieces.values().map(piece => Tile(piece)), pieces.values())
     else panic("it covers the board")
+}
+
+// Scales all three budgets for memory. With 0, there are no cycles or stretches.
+pub fn with_memory(bytes: Size) -> Tuning {
+  Tuning { cycle_bytes: bytes, stock_bytes: bytes / 2, seam_bytes: bytes }
 }

@@ -17,6 +17,9 @@ pub fn Layer.bytes<E: Edge>(self) -> Int {
   @batches.sum(batch => 8 * batch.edges.size + batch.counts.bytes())
 }
 
+// Returns roughly how much memory the next column would take if it were compiled.
+pub fn Layer.compiled_bytes<E: Edge>(self, rows: Int) -> Int { 8 * @size() * rows }
+
 // Returns about how long each edge takes to cross a column, as measured, if each limb takes 1.
 pub fn Layer.crossing_cost<E: Edge>(self, span: Int) -> Int {
   8 * span.ceil_div(word_bits) + @bytes() / (8 * @size() + 8)

@@ -1,7 +1,8 @@
+import ./helpers { with_memory }
 import ./model { Sample }
 import ./shapes
-import ./sweep { Tuning }
 import ./totals
+import ./tuning { Tuning }
 
 fn every_number(total: Nat) -> List<Nat> {
   List.filled_by(Int(total.to_u64() else panic("it's small")), n => Nat.from_u64(u64(n)))
@@ -43,7 +44,7 @@ test "a long board's tilings differ, and don't depend on how the sweep is tuned"
     expect Set.of(drawn.map(found => as_model(found))).size
       == some_numbers(totals.total(puzzle)).size
 
-    other = Sweep.new<WideEdge>(puzzle, Tuning { part_size: 50, cache_bytes: 0 })
+    other = Sweep.new<WideEdge>(puzzle, Tuning { ..with_memory(0), part_size: 50 })
     expect retrace_all(other, total => some_numbers(total)) == drawn.map(found => found.pieces)
   }
 }
@@ -52,7 +53,7 @@ test "stretches change no tiling's number" {
   set_time_limit(120s)
   puzzle = model.scattered_puzzle(each(0..30))
   stretched = Sweep.new<u64>(puzzle, Tuning { stretch_caution: 0 })
-  swept = Sweep.new<u64>(puzzle, Tuning { cache_bytes: 0 })
+  swept = Sweep.new<u64>(puzzle, with_memory(0))
   expect retrace_all(stretched, total => some_numbers(total))
     == retrace_all(swept, total => some_numbers(total))
 }

@@ -20,16 +20,7 @@ import ./route { Placement, Route }
 import ./stock { Stock }
 import ./tally { Meter }
 import ./trellis { Moves }
-
-// These change the speed and never the answer. Tests use small ones.
-pub data Tuning {
-  part_size: Size = 1 << 10,
-  cache_bytes: Size = 1 << 30,
-  least_laps: Size = 4,  // How often a cycle has to come round to be worth compiling.
-  // Stretches that don't pay may waste one part in this many of the time.
-  stretch_caution: Size = 4,
-  seam_caution: Size = 1,  // How many times its cost a seam has to save.
-}
+import ./tuning { Tuning }
 
 // All the edges that can be reached by covering the columns before `column`, with the number of
 // ways to reach each.
@@ -61,7 +52,7 @@ pub fn Sweep.new<E: Edge>(puzzle: Puzzle, tuning: Tuning = Tuning {}) -> Sweep<E
     crew: Crew.new<E>(cores.count(), tuning.part_size),
     last_seen: Map(),
     cycles: Map(),
-    spare_bytes: tuning.cache_bytes,
+    spare_bytes: tuning.cycle_bytes,
     scattered: scattered_columns(puzzle.board),
     stock: Stock.new<E>(puzzle.span()),
     credit: 0,
@@ -220,9 +211,7 @@ fn scattered_columns(board: Board) -> Columns {
 // sweep only spends on that a share of what its plain crossings cost, and all that the stock saves.
 fn Sweep.find_stretch<E: Edge>(edit self, layer: Layer<E>, start: Int, end: Int) -> Lap<E>? {
   if not @scattered.start <= start < @scattered.end { return none }
-
-  // The stock needs room for a good few columns.
-  if 512 * layer.size() * @table.board.width >= @tuning.cache_bytes { return none }
+  if least_columns * layer.compiled_bytes(@table.board.width) >= @tuning.stock_bytes { return none }
 
   @credit += layer.crossing_cost(@table.span)
   if @credit < 8 * @tuning.stretch_caution * layer.compiling_cost(@table.span) { return none }
@@ -232,11 +221,17 @@ fn Sweep.find_stretch<E: Edge>(edit self, layer: Layer<E>, start: Int, end: Int)
 
 const longest_stretch = 2048
 
+// The stock is only used if it has room for more than this many columns.
+const least_columns = 32
+
+// A stretch stops compiling when it has filled one part in this many of the stock.
+const stretches_to_fill = 8
+
 // Strings columns together from the stock, and compiles those that it lacks. It stops early if it
 // runs out of credit, or has compiled so much that the totals would be held up.
 fn Sweep.lay_stretch<E: Edge>(edit self, layer: Layer<E>, start: Int, end: Int) -> Lap<E>? {
-  if @stock.bytes > @tuning.cache_bytes / 2 { @stock = Stock.new<E>(@table.span) }
-  most_bytes = @stock.bytes + @tuning.cache_bytes / 16
+  if @stock.bytes > @tuning.stock_bytes { @stock = Stock.new<E>(@table.span) }
+  most_bytes = @stock.bytes + @tuning.stock_bytes / stretches_to_fill
   saving = @tuning.stretch_caution * layer.crossing_cost(@table.span)
   cost = @tuning.stretch_caution * layer.compiling_cost(@table.span)
 
@@ -268,8 +263,8 @@ fn Sweep.lay_stretch<E: Edge>(edit self, layer: Layer<E>, start: Int, end: Int) 
 
 // Returns a cycle that probably starts with these edges.
 fn Sweep.find_lap<E: Edge>(edit self, layer: Layer<E>, column: Int) -> Lap<E>? {
-  likely_bytes = 8 * layer.size() * @table.board.width
-  if likely_bytes >= @tuning.cache_bytes { return none }
+  likely_bytes = layer.compiled_bytes(@table.board.width)
+  if likely_bytes >= @tuning.cycle_bytes { return none }
 
   signature = Signature { fingerprint: layer.fingerprint(), terrain: @table.terrain(column) }
   period = column - (@last_seen.get(signature) else column)

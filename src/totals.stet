@@ -5,8 +5,9 @@ import ./edge { Edge, WideEdge }
 import ./layer { Layer }
 import ./puzzle { Puzzle }
 import ./seam { Seam }
-import ./sweep { Frontier, Sweep, Tuning }
+import ./sweep { Frontier, Sweep }
 import ./tallied { TalliedWide, TalliedWord }
+import ./tuning { Tuning }
 
 // Calls `report` with the number of ways to tile the board's first column, its first two, and so on
 // to its whole length. They come in order, a few at a time.
@@ -89,7 +90,7 @@ fn meet_halfway<F>(
   }
 
   var left: Layer<u64>? = none, rights = List<Layer<u64>>(), lengths = List<Int>()
-  var spare_bytes: Int = sweeper.tuning.cache_bytes
+  var spare_bytes: Int = sweeper.tuning.seam_bytes
   for column in 0..=last {
     advance(edit sweeper, edit frontier, column, shortest, report)
     :listed(layer) = frontier.form else return none

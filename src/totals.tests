@@ -1,4 +1,5 @@
 import ./board { Board }
+import ./helpers { with_memory }
 import ./model { Sample }
 import ./shapes
 import ./tile { Cell }
@@ -11,12 +12,12 @@ fn totals_by<E: Edge>(puzzle: Puzzle, tuning: Tuning) -> List<Text> {
 }
 
 // This uses a seam wherever there can be one.
-fn totals_by_halves(puzzle: Puzzle, shortest: Int = 1, cache_bytes: Size = 1 << 30) -> List<Text> {
+fn totals_by_halves(puzzle: Puzzle, shortest: Int = 1, bytes: Size = 1 << 30) -> List<Text> {
   var found = List<Nat>()
   report_from(
     shortest,
     puzzle,
-    Tuning { cache_bytes, least_laps: 1000, seam_caution: 0 },
+    Tuning { ..with_memory(bytes), least_laps: 1000, seam_caution: 0 },
     more => found.extend(more),
   )
   found.map(count => "{count}")
@@ -56,15 +57,17 @@ test "each total of a larger board is what the model counts" {
 
 test "reusing columns changes no total of a longer board" (sample: Sample) {
   puzzle = sample.puzzle().with_length(30)
-  expected = totals_by<u64>(puzzle, Tuning { cache_bytes: 0 })
-  expect totals_by<u64>(puzzle, Tuning { cache_bytes: each(300, 1 << 20), least_laps: each(0, 4) })
-    == expected
+  expected = totals_by<u64>(puzzle, with_memory(0))
+  expect totals_by<u64>(puzzle, Tuning {
+    ..with_memory(each(300, 1 << 20)),
+    least_laps: each(0, 4),
+  }) == expected
 }
 
 test "a kept column isn't used where a distant hole is in the way" {
   board = Board { width: 3, length: 40, holes: Set.of([Cell { column: 30, row: each(0..3) }]) }
   puzzle = Puzzle(board, shapes.parse("x") + shapes.parse("1x4"), :free)
-  expect totals_by<u64>(puzzle, Tuning {}) == totals_by<u64>(puzzle, Tuning { cache_bytes: 0 })
+  expect totals_by<u64>(puzzle, Tuning {}) == totals_by<u64>(puzzle, with_memory(0))
 }
 
 test "it agrees with published counts" {
@@ -130,7 +133,7 @@ test "meeting halfway changes no total, and nor does giving up on it" {
     expected = totals_by<u64>(puzzle, Tuning {})
     expect totals_by_halves(puzzle) == expected
     expect totals_by_halves(puzzle, length) == expected.last_items(1)
-    expect totals_by_halves(puzzle.with_length(25), cache_bytes: 500) == expected[..25]
+    expect totals_by_halves(puzzle.with_length(25), bytes: 500) == expected[..25]
   }
 }
 
@@ -175,7 +178,7 @@ test "reusing columns changes no total with limits" {
     puzzle = model.with_limits(Sample.from_seed(seed).puzzle().with_length(40), seed)
     var reused = List<Nat>(), swept = List<Nat>()
     report_from(1, puzzle, Tuning { least_laps: 0 }, more => reused.extend(more))
-    report_from(1, puzzle, Tuning { cache_bytes: 0 }, more => swept.extend(more))
+    report_from(1, puzzle, with_memory(0), more => swept.extend(more))
     expect reused == swept
   }
 }
@@ -186,11 +189,11 @@ test "stretches change no total, even with limits, or with little credit or memo
   unlimited = model.scattered_puzzle(seed)
   puzzle = if seed % 3 == 0 { model.with_limits(unlimited, seed) } else { unlimited }
   var swept = List<Nat>()
-  report_from(1, puzzle, Tuning { cache_bytes: 0 }, more => swept.extend(more))
+  report_from(1, puzzle, with_memory(0), more => swept.extend(more))
   for tuning in [
     Tuning { stretch_caution: 0 },
     Tuning { stretch_caution: 1 },
-    Tuning { stretch_caution: 0, cache_bytes: 40_000 },
+    Tuning { ..with_memory(40_000), stretch_caution: 0 },
   ] {
     var stretched = List<Nat>()
     report_from(1, puzzle, tuning, more => stretched.extend(more))
