@@ -2,10 +2,12 @@
 import big { Nat }
 import parallel
 import ./board { Board }
+import ./crossing { Crossing, crossings_from }
 import ./edge { Edge, WideEdge }
+import ./frontier { Frontier }
 import ./puzzle { Puzzle }
 import ./route { Route }
-import ./sweep { Crossing, Frontier, Sweep }
+import ./sweep { Sweep }
 import ./tallied { TalliedWide, TalliedWord }
 import ./tile { Cell, Tile }
 import ./tiling { Pieces, Tiling }
@@ -77,7 +79,7 @@ fn retrace_all<E: Edge, F>(
   while checkpoints.pop() is some(checkpoint) {
     last = replace(edit end, checkpoint.column) - 1
     (crossings, _) = parallel.both_complete(
-      () => sweeper.crossings(copy checkpoint, last),
+      () => crossings_from(edit sweeper, copy checkpoint, last),
       () => retrace(board, tiles, crossings.take(), edit trails),
     )
   }

@@ -4,27 +4,19 @@
 // one way.
 import big { Nat }
 import cores
-import ./bands { Bands, Detail }
+import ./bands { Detail }
 import ./batch { Batch }
 import ./counts { Counts }
 import ./crew { Crew }
 import ./cycle_finder { CycleFinder }
 import ./edge { Edge }
+import ./frontier { Frontier }
 import ./lap { Lap }
 import ./layer { Layer }
 import ./move_table { MoveTable }
 import ./puzzle { Puzzle }
-import ./route { Placement, Route }
 import ./stretch_finder { StretchFinder }
-import ./tally { Meter }
-import ./trellis { Moves }
 import ./tuning { Tuning }
-
-// All the edges that can be reached by covering the columns before `column`, with the number of
-// ways to reach each.
-pub data Frontier<E: Edge> { column: Int, form: Form<E> }
-
-pub type Form<E: Edge> = listed(Layer<E>) | compiled(Lap<E>, Bands)
 
 pub type Sweep<E: Edge> {
   pub table: MoveTable<E>,
@@ -54,40 +46,6 @@ pub fn Sweep.start<E: Edge>(self) -> Frontier<E> {
   }
 }
 
-// Returns the number of tilings that end exactly at the frontier.
-pub fn Frontier.total<E: Edge>(self, meter: Meter) -> Nat {
-  match @form {
-    :listed(layer) => layer.count_where(last => ends_tiling(last, meter))
-    :compiled(lap, counts) => {
-      var total = Nat.zero()
-      for slot, last in lap.edges(@column) {
-        if not edge.is_flat(last) { break }
-        if ends_tiling(last, meter) { total = total.add(counts.get(slot)) }
-      }
-
-      total
-    }
-  }
-}
-
-// Returns the edges that those tilings end with, in order.
-pub fn Frontier.endings<E: Edge>(self, meter: Meter) -> List<E> {
-  var found = match @form {
-    :listed(layer) =>
-      layer.batches.flat_map(batch => batch.edges.filter(last => ends_tiling(last, meter)))
-    :compiled(lap, _) => lap.edges(@column).filter(last => ends_tiling(last, meter))
-  }
-
-  found.sort()
-  found.dedup()
-  found
-}
-
-// An edge that has passed an upper bound is never reached.
-inline fn ends_tiling<E: Edge>(last: E, meter: Meter) -> Bool {
-  edge.is_flat(last) and meter.is_met(at => last.tally_word(at))
-}
-
 pub fn Sweep.skip_to<E: Edge>(edit self, edit frontier: Frontier<E>, end: Int) {
   while frontier.column < end {
     @advance(edit frontier, end, _ => :nothing, (take _) => {})
@@ -115,7 +73,11 @@ pub fn Sweep.report_to<E: Edge, F>(
 }
 
 // Returns this frontier, and each later one up to the column `last`.
-fn Sweep.frontiers<E: Edge>(edit self, take frontier: Frontier<E>, last: Int) -> List<Frontier<E>> {
+pub fn Sweep.frontiers<E: Edge>(
+  edit self,
+  take frontier: Frontier<E>,
+  last: Int,
+) -> List<Frontier<E>> {
   var found: List<Frontier<E>> = [frontier]
   while frontier.column < last {
     @advance(edit frontier, last, _ => :all_counts, (take passed) => found.append(passed))
@@ -137,7 +99,8 @@ fn Sweep.advance<E: Edge, F>(
   @change_form(edit frontier, end)
   match edit frontier.form {
     :listed(layer) => {
-      @cross(edit layer, frontier.column)
+      moves = @table.moves(frontier.column)
+      @crew.cross(edit layer, moves.value)
       frontier.column += 1
     }
     :compiled(lap, counts) => {
@@ -157,18 +120,6 @@ fn Sweep.advance<E: Edge, F>(
   }
 }
 
-fn Sweep.cross<E: Edge>(edit self, edit layer: Layer<E>, column: Int) {
-  moves = @table.moves(column)
-  @crew.cross(edit layer, moves.value)
-}
-
-// Lists the edges again, if it's at the end of a lap.
-pub fn Frontier.finish_lap<E: Edge>(edit self) {
-  if @form is :compiled(lap, counts) and @column == lap.end {
-    @form = :listed(Layer(Batch { edges: lap.edges(lap.end).list(), counts: counts.counts() }))
-  }
-}
-
 // Leaves a lap at its end, and enters another if that would pay.
 fn Sweep.change_form<E: Edge>(edit self, edit frontier: Frontier<E>, end: Int) {
   frontier.finish_lap()
@@ -177,38 +128,4 @@ fn Sweep.change_form<E: Edge>(edit self, edit frontier: Frontier<E>, end: Int) {
     else @cycles.find(layer, frontier.column, edit @table, edit @crew)
     else return
   if lap.admit(@crew.merged(layer)) is some(counts) { frontier.form = :compiled(lap, counts) }
-}
-
-// All that's needed to retrace a route across one column.
-pub data Crossing<E: Edge> { column: Int, moves: Frozen<List<Moves<E>>>, entries: Entries<E> }
-
-// Each edge is listed once.
-pub type Entries<E: Edge> = listed(Batch<E>) | compiled(Lap<E>, Bands)
-
-// Returns the crossings of the columns from the frontier's to `last`.
-pub fn Sweep.crossings<E: Edge>(
-  edit self,
-  take first: Frontier<E>,
-  last: Int,
-) -> List<Crossing<E>> {
-  frontiers = @frontiers(first, last)
-  var found = List<Crossing<E>>()
-  for frontier in take frontiers {
-    entries: Entries<E> = match take frontier.form {
-      :listed(layer) => :listed(@crew.merged(layer))
-      :compiled(lap, counts) => :compiled(lap, counts)
-    }
-
-    found.push(Crossing { column: frontier.column, moves: @table.moves(frontier.column), entries })
-  }
-
-  found
-}
-
-pub fn Crossing.retrace<E: Edge>(self, edit route: Route<E>) -> List<Placement> {
-  match @entries {
-    :listed(batch) => route.retrace(batch.edges, slot => batch.counts.get(slot), @moves.value)
-    :compiled(lap, counts) =>
-      route.retrace(lap.edges(@column), slot => counts.get(slot), @moves.value)
-  }
 }

@@ -2,10 +2,11 @@
 import big { Nat }
 import ./dominoes
 import ./edge { Edge, WideEdge }
+import ./frontier { Frontier }
 import ./layer { Layer }
 import ./puzzle { Puzzle }
 import ./seam { Seam }
-import ./sweep { Frontier, Sweep }
+import ./sweep { Sweep }
 import ./tallied { TalliedWide, TalliedWord }
 import ./tuning { Tuning }
 
