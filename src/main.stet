@@ -71,33 +71,32 @@ fn read_board(options: BoardOptions) -> Board {
   }
 }
 
-fn read_rules(options: LimitOptions, named: [Shape], turns: Turns) -> List<Rule> {
-  options.rules(named, turns) catch e { fail Refusal { message: e.message() } }
-}
+// A puzzle as it's asked for. Its shapes aren't tiles yet, since making a large one is slow.
+data Request { board: Board, named: List<Shape>, turns: Turns, rules: List<Rule> }
 
-fn read_puzzle(
+fn read_request(
   words: [Text],
   turns: Turns,
   options: BoardOptions,
   limited: LimitOptions,
-) -> Puzzle {
-  (board, named) = (read_board(options), read_shapes(words))
-  Puzzle(board, named, turns, read_rules(limited, named, turns))
+) -> Request {
+  board = read_board(options)
+  named = read_shapes(words)
+  rules = limited.rules(named, turns) catch e { fail Refusal { message: e.message() } }
+  Request { board, named, turns, rules }
 }
 
-// Returns none if the board's area shows that it has no tilings. That's known before the shapes are
-// made into tiles, which is slow for a large one.
-fn read_hopeful_puzzle(
-  words: [Text],
-  turns: Turns,
-  options: BoardOptions,
-  limited: LimitOptions,
-) -> Puzzle? {
-  (board, named) = (read_board(options), read_shapes(words))
-  rules = read_rules(limited, named, turns)
-  if area.rules_out(board, named, turns) { return none }
-  if rules.any(rule => area.rules_out_limit(rule, board, named, turns)) { return none }
-  Puzzle(board, named, turns, rules)
+// Returns true if the board's area shows that it has no tilings.
+fn Request.is_ruled_out(self) -> Bool {
+  area.rules_out(@board, @named, @turns)
+    or @rules.any(rule => area.rules_out_limit(rule, @board, @named, @turns))
+}
+
+fn Request.puzzle(take self) -> Puzzle { Puzzle(@board, @named, @turns, @rules) }
+
+fn show_total(take request: Request) {
+  total = if request.is_ruled_out() { Nat.zero() } else { totals.total(request.puzzle()) }
+  Console.print("{total}")
 }
 
 fn show_counts(puzzle: Puzzle) {
@@ -155,7 +154,10 @@ fn read_choices(list: Str) -> List<Choice> {
   })
 }
 
-fn show_tilings(choices: [Choice], puzzle: Puzzle, options: DrawOptions) {
+fn show_tilings(choices: [Choice], take request: Request, options: DrawOptions) {
+  if request.is_ruled_out() { fail NoSuchTiling { total: Nat.zero() } }
+
+  puzzle = request.puzzle()
   var headings = List<Text>()
   tilings = numbering.tilings(puzzle, total => {
     numbers =
@@ -164,17 +166,19 @@ fn show_tilings(choices: [Choice], puzzle: Puzzle, options: DrawOptions) {
     numbers
   })
 
-  // The letters may run out, and then nothing is drawn.
-  grids = if options.in_letters { tilings.map(tiling => letters.draw(tiling)) } else { [] }
-  for i, tiling in tilings {
-    if i > 0 { Console.print("") }
-    drawing = if options.in_letters {
-      grids[i]
-    } else {
-      outline.draw(tiling, band_columns(puzzle.board.length))
-    }
+  if options.in_letters {
+    // The letters may run out in any of the tilings, and then none is printed.
+    grids = tilings.map(tiling => letters.draw(tiling))
+    show_drawings(headings, i => grids[i])
+  } else {
+    show_drawings(headings, i => outline.draw(tilings[i], band_columns(puzzle.board.length)))
+  }
+}
 
-    Console.print("{headings[i]}\n{drawing}")
+fn show_drawings(headings: [Text], drawing_at: fn(Size) -> Text) {
+  for i, heading in headings {
+    if i > 0 { Console.print("") }
+    Console.print("{heading}\n{drawing_at(i)}")
   }
 }
 
@@ -194,20 +198,14 @@ fn show_shapes(named: [Shape], turns: Turns) {
 }
 
 fn run(options: Options) {
+  turns = options.turns
   match options.command {
-    :count(words, board, limited) => show_counts(read_puzzle(words, options.turns, board, limited))
-    :total(words, board, limited) => {
-      hopeful =
-        read_hopeful_puzzle(words, options.turns, board, limited) else return Console.print("0")
-      Console.print("{totals.total(hopeful)}")
-    }
-    :draw(numbers, words, board, limited, draw_options) => {
-      choices = read_choices(numbers)
-      hopeful = read_hopeful_puzzle(words, options.turns, board, limited)
-        else fail NoSuchTiling { total: Nat.zero() }
-      show_tilings(choices, hopeful, draw_options)
-    }
-    :shapes(words) => show_shapes(read_shapes(words), options.turns)
+    :count(words, board, limited) =>
+      show_counts(read_request(words, turns, board, limited).puzzle())
+    :total(words, board, limited) => show_total(read_request(words, turns, board, limited))
+    :draw(numbers, words, board, limited, draw_options) =>
+      show_tilings(read_choices(numbers), read_request(words, turns, board, limited), draw_options)
+    :shapes(words) => show_shapes(read_shapes(words), turns)
   }
 }
 
