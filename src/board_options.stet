@@ -24,7 +24,7 @@ pub table BoardError | message: Str {
   no_width           | "the board needs --width, or a picture after --board"
   no_length          | "the board needs --length, or a picture after --board"
   bad_picture        | "--board needs rows of x and . with a slash between them, as in xxx/x.x/xxx"
-  empty_row          | "--board has an empty row. A row of holes is written with periods"
+  empty_row          | "--board {shapes.empty_row_message}"
   other_width        | "--width isn't the number of rows in --board"
   bad_hole           | "--hole needs a row and a column, as in 2,5"
   hole_off_board     | "a hole is off the board"

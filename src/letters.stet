@@ -9,6 +9,10 @@ import ./tiling { Pieces, Tiling }
 // A piece's neighbors have every character that it could take.
 pub data OutOfLetters {}
 
+pub fn OutOfLetters.message(self) -> Text {
+  "a piece's neighbors have all the letters and digits. Leave out --letters to draw the outlines"
+}
+
 pub fn draw(tiling: Tiling) -> Text { rows_of(tiling).map(row => row.utf8_lossy()).join("\n") }
 
 fn rows_of(drawn: Tiling) -> List<List<u8>> {

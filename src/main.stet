@@ -218,10 +218,7 @@ fn main() -> u8 {
   run(options) catch e {
     return match e {
       NoSuchTiling(missing) => report(1, missing.message())
-      OutOfLetters(_) => report(
-        1,
-        "a piece's neighbors have all the letters and digits. Leave out --letters to draw the outlines",
-      )
+      OutOfLetters(shortage) => report(1, shortage.message())
       Refusal(refusal) => report(2, refusal.message)
     }
   }

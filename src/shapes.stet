@@ -91,7 +91,7 @@ pub fn Shape.standard_form(self, turns: Turns) -> Shape {
 pub table ShapeError | message: Str {
   unknown            | "isn't a shape. Give a name such as L4, a size such as 2x3 or a picture such as xx/x."
   empty              | "has no squares"
-  empty_row          | "has an empty row. A row of holes is written with periods"
+  empty_row          | empty_row_message
   disconnected       | "isn't in one piece"
 }
 
@@ -208,6 +208,9 @@ pub data Picture { rows: Int, columns: Int, squares: List<Cell> }
 const line_ends = ascii_set("\r\n")
 
 pub type PictureError = bad_symbol | empty_row
+
+// This follows the name of a shape or an option.
+pub const empty_row_message = "has an empty row. A row of holes is written with periods"
 
 // A row ends with a slash, a line break, or a slash and then a line break. A CR is left before each
 // slash if those were put in place of a Windows file's LFs.
