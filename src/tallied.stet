@@ -1,6 +1,7 @@
 // An edge that carries a tally. Two ways to reach the same cells are only merged if the limits
 // can't tell them apart, so the rest of the sweep needn't know about limits.
 import ./edge { Edge, Rows, WideEdge }
+import ./folding { fold_each }
 import ./tally { LongTally, Tally }
 
 // In a tile's mask, the tally is the tile's charge. Edges are ordered by their cells first.
@@ -48,7 +49,7 @@ pub Tallied<E: Edge, T: Tally> is Edge {
     Tallied { cells: @cells.flipped(width), tally: @tally }
   }
 
-  fn fold_all(edit edges: [Tallied<E, T>], width: Rows) { edge.fold_each(edit edges, width) }
+  fn fold_all(edit edges: [Tallied<E, T>], width: Rows) { fold_each(edit edges, width) }
 
   inline fn digest(self) -> u64 { @tally.mixed_into(@cells.digest()) }
 }

@@ -1,5 +1,5 @@
 // How a word's cells fall into columns.
-part of edge
+part of folding
 
 proof fn has_one_image(word: u64, image: u64, width: Rows) {
   require is_in_whole_columns(word, width)
