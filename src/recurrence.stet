@@ -28,12 +28,7 @@ pub fn propose(totals: [Nat], start: Size, least_predicted: Int) -> Recurrence? 
     every n in found.holds_from..totals.size { is_predicted(found.terms, totals, n) }
   }
 
-  // It predicted each of the totals that were held back.
-  claim if result is some(found) {
-    every n in found.first_predicted..totals.size { is_predicted(found.terms, totals, n) }
-  }
-
-  // It's said to hold for all of those, and enough of them aren't 0.
+  // Those include all the totals that were held back, and enough of these aren't 0.
   claim if result is some(found) {
     found.holds_from <= found.first_predicted <= totals.size - least_predicted
       and totals[found.first_predicted..].count(total => total.value() != 0) >= 5
