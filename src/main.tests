@@ -2,7 +2,8 @@
 import big { Integer }
 import random
 import server/scenarios { CommandResult, run_command, start_command }
-import ./model { Sample }
+import ./model
+import ./samples { Sample }
 
 fn with_tool(scene: fn()) { scenarios.run(main, autostart: false, scene) }
 
@@ -542,7 +543,7 @@ test "any board of the wrong area is answered at once, however large it or its s
 
 test "total and draw say that a board has no tilings only if the model finds none" with scenarios {
   sample = Sample.from_seed(each(0..300)).small()
-  expected = sample.total(sample.length)
+  expected = model.total(sample, sample.length)
   with_tool(() => {
     expect run_command("total {sample.arguments()}") == prints("{expected}")
     expect run_command("draw 0 {sample.arguments()}").exit_code == if expected == 0 { 1 } else { 0 }
@@ -629,7 +630,7 @@ test "count and total give the number of the model's tilings that meet the limit
   limits = sample.some_limits(seed)
   arguments = "{sample.arguments()} {limits.map(limit => limit.arguments()).join(" ")}"
   expected = List.filled_by(sample.length, i => {
-    sample.tilings(i + 1).count(found => limits.all(limit => limit.is_met_by(found, sample.turns)))
+    model.tilings(sample, i + 1).count(found => model.meets_all(found, limits, sample.turns))
   })
 
   with_tool(() => {

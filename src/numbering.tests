@@ -1,5 +1,6 @@
 import ./helpers { with_memory }
-import ./model { Sample }
+import ./model
+import ./samples { Sample }
 import ./shapes
 import ./totals
 import ./tuning { Tuning }
@@ -16,7 +17,7 @@ fn in_order(pieces: Pieces) -> model.Tiling {
 
 fn expect_each_tiling_once(sample: Sample) {
   drawn = tilings(sample.puzzle(), total => every_number(total)).map(found => as_model(found))
-  expect drawn.sorted() == sample.tilings(sample.length).keys().sorted()
+  expect drawn.sorted() == model.tilings(sample, sample.length).keys().sorted()
 }
 
 test "the numbers below the total give each of the model's tilings once" (sample: Sample) {
@@ -51,7 +52,7 @@ test "a long board's tilings differ, and don't depend on how the sweep is tuned"
 
 test "stretches change no tiling's number" {
   set_time_limit(120s)
-  puzzle = model.scattered_puzzle(each(0..30))
+  puzzle = samples.scattered_puzzle(each(0..30))
   stretched = Sweep.new<u64>(puzzle, Tuning { stretch_caution: 0 })
   swept = Sweep.new<u64>(puzzle, with_memory(0))
   expect retrace_all(stretched, total => some_numbers(total))
@@ -66,7 +67,7 @@ test "an edge may take more than a word" {
 
 test "the numbers give each of the model's tilings once, where the sweep goes round a cycle" {
   set_time_limit(120s)
-  (width, shape, hole): (model.Width, model.Shape, u8?) =
+  (width, shape, hole): (samples.Width, samples.Shape, u8?) =
     each((2, :domino, none), (3, :bar, none), (3, :domino, 0))
   sample = Sample {
     width,
@@ -80,7 +81,7 @@ test "the numbers give each of the model's tilings once, where the sweep goes ro
 
   sweeper = Sweep.new<u64>(sample.puzzle(), Tuning { least_laps: 0 })
   drawn = retrace_all(sweeper, total => every_number(total)).map(pieces => in_order(pieces))
-  expect drawn.size > 50 and drawn.sorted() == sample.tilings(12).keys().sorted()
+  expect drawn.size > 50 and drawn.sorted() == model.tilings(sample, 12).keys().sorted()
 }
 
 test "a board has the right total and different tilings, whether or not a column fits in a word" {
@@ -88,9 +89,9 @@ test "a board has the right total and different tilings, whether or not a column
   side = each(21, 32, 63, 64, 65)
   var tiled = 0
   for seed in 0..24 {
-    small = model.varied_puzzle(seed)
+    small = samples.varied_puzzle(seed)
     spare_rows = side - small.board.width
-    puzzle = model.walled_in(small, side, [0, spare_rows / 2, spare_rows][seed % 3])
+    puzzle = samples.walled_in(small, side, [0, spare_rows / 2, spare_rows][seed % 3])
     total = totals.total(puzzle)
     expect "{total}" == "{model.total_by_bits(small, small.board.length)}"
 
@@ -112,7 +113,7 @@ test "limits strike out just the tilings that break them, and the rest keep thei
     all = tilings(sample.puzzle(), total => every_number(total)).map(found => as_model(found))
     kept =
       tilings(sample.puzzle(limits), total => every_number(total)).map(found => as_model(found))
-    expect kept == all.filter(found => limits.all(limit => limit.is_met_by(found, sample.turns)))
+    expect kept == all.filter(found => model.meets_all(found, limits, sample.turns))
     struck += Int(1 < kept.size < all.size)
   }
 
@@ -138,7 +139,7 @@ test "they keep their order through folds and cycles, with either kind of tally"
   all = tilings(unlimited, total => every_number(total)).map(found => found.pieces)
   var struck = 0
   for seed in 0..40 {
-    puzzle = model.with_limits(unlimited, seed)
+    puzzle = samples.with_limits(unlimited, seed)
     expected = all.filter(pieces => meets_limits(pieces, puzzle))
     expect tilings(puzzle, total => every_number(total)).map(found => found.pieces) == expected
 

@@ -1,6 +1,7 @@
 import ./board { Board }
 import ./helpers { with_memory }
-import ./model { Sample }
+import ./model
+import ./samples { Sample }
 import ./shapes
 import ./tile { Cell }
 
@@ -44,14 +45,14 @@ fn expect_totals(sample: Sample, expected: [Text]) {
 
 test "each total is the number of tilings that the model lists" (any_size: Sample) {
   sample = any_size.small()
-  expect_totals(sample, List.filled_by(sample.length, i => "{sample.tilings(i + 1).size}"))
+  expect_totals(sample, List.filled_by(sample.length, i => "{model.tilings(sample, i + 1).size}"))
 }
 
 test "each total of a larger board is what the model counts" {
   set_time_limit(120s)
   for seed in 0..300 {
     sample = Sample.from_seed(seed)
-    expect_totals(sample, List.filled_by(sample.length, i => "{sample.total(i + 1)}"))
+    expect_totals(sample, List.filled_by(sample.length, i => "{model.total(sample, i + 1)}"))
   }
 }
 
@@ -121,7 +122,7 @@ test "edges are only merged with their images where the rest of the board is sym
     period: none,
   }
 
-  expect_totals(sample, List.filled_by(12, i => "{sample.total(i + 1)}"))
+  expect_totals(sample, List.filled_by(12, i => "{model.total(sample, i + 1)}"))
 }
 
 test "meeting halfway changes no total, and nor does giving up on it" {
@@ -142,7 +143,7 @@ test "the lookahead, folds and seams change no total, with whole families and od
   var tiled = 0
   first = 100 * each(0..4)
   for seed in first..first + 100 {
-    puzzle = model.varied_puzzle(seed)
+    puzzle = samples.varied_puzzle(seed)
     length = puzzle.board.length
     expected = List.filled_by(length, i => "{model.total_by_bits(puzzle, i + 1)}")
     expect totals_by<u64>(puzzle, Tuning { least_laps: 0 }) == expected
@@ -159,8 +160,8 @@ test "limits give the model's totals, with whole families and odd shapes, and an
   var struck = 0
   first = 50 * each(0..4)
   for seed in first..first + 50 {
-    unlimited = model.varied_puzzle(seed)
-    puzzle = model.with_limits(unlimited, seed)
+    unlimited = samples.varied_puzzle(seed)
+    puzzle = samples.with_limits(unlimited, seed)
     length = puzzle.board.length
     expected = List.filled_by(length, i => "{model.total_by_bits(puzzle, i + 1)}")
     expect totals_by_halves(puzzle) == expected
@@ -175,7 +176,7 @@ test "limits give the model's totals, with whole families and odd shapes, and an
 test "reusing columns changes no total with limits" {
   set_time_limit(120s)
   for seed in 0..40 {
-    puzzle = model.with_limits(Sample.from_seed(seed).puzzle().with_length(40), seed)
+    puzzle = samples.with_limits(Sample.from_seed(seed).puzzle().with_length(40), seed)
     var reused = List<Nat>(), swept = List<Nat>()
     report_from(1, puzzle, Tuning { least_laps: 0 }, more => reused.extend(more))
     report_from(1, puzzle, with_memory(0), more => swept.extend(more))
@@ -186,8 +187,8 @@ test "reusing columns changes no total with limits" {
 test "stretches change no total, even with limits, or with little credit or memory" {
   set_time_limit(120s)
   seed = each(0..80)
-  unlimited = model.scattered_puzzle(seed)
-  puzzle = if seed % 3 == 0 { model.with_limits(unlimited, seed) } else { unlimited }
+  unlimited = samples.scattered_puzzle(seed)
+  puzzle = if seed % 3 == 0 { samples.with_limits(unlimited, seed) } else { unlimited }
   var swept = List<Nat>()
   report_from(1, puzzle, with_memory(0), more => swept.extend(more))
   for tuning in [
