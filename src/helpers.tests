@@ -1,7 +1,7 @@
 import ./board { Board }
 import ./shapes { Shape }
 import ./tile { Cell, Tile }
-import ./tiling { Tiling }
+import ./tiling { Pieces, Tiling }
 import ./tuning { Tuning }
 
 // Returns the shapes that a word stands for, as they're named.
@@ -10,6 +10,11 @@ pub fn tiles_of(word: Str) -> List<Tile> { shapes.parse(word).map(shape => shape
 // The words have spaces between them.
 pub fn shapes_of(words: Str) -> List<Shape> {
   words.words().list().flat_map(word => shapes.parse(word))
+}
+
+// The pieces may have any shapes.
+pub fn tiling_on(board: Board, pieces: Pieces) -> Tiling {
+  Tiling.of(board, pieces.map(piece => Tile(piece)), pieces) else panic("it covers the board")
 }
 
 // Each letter is a piece, and a period is a hole.
@@ -22,9 +27,7 @@ pub fn tiling_of(rows: [Str]) -> Tiling {
   var pieces = Map<u8, List<Cell>>()
   for (letter, cell) in cells { pieces.get_or_insert(letter, []).push(cell) }
   holes = Set.of(pieces.swap_remove('.') else [])
-  board = Board { width: rows.size, length: rows[0].size, holes }
-  Tiling.of(board, pieces.values().map(piece => Tile(piece)), pieces.values())
-    else panic("it covers the board")
+  tiling_on(Board { width: rows.size, length: rows[0].size, holes }, pieces.values())
 }
 
 // Scales all three budgets for memory. With 0, there are no cycles or stretches.

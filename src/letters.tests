@@ -1,5 +1,5 @@
 import random
-import ./helpers { tiles_of, tiling_of }
+import ./helpers { tiles_of, tiling_of, tiling_on }
 import ./model
 
 test "a named piece is a capital, and a hole is a period" {
@@ -41,8 +41,7 @@ fn crowded(digits: Int) -> Tiling {
   var pieces: Pieces = []
   length = lay_bar(edit pieces, Cell { column: 0, row: 6 }, digits)
   holes = Set.of(Tile.rectangle(7, length).cells).difference(Set.of(pieces.flatten()))
-  Tiling.of(Board { width: 7, length, holes }, pieces.map(piece => Tile(piece)), pieces)
-    else panic("it covers the board")
+  tiling_on(Board { width: 7, length, holes }, pieces)
 }
 
 test "a piece takes the lowest digit that no neighbor has, until they run out" {
@@ -90,7 +89,7 @@ fn scattered(seed: Int) -> Tiling {
     pieces.push(piece)
   }
 
-  Tiling.of(board, pieces.map(piece => Tile(piece)), pieces) else panic("it covers the board")
+  tiling_on(board, pieces)
 }
 
 test "any tiling has the model's letters" {

@@ -5,36 +5,37 @@ import ./samples { Sample }
 import ./shapes
 import ./tile { Cell }
 
+// Returns all the totals that `count` reports.
+fn collected(count: fn(fn([Nat]))) -> List<Text> {
+  var found = List<Text>()
+  count(more => found.extend(more.map(each_one => "{each_one}")))
+  found
+}
+
+// This counts as the command does.
+fn all_totals(puzzle: Puzzle) -> List<Text> { collected(report => each_total(puzzle, report)) }
+
 // This sweeps the whole board.
 fn totals_by<E: Edge>(puzzle: Puzzle, tuning: Tuning) -> List<Text> {
-  var sweeper = Sweep.new<E>(puzzle, tuning), frontier = sweeper.start(), found = List<Nat>()
-  sweeper.report_to(edit frontier, puzzle.board.length, more => found.extend(more))
-  found.map(count => "{count}")
+  collected(report => sweep_whole(1, Sweep.new<E>(puzzle, tuning), report))
+}
+
+// This chooses the kind of edge, and may use a seam.
+fn tuned_totals(puzzle: Puzzle, tuning: Tuning, shortest: Int = 1) -> List<Text> {
+  collected(report => report_from(shortest, puzzle, tuning, report))
 }
 
 // This uses a seam wherever there can be one.
 fn totals_by_halves(puzzle: Puzzle, shortest: Int = 1, bytes: Size = 1 << 30) -> List<Text> {
-  var found = List<Nat>()
-  report_from(
-    shortest,
-    puzzle,
-    Tuning { ..with_memory(bytes), least_laps: 1000, seam_caution: 0 },
-    more => found.extend(more),
-  )
-  found.map(count => "{count}")
+  tuned_totals(puzzle, Tuning { ..with_memory(bytes), least_laps: 1000, seam_caution: 0 }, shortest)
 }
 
 fn totals_of(word: Str, width: shapes.Side, length: shapes.Side) -> List<Text> {
-  puzzle = Puzzle(Board { width, length }, shapes.parse(word), :free)
-  var found = List<Nat>()
-  each_total(puzzle, more => found.extend(more))
-  found.map(count => "{count}")
+  all_totals(Puzzle(Board { width, length }, shapes.parse(word), :free))
 }
 
 fn expect_totals(sample: Sample, expected: [Text]) {
-  var reported = List<Text>()
-  each_total(sample.puzzle(), more => reported.extend(more.map(count => "{count}")))
-  expect reported == expected
+  expect all_totals(sample.puzzle()) == expected
   expect "{total(sample.puzzle())}" == expected[expected.size - 1]
   expect totals_by_halves(sample.puzzle()) == expected
   expect totals_by<u64>(sample.puzzle(), Tuning {}) == expected
@@ -177,10 +178,7 @@ test "reusing columns changes no total with limits" {
   set_time_limit(120s)
   for seed in 0..40 {
     puzzle = samples.with_limits(Sample.from_seed(seed).puzzle().with_length(40), seed)
-    var reused = List<Nat>(), swept = List<Nat>()
-    report_from(1, puzzle, Tuning { least_laps: 0 }, more => reused.extend(more))
-    report_from(1, puzzle, with_memory(0), more => swept.extend(more))
-    expect reused == swept
+    expect tuned_totals(puzzle, Tuning { least_laps: 0 }) == tuned_totals(puzzle, with_memory(0))
   }
 }
 
@@ -189,15 +187,12 @@ test "stretches change no total, even with limits, or with little credit or memo
   seed = each(0..80)
   unlimited = samples.scattered_puzzle(seed)
   puzzle = if seed % 3 == 0 { samples.with_limits(unlimited, seed) } else { unlimited }
-  var swept = List<Nat>()
-  report_from(1, puzzle, with_memory(0), more => swept.extend(more))
+  swept = tuned_totals(puzzle, with_memory(0))
   for tuning in [
     Tuning { stretch_caution: 0 },
     Tuning { stretch_caution: 1 },
     Tuning { ..with_memory(40_000), stretch_caution: 0 },
   ] {
-    var stretched = List<Nat>()
-    report_from(1, puzzle, tuning, more => stretched.extend(more))
-    expect stretched == swept
+    expect tuned_totals(puzzle, tuning) == swept
   }
 }
