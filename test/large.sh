@@ -1,20 +1,7 @@
 #!/bin/sh
 # Runs the built program, $PROGRAM, on boards that take all cores and millions of edges.
 set -eu
-
-expect_total() {
-  expected=$1
-  shift
-  actual=$("$PROGRAM" total "$@")
-  [ "$actual" = "$expected" ] || { echo "$*: expected $expected, but got $actual"; exit 1; }
-}
-
-expect_checksum() {
-  expected=$1
-  shift
-  actual=$("$PROGRAM" "$@" | cksum | cut -d ' ' -f 1)
-  [ "$actual" = "$expected" ] || { echo "$*: the output has changed"; exit 1; }
-}
+. "$(dirname "$0")/helpers.sh"
 
 # This is from Kasteleyn's product formula.
 expect_total 7435775679122922965141930394167684120105535297322308613569173527105536 \

@@ -1,16 +1,16 @@
 #!/bin/sh
 # Runs the built program, $PROGRAM, on large jobs with limits. Each has to take under 30 seconds.
 set -eu
+. "$(dirname "$0")/helpers.sh"
 
 tilings() { timeout 30 "$PROGRAM" "$@"; }
 
 expect_tilings() {
-  expected=$1
+  expect_total "$@"
+  total=$1
   shift
-  actual=$(tilings total "$@")
-  [ "$actual" = "$expected" ] || { echo "$*: expected $expected, but got $actual"; exit 1; }
   tilings draw 0,random,last "$@" > out
-  test "$(grep -c "^Tiling .* of $expected\$" out)" = 3
+  test "$(grep -c "^Tiling .* of $total\$" out)" = 3
 }
 
 # These are the published counts, 2339, 1010, 65 and 16146, times the board's symmetries.

@@ -3,6 +3,7 @@
 # the machine and its load don't matter, it compares the CPU time on one core with a plain job's.
 # The checksums are of what the program printed before it was tuned.
 set -eu
+. "$(dirname "$0")/helpers.sh"
 export STET_CORES=1 LC_ALL=C
 
 TIMEFORMAT=%U
@@ -10,18 +11,14 @@ plain=$({ time "$PROGRAM" total x domino -w 8 -l 15000 > out; } 2>&1)
 seconds=$(awk -v plain="$plain" 'BEGIN { print int(15 * plain) + 1 }')
 status=0
 
-expect_quick() {
-  expected=$1
-  shift
-  name=$(echo "$*" | cut -c -50)
-  if ! (ulimit -t "$seconds"; exec "$PROGRAM" "$@" > out); then
-    echo "$name: it failed, or took over $seconds s"
-    status=1
-  elif [ "$(cksum < out | cut -d ' ' -f 1)" != "$expected" ]; then
-    echo "$name: the output has changed"
-    status=1
-  fi
+tilings() {
+  (ulimit -t "$seconds"; exec "$PROGRAM" "$@") && return
+  echo "a job failed, or took over $seconds s" >&2
+  return 1
 }
+
+# It goes on after a failure, to show all the jobs that are slow.
+expect_quick() { expect_checksum "$@" || status=1; }
 
 # Takes the rows, the columns and how many cells in 1000 are holes.
 scattered() {
