@@ -1,5 +1,5 @@
-// These tests run the real main on a simulated machine. So do those in src/main_tests/, which has a
-// file for each subject, and shares the helpers here.
+// These tests run the real main on a simulated machine. Those of counts, boards, limits and letters
+// are in src/main_*.tests, which share the helpers here.
 import server/scenarios { CommandResult, run_command, start_command }
 
 pub fn with_tool(scene: fn()) { scenarios.run(main, autostart: false, scene) }

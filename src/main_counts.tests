@@ -1,7 +1,7 @@
 // What `count` prints: the totals, the impossible lengths and a recurrence.
 import big { Integer }
 import server/scenarios { run_command }
-import ../main { count_ends_with, prints, with_tool }
+import ./main { count_ends_with, prints, with_tool }
 
 fn number_in(text: Str) -> Integer { Integer.parse_decimal(text) else panic("it's a number") }
 

@@ -1,8 +1,8 @@
 // What --use and --each do to each command.
 import server/scenarios { run_command }
-import ../main { count_ends_with, no_tilings, prints, refuses, with_tool }
-import ../model
-import ../samples { Sample }
+import ./main { count_ends_with, no_tilings, prints, refuses, with_tool }
+import ./model
+import ./samples { Sample }
 
 test "total counts just the tilings that meet the limits" with scenarios {
   with_tool(() => {

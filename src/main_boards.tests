@@ -1,12 +1,12 @@
 // How the commands read boards and pictures, and what they make of shapes or areas that don't fit.
 import random
 import server/scenarios { run_command }
-import ../board_options
-import ../main { no_tilings, prints, refuses, with_tool }
-import ../model
-import ../samples { Sample }
-import ../shapes
-import ../tile { Turns }
+import ./board_options
+import ./main { no_tilings, prints, refuses, with_tool }
+import ./model
+import ./samples { Sample }
+import ./shapes
+import ./tile { Turns }
 
 fn hole_options(holes: [(Int, Int)]) -> Text {
   holes.map(((row, column)) => "--hole {row + 1},{column + 1}").join(" ")

@@ -1,11 +1,11 @@
 // What `draw --letters` prints.
 import server/scenarios { run_command, start_command }
-import ../main { no_tiling_after, no_tilings, prints, refuses, with_tool }
-import ../model
-import ../numbering
-import ../outline
-import ../samples { Sample }
-import ../totals
+import ./main { no_tiling_after, no_tilings, prints, refuses, with_tool }
+import ./model
+import ./numbering
+import ./outline
+import ./samples { Sample }
+import ./totals
 
 test "--letters writes each pentomino in its letter, whichever way up it is" with scenarios {
   with_tool(() => {
